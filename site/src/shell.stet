@@ -1,0 +1,37 @@
+// The frame around every screen that needs an account.
+import avatar { Avatar }
+import icons { Icon }
+import router
+import ../../src/account
+import ./layout { Layout }
+
+pub view Shell(children: view()) in Layout {
+  live me = await Server.account.me()
+
+  // Shows what the rest of the office does, as they do it.
+  task live { await Server.follow_changes() }
+
+  <div class="shell">
+    <header>
+      <a class="brand" href="/"><Icon name={icons.key_round}/>"One Key"</a>
+      <nav>
+        <a href="/" aria-current={current("")}><Icon name={icons.house}/>"Homes"</a>
+        if @me.is_manager {
+          <a href="/people" aria-current={current("people")}><Icon name={icons.users}/>"Team"</a>
+        }
+      </nav>
+      <div class="row">
+        <a class="me" href="/account" aria-label="Your account">
+          <Avatar name={@me.name}/>
+          <span class="wide-only">{@me.name}</span>
+        </a>
+        <button class="ghost small" on.click={Server.sign_out("/")}>"Sign out"</button>
+      </div>
+    </header>
+    <main class="flow">children()</main>
+  </div>
+}
+
+fn current(section: Str) -> Literal? {
+  if (router.segments().first() else "") == section { "page" } else { none }
+}
