@@ -1,0 +1,140 @@
+// One key's day: who has it when, and how it gets from each of them to the next. There's no clock
+// or store in here. replanning.stet changes a day.
+import ../share/clock { Minute }
+import ../share/listing { Span, Travel, Wait }
+
+// The home's figures that the day was planned with.
+pub data Terms { travel: Travel, longest_wait: Wait }
+
+// A key duty is what's left of a cancelled viewing when the key still has to pass through its
+// agent's hands.
+pub type Purpose = viewing | key_duty
+
+// A slot lasts longer than the longest wait. So taking one out never makes a new doorstep handover,
+// and never keeps another agent for longer than they'd planned.
+pub data Slot { id: Text, agent_id: Text, start: Minute, end: Minute, purpose: Purpose = :viewing }
+  where 6 * 60 <= start and start + 20 <= end <= 22 * 60
+
+pub type Route = office | door
+
+// How the key gets from one slot to the next, or none if it can't.
+pub fn Terms.route(self, earlier: Slot, later: Slot) -> Route? {
+  spec has_time_for_office = earlier.end + @travel <= later.start - @travel
+  claim (result == :office) == has_time_for_office
+  claim (result == :door)
+    == (not has_time_for_office and earlier.end <= later.start <= earlier.end + @longest_wait)
+
+  gap: Int = later.start - earlier.end
+  if gap >= 2 * @travel { :office } else if 0 <= gap <= @longest_wait { :door } else { none }
+}
+
+// The position of the first slot that the key can't reach from the one before it.
+pub fn Terms.first_unreachable(self, slots: [Slot]) -> Int? {
+  claim (result is none)
+    == (every i in 1..slots.size { @route(slots[i - 1], slots[i]) is not none })
+  claim if result is some(i) {
+    1 <= i < slots.size and @route(slots[i - 1], slots[i]) is none
+  }
+
+  for i in 1..slots.size {
+    if @route(slots[i - 1], slots[i]) is none { return i }
+  }
+
+  none
+}
+
+// This is the brief's rule. A day that breaks it can't be made, so it can't be saved either.
+pub data KeyDay { terms: Terms, slots: List<Slot> = [] }
+  where terms.first_unreachable(slots) is none
+
+// The key changes hands with another agent at the door, or with nobody at the office.
+pub data Handover { at: Minute, agent_id: Text? = none }
+
+pub fn KeyDay.position(self, id: Str) -> Size? { @slots.find_where(slot => slot.id == id) }
+
+fn KeyDay.comes_from_door(self, i: Int) -> Bool {
+  1 <= i < @slots.size and @terms.route(@slots[i - 1], @slots[i]) == :door
+}
+
+// Where a slot's agent gets the key.
+pub fn KeyDay.collect(self, i: Size) -> Handover {
+  require i < @slots.size
+
+  slot = @slots[i]
+  if @comes_from_door(i) {
+    return Handover { at: slot.start, agent_id: @slots[i - 1].agent_id }
+  }
+
+  Handover { at: slot.start - @terms.travel }
+}
+
+// Where they leave it.
+pub fn KeyDay.give(self, i: Size) -> Handover {
+  require i < @slots.size
+
+  if not @comes_from_door(i + 1) { return Handover { at: @slots[i].end + @terms.travel } }
+  Handover { at: @slots[i + 1].start, agent_id: @slots[i + 1].agent_id }
+}
+
+// From this minute someone is travelling or waiting for the slot's sake.
+pub fn KeyDay.under_way_from(self, i: Size) -> Minute {
+  require i < @slots.size
+
+  if @comes_from_door(i) { @slots[i - 1].end } else { @collect(i).at }
+}
+
+// `now` counts minutes from the day's own midnight, so it's negative for a day that's still to
+// come.
+pub fn KeyDay.is_under_way(self, i: Size, now: Int) -> Bool {
+  i < @slots.size and @under_way_from(i) <= now
+}
+
+// When a slot's agent is away from the office, with or without the key.
+pub fn KeyDay.outing(self, i: Size) -> Span {
+  require i < @slots.size
+
+  leaves_home = if @comes_from_door(i + 1) { @slots[i + 1].start } else { @slots[i].end }
+  Span { start: @slots[i].start - @terms.travel, end: leaves_home + @terms.travel }
+}
+
+// ## What the instructions promise
+
+// Each agent has the key for all of their viewing, and time to carry it there and back.
+pub proof fn key_is_there(day: KeyDay, i: Size) {
+  require i < day.slots.size
+
+  spec (slot, collect, give) = (day.slots[i], day.collect(i), day.give(i))
+  claim collect.at + (if collect.agent_id is none { day.terms.travel } else { 0 }) <= slot.start
+  claim slot.end + (if give.agent_id is none { day.terms.travel } else { 0 }) <= give.at
+
+  // Nobody waits at the door for longer than the manager allows.
+  claim if give.agent_id is not none { give.at <= slot.end + day.terms.longest_wait }
+}
+
+// Either two agents are told to meet each other at the same minute, or the key is back at the
+// office before it's fetched again.
+pub proof fn instructions_agree(day: KeyDay, i: Size) {
+  require i + 1 < day.slots.size
+
+  spec (give, collect) = (day.give(i), day.collect(i + 1))
+  claim if give.agent_id is none {
+    collect.agent_id is none and give.at <= collect.at
+  } else {
+    give.agent_id == day.slots[i + 1].agent_id
+      and collect.agent_id == day.slots[i].agent_id
+      and give.at == collect.at
+  }
+}
+
+// No two slots have the key at once, whether or not they're next to each other.
+pub proof fn one_holder_at_a_time(day: KeyDay, i: Size, j: Size) {
+  require i < j < day.slots.size
+  claim day.give(i).at <= day.collect(j).at
+
+  if i + 1 < j { one_holder_at_a_time(day, i, j - 1) }
+}
+
+pub proof fn key_sleeps_at_the_office(day: KeyDay) {
+  require not day.slots.is_empty()
+  claim day.collect(0).agent_id is none and day.give(day.slots.size - 1).agent_id is none
+}
