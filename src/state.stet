@@ -4,7 +4,7 @@ import server/members
 import server/saved_state
 import server/store
 import ../share/listing { Listing }
-import ./key_day
+import ./replanning
 import ./roles { Role }
 
 // A form shows the message that follows each `where`.

@@ -1,0 +1,143 @@
+// Changes to a key's day. Each one proposes a list of slots, and `replan` decides whether the key
+// can follow it. `now` is as for `KeyDay.is_under_way`.
+import ./key_day { KeyDay, Slot, Terms }
+
+pub type Conflict =
+  | too_late  // Someone would have to be under way already, or is and can't be called back.
+  | overlap(earlier: Slot, later: Slot)
+  | stranded(earlier: Slot, later: Slot)  // too far apart for the door, too close for the office
+
+// Each handover in `day` whose time has come is the same in `other`.
+spec fn is_past_kept(day: KeyDay, other: KeyDay, now: Int) -> Bool {
+  every i in 0..day.slots.size {
+    has_same_agent = i < other.slots.size and other.slots[i].agent_id == day.slots[i].agent_id
+    (day.collect(i).at > now or (has_same_agent and other.collect(i) == day.collect(i)))
+      and (day.give(i).at > now or (has_same_agent and other.give(i) == day.give(i)))
+  }
+}
+
+fn replan(day: KeyDay, terms: Terms, proposed: [Slot], now: Int) -> KeyDay fails Conflict {
+  // Nothing that has happened is redrawn, and nobody is given something to do in the past.
+  claim if succeeds {
+    is_past_kept(day, result, now) and is_past_kept(result, day, now)
+  }
+
+  // No viewing is lost, added or altered on the way.
+  claim if succeeds {
+    every slot in proposed { slot.purpose is :key_duty or result.slots.has(slot) }
+  }
+
+  claim if succeeds {
+    every slot in result.slots { proposed.has(slot) }
+  }
+
+  slots =
+    without_spare_duties(terms, proposed.sorted_by(slot => slot.start), settled_until(day, now))
+  if terms.first_unreachable(slots) is some(i) {
+    (earlier, later) = (slots[i - 1], slots[i])
+    if later.start < earlier.end { fail Conflict.overlap(earlier, later) }
+    fail Conflict.stranded(earlier, later)
+  }
+
+  planned = KeyDay { terms, slots }
+  for i in 0..max(day.slots.size, planned.slots.size) {
+    if not keeps_course(day, planned, i, now) { fail Conflict.too_late }
+  }
+
+  planned
+}
+
+// Whether the slot at `i` is either still to come in both days, or the same in both.
+fn keeps_course(day: KeyDay, planned: KeyDay, i: Size, now: Int) -> Bool {
+  if not day.is_under_way(i, now) { return not planned.is_under_way(i, now) }
+  planned.is_under_way(i, now)
+    and day.terms == planned.terms
+    and day.slots[i] == planned.slots[i]
+    and day.collect(i) == planned.collect(i)
+}
+
+// The end of the last slot that's under way or over.
+fn settled_until(day: KeyDay, now: Int) -> Int {
+  var until = 0
+  for i, slot in day.slots {
+    if day.is_under_way(i, now) { until = slot.end }
+  }
+
+  until
+}
+
+fn is_fixed(slot: Slot, settled: Int) -> Bool { slot.purpose is :viewing or slot.start < settled }
+
+// A key duty stays only while the key can't get from the slot before it to the slot after it.
+// Duties that are next to each other go together, since one of them alone may not be spare.
+fn without_spare_duties(terms: Terms, slots: [Slot], settled: Int) -> List<Slot> {
+  slots.filter(slot => is_fixed(slot, settled) or is_needed(terms, slots, slot, settled))
+}
+
+fn is_needed(terms: Terms, slots: [Slot], duty: Slot, settled: Int) -> Bool {
+  earlier = slots.last_where(slot => is_fixed(slot, settled) and slot.start < duty.start)
+  later = slots.first_where(slot => is_fixed(slot, settled) and slot.start > duty.start)
+  earlier is some(giver) and later is some(taker) and terms.route(giver, taker) is none
+}
+
+// Adds a viewing, or moves the one that has its id. It takes the place of any key duty that it
+// overlaps and that isn't under way.
+pub fn reserve(day: KeyDay, viewing: Slot, now: Int) -> KeyDay fails Conflict {
+  require viewing.purpose is :viewing
+  claim if succeeds {
+    result.slots.has(viewing) and keeps_other_viewings(day, result, viewing.id)
+  }
+
+  settled = settled_until(day, now)
+  var slots = day.slots.filter(
+    slot => slot.id != viewing.id
+      and (is_fixed(slot, settled) or slot.end <= viewing.start or viewing.end <= slot.start)
+  )
+  slots.push(viewing)
+  replan(day, day.terms, slots, now)
+}
+
+// Takes a viewing out, as when it moves to another day.
+pub fn remove(day: KeyDay, id: Str, now: Int) -> KeyDay fails Conflict {
+  claim if succeeds { keeps_other_viewings(day, result, id) }
+
+  replan(day, day.terms, day.slots.filter(slot => slot.id != id), now)
+}
+
+// Cancels a viewing, which leaves a key duty if the key can't do without its agent.
+pub fn cancel(day: KeyDay, i: Size, now: Int) -> KeyDay fails nothing {
+  require i < day.slots.size
+  claim never panics
+  claim keeps_other_viewings(day, result, day.slots[i].id)
+  claim every slot in result.slots {
+    slot.purpose is :key_duty or (any j in 0..day.slots.size { j != i and day.slots[j] == slot })
+  }
+
+  claim is_past_kept(day, result, now) and is_past_kept(result, day, now)
+
+  var slots = day.slots
+  slots[i].purpose = :key_duty
+  with_duty = KeyDay { terms: day.terms, slots }
+  replan(with_duty, day.terms, with_duty.slots, now) catch _ { with_duty }
+}
+
+// Gives a viewing or a key duty to another agent.
+pub fn reassign(day: KeyDay, i: Size, agent_id: Str, now: Int) -> KeyDay fails Conflict {
+  require i < day.slots.size
+  claim if succeeds { keeps_other_viewings(day, result, day.slots[i].id) }
+
+  var slots = day.slots
+  slots[i].agent_id = agent_id
+  replan(day, day.terms, slots, now)
+}
+
+// Plans the same viewings with a new travel time or wait.
+pub fn change_terms(day: KeyDay, terms: Terms, now: Int) -> KeyDay fails Conflict {
+  replan(day, terms, day.slots, now)
+}
+
+spec fn keeps_other_viewings(day: KeyDay, changed: KeyDay, id: Str) -> Bool {
+  every slot in day.slots {
+    slot.id == id or slot.purpose is :key_duty or changed.slots.has(slot)
+  }
+}
