@@ -2,7 +2,11 @@
 // test the user themselves. What's for managers alone takes `Staff` in place of `User`.
 
 import calls
+import time
 import server/backend { User }
+import server/private_rows
+import ../share/booking { Buyer }
+import ./key_day { KeyDay, Slot }
 import ./roles
 import ./state { Home, State }
 
@@ -11,4 +15,69 @@ pub fn is_manager(user: User) -> Bool { roles.with_rank(user.role) is :manager }
 // Everyone in the office sees every home.
 pub fn home(db: State, id: Str) -> Home {
   db.homes.get(id) else fail calls.not_found("There's no such home.")
+}
+
+// ## Viewings
+
+// A viewing or a key duty, with the day that it's part of.
+pub data Placed { date: time.Date, home_id: Text, day: KeyDay, position: Size }
+  where position < day.slots.size
+
+pub fn Placed.slot(self) -> Slot { @day.slots[@position] }
+
+pub fn find_viewing(db: State, id: Str) -> Placed? {
+  ((date, home_id), day) = try db.key_days.find(it => it.slot, id)
+  position = try day.position(id)
+  Placed { date, home_id, day, position }
+}
+
+pub type ViewingAction = read | cancel | move | edit_buyer | reassign
+
+// Returns why the user may not do this, or none if they may. The page is told the answers, so it
+// offers only what the server would allow.
+pub fn viewing_refusal(user: User, slot: Slot, action: ViewingAction) -> Str? {
+  claim if action is :cancel | :move { (result is none) == (slot.agent_id == user.id) }
+
+  viewing_rules(action, is_own: slot.agent_id == user.id, is_manager: is_manager(user))
+}
+
+// The first row that matches wins.
+table viewing_rules(action: ViewingAction, is_own: Bool, is_manager: Bool) -> Str? {
+  :read       | _     | _     => none
+  :reassign   | _     | true  => none
+  :reassign   | _     | false => "Only a manager can give a viewing to someone else."
+  _           | true  | _     => none
+  :cancel     | false | _     => "You can cancel only your own viewings."
+  :move       | false | _     => "You can move only your own viewings."
+  :edit_buyer | false | _     => "You can change only your own buyers' details."
+}
+
+pub fn viewing(db: State, user: User, id: Str, action: ViewingAction) -> Placed {
+  placed =
+    find_viewing(db, id) else fail calls.not_found("That viewing isn't in the diary any more.")
+  if viewing_refusal(user, placed.slot(), action) is some(reason) { fail calls.forbidden(reason) }
+  placed
+}
+
+pub fn own_viewings(db: State, user: User, first_date: time.Date) -> List<Placed> {
+  var found = List<Placed>()
+  for row in db.key_days.all_by(it => it.agent).under(user.id).from((user.id, first_date)) {
+    ((date, home_id), day) = (row.key(), row.value())
+    for position, slot in day.slots {
+      if slot.agent_id == user.id { found.push(Placed { date, home_id, day, position }) }
+    }
+  }
+
+  found
+}
+
+// This is the only way to a buyer's details, as main.stet claims.
+pub fn buyer(db: State, user: User, viewing_id: Str) -> Buyer? {
+  claim if result is not none {
+    db.buyers.row(viewing_id)?.owner == user.id or user.role >= roles.Role.manager.rank()
+  }
+
+  stored = try db.buyers.get(viewing_id)
+  reader_id = if is_manager(user) { stored.owner } else { user.id }
+  stored.read(private_rows.read_as(reader_id))?.details
 }

@@ -5,6 +5,8 @@ import ./account { signed_in }
 import ./homes { listing_at }
 import ./main { play }
 import ./people { invited }
+import ./team { Team, appointment }
+import ./reserving
 
 // This fails if a user can see or change what's another's, or use what's only for staff. It finds
 // each export by itself. What the whole office is meant to share is listed here.
@@ -14,6 +16,8 @@ test "each route keeps users apart" with scenarios {
     :shared("/_calls/reset/*"),
     :shared("/_calls/homes/list"),
     :shared("/_calls/homes/one"),
+    :shared("/_calls/reserving/reserve"),
+    :shared("/_calls/viewings/one"),
   ])
 }
 
@@ -33,6 +37,29 @@ test "only a manager can tell what an agent's email address is" with scenarios {
   })
 }
 
+test "another agent can't tell who a viewing's buyer is" with scenarios {
+  set_time_limit(5m)
+  two_worlds.run(play, worlds => {
+    office = Team()
+    wanted = appointment("10:00")
+    _ = worlds.secretly_either(
+      owner: office.ann,
+      outsiders: [office.bo, anonymous()],
+      () => office.ann.post_call(Server.reserving.reserve(office.mill, wanted, Buyer {
+        name: "Mr Shah",
+        contact: "0111",
+        notes: "Cash",
+      })),
+      () => office.ann.post_call(Server.reserving.reserve(office.mill, wanted, Buyer {
+        name: "Ms Lund",
+        contact: "0222",
+        notes: "Chain",
+      })),
+    )
+    _ = team.reserve(office.bo, office.mill, "10:30")
+  })
+}
+
 // This is called for each of two users, on one server. If the test can't make an export work, it
 // prints a line to add here, and a release waits for that.
 fn set_up_users(name: Str) -> Customer {
@@ -40,7 +67,10 @@ fn set_up_users(name: Str) -> Customer {
     (invited(name), invited("old-{name}"), signed_in("admin"))
   expect signed_out.post("/_calls/sign_out", "").status() == 204
   (leaver, leaver_id) = invited("left-{name}", :manager)
-  _ = manager.send(Server.homes.add(listing_at("1 {name} Road")))
+  home_id = manager.send(Server.homes.add(listing_at("1 {name} Road")))
+  buyer = Buyer { name: "Mrs {name}", contact: "", notes: "" }
+  _ = agent.send(Server.reserving.reserve(home_id, appointment("10:00"), buyer))
+  _ = leaver.send(Server.reserving.reserve(home_id, appointment("14:00"), buyer))
   Customer {
     people: [agent],
     staff: [copy manager],  // They may see every user's data.

@@ -76,6 +76,15 @@ pub fn KeyDay.give(self, i: Size) -> Handover {
   Handover { at: @slots[i + 1].start, agent_id: @slots[i + 1].agent_id }
 }
 
+// All that one slot asks of its agent.
+pub data Duty { slot: Slot, collect: Handover, give: Handover }
+
+pub fn KeyDay.duty(self, i: Size) -> Duty {
+  require i < @slots.size
+
+  Duty { slot: @slots[i], collect: @collect(i), give: @give(i) }
+}
+
 // From this minute someone is travelling or waiting for the slot's sake.
 pub fn KeyDay.under_way_from(self, i: Size) -> Minute {
   require i < @slots.size

@@ -1,10 +1,15 @@
 // What the server saves, and the rules that it follows. Rows are held in memory, and each change is
 // synced to a log on disk before the reply is sent.
+import time
 import server/members
+import server/private_rows { Private }
 import server/saved_state
 import server/store
+import ../share/booking { Buyer }
 import ../share/listing { Listing }
-import ./replanning
+import ./diary_rules { slots_of }
+import ./key_day { KeyDay, Terms }
+import ./outings
 import ./roles { Role }
 
 // A form shows the message that follows each `where`.
@@ -13,10 +18,39 @@ pub type UserName = Text
 
 pub data Home { listing: Listing, is_on_market: Bool = true }
 
+pub fn Home.terms(self) -> Terms {
+  Terms { travel: @listing.travel, longest_wait: @listing.longest_wait }
+}
+
+// Only `details` is sent to a page, or taken from one.
+pub data SavedBuyer { details: Buyer }
+
+pub type DayKey = (time.Date, Text)  // a date, and a home's id
+
+pub data DayIndexes { slot: store.Index<Text>, agent: store.Index<(Text, time.Date)> }
+
+pub DayIndexes is store.Indexes<DayKey, KeyDay> {
+  fn add_keys(edit self, key: DayKey, day: KeyDay) {
+    for slot in day.slots {
+      @slot.add_unique(slot.id)
+      @agent.add((slot.agent_id, key.0))
+    }
+  }
+}
+
 pub type State {
+  pub time_zone: Text = "Europe/London",
+
   // By user id. Show these to others, and not email addresses.
   pub names: store.Table<Text, UserName> = store.Table(),
   pub homes: store.Table<Text, Home> = store.Table(),  // by id
+
+  // Handovers aren't saved. They're worked out from the day, so they can't fall out of step with
+  // it.
+  pub key_days: store.Table<DayKey, KeyDay, store.InMemory, DayIndexes> = store.Table(),
+
+  // By viewing id. Each belongs to the viewing's agent.
+  pub buyers: store.Table<Text, Private<SavedBuyer>> = store.Table(),
 }
 
 pub State is store.Tables
@@ -40,7 +74,7 @@ pub State is saved_state.Stored {
   // This runs after every change, whichever mutation or job made it. If a rule is broken, nothing
   // is saved. A rule with a `proved require` is also proved for every mutation.
   fn rules(before: State, after: State, edit tx: saved_state.Tx) {
-    State { names, homes } = after
+    State { time_zone, names, homes, key_days, buyers } = after
     is_manager = tx.role >= Role.manager.rank()
 
     only_own_name = names.all_changes(before.names, (member_id, _, _) => member_id == tx.user_id)
@@ -49,5 +83,34 @@ pub State is saved_state.Stored {
     manager_lists = homes.all_changes(before.homes, (_, _, _) => is_manager)
     kept_manager_lists = tx.keeps_rule("only a manager lists or changes a home", manager_lists)
     proved require kept_manager_lists
+
+    manager_sets_clock = is_manager or time_zone == before.time_zone
+    kept_manager_sets_clock = tx.keeps_rule("only a manager sets the time zone", manager_sets_clock)
+    proved require kept_manager_sets_clock
+
+    only_own_viewings = key_days.all_changes(before.key_days, (_, was, day) => {
+      diary_rules.leaves_others_alone(slots_of(was), slots_of(day), tx.user_id, is_manager)
+    })
+
+    tx.guard_rule("only its agent reserves, moves or cancels a viewing", only_own_viewings)
+
+    within_hours = key_days.all_changes(before.key_days, (key, was, day) => {
+      homes.get(key.1) is some(home)
+        and diary_rules.new_times_are_open(slots_of(was), slots_of(day), home, key.0)
+    })
+
+    tx.guard_rule("a viewing is reserved only while its home is open", within_hours)
+
+    agents_are_free = key_days.all_changes(before.key_days, (key, _, changed) => {
+      day = changed else return true
+      outings.first_clash(day, outings.elsewhere(after, key.0, key.1)) is none
+    })
+
+    tx.guard_rule("no agent is needed for two homes at once", agents_are_free)
+
+    only_own_buyers = is_manager
+      or (buyers.all_old_rows(before.buyers, row => row.owner == tx.user_id)
+        and buyers.all_new_values(before.buyers, row => row.owner, id => id == tx.user_id))
+    tx.guard_rule("an agent can't change another's buyer", only_own_buyers)
   }
 }

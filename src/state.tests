@@ -2,13 +2,25 @@
 // would notice if a rule were weakened or removed.
 
 import ./homes { listing_at }
+import ./key_day { Slot, slot, terms }
+import ./team { tuesday }
 
 const manager = Role.manager.rank()
 
+// Ann has a viewing at Mill Lane, and there are none at Quay Street.
 fn sample_state() -> State {
   var sample = State {}
   sample.homes.insert("mill", Home { listing: listing_at("3 Mill Lane") })
+  sample.homes.insert("quay", Home { listing: listing_at("7 Quay Street") })
+  set_day(edit sample, "mill", [anns])
+  sample.buyers.insert(anns.id, Private("ann", SavedBuyer { details: team.buyer }))
   sample
+}
+
+const anns = slot("ann", "10:00", "10:30")
+
+fn set_day(edit db: State, home_id: Str, slots: List<Slot>) {
+  db.key_days.put((tuesday, home_id), KeyDay { terms, slots })
 }
 
 // Returns the name of the rule that this edit breaks, if any.
@@ -31,4 +43,48 @@ test "only a manager lists or changes a home" {
   expect broken_rule("mo", manager, db => db.homes.put(id, home)) is none
   expect broken_rule("ann", db => db.homes.put(id, home))
     == "only a manager lists or changes a home"
+}
+
+test "only a manager sets the time zone" {
+  expect broken_rule("mo", manager, db => db.time_zone = "Europe/Dublin") is none
+  expect broken_rule("ann", db => db.time_zone = "Europe/Dublin") is not none
+}
+
+test "only its agent reserves, moves or cancels a viewing" {
+  rule = "only its agent reserves, moves or cancels a viewing"
+  slots: List<Slot> = each(
+    [],
+    [Slot { ..anns, purpose: :key_duty }],
+    [Slot { ..anns, end: anns.end + 5 }],
+    [copy anns, slot("ann", "14:00", "14:30")],
+  )
+  expect broken_rule("ann", db => set_day(edit db, "mill", slots)) is none
+  expect broken_rule("bo", each(0, manager), db => set_day(edit db, "mill", slots)) == rule
+}
+
+test "only a manager gives a viewing to someone else" {
+  given = [Slot { ..anns, agent_id: "bo" }]
+  expect broken_rule("mo", manager, db => set_day(edit db, "mill", given)) is none
+  expect broken_rule(each("ann", "bo"), db => set_day(edit db, "mill", given)) is not none
+}
+
+test "a viewing is reserved only while its home is open" {
+  expect broken_rule("bo", db => set_day(edit db, "quay", [slot("bo", "17:30", "18:00")])) is none
+  outside = each(slot("bo", "08:55", "09:30"), slot("bo", "17:30", "18:05"))
+  expect broken_rule("bo", db => set_day(edit db, "quay", [outside]))
+    == "a viewing is reserved only while its home is open"
+}
+
+test "no agent is needed for two homes at once" {
+  expect broken_rule("ann", db => set_day(edit db, "quay", [slot("ann", "11:10", "11:40")])) is none
+  expect broken_rule("ann", db => set_day(edit db, "quay", [slot("ann", "11:05", "11:40")]))
+    == "no agent is needed for two homes at once"
+}
+
+test "an agent can't change another's buyer" {
+  expect broken_rule("ann", db => db.buyers.remove(anns.id)) is none
+  expect broken_rule("bo", db => db.buyers.remove(anns.id)) is not none
+  expect broken_rule("bo", db => db.buyers.put("new", Private("ann", SavedBuyer {
+    details: team.buyer,
+  }))) is not none
 }

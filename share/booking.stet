@@ -1,0 +1,17 @@
+// What an agent says when they reserve a viewing.
+import time
+import ./clock { Minute }
+import ./listing { Caption, Note }
+
+pub const start_step = 5
+pub const days_ahead = 90
+
+pub type Start = Minute where it % start_step == 0, "A viewing starts on a five-minute mark."
+pub type Length = Int where 20 <= it <= 120, "A viewing lasts from 20 minutes to 2 hours."
+
+pub data Appointment { date: time.Date, start: Start, length: Length }
+
+pub type BuyerName = Text
+  where not it.is_blank() and it.char_count() <= 80, "Enter a name of up to 80 characters."
+
+pub data Buyer { name: BuyerName, contact: Caption, notes: Note }

@@ -1,0 +1,9 @@
+// What an agent is told about the key, with names in place of ids.
+import ./clock { Minute }
+
+// Whom the key comes from or goes to. An agent with two viewings in a row keeps it.
+pub type Party = office | same_agent | colleague(name: Text)
+
+pub data Step { at: Minute, party: Party }
+
+pub data Instructions { start: Minute, end: Minute, is_key_duty: Bool, collect: Step, give: Step }

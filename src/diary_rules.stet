@@ -1,0 +1,32 @@
+// The tests that `State.rules` makes of a key's day that has changed. They share nothing with the
+// code that plans a change, so that they'd catch a slip in it.
+import time
+import ./key_day { KeyDay, Slot }
+import ./state { Home }
+
+// Other people's slots are as they were, but for a key duty that has lapsed. A manager may also
+// change whose they are.
+pub fn leaves_others_alone(before: [Slot], after: [Slot], user_id: Str, is_manager: Bool) -> Bool {
+  before.all(
+    slot => slot.agent_id == user_id
+      or slot.purpose is :key_duty
+      or is_among(slot, after, is_manager)
+  ) and after.all(slot => slot.agent_id == user_id or is_among(slot, before, is_manager))
+}
+
+fn is_among(slot: Slot, slots: [Slot], under_any_agent: Bool) -> Bool {
+  slots.any(
+    other => other == slot
+      or (under_any_agent and Slot { ..other, agent_id: slot.agent_id } == slot)
+  )
+}
+
+// Each slot whose time is new is at a home that's open for it.
+pub fn new_times_are_open(before: [Slot], after: [Slot], home: Home, date: time.Date) -> Bool {
+  after.all(slot => {
+    before.any(was => was.id == slot.id and was.start == slot.start and was.end == slot.end)
+      or (home.is_on_market and home.listing.is_open_for(date, slot.start, slot.end))
+  })
+}
+
+pub fn slots_of(day: KeyDay?) -> List<Slot> { day?.slots else [] }

@@ -1,0 +1,94 @@
+// Decides whether a change to one home's day can be made, and says why not in an agent's words. The
+// times that the page offers come from here too, so it offers just what the server would accept.
+import calls
+import time
+import ../share/booking { Appointment, days_ahead }
+import ../share/clock { date_text, span_text, time_text }
+import ./access
+import ./account { name_of }
+import ./key_day { KeyDay, Slot, Terms }
+import ./office { OfficeTime }
+import ./outings { Outing }
+import ./replanning { Conflict }
+import ./state { Home, State }
+
+pub data Planner {
+  user_id: Text,
+  date: time.Date,
+  home: Home,
+  day: KeyDay,
+  now: OfficeTime,
+  elsewhere: List<Outing>,
+}
+
+pub fn Planner.new(db: State, user_id: Str, home_id: Str, date: time.Date, now: Moment) -> Planner {
+  home = access.home(db, home_id)
+  Planner {
+    user_id,
+    date,
+    day: db.key_days.get((date, home_id)) else KeyDay { terms: home.terms() },
+    home,
+    now: office.time_at(db, now),
+    elsewhere: outings.elsewhere(db, date, home_id),
+  }
+}
+
+// The day with the user's viewing at this time, whether it's new or is being moved.
+pub fn Planner.with_viewing(self, db: State, id: Str, wanted: Appointment) -> KeyDay {
+  (start, end) = (wanted.start, Int(wanted.start) + wanted.length)
+  @check_bookable(start, end)
+  viewing = Slot { id, agent_id: @user_id, start, end }
+  day = replanning.reserve(@day, viewing, @now.on(@date)) catch conflict {
+    fail calls.invalid(@explain(db, conflict, id))
+  }
+
+  @check_agents_are_free(db, day)
+  day
+}
+
+fn Planner.check_bookable(self, start: Int, end: Int) {
+  if not @home.is_on_market { fail calls.invalid("This home is off the market.") }
+  if start <= @now.on(@date) { fail calls.invalid("That time has already passed.") }
+  if time.days_between(@now.date, @date) > days_ahead {
+    fail calls.invalid("Viewings can be reserved up to {days_ahead} days ahead.")
+  }
+
+  hours = @home.listing.hours_on(@date)
+    else fail calls.invalid("This home has no viewing hours on {date_text(@date)}.")
+  if start < hours.start or hours.end < end {
+    fail calls.invalid("That day's viewing hours are {span_text(hours.start, hours.end)}.")
+  }
+}
+
+pub fn Planner.check_agents_are_free(self, db: State, day: KeyDay) {
+  clash = outings.first_clash(day, @elsewhere) else return
+  who = if clash.agent_id == @user_id { "You" } else { name_of(db, clash.agent_id) }
+  address = access.home(db, clash.home_id).listing.address
+  busy = span_text(clash.span.start, clash.span.end)
+  fail calls.invalid(
+    "{who} would be needed in two places. The trip to {address} takes {busy}, counting travel."
+  )
+}
+
+// `id` is the viewing that's being reserved or changed.
+pub fn Planner.explain(self, db: State, conflict: Conflict, id: Str) -> Text {
+  match conflict {
+    :too_late => "It's too late to get the key to the door by then."
+    :overlap(earlier, later) => {
+      other = if earlier.id == id { later } else { earlier }
+      "The key is taken then, for {@describe(db, other, id)}."
+    }
+    :stranded(earlier, later) => {
+      Terms { travel, longest_wait } = @day.terms
+      gap = "That leaves {later.start - earlier.end} minutes between {@describe(db, earlier, id)} and {@describe(db, later, id)}."
+      "{gap} The key needs {2 * travel} to go through the office, or at most {longest_wait} to be handed over at the door."
+    }
+  }
+}
+
+pub fn Planner.describe(self, db: State, slot: Slot, id: Str) -> Text {
+  if slot.id == id { return "this viewing" }
+  whose = if slot.agent_id == @user_id { "your" } else { "{name_of(db, slot.agent_id)}'s" }
+  what = if slot.purpose is :viewing { "viewing" } else { "key duty" }
+  "{whose} {span_text(slot.start, slot.end)} {what}"
+}

@@ -1,0 +1,21 @@
+// Reserving a viewing, which reserves the key with it.
+import server/backend { Now, Tx, User }
+import server/private_rows { Private }
+import ../share/booking { Appointment, Buyer }
+import ./planner { Planner }
+import ./state { SavedBuyer, State }
+
+// Returns the new viewing's id.
+export mutation reserve(
+  edit db: State,
+  edit tx: Tx,
+  home_id: Text,
+  wanted: Appointment,
+  buyer: Buyer,
+) -> Text {
+  id = tx.new_id()
+  day = Planner(db, tx.user_id, home_id, wanted.date, tx.now).with_viewing(db, id, wanted)
+  db.key_days.put((wanted.date, home_id), day)
+  db.buyers.insert(id, Private(tx.user_id, SavedBuyer { details: buyer }))
+  id
+}

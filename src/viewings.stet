@@ -1,0 +1,83 @@
+// Viewings as agents see them, each with its instructions for the key.
+import time
+import server/backend { Now, User }
+import ../share/booking { Buyer }
+import ../share/instructions { Instructions, Party, Step }
+import ./access { Placed }
+import ./account { name_of }
+import ./key_day { Handover, KeyDay, Slot }
+import ./office { OfficeTime }
+import ./state { State }
+
+// A viewing is under way from when someone sets off or waits for it, and over once the key is
+// passed on.
+pub type Stage = to_come | under_way | started | over
+
+// `buyer` is none for a key duty, and for someone who may not see it.
+pub data Viewing {
+  key id: Text,
+  home_id: Text,
+  address: Text,
+  area: Text,
+  date: time.Date,
+  agent: Text,
+  is_mine: Bool,
+  stage: Stage,
+  instructions: Instructions,
+  buyer: Buyer?,
+}
+
+// The user's viewings from today on, in order.
+export query mine(user: User, db: State, now: Now) -> List<Viewing> {
+  clock = office.time_at(db, now)
+  access.own_viewings(db, user, clock.date)
+    .map(placed => shown(db, user, placed, clock))
+    .sorted_by(viewing => (viewing.date, viewing.instructions.start))
+}
+
+export query one(user: User, db: State, now: Now, id: Text) -> Viewing {
+  shown(db, user, access.viewing(db, user, id, :read), office.time_at(db, now))
+}
+
+pub fn shown(db: State, user: User, placed: Placed, clock: OfficeTime) -> Viewing {
+  (slot, listing) = (placed.slot(), access.home(db, placed.home_id).listing)
+  Viewing {
+    id: slot.id,
+    home_id: placed.home_id,
+    address: listing.address,
+    area: listing.area,
+    date: placed.date,
+    agent: name_of(db, slot.agent_id),
+    is_mine: slot.agent_id == user.id,
+    stage: stage_of(placed, clock),
+    instructions: instructions_for(db, placed.day.duty(placed.position)),
+    buyer: access.buyer(db, user, slot.id),
+  }
+}
+
+pub fn stage_of(placed: Placed, clock: OfficeTime) -> Stage {
+  now = clock.on(placed.date)
+  if placed.day.give(placed.position).at <= now { return :over }
+  if placed.slot().start <= now { return :started }
+  if placed.day.is_under_way(placed.position, now) { :under_way } else { :to_come }
+}
+
+pub fn instructions_for(db: State, duty: key_day.Duty) -> Instructions {
+  Instructions {
+    start: duty.slot.start,
+    end: duty.slot.end,
+    is_key_duty: duty.slot.purpose is :key_duty,
+    collect: step_for(db, duty.slot, duty.collect),
+    give: step_for(db, duty.slot, duty.give),
+  }
+}
+
+fn step_for(db: State, slot: Slot, handover: Handover) -> Step {
+  party: Party = match handover.agent_id {
+    none => :office
+    some(id) if id == slot.agent_id => :same_agent
+    some(id) => :colleague(name_of(db, id))
+  }
+
+  Step { at: handover.at, party }
+}
