@@ -1,5 +1,6 @@
 // What an agent says when they reserve a viewing.
 import time
+import ./clock
 import ./clock { Minute }
 import ./listing { Caption, Note }
 
@@ -10,6 +11,9 @@ pub type Start = Minute where it % start_step == 0, "A viewing starts on a five-
 pub type Length = Int where 20 <= it <= 120, "A viewing lasts from 20 minutes to 2 hours."
 
 pub data Appointment { date: time.Date, start: Start, length: Length }
+
+pub fn Appointment.end(self) -> Int { Int(@start) + @length }
+pub fn Appointment.span_text(self) -> Text { clock.span_text(@start, @end()) }
 
 pub type BuyerName = Text
   where not it.is_blank() and it.char_count() <= 80, "Enter a name of up to 80 characters."

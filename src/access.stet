@@ -6,9 +6,9 @@ import time
 import server/backend { User }
 import server/private_rows
 import ../share/booking { Buyer }
-import ./key_day { KeyDay, Slot }
+import ./key_day { Duty, KeyDay, Slot }
 import ./roles
-import ./state { Home, State }
+import ./state { Flag, Home, State }
 
 pub fn is_manager(user: User) -> Bool { roles.with_rank(user.role) is :manager }
 
@@ -69,6 +69,16 @@ pub fn own_viewings(db: State, user: User, first_date: time.Date) -> List<Placed
   }
 
   found
+}
+
+pub fn own_duty(db: State, user: User, viewing_id: Str) -> Duty? {
+  placed = try find_viewing(db, viewing_id)
+  if placed.slot().agent_id == user.id { placed.day.duty(placed.position) } else { none }
+}
+
+// Each comes with its viewing's id.
+pub fn own_flags(db: State, user: User) -> List<(Text, Flag)> {
+  db.flags.all().under(user.id).map(row => (row.key().1, row.value()))
 }
 
 // This is the only way to a buyer's details, as main.stet claims.

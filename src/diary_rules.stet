@@ -30,3 +30,25 @@ pub fn new_times_are_open(before: [Slot], after: [Slot], home: Home, date: time.
 }
 
 pub fn slots_of(day: KeyDay?) -> List<Slot> { day?.slots else [] }
+
+// The agent and the id of each slot whose instructions differ between the two days. The user needs
+// no telling about a slot that they've added, removed or altered themselves.
+pub fn to_be_told(was: KeyDay?, day: KeyDay?, user_id: Str) -> List<(Text, Text)> {
+  differing(was, day, user_id) + differing(day, was, user_id)
+}
+
+fn differing(one: KeyDay?, other: KeyDay?, user_id: Str) -> List<(Text, Text)> {
+  day = one else return []
+  var found = List<(Text, Text)>()
+  for i, slot in day.slots {
+    is_news = if other is some(changed) and changed.slots.find(slot) is some(j) {
+      day.collect(i) != changed.collect(j) or day.give(i) != changed.give(j)
+    } else {
+      slot.agent_id != user_id
+    }
+
+    if is_news { found.push((slot.agent_id, slot.id)) }
+  }
+
+  found
+}

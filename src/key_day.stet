@@ -85,6 +85,8 @@ pub fn KeyDay.duty(self, i: Size) -> Duty {
   Duty { slot: @slots[i], collect: @collect(i), give: @give(i) }
 }
 
+pub fn KeyDay.duties(self) -> List<Duty> { List.filled_by(@slots.size, i => @duty(i)) }
+
 // From this minute someone is travelling or waiting for the slot's sake.
 pub fn KeyDay.under_way_from(self, i: Size) -> Minute {
   require i < @slots.size

@@ -35,7 +35,7 @@ pub fn Planner.new(db: State, user_id: Str, home_id: Str, date: time.Date, now: 
 
 // The day with the user's viewing at this time, whether it's new or is being moved.
 pub fn Planner.with_viewing(self, db: State, id: Str, wanted: Appointment) -> KeyDay {
-  (start, end) = (wanted.start, Int(wanted.start) + wanted.length)
+  (start, end) = (wanted.start, wanted.end())
   @check_bookable(start, end)
   viewing = Slot { id, agent_id: @user_id, start, end }
   day = replanning.reserve(@day, viewing, @now.on(@date)) catch conflict {

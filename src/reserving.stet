@@ -2,6 +2,8 @@
 import server/backend { Now, Tx, User }
 import server/private_rows { Private }
 import ../share/booking { Appointment, Buyer }
+import ./account { name_of }
+import ./flags
 import ./planner { Planner }
 import ./state { SavedBuyer, State }
 
@@ -15,7 +17,8 @@ export mutation reserve(
 ) -> Text {
   id = tx.new_id()
   day = Planner(db, tx.user_id, home_id, wanted.date, tx.now).with_viewing(db, id, wanted)
-  db.key_days.put((wanted.date, home_id), day)
+  cause = "{name_of(db, tx.user_id)} reserved {wanted.span_text()}."
+  flags.save_day(edit db, edit tx, (wanted.date, home_id), day, id, cause)
   db.buyers.insert(id, Private(tx.user_id, SavedBuyer { details: buyer }))
   id
 }

@@ -8,7 +8,7 @@ import server/store
 import ../share/booking { Buyer }
 import ../share/listing { Listing }
 import ./diary_rules { slots_of }
-import ./key_day { KeyDay, Terms }
+import ./key_day { Duty, KeyDay, Terms }
 import ./outings
 import ./roles { Role }
 
@@ -38,6 +38,9 @@ pub DayIndexes is store.Indexes<DayKey, KeyDay> {
   }
 }
 
+// A change that an agent hasn't acknowledged. `was` is what they knew before it, if anything.
+pub data Flag { date: time.Date, home_id: Text, was: Duty?, cause: Text, revision: Text }
+
 pub type State {
   pub time_zone: Text = "Europe/London",
 
@@ -51,6 +54,7 @@ pub type State {
 
   // By viewing id. Each belongs to the viewing's agent.
   pub buyers: store.Table<Text, Private<SavedBuyer>> = store.Table(),
+  pub flags: store.Table<(Text, Text), Flag> = store.Table(),  // by agent's id and viewing's id
 }
 
 pub State is store.Tables
@@ -74,7 +78,7 @@ pub State is saved_state.Stored {
   // This runs after every change, whichever mutation or job made it. If a rule is broken, nothing
   // is saved. A rule with a `proved require` is also proved for every mutation.
   fn rules(before: State, after: State, edit tx: saved_state.Tx) {
-    State { time_zone, names, homes, key_days, buyers } = after
+    State { time_zone, names, homes, key_days, buyers, flags } = after
     is_manager = tx.role >= Role.manager.rank()
 
     only_own_name = names.all_changes(before.names, (member_id, _, _) => member_id == tx.user_id)
@@ -107,6 +111,18 @@ pub State is saved_state.Stored {
     })
 
     tx.guard_rule("no agent is needed for two homes at once", agents_are_free)
+
+    changes_are_flagged = key_days.all_changes(before.key_days, (_, was, day) => {
+      diary_rules.to_be_told(was, day, tx.user_id).all(key => {
+        flags.get(key) is some(flag) and flag.revision != before.flags.get(key)?.revision
+      })
+    })
+
+    tx.guard_rule("anyone whose handover changes has it flagged", changes_are_flagged)
+
+    only_own_flags =
+      flags.all_changes(before.flags, (key, _, flag) => flag is not none or key.0 == tx.user_id)
+    tx.guard_rule("nobody acknowledges a change for someone else", only_own_flags)
 
     only_own_buyers = is_manager
       or (buyers.all_old_rows(before.buyers, row => row.owner == tx.user_id)

@@ -7,13 +7,14 @@ import ./team { tuesday }
 
 const manager = Role.manager.rank()
 
-// Ann has a viewing at Mill Lane, and there are none at Quay Street.
+// Ann has a flagged viewing at Mill Lane, and there are none at Quay Street.
 fn sample_state() -> State {
   var sample = State {}
   sample.homes.insert("mill", Home { listing: listing_at("3 Mill Lane") })
   sample.homes.insert("quay", Home { listing: listing_at("7 Quay Street") })
   set_day(edit sample, "mill", [anns])
   sample.buyers.insert(anns.id, Private("ann", SavedBuyer { details: team.buyer }))
+  flag(edit sample, "ann", anns.id, revision: "1")
   sample
 }
 
@@ -21,6 +22,16 @@ const anns = slot("ann", "10:00", "10:30")
 
 fn set_day(edit db: State, home_id: Str, slots: List<Slot>) {
   db.key_days.put((tuesday, home_id), KeyDay { terms, slots })
+}
+
+fn flag(edit db: State, agent_id: Str, viewing_id: Str, revision: Str = "2") {
+  db.flags.put((agent_id, viewing_id), Flag {
+    date: tuesday,
+    home_id: "mill",
+    was: none,
+    cause: "",
+    revision,
+  })
 }
 
 // Returns the name of the rule that this edit breaks, if any.
@@ -64,8 +75,13 @@ test "only its agent reserves, moves or cancels a viewing" {
 
 test "only a manager gives a viewing to someone else" {
   given = [Slot { ..anns, agent_id: "bo" }]
-  expect broken_rule("mo", manager, db => set_day(edit db, "mill", given)) is none
-  expect broken_rule(each("ann", "bo"), db => set_day(edit db, "mill", given)) is not none
+  expect broken_rule("mo", manager, db => {
+    set_day(edit db, "mill", given)
+    for agent_id in ["ann", "bo"] { flag(edit db, agent_id, anns.id) }
+  }) is none
+
+  expect broken_rule(each("ann", "bo"), db => set_day(edit db, "mill", given))
+    == "only its agent reserves, moves or cancels a viewing"
 }
 
 test "a viewing is reserved only while its home is open" {
@@ -87,4 +103,19 @@ test "an agent can't change another's buyer" {
   expect broken_rule("bo", db => db.buyers.put("new", Private("ann", SavedBuyer {
     details: team.buyer,
   }))) is not none
+}
+
+test "anyone whose handover changes has it flagged, even if it was flagged already" {
+  slots = [copy anns, slot("bo", "10:30", "11:00")]
+  expect broken_rule("bo", db => set_day(edit db, "mill", slots))
+    == "anyone whose handover changes has it flagged"
+  expect broken_rule("bo", db => {
+    set_day(edit db, "mill", slots)
+    flag(edit db, "ann", anns.id)
+  }) is none
+}
+
+test "nobody acknowledges a change for someone else" {
+  expect broken_rule("ann", db => db.flags.remove(("ann", anns.id))) is none
+  expect broken_rule("bo", each(0, manager), db => db.flags.remove(("ann", anns.id))) is not none
 }

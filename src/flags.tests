@@ -1,0 +1,72 @@
+import server/scenarios { TestClient, kill, start }
+import ./main { play }
+import ./team { Team, short }
+
+with scenarios
+
+// An agent's flags in short, as in "Bo reserved 10:30–11:00. office 09:40 > office 10:50 => …".
+pub fn flagged(agent: TestClient) -> List<Text> {
+  agent.send(Server.flags.mine()).map(flag => "{flag.cause} {steps(flag.was)} => {steps(flag.now)}")
+}
+
+fn steps(instructions: Instructions?) -> Text {
+  instructions.map(it => "{short(it.collect)} > {short(it.give)}") else "nothing"
+}
+
+pub fn acknowledge_all(agent: TestClient) {
+  for flag in agent.send(Server.flags.mine()) {
+    agent.send(Server.flags.acknowledge(Seen.of(flag.mark)))
+  }
+}
+
+test "only the agents whose handovers change are flagged" {
+  play(() => {
+    Team { ann, bo, cy, mill, .. } = Team()
+    _ = team.reserve(ann, mill, "10:00")
+    _ = team.reserve(cy, mill, "14:00")
+    _ = team.reserve(bo, mill, "10:30")
+    expect flagged(ann)
+      == ["Bo reserved 10:30–11:00. office 09:40 > office 10:50 => office 09:40 > Bo 10:30"]
+    expect flagged(bo).is_empty() and flagged(cy).is_empty()
+  })
+}
+
+test "a flag outlasts a restart and other people's acknowledgements, but not its agent's" {
+  play(() => {
+    Team { manager, ann, bo, mill, .. } = Team()
+    _ = team.reserve(ann, mill, "10:00")
+    _ = team.reserve(bo, mill, "10:30")
+    acknowledging = Server.flags.acknowledge(Seen.of(ann.send(Server.flags.mine())[0].mark))
+    bo.send(acknowledging)
+    manager.send(acknowledging)
+    kill()
+    start([])
+    expect flagged(ann).size == 1
+    ann.send(acknowledging)
+    ann.send(acknowledging)
+    expect flagged(ann).is_empty()
+  })
+}
+
+test "acknowledging one change doesn't hide a newer one" {
+  play(() => {
+    Team { ann, bo, cy, mill, .. } = Team()
+    _ = team.reserve(ann, mill, "10:00")
+    _ = team.reserve(bo, mill, "10:30")
+    seen = Seen.of(ann.send(Server.flags.mine())[0].mark)
+    _ = team.reserve(cy, mill, "09:30")
+    expect ann.send(Server.flags.acknowledge(seen)) fails e and e.message.contains("changed again")
+    expect flagged(ann)
+      == ["Cy reserved 09:30–10:00. office 09:40 > office 10:50 => Cy 10:00 > Bo 10:30"]
+  })
+}
+
+test "an agent's second viewing flags their first" {
+  play(() => {
+    Team { ann, mill, .. } = Team()
+    _ = team.reserve(ann, mill, "10:00")
+    _ = team.reserve(ann, mill, "10:30")
+    expect flagged(ann)
+      == ["Ann reserved 10:30–11:00. office 09:40 > office 10:50 => office 09:40 > self 10:30"]
+  })
+}
