@@ -2,6 +2,7 @@ import server/access_test { Customer }
 import server/scenarios { anonymous }
 import server/two_worlds
 import ./account { signed_in }
+import ./cancelling { call_off }
 import ./homes { listing_at }
 import ./main { play }
 import ./people { invited }
@@ -18,6 +19,7 @@ test "each route keeps users apart" with scenarios {
     :shared("/_calls/homes/one"),
     :shared("/_calls/reserving/reserve"),
     :shared("/_calls/viewings/one"),
+    :shared("/_calls/cancelling/offer"),
   ])
 }
 
@@ -70,7 +72,8 @@ fn set_up_users(name: Str) -> Customer {
   home_id = manager.send(Server.homes.add(listing_at("1 {name} Road")))
   buyer = Buyer { name: "Mrs {name}", contact: "", notes: "" }
   _ = agent.send(Server.reserving.reserve(home_id, appointment("10:00"), buyer))
-  _ = leaver.send(Server.reserving.reserve(home_id, appointment("14:00"), buyer))
+  _ = leaver.send(Server.reserving.reserve(home_id, appointment("10:30"), buyer))
+  call_off(agent, agent.send(Server.reserving.reserve(home_id, appointment("16:00"), buyer)))
   Customer {
     people: [agent],
     staff: [copy manager],  // They may see every user's data.
