@@ -19,6 +19,7 @@ test "each route keeps users apart" with scenarios {
     :shared("/_calls/homes/one"),
     :shared("/_calls/reserving/reserve"),
     :shared("/_calls/viewings/one"),
+    :shared("/_calls/amending/allowed"),
     :shared("/_calls/cancelling/offer"),
   ])
 }
@@ -77,7 +78,7 @@ fn set_up_users(name: Str) -> Customer {
   Customer {
     people: [agent],
     staff: [copy manager],  // They may see every user's data.
-    staff_only: ["/_calls/people/*", "/_calls/homes/add"],
+    staff_only: ["/_calls/people/*", "/_calls/homes/add", "/_calls/amending/reassign"],
     refused: [(signed_out, "/_calls/account/me")],
     leavers: [(leaver, manager.new_call(Server.people.set_disabled(leaver_id, true)))],
   }

@@ -46,6 +46,23 @@ pub fn Planner.with_viewing(self, db: State, id: Str, wanted: Appointment) -> Ke
   day
 }
 
+// The day that a viewing leaves behind when it moves to another.
+pub fn Planner.without_viewing(self, db: State, id: Str) -> KeyDay {
+  replanning.remove(@day, id, @now.on(@date)) catch conflict {
+    fail calls.invalid(@explain(db, conflict, id))
+  }
+}
+
+pub fn Planner.with_agent(self, db: State, id: Str, agent_id: Str) -> KeyDay {
+  position = @day.position(id) else panic("the viewing was found on this day")
+  day = replanning.reassign(@day, position, agent_id, @now.on(@date)) catch conflict {
+    fail calls.invalid(@explain(db, conflict, id))
+  }
+
+  @check_agents_are_free(db, day)
+  day
+}
+
 fn Planner.check_bookable(self, start: Int, end: Int) {
   if not @home.is_on_market { fail calls.invalid("This home is off the market.") }
   if start <= @now.on(@date) { fail calls.invalid("That time has already passed.") }

@@ -3,6 +3,7 @@ import server/backend
 import server/http
 import ./account
 import ./account_mail
+import ./amending
 import ./cancelling
 import ./flags
 import ./homes
@@ -22,6 +23,7 @@ pub fn config() -> http.Config {
 // A file's add_routes serves its queries and mutations.
 pub fn add(edit router: backend.Router) {
   account.add_routes(edit router)
+  amending.add_routes(edit router)
   cancelling.add_routes(edit router)
   flags.add_routes(edit router)
   homes.add_routes(edit router)

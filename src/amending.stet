@@ -1,0 +1,116 @@
+// Changing a viewing that's already reserved: its time, its agent or its buyer's details.
+import calls { Edit, Seen }
+import time
+import server/backend { Now, Tx, User }
+import server/private_rows { Private }
+import ../share/booking { Appointment, Buyer }
+import ../share/clock { date_text, span_text }
+import ./access { Placed, ViewingAction }
+import ./account { name_of }
+import ./flags
+import ./office { OfficeTime }
+import ./planner { Planner }
+import ./state { SavedBuyer, State }
+
+pub data Allowed { may_move: Bool, may_reassign: Bool, may_edit_buyer: Bool }
+
+export query allowed(user: User, db: State, now: Now, id: Text) -> Allowed {
+  (placed, clock) = (access.viewing(db, user, id, :read), office.time_at(db, now))
+  Allowed {
+    may_move: may(user, placed, :move, clock),
+    may_reassign: may(user, placed, :reassign, clock),
+    may_edit_buyer: may(user, placed, :edit_buyer, clock),
+  }
+}
+
+fn may(user: User, placed: Placed, action: ViewingAction, clock: OfficeTime) -> Bool {
+  access.viewing_refusal(user, placed.slot(), action) is none
+    and obstacle(placed, action, clock) is none
+}
+
+fn obstacle(placed: Placed, action: ViewingAction, clock: OfficeTime) -> Str? {
+  obstacles(
+    action,
+    is_key_duty: placed.slot().purpose is :key_duty,
+    is_under_way: placed.day.is_under_way(placed.position, clock.on(placed.date)),
+  )
+}
+
+table obstacles(action: ViewingAction, is_key_duty: Bool, is_under_way: Bool) -> Str? {
+  :move or :edit_buyer | true | _    => "That viewing has been cancelled."
+  :move or :reassign   | _    | true => "It's too late for that, as the key is already on its way."
+  _                    | _    | _    => none
+}
+
+// Returns the viewing, if the user may do this to it now.
+pub fn amendable(db: State, user: User, id: Str, action: ViewingAction, now: Moment) -> Placed {
+  placed = access.viewing(db, user, id, action)
+  if obstacle(placed, action, office.time_at(db, now)) is some(reason) {
+    fail calls.invalid(reason)
+  }
+
+  placed
+}
+
+export mutation move(user: User, edit db: State, edit tx: Tx, id: Text, wanted: Appointment) {
+  placed = amendable(db, user, id, :move, tx.now)
+  (slot, home_id) = (placed.slot(), placed.home_id)
+  was = "{date_text(placed.date)} {span_text(slot.start, slot.end)}"
+  cause = "{name_of(db, user.id)} moved {was} to {date_text(wanted.date)} {wanted.span_text()}."
+
+  if wanted.date != placed.date {
+    left = Planner(db, user.id, home_id, placed.date, tx.now).without_viewing(db, id)
+    flags.save_day(edit db, edit tx, (placed.date, home_id), left, id, cause)
+  }
+
+  day = Planner(db, user.id, home_id, wanted.date, tx.now).with_viewing(db, id, wanted)
+  flags.save_day(edit db, edit tx, (wanted.date, home_id), day, id, cause)
+  db.flags.remove((user.id, id))  // It was about the old time.
+}
+
+// The viewing as the manager saw it when they chose someone for it.
+pub data Assignment { id: Text, agent: Text, date: time.Date, start: Int, end: Int }
+
+export mutation reassign(
+  user: User,
+  edit db: State,
+  edit tx: Tx,
+  seen: Seen<Assignment>,
+  agent_id: Text,
+) {
+  id = seen.value.id
+  placed = amendable(db, user, id, :reassign, tx.now)
+  (slot, date) = (placed.slot(), placed.date)
+  agent = name_of(db, slot.agent_id)
+  seen.check_unchanged(Assignment { id, agent, date, start: slot.start, end: slot.end })
+  if not (tx.members.get(agent_id) is some(member) and not member.disabled and not member.invited) {
+    fail calls.invalid("Choose someone who can sign in.", field: "agent_id")
+  }
+
+  day = Planner(db, user.id, placed.home_id, date, tx.now).with_agent(db, id, agent_id)
+  given = "{agent}'s {span_text(slot.start, slot.end)} to {name_of(db, agent_id)}"
+  flags.save_day(
+    edit db,
+    edit tx,
+    (date, placed.home_id),
+    day,
+    id,
+    "{name_of(db, user.id)} gave {given}.",
+  )
+  if access.buyer(db, user, id) is some(details) {
+    db.buyers.put(id, Private(agent_id, SavedBuyer { details }))
+  }
+}
+
+export mutation update_buyer(
+  user: User,
+  edit db: State,
+  edit tx: Tx,
+  id: Text,
+  change: Edit<Buyer>,
+) -> Buyer {
+  _ = amendable(db, user, id, :edit_buyer, tx.now)
+  details = change.over(access.buyer(db, user, id) else panic("each viewing has a buyer"))
+  db.buyers.put(id, Private(user.id, SavedBuyer { details }))
+  details
+}
