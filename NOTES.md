@@ -42,4 +42,4 @@ The brief leaves these open. Each has the answer that the app gives today.
 - A change to a home's hours, travel time or wait is refused if a viewing that's still to come wouldn't fit. A day on which the key has already left, or would have had to, keeps its old travel time and wait.
 - Taking a home off the market stops new viewings and moves. Those already reserved stand until their agents cancel them.
 - No two homes have the same address and area.
-- All times are on the office's clock, which is London's until a manager changes it. Prices are in pounds.
+- All times are on the office's clock, which is London's until a manager changes it, on a day with no viewings. Prices are in pounds.

@@ -2,6 +2,7 @@ import server/access_test { Customer }
 import server/scenarios { anonymous }
 import server/two_worlds
 import ./account { signed_in }
+import ./amending { assignment }
 import ./cancelling { call_off }
 import ./homes { listing_at }
 import ./main { play }
@@ -19,6 +20,7 @@ test "each route keeps users apart" with scenarios {
     :shared("/_calls/homes/one"),
     :shared("/_calls/reserving/reserve"),
     :shared("/_calls/viewings/one"),
+    :shared("/_calls/office/clock"),
     :shared("/_calls/amending/allowed"),
     :shared("/_calls/cancelling/offer"),
   ])
@@ -72,13 +74,19 @@ fn set_up_users(name: Str) -> Customer {
   (leaver, leaver_id) = invited("left-{name}", :manager)
   home_id = manager.send(Server.homes.add(listing_at("1 {name} Road")))
   buyer = Buyer { name: "Mrs {name}", contact: "", notes: "" }
-  _ = agent.send(Server.reserving.reserve(home_id, appointment("10:00"), buyer))
-  _ = leaver.send(Server.reserving.reserve(home_id, appointment("10:30"), buyer))
-  call_off(agent, agent.send(Server.reserving.reserve(home_id, appointment("16:00"), buyer)))
+  ids = ["09:00", "14:00", "16:00"].map(
+    start => agent.send(Server.reserving.reserve(home_id, appointment(start), buyer))
+  )
+  agent.send(Server.amending.move(ids[0], appointment("10:00")))
+  manager.send(Server.amending.reassign(assignment(manager, ids[1]), leaver_id))
+  call_off(agent, ids[2])
   Customer {
     people: [agent],
     staff: [copy manager],  // They may see every user's data.
-    staff_only: ["/_calls/people/*", "/_calls/homes/add", "/_calls/amending/reassign"],
+    staff_only: [
+      "/_calls/people/* /_calls/amending/reassign /_calls/office/* except /_calls/office/clock",
+      "/_calls/homes/add /_calls/homes/update /_calls/homes/set_on_market",
+    ],
     refused: [(signed_out, "/_calls/account/me")],
     leavers: [(leaver, manager.new_call(Server.people.set_disabled(leaver_id, true)))],
   }

@@ -1,9 +1,10 @@
 // The homes that are for sale.
-import calls
+import calls { Edit }
 import unicode
 import server/backend { Staff, Tx, User }
 import ../share/listing { Listing }
 import ./access
+import ./relisting
 import ./state { Home, State }
 
 pub data ListedHome { key id: Text, listing: Listing, is_on_market: Bool }
@@ -23,6 +24,27 @@ export mutation add(_manager: Staff, edit db: State, edit tx: Tx, listing: Listi
   check_listed_once(db, id, listing)
   db.homes.insert(id, Home { listing })
   id
+}
+
+export mutation update(
+  _manager: Staff,
+  edit db: State,
+  edit tx: Tx,
+  id: Text,
+  change: Edit<Listing>,
+) -> Listing {
+  home = access.home(db, id)
+  listing = change.over(home.listing)
+  check_listed_once(db, id, listing)
+  db.homes.put(id, Home { ..home, listing })
+  relisting.refit_viewings(edit db, edit tx, id)
+  listing
+}
+
+// Takes a home off the market, or puts it back. Its viewings stand, since only their agents may
+// cancel them.
+export mutation set_on_market(_manager: Staff, edit db: State, id: Text, is_on_market: Bool) {
+  db.homes.put(id, Home { ..access.home(db, id), is_on_market })
 }
 
 // A home that was listed twice would have two diaries for its one key.

@@ -1,9 +1,13 @@
 import time
-import server/scenarios { anonymous }
+import server/scenarios { anonymous, wait }
 import ../share/listing { Hours }
 import ./account { signed_in }
+import ./cancelling { call_off }
+import ./flags { flagged }
 import ./main { play }
 import ./people { invited }
+import ./team { Team, monday, plans }
+import ./viewings
 
 pub fn hours(opens: Int, closes: Int) -> Hours {
   Hours {
@@ -44,5 +48,63 @@ test "a home can't be listed twice, however it's spelled" with scenarios {
     expect manager.send(Server.homes.add(listing_at(" 3 mill  LANE"))) fails e
       and e.message == "That home is already listed."
     _ = manager.send(Server.homes.add(Listing { ..listing_at("3 Mill Lane"), area: "Firle" }))
+  })
+}
+
+fn relist(staff: Team, change: fn(edit Listing)) {
+  was = staff.manager.send(Server.homes.one(staff.mill)).listing
+  var listing = copy was
+  change(edit listing)
+  _ = staff.manager.send(Server.homes.update(staff.mill, Edit.of(was, listing)))
+}
+
+test "a new travel time redraws and flags the viewings that are still to come" with scenarios {
+  play(() => {
+    staff = Team()
+    _ = team.reserve(staff.ann, staff.mill, "10:00")
+    _ = team.reserve(staff.bo, staff.mill, "10:40")
+    _ = team.reserve(staff.cy, staff.mill, "09:30", monday)
+    relist(staff, listing => listing.price = 400_000)
+    expect flagged(staff.bo).is_empty()
+
+    wait(15m)
+    relist(staff, listing => listing.travel = 5)
+    expect flagged(staff.bo) == [
+      "Office manager set the travel time to 5 minutes. Ann 10:40 > office 11:30 => office 10:35 > office 11:15",
+    ]
+
+    // Cy had already left with the key.
+    expect plans(staff.cy) == ["office 09:10 > office 10:20"] and flagged(staff.cy).is_empty()
+  })
+}
+
+test "a home isn't changed in a way that breaks a viewing" with scenarios {
+  play(() => {
+    staff = Team()
+    _ = team.reserve(staff.ann, staff.mill, "10:00")
+    _ = team.reserve(staff.bo, staff.mill, "11:10")
+    _ = team.reserve(staff.bo, staff.quay, "12:10")
+    expect relist(staff, listing => listing.travel = 21) fails e
+      and e.message.starts_with("That doesn't suit Tue 2 Mar. That leaves 40 minutes between Ann's")
+    expect relist(staff, listing => listing.week[1] = each(none, hours(11, 18))) fails e
+      and e.message
+        == "That doesn't suit Tue 2 Mar. It would leave Ann's 10:00–10:30 viewing outside the viewing hours."
+    call_off(staff.ann, staff.ann.send(Server.viewings.mine())[0].id)
+    expect relist(staff, listing => listing.travel = 21) fails e
+      and e.message.starts_with("That doesn't suit Tue 2 Mar. Bo would be needed in two places.")
+    expect staff.bo.send(Server.homes.one(staff.mill)).listing == listing_at("3 Mill Lane")
+  })
+}
+
+test "a home that's off the market keeps its viewings, and takes no more" with scenarios {
+  play(() => {
+    Team { manager, ann, mill, .. } = Team()
+    id = team.reserve(ann, mill, "10:00")
+    manager.send(Server.homes.set_on_market(mill, false))
+    expect team.reserve(ann, mill, "14:00") fails e and e.message == "This home is off the market."
+    expect plans(ann).size == 1
+    call_off(ann, id)
+    manager.send(Server.homes.set_on_market(mill, true))
+    _ = team.reserve(ann, mill, "14:00")
   })
 }

@@ -39,7 +39,7 @@ pub fn Planner.with_viewing(self, db: State, id: Str, wanted: Appointment) -> Ke
   @check_bookable(start, end)
   viewing = Slot { id, agent_id: @user_id, start, end }
   day = replanning.reserve(@day, viewing, @now.on(@date)) catch conflict {
-    fail calls.invalid(@explain(db, conflict, id))
+    fail calls.invalid(@explain(db, conflict, id, @day.terms))
   }
 
   @check_agents_are_free(db, day)
@@ -49,14 +49,34 @@ pub fn Planner.with_viewing(self, db: State, id: Str, wanted: Appointment) -> Ke
 // The day that a viewing leaves behind when it moves to another.
 pub fn Planner.without_viewing(self, db: State, id: Str) -> KeyDay {
   replanning.remove(@day, id, @now.on(@date)) catch conflict {
-    fail calls.invalid(@explain(db, conflict, id))
+    fail calls.invalid(@explain(db, conflict, id, @day.terms))
   }
 }
 
 pub fn Planner.with_agent(self, db: State, id: Str, agent_id: Str) -> KeyDay {
   position = @day.position(id) else panic("the viewing was found on this day")
   day = replanning.reassign(@day, position, agent_id, @now.on(@date)) catch conflict {
-    fail calls.invalid(@explain(db, conflict, id))
+    fail calls.invalid(@explain(db, conflict, id, @day.terms))
+  }
+
+  @check_agents_are_free(db, day)
+  day
+}
+
+// The day with the home's present travel time and wait, unless it's too late to change them.
+pub fn Planner.refitted(self, db: State) -> KeyDay {
+  now = @now.on(@date)
+  for slot in @day.slots {
+    if slot.purpose is :key_duty or slot.start <= now { continue }
+    if not @home.listing.is_open_for(@date, slot.start, slot.end) {
+      fail calls.invalid("It would leave {@describe(db, slot, "")} outside the viewing hours.")
+    }
+  }
+
+  if @day.is_under_way(0, now) { return @day }
+  day = replanning.change_terms(@day, @home.terms(), now) catch conflict {
+    if conflict is :too_late { return @day }
+    fail calls.invalid(@explain(db, conflict, "", @home.terms()))
   }
 
   @check_agents_are_free(db, day)
@@ -77,7 +97,7 @@ fn Planner.check_bookable(self, start: Int, end: Int) {
   }
 }
 
-pub fn Planner.check_agents_are_free(self, db: State, day: KeyDay) {
+fn Planner.check_agents_are_free(self, db: State, day: KeyDay) {
   clash = outings.first_clash(day, @elsewhere) else return
   who = if clash.agent_id == @user_id { "You" } else { name_of(db, clash.agent_id) }
   address = access.home(db, clash.home_id).listing.address
@@ -87,8 +107,8 @@ pub fn Planner.check_agents_are_free(self, db: State, day: KeyDay) {
   )
 }
 
-// `id` is the viewing that's being reserved or changed.
-pub fn Planner.explain(self, db: State, conflict: Conflict, id: Str) -> Text {
+// `id` is the viewing that's being reserved or changed, if any.
+fn Planner.explain(self, db: State, conflict: Conflict, id: Str, terms: Terms) -> Text {
   match conflict {
     :too_late => "It's too late to get the key to the door by then."
     :overlap(earlier, later) => {
@@ -96,14 +116,14 @@ pub fn Planner.explain(self, db: State, conflict: Conflict, id: Str) -> Text {
       "The key is taken then, for {@describe(db, other, id)}."
     }
     :stranded(earlier, later) => {
-      Terms { travel, longest_wait } = @day.terms
+      Terms { travel, longest_wait } = terms
       gap = "That leaves {later.start - earlier.end} minutes between {@describe(db, earlier, id)} and {@describe(db, later, id)}."
       "{gap} The key needs {2 * travel} to go through the office, or at most {longest_wait} to be handed over at the door."
     }
   }
 }
 
-pub fn Planner.describe(self, db: State, slot: Slot, id: Str) -> Text {
+fn Planner.describe(self, db: State, slot: Slot, id: Str) -> Text {
   if slot.id == id { return "this viewing" }
   whose = if slot.agent_id == @user_id { "your" } else { "{name_of(db, slot.agent_id)}'s" }
   what = if slot.purpose is :viewing { "viewing" } else { "key duty" }

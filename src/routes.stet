@@ -7,6 +7,7 @@ import ./amending
 import ./cancelling
 import ./flags
 import ./homes
+import ./office
 import ./people
 import ./reserving
 import ./reset
@@ -27,6 +28,7 @@ pub fn add(edit router: backend.Router) {
   cancelling.add_routes(edit router)
   flags.add_routes(edit router)
   homes.add_routes(edit router)
+  office.add_routes(edit router)
   people.add_routes(edit router)
   reserving.add_routes(edit router)
   reset.add_routes(edit router)

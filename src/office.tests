@@ -1,0 +1,26 @@
+import server/scenarios
+import ./main { play }
+import ./team { Team, monday }
+
+with scenarios
+
+test "the diary follows the office's clock" {
+  play(() => {
+    Team { manager, ann, mill, .. } = Team()
+    expect manager.send(Server.office.set_time_zone("Mars/Olympus")) fails e
+      and e.message == "There's no such time zone."
+    manager.send(Server.office.set_time_zone("Europe/Athens"))
+    expect team.reserve(ann, mill, "10:30", monday) fails e
+      and e.message == "That time has already passed."
+    _ = team.reserve(ann, mill, "11:30", monday)
+    expect manager.send(Server.office.set_time_zone("Europe/London")) fails e
+      and e.message.starts_with("There are viewings today.")
+  })
+}
+
+test "London is an hour ahead from the last Sunday in March" {
+  expect time_in("Europe/London", time.parse("2027-03-27T23:30:00Z") else never)?.minute
+    == 23 * 60 + 30
+  summer = time_in("Europe/London", time.parse("2027-03-28T23:30:00Z") else never) else never
+  expect summer.date.day == 29 and summer.minute == 30
+}
