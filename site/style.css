@@ -25,3 +25,18 @@
 .sign-in-again[open] { display: grid; gap: 1rem }
 .sign-in-again > .row { order: -1 }
 .sign-in-again::backdrop { background: var(--background) }
+
+.two-lines { display: grid; line-height: 1.35 }
+.two-lines a { font-weight: 600 }
+.as-typed { white-space: pre-line; overflow-wrap: anywhere }
+.pair { display: grid; grid-template-columns: repeat(auto-fit, minmax(11rem, 1fr)); gap: 1rem }
+
+.facts { display: grid; grid-template-columns: repeat(auto-fit, minmax(15rem, 1fr)); gap: 1.25rem 2.5rem }
+.facts > div { display: block }
+.facts dt { display: flex; align-items: center; gap: .4rem; margin-bottom: .25rem; color: var(--foreground); font-weight: 600 }
+.facts dd { margin: 0; color: var(--muted-foreground) }
+
+.listing-form { max-width: none }
+.hours-row { display: grid; grid-template-columns: 7.5rem 1fr 1fr; align-items: center; gap: .5rem; min-height: 2.5rem }
+.hours-row input[type=time] { width: 100% }
+.hours-row > .field-error { grid-column: 1 / -1 }

@@ -3,7 +3,10 @@ import calls { CallError }
 import site
 import ./layout { Lobby }
 import ./account_screen
+import ./agenda_screen
+import ./home_screen
 import ./homes_screen
+import ./listing_screens
 import ./people_screen
 import ./reset_screens
 import ./sign_in { SignInForm }

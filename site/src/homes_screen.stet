@@ -1,13 +1,94 @@
 // Every home that the office has listed.
-import ../../src/homes
+import fields
+import icons { Icon }
+import extra/data_table
+import ../../src/account
+import ../../src/homes { ListedHome }
 import ./shell { Shell }
+import ./wording { dotted, pounds, week_lines }
 
-view HomesScreen() at "/" in Shell {
+data HomeRow {
+  id: Text,
+  address: Text,
+  about: Text,
+  price: Int?,
+  travel: Int,
+  hours: Text,
+  is_on_market: Bool,
+}
+
+HomeRow is fields.Fields
+
+fn HomeRow.new(home: ListedHome) -> HomeRow {
+  listing = home.listing
+  HomeRow {
+    id: home.id,
+    address: listing.address,
+    about: dotted([listing.area, listing.summary]),
+    price: listing.price,
+    travel: listing.travel,
+    hours: week_lines(listing.week).join(", "),
+    is_on_market: home.is_on_market,
+  }
+}
+
+view HomesScreen(edit shows_all: Bool = false) at "/homes" in Shell {
+  live me = await Server.account.me()
   live homes = await Server.homes.list()
+  live off_market = @homes.count(home => not home.is_on_market)
+  live rows = @homes.filter(home => @shows_all or home.is_on_market).map(home => HomeRow(home))
+  live columns = [
+    data_table.column("address", "Home", also_shows: ["about"]),
+    data_table.column("price", "Asking price"),
+    data_table.column("travel", "From the office"),
+    data_table.column("hours", "Viewing hours", sortable: false, cell_class: "wrap"),
+  ]
+  live table = data_table.table(@rows, row => row.id, @columns, default_sort: "address")
 
   <title>"Homes"</title>
-  <h1>"Homes for sale"</h1>
-  <ul class="list">
-    for home in @homes { <li>{home.listing.address}</li> }
-  </ul>
+  <header>
+    <hgroup><h1>"Homes for sale"</h1><p>"Choose a home to reserve a viewing."</p></hgroup>
+    if @me.is_manager {
+      <a class="button primary" href="/new-home"><Icon name={icons.plus}/>"List a home"</a>
+    }
+  </header>
+  if @homes.is_empty() {
+    <p class="empty">
+      if @me.is_manager {
+        "List your first home, and agents can start reserving viewings."
+      } else {
+        "Your office manager hasn't listed any homes yet."
+      }
+    </p>
+    return
+  }
+
+  <div class="row">
+    <data_table.Search table={@table} label="Search homes"/>
+    if @off_market > 0 {
+      <label>
+        <input type="checkbox" checked={edit @shows_all}/>
+        "Include {@off_market} off the market"
+      </label>
+    }
+  </div>
+  <data_table.Table table={@table} label="Homes" empty="No homes are on the market.">
+    view cell(row, field) { <HomeCell row={row} field={field}/> }
+  </data_table.Table>
+  if @table.page_count > 1 or @rows.size > 25 { <data_table.Footer table={@table}/> }
+}
+
+view HomeCell(row: HomeRow, field: Str) {
+  match field {
+    "address" => <div class="two-lines">
+      <span>
+        <a class="row-link" href="/homes/{row.id}">{row.address}</a>
+        if not row.is_on_market { " " <span class="badge">"Off the market"</span> }
+      </span>
+      <small class="muted">{row.about}</small>
+    </div>
+    "price" => if row.price is some(price) { {pounds(price)} } else { "On request" }
+    "travel" => "{row.travel} min"
+    else => if row.hours.is_empty() { "None" } else { {row.hours} }
+  }
 }

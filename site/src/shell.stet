@@ -2,6 +2,7 @@
 import avatar { Avatar }
 import icons { Icon }
 import router
+import widgets/toasts
 import ../../src/account
 import ./layout { Layout }
 
@@ -15,7 +16,7 @@ pub view Shell(children: view()) in Layout {
     <header>
       <a class="brand" href="/"><Icon name={icons.key_round}/>"One Key"</a>
       <nav>
-        <a href="/" aria-current={current("")}><Icon name={icons.house}/>"Homes"</a>
+        <a href="/homes" aria-current={current("homes")}><Icon name={icons.house}/>"Homes"</a>
         if @me.is_manager {
           <a href="/people" aria-current={current("people")}><Icon name={icons.users}/>"Team"</a>
         }
@@ -30,6 +31,18 @@ pub view Shell(children: view()) in Layout {
     </header>
     <main class="flow">children()</main>
   </div>
+  <toasts.ToastList/>
+}
+
+// The server refuses anyone else too. This saves them from filling in a form first.
+pub view ManagersOnly(children: view()) in Shell {
+  live me = await Server.account.me()
+
+  if @me.is_manager {
+    children()
+  } else {
+    <p class="empty">"This page is for the office manager."</p>
+  }
 }
 
 fn current(section: Str) -> Literal? {
