@@ -40,3 +40,18 @@
 .hours-row { display: grid; grid-template-columns: 7.5rem 1fr 1fr; align-items: center; gap: .5rem; min-height: 2.5rem }
 .hours-row input[type=time] { width: 100% }
 .hours-row > .field-error { grid-column: 1 / -1 }
+
+.group { --gap: .75rem }
+.badges { --gap: .35rem }
+.count {
+  min-width: 1.25rem; padding-inline: .35rem; border-radius: 1rem; text-align: center;
+  font-size: .75rem; font-weight: 700; line-height: 1.25rem; background: #f0c060; color: #2b1d00;
+}
+
+.viewing { position: relative; container-type: inline-size }
+.viewing > .row { align-items: baseline; row-gap: .15rem }
+.viewing h3 a { color: inherit; text-decoration: none }
+.viewing h3 a::after { content: ""; position: absolute; inset: 0; z-index: 1 }
+.viewing:has(h3 a:hover) { border-color: var(--primary) }
+.viewing.flagged { border-color: var(--brass-line); box-shadow: inset 4px 0 var(--brass-line) }
+.viewing.over { background: none; color: var(--muted-foreground); box-shadow: none }

@@ -22,6 +22,7 @@ pub data Viewing {
   date: time.Date,
   agent: Text,
   is_mine: Bool,
+  is_flagged: Bool,
   stage: Stage,
   instructions: Instructions,
   buyer: Buyer?,
@@ -49,6 +50,7 @@ pub fn shown(db: State, user: User, placed: Placed, clock: OfficeTime) -> Viewin
     date: placed.date,
     agent: name_of(db, slot.agent_id),
     is_mine: slot.agent_id == user.id,
+    is_flagged: db.flags.has((slot.agent_id, slot.id)),
     stage: stage_of(placed, clock),
     instructions: instructions_for(db, placed.day.duty(placed.position)),
     buyer: access.buyer(db, user, slot.id),

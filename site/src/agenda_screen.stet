@@ -1,7 +1,74 @@
-// The first screen, with the user's own viewings.
+// The first screen: what has changed, and then the user's own viewings from today on.
+import icons { Icon }
+import ../../src/flags
+import ../../src/office
+import ../../src/viewings { Viewing }
+import ./flag_card { FlagCard }
+import ./key_steps { KeySteps }
 import ./shell { Shell }
+import ./wording { day_heading, dotted }
 
 view AgendaScreen() at "/" in Shell {
+  live flags = await Server.flags.mine()
+  live viewings = await Server.viewings.mine()
+  live clock = await Server.office.clock()
+  live to_show =
+    @viewings.count(it => it.stage is :to_come | :under_way and not it.instructions.is_key_duty)
+
   <title>"My viewings"</title>
-  <h1>"My viewings"</h1>
+  <header>
+    <hgroup>
+      <h1>"My viewings"</h1>
+      <p>"{@to_show.with_noun("viewing", "viewings")} to come"</p>
+    </hgroup>
+    <a class="button primary" href="/homes"><Icon name={icons.plus}/>"Reserve a viewing"</a>
+  </header>
+  if not @flags.is_empty() {
+    <div class="stack group">
+      <h2>"{@flags.size.with_noun("change", "changes")} to acknowledge"</h2>
+      for flag in @flags key flag.mark.viewing_id { <FlagCard flag={flag}/> }
+    </div>
+  }
+  if @viewings.is_empty() {
+    <p class="empty">
+      "Nothing in your diary yet. Reserve a viewing, and you'll see here where to get the key and whom to give it to."
+    </p>
+  }
+  for date in Set.of(@viewings.map(it => it.date)) key date {
+    <div class="stack group">
+      <h2>{day_heading(date, @clock.now.date)}</h2>
+      for viewing in @viewings if viewing.date == date { <ViewingCard viewing={viewing}/> }
+    </div>
+  }
+}
+
+view ViewingCard(viewing: Viewing) {
+  <article
+    class="card stack viewing"
+    class.flagged={viewing.is_flagged}
+    class.over={viewing.stage is :over}
+  >
+    <div class="row">
+      <h3><a href="/viewings/{viewing.id}">{viewing.address}</a></h3>
+      <span class="muted">{dotted([viewing.area, viewing.buyer?.contact else ""])}</span>
+      <Badges viewing={viewing}/>
+    </div>
+    <KeySteps plan={viewing.instructions} buyer={viewing.buyer?.name}/>
+  </article>
+}
+
+pub view Badges(viewing: Viewing) {
+  <span class="row end badges">
+    if viewing.instructions.is_key_duty { <span class="badge">"Key duty"</span> }
+    if viewing.is_flagged {
+      <span class="badge warning">
+        if viewing.is_mine { "Changed" } else { "Change not seen yet" }
+      </span>
+    }
+    match viewing.stage {
+      :to_come => {}
+      :under_way | :started => <span class="badge success">"Under way"</span>
+      :over => <span class="badge">"Finished"</span>
+    }
+  </span>
 }

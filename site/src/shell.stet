@@ -4,10 +4,12 @@ import icons { Icon }
 import router
 import widgets/toasts
 import ../../src/account
+import ../../src/flags
 import ./layout { Layout }
 
 pub view Shell(children: view()) in Layout {
   live me = await Server.account.me()
+  live flags = await Server.flags.mine()
 
   // Shows what the rest of the office does, as they do it.
   task live { await Server.follow_changes() }
@@ -16,6 +18,13 @@ pub view Shell(children: view()) in Layout {
     <header>
       <a class="brand" href="/"><Icon name={icons.key_round}/>"One Key"</a>
       <nav>
+        <a href="/" aria-current={current("")}>
+          <Icon name={icons.list_checks}/>
+          "My viewings"
+          if not @flags.is_empty() {
+            <span class="count" title="Changes to acknowledge">{@flags.size}</span>
+          }
+        </a>
         <a href="/homes" aria-current={current("homes")}><Icon name={icons.house}/>"Homes"</a>
         if @me.is_manager {
           <a href="/people" aria-current={current("people")}><Icon name={icons.users}/>"Team"</a>

@@ -1,0 +1,63 @@
+// An agent's instructions: get the key, show the home, and pass the key on.
+import icons { Icon }
+import ../../share/clock { span_text, time_text }
+import ../../share/instructions { Instructions, Party, Step }
+
+pub fn collect_text(step: Step) -> Text {
+  match step.party {
+    :office => "Collect the key from the office"
+    :colleague(name) => "Get the key from {name} at the door"
+    :same_agent => "Keep the key from the viewing before"
+  }
+}
+
+pub fn give_text(step: Step) -> Text {
+  match step.party {
+    :office => "Return the key to the office"
+    :colleague(name) => "Hand the key to {name} at the door"
+    :same_agent => "Keep the key for the next viewing"
+  }
+}
+
+// `buyer` is a name, if the reader may see it.
+pub view KeySteps(plan: Instructions, buyer: Text? = none) {
+  wait: Int = plan.give.at - plan.end
+
+  <ol class="steps">
+    <li>
+      <PartyIcon party={plan.collect.party}/>
+      <p><time>{time_text(plan.collect.at)}</time> " " {collect_text(plan.collect)}</p>
+    </li>
+    <li>
+      <span class="step-icon visit">
+        <Icon name={if plan.is_key_duty { icons.hourglass } else { icons.house }}/>
+      </span>
+      <p>
+        <time>{span_text(plan.start, plan.end)}</time>
+        if plan.is_key_duty {
+          " No visit, just mind the key"
+        } else {
+          " Show {buyer else "the buyer"} round"
+        }
+      </p>
+    </li>
+    <li>
+      <PartyIcon party={plan.give.party}/>
+      <p>
+        <time>{time_text(plan.give.at)}</time>
+        " {give_text(plan.give)}"
+        if plan.give.party is not :office and wait > 0 { ", after a {wait}-minute wait" }
+      </p>
+    </li>
+  </ol>
+}
+
+view PartyIcon(party: Party) {
+  <span class="step-icon" class.door={party is not :office}>
+    match party {
+      :office => <Icon name={icons.store}/>
+      :colleague(_) => <Icon name={icons.handshake}/>
+      :same_agent => <Icon name={icons.key_round}/>
+    }
+  </span>
+}

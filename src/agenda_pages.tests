@@ -1,0 +1,69 @@
+// An agent's first screen.
+import test_tabs { css }
+import server/scenarios { becomes_true, wait }
+import ./cancelling { call_off, chain }
+import ./flags { flagged }
+import ./main { play }
+import ./team { Team, monday }
+
+with scenarios, test_tabs
+
+test "an agent reads their day in order, and sees it go by" {
+  play(() => {
+    Team { ann, bo, mill, quay, .. } = Team()
+    tab = ann.open_tab("/")
+    expect tab.is_visible("0 viewings to come") and tab.count(css(".empty")) == 1
+    _ = (team.reserve(bo, mill, "10:40"), team.reserve(ann, mill, "10:00"))
+    _ = team.reserve(ann, quay, "09:15", monday)
+    expect becomes_true(5s, () => tab.is_visible("2 viewings to come"))
+    expect tab.texts(css("h2")) == ["Today, Monday 1 March", "Tomorrow, Tuesday 2 March"]
+    expect tab.texts(css(".steps p")) == [
+      "09:05 Collect the key from the office",
+      "09:15–09:45 Show Mr Shah round",
+      "09:55 Return the key to the office",
+      "09:40 Collect the key from the office",
+      "10:00–10:30 Show Mr Shah round",
+      "10:40 Hand the key to Bo at the door, after a 10-minute wait",
+    ]
+
+    tab.hide()
+    wait(5m)
+    tab.show()
+    expect tab.texts(css(".badge")) == ["Under way"]
+    tab.hide()
+    wait(50m)
+    tab.show()
+    expect tab.texts(css(".badge")) == ["Finished"] and tab.is_visible("1 viewing to come")
+  })
+}
+
+test "a change shows up by itself, with what it replaced, until it's acknowledged" {
+  play(() => {
+    staff = Team()
+    (ids, tab) = (chain(staff), staff.bo.open_tab("/"))
+    call_off(staff.ann, ids[0])
+    expect becomes_true(5s, () => tab.is_visible("1 change to acknowledge"))
+    tab.reload()
+    expect tab.texts(css(".flag del")) == ["10:30 Get the key from Ann at the door"]
+    expect tab.texts(css(".flag .news")) == ["10:10 Collect the key from the office"]
+    expect tab.texts(css("nav .count")) == ["1"] and tab.is_visible("Changed")
+
+    tab.set_network(each(:ok, :lost_reply(1)))
+    tab.click("Acknowledge 3 Mill Lane, Tue 2 Mar, 10:30–11:00")
+    expect becomes_true(30s, () => tab.count(css(".flag, nav .count, .badge")) == 0)
+    expect flagged(staff.bo).is_empty()
+  })
+}
+
+test "a key duty is shown as one, and so is its end" {
+  play(() => {
+    staff = Team()
+    ids = chain(staff)
+    call_off(staff.bo, ids[1])
+    tab = staff.bo.open_tab("/")
+    expect tab.is_visible("Key duty") and tab.is_visible("0 viewings to come")
+    expect tab.texts(css(".steps p"))[1] == "10:30–11:00 No visit, just mind the key"
+    call_off(staff.cy, ids[2])
+    expect becomes_true(5s, () => tab.is_visible("You're no longer needed for the key."))
+  })
+}
