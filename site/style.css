@@ -55,3 +55,6 @@
 .viewing:has(h3 a:hover) { border-color: var(--primary) }
 .viewing.flagged { border-color: var(--brass-line); box-shadow: inset 4px 0 var(--brass-line) }
 .viewing.over { background: none; color: var(--muted-foreground); box-shadow: none }
+
+.legend { display: flex; flex-wrap: wrap; gap: .25rem 1.25rem; margin: 0; padding: 0; list-style: none; font-size: .85rem; color: var(--muted-foreground) }
+.legend li { display: flex; align-items: center; gap: .4rem; margin: 0 }

@@ -25,7 +25,7 @@ pub fn save_day(edit db: State, edit tx: Tx, key: DayKey, day: KeyDay, subject: 
 }
 
 // The duties that are new or different, and those that have gone or been replaced.
-fn redrawn(before: [Duty], after: [Duty]) -> List<Duty> {
+pub fn redrawn(before: [Duty], after: [Duty]) -> List<Duty> {
   claim every duty in before { result.has(duty) != after.has(duty) }
   claim every duty in after { result.has(duty) != before.has(duty) }
 

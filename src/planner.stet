@@ -4,6 +4,7 @@ import calls
 import time
 import ../share/booking { Appointment, days_ahead }
 import ../share/clock { date_text, span_text, time_text }
+import ../share/listing { Span }
 import ./access
 import ./account { name_of }
 import ./key_day { KeyDay, Slot, Terms }
@@ -83,15 +84,21 @@ pub fn Planner.refitted(self, db: State) -> KeyDay {
   day
 }
 
-fn Planner.check_bookable(self, start: Int, end: Int) {
+// The day's viewing hours, if viewings can be reserved for it at all.
+pub fn Planner.bookable_hours(self) -> Span {
   if not @home.is_on_market { fail calls.invalid("This home is off the market.") }
-  if start <= @now.on(@date) { fail calls.invalid("That time has already passed.") }
+  if @date < @now.date { fail calls.invalid("That day has already passed.") }
   if time.days_between(@now.date, @date) > days_ahead {
     fail calls.invalid("Viewings can be reserved up to {days_ahead} days ahead.")
   }
 
-  hours = @home.listing.hours_on(@date)
+  @home.listing.hours_on(@date)
     else fail calls.invalid("This home has no viewing hours on {date_text(@date)}.")
+}
+
+fn Planner.check_bookable(self, start: Int, end: Int) {
+  hours = @bookable_hours()
+  if start <= @now.on(@date) { fail calls.invalid("That time has already passed.") }
   if start < hours.start or hours.end < end {
     fail calls.invalid("That day's viewing hours are {span_text(hours.start, hours.end)}.")
   }

@@ -63,7 +63,7 @@ test "a viewing today has to leave time to fetch the key" {
     _ = team.reserve(ann, mill, "10:25", monday)
     wait(24h)
     expect team.reserve(ann, mill, "17:00", monday) fails e
-      and e.message == "That time has already passed."
+      and e.message == "That day has already passed."
     expect plans(ann).is_empty()
   })
 }

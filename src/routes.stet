@@ -4,6 +4,7 @@ import server/http
 import ./account
 import ./account_mail
 import ./amending
+import ./availability
 import ./cancelling
 import ./flags
 import ./homes
@@ -25,6 +26,7 @@ pub fn config() -> http.Config {
 pub fn add(edit router: backend.Router) {
   account.add_routes(edit router)
   amending.add_routes(edit router)
+  availability.add_routes(edit router)
   cancelling.add_routes(edit router)
   flags.add_routes(edit router)
   homes.add_routes(edit router)

@@ -1,15 +1,34 @@
 // One home, where agents reserve its viewings.
 import icons { Icon }
+import router
+import time
+import widgets/toasts
+import ../../share/booking { Appointment, Length }
 import ../../share/listing { Listing }
 import ../../src/account
+import ../../src/availability
 import ../../src/homes { ListedHome }
+import ../../src/reserving
+import ./layout { Field }
 import ./shell { Shell }
+import ./time_picker { TimePicker }
 import ./wording { dotted, gap_rule, pounds, week_lines }
 
-view HomeScreen(id: Text) at "/homes/{id}" in Shell {
+data TypedBuyer { name: Text = "", contact: Text = "", notes: Text = "" }
+
+view HomeScreen(
+  id: Text,
+  edit day: time.Date? = none,
+  edit length: Length = 30,
+) at "/homes/{id}" in Shell {
   live me = await Server.account.me()
   live home = await Server.homes.one(id)
+  live found = await Server.availability.for_new(id, @day, @length)
   live listing = @home.listing
+  var start: Int? = none
+
+  // These outlast the dialog, so that an agent can try another time for the same buyer.
+  var typed = TypedBuyer {}
 
   <title>{@listing.address}</title>
   <header>
@@ -26,6 +45,57 @@ view HomeScreen(id: Text) at "/homes/{id}" in Shell {
     if @me.is_manager { <ManagerButtons home={@home}/> }
   </header>
   <HomeFacts listing={@listing}/>
+  <TimePicker found={@found} start={edit @start} on.day={@day = value} on.length={@length = value}>
+    view confirm(wanted, is_free) {
+      <ReserveForm
+        home_id={id}
+        wanted={wanted}
+        is_free={is_free}
+        typed={edit @typed}
+        on.close={@start = none}
+      />
+    }
+  </TimePicker>
+}
+
+view ReserveForm(
+  home_id: Text,
+  wanted: Appointment,
+  is_free: Bool,
+  edit typed: TypedBuyer,
+  on.close,
+) {
+  <form
+    on.submit={
+      _ = await Server.reserving.reserve(home_id, wanted, form)
+      toasts.show("The viewing and its key are reserved.", kind: :success)
+      router.push("/")
+    }
+  >
+    if is_free {
+      <div class="pair">
+        <Field
+          label="Buyer's name"
+          name="name"
+          value={edit @typed.name}
+          required
+          autofocus
+          autocomplete="off"
+        />
+        <Field
+          label="Phone or email"
+          name="contact"
+          value={edit @typed.contact}
+          autocomplete="off"
+        />
+      </div>
+      <label>"Notes" <textarea name="notes" value={edit @typed.notes}></textarea></label>
+    }
+    <footer>
+      <button type="button" on.click={on.close()}>"Close"</button>
+      if is_free { <button class="primary">"Reserve viewing and key"</button> }
+    </footer>
+  </form>
 }
 
 view ManagerButtons(home: ListedHome) {

@@ -44,3 +44,9 @@ pub fn gap_rule(travel: Int, longest_wait: Int) -> Text {
 
   "Viewings have to be at most {longest_wait} minutes apart for a doorstep handover, or at least {2 * travel} for the key to go through the office."
 }
+
+// As in "Ann, Bo and Cy".
+pub fn in_a_list(names: [Text]) -> Text {
+  last = names.last() else return ""
+  if names.size == 1 { last } else { "{names[..names.size - 1].join(", ")} and {last}" }
+}

@@ -1,0 +1,106 @@
+// Choosing when a viewing starts, whether it's new or is being moved.
+import time
+import widgets/dialog
+import ../../share/booking { Appointment, Length }
+import ../../share/clock { date_text, time_text }
+import ../../src/availability { Opening, Openings, Outlook }
+import ./day_picker { DayPicker }
+import ./key_steps { KeySteps }
+import ./wording { day_heading, in_a_list }
+
+const usual_lengths: List<Length> = [20, 30, 45, 60, 90, 120]
+
+// Picking a time opens a dialog with its instructions, or with why it can't be had. `confirm` draws
+// the form in that dialog, and is told whether the time is still free.
+pub view TimePicker(
+  found: Openings,
+  edit start: Int?,
+  on.day: time.Date,
+  on.length: Length,
+  confirm: view(Appointment, Bool),
+) {
+  <DayPicker
+    date={found.date}
+    today={found.today}
+    notes={found.open_weekdays.map(is_open => Text(if is_open { "" } else { "Closed" }))}
+    on.pick={on.day(value)}
+  />
+  <div class="card stack">
+    <div class="row">
+      <h2>{day_heading(found.date, found.today)}</h2>
+      <label class="length end">
+        "Length"
+        <select value={found.length} on.change={on.length(value)}>
+          for length in Set.of(usual_lengths + [found.length]) key length {
+            <option value={length}>"{length} minutes"</option>
+          }
+        </select>
+      </label>
+    </div>
+    if found.obstacle is some(reason) {
+      <p class="empty">{reason}</p>
+    } else {
+      <StartGrid openings={found.openings} on.pick={@start = value}/>
+    }
+  </div>
+  if @start is some(minute) {
+    wanted = Appointment { date: found.date, start: minute, length: found.length }
+    outlook = found.openings.first_where(it => it.start == minute)?.outlook
+      else Outlook.refused(found.obstacle else "That time has already passed.")
+    <dialog.Dialog aria-label="This time" on.close={@start = none}>
+      <div class="stack">
+        <h2>"{date_text(wanted.date)}, {wanted.span_text()}"</h2>
+        <Prospect outlook={outlook}/>
+        confirm(wanted, outlook is :free(_))
+      </div>
+    </dialog.Dialog>
+  }
+}
+
+view StartGrid(openings: [Opening], on.pick: Int) {
+  <ul class="legend">
+    <li><i class="office"></i>"Key goes by the office"</li>
+    <li><i class="door"></i>"Doorstep handover"</li>
+    <li><i class="refused"></i>"Not possible (choose it to see why)"</li>
+  </ul>
+  <div class="starts" role="group" aria-label="Start time">
+    for opening in openings {
+      kind = kind_of(opening.outlook)
+      <button
+        class="plain {kind.name}"
+        style.--column="{opening.start % 60 / 5 + 1}"
+        style.--narrow-column="{opening.start % 30 / 5 + 1}"
+        aria-label="{time_text(opening.start)}{kind.aside}"
+        on.click={on.pick(opening.start)}
+      >
+        {time_text(opening.start)}
+      </button>
+    }
+  </div>
+}
+
+table Kind | aside: Str {
+  office   | ""
+  door     | ", doorstep handover"
+  refused  | ", not possible"
+}
+
+fn kind_of(outlook: Outlook) -> Kind {
+  :free(preview) = outlook else return :refused
+  plan = preview.instructions
+  if plan.collect.party is :office and plan.give.party is :office { :office } else { :door }
+}
+
+view Prospect(outlook: Outlook) {
+  match outlook {
+    :refused(reason) => <p class="alert danger" role="status">{reason}</p>
+    :free(preview) => {
+      <KeySteps plan={preview.instructions}/>
+      if not preview.colleagues.is_empty() {
+        <p class="alert warning">
+          "This changes the handover for {in_a_list(preview.colleagues)}, who will see it flagged."
+        </p>
+      }
+    }
+  }
+}
