@@ -58,3 +58,5 @@
 
 .legend { display: flex; flex-wrap: wrap; gap: .25rem 1.25rem; margin: 0; padding: 0; list-style: none; font-size: .85rem; color: var(--muted-foreground) }
 .legend li { display: flex; align-items: center; gap: .4rem; margin: 0 }
+a.quiet { color: inherit; text-decoration: none }
+a.quiet:hover { text-decoration: underline }

@@ -69,7 +69,7 @@ export mutation move(user: User, edit db: State, edit tx: Tx, id: Text, wanted: 
 }
 
 // The viewing as the manager saw it when they chose someone for it.
-pub data Assignment { id: Text, agent: Text, date: time.Date, start: Int, end: Int }
+pub data Assignment { id: Text, agent_id: Text, date: time.Date, start: Int, end: Int }
 
 export mutation reassign(
   user: User,
@@ -81,14 +81,21 @@ export mutation reassign(
   id = seen.value.id
   placed = amendable(db, user, id, :reassign, tx.now)
   (slot, date) = (placed.slot(), placed.date)
-  agent = name_of(db, slot.agent_id)
-  seen.check_unchanged(Assignment { id, agent, date, start: slot.start, end: slot.end })
+  seen.check_unchanged(Assignment {
+    id,
+    agent_id: slot.agent_id,
+    date,
+    start: slot.start,
+    end: slot.end,
+  })
+
   if not (tx.members.get(agent_id) is some(member) and not member.disabled and not member.invited) {
     fail calls.invalid("Choose someone who can sign in.", field: "agent_id")
   }
 
   day = Planner(db, user.id, placed.home_id, date, tx.now).with_agent(db, id, agent_id)
-  given = "{agent}'s {span_text(slot.start, slot.end)} to {name_of(db, agent_id)}"
+  given =
+    "{name_of(db, slot.agent_id)}'s {span_text(slot.start, slot.end)} to {name_of(db, agent_id)}"
   flags.save_day(
     edit db,
     edit tx,

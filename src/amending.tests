@@ -11,7 +11,7 @@ with scenarios
 pub fn assignment(client: TestClient, id: Str) -> Seen<Assignment> {
   viewing = client.send(Server.viewings.one(id))
   (start, end) = (viewing.instructions.start, viewing.instructions.end)
-  Seen.of(Assignment { id, agent: viewing.agent, date: viewing.date, start, end })
+  Seen.of(Assignment { id, agent_id: viewing.agent_id, date: viewing.date, start, end })
 }
 
 fn give(staff: Team, id: Str, name: Str) {

@@ -20,6 +20,7 @@ pub data Viewing {
   address: Text,
   area: Text,
   date: time.Date,
+  agent_id: Text,
   agent: Text,
   is_mine: Bool,
   is_flagged: Bool,
@@ -48,6 +49,7 @@ pub fn shown(db: State, user: User, placed: Placed, clock: OfficeTime) -> Viewin
     address: listing.address,
     area: listing.area,
     date: placed.date,
+    agent_id: slot.agent_id,
     agent: name_of(db, slot.agent_id),
     is_mine: slot.agent_id == user.id,
     is_flagged: db.flags.has((slot.agent_id, slot.id)),

@@ -7,9 +7,11 @@ import ./agenda_screen
 import ./home_screen
 import ./homes_screen
 import ./listing_screens
+import ./move_screen
 import ./people_screen
 import ./reset_screens
 import ./sign_in { SignInForm }
+import ./viewing_screen
 
 // The page's settings, which an ordinary app leaves as they are.
 const config = site.Config {}

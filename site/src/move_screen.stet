@@ -1,0 +1,49 @@
+// Choosing a new time for a viewing.
+import router
+import time
+import widgets/toasts
+import ../../share/booking { Length }
+import ../../share/clock { date_text, span_text }
+import ../../src/amending
+import ../../src/availability
+import ../../src/viewings
+import ./shell { Shell }
+import ./time_picker { TimePicker }
+
+view MoveScreen(
+  id: Text,
+  edit day: time.Date? = none,
+  edit length: Length? = none,
+) at "/viewings/{id}/move" in Shell {
+  live viewing = await Server.viewings.one(id)
+  live found = await Server.availability.for_move(id, @day, @length)
+  live plan = @viewing.instructions
+  var start: Int? = none
+
+  <title>"Move a viewing"</title>
+  <header>
+    <hgroup>
+      <h1>"Move your viewing"</h1>
+      <p>
+        "{@viewing.address}, now {date_text(@viewing.date)}, {span_text(@plan.start, @plan.end)}"
+      </p>
+    </hgroup>
+    <a class="button" href="/viewings/{id}">"Leave it as it is"</a>
+  </header>
+  <TimePicker found={@found} start={edit @start} on.day={@day = value} on.length={@length = value}>
+    view confirm(wanted, is_free) {
+      <form
+        on.submit={
+          await Server.amending.move(id, wanted)
+          toasts.show("The viewing and its key are moved.", kind: :success)
+          router.push("/viewings/{id}")
+        }
+      >
+        <footer>
+          <button type="button" on.click={@start = none}>"Close"</button>
+          if is_free { <button class="primary">"Move it here"</button> }
+        </footer>
+      </form>
+    }
+  </TimePicker>
+}

@@ -1,0 +1,89 @@
+// The forms on a viewing's screen.
+import calls
+import editing { Draft }
+import widgets/dialog
+import ../../share/booking { Buyer }
+import ../../src/amending { Assignment }
+import ../../src/people
+import ../../src/viewings { Viewing }
+import ./layout { Field }
+
+pub view BuyerCard(id: Text, buyer: Buyer, may_edit: Bool) {
+  var is_editing = false
+
+  <div class="card stack">
+    <div class="row">
+      <h2>"The buyer"</h2>
+      if may_edit and not @is_editing {
+        <button class="ghost small end" on.click={@is_editing = true}>"Edit details"</button>
+      }
+    </div>
+    if @is_editing {
+      <BuyerEditor id={id} buyer={buyer} on.close={@is_editing = false}/>
+    } else {
+      <p class="two-lines as-typed"><b>{buyer.name}</b><span>{buyer.contact}</span></p>
+      if not buyer.notes.is_blank() { <p class="as-typed">{buyer.notes}</p> }
+      <small class="muted">
+        "Only this viewing's agent and the managers can see these details."
+      </small>
+    }
+  </div>
+}
+
+view BuyerEditor(id: Text, buyer: Buyer, on.close) {
+  var draft = Draft.of(buyer)
+
+  <form
+    edits={edit @draft}
+    key={id}
+    on.submit={
+      await Server.amending.update_buyer(id, form)
+      on.close()
+    }
+  >
+    <Field label="Buyer's name" value={edit @draft.name} required autofocus/>
+    <Field label="Phone or email" value={edit @draft.contact}/>
+    <label>"Notes" <textarea value={edit @draft.notes}></textarea></label>
+    <footer>
+      <button type="button" on.click={on.close()}>"Discard"</button>
+      <button class="primary">"Save"</button>
+    </footer>
+  </form>
+}
+
+pub view ReassignDialog(viewing: Viewing, on.close) {
+  live everyone = Server.people.list()
+  live decision = calls.deciding_on(Assignment {
+    id: viewing.id,
+    agent_id: viewing.agent_id,
+    date: viewing.date,
+    start: viewing.instructions.start,
+    end: viewing.instructions.end,
+  })
+
+  <dialog.Dialog aria-label="Give to someone else" on.close={on.close()}>
+    <form
+      on.submit={
+        await Server.amending.reassign(@decision.seen, form)
+        on.close()
+      }
+    >
+      <h2>"Give to someone else"</h2>
+      <p>"{viewing.agent}, the new agent and anyone they hand over with will see it flagged."</p>
+      <label>
+        "New agent"
+        <select name="agent_id" required>
+          <option value="">"Choose…"</option>
+          for person in @everyone else [] {
+            if person.is_invited or person.is_disabled or person.id == viewing.agent_id { continue }
+            <option value={person.id}>{person.name}</option>
+          }
+        </select>
+      </label>
+      <footer>
+        <button type="button" on.click={on.close()}>"Close"</button>
+        <button class="primary">"Give it to them"</button>
+      </footer>
+    </form>
+  </dialog.Dialog>
+}

@@ -1,0 +1,105 @@
+// One viewing, with what its agent or a manager can do to it.
+import calls
+import icons { Icon }
+import router
+import widgets/dialog
+import widgets/toasts
+import ../../share/clock { date_text, span_text }
+import ../../src/amending
+import ../../src/cancelling { Cancellation }
+import ../../src/flags
+import ../../src/homes
+import ../../src/viewings
+import ./agenda_screen { Badges }
+import ./flag_card { FlagCard }
+import ./key_steps { KeySteps }
+import ./shell { Shell }
+import ./viewing_forms { BuyerCard, ReassignDialog }
+import ./wording { dotted }
+
+view ViewingScreen(id: Text) at "/viewings/{id}" in Shell {
+  live viewing = await Server.viewings.one(id)
+  live allowed = await Server.amending.allowed(id)
+  live cancellation = await Server.cancelling.offer(id)
+  live flags = await Server.flags.mine()
+  live home = Server.homes.one(@viewing.home_id)
+  live plan = @viewing.instructions
+  var is_reassigning = false
+
+  <title>"Viewing at {@viewing.address}"</title>
+  <header>
+    <hgroup>
+      <h1>
+        <a class="quiet" href="/homes/{@viewing.home_id}?day={@viewing.date}">{@viewing.address}</a>
+      </h1>
+      <p>{dotted([date_text(@viewing.date), span_text(@plan.start, @plan.end), @viewing.agent])}</p>
+    </hgroup>
+    <div class="row">
+      if @allowed.may_reassign {
+        <button on.click={@is_reassigning = true}>
+          <Icon name={icons.users}/>"Give to someone else"
+        </button>
+      }
+      if @allowed.may_move {
+        <a class="button" href="/viewings/{id}/move"><Icon name={icons.calendar_clock}/>"Move"</a>
+      }
+      if @cancellation is some(offer) { <CancelButton offer={offer}/> }
+    </div>
+  </header>
+  for flag in @flags if flag.mark.viewing_id == id key flag.mark.viewing_id {
+    <FlagCard flag={flag}/>
+  }
+  if @plan.is_key_duty {
+    <p class="alert">
+      "The visit is cancelled, but the key still has to pass through these hands. If it hasn't left yet, this duty ends by itself as soon as a viewing next to it is moved or cancelled, or someone reserves this time."
+    </p>
+  }
+  <div class="card stack viewing">
+    <div class="row">
+      <h2>
+        if @viewing.is_mine { "Your instructions" } else { "{@viewing.agent}'s instructions" }
+      </h2>
+      <Badges viewing={@viewing}/>
+    </div>
+    <KeySteps plan={@plan} buyer={@viewing.buyer?.name}/>
+  </div>
+  <div class="columns">
+    if @viewing.buyer is some(buyer) {
+      <BuyerCard id={id} buyer={buyer} may_edit={@allowed.may_edit_buyer}/>
+    }
+    if @home?.listing.notes is some(notes) and not notes.is_blank() {
+      <div class="card stack"><h2>"About the home"</h2><p class="as-typed">{notes}</p></div>
+    }
+  </div>
+  if @is_reassigning {
+    <ReassignDialog viewing={@viewing} on.close={@is_reassigning = false}/>
+  }
+}
+
+view CancelButton(offer: Cancellation) {
+  live decision = calls.deciding_on(offer)
+  live consequence = if offer.leaves_key_duty {
+    "The visit will be cancelled, but the key can't do without you. You'll keep a key duty, to take it and pass it on at the same times, for as long as it's needed."
+  } else {
+    "The key is released, and anyone whose handover changes will see it flagged."
+  }
+
+  <button
+    class="danger"
+    on.click={
+      if await dialog.confirm(
+        "Cancel this viewing?",
+        detail: @consequence,
+        accept: "Yes, cancel it",
+        decline: "Keep it",
+        is_destructive: true,
+      ) {
+        await Server.cancelling.cancel(@decision.seen)
+        toasts.show("The viewing is cancelled.")
+        router.replace("/")
+      }
+    }
+  >
+    "Cancel viewing"
+  </button>
+}

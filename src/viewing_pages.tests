@@ -1,0 +1,98 @@
+// A viewing's own screen.
+import test_tabs { css }
+import server/scenarios { becomes_true }
+import ./cancelling { chain }
+import ./main { play }
+import ./team { Team, plans }
+
+with scenarios, test_tabs
+
+test "an agent cancels their viewing, after being asked" {
+  play(() => {
+    Team { ann, mill, .. } = Team()
+    _ = team.reserve(ann, mill, "10:00")
+    tab = ann.open_tab("/")
+    tab.click("3 Mill Lane")
+    tab.click("Cancel viewing")
+    expect tab.has_text(css("dialog"), "The key is released")
+    tab.click("Keep it")
+    expect plans(ann).size == 1
+    tab.click("Cancel viewing")
+    tab.click("Yes, cancel it")
+    expect tab.address() == "/"
+      and tab.is_visible("The viewing is cancelled.")
+      and plans(ann).is_empty()
+  })
+}
+
+test "the middle agent is warned of the key duty, even one that arises while they're being asked" {
+  play(() => {
+    Team { ann, bo, cy, mill, .. } = Team()
+    _ = team.reserve(ann, mill, "10:00")
+    tab = bo.open_tab("/viewings/{team.reserve(bo, mill, "10:30")}")
+    tab.click("Cancel viewing")
+    _ = team.reserve(cy, mill, "11:00")
+    tab.click("Yes, cancel it")
+    expect plans(bo) == ["Ann 10:30 > Cy 11:00"] and tab.has_text(css("body"), "has changed")
+    tab.click("Cancel viewing")
+    expect tab.has_text(css("dialog"), "You'll keep a key duty")
+    tab.click("Yes, cancel it")
+    expect tab.address() == "/" and tab.is_visible("Key duty")
+  })
+}
+
+test "each person is offered just what they may do, and only some see the buyer" {
+  play(() => {
+    Team { manager, ann, bo, mill, .. } = Team()
+    id = team.reserve(ann, mill, "10:00")
+    things = ["Cancel viewing", "Move", "Edit details", "Give to someone else", "Mr Shah"]
+    seen = [copy ann, copy bo, copy manager].map(person => {
+      tab = person.open_tab("/viewings/{id}")
+      things.filter(thing => tab.is_visible(thing)).join(", ")
+    })
+
+    expect seen
+      == ["Cancel viewing, Move, Edit details, Mr Shah", "", "Give to someone else, Mr Shah"]
+    expect bo.open_tab("/viewings/{id}/move").is_visible("You can move only your own viewings.")
+  })
+}
+
+test "an agent moves a viewing, which doesn't get in its own way, and corrects its buyer" {
+  play(() => {
+    Team { ann, mill, .. } = Team()
+    tab = ann.open_tab("/viewings/{team.reserve(ann, mill, "10:00")}")
+    tab.click("Move")
+    tab.type("Length", "45")
+    tab.click("10:15")
+    tab.click("Move it here")
+    expect plans(ann) == ["office 09:55 > office 11:20"]
+    tab.click("Edit details")
+    tab.type("Buyer's name", "Dr Shah")
+    tab.click("Save")
+    expect tab.texts(css(".steps p"))[1] == "10:15–11:00 Show Dr Shah round"
+  })
+}
+
+test "the middle of a chain is offered no times on another day" {
+  play(() => {
+    staff = Team()
+    tab = staff.bo.open_tab("/viewings/{chain(staff)[1]}/move")
+    tab.click("Wed 3 Mar")
+    expect tab.has_text(css(".empty"), "It can't move to another day. That leaves 30 minutes")
+  })
+}
+
+test "a manager gives a viewing to another agent, whose screens both follow" {
+  play(() => {
+    Team { manager, ann, bo, mill, .. } = Team()
+    tab = manager.open_tab("/viewings/{team.reserve(ann, mill, "10:00")}")
+    (anns, bos) = (ann.open_tab("/"), bo.open_tab("/"))
+    tab.click("Give to someone else")
+    expect tab.texts(css("option")) == ["Choose…", "Office manager", "Bo", "Cy"]
+    tab.type("New agent", "Bo")
+    tab.click("Give it to them")
+    expect tab.is_visible("Bo's instructions") and tab.is_visible("Change not seen yet")
+    expect becomes_true(5s, () => anns.is_visible("This viewing is no longer yours."))
+    expect becomes_true(5s, () => bos.is_visible("This is now yours."))
+  })
+}
