@@ -60,3 +60,4 @@
 .legend li { display: flex; align-items: center; gap: .4rem; margin: 0 }
 a.quiet { color: inherit; text-decoration: none }
 a.quiet:hover { text-decoration: underline }
+.key-note { color: var(--brass); font-weight: 600 }

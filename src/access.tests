@@ -20,6 +20,7 @@ test "each route keeps users apart" with scenarios {
     :shared("/_calls/homes/one"),
     :shared("/_calls/reserving/reserve"),
     :shared("/_calls/viewings/one"),
+    :shared("/_calls/diary/day"),
     :shared("/_calls/availability/for_new"),
     :shared_reply("/_calls/availability/for_move"),
     :shared("/_calls/office/clock"),

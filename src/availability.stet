@@ -7,6 +7,7 @@ import ../share/listing { Listing }
 import ./access
 import ./account { name_of }
 import ./amending
+import ./diary { Lane }
 import ./flags
 import ./office { OfficeTime }
 import ./planner { Planner }
@@ -22,10 +23,10 @@ pub data Opening { key start: Int, outlook: Outlook }
 
 // `obstacle` says why there are no openings, if there aren't.
 pub data Openings {
-  home_id: Text,
+  lane: Lane,
   date: time.Date,
   length: Length,
-  today: time.Date,
+  now: OfficeTime,
   open_weekdays: List<Bool>,
   openings: List<Opening> = [],
   obstacle: Text? = none,
@@ -83,10 +84,10 @@ fn first_open_date(listing: Listing, now: OfficeTime, length: Length) -> time.Da
 
 fn openings(db: State, planner: Planner, home_id: Str, id: Str, length: Length) -> Openings {
   var found = Openings {
-    home_id,
+    lane: diary.lane(db, planner.user_id, home_id, planner.home, planner.date, planner.now),
     date: planner.date,
     length,
-    today: planner.now.date,
+    now: planner.now,
     open_weekdays: planner.home.listing.week.map(hours => hours is not none),
   }
 

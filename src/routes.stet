@@ -6,6 +6,7 @@ import ./account_mail
 import ./amending
 import ./availability
 import ./cancelling
+import ./diary
 import ./flags
 import ./homes
 import ./office
@@ -28,6 +29,7 @@ pub fn add(edit router: backend.Router) {
   amending.add_routes(edit router)
   availability.add_routes(edit router)
   cancelling.add_routes(edit router)
+  diary.add_routes(edit router)
   flags.add_routes(edit router)
   homes.add_routes(edit router)
   office.add_routes(edit router)

@@ -4,6 +4,7 @@ import site
 import ./layout { Lobby }
 import ./account_screen
 import ./agenda_screen
+import ./diary_screen
 import ./home_screen
 import ./homes_screen
 import ./listing_screens

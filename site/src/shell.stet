@@ -4,6 +4,7 @@ import icons { Icon }
 import router
 import widgets/dialog
 import widgets/toasts
+import widgets/tooltips
 import ../../src/account
 import ../../src/flags
 import ./layout { Layout }
@@ -26,6 +27,9 @@ pub view Shell(children: view()) in Layout {
             <span class="count" title="Changes to acknowledge">{@flags.size}</span>
           }
         </a>
+        <a href="/diary" aria-current={current("diary")}>
+          <Icon name={icons.calendar_days}/>"Diary"
+        </a>
         <a href="/homes" aria-current={current("homes")}><Icon name={icons.house}/>"Homes"</a>
         if @me.is_manager {
           <a href="/people" aria-current={current("people")}><Icon name={icons.users}/>"Team"</a>
@@ -43,6 +47,7 @@ pub view Shell(children: view()) in Layout {
   </div>
   <dialog.ConfirmDialog/>
   <toasts.ToastList/>
+  <tooltips.Tooltips/>
 }
 
 // The server refuses anyone else too. This saves them from filling in a form first.

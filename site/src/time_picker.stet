@@ -6,6 +6,7 @@ import ../../share/clock { date_text, time_text }
 import ../../src/availability { Opening, Openings, Outlook }
 import ./day_picker { DayPicker }
 import ./key_steps { KeySteps }
+import ./timeline { Timeline }
 import ./wording { day_heading, in_a_list }
 
 const usual_lengths: List<Length> = [20, 30, 45, 60, 90, 120]
@@ -21,13 +22,13 @@ pub view TimePicker(
 ) {
   <DayPicker
     date={found.date}
-    today={found.today}
+    today={found.now.date}
     notes={found.open_weekdays.map(is_open => Text(if is_open { "" } else { "Closed" }))}
     on.pick={on.day(value)}
   />
   <div class="card stack">
     <div class="row">
-      <h2>{day_heading(found.date, found.today)}</h2>
+      <h2>{day_heading(found.date, found.now.date)}</h2>
       <label class="length end">
         "Length"
         <select value={found.length} on.change={on.length(value)}>
@@ -37,6 +38,14 @@ pub view TimePicker(
         </select>
       </label>
     </div>
+    if not found.lane.visits.is_empty() {
+      <Timeline
+        lanes={[copy found.lane]}
+        now={if found.date == found.now.date { some(found.now.minute) } else { none }}
+      >
+        view label(_) { <b>"Already reserved"</b> }
+      </Timeline>
+    }
     if found.obstacle is some(reason) {
       <p class="empty">{reason}</p>
     } else {
