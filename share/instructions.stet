@@ -4,6 +4,7 @@ import ./clock { Minute }
 // Whom the key comes from or goes to. An agent with two viewings in a row keeps it.
 pub type Party = office | same_agent | colleague(name: Text)
 
-pub data Step { at: Minute, party: Party }
+// `phone` is the colleague's, if they've given one.
+pub data Step { at: Minute, party: Party, phone: Text = "" }
 
 pub data Instructions { start: Minute, end: Minute, is_key_duty: Bool, collect: Step, give: Step }

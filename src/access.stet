@@ -59,12 +59,13 @@ pub fn viewing(db: State, user: User, id: Str, action: ViewingAction) -> Placed 
   placed
 }
 
-pub fn own_viewings(db: State, user: User, first_date: time.Date) -> List<Placed> {
+// Everyone in the office may know where a colleague is going.
+pub fn viewings_of(db: State, agent_id: Str, first_date: time.Date) -> List<Placed> {
   var found = List<Placed>()
-  for row in db.key_days.all_by(it => it.agent).under(user.id).from((user.id, first_date)) {
+  for row in db.key_days.all_by(it => it.agent).under(agent_id).from((Text(agent_id), first_date)) {
     ((date, home_id), day) = (row.key(), row.value())
     for position, slot in day.slots {
-      if slot.agent_id == user.id { found.push(Placed { date, home_id, day, position }) }
+      if slot.agent_id == agent_id { found.push(Placed { date, home_id, day, position }) }
     }
   }
 

@@ -1,4 +1,5 @@
 // Signing in, and a user's own account.
+import calls { Edit }
 import server/backend { Password, Session, User }
 import ./access
 import ./state { database, State }
@@ -7,10 +8,27 @@ pub type UserName = state.UserName
 
 pub fn name_of(db: State, user_id: Str) -> Text { db.names.get(user_id) else "" }
 
-pub data Me { name: Text, is_manager: Bool }
+pub fn phone_of(db: State, user_id: Str) -> Text { db.phones.get(user_id) else "" }
+
+// What colleagues are shown of someone.
+pub data Profile { name: UserName, phone: state.Phone }
+
+pub data Me { profile: Profile, is_manager: Bool }
+
+fn profile_of(db: State, user: User) -> Profile {
+  name = db.names.get(user.id) else panic("an account is given a name when it's added")
+  Profile { name, phone: db.phones.get(user.id) else "" }
+}
 
 export query me(user: User, db: State) -> Me {
-  Me { name: name_of(db, user.id), is_manager: access.is_manager(user) }
+  Me { profile: profile_of(db, user), is_manager: access.is_manager(user) }
+}
+
+export mutation update_profile(user: User, edit db: State, change: Edit<Profile>) -> Profile {
+  profile = change.over(profile_of(db, user))
+  db.names.put(user.id, profile.name)
+  db.phones.put(user.id, profile.phone)
+  profile
 }
 
 export mutation sign_in(edit session: Session, email: Text, password: Password) by anyone {

@@ -67,3 +67,18 @@ test "a key duty is shown as one, and so is its end" {
     expect becomes_true(5s, () => tab.is_visible("You're no longer needed for the key."))
   })
 }
+
+test "a handover has the colleague's own name and number" {
+  play(() => {
+    staff = Team()
+    _ = chain(staff)
+    account = staff.ann.open_tab("/account")
+    account.type("Name", "Ann Lee")
+    account.type("Mobile", "07700 900456")
+    account.click("Save details")
+    tab = staff.bo.open_tab("/")
+    expect tab.texts(css(".steps p"))[0]
+      == "10:30 Get the key from Ann Lee at the door 07700 900456"
+    expect tab.attribute(css(".steps a"), "href") == "tel:07700900456"
+  })
+}

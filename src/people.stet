@@ -3,15 +3,17 @@
 //
 // Nothing here sets a password or an address, since whoever can do that can sign in as anyone, and
 // read what's private to them. People choose their own passwords, by a link that's mailed to them.
-import server/backend { After, Staff, Tx }
+import server/backend { After, Now, Staff, Tx }
 import server/members
 import server/password_reset
 import ./account
 import ./account { UserName }
 import ./account_mail
+import ./office
 import ./roles
 import ./roles { Role }
 import ./state { database, State }
+import ./viewings
 
 // If the role went to whoever joined first, a stranger could take over a new server. If no
 // manager can sign in, a new ADMIN_EMAIL adds another, who can then disable the old ones.
@@ -33,17 +35,21 @@ pub data Person {
   is_invited: Bool,
   is_disabled: Bool,
   may_change: Bool,
+  viewings_to_come: Int,
 }
 
-export query list(staff: Staff) -> List<Person> {
+export query list(staff: Staff, now: Now) -> List<Person> {
+  db = database.state()
+  clock = office.time_at(db, now)
   database.members().list().items.map(member => Person {
     id: member.id,
-    name: account.name_of(database.state(), member.id),
+    name: account.name_of(db, member.id),
     email: member.name,
     role: roles.with_rank(member.role),
     is_invited: member.invited,
     is_disabled: member.disabled,
     may_change: member.id != staff.id,
+    viewings_to_come: viewings.count_to_come(db, member.id, clock),
   })
 }
 

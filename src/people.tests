@@ -1,10 +1,11 @@
-import test_tabs { open_tab }
-import server/scenarios { TestClient, anonymous, checkpoint }
+import test_tabs { css }
+import server/scenarios { TestClient, anonymous, checkpoint, wait }
 import ./account { mailed_code, signed_in }
 import ./main { play }
 import ./people
 import ./reset
 import ./roles { Role }
+import ./team { Team, monday }
 
 // Returns someone whom the manager has invited, and their account's id.
 pub fn invited(name: Str, role: Role = :agent) -> (TestClient, Text) {
@@ -32,9 +33,11 @@ test "a manager invites another, demotes them, and disables them" with scenarios
 
     ann = signed_in("ann")
     expect ann.send(Server.people.list()).size == 2
-    office.click("Make ann@example.com agent")
+    office.click("Change ann@example.com")
+    office.click("Make agent")
     expect ann.send(Server.people.list()) fails e and e.kind is :forbidden
-    office.click("Disable ann@example.com")
+    office.click("Change ann@example.com")
+    office.click("Disable")
     expect ann.send(Server.people.list()) fails e and e.kind is :signed_out
   })
 }
@@ -57,5 +60,28 @@ test "a manager can disable another, even the first, but not themselves" with sc
     ann.send(Server.people.set_disabled(id_of(ann, "admin"), true))
     expect first.send(Server.people.list()) fails e and e.kind is :signed_out
     expect ann.send(Server.people.set_disabled(ann_id, true)) fails e and e.kind is :forbidden
+  })
+}
+
+test "a manager sees how many viewings each person still has to do" with scenarios, test_tabs {
+  play(() => {
+    Team { manager, ann, cy, mill, .. } = Team()
+    _ = (team.reserve(ann, mill, "09:30", monday), team.reserve(ann, mill, "14:00", monday))
+    _ = (team.reserve(ann, mill, "10:00"), team.reserve(cy, mill, "14:00"))
+    wait(1h)
+    cells = manager.open_tab("/people").texts(css("tbody td:nth-child(3)"))
+    expect cells == ["2", "0", "1", "0"]
+    expect ann.open_tab("/people").is_visible("This page is for the office manager.")
+  })
+}
+
+test "a manager sets the office's time zone" with scenarios, test_tabs {
+  play(() => {
+    tab = signed_in("admin").open_tab("/people")
+    expect tab.value("Time zone") == "Europe/London"
+    tab.type("Time zone", "Pacific/Honolulu")
+    tab.click("Save time zone")
+    tab.click("Diary")
+    expect tab.is_visible("Today, Sunday 28 February")
   })
 }

@@ -16,6 +16,8 @@ import ./roles { Role }
 pub type UserName = Text
   where not it.is_blank() and it.char_count() <= 100, "Enter a name of up to 100 characters."
 
+pub type Phone = Text where it.char_count() <= 30, "Enter a number of up to 30 characters."
+
 pub data Home { listing: Listing, is_on_market: Bool = true }
 
 pub fn Home.terms(self) -> Terms {
@@ -46,7 +48,8 @@ pub type State {
 
   // By user id. Show these to others, and not email addresses.
   pub names: store.Table<Text, UserName> = store.Table(),
-  pub homes: store.Table<Text, Home> = store.Table(),  // by id
+  pub phones: store.Table<Text, Phone> = store.Table(),  // by user id
+  pub homes: store.Table<Text, Home> = store.Table(),    // by id
 
   // Handovers aren't saved. They're worked out from the day, so they can't fall out of step with
   // it.
@@ -78,11 +81,14 @@ pub State is saved_state.Stored {
   // This runs after every change, whichever mutation or job made it. If a rule is broken, nothing
   // is saved. A rule with a `proved require` is also proved for every mutation.
   fn rules(before: State, after: State, edit tx: saved_state.Tx) {
-    State { time_zone, names, homes, key_days, buyers, flags } = after
+    State { time_zone, names, phones, homes, key_days, buyers, flags } = after
     is_manager = tx.role >= Role.manager.rank()
 
     only_own_name = names.all_changes(before.names, (member_id, _, _) => member_id == tx.user_id)
     tx.guard_rule("only a manager can set someone else's name", only_own_name or is_manager)
+
+    only_own_phone = phones.all_changes(before.phones, (member_id, _, _) => member_id == tx.user_id)
+    tx.guard_rule("nobody sets someone else's phone number", only_own_phone)
 
     manager_lists = homes.all_changes(before.homes, (_, _, _) => is_manager)
     kept_manager_lists = tx.keeps_rule("only a manager lists or changes a home", manager_lists)

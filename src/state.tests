@@ -119,3 +119,8 @@ test "nobody acknowledges a change for someone else" {
   expect broken_rule("ann", db => db.flags.remove(("ann", anns.id))) is none
   expect broken_rule("bo", each(0, manager), db => db.flags.remove(("ann", anns.id))) is not none
 }
+
+test "nobody sets someone else's phone number" {
+  expect broken_rule("ann", db => db.phones.put("ann", "0111")) is none
+  expect broken_rule("bo", each(0, manager), db => db.phones.put("ann", "0111")) is not none
+}

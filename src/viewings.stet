@@ -2,9 +2,9 @@
 import time
 import server/backend { Now, User }
 import ../share/booking { Buyer }
-import ../share/instructions { Instructions, Party, Step }
+import ../share/instructions { Instructions, Step }
 import ./access { Placed }
-import ./account { name_of }
+import ./account { name_of, phone_of }
 import ./key_day { Handover, KeyDay, Slot }
 import ./office { OfficeTime }
 import ./state { State }
@@ -32,7 +32,7 @@ pub data Viewing {
 // The user's viewings from today on, in order.
 export query mine(user: User, db: State, now: Now) -> List<Viewing> {
   clock = office.time_at(db, now)
-  access.own_viewings(db, user, clock.date)
+  access.viewings_of(db, user.id, clock.date)
     .map(placed => shown(db, user, placed, clock))
     .sorted_by(viewing => (viewing.date, viewing.instructions.start))
 }
@@ -77,11 +77,16 @@ pub fn instructions_for(db: State, duty: key_day.Duty) -> Instructions {
 }
 
 fn step_for(db: State, slot: Slot, handover: Handover) -> Step {
-  party: Party = match handover.agent_id {
-    none => :office
-    some(id) if id == slot.agent_id => :same_agent
-    some(id) => :colleague(name_of(db, id))
+  at = handover.at
+  match handover.agent_id {
+    none => Step { at, party: :office }
+    some(id) if id == slot.agent_id => Step { at, party: :same_agent }
+    some(id) => Step { at, party: :colleague(name_of(db, id)), phone: phone_of(db, id) }
   }
+}
 
-  Step { at: handover.at, party }
+// Key duties count too, since someone has to do them.
+pub fn count_to_come(db: State, agent_id: Str, clock: OfficeTime) -> Int {
+  access.viewings_of(db, agent_id, clock.date)
+    .count(placed => placed.slot().start > clock.on(placed.date))
 }

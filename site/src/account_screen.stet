@@ -1,22 +1,53 @@
 // A user's own account.
-import ../../src/account
+import editing { Draft }
+import widgets/toasts
+import ../../src/account { Profile }
 import ./layout { Field }
 import ./shell { Shell }
 
 view AccountScreen() at "/account" in Shell {
-  var is_changed = false
+  live me = await Server.account.me()
 
   <title>"Your account"</title>
   <h1>"Your account"</h1>
+  <div class="columns">
+    <ProfileForm profile={@me.profile}/>
+    <PasswordForm/>
+  </div>
+}
+
+view ProfileForm(profile: Profile) {
+  var draft = Draft.of(profile)
+
+  <form
+    class="card"
+    edits={edit @draft}
+    key={1}
+    on.submit={
+      await Server.account.update_profile(form)
+      toasts.show("Your details are saved.", kind: :success)
+    }
+  >
+    <h2>"Your details"</h2>
+    <Field label="Name" value={edit @draft.name} required autocomplete="name"/>
+    <Field label="Mobile" type="tel" value={edit @draft.phone} autocomplete="tel"/>
+    <small class="muted">
+      "Colleagues see these with each of your handovers, in case one of you is late."
+    </small>
+    <footer><button class="primary">"Save details"</button></footer>
+  </form>
+}
+
+view PasswordForm() {
   <form
     class="card"
     on.submit={
-      @is_changed = false
       await Server.account.change_password(form)
       form.reset()
-      @is_changed = true
+      toasts.show("Your password has been changed.", kind: :success)
     }
   >
+    <h2>"Password"</h2>
     <Field
       label="Current password"
       name="old_password"
@@ -31,9 +62,6 @@ view AccountScreen() at "/account" in Shell {
       required
       autocomplete="new-password"
     />
-    <button class="primary">"Change password"</button>
-    <p role="status">
-      if @is_changed { "Your password has been changed." }
-    </p>
+    <footer><button>"Change password"</button></footer>
   </form>
 }

@@ -26,7 +26,10 @@ pub view KeySteps(plan: Instructions, buyer: Text? = none) {
   <ol class="steps">
     <li>
       <PartyIcon party={plan.collect.party}/>
-      <p><time>{time_text(plan.collect.at)}</time> " " {collect_text(plan.collect)}</p>
+      <p>
+        <time>{time_text(plan.collect.at)}</time> " "
+        {collect_text(plan.collect)} <PhoneLink step={plan.collect}/>
+      </p>
     </li>
     <li>
       <span class="step-icon visit">
@@ -47,9 +50,16 @@ pub view KeySteps(plan: Instructions, buyer: Text? = none) {
         <time>{time_text(plan.give.at)}</time>
         " {give_text(plan.give)}"
         if plan.give.party is not :office and wait > 0 { ", after a {wait}-minute wait" }
+        <PhoneLink step={plan.give}/>
       </p>
     </li>
   </ol>
+}
+
+view PhoneLink(step: Step) {
+  if not step.phone.is_blank() {
+    <a href="tel:{step.phone.replace(" ", "")}">" {step.phone}"</a>
+  }
 }
 
 view PartyIcon(party: Party) {
