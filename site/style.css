@@ -6,17 +6,19 @@
 :root {
   --font-heading: "Iowan Old Style", "Palatino Linotype", Palatino, Georgia, serif;
   --brass: light-dark(#8a5a00, #f0c060);
+  --brass-bright: #f0c060;
+  --on-brass: #2b1d00;
   --brass-line: light-dark(#d19a1f, #c9962e);
   --brass-wash: light-dark(#fcf1d6, #3b2f12);
   --green-wash: color-mix(in oklab, var(--primary) 11%, var(--card));
 }
 
-.lobby { padding-top: 10vh }
+.lobby { max-width: 28rem; margin-inline: auto; padding: 12vh 1rem 2rem }
 .emblem {
   display: grid; place-items: center; width: 3rem; height: 3rem;
   border-radius: 50%; background: var(--brass-wash); color: var(--brass);
 }
-.brand svg { color: var(--brass) }
+.brand svg { color: var(--brass-bright) }
 .me { display: flex; align-items: center; gap: .5rem; color: inherit; text-decoration: none }
 
 .sign-in { width: 100%; max-width: 26rem; margin-inline: auto }
@@ -42,22 +44,33 @@
 .hours-row > .field-error { grid-column: 1 / -1 }
 
 .group { --gap: .75rem }
+.group + .group { margin-top: 2rem }
+.columns:has(> form) { align-items: start }
 .badges { --gap: .35rem }
 .count {
   min-width: 1.25rem; padding-inline: .35rem; border-radius: 1rem; text-align: center;
-  font-size: .75rem; font-weight: 700; line-height: 1.25rem; background: #f0c060; color: #2b1d00;
+  font-size: .75rem; font-weight: 700; line-height: 1.25rem; background: var(--brass-bright); color: var(--on-brass);
 }
 
 .viewing { position: relative; container-type: inline-size }
-.viewing > .row { align-items: baseline; row-gap: .15rem }
+.viewing > .row { row-gap: .15rem }
 .viewing h3 a { color: inherit; text-decoration: none }
 .viewing h3 a::after { content: ""; position: absolute; inset: 0; z-index: 1 }
 .viewing:has(h3 a:hover) { border-color: var(--primary) }
 .viewing.flagged { border-color: var(--brass-line); box-shadow: inset 4px 0 var(--brass-line) }
 .viewing.over { background: none; color: var(--muted-foreground); box-shadow: none }
 
+.go { display: inline-flex; align-items: center; color: var(--primary-text); font-weight: 500; white-space: nowrap }
+
 .legend { display: flex; flex-wrap: wrap; gap: .25rem 1.25rem; margin: 0; padding: 0; list-style: none; font-size: .85rem; color: var(--muted-foreground) }
 .legend li { display: flex; align-items: center; gap: .4rem; margin: 0 }
 a.quiet { color: inherit; text-decoration: none }
 a.quiet:hover { text-decoration: underline }
 .key-note { color: var(--brass); font-weight: 600 }
+
+@media (max-width: 48rem) {
+  nav a:has(.count) { position: relative }
+  nav .count { position: absolute; top: .1rem; left: calc(50% + .5rem) }
+  .hours-row { grid-template-columns: 1fr 1fr }
+  .hours-row > label { grid-column: 1 / -1 }
+}

@@ -19,10 +19,10 @@ test "an agent reads their day in order, and sees it go by" {
     expect tab.texts(css("h2")) == ["Today, Monday 1 March", "Tomorrow, Tuesday 2 March"]
     expect tab.texts(css(".steps p")) == [
       "09:05 Collect the key from the office",
-      "09:15–09:45 Show Mr Shah round",
+      "09:15–09:45 Show Mr Shah round 07700 900123",
       "09:55 Return the key to the office",
       "09:40 Collect the key from the office",
-      "10:00–10:30 Show Mr Shah round",
+      "10:00–10:30 Show Mr Shah round 07700 900123",
       "10:40 Hand the key to Bo at the door, after a 10-minute wait",
     ]
 

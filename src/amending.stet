@@ -38,7 +38,7 @@ fn obstacle(placed: Placed, action: ViewingAction, clock: OfficeTime) -> Str? {
 
 table obstacles(action: ViewingAction, is_key_duty: Bool, is_under_way: Bool) -> Str? {
   :move or :edit_buyer | true | _    => "That viewing has been cancelled."
-  :move or :reassign   | _    | true => "It's too late for that, as the key is already on its way."
+  :move or :reassign   | _    | true => "It's too late for that, as the key has already left the office."
   _                    | _    | _    => none
 }
 

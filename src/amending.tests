@@ -112,7 +112,7 @@ test "a key duty can be given away but not moved, and nothing under way can be e
     expect plans(staff.ann) == ["office 09:40 > self 10:30", "(self 10:30 > Cy 11:00)"]
 
     wait(24h + 40m)
-    too_late = "It's too late for that, as the key is already on its way."
+    too_late = "It's too late for that, as the key has already left the office."
     expect give(staff, ids[0], "Bo") fails e and e.message == too_late
     expect staff.ann.send(Server.amending.move(ids[0], appointment("15:00"))) fails e
       and e.message == too_late

@@ -69,7 +69,7 @@ test "an agent moves a viewing, which doesn't get in its own way, and corrects i
     tab.click("Edit details")
     tab.type("Buyer's name", "Dr Shah")
     tab.click("Save")
-    expect tab.texts(css(".steps p"))[1] == "10:15–11:00 Show Dr Shah round"
+    expect tab.texts(css(".steps p"))[1] == "10:15–11:00 Show Dr Shah round 07700 900123"
   })
 }
 

@@ -6,7 +6,7 @@ import ../../src/viewings { Viewing }
 import ./flag_card { FlagCard }
 import ./key_steps { KeySteps }
 import ./shell { Shell }
-import ./wording { day_heading, dotted }
+import ./wording { day_heading }
 
 view AgendaScreen() at "/" in Shell {
   live flags = await Server.flags.mine()
@@ -50,10 +50,11 @@ view ViewingCard(viewing: Viewing) {
   >
     <div class="row">
       <h3><a href="/viewings/{viewing.id}">{viewing.address}</a></h3>
-      <span class="muted">{dotted([viewing.area, viewing.buyer?.contact else ""])}</span>
+      <span class="muted">{viewing.area}</span>
       <Badges viewing={viewing}/>
+      <span class="go">"Details" <Icon name={icons.chevron_right}/></span>
     </div>
-    <KeySteps plan={viewing.instructions} buyer={viewing.buyer?.name}/>
+    <KeySteps plan={viewing.instructions} buyer={viewing.buyer}/>
   </article>
 }
 

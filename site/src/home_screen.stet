@@ -45,6 +45,7 @@ view HomeScreen(
     if @me.is_manager { <ManagerButtons home={@home}/> }
   </header>
   <HomeFacts listing={@listing}/>
+  <h2>"Choose a time to reserve"</h2>
   <TimePicker found={@found} start={edit @start} on.day={@day = value} on.length={@length = value}>
     view confirm(wanted, is_free) {
       <ReserveForm

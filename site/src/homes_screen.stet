@@ -42,6 +42,7 @@ view HomesScreen(edit shows_all: Bool = false) at "/homes" in Shell {
     data_table.column("price", "Asking price"),
     data_table.column("travel", "From the office"),
     data_table.column("hours", "Viewing hours", sortable: false, cell_class: "wrap"),
+    data_table.actions_column("Viewings", width: 120),
   ]
   live table = data_table.table(@rows, row => row.id, @columns, default_sort: "address")
 
@@ -88,6 +89,7 @@ view HomeCell(row: HomeRow, field: Str) {
       <small class="muted">{row.about}</small>
     </div>
     "price" => if row.price is some(price) { {pounds(price)} } else { "On request" }
+    "actions" => <span class="go">"See times" <Icon name={icons.chevron_right}/></span>
     "travel" => "{row.travel} min"
     else => if row.hours.is_empty() { "None" } else { {row.hours} }
   }

@@ -1,5 +1,6 @@
 // An agent's instructions: get the key, show the home, and pass the key on.
 import icons { Icon }
+import ../../share/booking { Buyer }
 import ../../share/clock { span_text, time_text }
 import ../../share/instructions { Instructions, Party, Step }
 
@@ -19,8 +20,7 @@ pub fn give_text(step: Step) -> Text {
   }
 }
 
-// `buyer` is a name, if the reader may see it.
-pub view KeySteps(plan: Instructions, buyer: Text? = none) {
+pub view KeySteps(plan: Instructions, buyer: Buyer? = none) {
   wait: Int = plan.give.at - plan.end
 
   <ol class="steps">
@@ -40,7 +40,10 @@ pub view KeySteps(plan: Instructions, buyer: Text? = none) {
         if plan.is_key_duty {
           " No visit, just mind the key"
         } else {
-          " Show {buyer else "the buyer"} round"
+          " Show {buyer?.name else "the buyer"} round"
+        }
+        if buyer?.contact is some(contact) and not contact.is_blank() {
+          <small>" {contact}"</small>
         }
       </p>
     </li>

@@ -86,7 +86,7 @@ view ListingFields(edit listing: Draft<Listing>) {
       <div class="pair">
         <Field label="Minutes from the office" type="number" value={edit @listing.travel} required/>
         <Field
-          label="Longest wait at the door"
+          label="Longest doorstep wait (minutes)"
           type="number"
           value={edit @listing.longest_wait}
           required

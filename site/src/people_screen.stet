@@ -3,7 +3,9 @@
 import avatar { Avatar }
 import fields
 import icons { Icon }
+import text_search
 import extra/data_table
+import widgets/combobox
 import widgets/menus
 import widgets/toasts
 import ../../src/office
@@ -40,7 +42,7 @@ view PeopleScreen() at "/people" in ManagersOnly {
   <hgroup>
     <h1>"Team"</h1>
     <p>
-      "Someone who's disabled keeps their viewings until you give them to a colleague, from the diary."
+      "When someone leaves, disable their account, and give their viewings to colleagues from the diary."
     </p>
   </hgroup>
   <data_table.Table table={@table} label="Team">
@@ -119,6 +121,11 @@ view InviteForm() {
 }
 
 view TimeZoneForm(saved: Text, zones: [Text]) {
+  var search = ""
+  live matches =
+    zones.filter(name => text_search.contains(name.replace("_", " "), @search.replace("_", " ")))
+  live options = @matches[..min(@matches.size, 50)].map(name => zone_option(name))
+
   <form
     class="card"
     on.submit={
@@ -129,11 +136,17 @@ view TimeZoneForm(saved: Text, zones: [Text]) {
     <h2>"The office's clock"</h2>
     <label>
       "Time zone"
-      <select name="time_zone" value={saved}>
-        for name in zones { <option value={name}>{name}</option> }
-      </select>
+      <combobox.SearchableSelect
+        name="time_zone"
+        options={@options}
+        initial={zone_option(saved)}
+        on.search={@search = value}
+        required
+      />
     </label>
     <small class="muted">"Every time in the diary is on this clock, wherever it's read."</small>
     <footer><button>"Save time zone"</button></footer>
   </form>
 }
+
+fn zone_option(name: Text) -> combobox.Option { combobox.Option { value: name, label: name } }

@@ -1,3 +1,4 @@
+.row { align-items: center }
 .length { display: flex; align-items: center; gap: .5rem }
 .length select { width: auto }
 
@@ -9,7 +10,7 @@
 .starts button:not(.refused):hover { background: var(--primary); color: var(--primary-foreground) }
 .office { border: 1px solid transparent; background: var(--green-wash); color: var(--primary-text); font-weight: 500 }
 .door { border: 1px solid var(--brass-line); background: var(--brass-wash); color: var(--brass); font-weight: 700 }
-.refused { border: 1px dashed var(--border); color: var(--muted-foreground); text-decoration: line-through }
+.refused { border: 1px dashed var(--border); color: var(--muted-foreground) }
 
 .legend i { width: .9rem; height: .9rem; border-radius: .2rem }
 .legend .office { border-color: var(--primary) }

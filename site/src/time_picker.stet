@@ -80,6 +80,7 @@ view StartGrid(openings: [Opening], on.pick: Int) {
         style.--column="{opening.start % 60 / 5 + 1}"
         style.--narrow-column="{opening.start % 30 / 5 + 1}"
         aria-label="{time_text(opening.start)}{kind.aside}"
+        data-tip={if opening.outlook is :refused(reason) { some(reason) } else { none }}
         on.click={on.pick(opening.start)}
       >
         {time_text(opening.start)}

@@ -33,7 +33,7 @@
 .key-out { top: calc(50% + .9rem); height: 4px; background: var(--brass-line) }
 .handover {
   top: calc(50% + .9rem + 2px); display: grid; place-items: center; width: 1.1rem; height: 1.1rem;
-  border-radius: 50%; background: #f0c060; color: #2b1d00; translate: -50% -50%;
+  border-radius: 50%; background: var(--brass-bright); color: var(--on-brass); translate: -50% -50%;
 }
 .handover :global(svg) { width: .7rem; height: .7rem }
 .unseen {

@@ -51,7 +51,7 @@ view ViewingScreen(id: Text) at "/viewings/{id}" in Shell {
   }
   if @plan.is_key_duty {
     <p class="alert">
-      "The visit is cancelled, but the key still has to pass through these hands. If it hasn't left yet, this duty ends by itself as soon as a viewing next to it is moved or cancelled, or someone reserves this time."
+      "The visit is cancelled, but the key still has to pass through these hands. If it hasn't left yet, this duty ends by itself as soon as a viewing next to it is moved or cancelled, or someone reserves this time. A manager can also give it to someone else."
     </p>
   }
   <div class="card stack viewing">
@@ -61,7 +61,7 @@ view ViewingScreen(id: Text) at "/viewings/{id}" in Shell {
       </h2>
       <Badges viewing={@viewing}/>
     </div>
-    <KeySteps plan={@plan} buyer={@viewing.buyer?.name}/>
+    <KeySteps plan={@plan} buyer={@viewing.buyer}/>
   </div>
   <div class="columns">
     if @viewing.buyer is some(buyer) {
