@@ -1,5 +1,5 @@
 // The office's clock, which every time in the diary is on.
-import calls
+import calls { Seen }
 import time
 import tzdata
 import server/backend { Now, Staff, Tx, User }
@@ -32,7 +32,14 @@ export query time_zones(_manager: Staff) -> List<Text> { tzdata.names() }
 
 // Viewings keep their times on the wall clock. So on a day that has any, a change of zone would
 // skip or replay handovers.
-export mutation set_time_zone(_manager: Staff, edit db: State, edit tx: Tx, time_zone: Text) {
+export mutation set_time_zone(
+  _manager: Staff,
+  edit db: State,
+  edit tx: Tx,
+  seen: Seen<Text>,
+  time_zone: Text,
+) {
+  seen.check_unchanged(db.time_zone)
   there = time_in(time_zone, tx.now)
     else fail calls.invalid("There's no such time zone.", field: "time_zone")
   here = time_at(db, tx.now)

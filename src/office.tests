@@ -7,14 +7,16 @@ with scenarios
 test "the diary follows the office's clock" {
   play(() => {
     Team { manager, ann, mill, .. } = Team()
-    expect manager.send(Server.office.set_time_zone("Mars/Olympus")) fails e
-      and e.message == "There's no such time zone."
-    manager.send(Server.office.set_time_zone("Europe/Athens"))
+    expect manager.send(
+      Server.office.set_time_zone(Seen.of("Europe/London"), "Mars/Olympus")
+    ) fails e and e.message == "There's no such time zone."
+    manager.send(Server.office.set_time_zone(Seen.of("Europe/London"), "Europe/Athens"))
     expect team.reserve(ann, mill, "10:30", monday) fails e
       and e.message == "That time has already passed."
     _ = team.reserve(ann, mill, "11:30", monday)
-    expect manager.send(Server.office.set_time_zone("Europe/London")) fails e
-      and e.message.starts_with("There are viewings today.")
+    expect manager.send(
+      Server.office.set_time_zone(Seen.of("Europe/Athens"), "Europe/London")
+    ) fails e and e.message.starts_with("There are viewings today.")
   })
 }
 

@@ -51,8 +51,10 @@ view ViewingCard(viewing: Viewing) {
     <div class="row">
       <h3><a href="/viewings/{viewing.id}">{viewing.address}</a></h3>
       <span class="muted">{viewing.area}</span>
-      <Badges viewing={viewing}/>
-      <span class="go">"Details" <Icon name={icons.chevron_right}/></span>
+      <span class="row end">
+        <Badges viewing={viewing}/>
+        <span class="go">"Details" <Icon name={icons.chevron_right}/></span>
+      </span>
     </div>
     <KeySteps plan={viewing.instructions} buyer={viewing.buyer}/>
   </article>

@@ -1,6 +1,7 @@
 // The managers' list of accounts, and the office's settings. For anyone else the query is refused,
 // and they get the error page.
 import avatar { Avatar }
+import calls
 import fields
 import icons { Icon }
 import text_search
@@ -122,6 +123,7 @@ view InviteForm() {
 
 view TimeZoneForm(saved: Text, zones: [Text]) {
   var search = ""
+  live decision = calls.deciding_on(saved)
   live matches =
     zones.filter(name => text_search.contains(name.replace("_", " "), @search.replace("_", " ")))
   live options = @matches[..min(@matches.size, 50)].map(name => zone_option(name))
@@ -129,7 +131,7 @@ view TimeZoneForm(saved: Text, zones: [Text]) {
   <form
     class="card"
     on.submit={
-      await Server.office.set_time_zone(form)
+      await Server.office.set_time_zone(@decision.seen, form)
       toasts.show("The time zone is saved.", kind: :success)
     }
   >
