@@ -88,6 +88,10 @@ pub fn reserve(day: KeyDay, viewing: Slot, now: Int) -> KeyDay fails Conflict {
     result.slots.has(viewing) and keeps_other_viewings(day, result, viewing.id)
   }
 
+  claim if succeeds {
+    every slot in result.slots { slot == viewing or day.slots.has(slot) }
+  }
+
   settled = settled_until(day, now)
   var slots = day.slots.filter(
     slot => slot.id != viewing.id
@@ -100,6 +104,9 @@ pub fn reserve(day: KeyDay, viewing: Slot, now: Int) -> KeyDay fails Conflict {
 // Takes a viewing out, as when it moves to another day.
 pub fn remove(day: KeyDay, id: Str, now: Int) -> KeyDay fails Conflict {
   claim if succeeds { keeps_other_viewings(day, result, id) }
+  claim if succeeds {
+    every slot in result.slots { day.slots.has(slot) }
+  }
 
   replan(day, day.terms, day.slots.filter(slot => slot.id != id), now)
 }

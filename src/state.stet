@@ -85,10 +85,13 @@ pub State is saved_state.Stored {
     is_manager = tx.role >= Role.manager.rank()
 
     only_own_name = names.all_changes(before.names, (member_id, _, _) => member_id == tx.user_id)
-    tx.guard_rule("only a manager can set someone else's name", only_own_name or is_manager)
+    kept_only_own_name =
+      tx.keeps_rule("only a manager can set someone else's name", only_own_name or is_manager)
+    proved require kept_only_own_name
 
     only_own_phone = phones.all_changes(before.phones, (member_id, _, _) => member_id == tx.user_id)
-    tx.guard_rule("nobody sets someone else's phone number", only_own_phone)
+    kept_only_own_phone = tx.keeps_rule("nobody sets someone else's phone number", only_own_phone)
+    proved require kept_only_own_phone
 
     manager_lists = homes.all_changes(before.homes, (_, _, _) => is_manager)
     kept_manager_lists = tx.keeps_rule("only a manager lists or changes a home", manager_lists)
@@ -128,7 +131,9 @@ pub State is saved_state.Stored {
 
     only_own_flags =
       flags.all_changes(before.flags, (key, _, flag) => flag is not none or key.0 == tx.user_id)
-    tx.guard_rule("nobody acknowledges a change for someone else", only_own_flags)
+    kept_only_own_flags =
+      tx.keeps_rule("nobody acknowledges a change for someone else", only_own_flags)
+    proved require kept_only_own_flags
 
     only_own_buyers = is_manager
       or (buyers.all_old_rows(before.buyers, row => row.owner == tx.user_id)
