@@ -1,0 +1,148 @@
+// A long, random morning in the office. After each step this follows every key by nothing but what
+// the agents have been told, and checks that they were flagged exactly when that changed.
+import calls { CallError, Edit, Seen }
+import random
+import server/scenarios { TestClient, wait }
+import ../share/booking { Appointment }
+import ../share/instructions { Instructions, Step }
+import ./amending { assignment }
+import ./availability
+import ./cancelling { call_off }
+import ./flags { acknowledge_all }
+import ./homes
+import ./main { play }
+import ./people { id_of }
+import ./reserving
+import ./team { Team, buyer, monday }
+import ./viewings { Viewing }
+
+with scenarios
+
+const names: [Str; 3] = ["Ann", "Bo", "Cy"]
+
+fn agent(staff: Team, number: Int) -> TestClient { [staff.ann, staff.bo, staff.cy][number] }
+
+test "every key gets round, and everyone is told, however the morning goes" {
+  set_time_limit(3m)
+  var dice = random.new(each(1..=6))
+  play(() => {
+    staff = Team()
+    var handovers = 0
+    for _ in 0..90 {
+      (actor, before) = (dice.below(3), everything_told(staff))
+      subject = act(staff, actor, edit dice) catch refusal {
+        expect refusal.kind is :invalid
+        expect everything_told(staff).map(it => it.instructions)
+          == before.map(it => it.instructions)
+        continue
+      }
+
+      after = everything_told(staff)
+      for home_id in [copy staff.mill, copy staff.quay] {
+        follow_key(after.filter(it => it.home_id == home_id))
+      }
+
+      check_flags(staff, before, after, subject)
+      handovers += after.count(it => it.instructions.give.party is :colleague(_))
+    }
+
+    expect handovers > 20  // Otherwise the morning was too quiet to show anything.
+  })
+}
+
+fn everything_told(staff: Team) -> List<Viewing> {
+  List.filled_by(3, number => agent(staff, number).send(Server.viewings.mine())).flat_map(it => it)
+}
+
+// Does one thing, and returns the id of the viewing that the agent acted on, if any.
+fn act(staff: Team, actor: Int, edit dice: random.Rng) -> Text? {
+  (client, home_id) =
+    (agent(staff, actor), if dice.below(4) == 0 { staff.quay } else { staff.mill })
+  wanted = Appointment { date: monday, start: 10 * 60 + dice.below(40) * 5, length: 20 }
+  own = client.send(Server.viewings.mine())
+    .filter(it => it.stage is :to_come | :under_way and not it.instructions.is_key_duty)
+  choice = dice.below(12)
+  if choice < 7 or own.is_empty() { return reserve_as_offered(client, home_id, wanted) }
+
+  id = copy own[dice.below(own.size)].id
+  match choice {
+    7 => call_off(client, id) catch refusal {
+      panic("a cancellation was refused: {refusal.message}")
+    }
+    8 => client.send(Server.amending.move(id, wanted))
+    9 => {
+      new_agent = id_of(staff.manager, names[dice.below(3)])
+      staff.manager.send(Server.amending.reassign(assignment(client, id), new_agent))
+    }
+    10 => set_travel(staff, home_id, 10 + dice.below(4) * 5)
+    else => wait(15m)
+  }
+
+  if choice <= 8 { id } else { none }
+}
+
+// The server accepts just the times that it offers, and gives the instructions that it showed.
+fn reserve_as_offered(client: TestClient, home_id: Str, wanted: Appointment) -> Text {
+  openings = client.send(Server.availability.for_new(home_id, wanted.date, wanted.length)).openings
+  outlook = openings.first_where(it => it.start == wanted.start)?.outlook
+  id = client.send(Server.reserving.reserve(home_id, wanted, buyer)) catch refusal {
+    expect outlook is none or outlook == :refused(refusal.message)
+    fail refusal
+  }
+
+  expect outlook is some(:free(preview))
+    and preview.instructions == client.send(Server.viewings.one(id)).instructions
+  id
+}
+
+fn set_travel(staff: Team, home_id: Str, travel: Int) {
+  was = staff.manager.send(Server.homes.one(home_id)).listing
+  var listing = copy was
+  listing.travel = travel
+  _ = staff.manager.send(Server.homes.update(home_id, Edit.of(was, listing)))
+}
+
+// Walks one key through the day, from its hook and back.
+fn follow_key(viewings: [Viewing]) {
+  var holder = "office", promised_to = "office", since = 0
+  for viewing in viewings.sorted_by(it => it.instructions.start) {
+    Instructions { start, end, collect, give, .. } = viewing.instructions
+    expect party(viewing, collect) == holder
+    expect if holder == "office" {
+      since <= collect.at
+    } else {
+      since == collect.at and promised_to == viewing.agent
+    }
+
+    expect collect.at <= start and end <= give.at
+    (promised_to, since) = (party(viewing, give), give.at)
+    holder = if promised_to == "office" { "office" } else { viewing.agent }
+    expect promised_to == "office" or give.at - end <= 15
+  }
+
+  expect holder == "office"
+}
+
+fn party(viewing: Viewing, step: Step) -> Text {
+  match step.party {
+    :office => "office"
+    :same_agent => viewing.agent
+    :colleague(name) => name
+  }
+}
+
+fn check_flags(staff: Team, before: [Viewing], after: [Viewing], subject: Text?) {
+  for number, name in names {
+    (was, now) = (told(before, name), told(after, name))
+    changed = Set.of(was.keys() + now.keys())
+      .keys()
+      .filter(id => was.get(id) != now.get(id) and id != subject)
+    flagged = agent(staff, number).send(Server.flags.mine()).map(flag => flag.mark.viewing_id)
+    expect flagged.sorted() == changed.sorted()
+    acknowledge_all(agent(staff, number))
+  }
+}
+
+fn told(viewings: [Viewing], name: Str) -> Map<Text, Instructions> {
+  Map.of(viewings.filter(it => it.agent == name), it => (it.id, it.instructions))
+}
