@@ -9,6 +9,7 @@ import ./main { play }
 import ./people { invited }
 import ./team { Team, appointment }
 import ./reserving
+import ./availability
 
 // This fails if a user can see or change what's another's, or use what's only for staff. It finds
 // each export by itself. What the whole office is meant to share is listed here.
@@ -30,8 +31,8 @@ test "each route keeps users apart" with scenarios {
 }
 
 // The test above lets a `:shared` route send anything. This one plays a scene twice, changing only
-// a secret, and fails if any route then sends an outsider something different. Copy it for each
-// thing that your app hides, such as a private title or a bid.
+// a secret, and fails if any route then sends an outsider something different. The next one does
+// the same for a buyer's details.
 test "only a manager can tell what an agent's email address is" with scenarios {
   set_time_limit(5m)
   two_worlds.run(play, worlds => {
@@ -64,6 +65,7 @@ test "another agent can't tell who a viewing's buyer is" with scenarios {
         notes: "Chain",
       })),
     )
+    _ = office.bo.send(Server.availability.for_new(office.mill, wanted.date, wanted.length))
     _ = team.reserve(office.bo, office.mill, "10:30")
   })
 }

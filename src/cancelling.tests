@@ -127,3 +127,15 @@ test "one agent cancels as another reserves beside them, and the key is never st
     })
   })
 }
+
+test "cancelling clears an agent's own flag, unless they still have the handover to do" {
+  play(() => {
+    Team { ann, bo, cy, mill, .. } = Team()
+    (anns, bos) = (team.reserve(ann, mill, "10:00"), team.reserve(bo, mill, "10:30"))
+    _ = team.reserve(cy, mill, "11:00")
+    call_off(bo, bos)
+    expect flagged(bo).size == 1 and flagged(ann).size == 1
+    call_off(ann, anns)
+    expect flagged(ann).is_empty()
+  })
+}

@@ -44,6 +44,12 @@ test "the drawing puts a viewing, its key and its handover at their times" {
     expect place(tab, ".track .handover") == "left:15%"
     expect place(tab, ".track .mine + .key-out").starts_with("left:15% width:8.33")
     expect tab.count(css(".track .mine .unseen")) == 1 and tab.count(css(".track .unseen")) == 1
+    expect tab.count(css(".now")) == 0
+
+    // Today has no early start, so it runs from 09:00, and 09:54 is a tenth of the way along.
+    tab.hide()
+    wait(54m)
+    expect place(ann.open_tab("/diary"), ".lane:last-child .now") == "left:10%"
   })
 }
 

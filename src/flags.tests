@@ -1,6 +1,7 @@
 import server/scenarios { TestClient, kill, start }
 import ./main { play }
 import ./team { Team, short }
+import ./amending
 
 with scenarios
 
@@ -68,5 +69,15 @@ test "an agent's second viewing flags their first" {
     _ = team.reserve(ann, mill, "10:30")
     expect flagged(ann)
       == ["Ann reserved 10:30–11:00. office 09:40 > office 10:50 => office 09:40 > self 10:30"]
+  })
+}
+
+test "flags come soonest first, and moving a viewing clears its own" {
+  play(() => {
+    Team { ann, bo, mill, .. } = Team()
+    ids = ["16:00", "10:00", "13:00"].map(time => team.reserve(ann, mill, time))
+    for time in ["16:30", "10:30", "13:30"] { _ = team.reserve(bo, mill, time) }
+    ann.send(Server.amending.move(ids[2], team.appointment("12:55")))
+    expect ann.send(Server.flags.mine()).map(it => it.mark.viewing_id) == [copy ids[1], copy ids[0]]
   })
 }

@@ -108,3 +108,22 @@ test "a home that's off the market keeps its viewings, and takes no more" with s
     _ = team.reserve(ann, mill, "14:00")
   })
 }
+
+test "today keeps its travel time if the key would have had to leave already" with scenarios {
+  play(() => {
+    staff = Team()
+    _ = (
+      team.reserve(staff.ann, staff.mill, "09:30", monday),
+      team.reserve(staff.ann, staff.mill, "09:30"),
+    )
+    relist(staff, listing => listing.travel = 45)
+    expect plans(staff.ann) == ["office 09:10 > office 10:20", "office 08:45 > office 10:45"]
+  })
+}
+
+test "a home can't be renamed to another's address" with scenarios {
+  play(() => {
+    expect relist(Team(), listing => listing.address = "7 Quay Street") fails e
+      and e.message == "That home is already listed."
+  })
+}
