@@ -60,7 +60,9 @@
 .viewing.flagged { border-color: var(--brass-line); box-shadow: inset 4px 0 var(--brass-line) }
 .viewing.over { background: none; color: var(--muted-foreground); box-shadow: none }
 
-.go { display: inline-flex; align-items: center; color: var(--primary-text); font-weight: 500; white-space: nowrap }
+a.go, .go { display: inline-flex; align-items: center; color: var(--primary-text); font-weight: 500; white-space: nowrap }
+
+main > p.alert { max-width: none }
 
 .legend { display: flex; flex-wrap: wrap; gap: .25rem 1.25rem; margin: 0; padding: 0; list-style: none; font-size: .85rem; color: var(--muted-foreground) }
 .legend li { display: flex; align-items: center; gap: .4rem; margin: 0 }

@@ -1,5 +1,5 @@
-// The tests that `State.rules` makes of a key's day that has changed. They share nothing with the
-// code that plans a change, so that they'd catch a slip in it.
+// The tests that `State.rules` makes of a key's day that has changed. They're written apart from
+// replanning.stet and flags.stet, so that they'd catch a slip in either.
 import time
 import ./key_day { KeyDay, Slot }
 import ./state { Home }

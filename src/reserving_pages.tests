@@ -93,3 +93,15 @@ test "after hours a home opens at its next day, and a past day offers nothing" {
     expect tab.is_visible("That day has already passed.") and starts(tab, "office") == ""
   })
 }
+
+test "a time that was picked stays on its day, however long the dialog is open" {
+  play(() => {
+    Team { ann, mill, .. } = Team()
+    wait(8h)
+    tab = ann.open_tab("/homes/{mill}")
+    tab.click("17:30")
+    wait(15m)
+    expect tab.texts(css("dialog h2")) == ["Mon 1 Mar, 17:30–18:00"]
+    expect tab.is_visible("It's too late to get the key to the door by then.")
+  })
+}

@@ -89,7 +89,9 @@ view HomeCell(row: HomeRow, field: Str) {
       <small class="muted">{row.about}</small>
     </div>
     "price" => if row.price is some(price) { {pounds(price)} } else { "On request" }
-    "actions" => <span class="go">"See times" <Icon name={icons.chevron_right}/></span>
+    "actions" => <a class="go quiet" href="/homes/{row.id}" aria-label="See times at {row.address}">
+      "See times" <Icon name={icons.chevron_right}/>
+    </a>
     "travel" => "{row.travel} min"
     else => if row.hours.is_empty() { "None" } else { {row.hours} }
   }

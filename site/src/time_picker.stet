@@ -20,6 +20,12 @@ pub view TimePicker(
   on.length: Length,
   confirm: view(Appointment, Bool),
 ) {
+  // Until a day is chosen the server suggests one, which mustn't change under an open dialog.
+  fn pick(minute: Int) {
+    on.day(found.date)
+    @start = minute
+  }
+
   <DayPicker
     date={found.date}
     today={found.now.date}
@@ -49,7 +55,7 @@ pub view TimePicker(
     if found.obstacle is some(reason) {
       <p class="empty">{reason}</p>
     } else {
-      <StartGrid openings={found.openings} on.pick={@start = value}/>
+      <StartGrid openings={found.openings} on.pick={pick(value)}/>
     }
   </div>
   if @start is some(minute) {

@@ -51,7 +51,7 @@ view ViewingScreen(id: Text) at "/viewings/{id}" in Shell {
   }
   if @plan.is_key_duty {
     <p class="alert">
-      "The visit is cancelled, but the key still has to pass through these hands. If it hasn't left yet, this duty ends by itself as soon as a viewing next to it is moved or cancelled, or someone reserves this time. A manager can also give it to someone else."
+      "The visit is cancelled, but the key still has to pass through these hands. Until this duty is under way, it ends by itself if a change to the day lets the key do without it, as when someone reserves this time. A manager can also give it to someone else."
     </p>
   }
   <div class="card stack viewing">
