@@ -7,6 +7,11 @@ pub type Conflict =
   | overlap(earlier: Slot, later: Slot)
   | stranded(earlier: Slot, later: Slot)  // too far apart for the door, too close for the office
 
+// Nothing that has happened is redrawn, and nobody is given something to do in the past.
+pub spec fn has_same_past(day: KeyDay, changed: KeyDay, now: Int) -> Bool {
+  is_past_kept(day, changed, now) and is_past_kept(changed, day, now)
+}
+
 // Each handover in `day` whose time has come is the same in `other`.
 spec fn is_past_kept(day: KeyDay, other: KeyDay, now: Int) -> Bool {
   every i in 0..day.slots.size {
@@ -17,10 +22,7 @@ spec fn is_past_kept(day: KeyDay, other: KeyDay, now: Int) -> Bool {
 }
 
 fn replan(day: KeyDay, terms: Terms, proposed: [Slot], now: Int) -> KeyDay fails Conflict {
-  // Nothing that has happened is redrawn, and nobody is given something to do in the past.
-  claim if succeeds {
-    is_past_kept(day, result, now) and is_past_kept(result, day, now)
-  }
+  claim if succeeds { result.terms == terms and has_same_past(day, result, now) }
 
   // No viewing is lost, added or altered on the way.
   claim if succeeds {
@@ -85,11 +87,18 @@ fn is_needed(terms: Terms, slots: [Slot], duty: Slot, settled: Int) -> Bool {
 pub fn reserve(day: KeyDay, viewing: Slot, now: Int) -> KeyDay fails Conflict {
   require viewing.purpose is :viewing
   claim if succeeds {
-    result.slots.has(viewing) and keeps_other_viewings(day, result, viewing.id)
+    result.terms == day.terms and has_same_past(day, result, now)
   }
 
   claim if succeeds {
-    every slot in result.slots { slot == viewing or day.slots.has(slot) }
+    result.slots.has(viewing) and keeps_other_viewings(day, result, viewing.id)
+  }
+
+  // Nothing else is added, and a viewing that has moved isn't left at its old time too.
+  claim if succeeds {
+    every slot in result.slots {
+      slot == viewing or (slot.id != viewing.id and day.slots.has(slot))
+    }
   }
 
   settled = settled_until(day, now)
@@ -103,9 +112,15 @@ pub fn reserve(day: KeyDay, viewing: Slot, now: Int) -> KeyDay fails Conflict {
 
 // Takes a viewing out, as when it moves to another day.
 pub fn remove(day: KeyDay, id: Str, now: Int) -> KeyDay fails Conflict {
-  claim if succeeds { keeps_other_viewings(day, result, id) }
   claim if succeeds {
-    every slot in result.slots { day.slots.has(slot) }
+    result.terms == day.terms and has_same_past(day, result, now)
+  }
+
+  claim if succeeds { keeps_other_viewings(day, result, id) }
+
+  // The viewing is gone, and nothing is added.
+  claim if succeeds {
+    every slot in result.slots { slot.id != id and day.slots.has(slot) }
   }
 
   replan(day, day.terms, day.slots.filter(slot => slot.id != id), now)
@@ -115,12 +130,13 @@ pub fn remove(day: KeyDay, id: Str, now: Int) -> KeyDay fails Conflict {
 pub fn cancel(day: KeyDay, i: Size, now: Int) -> KeyDay fails nothing {
   require i < day.slots.size
   claim never panics
+  claim result.terms == day.terms and has_same_past(day, result, now)
   claim keeps_other_viewings(day, result, day.slots[i].id)
-  claim every slot in result.slots {
-    slot.purpose is :key_duty or (any j in 0..day.slots.size { j != i and day.slots[j] == slot })
-  }
 
-  claim is_past_kept(day, result, now) and is_past_kept(result, day, now)
+  // All that may be left of it is a key duty for the same agent, at the same times.
+  claim every slot in result.slots {
+    slot == Slot { ..day.slots[i], purpose: :key_duty } or is_another(slot, day, i)
+  }
 
   var slots = day.slots
   slots[i].purpose = :key_duty
@@ -131,7 +147,18 @@ pub fn cancel(day: KeyDay, i: Size, now: Int) -> KeyDay fails nothing {
 // Gives a viewing or a key duty to another agent.
 pub fn reassign(day: KeyDay, i: Size, agent_id: Str, now: Int) -> KeyDay fails Conflict {
   require i < day.slots.size
+  claim if succeeds {
+    result.terms == day.terms and has_same_past(day, result, now)
+  }
+
   claim if succeeds { keeps_other_viewings(day, result, day.slots[i].id) }
+
+  // The viewing goes to the chosen agent at the same times, and doesn't stay with its old one too.
+  spec given = Slot { ..day.slots[i], agent_id }
+  claim if succeeds and given.purpose is :viewing { result.slots.has(given) }
+  claim if succeeds {
+    every slot in result.slots { slot == given or is_another(slot, day, i) }
+  }
 
   var slots = day.slots
   slots[i].agent_id = agent_id
@@ -140,7 +167,23 @@ pub fn reassign(day: KeyDay, i: Size, agent_id: Str, now: Int) -> KeyDay fails C
 
 // Plans the same viewings with a new travel time or wait.
 pub fn change_terms(day: KeyDay, terms: Terms, now: Int) -> KeyDay fails Conflict {
+  claim if succeeds { result.terms == terms and has_same_past(day, result, now) }
+
+  // Every viewing stays, with its agent and its times, and nothing is added.
+  claim if succeeds {
+    every slot in day.slots { slot.purpose is :key_duty or result.slots.has(slot) }
+  }
+
+  claim if succeeds {
+    every slot in result.slots { day.slots.has(slot) }
+  }
+
   replan(day, terms, day.slots, now)
+}
+
+// Whether this is one of the day's slots, other than the one at `i`.
+spec fn is_another(slot: Slot, day: KeyDay, i: Size) -> Bool {
+  any j in 0..day.slots.size { j != i and day.slots[j] == slot }
 }
 
 spec fn keeps_other_viewings(day: KeyDay, changed: KeyDay, id: Str) -> Bool {
