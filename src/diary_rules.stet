@@ -1,7 +1,7 @@
 // The tests that `State.rules` makes of a key's day that has changed. They're written apart from
 // replanning.stet and flags.stet, so that they'd catch a slip in either.
 import time
-import ./key_day { KeyDay, Slot }
+import ./key_day { Duty, KeyDay, Slot }
 import ./state { Home }
 
 // Other people's slots are as they were, but for a key duty that has lapsed. A manager may also
@@ -29,7 +29,25 @@ pub fn new_times_are_open(before: [Slot], after: [Slot], home: Home, date: time.
   })
 }
 
+// Both have the same agents collect and give the key in the same ways, up to that minute.
+pub fn agree_until(before: [Duty], after: [Duty], now: Int) -> Bool {
+  before.all(duty => is_past_among(duty, after, now))
+    and after.all(duty => is_past_among(duty, before, now))
+}
+
+fn is_past_among(duty: Duty, others: [Duty], now: Int) -> Bool {
+  agent_id = duty.slot.agent_id
+  (now < duty.collect.at
+      or others.any(it => it.slot.agent_id == agent_id and it.collect == duty.collect))
+    and (now < duty.give.at
+      or others.any(it => it.slot.agent_id == agent_id and it.give == duty.give))
+}
+
 pub fn slots_of(day: KeyDay?) -> List<Slot> { day?.slots else [] }
+
+pub fn duties_of(saved: KeyDay?) -> List<Duty> {
+  if saved is some(day) { day.duties() } else { [] }
+}
 
 // The agent and the id of each slot whose instructions differ between the two days. The user needs
 // no telling about a slot that they've added, removed or altered themselves.

@@ -7,8 +7,9 @@ import server/saved_state
 import server/store
 import ../share/booking { Buyer }
 import ../share/listing { Listing }
-import ./diary_rules { slots_of }
+import ./diary_rules { duties_of, slots_of }
 import ./key_day { Duty, KeyDay, Terms }
+import ./office
 import ./outings
 import ./roles { Role }
 
@@ -120,6 +121,13 @@ pub State is saved_state.Stored {
     })
 
     tx.guard_rule("no agent is needed for two homes at once", agents_are_free)
+
+    past_is_kept = key_days.all_changes(before.key_days, (key, was, day) => {
+      now = office.time_at(before, tx.now).on(key.0)
+      diary_rules.agree_until(duties_of(was), duties_of(day), now)
+    })
+
+    tx.guard_rule("no handover is redrawn, or added, once its time has come", past_is_kept)
 
     changes_are_flagged = key_days.all_changes(before.key_days, (_, was, day) => {
       diary_rules.to_be_told(was, day, tx.user_id).all(key => {

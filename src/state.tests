@@ -2,7 +2,7 @@
 // would notice if a rule were weakened or removed.
 
 import ./homes { listing_at }
-import ./key_day { Slot, slot, terms }
+import ./key_day { Slot, at, slot, terms }
 import ./team { tuesday }
 
 const manager = Role.manager.rank()
@@ -34,10 +34,18 @@ fn flag(edit db: State, agent_id: Str, viewing_id: Str, revision: Str = "2") {
   })
 }
 
+// London's clocks show UTC on that day.
+fn tuesday_at(text: Str) -> Moment { tuesday.start_of_day() + 1m * at(text) }
+
 // Returns the name of the rule that this edit breaks, if any.
-fn broken_rule(user_id: Str, role: Int = 0, make_edit: fn(edit State)) -> Text? {
+fn broken_rule(
+  user_id: Str,
+  role: Int = 0,
+  now: Moment = Moment.epoch(),
+  make_edit: fn(edit State),
+) -> Text? {
   before = sample_state()
-  var after = copy before, tx = saved_state.fake_tx(user_id, Moment.epoch(), role)
+  var after = copy before, tx = saved_state.fake_tx(user_id, now, role)
   make_edit(edit after)
   saved_state.run_rules(before, after, edit tx)
   tx.broken_rule.map(error => "{error.text()}")
@@ -95,6 +103,40 @@ test "no agent is needed for two homes at once" {
   expect broken_rule("ann", db => set_day(edit db, "quay", [slot("ann", "11:10", "11:40")])) is none
   expect broken_rule("ann", db => set_day(edit db, "quay", [slot("ann", "11:05", "11:40")]))
     == "no agent is needed for two homes at once"
+}
+
+const past_rule = "no handover is redrawn, or added, once its time has come"
+
+test "the key isn't recalled once it has left the office" {
+  slots: List<Slot> = each([], [Slot { ..anns, start: at("10:05") }])
+  expect broken_rule("ann", now: tuesday_at("09:39"), db => set_day(edit db, "mill", slots)) is none
+  expect broken_rule("ann", now: tuesday_at("09:40"), db => set_day(edit db, "mill", slots))
+    == past_rule
+}
+
+test "the key's return isn't redrawn once it's back" {
+  longer = [Slot { ..anns, end: at("11:00") }]
+  expect broken_rule("ann", now: tuesday_at("10:49"), db => set_day(edit db, "mill", longer))
+    is none
+  expect broken_rule("ann", now: tuesday_at("10:50"), db => set_day(edit db, "mill", longer))
+    == past_rule
+}
+
+test "nobody is told to fetch a key at a time that has passed" {
+  slots = [slot("bo", "14:00", "14:30")]
+  expect broken_rule("bo", now: tuesday_at("13:39"), db => set_day(edit db, "quay", slots)) is none
+  expect broken_rule(
+    "bo",
+    now: tuesday_at("13:40") + each(0h, 24h),
+    db => set_day(edit db, "quay", slots),
+  ) == past_rule
+}
+
+test "a key that has been fetched isn't put down to someone else" {
+  expect broken_rule("mo", manager, now: tuesday_at("09:40"), db => {
+    set_day(edit db, "mill", [Slot { ..anns, agent_id: "bo" }])
+    for agent_id in ["ann", "bo"] { flag(edit db, agent_id, anns.id) }
+  }) == past_rule
 }
 
 test "an agent can't change another's buyer" {
