@@ -29,6 +29,22 @@ pub fn new_times_are_open(before: [Slot], after: [Slot], home: Home, date: time.
   })
 }
 
+pub fn has_terms_of(day: KeyDay, home: Home) -> Bool {
+  day.terms.travel == home.listing.travel and day.terms.longest_wait == home.listing.longest_wait
+}
+
+// The viewings that haven't started are within the home's hours. The day has the home's travel time
+// and wait, unless the key has left the office, or would have had to.
+pub fn fits_listing(day: KeyDay, home: Home, date: time.Date, now: Int) -> Bool {
+  are_open = day.slots.all(
+    slot => slot.purpose is :key_duty
+      or slot.start <= now
+      or home.listing.is_open_for(date, slot.start, slot.end)
+  )
+  travel = max(day.terms.travel, home.listing.travel)
+  are_open and (has_terms_of(day, home) or day.slots.any(slot => slot.start - travel <= now))
+}
+
 // Both have the same agents collect and give the key in the same ways, up to that minute.
 pub fn agree_until(before: [Duty], after: [Duty], now: Int) -> Bool {
   before.all(duty => is_past_among(duty, after, now))

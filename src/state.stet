@@ -115,6 +115,20 @@ pub State is saved_state.Stored {
 
     tx.guard_rule("a viewing is reserved only while its home is open", within_hours)
 
+    terms_are_the_homes = key_days.all_changes(before.key_days, (key, was, changed) => {
+      day = changed else return true
+      day.terms == was?.terms
+        or (homes.get(key.1) is some(home) and diary_rules.has_terms_of(day, home))
+    })
+
+    tx.guard_rule("a day is planned with its home's travel time and wait", terms_are_the_homes)
+
+    days_follow_homes = homes.all_changes(before.homes, (id, was, home) => {
+      was is none or was?.listing == home?.listing or days_fit(after, id, tx.now)
+    })
+
+    tx.guard_rule("what's still to come fits its home's new listing", days_follow_homes)
+
     agents_are_free = key_days.all_changes(before.key_days, (key, _, changed) => {
       day = changed else return true
       outings.first_clash(day, outings.elsewhere(after, key.0, key.1)) is none
@@ -148,4 +162,14 @@ pub State is saved_state.Stored {
         and buyers.all_new_values(before.buyers, row => row.owner, id => id == tx.user_id))
     tx.guard_rule("an agent can't change another's buyer", only_own_buyers)
   }
+}
+
+// Whether each of the home's days, from today on, fits its listing.
+fn days_fit(db: State, home_id: Str, now: Moment) -> Bool {
+  clock = office.time_at(db, now)
+  db.key_days.all().from(clock.date).keys().all(key => {
+    if key.1 != home_id { return true }
+    (day, home) = (db.key_days.get(key) else return false, db.homes.get(home_id) else return false)
+    diary_rules.fits_listing(day, home, key.0, clock.on(key.0))
+  })
 }

@@ -1,7 +1,7 @@
 // These tests break each rule in `State.rules` on purpose. The mutations never do, so nothing else
 // would notice if a rule were weakened or removed.
 
-import ./homes { listing_at }
+import ./homes { hours, listing_at }
 import ./key_day { Slot, at, slot, terms }
 import ./team { tuesday }
 
@@ -97,6 +97,65 @@ test "a viewing is reserved only while its home is open" {
   outside = each(slot("bo", "08:55", "09:30"), slot("bo", "17:30", "18:05"))
   expect broken_rule("bo", db => set_day(edit db, "quay", [outside]))
     == "a viewing is reserved only while its home is open"
+}
+
+test "a day is planned with its home's travel time and wait" {
+  other = each(Terms { ..terms, travel: 19 }, Terms { ..terms, longest_wait: 14 })
+  rule = "a day is planned with its home's travel time and wait"
+  expect broken_rule("bo", db => {
+    db.key_days.put((tuesday, "quay"), KeyDay {
+      terms: other,
+      slots: [slot("bo", "14:00", "14:30")],
+    })
+  }) == rule
+
+  expect broken_rule("ann", db => {
+    db.key_days.put((tuesday, "mill"), KeyDay { terms: other, slots: [anns] })
+  }) == rule
+}
+
+fn relist(edit db: State, change: fn(edit Listing)) {
+  expect db.homes.update("mill", home => change(edit home.listing))
+}
+
+const listing_rule = "what's still to come fits its home's new listing"
+
+test "a home's new travel time or wait has to reach the days that are still to come" {
+  changed = each(Terms { ..terms, travel: 25 }, Terms { ..terms, longest_wait: 14 })
+  is_replanned = each(false, true)
+  expect broken_rule("mo", manager, db => {
+    relist(edit db, listing => {
+      listing.travel = changed.travel
+      listing.longest_wait = changed.longest_wait
+    })
+
+    if is_replanned {
+      db.key_days.put((tuesday, "mill"), KeyDay { terms: changed, slots: [anns] })
+      if changed.travel != terms.travel { flag(edit db, "ann", anns.id) }
+    }
+  }) == if is_replanned { none } else { some(listing_rule) }
+}
+
+test "a day keeps its old travel time only if the key has left, or would have had to" {
+  (travel, leaves) = each((5, "09:40"), (45, "09:15"))
+  is_late = each(false, true)
+  now = tuesday_at(leaves) - if is_late { 0m } else { 1m }
+  expect broken_rule("mo", manager, now, db => relist(edit db, it => it.travel = travel))
+    == if is_late { none } else { some(listing_rule) }
+}
+
+test "a home's new hours have to hold the viewings that haven't started" {
+  closed = each(none, some(hours(11, 18)), some(hours(8, 10)))
+  has_started = each(false, true)
+  now = tuesday_at(if has_started { "10:00" } else { "09:59" })
+  expect broken_rule("mo", manager, now, db => relist(edit db, it => it.week[1] = closed))
+    == if has_started { none } else { some(listing_rule) }
+  expect broken_rule("mo", manager, now, db => relist(edit db, it => it.week[2] = closed)) is none
+}
+
+test "a home isn't removed while it has viewings to come" {
+  expect broken_rule("mo", manager, db => db.homes.remove("quay")) is none
+  expect broken_rule("mo", manager, db => db.homes.remove("mill")) == listing_rule
 }
 
 test "no agent is needed for two homes at once" {
