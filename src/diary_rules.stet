@@ -59,6 +59,13 @@ fn is_past_among(duty: Duty, others: [Duty], now: Int) -> Bool {
       or others.any(it => it.slot.agent_id == agent_id and it.give == duty.give))
 }
 
+// Whether that agent's duty has been added, removed or changed.
+pub fn is_redrawn(before: [Duty], after: [Duty], agent_id: Str, id: Str) -> Bool {
+  (before + after).any(
+    duty => duty.slot.agent_id == agent_id and duty.slot.id == id and before.has(duty) != after.has(duty)
+  )
+}
+
 pub fn slots_of(day: KeyDay?) -> List<Slot> { day?.slots else [] }
 
 pub fn duties_of(saved: KeyDay?) -> List<Duty> {

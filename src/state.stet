@@ -151,6 +151,19 @@ pub State is saved_state.Stored {
 
     tx.guard_rule("anyone whose handover changes has it flagged", changes_are_flagged)
 
+    flags_are_news = flags.all_changes(before.flags, (key, unread, raised) => {
+      flag = raised else return true
+      day_key = (flag.date, copy flag.home_id)
+      (was, day) = (before.key_days.get(day_key), key_days.get(day_key))
+      diary_rules.is_redrawn(duties_of(was), duties_of(day), key.0, key.1)
+        and (unread is none or unread?.was == flag.was)
+    })
+
+    tx.guard_rule(
+      "a flag is only written for a change, and keeps what was last known",
+      flags_are_news,
+    )
+
     only_own_flags =
       flags.all_changes(before.flags, (key, _, flag) => flag is not none or key.0 == tx.user_id)
     kept_only_own_flags =

@@ -216,6 +216,29 @@ test "anyone whose handover changes has it flagged, even if it was flagged alrea
   }) is none
 }
 
+const news_rule = "a flag is only written for a change, and keeps what was last known"
+
+test "a flag isn't overwritten or added while its handover is as it was" {
+  (user_id, role) = each(("bo", 0), ("mo", manager))
+  (agent_id, viewing_id) = each(("ann", anns.id), ("ann", "another"), ("cy", anns.id))
+  expect broken_rule(user_id, role, db => flag(edit db, agent_id, viewing_id)) == news_rule
+
+  // The day changes, but not Ann's part in it.
+  expect broken_rule(user_id, role, db => {
+    set_day(edit db, "mill", [copy anns, slot(user_id, "14:00", "14:30")])
+    flag(edit db, agent_id, viewing_id)
+  }) == news_rule
+}
+
+test "a second change doesn't alter what an agent is shown to have last known" {
+  expect broken_rule("bo", db => {
+    day = KeyDay { terms, slots: [copy anns, slot("bo", "10:30", "11:00")] }
+    set_day(edit db, "mill", day.slots)
+    flag(edit db, "ann", anns.id)
+    expect db.flags.update(("ann", anns.id), it => it.was = day.duty(0))
+  }) == news_rule
+}
+
 test "nobody acknowledges a change for someone else" {
   expect broken_rule("ann", db => db.flags.remove(("ann", anns.id))) is none
   expect broken_rule("bo", each(0, manager), db => db.flags.remove(("ann", anns.id))) is not none
