@@ -62,7 +62,9 @@ fn is_past_among(duty: Duty, others: [Duty], now: Int) -> Bool {
 // Whether that agent's duty has been added, removed or changed.
 pub fn is_redrawn(before: [Duty], after: [Duty], agent_id: Str, id: Str) -> Bool {
   (before + after).any(
-    duty => duty.slot.agent_id == agent_id and duty.slot.id == id and before.has(duty) != after.has(duty)
+    duty => duty.slot.agent_id == agent_id
+      and duty.slot.id == id
+      and before.has(duty) != after.has(duty)
   )
 }
 

@@ -175,6 +175,29 @@ pub State is saved_state.Stored {
         and buyers.all_new_values(before.buyers, row => row.owner, id => id == tx.user_id))
     tx.guard_rule("an agent can't change another's buyer", only_own_buyers)
   }
+
+  // This runs after every change too, and on all the rows that another release has saved.
+  fn invariants(before: State, after: State, edit checks: saved_state.Checks) {
+    State { key_days, buyers, .. } = after
+
+    // The tie can be broken from either table.
+    buyers_follow = buyers.all_changes(before.buyers, (id, _, _) => is_buyer_in_place(after, id))
+      and key_days.all_changes(before.key_days, (_, was, day) => {
+        (slots_of(was) + slots_of(day)).all(slot => is_buyer_in_place(after, slot.id))
+      })
+
+    checks.guard_rule(
+      "a buyer is saved for each viewing, under its agent, and for nothing else",
+      buyers_follow,
+    )
+  }
+}
+
+// Whether a buyer is saved under this id just if it's a viewing's, and then under its agent.
+fn is_buyer_in_place(db: State, id: Str) -> Bool {
+  slots = slots_of(db.key_days.find(it => it.slot, id)?.1)
+  viewing = slots.first_where(slot => slot.id == id and slot.purpose is :viewing)
+  db.buyers.get(id)?.owner == viewing?.agent_id
 }
 
 // Whether each of the home's days, from today on, fits its listing.

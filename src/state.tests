@@ -13,15 +13,24 @@ fn sample_state() -> State {
   sample.homes.insert("mill", Home { listing: listing_at("3 Mill Lane") })
   sample.homes.insert("quay", Home { listing: listing_at("7 Quay Street") })
   set_day(edit sample, "mill", [anns])
-  sample.buyers.insert(anns.id, Private("ann", SavedBuyer { details: team.buyer }))
   flag(edit sample, "ann", anns.id, revision: "1")
   sample
 }
 
 const anns = slot("ann", "10:00", "10:30")
 
+// The buyers are kept in step with the viewings, as the mutations keep them.
 fn set_day(edit db: State, home_id: Str, slots: List<Slot>) {
+  for old_slot in slots_of(db.key_days.get((tuesday, home_id))) { db.buyers.remove(old_slot.id) }
+  for viewing in slots {
+    if viewing.purpose is :viewing { set_buyer(edit db, viewing.id, viewing.agent_id) }
+  }
+
   db.key_days.put((tuesday, home_id), KeyDay { terms, slots })
+}
+
+fn set_buyer(edit db: State, viewing_id: Str, agent_id: Str, details: Buyer = team.buyer) {
+  db.buyers.put(viewing_id, Private(agent_id, SavedBuyer { details }))
 }
 
 fn flag(edit db: State, agent_id: Str, viewing_id: Str, revision: Str = "2") {
@@ -199,11 +208,41 @@ test "a key that has been fetched isn't put down to someone else" {
 }
 
 test "an agent can't change another's buyer" {
-  expect broken_rule("ann", db => db.buyers.remove(anns.id)) is none
-  expect broken_rule("bo", db => db.buyers.remove(anns.id)) is not none
-  expect broken_rule("bo", db => db.buyers.put("new", Private("ann", SavedBuyer {
-    details: team.buyer,
-  }))) is not none
+  rule = "an agent can't change another's buyer"
+  renamed = Buyer { ..team.buyer, name: "Ms Lund" }
+  expect broken_rule("ann", db => set_buyer(edit db, anns.id, "ann", renamed)) is none
+  expect broken_rule("bo", db => set_buyer(edit db, anns.id, each("ann", "bo"), renamed)) == rule
+  expect broken_rule("bo", db => db.buyers.remove(anns.id)) == rule
+  expect broken_rule("bo", db => set_buyer(edit db, "new", "ann")) == rule
+}
+
+const buyer_rule = "a buyer is saved for each viewing, under its agent, and for nothing else"
+
+test "each viewing has a buyer" {
+  expect broken_rule("ann", db => db.buyers.remove(anns.id)) == buyer_rule
+  expect broken_rule("bo", db => {
+    db.key_days.put((tuesday, "quay"), KeyDay { terms, slots: [slot("bo", "14:00", "14:30")] })
+  }) == buyer_rule
+}
+
+test "a buyer's details go when their viewing is cancelled, and aren't saved without one" {
+  left: List<Slot> = each([], [Slot { ..anns, purpose: :key_duty }])
+  expect broken_rule("ann", db => {
+    set_day(edit db, "mill", left)
+    set_buyer(edit db, anns.id, "ann")
+  }) == buyer_rule
+
+  expect broken_rule("ann", db => db.key_days.remove((tuesday, "mill"))) == buyer_rule
+  expect broken_rule("ann", db => set_buyer(edit db, "new", "ann")) == buyer_rule
+}
+
+test "a buyer goes to another agent with their viewing, and not without it" {
+  expect broken_rule("mo", manager, db => set_buyer(edit db, anns.id, "bo")) == buyer_rule
+  expect broken_rule("mo", manager, db => {
+    set_day(edit db, "mill", [Slot { ..anns, agent_id: "bo" }])
+    for agent_id in ["ann", "bo"] { flag(edit db, agent_id, anns.id) }
+    set_buyer(edit db, anns.id, "ann")
+  }) == buyer_rule
 }
 
 test "anyone whose handover changes has it flagged, even if it was flagged already" {
