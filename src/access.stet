@@ -8,7 +8,7 @@ import server/private_rows
 import ../share/booking { Buyer }
 import ./key_day { Duty, KeyDay, Slot }
 import ./roles
-import ./state { Flag, Home, State }
+import ./state { DayKey, Flag, Home, State }
 
 pub fn is_manager(user: User) -> Bool { roles.with_rank(user.role) is :manager }
 
@@ -19,16 +19,35 @@ pub fn home(db: State, id: Str) -> Home {
 
 // ## Viewings
 
-// A viewing or a key duty, with the day that it's part of.
+// A viewing or a key duty, with the day that it's part of. No other slot there has its id.
 pub data Placed { date: time.Date, home_id: Text, day: KeyDay, position: Size }
   where position < day.slots.size
+    and (every i, slot in day.slots { i == position or slot.id != day.slots[position].id })
 
 pub fn Placed.slot(self) -> Slot { @day.slots[@position] }
 
 pub fn find_viewing(db: State, id: Str) -> Placed? {
+  claim if result is some(placed) { is_only_place(db, id, placed) }
+  claim if result is none {
+    every key: DayKey { not is_on_day(db, id, key) }
+  }
+
   ((date, home_id), day) = try db.key_days.find(it => it.slot, id)
   position = try day.position(id)
   Placed { date, home_id, day, position }
+}
+
+pub spec fn is_on_day(db: State, id: Str, key: DayKey) -> Bool {
+  db.key_days.row(key) is some(day) and (any slot in day.slots { slot.id == id })
+}
+
+// The slot with this id is saved just as `placed` has it, and on no other day.
+pub spec fn is_only_place(db: State, id: Str, placed: Placed) -> Bool {
+  db.key_days.row((placed.date, placed.home_id)) == placed.day
+    and placed.slot().id == id
+    and (every key: DayKey {
+      key == (placed.date, placed.home_id) or not is_on_day(db, id, key)
+    })
 }
 
 pub type ViewingAction = read | cancel | move | edit_buyer | reassign

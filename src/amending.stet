@@ -7,6 +7,7 @@ import ../share/booking { Appointment, Buyer }
 import ../share/clock { date_text, span_text }
 import ./access { Placed, ViewingAction }
 import ./account { name_of }
+import ./fairness
 import ./flags
 import ./office { OfficeTime }
 import ./planner { Planner }
@@ -44,6 +45,10 @@ table obstacles(action: ViewingAction, is_key_duty: Bool, is_under_way: Bool) ->
 
 // Returns the viewing, if the user may do this to it now.
 pub fn amendable(db: State, user: User, id: Str, action: ViewingAction, now: Moment) -> Placed {
+  claim if succeeds { access.is_only_place(db, id, result) }
+  claim if succeeds and action is :move { result.slot().agent_id == user.id }
+  claim if succeeds and action is :reassign { access.is_manager(user) }
+
   placed = access.viewing(db, user, id, action)
   if obstacle(placed, action, office.time_at(db, now)) is some(reason) {
     fail calls.invalid(reason)
@@ -53,6 +58,9 @@ pub fn amendable(db: State, user: User, id: Str, action: ViewingAction, now: Mom
 }
 
 export mutation move(user: User, edit db: State, edit tx: Tx, id: Text, wanted: Appointment) {
+  require user.id == tx.user_id
+  claim if succeeds { fairness.is_fair(old db, db, old tx) }
+
   placed = amendable(db, user, id, :move, tx.now)
   (slot, home_id) = (placed.slot(), placed.home_id)
   was = "{date_text(placed.date)} {span_text(slot.start, slot.end)}"
@@ -78,6 +86,8 @@ export mutation reassign(
   seen: Seen<Assignment>,
   agent_id: Text,
 ) {
+  require user.id == tx.user_id and user.role == tx.role
+
   id = seen.value.id
   placed = amendable(db, user, id, :reassign, tx.now)
   (slot, date) = (placed.slot(), placed.date)

@@ -23,6 +23,8 @@ export query offer(user: User, db: State, now: Now, id: Text) -> Cancellation? {
 }
 
 export mutation cancel(user: User, edit db: State, edit tx: Tx, seen: Seen<Cancellation>) {
+  require user.id == tx.user_id
+
   id = seen.value.id
   (placed, clock) = (access.viewing(db, user, id, :cancel), office.time_at(db, tx.now))
   if obstacle(placed, clock) is some(reason) { fail calls.invalid(reason) }

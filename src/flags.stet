@@ -4,6 +4,7 @@ import time
 import server/backend { Tx, User }
 import ../share/instructions { Instructions }
 import ./access
+import ./fairness
 import ./key_day { Duty, KeyDay }
 import ./state { DayKey, Flag, State }
 import ./viewings { instructions_for }
@@ -11,6 +12,12 @@ import ./viewings { instructions_for }
 // Every change to a key's day is saved through here. `subject` is the slot that the user has acted
 // on, which they needn't be told about, and `cause` tells everyone else what was done.
 pub fn save_day(edit db: State, edit tx: Tx, key: DayKey, day: KeyDay, subject: Str, cause: Str) {
+  proved require fairness.may_save(db, tx, key, day)
+  claim fairness.is_fair(old db, db, old tx)
+  claim identical(db, State { ..old db, key_days: db.key_days, flags: db.flags })
+  claim db.key_days.differs_only_at(old db.key_days, key)
+  claim db.key_days.row(key) == if day.slots.is_empty() { none } else { some(day) }
+
   before = if db.key_days.get(key) is some(saved) { saved.duties() } else { List<Duty>() }
   for duty in redrawn(before, day.duties()) {
     flag_key = (duty.slot.agent_id, duty.slot.id)

@@ -23,6 +23,14 @@ pub data Planner {
 }
 
 pub fn Planner.new(db: State, user_id: Str, home_id: Str, date: time.Date, now: Moment) -> Planner {
+  claim if succeeds {
+    result.user_id == user_id
+      and result.date == date
+      and db.homes.row(home_id) == result.home
+      and result.day
+        == (db.key_days.row((date, home_id)) else KeyDay { terms: result.home.terms() })
+  }
+
   home = access.home(db, home_id)
   Planner {
     user_id,
@@ -36,6 +44,8 @@ pub fn Planner.new(db: State, user_id: Str, home_id: Str, date: time.Date, now: 
 
 // The day with the user's viewing at this time, whether it's new or is being moved.
 pub fn Planner.with_viewing(self, db: State, id: Str, wanted: Appointment) -> KeyDay {
+  claim if succeeds and @owns(id) { @spares_others(result) }
+
   (start, end) = (wanted.start, wanted.end())
   @check_bookable(start, end)
   viewing = Slot { id, agent_id: @user_id, start, end }
@@ -49,6 +59,8 @@ pub fn Planner.with_viewing(self, db: State, id: Str, wanted: Appointment) -> Ke
 
 // The day that a viewing leaves behind when it moves to another.
 pub fn Planner.without_viewing(self, db: State, id: Str) -> KeyDay {
+  claim if succeeds and @owns(id) { @spares_others(result) }
+
   replanning.remove(@day, id, @now.on(@date)) catch conflict {
     fail calls.invalid(@explain(db, conflict, id, @day.terms))
   }
@@ -66,6 +78,8 @@ pub fn Planner.with_agent(self, db: State, id: Str, agent_id: Str) -> KeyDay {
 
 // The day with the home's present travel time and wait, unless it's too late to change them.
 pub fn Planner.refitted(self, db: State) -> KeyDay {
+  claim if succeeds { replanning.has_same_viewings(@day, result) }
+
   now = @now.on(@date)
   for slot in @day.slots {
     if slot.purpose is :key_duty or slot.start <= now { continue }
@@ -82,6 +96,18 @@ pub fn Planner.refitted(self, db: State) -> KeyDay {
 
   @check_agents_are_free(db, day)
   day
+}
+
+// Whether any slot that has this id is the user's.
+spec fn Planner.owns(self, id: Str) -> Bool {
+  every slot in @day.slots { slot.id != id or slot.agent_id == @user_id }
+}
+
+spec fn Planner.spares_others(self, day: KeyDay) -> Bool {
+  (every slot in day.slots { slot.agent_id == @user_id or @day.slots.has(slot) })
+    and (every slot in @day.slots {
+      slot.agent_id == @user_id or slot.purpose is :key_duty or day.slots.has(slot)
+    })
 }
 
 // The day's viewing hours, if viewings can be reserved for it at all.

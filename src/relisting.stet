@@ -3,14 +3,23 @@ import calls
 import server/backend { Tx }
 import ../share/clock { date_text }
 import ./account { name_of }
+import ./fairness
 import ./flags
 import ./office
 import ./planner { Planner }
 import ./state { State }
 
 pub fn refit_viewings(edit db: State, edit tx: Tx, home_id: Str) {
+  claim fairness.is_fair(old db, db, old tx)
+
   today = office.time_at(db, tx.now).date
-  for key in db.key_days.all().from(today).keys() {
+  keys = db.key_days.all().from(today).keys()
+  for done, key in keys {
+    invariant fairness.is_fair(old db, db, old tx)
+    invariant every i in done..keys.size {
+      db.key_days.row(keys[i]) == (old db).key_days.row(keys[i])
+    }
+
     if key.1 != home_id { continue }
     planner = Planner(db, tx.user_id, home_id, key.0, tx.now)
     day = planner.refitted(db) catch refusal {

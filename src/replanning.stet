@@ -168,17 +168,15 @@ pub fn reassign(day: KeyDay, i: Size, agent_id: Str, now: Int) -> KeyDay fails C
 // Plans the same viewings with a new travel time or wait.
 pub fn change_terms(day: KeyDay, terms: Terms, now: Int) -> KeyDay fails Conflict {
   claim if succeeds { result.terms == terms and has_same_past(day, result, now) }
-
-  // Every viewing stays, with its agent and its times, and nothing is added.
-  claim if succeeds {
-    every slot in day.slots { slot.purpose is :key_duty or result.slots.has(slot) }
-  }
-
-  claim if succeeds {
-    every slot in result.slots { day.slots.has(slot) }
-  }
+  claim if succeeds { has_same_viewings(day, result) }
 
   replan(day, terms, day.slots, now)
+}
+
+// Every viewing stays, with its agent and its times, and nothing is added.
+pub spec fn has_same_viewings(day: KeyDay, changed: KeyDay) -> Bool {
+  (every slot in day.slots { slot.purpose is :key_duty or changed.slots.has(slot) })
+    and (every slot in changed.slots { day.slots.has(slot) })
 }
 
 // Whether this is one of the day's slots, other than the one at `i`.

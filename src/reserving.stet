@@ -2,6 +2,7 @@
 import server/backend { Now, Tx, User }
 import server/private_rows { Private }
 import ../share/booking { Appointment, Buyer }
+import ./access
 import ./account { name_of }
 import ./flags
 import ./planner { Planner }
@@ -16,6 +17,7 @@ export mutation reserve(
   buyer: Buyer,
 ) -> Text {
   id = tx.new_id()
+  if access.find_viewing(db, id) is not none { panic("a new id isn't in the diary") }
   day = Planner(db, tx.user_id, home_id, wanted.date, tx.now).with_viewing(db, id, wanted)
   cause = "{name_of(db, tx.user_id)} reserved {wanted.span_text()}."
   flags.save_day(edit db, edit tx, (wanted.date, home_id), day, id, cause)

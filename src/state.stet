@@ -34,6 +34,11 @@ pub data DayIndexes { slot: store.Index<Text>, agent: store.Index<(Text, time.Da
 
 pub DayIndexes is store.Indexes<DayKey, KeyDay> {
   fn add_keys(edit self, key: DayKey, day: KeyDay) {
+    // By this a proof knows that a slot which is found by its id is on no other day.
+    claim every id: Text {
+      @slot.has(id) == (old @slot.has(id) or day.slots.any(it => it.id == id))
+    }
+
     for slot in day.slots {
       @slot.add_unique(slot.id)
       @agent.add((slot.agent_id, key.0))
@@ -106,7 +111,9 @@ pub State is saved_state.Stored {
       diary_rules.leaves_others_alone(slots_of(was), slots_of(day), tx.user_id, is_manager)
     })
 
-    tx.guard_rule("only its agent reserves, moves or cancels a viewing", only_own_viewings)
+    kept_only_own_viewings =
+      tx.keeps_rule("only its agent reserves, moves or cancels a viewing", only_own_viewings)
+    proved require kept_only_own_viewings
 
     within_hours = key_days.all_changes(before.key_days, (key, was, day) => {
       homes.get(key.1) is some(home)
