@@ -59,21 +59,31 @@ pub fn amendable(db: State, user: User, id: Str, action: ViewingAction, now: Mom
 
 export mutation move(user: User, edit db: State, edit tx: Tx, id: Text, wanted: Appointment) {
   require user.id == tx.user_id
-  claim if succeeds { fairness.is_fair(old db, db, old tx) }
 
-  placed = amendable(db, user, id, :move, tx.now)
+  save_move(edit db, edit tx, id, amendable(db, user, id, :move, tx.now), wanted)
+  db.flags.remove((user.id, id))  // It was about the old time.
+}
+
+fn save_move(edit db: State, edit tx: Tx, id: Str, placed: Placed, wanted: Appointment) {
+  proved require access.is_only_place(db, id, placed) and placed.slot().agent_id == tx.user_id
+  claim if succeeds { fairness.is_fair(old db, db, old tx) }
+  claim if succeeds {
+    db.flags.row((tx.user_id, id)) == (old db).flags.row((tx.user_id, id))
+  }
+
   (slot, home_id) = (placed.slot(), placed.home_id)
   was = "{date_text(placed.date)} {span_text(slot.start, slot.end)}"
-  cause = "{name_of(db, user.id)} moved {was} to {date_text(wanted.date)} {wanted.span_text()}."
+  cause = "{name_of(db, tx.user_id)} moved {was} to {date_text(wanted.date)} {wanted.span_text()}."
 
   if wanted.date != placed.date {
-    left = Planner(db, user.id, home_id, placed.date, tx.now).without_viewing(db, id)
+    left = Planner(db, tx.user_id, home_id, placed.date, tx.now).without_viewing(db, id)
     flags.save_day(edit db, edit tx, (placed.date, home_id), left, id, cause)
   }
 
-  day = Planner(db, user.id, home_id, wanted.date, tx.now).with_viewing(db, id, wanted)
+  spec between = db
+  day = Planner(db, tx.user_id, home_id, wanted.date, tx.now).with_viewing(db, id, wanted)
   flags.save_day(edit db, edit tx, (wanted.date, home_id), day, id, cause)
-  db.flags.remove((user.id, id))  // It was about the old time.
+  proof fairness.steps_add_up(old db, between, db, old tx)
 }
 
 // The viewing as the manager saw it when they chose someone for it.

@@ -118,3 +118,15 @@ test "a key duty can be given away but not moved, and nothing under way can be e
       and e.message == too_late
   })
 }
+
+test "moving a viewing to its own time, or giving it to its own agent, tells nobody" {
+  play(() => {
+    staff = Team()
+    ids = chain(staff)
+    staff.bo.send(Server.amending.move(ids[1], appointment("10:30")))
+    give(staff, ids[1], "Bo")
+    expect plans(staff.bo) == ["Ann 10:30 > Cy 11:00"]
+    expect [staff.ann, staff.bo, staff.cy].all(agent => flagged(agent).is_empty())
+    expect staff.bo.send(Server.viewings.one(ids[1])).buyer == buyer
+  })
+}

@@ -1,8 +1,9 @@
 // The tests that `State.rules` makes of a key's day that has changed. They're written apart from
 // replanning.stet and flags.stet, so that they'd catch a slip in either.
 import time
+import ./fairness { FlagKey }
 import ./key_day { Duty, KeyDay, Slot }
-import ./state { Home }
+import ./state { Flag, Home, State }
 
 // Other people's slots are as they were, but for a key duty that has lapsed. A manager may also
 // change whose they are.
@@ -61,11 +62,8 @@ fn is_past_among(duty: Duty, others: [Duty], now: Int) -> Bool {
 
 // Whether that agent's duty has been added, removed or changed.
 pub fn is_redrawn(before: [Duty], after: [Duty], agent_id: Str, id: Str) -> Bool {
-  (before + after).any(
-    duty => duty.slot.agent_id == agent_id
-      and duty.slot.id == id
-      and before.has(duty) != after.has(duty)
-  )
+  before.any(it => it.slot.agent_id == agent_id and it.slot.id == id and not after.has(it))
+    or after.any(it => it.slot.agent_id == agent_id and it.slot.id == id and not before.has(it))
 }
 
 pub fn slots_of(day: KeyDay?) -> List<Slot> { day?.slots else [] }
@@ -74,24 +72,48 @@ pub fn duties_of(saved: KeyDay?) -> List<Duty> {
   if saved is some(day) { day.duties() } else { [] }
 }
 
-// The agent and the id of each slot whose instructions differ between the two days. The user needs
-// no telling about a slot that they've added, removed or altered themselves.
-pub fn to_be_told(was: KeyDay?, day: KeyDay?, user_id: Str) -> List<(Text, Text)> {
-  differing(was, day, user_id) + differing(day, was, user_id)
+// Whether this duty is in only one of the two days, and its agent has to be told. The user needs no
+// telling about a slot that they've added, removed or altered themselves.
+pub fn is_news(duty: Duty, before: [Duty], after: [Duty], user_id: Str) -> Bool {
+  is_slot_kept = before.any(it => it.slot == duty.slot) and after.any(it => it.slot == duty.slot)
+  before.has(duty) != after.has(duty) and (duty.slot.agent_id != user_id or is_slot_kept)
 }
 
-fn differing(one: KeyDay?, other: KeyDay?, user_id: Str) -> List<(Text, Text)> {
-  day = one else return []
-  var found = List<(Text, Text)>()
-  for i, slot in day.slots {
-    is_news = if other is some(changed) and changed.slots.find(slot) is some(j) {
-      day.collect(i) != changed.collect(j) or day.give(i) != changed.give(j)
-    } else {
-      slot.agent_id != user_id
+// Each agent who has to be told has a flag that they hadn't seen before the change.
+pub fn is_news_flagged(
+  before: State,
+  after: State,
+  was: KeyDay?,
+  day: KeyDay?,
+  user_id: Str,
+) -> Bool {
+  claim result == every duty: Duty {
+    key = fairness.key_of(duty)
+    if fairness.is_news(duty, was, day, user_id) {
+      after.flags.row(key) is some(flag) and flag.revision != before.flags.row(key)?.revision
     }
-
-    if is_news { found.push((slot.agent_id, slot.id)) }
   }
 
-  found
+  (old_duties, duties) = (duties_of(was), duties_of(day))
+  (old_duties + duties).all(duty => {
+    key = (copy duty.slot.agent_id, copy duty.slot.id)
+    not is_news(duty, old_duties, duties, user_id)
+      or (after.flags.get(key) is some(flag) and flag.revision != before.flags.get(key)?.revision)
+  })
+}
+
+// The flag's duty has just been redrawn. If it was flagged already, what its agent last knew is
+// kept.
+pub fn is_flag_news(before: State, after: State, key: FlagKey, unread: Flag?, flag: Flag) -> Bool {
+  claim result
+    == (fairness.is_redrawn(
+      key,
+      before.key_days.row((flag.date, flag.home_id)),
+      after.key_days.row((flag.date, flag.home_id)),
+    ) and (if unread is some(earlier) { earlier.was == flag.was }))
+
+  day_key = (flag.date, copy flag.home_id)
+  (was, day) = (before.key_days.get(day_key), after.key_days.get(day_key))
+  if unread is some(earlier) and earlier.was != flag.was { return false }
+  is_redrawn(duties_of(was), duties_of(day), key.0, key.1)
 }

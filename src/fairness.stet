@@ -2,10 +2,10 @@
 // callers to prove `may_save`, and a function that saves several days claims `is_fair`. Nothing
 // here runs or is trusted, since what's proved in the end is `State.rules`.
 import server/backend { Tx }
-import ./diary_rules { slots_of }
-import ./key_day { KeyDay }
+import ./diary_rules { duties_of, slots_of }
+import ./key_day { Duty, KeyDay }
 import ./roles { Role }
-import ./state { DayKey, State }
+import ./state { DayKey, Flag, State }
 
 pub type FlagKey = (Text, Text)  // an agent's id, and a viewing's
 
@@ -16,16 +16,85 @@ pub spec fn may_save(db: State, tx: Tx, key: DayKey, day: KeyDay?) -> Bool {
   diary_rules.leaves_others_alone(slots_of(was), slots_of(day), tx.user_id, is_manager)
 }
 
+// Each day that has changed could be saved, and flags have been raised for those changes alone.
 pub spec fn is_fair(before: State, after: State, tx: Tx) -> Bool {
-  (every key: DayKey { is_day_fair(before, after, tx, key) })
-    and (every key: FlagKey { is_flag_fair(before, after, tx, key) })
+  are_days_fair(before, after, tx)
+    and is_everyone_told(before, after, tx.user_id)
+    and are_flags_news(before, after)
 }
 
-spec fn is_day_fair(before: State, after: State, tx: Tx, key: DayKey) -> Bool {
-  day = after.key_days.row(key)
-  day == before.key_days.row(key) or may_save(before, tx, key, day)
+pub spec fn are_days_fair(before: State, after: State, tx: Tx) -> Bool {
+  every key: DayKey {
+    day = after.key_days.row(key)
+    day == before.key_days.row(key) or may_save(before, tx, key, day)
+  }
 }
 
-spec fn is_flag_fair(before: State, after: State, tx: Tx, key: FlagKey) -> Bool {
-  after.flags.row(key) is not none or before.flags.row(key) is none or key.0 == tx.user_id
+pub spec fn is_everyone_told(before: State, after: State, user_id: Str) -> Bool {
+  every key: DayKey {
+    every duty: Duty {
+      if is_news(duty, before.key_days.row(key), after.key_days.row(key), user_id) {
+        is_raised(before.flags.row(key_of(duty)), after.flags.row(key_of(duty)))
+      }
+    }
+  }
+}
+
+pub spec fn are_flags_news(before: State, after: State) -> Bool {
+  every key: FlagKey {
+    (unread, raised) = (before.flags.row(key), after.flags.row(key))
+    raised == unread
+      or (is_raised(unread, raised)
+        and raised is some(flag)
+        and is_redrawn(
+          key,
+          before.key_days.row((flag.date, flag.home_id)),
+          after.key_days.row((flag.date, flag.home_id)),
+        ))
+  }
+}
+
+pub spec fn key_of(duty: Duty) -> FlagKey { (duty.slot.agent_id, duty.slot.id) }
+
+pub spec fn is_news(duty: Duty, was: KeyDay?, day: KeyDay?, user_id: Str) -> Bool {
+  opaque
+
+  claim if result { was != day }
+
+  diary_rules.is_news(duty, duties_of(was), duties_of(day), user_id)
+}
+
+pub spec fn is_redrawn(key: FlagKey, was: KeyDay?, day: KeyDay?) -> Bool {
+  opaque
+
+  claim if result { was != day }
+
+  diary_rules.is_redrawn(duties_of(was), duties_of(day), key.0, key.1)
+}
+
+// There's a flag, and it's a later revision of any that was there.
+pub spec fn is_raised(was: Flag?, raised: Flag?) -> Bool {
+  raised is some(flag)
+    and (if was is some(unread) { unread.revision < flag.revision and unread.was == flag.was })
+}
+
+// The user has altered their slot with this id, and not just its handovers.
+pub spec fn is_own_doing(was: KeyDay?, day: KeyDay, user_id: Str, id: Str) -> Bool {
+  was == day
+    or (every slot in day.slots {
+      slot.id != id or slot.agent_id != user_id or not slots_of(was).has(slot)
+    })
+}
+
+// Two fair steps make a fair change, if no day is changed by both.
+pub proof fn steps_add_up(before: State, between: State, after: State, tx: Tx) {
+  require is_fair(before, between, tx), is_fair(between, after, tx)
+  require every key: DayKey {
+    day = between.key_days.row(key)
+    day == before.key_days.row(key) or day == after.key_days.row(key)
+  }
+
+  claim are_days_fair(before, after, tx)
+  claim is_everyone_told(before, after, tx.user_id)
+  claim are_flags_news(before, after)
 }

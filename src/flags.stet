@@ -2,39 +2,100 @@
 import calls { Seen }
 import time
 import server/backend { Tx, User }
+import server/store
 import ../share/instructions { Instructions }
 import ./access
-import ./fairness
+import ./diary_rules
+import ./fairness { FlagKey, key_of }
 import ./key_day { Duty, KeyDay }
 import ./state { DayKey, Flag, State }
 import ./viewings { instructions_for }
 
+type Flags = store.Table<FlagKey, Flag>
+
 // Every change to a key's day is saved through here. `subject` is the slot that the user has acted
 // on, which they needn't be told about, and `cause` tells everyone else what was done.
-pub fn save_day(edit db: State, edit tx: Tx, key: DayKey, day: KeyDay, subject: Str, cause: Str) {
+pub fn save_day(edit db: State, edit tx: Tx, key: DayKey, day: KeyDay, subject: Str?, cause: Str) {
   proved require fairness.may_save(db, tx, key, day)
+  proved require if subject is some(id) {
+    fairness.is_own_doing(db.key_days.row(key), day, tx.user_id, id)
+  }
+
+  claim if subject is some(id) {
+    db.flags.row((tx.user_id, id)) == (old db).flags.row((tx.user_id, id))
+  }
+
   claim fairness.is_fair(old db, db, old tx)
   claim identical(db, State { ..old db, key_days: db.key_days, flags: db.flags })
   claim db.key_days.differs_only_at(old db.key_days, key)
   claim db.key_days.row(key) == if day.slots.is_empty() { none } else { some(day) }
 
-  before = if db.key_days.get(key) is some(saved) { saved.duties() } else { List<Duty>() }
-  for duty in redrawn(before, day.duties()) {
-    flag_key = (duty.slot.agent_id, duty.slot.id)
-    if flag_key == (tx.user_id, subject) { continue }
+  before = if db.key_days.get(key) is some(row) { row.duties() } else { List<Duty>() }
+  to_tell = redrawn(before, day.duties())
+    .filter(duty => duty.slot.agent_id != tx.user_id or subject != duty.slot.id)
+  raise_all(edit db.flags, edit tx, key, to_tell, before, cause)
+  if day.slots.is_empty() { db.key_days.remove(key) } else { db.key_days.put(key, day) }
 
-    // After several changes, the agent is still shown what they last knew.
-    was = if db.flags.get(flag_key) is some(unread) { unread.was } else { find(before, duty) }
-    db.flags.put(flag_key, Flag { date: key.0, home_id: key.1, was, cause, revision: tx.new_id() })
+  spec (was, saved) = ((old db).key_days.row(key), db.key_days.row(key))
+  prove diary_rules.duties_of(saved) == day.duties() and diary_rules.duties_of(was) == before
+  prove every duty in to_tell { fairness.is_redrawn(key_of(duty), was, saved) }
+  prove every duty: Duty {
+    if fairness.is_news(duty, was, saved, tx.user_id) { to_tell.has(duty) }
   }
 
-  if day.slots.is_empty() { db.key_days.remove(key) } else { db.key_days.put(key, day) }
+  prove fairness.are_days_fair(old db, db, old tx)
+  prove fairness.is_everyone_told(old db, db, tx.user_id)
+  prove fairness.are_flags_news(old db, db)
+}
+
+// Flags each of these duties, and touches no other flag.
+fn raise_all(
+  edit flags: Flags,
+  edit tx: Tx,
+  key: DayKey,
+  duties: [Duty],
+  before: [Duty],
+  cause: Str,
+) {
+  claim are_just_raised(old flags, flags, duties, key)
+
+  for done, duty in duties {
+    invariant are_just_raised(old flags, flags, duties[..done], key)
+
+    flag_key = (duty.slot.agent_id, duty.slot.id)
+    var flag = Flag {
+      date: key.0,
+      home_id: key.1,
+      was: find(before, duty),
+      cause,
+      revision: tx.new_id(),
+    }
+
+    if flags.get(flag_key) is some(unread) {
+      if flag.revision <= unread.revision { panic("a new id sorts after the earlier ones") }
+      flag.was = unread.was  // After several changes, the agent is still shown what they last knew.
+    }
+
+    flags.put(flag_key, flag)
+  }
+}
+
+spec fn are_just_raised(was: Flags, flags: Flags, duties: [Duty], key: DayKey) -> Bool {
+  flags.has_same_origin(was)
+    and (every duty in duties {
+      fairness.is_raised(was.row(key_of(duty)), flags.row(key_of(duty)))
+    })
+    and (every other: FlagKey {
+      flags.row(other) == was.row(other)
+        or (duties.any(duty => key_of(duty) == other)
+          and flags.row(other) is some(flag)
+          and (flag.date, flag.home_id) == key)
+    })
 }
 
 // The duties that are new or different, and those that have gone or been replaced.
 pub fn redrawn(before: [Duty], after: [Duty]) -> List<Duty> {
-  claim every duty in before { result.has(duty) != after.has(duty) }
-  claim every duty in after { result.has(duty) != before.has(duty) }
+  claim every duty: Duty { result.has(duty) == (before.has(duty) != after.has(duty)) }
 
   before.filter(duty => not after.has(duty)) + after.filter(duty => not before.has(duty))
 }

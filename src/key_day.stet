@@ -85,7 +85,14 @@ pub fn KeyDay.duty(self, i: Size) -> Duty {
   Duty { slot: @slots[i], collect: @collect(i), give: @give(i) }
 }
 
-pub fn KeyDay.duties(self) -> List<Duty> { List.filled_by(@slots.size, i => @duty(i)) }
+pub fn KeyDay.duties(self) -> List<Duty> {
+  claim result.size == @slots.size
+  claim every i in 0..@slots.size {
+    result[i] == Duty { slot: @slots[i], collect: @collect(i), give: @give(i) }
+  }
+
+  List.filled_by(@slots.size, i => @duty(i))
+}
 
 // From this minute someone is travelling or waiting for the slot's sake.
 pub fn KeyDay.under_way_from(self, i: Size) -> Minute {

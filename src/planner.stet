@@ -44,11 +44,16 @@ pub fn Planner.new(db: State, user_id: Str, home_id: Str, date: time.Date, now: 
 
 // The day with the user's viewing at this time, whether it's new or is being moved.
 pub fn Planner.with_viewing(self, db: State, id: Str, wanted: Appointment) -> KeyDay {
+  claim if succeeds {
+    result == @day or (every slot in result.slots { slot.id != id or not @day.slots.has(slot) })
+  }
+
   claim if succeeds and @owns(id) { @spares_others(result) }
 
   (start, end) = (wanted.start, wanted.end())
   @check_bookable(start, end)
   viewing = Slot { id, agent_id: @user_id, start, end }
+  if @day.slots.has(viewing) { return @day }
   day = replanning.reserve(@day, viewing, @now.on(@date)) catch conflict {
     fail calls.invalid(@explain(db, conflict, id, @day.terms))
   }
@@ -59,6 +64,10 @@ pub fn Planner.with_viewing(self, db: State, id: Str, wanted: Appointment) -> Ke
 
 // The day that a viewing leaves behind when it moves to another.
 pub fn Planner.without_viewing(self, db: State, id: Str) -> KeyDay {
+  claim if succeeds {
+    every slot in result.slots { slot.id != id }
+  }
+
   claim if succeeds and @owns(id) { @spares_others(result) }
 
   replanning.remove(@day, id, @now.on(@date)) catch conflict {
@@ -68,6 +77,7 @@ pub fn Planner.without_viewing(self, db: State, id: Str) -> KeyDay {
 
 pub fn Planner.with_agent(self, db: State, id: Str, agent_id: Str) -> KeyDay {
   position = @day.position(id) else panic("the viewing was found on this day")
+  if @day.slots[position].agent_id == agent_id { return @day }
   day = replanning.reassign(@day, position, agent_id, @now.on(@date)) catch conflict {
     fail calls.invalid(@explain(db, conflict, id, @day.terms))
   }

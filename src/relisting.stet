@@ -27,6 +27,8 @@ pub fn refit_viewings(edit db: State, edit tx: Tx, home_id: Str) {
     }
 
     cause = "{name_of(db, tx.user_id)} set the travel time to {day.terms.travel} minutes."
-    flags.save_day(edit db, edit tx, key, day, "", cause)
+    spec between = db
+    flags.save_day(edit db, edit tx, key, day, none, cause)
+    proof fairness.steps_add_up(old db, between, db, old tx)
   }
 }

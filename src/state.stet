@@ -151,25 +151,23 @@ pub State is saved_state.Stored {
     tx.guard_rule("no handover is redrawn, or added, once its time has come", past_is_kept)
 
     changes_are_flagged = key_days.all_changes(before.key_days, (_, was, day) => {
-      diary_rules.to_be_told(was, day, tx.user_id).all(key => {
-        flags.get(key) is some(flag) and flag.revision != before.flags.get(key)?.revision
-      })
+      diary_rules.is_news_flagged(before, after, was, day, tx.user_id)
     })
 
-    tx.guard_rule("anyone whose handover changes has it flagged", changes_are_flagged)
+    kept_changes_are_flagged =
+      tx.keeps_rule("anyone whose handover changes has it flagged", changes_are_flagged)
+    proved require kept_changes_are_flagged
 
     flags_are_news = flags.all_changes(before.flags, (key, unread, raised) => {
       flag = raised else return true
-      day_key = (flag.date, copy flag.home_id)
-      (was, day) = (before.key_days.get(day_key), key_days.get(day_key))
-      diary_rules.is_redrawn(duties_of(was), duties_of(day), key.0, key.1)
-        and (unread is none or unread?.was == flag.was)
+      diary_rules.is_flag_news(before, after, key, unread, flag)
     })
 
-    tx.guard_rule(
+    kept_flags_are_news = tx.keeps_rule(
       "a flag is only written for a change, and keeps what was last known",
       flags_are_news,
     )
+    proved require kept_flags_are_news
 
     only_own_flags =
       flags.all_changes(before.flags, (key, _, flag) => flag is not none or key.0 == tx.user_id)

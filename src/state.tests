@@ -245,14 +245,28 @@ test "a buyer goes to another agent with their viewing, and not without it" {
   }) == buyer_rule
 }
 
+const flagged_rule = "anyone whose handover changes has it flagged"
+
 test "anyone whose handover changes has it flagged, even if it was flagged already" {
   slots = [copy anns, slot("bo", "10:30", "11:00")]
-  expect broken_rule("bo", db => set_day(edit db, "mill", slots))
-    == "anyone whose handover changes has it flagged"
+  expect broken_rule("bo", db => set_day(edit db, "mill", slots)) == flagged_rule
   expect broken_rule("bo", db => {
     set_day(edit db, "mill", slots)
     flag(edit db, "ann", anns.id)
   }) is none
+}
+
+test "an agent's own viewing is flagged when they reserve another beside it" {
+  slots = [copy anns, slot("ann", "10:30", "11:00")]
+  expect broken_rule("ann", db => set_day(edit db, "mill", slots)) == flagged_rule
+}
+
+test "both agents are flagged when a viewing is given away" {
+  told = each("ann", "bo")
+  expect broken_rule("mo", manager, db => {
+    set_day(edit db, "mill", [Slot { ..anns, agent_id: "bo" }])
+    flag(edit db, told, anns.id)
+  }) == flagged_rule
 }
 
 const news_rule = "a flag is only written for a change, and keeps what was last known"
