@@ -23,10 +23,12 @@ fn is_among(slot: Slot, slots: [Slot], under_any_agent: Bool) -> Bool {
 }
 
 // Each slot whose time is new is at a home that's open for it.
-pub fn new_times_are_open(before: [Slot], after: [Slot], home: Home, date: time.Date) -> Bool {
+pub fn new_times_are_open(before: [Slot], after: [Slot], listed: Home?, date: time.Date) -> Bool {
   after.all(slot => {
     before.any(was => was.id == slot.id and was.start == slot.start and was.end == slot.end)
-      or (home.is_on_market and home.listing.is_open_for(date, slot.start, slot.end))
+      or (listed is some(home)
+        and home.is_on_market
+        and home.listing.is_open_for(date, slot.start, slot.end))
   })
 }
 
@@ -47,7 +49,10 @@ pub fn fits_listing(day: KeyDay, home: Home, date: time.Date, now: Int) -> Bool 
 }
 
 // Both have the same agents collect and give the key in the same ways, up to that minute.
-pub fn agree_until(before: [Duty], after: [Duty], now: Int) -> Bool {
+pub fn agree_until(was: KeyDay?, day: KeyDay?, now: Int) -> Bool {
+  claim if fairness.has_same_past(was, day, now) { result }
+
+  (before, after) = (duties_of(was), duties_of(day))
   before.all(duty => is_past_among(duty, after, now))
     and after.all(duty => is_past_among(duty, before, now))
 }

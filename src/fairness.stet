@@ -4,6 +4,8 @@
 import server/backend { Tx }
 import ./diary_rules { duties_of, slots_of }
 import ./key_day { Duty, KeyDay }
+import ./office
+import ./replanning
 import ./roles { Role }
 import ./state { DayKey, Flag, State }
 
@@ -11,9 +13,28 @@ pub type FlagKey = (Text, Text)  // an agent's id, and a viewing's
 
 // Whether `State.rules` lets this change make `day` the one that's saved under `key`.
 pub spec fn may_save(db: State, tx: Tx, key: DayKey, day: KeyDay?) -> Bool {
-  was = db.key_days.row(key)
+  (was, home) = (db.key_days.row(key), db.homes.row(key.1))
   is_manager = tx.role >= Role.manager.rank()
   diary_rules.leaves_others_alone(slots_of(was), slots_of(day), tx.user_id, is_manager)
+    and diary_rules.new_times_are_open(slots_of(was), slots_of(day), home, key.0)
+    and (if day is some(planned) {
+      planned.terms == was?.terms or planned.terms == home?.terms()
+    })
+    and office.time_in(db.time_zone, tx.now) is some(clock)
+    and has_same_past(was, day, clock.on(key.0))
+}
+
+// As `replanning.has_same_past`, where a day with no slots isn't saved.
+pub spec fn has_same_past(was: KeyDay?, day: KeyDay?, now: Int) -> Bool {
+  (some(one), some(other)) =
+    (was, day) else return is_all_to_come(was, now) and is_all_to_come(day, now)
+  replanning.has_same_past(one, other, now)
+}
+
+spec fn is_all_to_come(saved: KeyDay?, now: Int) -> Bool {
+  if saved is some(day) {
+    every i in 0..day.slots.size { now < day.collect(i).at and now < day.give(i).at }
+  }
 }
 
 // Each day that has changed could be saved, and flags have been raised for those changes alone.
@@ -89,6 +110,7 @@ pub spec fn is_own_doing(was: KeyDay?, day: KeyDay, user_id: Str, id: Str) -> Bo
 // Two fair steps make a fair change, if no day is changed by both.
 pub proof fn steps_add_up(before: State, between: State, after: State, tx: Tx) {
   require is_fair(before, between, tx), is_fair(between, after, tx)
+  require identical(before.homes, between.homes), before.time_zone == between.time_zone
   require every key: DayKey {
     day = between.key_days.row(key)
     day == before.key_days.row(key) or day == after.key_days.row(key)

@@ -9,10 +9,12 @@ import ./state { State }
 pub data OfficeTime { date: time.Date, minute: Minute }
 
 pub fn time_at(db: State, now: Moment) -> OfficeTime {
+  claim time_in(db.time_zone, now) == result
+
   time_in(db.time_zone, now) else panic("a zone is looked up before it's saved")
 }
 
-fn time_in(zone_name: Str, now: Moment) -> OfficeTime? {
+pub fn time_in(zone_name: Str, now: Moment) -> OfficeTime? {
   local = (try tzdata.load(zone_name)).to_local(now)
   OfficeTime { date: local.date, minute: minute_of(local.time) }
 }

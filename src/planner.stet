@@ -7,6 +7,7 @@ import ../share/clock { date_text, span_text, time_text }
 import ../share/listing { Span }
 import ./access
 import ./account { name_of }
+import ./diary_rules
 import ./key_day { KeyDay, Slot, Terms }
 import ./office { OfficeTime }
 import ./outings { Outing }
@@ -26,6 +27,7 @@ pub fn Planner.new(db: State, user_id: Str, home_id: Str, date: time.Date, now: 
   claim if succeeds {
     result.user_id == user_id
       and result.date == date
+      and office.time_in(db.time_zone, now) == result.now
       and db.homes.row(home_id) == result.home
       and result.day
         == (db.key_days.row((date, home_id)) else KeyDay { terms: result.home.terms() })
@@ -49,6 +51,10 @@ pub fn Planner.with_viewing(self, db: State, id: Str, wanted: Appointment) -> Ke
   }
 
   claim if succeeds and @owns(id) { @spares_others(result) }
+  claim if succeeds { result.terms == @day.terms and @has_same_past(result) }
+  claim if succeeds {
+    diary_rules.new_times_are_open(@day.slots, result.slots, @home, @date)
+  }
 
   (start, end) = (wanted.start, wanted.end())
   @check_bookable(start, end)
@@ -65,10 +71,11 @@ pub fn Planner.with_viewing(self, db: State, id: Str, wanted: Appointment) -> Ke
 // The day that a viewing leaves behind when it moves to another.
 pub fn Planner.without_viewing(self, db: State, id: Str) -> KeyDay {
   claim if succeeds {
-    every slot in result.slots { slot.id != id }
+    every slot in result.slots { slot.id != id and @day.slots.has(slot) }
   }
 
   claim if succeeds and @owns(id) { @spares_others(result) }
+  claim if succeeds { result.terms == @day.terms and @has_same_past(result) }
 
   replanning.remove(@day, id, @now.on(@date)) catch conflict {
     fail calls.invalid(@explain(db, conflict, id, @day.terms))
@@ -88,7 +95,11 @@ pub fn Planner.with_agent(self, db: State, id: Str, agent_id: Str) -> KeyDay {
 
 // The day with the home's present travel time and wait, unless it's too late to change them.
 pub fn Planner.refitted(self, db: State) -> KeyDay {
-  claim if succeeds { replanning.has_same_viewings(@day, result) }
+  claim if succeeds {
+    replanning.has_same_viewings(@day, result) and @has_same_past(result)
+  }
+
+  claim if succeeds { result == @day or result.terms == @home.terms() }
 
   now = @now.on(@date)
   for slot in @day.slots {
@@ -106,6 +117,10 @@ pub fn Planner.refitted(self, db: State) -> KeyDay {
 
   @check_agents_are_free(db, day)
   day
+}
+
+spec fn Planner.has_same_past(self, day: KeyDay) -> Bool {
+  replanning.has_same_past(@day, day, @now.on(@date))
 }
 
 // Whether any slot that has this id is the user's.

@@ -7,7 +7,7 @@ import server/saved_state
 import server/store
 import ../share/booking { Buyer }
 import ../share/listing { Listing }
-import ./diary_rules { duties_of, slots_of }
+import ./diary_rules { slots_of }
 import ./key_day { Duty, KeyDay, Terms }
 import ./office
 import ./outings
@@ -115,12 +115,16 @@ pub State is saved_state.Stored {
       tx.keeps_rule("only its agent reserves, moves or cancels a viewing", only_own_viewings)
     proved require kept_only_own_viewings
 
+    homes_exist = key_days.all_changes(before.key_days, (key, _, _) => homes.has(key.1))
+    tx.guard_rule("a key's day belongs to a listed home", homes_exist)
+
     within_hours = key_days.all_changes(before.key_days, (key, was, day) => {
-      homes.get(key.1) is some(home)
-        and diary_rules.new_times_are_open(slots_of(was), slots_of(day), home, key.0)
+      diary_rules.new_times_are_open(slots_of(was), slots_of(day), homes.get(key.1), key.0)
     })
 
-    tx.guard_rule("a viewing is reserved only while its home is open", within_hours)
+    kept_within_hours =
+      tx.keeps_rule("a viewing is reserved only while its home is open", within_hours)
+    proved require kept_within_hours
 
     terms_are_the_homes = key_days.all_changes(before.key_days, (key, was, changed) => {
       day = changed else return true
@@ -128,7 +132,9 @@ pub State is saved_state.Stored {
         or (homes.get(key.1) is some(home) and diary_rules.has_terms_of(day, home))
     })
 
-    tx.guard_rule("a day is planned with its home's travel time and wait", terms_are_the_homes)
+    kept_terms_are_the_homes =
+      tx.keeps_rule("a day is planned with its home's travel time and wait", terms_are_the_homes)
+    proved require kept_terms_are_the_homes
 
     days_follow_homes = homes.all_changes(before.homes, (id, was, home) => {
       was is none or was?.listing == home?.listing or days_fit(after, id, tx.now)
@@ -145,10 +151,12 @@ pub State is saved_state.Stored {
 
     past_is_kept = key_days.all_changes(before.key_days, (key, was, day) => {
       now = office.time_at(before, tx.now).on(key.0)
-      diary_rules.agree_until(duties_of(was), duties_of(day), now)
+      diary_rules.agree_until(was, day, now)
     })
 
-    tx.guard_rule("no handover is redrawn, or added, once its time has come", past_is_kept)
+    kept_past_is_kept =
+      tx.keeps_rule("no handover is redrawn, or added, once its time has come", past_is_kept)
+    proved require kept_past_is_kept
 
     changes_are_flagged = key_days.all_changes(before.key_days, (_, was, day) => {
       diary_rules.is_news_flagged(before, after, was, day, tx.user_id)

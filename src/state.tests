@@ -108,6 +108,17 @@ test "a viewing is reserved only while its home is open" {
     == "a viewing is reserved only while its home is open"
 }
 
+test "a viewing isn't reserved at a home that's off the market, or isn't listed" {
+  slots = [slot("mo", "14:00", "14:30")]
+  expect broken_rule("mo", manager, db => {
+    expect db.homes.update("quay", home => home.is_on_market = false)
+    set_day(edit db, "quay", slots)
+  }) == "a viewing is reserved only while its home is open"
+
+  expect broken_rule("mo", db => set_day(edit db, "nowhere", slots))
+    == "a key's day belongs to a listed home"
+}
+
 test "a day is planned with its home's travel time and wait" {
   other = each(Terms { ..terms, travel: 19 }, Terms { ..terms, longest_wait: 14 })
   rule = "a day is planned with its home's travel time and wait"
