@@ -107,6 +107,19 @@ pub spec fn is_own_doing(was: KeyDay?, day: KeyDay, user_id: Str, id: Str) -> Bo
     })
 }
 
+pub spec fn are_days_fitted(before: State, after: State, home_id: Str, now: Moment) -> Bool {
+  office.time_in(before.time_zone, now) is some(clock)
+    and (every key in before.key_days.all().from(clock.date).keys() {
+      key.1 != home_id or is_fitted(after, key, clock.on(key.0))
+    })
+}
+
+pub spec fn is_fitted(db: State, key: DayKey, now: Int) -> Bool {
+  if db.key_days.row(key) is some(day) {
+    db.homes.row(key.1) is some(home) and diary_rules.fits_listing(day, home, key.0, now)
+  }
+}
+
 // Two fair steps make a fair change, if no day is changed by both.
 pub proof fn steps_add_up(before: State, between: State, after: State, tx: Tx) {
   require is_fair(before, between, tx), is_fair(between, after, tx)

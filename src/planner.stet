@@ -100,6 +100,9 @@ pub fn Planner.refitted(self, db: State) -> KeyDay {
   }
 
   claim if succeeds { result == @day or result.terms == @home.terms() }
+  claim if succeeds {
+    diary_rules.fits_listing(result, @home, @date, @now.on(@date))
+  }
 
   now = @now.on(@date)
   for slot in @day.slots {

@@ -11,11 +11,16 @@ import ./state { State }
 
 pub fn refit_viewings(edit db: State, edit tx: Tx, home_id: Str) {
   claim fairness.is_fair(old db, db, old tx)
+  claim if succeeds { fairness.are_days_fitted(old db, db, home_id, tx.now) }
 
-  today = office.time_at(db, tx.now).date
-  keys = db.key_days.all().from(today).keys()
+  clock = office.time_at(db, tx.now)
+  keys = db.key_days.all().from(clock.date).keys()
   for done, key in keys {
     invariant fairness.is_fair(old db, db, old tx)
+    invariant every i in 0..done {
+      keys[i].1 != home_id or fairness.is_fitted(db, keys[i], clock.on(keys[i].0))
+    }
+
     invariant every i in done..keys.size {
       db.key_days.row(keys[i]) == (old db).key_days.row(keys[i])
     }

@@ -23,6 +23,10 @@ spec fn is_past_kept(day: KeyDay, other: KeyDay, now: Int) -> Bool {
 
 fn replan(day: KeyDay, terms: Terms, proposed: [Slot], now: Int) -> KeyDay fails Conflict {
   claim if succeeds { result.terms == terms and has_same_past(day, result, now) }
+  claim if fails Conflict.too_late {
+    (any slot in day.slots { slot.start - day.terms.travel <= now })
+      or (any slot in proposed { slot.start - terms.travel <= now })
+  }
 
   // No viewing is lost, added or altered on the way.
   claim if succeeds {
@@ -169,6 +173,11 @@ pub fn reassign(day: KeyDay, i: Size, agent_id: Str, now: Int) -> KeyDay fails C
 pub fn change_terms(day: KeyDay, terms: Terms, now: Int) -> KeyDay fails Conflict {
   claim if succeeds { result.terms == terms and has_same_past(day, result, now) }
   claim if succeeds { has_same_viewings(day, result) }
+
+  // It's only too late if the key has left the office, or would have had to.
+  claim if fails Conflict.too_late {
+    any slot in day.slots { slot.start - max(day.terms.travel, terms.travel) <= now }
+  }
 
   replan(day, terms, day.slots, now)
 }

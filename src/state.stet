@@ -8,6 +8,7 @@ import server/store
 import ../share/booking { Buyer }
 import ../share/listing { Listing }
 import ./diary_rules { slots_of }
+import ./fairness
 import ./key_day { Duty, KeyDay, Terms }
 import ./office
 import ./outings
@@ -137,10 +138,12 @@ pub State is saved_state.Stored {
     proved require kept_terms_are_the_homes
 
     days_follow_homes = homes.all_changes(before.homes, (id, was, home) => {
-      was is none or was?.listing == home?.listing or days_fit(after, id, tx.now)
+      was is none or was?.listing == home?.listing or days_fit(before, after, id, tx.now)
     })
 
-    tx.guard_rule("what's still to come fits its home's new listing", days_follow_homes)
+    kept_days_follow_homes =
+      tx.keeps_rule("what's still to come fits its home's new listing", days_follow_homes)
+    proved require kept_days_follow_homes
 
     agents_are_free = key_days.all_changes(before.key_days, (key, _, changed) => {
       day = changed else return true
@@ -213,12 +216,15 @@ fn is_buyer_in_place(db: State, id: Str) -> Bool {
   db.buyers.get(id)?.owner == viewing?.agent_id
 }
 
-// Whether each of the home's days, from today on, fits its listing.
-fn days_fit(db: State, home_id: Str, now: Moment) -> Bool {
-  clock = office.time_at(db, now)
-  db.key_days.all().from(clock.date).keys().all(key => {
+// Whether each of the days that the home had, from today on, fits its listing now.
+fn days_fit(before: State, after: State, home_id: Str, now: Moment) -> Bool {
+  claim if fairness.are_days_fitted(before, after, home_id, now) { result }
+
+  clock = office.time_at(before, now)
+  before.key_days.all().from(clock.date).keys().all(key => {
     if key.1 != home_id { return true }
-    (day, home) = (db.key_days.get(key) else return false, db.homes.get(home_id) else return false)
-    diary_rules.fits_listing(day, home, key.0, clock.on(key.0))
+    day = after.key_days.get(key) else return true
+    after.homes.get(home_id) is some(home)
+      and diary_rules.fits_listing(day, home, key.0, clock.on(key.0))
   })
 }
