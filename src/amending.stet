@@ -7,6 +7,8 @@ import ../share/booking { Appointment, Buyer }
 import ../share/clock { date_text, span_text }
 import ./access { Placed, ViewingAction }
 import ./account { name_of }
+import ./buyer_rules { are_buyers_in_place }
+import ./diary_rules { slots_of }
 import ./fairness
 import ./flags
 import ./office { OfficeTime }
@@ -46,7 +48,10 @@ table obstacles(action: ViewingAction, is_key_duty: Bool, is_under_way: Bool) ->
 // Returns the viewing, if the user may do this to it now.
 pub fn amendable(db: State, user: User, id: Str, action: ViewingAction, now: Moment) -> Placed {
   claim if succeeds { access.is_only_place(db, id, result) }
-  claim if succeeds and action is :move { result.slot().agent_id == user.id }
+  claim if succeeds and action is :move | :edit_buyer {
+    result.slot().agent_id == user.id and result.slot().purpose is :viewing
+  }
+
   claim if succeeds and action is :reassign { access.is_manager(user) }
 
   placed = access.viewing(db, user, id, action)
@@ -66,10 +71,13 @@ export mutation move(user: User, edit db: State, edit tx: Tx, id: Text, wanted: 
 
 fn save_move(edit db: State, edit tx: Tx, id: Str, placed: Placed, wanted: Appointment) {
   proved require access.is_only_place(db, id, placed) and placed.slot().agent_id == tx.user_id
+  proved require placed.slot().purpose is :viewing
   claim if succeeds { fairness.is_fair(old db, db, old tx) }
   claim if succeeds {
     db.flags.row((tx.user_id, id)) == (old db).flags.row((tx.user_id, id))
   }
+
+  claim if succeeds and are_buyers_in_place(old db) { are_buyers_in_place(db) }
 
   (slot, home_id) = (placed.slot(), placed.home_id)
   was = "{date_text(placed.date)} {span_text(slot.start, slot.end)}"
@@ -81,9 +89,23 @@ fn save_move(edit db: State, edit tx: Tx, id: Str, placed: Placed, wanted: Appoi
   }
 
   spec between = db
+  spec target = slots_of(db.key_days.row((wanted.date, home_id)))
+  prove every other in target { other.id != id or other == slot }
   day = Planner(db, tx.user_id, home_id, wanted.date, tx.now).with_viewing(db, id, wanted)
+  prove every other in day.slots { other.agent_id == tx.user_id or target.has(other) }
+  prove every other in target {
+    other.agent_id == tx.user_id or other.purpose is :key_duty or day.slots.has(other)
+  }
+
   flags.save_day(edit db, edit tx, (wanted.date, home_id), day, id, cause)
   proof fairness.steps_add_up(old db, between, db, old tx)
+  proof buyer_rules.move_keeps_buyers(
+    old db,
+    db,
+    slot,
+    (placed.date, home_id),
+    (wanted.date, home_id),
+  )
 }
 
 // The viewing as the manager saw it when they chose someone for it.

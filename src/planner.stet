@@ -46,12 +46,16 @@ pub fn Planner.new(db: State, user_id: Str, home_id: Str, date: time.Date, now: 
 
 // The day with the user's viewing at this time, whether it's new or is being moved.
 pub fn Planner.with_viewing(self, db: State, id: Str, wanted: Appointment) -> KeyDay {
+  claim if succeeds { @keeps_the_rest(result, id) }
   claim if succeeds {
-    result == @day or (every slot in result.slots { slot.id != id or not @day.slots.has(slot) })
+    viewing = Slot { id, agent_id: @user_id, start: wanted.start, end: wanted.end() }
+    result.slots.has(viewing)
+      and (result == @day
+        or (every slot in result.slots {
+          slot.id != id or (slot == viewing and not @day.slots.has(slot))
+        }))
   }
 
-  claim if succeeds and @owns(id) { @spares_others(result) }
-  claim if succeeds { result.terms == @day.terms and @has_same_past(result) }
   claim if succeeds {
     diary_rules.new_times_are_open(@day.slots, result.slots, @home, @date)
   }
@@ -71,11 +75,8 @@ pub fn Planner.with_viewing(self, db: State, id: Str, wanted: Appointment) -> Ke
 // The day that a viewing leaves behind when it moves to another.
 pub fn Planner.without_viewing(self, db: State, id: Str) -> KeyDay {
   claim if succeeds {
-    every slot in result.slots { slot.id != id and @day.slots.has(slot) }
+    @keeps_the_rest(result, id) and result.slots.all(slot => slot.id != id)
   }
-
-  claim if succeeds and @owns(id) { @spares_others(result) }
-  claim if succeeds { result.terms == @day.terms and @has_same_past(result) }
 
   replanning.remove(@day, id, @now.on(@date)) catch conflict {
     fail calls.invalid(@explain(db, conflict, id, @day.terms))
@@ -96,7 +97,8 @@ pub fn Planner.with_agent(self, db: State, id: Str, agent_id: Str) -> KeyDay {
 // The day with the home's present travel time and wait, unless it's too late to change them.
 pub fn Planner.refitted(self, db: State) -> KeyDay {
   claim if succeeds {
-    replanning.has_same_viewings(@day, result) and @has_same_past(result)
+    replanning.has_same_viewings(@day, result)
+      and replanning.has_same_past(@day, result, @now.on(@date))
   }
 
   claim if succeeds { result == @day or result.terms == @home.terms() }
@@ -122,20 +124,12 @@ pub fn Planner.refitted(self, db: State) -> KeyDay {
   day
 }
 
-spec fn Planner.has_same_past(self, day: KeyDay) -> Bool {
-  replanning.has_same_past(@day, day, @now.on(@date))
-}
-
-// Whether any slot that has this id is the user's.
-spec fn Planner.owns(self, id: Str) -> Bool {
-  every slot in @day.slots { slot.id != id or slot.agent_id == @user_id }
-}
-
-spec fn Planner.spares_others(self, day: KeyDay) -> Bool {
-  (every slot in day.slots { slot.agent_id == @user_id or @day.slots.has(slot) })
-    and (every slot in @day.slots {
-      slot.agent_id == @user_id or slot.purpose is :key_duty or day.slots.has(slot)
-    })
+// Apart from the slot with this id, all that has changed is that key duties may have lapsed.
+spec fn Planner.keeps_the_rest(self, day: KeyDay, id: Str) -> Bool {
+  day.terms == @day.terms
+    and replanning.has_same_past(@day, day, @now.on(@date))
+    and replanning.keeps_other_viewings(@day, day, id)
+    and (every slot in day.slots { slot.id == id or @day.slots.has(slot) })
 }
 
 // The day's viewing hours, if viewings can be reserved for it at all.

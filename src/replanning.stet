@@ -193,7 +193,7 @@ spec fn is_another(slot: Slot, day: KeyDay, i: Size) -> Bool {
   any j in 0..day.slots.size { j != i and day.slots[j] == slot }
 }
 
-spec fn keeps_other_viewings(day: KeyDay, changed: KeyDay, id: Str) -> Bool {
+pub spec fn keeps_other_viewings(day: KeyDay, changed: KeyDay, id: Str) -> Bool {
   every slot in day.slots {
     slot.id == id or slot.purpose is :key_duty or changed.slots.has(slot)
   }

@@ -7,6 +7,7 @@ import server/saved_state
 import server/store
 import ../share/booking { Buyer }
 import ../share/listing { Listing }
+import ./buyer_rules { are_buyers_in_place, is_buyer_in_place }
 import ./diary_rules { slots_of }
 import ./fairness
 import ./key_day { Duty, KeyDay, Terms }
@@ -190,6 +191,12 @@ pub State is saved_state.Stored {
       or (buyers.all_old_rows(before.buyers, row => row.owner == tx.user_id)
         and buyers.all_new_values(before.buyers, row => row.owner, id => id == tx.user_id))
     tx.guard_rule("an agent can't change another's buyer", only_own_buyers)
+
+    // The `if` leaves out the tests that break a rule on purpose.
+    if not tx.skips_proof {
+      proved require if are_buyers_in_place(before) { are_buyers_in_place(after) }
+      proved require if are_buyers_in_place(before) { only_own_buyers }
+    }
   }
 
   // This runs after every change too, and on all the rows that another release has saved.
@@ -207,13 +214,6 @@ pub State is saved_state.Stored {
       buyers_follow,
     )
   }
-}
-
-// Whether a buyer is saved under this id just if it's a viewing's, and then under its agent.
-fn is_buyer_in_place(db: State, id: Str) -> Bool {
-  slots = slots_of(db.key_days.find(it => it.slot, id)?.1)
-  viewing = slots.first_where(slot => slot.id == id and slot.purpose is :viewing)
-  db.buyers.get(id)?.owner == viewing?.agent_id
 }
 
 // Whether each of the days that the home had, from today on, fits its listing now.
