@@ -111,6 +111,12 @@ pub fn KeyDay.is_under_way(self, i: Size, now: Int) -> Bool {
 pub fn KeyDay.outing(self, i: Size) -> Span {
   require i < @slots.size
 
+  // The agent is out for the viewing, the trips each way, and any wait for whoever has the key
+  // next.
+  spec give = @give(i)
+  claim result.start == @slots[i].start - @terms.travel
+  claim result.end == if give.agent_id is none { give.at } else { give.at + @terms.travel }
+
   leaves_home = if @comes_from_door(i + 1) { @slots[i + 1].start } else { @slots[i].end }
   Span { start: @slots[i].start - @terms.travel, end: leaves_home + @terms.travel }
 }
@@ -155,4 +161,52 @@ pub proof fn one_holder_at_a_time(day: KeyDay, i: Size, j: Size) {
 pub proof fn key_sleeps_at_the_office(day: KeyDay) {
   require not day.slots.is_empty()
   claim day.collect(0).agent_id is none and day.give(day.slots.size - 1).agent_id is none
+}
+
+// Each outing in `changed` lies within one that its agent already had.
+pub spec fn asks_no_more(day: KeyDay, changed: KeyDay) -> Bool {
+  every i in 0..changed.slots.size {
+    any j in 0..day.slots.size { is_within(changed, i, day, j) }
+  }
+}
+
+spec fn is_within(changed: KeyDay, i: Size, day: KeyDay, j: Size) -> Bool {
+  require i < changed.slots.size, j < day.slots.size
+
+  changed.slots[i].agent_id == day.slots[j].agent_id
+    and day.outing(j).start <= changed.outing(i).start
+    and changed.outing(i).end <= day.outing(j).end
+}
+
+// Taking slots out of a day never keeps anyone else out for longer.
+pub proof fn fewer_slots_ask_no_more(day: KeyDay, fewer: KeyDay) {
+  require fewer.terms == day.terms
+  require every slot in fewer.slots { day.slots.any(it => is_same_trip(it, slot)) }
+  claim asks_no_more(day, fewer)
+
+  prove every i in 0..fewer.slots.size {
+    any j in 0..day.slots.size { is_within(fewer, i, day, j) }
+  } by {
+    if day.slots.find_where(it => is_same_trip(it, fewer.slots[i])) is some(j) {
+      if fewer.comes_from_door(i + 1)
+          and day.slots.find_where(it => is_same_trip(it, fewer.slots[i + 1])) is some(k) {
+        if k < j { slots_are_in_order(day, k, j) }
+        if j + 1 < k { slots_are_in_order(day, j + 1, k) }
+        prove k == j + 1
+      }
+
+      prove is_within(fewer, i, day, j)
+    }
+  }
+}
+
+pub spec fn is_same_trip(one: Slot, other: Slot) -> Bool {
+  one.agent_id == other.agent_id and one.start == other.start and one.end == other.end
+}
+
+proof fn slots_are_in_order(day: KeyDay, i: Size, j: Size) {
+  require i < j < day.slots.size
+  claim day.slots[i].end <= day.slots[j].start
+
+  if i + 1 < j { slots_are_in_order(day, i, j - 1) }
 }
