@@ -12,6 +12,7 @@ import ./diary_rules { slots_of }
 import ./fairness
 import ./flags
 import ./office { OfficeTime }
+import ./outings { are_agents_free }
 import ./planner { Planner }
 import ./state { SavedBuyer, State }
 
@@ -77,6 +78,7 @@ fn save_move(edit db: State, edit tx: Tx, id: Str, placed: Placed, wanted: Appoi
     db.flags.row((tx.user_id, id)) == (old db).flags.row((tx.user_id, id))
   }
 
+  claim if succeeds and are_agents_free(old db) { are_agents_free(db) }
   claim if succeeds and are_buyers_in_place(old db) { are_buyers_in_place(db) }
 
   (slot, home_id) = (placed.slot(), placed.home_id)

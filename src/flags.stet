@@ -8,6 +8,7 @@ import ./access
 import ./diary_rules
 import ./fairness { FlagKey, key_of }
 import ./key_day { Duty, KeyDay }
+import ./outings { are_agents_free }
 import ./state { DayKey, Flag, State }
 import ./viewings { instructions_for }
 
@@ -17,6 +18,7 @@ type Flags = store.Table<FlagKey, Flag>
 // on, which they needn't be told about, and `cause` tells everyone else what was done.
 pub fn save_day(edit db: State, edit tx: Tx, key: DayKey, day: KeyDay, subject: Str?, cause: Str) {
   proved require fairness.may_save(db, tx, key, day)
+  proved require outings.is_cleared(db, key, day)
   proved require if subject is some(id) {
     fairness.is_own_doing(db.key_days.row(key), day, tx.user_id, id)
   }
@@ -26,6 +28,7 @@ pub fn save_day(edit db: State, edit tx: Tx, key: DayKey, day: KeyDay, subject: 
   }
 
   claim fairness.is_fair(old db, db, old tx)
+  claim if are_agents_free(old db) { are_agents_free(db) }
   claim identical(db, State { ..old db, key_days: db.key_days, flags: db.flags })
   claim db.key_days.differs_only_at(old db.key_days, key)
   claim db.key_days.row(key) == if day.slots.is_empty() { none } else { some(day) }
@@ -46,6 +49,7 @@ pub fn save_day(edit db: State, edit tx: Tx, key: DayKey, day: KeyDay, subject: 
   prove fairness.are_days_fair(old db, db, old tx)
   prove fairness.is_everyone_told(old db, db, tx.user_id)
   prove fairness.are_flags_news(old db, db)
+  proof outings.saving_keeps_agents_free(old db, db, key, day)
 }
 
 // Flags each of these duties, and touches no other flag.

@@ -8,11 +8,7 @@ pub data Outing { agent_id: Text, home_id: Text, span: Span }
 
 // Everyone's outings on that date, to every home but this one.
 pub fn elsewhere(db: State, date: time.Date, home_id: Str) -> List<Outing> {
-  claim every key: DayKey {
-    if key.0 == date and key.1 != home_id and db.key_days.row(key) is some(day) {
-      has_outings(result, day, key.1)
-    }
-  }
+  claim are_all_listed(result, db, (date, home_id))
 
   rows = db.key_days.all().under(date).to_list()
   prove every key: DayKey {
@@ -38,11 +34,7 @@ spec fn has_outings(outings: [Outing], day: KeyDay, home_id: Str) -> Bool {
 
 // The first of `others` that this day would keep its agent from.
 pub fn first_clash(day: KeyDay, others: [Outing]) -> Outing? {
-  claim (result is none) == (every i in 0..day.slots.size {
-    every other in others {
-      other.agent_id != day.slots[i].agent_id or are_apart(day.outing(i), other.span)
-    }
-  })
+  claim (result is none) == has_no_clash(day, others)
 
   for i, slot in day.slots {
     span = day.outing(i)
@@ -63,4 +55,60 @@ fn outing_at(day: KeyDay, i: Size, home_id: Str) -> Outing {
 
 spec fn are_apart(one: Span, other: Span) -> Bool {
   one.end <= other.start or other.end <= one.start
+}
+
+pub spec fn are_all_listed(outings: [Outing], db: State, key: DayKey) -> Bool {
+  every other: DayKey {
+    if other.0 == key.0 and other.1 != key.1 and db.key_days.row(other) is some(day) {
+      has_outings(outings, day, other.1)
+    }
+  }
+}
+
+pub spec fn has_no_clash(day: KeyDay, others: [Outing]) -> Bool {
+  every i in 0..day.slots.size {
+    every other in others {
+      other.agent_id != day.slots[i].agent_id or are_apart(day.outing(i), other.span)
+    }
+  }
+}
+
+// ## The rule, for the whole diary
+
+pub spec fn are_agents_free(db: State) -> Bool {
+  every key: DayKey {
+    if db.key_days.row(key) is some(day) { is_free(db, key, day) }
+  }
+}
+
+// Whether this day's agents are wanted at no other home while they're out for it.
+pub spec fn is_free(db: State, key: DayKey, day: KeyDay) -> Bool {
+  every other: DayKey {
+    if other.0 == key.0 and other.1 != key.1 and db.key_days.row(other) is some(there) {
+      are_days_apart(day, there)
+    }
+  }
+}
+
+spec fn are_days_apart(one: KeyDay, other: KeyDay) -> Bool {
+  every i in 0..one.slots.size {
+    every j in 0..other.slots.size {
+      one.slots[i].agent_id != other.slots[j].agent_id or are_apart(one.outing(i), other.outing(j))
+    }
+  }
+}
+
+pub proof fn new_diary_has_no_clash() { claim are_agents_free(State {}) }
+
+// A day may be saved if it was tested against the other homes, or asks no more of anyone.
+pub spec fn is_cleared(db: State, key: DayKey, day: KeyDay) -> Bool {
+  is_free(db, key, day) or (db.key_days.row(key) is some(was) and key_day.asks_no_more(was, day))
+}
+
+pub proof fn saving_keeps_agents_free(before: State, after: State, key: DayKey, day: KeyDay) {
+  require is_cleared(before, key, day), after.key_days.differs_only_at(before.key_days, key)
+  require after.key_days.row(key) is none or after.key_days.row(key) == day
+  claim if are_agents_free(before) { are_agents_free(after) }
+
+  prove if are_agents_free(before) { is_free(before, key, day) }
 }

@@ -33,6 +33,12 @@ pub fn Planner.new(db: State, user_id: Str, home_id: Str, date: time.Date, now: 
         == (db.key_days.row((date, home_id)) else KeyDay { terms: result.home.terms() })
   }
 
+  claim if succeeds {
+    every day: KeyDay {
+      if outings.has_no_clash(day, result.elsewhere) { outings.is_free(db, (date, home_id), day) }
+    }
+  }
+
   home = access.home(db, home_id)
   Planner {
     user_id,
@@ -60,6 +66,8 @@ pub fn Planner.with_viewing(self, db: State, id: Str, wanted: Appointment) -> Ke
     diary_rules.new_times_are_open(@day.slots, result.slots, @home, @date)
   }
 
+  claim if succeeds { result == @day or outings.has_no_clash(result, @elsewhere) }
+
   (start, end) = (wanted.start, wanted.end())
   @check_bookable(start, end)
   viewing = Slot { id, agent_id: @user_id, start, end }
@@ -78,12 +86,23 @@ pub fn Planner.without_viewing(self, db: State, id: Str) -> KeyDay {
     @keeps_the_rest(result, id) and result.slots.all(slot => slot.id != id)
   }
 
+  claim if succeeds { key_day.asks_no_more(@day, result) }
+
   replanning.remove(@day, id, @now.on(@date)) catch conflict {
     fail calls.invalid(@explain(db, conflict, id, @day.terms))
   }
 }
 
 pub fn Planner.with_agent(self, db: State, id: Str, agent_id: Str) -> KeyDay {
+  claim if succeeds { @keeps_the_rest(result, id) }
+  claim if succeeds { result == @day or outings.has_no_clash(result, @elsewhere) }
+  claim if succeeds and @day.position(id) is some(i) {
+    given = Slot { ..@day.slots[i], agent_id }
+    (given.purpose is :key_duty or result.slots.has(given))
+      and (every slot in result.slots { slot == given or replanning.is_another(slot, @day, i) })
+      and (result == @day) == (given == @day.slots[i])
+  }
+
   position = @day.position(id) else panic("the viewing was found on this day")
   if @day.slots[position].agent_id == agent_id { return @day }
   day = replanning.reassign(@day, position, agent_id, @now.on(@date)) catch conflict {
@@ -105,6 +124,8 @@ pub fn Planner.refitted(self, db: State) -> KeyDay {
   claim if succeeds {
     diary_rules.fits_listing(result, @home, @date, @now.on(@date))
   }
+
+  claim if succeeds { result == @day or outings.has_no_clash(result, @elsewhere) }
 
   now = @now.on(@date)
   for slot in @day.slots {
@@ -153,6 +174,8 @@ fn Planner.check_bookable(self, start: Int, end: Int) {
 }
 
 fn Planner.check_agents_are_free(self, db: State, day: KeyDay) {
+  claim if succeeds { outings.has_no_clash(day, @elsewhere) }
+
   clash = outings.first_clash(day, @elsewhere) else return
   who = if clash.agent_id == @user_id { "You" } else { name_of(db, clash.agent_id) }
   address = access.home(db, clash.home_id).listing.address

@@ -7,18 +7,21 @@ import ./buyer_rules { are_buyers_in_place }
 import ./fairness
 import ./flags
 import ./office
+import ./outings { are_agents_free }
 import ./planner { Planner }
 import ./state { State }
 
 pub fn refit_viewings(edit db: State, edit tx: Tx, home_id: Str) {
   claim fairness.is_fair(old db, db, old tx)
   claim if succeeds { fairness.are_days_fitted(old db, db, home_id, tx.now) }
+  claim if succeeds and are_agents_free(old db) { are_agents_free(db) }
   claim if succeeds and are_buyers_in_place(old db) { are_buyers_in_place(db) }
 
   clock = office.time_at(db, tx.now)
   keys = db.key_days.all().from(clock.date).keys()
   for done, key in keys {
     invariant fairness.is_fair(old db, db, old tx)
+    invariant if are_agents_free(old db) { are_agents_free(db) }
     invariant if are_buyers_in_place(old db) { are_buyers_in_place(db) }
     invariant every i in 0..done {
       keys[i].1 != home_id or fairness.is_fitted(db, keys[i], clock.on(keys[i].0))

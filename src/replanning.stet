@@ -127,6 +127,10 @@ pub fn remove(day: KeyDay, id: Str, now: Int) -> KeyDay fails Conflict {
     every slot in result.slots { slot.id != id and day.slots.has(slot) }
   }
 
+  claim if succeeds { key_day.asks_no_more(day, result) } by {
+    key_day.fewer_slots_ask_no_more(day, result)
+  }
+
   replan(day, day.terms, day.slots.filter(slot => slot.id != id), now)
 }
 
@@ -141,6 +145,9 @@ pub fn cancel(day: KeyDay, i: Size, now: Int) -> KeyDay fails nothing {
   claim every slot in result.slots {
     slot == Slot { ..day.slots[i], purpose: :key_duty } or is_another(slot, day, i)
   }
+
+  // Nobody is kept out for longer, so a cancellation can't make anyone late for another home.
+  claim key_day.asks_no_more(day, result) by { key_day.fewer_slots_ask_no_more(day, result) }
 
   var slots = day.slots
   slots[i].purpose = :key_duty
@@ -189,7 +196,7 @@ pub spec fn has_same_viewings(day: KeyDay, changed: KeyDay) -> Bool {
 }
 
 // Whether this is one of the day's slots, other than the one at `i`.
-spec fn is_another(slot: Slot, day: KeyDay, i: Size) -> Bool {
+pub spec fn is_another(slot: Slot, day: KeyDay, i: Size) -> Bool {
   any j in 0..day.slots.size { j != i and day.slots[j] == slot }
 }
 

@@ -12,7 +12,7 @@ import ./diary_rules { slots_of }
 import ./fairness
 import ./key_day { Duty, KeyDay, Terms }
 import ./office
-import ./outings
+import ./outings { are_agents_free }
 import ./roles { Role }
 
 // A form shows the message that follows each `where`.
@@ -146,13 +146,6 @@ pub State is saved_state.Stored {
       tx.keeps_rule("what's still to come fits its home's new listing", days_follow_homes)
     proved require kept_days_follow_homes
 
-    agents_are_free = key_days.all_changes(before.key_days, (key, _, changed) => {
-      day = changed else return true
-      outings.first_clash(day, outings.elsewhere(after, key.0, key.1)) is none
-    })
-
-    tx.guard_rule("no agent is needed for two homes at once", agents_are_free)
-
     past_is_kept = key_days.all_changes(before.key_days, (key, was, day) => {
       now = office.time_at(before, tx.now).on(key.0)
       diary_rules.agree_until(was, day, now)
@@ -194,6 +187,7 @@ pub State is saved_state.Stored {
 
     // The `if` leaves out the tests that break a rule on purpose.
     if not tx.skips_proof {
+      proved require if are_agents_free(before) { are_agents_free(after) }
       proved require if are_buyers_in_place(before) { are_buyers_in_place(after) }
       proved require if are_buyers_in_place(before) { only_own_buyers }
     }
@@ -202,6 +196,13 @@ pub State is saved_state.Stored {
   // This runs after every change too, and on all the rows that another release has saved.
   fn invariants(before: State, after: State, edit checks: saved_state.Checks) {
     State { key_days, buyers, .. } = after
+
+    agents_are_free = key_days.all_changes(before.key_days, (key, _, changed) => {
+      day = changed else return true
+      outings.first_clash(day, outings.elsewhere(after, key.0, key.1)) is none
+    })
+
+    checks.guard_rule("no agent is needed for two homes at once", agents_are_free)
 
     // The tie can be broken from either table.
     buyers_follow = buyers.all_changes(before.buyers, (id, _, _) => is_buyer_in_place(after, id))
