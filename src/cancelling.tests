@@ -111,14 +111,16 @@ test "cancelling after setting off leaves a key duty, and after the start is ref
 }
 
 test "one agent cancels as another reserves beside them, and the key is never stranded" {
+  // A simulation of the whole server only tries a few orders, so each head start gets its own.
+  (first, head_start) = (each(0, 1), 1ms * each(0..6))
   play(() => {
     Team { ann, bo, cy, mill, .. } = Team()
     _ = team.reserve(ann, mill, "10:00")
     seen = Seen.of(offered(bo, team.reserve(bo, mill, "10:30")))
     simulate(only: [], () => {
-      statuses = tasks.map_index(2, i => if i == 0 {
-        bo.post_call(Server.cancelling.cancel(seen)).status()
-      } else {
+      statuses = tasks.map_index(2, i => {
+        if i != first { _ = tasks.sleep(head_start) }
+        if i == 0 { return bo.post_call(Server.cancelling.cancel(seen)).status() }
         cy.post_call(Server.reserving.reserve(mill, appointment("11:00"), buyer)).status()
       })
 

@@ -83,15 +83,23 @@ test "nobody is sent to two homes at once, or kept waiting when they're due at a
 }
 
 test "three agents race for times that can't go together, and exactly one gets the key" {
+  // A simulation of the whole server only tries a few orders, so each order of sending gets its
+  // own.
+  order = each([0, 1, 2], [0, 2, 1], [1, 0, 2], [1, 2, 0], [2, 0, 1], [2, 1, 0])
+  head_start = each(0ms, 1ms)
   play(() => {
     Team { ann, bo, cy, mill, .. } = Team()
     simulate(only: [], () => {
       (agents, starts) = ([copy ann, copy bo, copy cy], ["10:00", "10:00", "10:55"])
       replies = tasks.map_index(3, i => {
+        _ = tasks.sleep(head_start * order[i])
         agents[i].post_call(Server.reserving.reserve(mill, appointment(starts[i]), buyer))
       })
 
       expect replies.count(reply => reply.status() == 200) == 1
+      for i, agent in agents {
+        expect plans(agent).size == if replies[i].status() == 200 { 1 } else { 0 }
+      }
     })
   })
 }
