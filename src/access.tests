@@ -1,5 +1,6 @@
+import calls { Edit }
 import server/access_test { Customer }
-import server/scenarios { anonymous }
+import server/scenarios { TestClient, anonymous }
 import server/two_worlds
 import ./account { signed_in }
 import ./amending { assignment }
@@ -7,9 +8,10 @@ import ./cancelling { call_off }
 import ./homes { listing_at }
 import ./main { play }
 import ./people { invited }
-import ./team { Team, appointment }
+import ./team { Team, appointment, monday, tuesday }
 import ./reserving
 import ./availability
+import ../share/listing { Listing }
 
 // This fails if a user can see or change what's another's, or use what's only for staff. It finds
 // each export by itself. What the whole office is meant to share is listed here.
@@ -37,12 +39,15 @@ test "only a manager can tell what an agent's email address is" with scenarios {
   set_time_limit(5m)
   two_worlds.run(play, worlds => {
     (admin, (bo, _)) = (signed_in("admin"), invited("bo"))
+    mill = admin.send(Server.homes.add(listing_at("3 Mill Lane")))
     _ = worlds.secretly_either(
       owner: admin,
       outsiders: [bo, anonymous()],
       () => admin.post_call(Server.people.invite("Ann", "ann@example.com", :agent)),
       () => admin.post_call(Server.people.invite("Ann", "amy@example.com", :agent)),
     )
+    id = team.reserve(bo, mill, "10:00")
+    for outsider in [copy bo, anonymous()] { probe(outsider, mill, id, "ann@example.com") }
   })
 }
 
@@ -65,9 +70,29 @@ test "another agent can't tell who a viewing's buyer is" with scenarios {
         notes: "Chain",
       })),
     )
-    _ = office.bo.send(Server.availability.for_new(office.mill, wanted.date, wanted.length))
-    _ = team.reserve(office.bo, office.mill, "10:30")
+
+    // Bo is refused because of that viewing, and then reserves beside it.
+    for start in ["10:15", "10:55"] {
+      expect team.reserve(office.bo, office.mill, start) fails e and e.kind is :invalid
+    }
+
+    id = team.reserve(office.bo, office.mill, "10:30")
+    for outsider in [copy office.bo, anonymous()] { probe(outsider, office.mill, id, "Mr Shah") }
   })
+}
+
+// Makes the calls whose arguments two_worlds can't make up, with a guess at the secret in each
+// text.
+fn probe(outsider: TestClient, home_id: Str, viewing_id: Str, guess: Str) {
+  guessed = Listing { ..listing_at(guess), area: guess, summary: guess, notes: guess }
+  _ = outsider.post_call(Server.homes.add(guessed))
+  _ = outsider.post_call(Server.homes.update(home_id, Edit.of(listing_at("3 Mill Lane"), guessed)))
+  for date in [some(tuesday), some(monday), none] {
+    _ = outsider.post_call(Server.availability.for_new(home_id, date, 30))
+    _ = outsider.post_call(Server.availability.for_move(viewing_id, date, none))
+  }
+
+  _ = outsider.post_call(Server.amending.move(viewing_id, appointment("10:15")))
 }
 
 // This is called for each of two users, on one server. If the test can't make an export work, it
