@@ -1,0 +1,43 @@
+// Proves that the two queries which show a buyer give away nothing about another agent's. Nothing
+// calls this code. access.tests tries every other route in the same way.
+import server/backend { Now, User }
+import server/private_rows { Private }
+import ../share/booking { Buyer }
+import ./roles { Role }
+import ./state { SavedBuyer, State }
+import ./viewings { Viewing }
+
+pub type Query = one(id: Text) | mine
+
+type Outcome<T, E> = replied(T) | refused(E)
+
+fn outcome<T, E>(ask: fn() -> T fails E) -> Outcome<T, E> {
+  :replied(ask() catch refusal { return :refused(refusal) })
+}
+
+fn reply_to(db: State, user: User, now: Now, asked: Query) -> List<Viewing> {
+  match asked {
+    :one(id) => [viewings.one(user, db, now, id)]
+    :mine => viewings.mine(user, db, now)
+  }
+}
+
+// Whoever another agent's buyer is, an agent gets the same reply, or the same refusal.
+pub fn buyer_changes_no_reply(
+  edit db: State,
+  user: User,
+  now: Now,
+  asked: Query,
+  viewing_id: Str,
+  details: Buyer,
+) -> ProofOnly<Bool> fails nothing {
+  claim result
+
+  owner = db.buyers.get(viewing_id)?.owner else return proof_only(true)
+  if owner == user.id or user.role >= Role.manager.rank() { return proof_only(true) }
+
+  before = outcome(() => reply_to(db, user, now, asked))
+  db.buyers.put(viewing_id, Private(owner, SavedBuyer { details }))
+  after = outcome(() => reply_to(db, user, now, asked))
+  proof_only(identical(before, after))
+}
