@@ -95,6 +95,12 @@ test "a viewing isn't given to someone who is busy or has left, or from a stale 
       and e.message.starts_with("Bo would be needed in two places.")
     expect manager.send(Server.amending.reassign(seen, cy_id)) fails e
       and e.message == "Choose someone who can sign in."
+    manager.send(Server.people.invite("Di", "di@example.com", :agent))
+    for nobody in [id_of(manager, "Di"), "unknown"] {
+      expect manager.send(Server.amending.reassign(seen, nobody)) fails e
+        and e.message == "Choose someone who can sign in."
+    }
+
     ann.send(Server.amending.move(id, appointment("14:00")))
     expect manager.send(Server.amending.reassign(seen, bo_id)) fails e
       and e.code == "changed_elsewhere"
@@ -107,6 +113,8 @@ test "a key duty can be given away but not moved, and nothing under way can be e
     ids = chain(staff)
     call_off(staff.bo, ids[1])
     expect staff.bo.send(Server.amending.move(ids[1], appointment("10:35"))) fails e
+      and e.message == "That viewing has been cancelled."
+    expect staff.bo.send(Server.amending.update_buyer(ids[1], Edit.of(buyer, buyer))) fails e
       and e.message == "That viewing has been cancelled."
     give(staff, ids[1], "Ann")
     expect plans(staff.ann) == ["office 09:40 > self 10:30", "(self 10:30 > Cy 11:00)"]
@@ -128,5 +136,14 @@ test "moving a viewing to its own time, or giving it to its own agent, tells nob
     expect plans(staff.bo) == ["Ann 10:30 > Cy 11:00"]
     expect [staff.ann, staff.bo, staff.cy].all(agent => flagged(agent).is_empty())
     expect staff.bo.send(Server.viewings.one(ids[1])).buyer == buyer
+  })
+}
+
+test "a viewing can be made longer without changing its start" {
+  play(() => {
+    Team { ann, mill, .. } = Team()
+    id = team.reserve(ann, mill, "10:00")
+    ann.send(Server.amending.move(id, appointment("10:00", length: 45)))
+    expect plans(ann) == ["office 09:40 > office 11:05"]
   })
 }

@@ -8,6 +8,7 @@ import ./main { play }
 import ./people { invited }
 import ./team { Team, monday, plans }
 import ./viewings
+import ./amending
 
 pub fn hours(opens: Int, closes: Int) -> Hours {
   Hours {
@@ -96,12 +97,34 @@ test "a home isn't changed in a way that breaks a viewing" with scenarios {
   })
 }
 
+test "new hours needn't hold a viewing that has started, or a key duty" with scenarios {
+  play(() => {
+    staff = Team()
+    _ = team.reserve(staff.ann, staff.mill, "09:30", monday)
+    _ = team.reserve(staff.bo, staff.mill, "10:00", monday)
+    wait(29m)
+    expect relist(staff, listing => listing.week[0] = hours(10, 18)) fails e
+      and e.message.ends_with("Ann's 09:30–10:00 viewing outside the viewing hours.")
+    wait(1m)
+    relist(staff, listing => listing.week[0] = hours(10, 18))
+
+    // Cy has set off, so cancelling leaves a key duty that's still to start.
+    cys = team.reserve(staff.cy, staff.mill, "12:00", monday)
+    wait(2h + 15m)
+    call_off(staff.cy, cys)
+    relist(staff, listing => listing.week[0] = none)
+    expect plans(staff.cy) == ["(office 11:40 > office 12:50)"]
+  })
+}
+
 test "a home that's off the market keeps its viewings, and takes no more" with scenarios {
   play(() => {
     Team { manager, ann, mill, .. } = Team()
     id = team.reserve(ann, mill, "10:00")
     manager.send(Server.homes.set_on_market(mill, false))
     expect team.reserve(ann, mill, "14:00") fails e and e.message == "This home is off the market."
+    expect ann.send(Server.amending.move(id, team.appointment(each("10:00", "14:00")))) fails e
+      and e.message == "This home is off the market."
     expect plans(ann).size == 1
     call_off(ann, id)
     manager.send(Server.homes.set_on_market(mill, true))

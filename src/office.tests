@@ -1,6 +1,6 @@
-import server/scenarios
+import server/scenarios { wait }
 import ./main { play }
-import ./team { Team, monday }
+import ./team { Team, monday, tuesday }
 
 with scenarios
 
@@ -17,6 +17,25 @@ test "the diary follows the office's clock" {
     expect manager.send(
       Server.office.set_time_zone(Seen.of("Europe/Athens"), "Europe/London")
     ) fails e and e.message.starts_with("There are viewings today.")
+  })
+}
+
+test "the clock can't be moved onto a day that has viewings, or off one" {
+  // At 09:00 on Monday in London, it's still Sunday in Honolulu. By 12:00 it's Tuesday in Auckland.
+  (zone, hours_later, date) = each(
+    ("Pacific/Honolulu", 0, monday),
+    ("Pacific/Auckland", 3, monday),
+    ("Pacific/Auckland", 3, tuesday),
+  )
+  play(() => {
+    Team { manager, ann, mill, .. } = Team()
+    _ = team.reserve(ann, mill, "15:00", date)
+    wait(1h * hours_later)
+    expect manager.send(Server.office.set_time_zone(Seen.of("Europe/London"), zone)) fails e
+      and e.message.starts_with("There are viewings today.")
+
+    // Dublin's clocks show the same time as London's.
+    manager.send(Server.office.set_time_zone(Seen.of("Europe/London"), "Europe/Dublin"))
   })
 }
 

@@ -40,6 +40,19 @@ test "cancelling the middle one leaves a key duty, until nobody needs it" {
   expect names(change_terms(day, Terms { ..terms, travel: 15 }, day_before)) == "ann cy"
 }
 
+test "a viewing that only touches a key duty doesn't take its place" {
+  day = cancel(chain(), 1, day_before)
+  expect names(reserve(day, Slot { ..day.slots[0], start: at("10:05") }, day_before))
+    == "ann (bo) cy"
+  expect names(reserve(day, Slot { ..day.slots[2], end: at("11:45") }, day_before)) == "ann (bo) cy"
+}
+
+test "the next agent can still drop out while a viewing is on, until its agent starts to wait" {
+  day = KeyDay { terms, slots: chain().slots[..2] }
+  expect names(cancel(day, 1, at("10:29"))) == "ann"
+  expect names(cancel(day, 1, at("10:30"))) == "ann (bo)"
+}
+
 test "two key duties go together once there's time for the office" {
   day = reserve(chain(), slot("di", "11:30", "12:00"), day_before)
   expect names(cancel(cancel(day, 1, day_before), 2, day_before)) == "ann di"

@@ -52,13 +52,21 @@ test "a viewing has to be within the home's hours, and not too far ahead" {
   })
 }
 
+test "a viewing can be reserved exactly 90 days ahead" {
+  play(() => {
+    Team { ann, mill, .. } = Team()
+    wait(24h)  // From Monday, that would be a Sunday.
+    _ = team.reserve(ann, mill, "10:00", tuesday.plus_days(90) else never)
+  })
+}
+
 test "a viewing today has to leave time to fetch the key" {
   play(() => {
     Team { ann, mill, .. } = Team()
     wait(1h)
     expect team.reserve(ann, mill, "10:20", monday) fails e
       and e.message == "It's too late to get the key to the door by then."
-    expect team.reserve(ann, mill, "09:30", monday) fails e
+    expect team.reserve(ann, mill, each("09:30", "10:00"), monday) fails e
       and e.message == "That time has already passed."
     _ = team.reserve(ann, mill, "10:25", monday)
     wait(24h)
