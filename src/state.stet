@@ -155,6 +155,10 @@ pub State is saved_state.Stored {
       tx.keeps_rule("no handover is redrawn, or added, once its time has come", past_is_kept)
     proved require kept_past_is_kept
 
+    // The rule above goes by the office's clock, so moving that could get round it.
+    clock_is_steady = time_zone == before.time_zone or skips_no_handover(before, after, tx.now)
+    tx.guard_rule("a change of time zone skips or replays no handover", clock_is_steady)
+
     changes_are_flagged = key_days.all_changes(before.key_days, (_, was, day) => {
       diary_rules.is_news_flagged(before, after, was, day, tx.user_id)
     })
@@ -227,5 +231,15 @@ fn days_fit(before: State, after: State, home_id: Str, now: Moment) -> Bool {
     day = after.key_days.get(key) else return true
     after.homes.get(home_id) is some(home)
       and diary_rules.fits_listing(day, home, key.0, clock.on(key.0))
+  })
+}
+
+// Whether the same handovers have happened by the office's old clock and by its new one.
+fn skips_no_handover(before: State, after: State, now: Moment) -> Bool {
+  (was, clock) = (office.time_at(before, now), office.time_at(after, now))
+  first_date = if was.date < clock.date { was.date } else { clock.date }
+  after.key_days.all().from(first_date).to_list().all(((key, day)) => {
+    minutes = day.duties().flat_map(duty => [duty.collect.at, duty.give.at])
+    minutes.all(minute => (minute <= was.on(key.0)) == (minute <= clock.on(key.0)))
   })
 }

@@ -218,6 +218,20 @@ test "a key that has been fetched isn't put down to someone else" {
   }) == past_rule
 }
 
+test "a change of time zone skips or replays no handover" {
+  // Ann has the key from 09:40 to 10:50, and Athens is two hours ahead of London.
+  (zone, now, is_kept) = each(
+    ("Europe/Athens", "07:39", true),
+    ("Europe/Athens", "07:40", false),
+    ("Europe/Athens", "10:49", false),
+    ("Europe/Athens", "10:50", true),
+    ("Pacific/Honolulu", "09:39", true),
+    ("Pacific/Honolulu", "09:40", false),
+  )
+  expect broken_rule("mo", manager, tuesday_at(now), db => db.time_zone = zone)
+    == if is_kept { none } else { some("a change of time zone skips or replays no handover") }
+}
+
 test "an agent can't change another's buyer" {
   rule = "an agent can't change another's buyer"
   renamed = Buyer { ..team.buyer, name: "Ms Lund" }
