@@ -1,5 +1,8 @@
+import calls { Edit }
 import tasks
-import server/scenarios { TestClient, wait }
+import server/scenarios { TestClient, checkpoint, count_files_containing, stored_rows, wait }
+import ../share/booking { Buyer }
+import ./amending
 import ./flags { acknowledge_all, flagged }
 import ./main { play }
 import ./team { Team, appointment, buyer, monday, plans }
@@ -139,5 +142,23 @@ test "cancelling clears an agent's own flag, unless they still have the handover
     expect flagged(bo).size == 1 and flagged(ann).size == 1
     call_off(ann, anns)
     expect flagged(ann).is_empty()
+  })
+}
+
+test "a cancelled viewing's buyer is erased from the disk, and was never logged or mailed" {
+  play(() => {
+    (Team { ann, mill, .. }, since) = (Team(), checkpoint())
+    id = team.reserve(ann, mill, "10:00")
+    corrected = Buyer { ..buyer, name: "Ms Lund" }
+    _ = ann.send(Server.amending.update_buyer(id, Edit.of(buyer, corrected)))
+    expect count_files_containing(corrected.name) > 0
+    call_off(ann, id)
+    expect stored_rows("buyers").is_empty()
+
+    // The reply to the correction is kept for a day, in case it's asked for again.
+    wait(48h)
+    for text in [buyer.name[..], corrected.name[..], buyer.contact[..]] {
+      expect count_files_containing(text) == 0 and since.places_reached(text).is_empty()
+    }
   })
 }
