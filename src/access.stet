@@ -19,10 +19,9 @@ pub fn home(db: State, id: Str) -> Home {
 
 // ## Viewings
 
-// A viewing or a key duty, with the day that it's part of. No other slot there has its id.
+// A viewing or a key duty, with the day that it's part of.
 pub data Placed { date: time.Date, home_id: Text, day: KeyDay, position: Size }
   where position < day.slots.size
-    and (every i, slot in day.slots { i == position or slot.id != day.slots[position].id })
 
 pub fn Placed.slot(self) -> Slot { @day.slots[@position] }
 
@@ -34,6 +33,10 @@ pub fn find_viewing(db: State, id: Str) -> Placed? {
 
   ((date, home_id), day) = try db.key_days.find(it => it.slot, id)
   position = try day.position(id)
+  if not (every i, slot in day.slots { i == position or slot.id != id }) {
+    panic("no id is on a day twice")
+  }
+
   Placed { date, home_id, day, position }
 }
 
@@ -41,9 +44,10 @@ pub spec fn is_on_day(db: State, id: Str, key: DayKey) -> Bool {
   db.key_days.row(key) is some(day) and (any slot in day.slots { slot.id == id })
 }
 
-// The slot with this id is saved just as `placed` has it, and on no other day.
+// The slot with this id is saved just as `placed` has it, and nowhere else.
 pub spec fn is_only_place(db: State, id: Str, placed: Placed) -> Bool {
   db.key_days.row((placed.date, placed.home_id)) == placed.day
+    and (every i, slot in placed.day.slots { (slot.id == id) == (i == placed.position) })
     and placed.slot().id == id
     and (every key: DayKey {
       key == (placed.date, placed.home_id) or not is_on_day(db, id, key)
