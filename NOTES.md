@@ -13,7 +13,7 @@ The brief leaves these open. Each has the answer that the app gives today.
 - Everyone in the office sees the homes, the diary and who has each key, and can reserve viewings.
 - Only a manager lists or changes a home, sets the office's time zone, or manages the team.
 - Only its own agent reserves, moves or cancels a viewing. Only a manager gives it to someone else.
-- A buyer's details are seen only by the viewing's agent and by managers.
+- A buyer's details are seen only by the viewing's agent and by managers. Each viewing has them, and they go with it to a new agent.
 
 ### The key
 - A home's key is never needed in two places at once.
@@ -26,7 +26,7 @@ The brief leaves these open. Each has the answer that the app gives today.
 ### The diary
 - A viewing is reserved only at a home that's on the market, within its viewing hours.
 - No agent is needed for two homes at once, counting travel and any wait at the door.
-- If where I get the key, whom I give it to, or when, changes, it's flagged until I acknowledge it. Nobody can acknowledge it for me.
+- If where I get the key, whom I give it to, or when, changes, it's flagged until I acknowledge it. Nobody can acknowledge it for me, and my flag is only rewritten by another change to that handover.
 
 ## Other rules
 - If there's time for the key to go through the office, it does, even if the doorstep would do too.
@@ -37,10 +37,10 @@ The brief leaves these open. Each has the answer that the app gives today.
 - A viewing is *under way* from when its agent is due to collect the key, or from when the colleague who hands it over starts waiting. It then can't be moved or given to someone else, and cancelling it leaves a key duty.
 - Anyone may reserve a viewing over a key duty that isn't under way, if the key still gets through.
 - A move that would strand the key is refused.
-- Cancelling a viewing erases its buyer's details.
+- Cancelling a viewing erases its buyer's details. They can stay in the server's files for up to two days, and in any backup.
 - A change to one of my viewings is flagged even if I caused it, by reserving or cancelling another. A flag stays even if the change is undone, and acknowledging it is refused if there's been a newer change.
 - Everyone can see that a colleague hasn't yet acknowledged a change. Moving or cancelling a viewing clears my own flag on it, unless I'm left with a key duty.
 - A change to a home's hours, travel time or wait is refused if a viewing that's still to come wouldn't fit. A day on which the key has already left, or would have had to, keeps its old travel time and wait.
 - Taking a home off the market stops new viewings and moves. Those already reserved stand until their agents cancel them.
 - No two homes have the same address and area.
-- All times are on the office's clock, which is London's until a manager changes it, on a day with no viewings. Prices are in pounds.
+- All times are on the office's clock, which is London's until a manager changes it. A change that moves the clock is refused if there are viewings today, by the old clock or the new. Prices are in pounds.

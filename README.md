@@ -21,26 +21,41 @@ Open http://127.0.0.1:8081 and sign in as that manager. List a home under Homes,
 - Two agents who hand over are given each other and the same minute. Otherwise the key is back at the office before it's fetched, and it starts and ends the day there.
 
 **Proved** of the functions that replan a day (src/replanning.stet):
-- Reserving, moving, cancelling or giving away one viewing leaves the day's other viewings as they were.
-- Working out the day after a cancellation never fails. That the server then saves it is only tested.
-- No handover whose time has come is redrawn, and none is put in the past. That's checked on every call, and the check is proved to be enough. Reading the office's clock is only tested.
+- Reserving, moving, cancelling or giving away one viewing does just that, and leaves the day's other viewings as they were. A new travel time or wait keeps them all.
+- Working out the day after a cancellation never fails, and keeps nobody out for longer. That the server then saves it is only tested.
 
-**Proved** for the whole server:
-- Only a manager changes a home, the time zone or someone else's name. Nobody sets another's phone number, or removes another's flag.
-- One function reads a buyer's saved details, and only for the agent they're saved under or a manager. That they follow a viewing to its new agent is only tested.
-
-**Checked on every save,** and tested, but not proved (src/state.stet):
+**Proved** for every mutation, and also checked on every save (src/state.stet):
 - Only its agent reserves, moves or cancels a viewing, and only a manager gives it away.
-- Anyone whose handover changes has it flagged.
-- A viewing is reserved within its home's hours, and no agent is needed for two homes at once.
+- Anyone whose handover changes gets a new flag, unless they've just added, altered or removed that same viewing or key duty themselves.
+- A flag is only written when its handover changes, keeps what its agent last knew, and is removed by nobody else. What a flag says is only tested.
+- No handover whose time has come is redrawn, and none is put in the past. That rests on a test that's made each time a day is replanned, which is proved to be enough. Reading the office's clock is only tested.
+- A viewing is reserved only at a home that's on the market, within its hours. Finding a date's hours is only tested.
+- A day is planned with its home's travel time and wait. When a manager changes those or the hours, each day from today on is made to fit, unless the key has left or would have had to, in which case it keeps its travel time and wait. That the store's walk from today finds every such day is only tested.
+- No agent is needed for two homes at once, counting travel and any wait at the door.
+- A buyer is saved for each viewing, under its present agent, and for nothing else, so a cancellation removes them. An agent can't change another's buyer. That the details are unaltered when a manager gives a viewing away is only tested.
+- Only a manager changes a home, the time zone or someone else's name. Nobody sets another's phone number.
 
-**Only tested:** that a workable viewing is accepted, that key duties lapse, changes to a home's hours, signing in, and everything on the page. The tests include races, lost replies, crashes, and a random morning in which each key is followed by the agents' instructions alone (src/busy_day.tests).
+Those proofs stop at four places:
+- They show that nothing wrong is saved, which would also be true if everything were refused. That a valid request is accepted is only tested.
+- Three facts about ids are checked where they're used, and the change fails if one is false: a new id isn't in the diary, no day has an id twice, and a flag's new revision sorts after its old one.
+- The proofs about two homes and about buyers show that a change keeps what was true before it. It's proved of a new diary, and rows that another release saved are tested when this one starts.
+- They take the store's word for how its tables and indexes work.
+
+**Proved** about who sees a buyer (src/access.stet and src/privacy.stet):
+- One function reads a buyer's saved details, and only for the agent they're saved under or a manager.
+- Who another agent's buyer is makes no difference to what an agent gets when they ask for a viewing or for their own list, even if that's a refusal. For the other routes, and for email addresses, that's only tested (src/access.tests).
+
+**Checked on every save,** and tested, but not proved:
+- A change of time zone skips or replays no handover.
+- A day is only saved for a home that's listed.
+
+**Only tested:** that key duties lapse, that a viewing which is under way can't be moved or given away, the limit of 90 days, that no home is listed twice, that a cancelled buyer leaves the disk, signing in, and everything on the page. The tests include lost replies, crashes, three agents racing against a plain model of the rules (src/races.tests), and a random morning in which each key is followed by the agents' instructions alone (src/busy_day.tests).
 
 The app knows where each key should be, and not where it is. Flags show in the app, and aren't mailed.
 
 ## Reading the code
 
-Start with src/key_day.stet and src/replanning.stet, which have no store or clock in them. src/planner.stet adds the office's other rules and words each refusal, src/state.stet has what's saved, and src/access.stet says who may do what. The screens are in site/src/, and share/ has what both sides use.
+Start with src/key_day.stet and src/replanning.stet, which have no store or clock in them. src/planner.stet adds the office's other rules and words each refusal, src/state.stet has what's saved, and src/access.stet says who may do what. src/diary_rules.stet and src/buyer_rules.stet spell out the rules that each save is held to, and src/fairness.stet has the steps that prove them. The screens are in site/src/, and share/ has what both sides use.
 
 The page uses Stet's look, data tables, dialogs, menus, toasts, tooltips and combobox. The drawing of each key's day and the grid of start times are written by hand, since no part draws either. The week's days are plain buttons and not widgets/tabs, because they choose a date beside other controls that do, and don't switch between panels.
 

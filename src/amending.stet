@@ -64,7 +64,7 @@ pub fn amendable(db: State, user: User, id: Str, action: ViewingAction, now: Mom
 }
 
 export mutation move(user: User, edit db: State, edit tx: Tx, id: Text, wanted: Appointment) {
-  require user.id == tx.user_id
+  require user.id == tx.user_id  // It always is, but this function's own proof has to be told.
 
   save_move(edit db, edit tx, id, amendable(db, user, id, :move, tx.now), wanted)
   db.flags.remove((user.id, id))  // It was about the old time.
@@ -90,6 +90,7 @@ fn save_move(edit db: State, edit tx: Tx, id: Str, placed: Placed, wanted: Appoi
     flags.save_day(edit db, edit tx, (placed.date, home_id), left, id, cause)
   }
 
+  // The only slot with this id that the new day can have is the one that's moving.
   spec between = db
   spec target = slots_of(db.key_days.row((wanted.date, home_id)))
   prove every other in target { other.id != id or other == slot }

@@ -23,7 +23,7 @@ export query offer(user: User, db: State, now: Now, id: Text) -> Cancellation? {
 }
 
 export mutation cancel(user: User, edit db: State, edit tx: Tx, seen: Seen<Cancellation>) {
-  require user.id == tx.user_id
+  require user.id == tx.user_id  // It always is, but this function's own proof has to be told.
 
   id = seen.value.id
   (placed, clock) = (access.viewing(db, user, id, :cancel), office.time_at(db, tx.now))

@@ -77,6 +77,7 @@ pub spec fn are_flags_news(before: State, after: State) -> Bool {
 
 pub spec fn key_of(duty: Duty) -> FlagKey { (duty.slot.agent_id, duty.slot.id) }
 
+// These two are opaque, so that a proof about a whole change doesn't go into each day's duties.
 pub spec fn is_news(duty: Duty, was: KeyDay?, day: KeyDay?, user_id: Str) -> Bool {
   opaque
 
@@ -107,6 +108,7 @@ pub spec fn is_own_doing(was: KeyDay?, day: KeyDay, user_id: Str, id: Str) -> Bo
     })
 }
 
+// Each of the days that the home had, from today on, fits its listing.
 pub spec fn are_days_fitted(before: State, after: State, home_id: Str, now: Moment) -> Bool {
   office.time_in(before.time_zone, now) is some(clock)
     and (every key in before.key_days.all().from(clock.date).keys() {
