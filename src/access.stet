@@ -111,6 +111,8 @@ pub fn buyer(db: State, user: User, viewing_id: Str) -> Buyer? {
     db.buyers.row(viewing_id)?.owner == user.id or user.role >= roles.Role.manager.rank()
   }
 
+  claim if is_manager(user) { (result is none) == (db.buyers.row(viewing_id) is none) }
+
   stored = try db.buyers.get(viewing_id)
   reader_id = if is_manager(user) { stored.owner } else { user.id }
   stored.read(private_rows.read_as(reader_id))?.details

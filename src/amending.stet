@@ -11,6 +11,7 @@ import ./buyer_rules { are_buyers_in_place }
 import ./diary_rules { slots_of }
 import ./fairness
 import ./flags
+import ./key_day { Slot }
 import ./office { OfficeTime }
 import ./outings { are_agents_free }
 import ./planner { Planner }
@@ -102,13 +103,8 @@ fn save_move(edit db: State, edit tx: Tx, id: Str, placed: Placed, wanted: Appoi
 
   flags.save_day(edit db, edit tx, (wanted.date, home_id), day, id, cause)
   proof fairness.steps_add_up(old db, between, db, old tx)
-  proof buyer_rules.move_keeps_buyers(
-    old db,
-    db,
-    slot,
-    (placed.date, home_id),
-    (wanted.date, home_id),
-  )
+  spec moved = Slot { ..slot, start: wanted.start, end: wanted.end() }
+  proof buyer_rules.one_slot_changes(old db, db, moved, (wanted.date, home_id))
 }
 
 // The viewing as the manager saw it when they chose someone for it.
@@ -122,6 +118,9 @@ export mutation reassign(
   agent_id: Text,
 ) {
   require user.id == tx.user_id and user.role == tx.role
+  claim if succeeds { fairness.is_fair(old db, db, old tx) }
+  claim if succeeds and are_agents_free(old db) { are_agents_free(db) }
+  claim if succeeds and are_buyers_in_place(old db) { are_buyers_in_place(db) }
 
   id = seen.value.id
   placed = amendable(db, user, id, :reassign, tx.now)
@@ -138,6 +137,7 @@ export mutation reassign(
     fail calls.invalid("Choose someone who can sign in.", field: "agent_id")
   }
 
+  spec key = (date, placed.home_id)
   day = Planner(db, user.id, placed.home_id, date, tx.now).with_agent(db, id, agent_id)
   given =
     "{name_of(db, slot.agent_id)}'s {span_text(slot.start, slot.end)} to {name_of(db, agent_id)}"
@@ -152,6 +152,9 @@ export mutation reassign(
   if access.buyer(db, user, id) is some(details) {
     db.buyers.put(id, Private(agent_id, SavedBuyer { details }))
   }
+
+  prove slot.purpose is :viewing or not buyer_rules.is_viewing(old db, id)
+  proof buyer_rules.one_slot_changes(old db, db, Slot { ..slot, agent_id }, key)
 }
 
 export mutation update_buyer(

@@ -23,34 +23,31 @@ pub spec fn is_viewing(db: State, id: Str) -> Bool {
 
 pub proof fn new_diary_has_its_buyers() { claim are_buyers_in_place(State {}) }
 
-// A viewing that moves keeps its id and its agent, so its buyer needn't be touched.
-pub proof fn move_keeps_buyers(
-  before: State,
-  after: State,
-  moved: Slot,
-  left: DayKey,
-  joined: DayKey,
-) {
-  require identical(before.buyers, after.buyers)
-  require moved.purpose is :viewing, slots_on(before, left).has(moved)
-  require any slot in slots_on(after, joined) { slot.id == moved.id and slot.purpose is :viewing }
-  require every key: DayKey {
-    every slot in slots_on(after, key) {
-      (slot.id == moved.id and slot.agent_id == moved.agent_id) or slots_on(before, key).has(slot)
+// A change to one slot keeps the rule, if it leaves the right buyer under that slot's id.
+pub proof fn one_slot_changes(before: State, after: State, changed: Slot, key: DayKey) {
+  require after.buyers.differs_only_at(before.buyers, changed.id)
+  require changed.purpose is :key_duty or slots_on(after, key).has(changed)
+  require every other: DayKey {
+    every slot in slots_on(after, other) {
+      slot == changed or (slot.id != changed.id and slots_on(before, other).has(slot))
     }
   }
 
-  require every key: DayKey {
-    every slot in slots_on(before, key) {
-      slot.id == moved.id or slot.purpose is :key_duty or slots_on(after, key).has(slot)
+  require every other: DayKey {
+    every slot in slots_on(before, other) {
+      slot.id == changed.id or slot.purpose is :key_duty or slots_on(after, other).has(slot)
     }
   }
 
-  claim if are_buyers_in_place(before) { are_buyers_in_place(after) }
+  spec owner = after.buyers.row(changed.id)?.owner
+  claim if are_buyers_in_place(before)
+      and (if changed.purpose is :viewing { owner == changed.agent_id } else { owner is none }) {
+    are_buyers_in_place(after)
+  }
 
-  prove is_viewing(after, moved.id)
+  prove changed.purpose is :key_duty or is_viewing(after, changed.id)
   prove every id: Text {
-    if id != moved.id and is_viewing(before, id) { is_viewing(after, id) }
+    if id != changed.id and is_viewing(before, id) { is_viewing(after, id) }
   }
 }
 
