@@ -26,7 +26,7 @@ Open http://127.0.0.1:8081 and sign in as that manager. List a home under Homes,
 
 **Proved** for every mutation, and also checked on every save (src/state.stet):
 - Only its agent reserves, moves or cancels a viewing, and only a manager gives it away.
-- Anyone whose handover changes gets a new flag, unless they've just added, altered or removed that same viewing or key duty themselves.
+- Anyone whose handover changes gets a new flag, unless their own change added, altered or removed that same viewing or key duty. That they're flagged when their own change makes their key duty lapse is only tested.
 - A flag is only written when its handover changes, keeps what its agent last knew, and is removed by nobody else. What a flag says is only tested.
 - No handover whose time has come is redrawn, and none is put in the past. That rests on a test that's made each time a day is replanned, which is proved to be enough. Reading the office's clock is only tested.
 - A viewing is reserved only at a home that's on the market, within its hours. Finding a date's hours is only tested.
