@@ -19,6 +19,11 @@ pub fn signed_in(name: Str) -> TestClient {
   as_user(name).with_login(anonymous().post_call(signing_in))
 }
 
+pub fn rename(person: TestClient, name: Str, phone: Str = "") {
+  was = person.send(Server.account.me()).profile
+  _ = person.send(Server.account.update_profile(Edit.of(was, Profile { name, phone })))
+}
+
 pub fn sign_in_by_form(tab: BrowserTab, name: Str, password: Str) {
   tab.type("Email", "{name}@example.com")
   tab.type("Password", password)

@@ -14,7 +14,7 @@ pub fn assignment(client: TestClient, id: Str) -> Seen<Assignment> {
   Seen.of(Assignment { id, agent_id: viewing.agent_id, date: viewing.date, start, end })
 }
 
-fn give(staff: Team, id: Str, name: Str) {
+pub fn give(staff: Team, id: Str, name: Str) {
   staff.manager.send(
     Server.amending.reassign(assignment(staff.manager, id), id_of(staff.manager, name))
   )
