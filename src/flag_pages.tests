@@ -1,12 +1,16 @@
 // What a flag says, which has to be true however many changes its agent has missed.
 import test_tabs { css }
+import time
 import server/scenarios { TestClient }
+import ../share/clock { date_text, span_text }
 import ./account { rename }
 import ./amending { give }
 import ./cancelling { call_off, chain }
 import ./flags { acknowledge_all }
 import ./main { play }
-import ./team { Team, appointment, monday }
+import ./people { invited }
+import ./team { Team, appointment, monday, tuesday }
+import ./viewings
 
 with scenarios, test_tabs
 
@@ -78,5 +82,79 @@ test "a viewing that comes back as a key duty says so, and so does the duty's en
     call_off(staff.cy, ids[2])
     expect card(staff.bo)[1..]
       == ["This viewing is no longer yours.", "You're no longer needed for the key."]
+  })
+}
+
+// What can happen to a viewing while it's with someone else. Some of it will be refused.
+type Event = move(to_monday: Bool, is_longer: Bool) | cancel | swap_next_agent
+
+// All that sets one of this test's viewings apart from another. `next_ids` are the viewings that
+// follow it on Monday and on Tuesday.
+data Facts { date: time.Date, span: Text, is_key_duty: Bool, next_agent_id: Text }
+
+fn facts(staff: Team, id: Str, next_ids: [Text]) -> Facts? {
+  viewing = staff.manager.send(Server.viewings.one(id)) catch refusal {
+    expect refusal.kind is :not_found
+    return none
+  }
+
+  next = staff.manager.send(Server.viewings.one(next_ids[viewing.date.weekday() - 1]))
+  Facts {
+    date: viewing.date,
+    span: span_text(viewing.instructions.start, viewing.instructions.end),
+    is_key_duty: viewing.instructions.is_key_duty,
+    next_agent_id: next.agent_id,
+  }
+}
+
+test "whatever an agent has missed, their flag has the facts, and says when none has changed" (
+  events: [Event; 3],
+  is_manager: Bool,
+  is_in_a_chain: Bool,
+) {
+  set_time_limit(3m)
+  play(() => {
+    staff = Team()
+    (owner, name) = if is_manager { (staff.manager, "admin") } else { (staff.ann, "Ann") }
+    rename(staff.cy, "Sam")
+    rename(invited("Di").0, "Sam")
+    next_ids = [monday, tuesday].map(date => team.reserve(staff.cy, staff.mill, "10:35", date))
+    id = team.reserve(owner, staff.mill, "10:00")
+    if is_in_a_chain { _ = team.reserve(staff.cy, staff.mill, "09:30") }
+    acknowledge_all(owner)
+    known = facts(staff, id, next_ids) else never
+
+    give(staff, next_ids[1], "Di")
+    give(staff, id, "Bo")
+    var next_agent = "Di"
+    for event in events {
+      match event {
+        :move(to_monday, is_longer) => {
+          (date, length) =
+            (if to_monday { monday } else { tuesday }, if is_longer { 35 } else { 30 })
+          _ = staff.bo.post_call(Server.amending.move(id, appointment("10:00", date, length)))
+        }
+        :cancel => if facts(staff, id, next_ids)?.is_key_duty == false { call_off(staff.bo, id) }
+        :swap_next_agent => {
+          next_agent = if next_agent == "Di" { "Cy" } else { "Di" }
+          give(staff, next_ids[1], next_agent)
+        }
+      }
+    }
+
+    now = facts(staff, id, next_ids) else {
+      expect card(owner).has("This viewing is no longer yours.")
+      return
+    }
+
+    give(staff, id, name)
+    lines = card(owner)
+    expect lines[0] == "3 Mill Lane, {date_text(now.date)}, {now.span}"
+    expect lines.any(it => it.contains("back as it was")) == (now == known)
+    expect lines.any(it => it.contains("No visit")) == now.is_key_duty
+    expect lines.any(it => it.starts_with("({date_text(known.date)}, {known.span}"))
+      == (Facts { ..now, next_agent_id: known.next_agent_id } != known)
+    expect lines.any(it => it.starts_with("(10:35 Hand the key"))
+      == (now.next_agent_id != known.next_agent_id)
   })
 }

@@ -5,7 +5,7 @@ import ../share/booking { Buyer }
 import ../share/instructions { Instructions, Step }
 import ./access { Placed }
 import ./account { name_of, phone_of }
-import ./key_day { Handover, KeyDay, Slot }
+import ./key_day { Duty, Handover, KeyDay, Slot }
 import ./office { OfficeTime }
 import ./state { State }
 
@@ -66,7 +66,7 @@ pub fn stage_of(placed: Placed, clock: OfficeTime) -> Stage {
   if placed.day.is_under_way(placed.position, now) { :under_way } else { :to_come }
 }
 
-pub fn instructions_for(db: State, duty: key_day.Duty) -> Instructions {
+pub fn instructions_for(db: State, duty: Duty) -> Instructions {
   Instructions {
     start: duty.slot.start,
     end: duty.slot.end,
@@ -74,6 +74,12 @@ pub fn instructions_for(db: State, duty: key_day.Duty) -> Instructions {
     collect: step_for(db, duty.slot, duty.collect),
     give: step_for(db, duty.slot, duty.give),
   }
+}
+
+// So comparing an agent's instructions is enough to tell whether their duty has changed.
+pub proof fn instructions_leave_nothing_out(db: State, one: Duty, other: Duty) {
+  require one.slot.id == other.slot.id, one.slot.agent_id == other.slot.agent_id
+  claim (instructions_for(db, one) == instructions_for(db, other)) == (one == other)
 }
 
 fn step_for(db: State, slot: Slot, handover: Handover) -> Step {
