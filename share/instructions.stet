@@ -1,8 +1,9 @@
-// What an agent is told about the key, with names in place of ids.
+// What an agent is told about the key.
 import ./clock { Minute }
 
-// Whom the key comes from or goes to. An agent with two viewings in a row keeps it.
-pub type Party = office | same_agent | colleague(name: Text)
+// Whom the key comes from or goes to. An agent with two viewings in a row keeps it. Two colleagues
+// can have the same name.
+pub type Party = office | same_agent | colleague(id: Text, name: Text)
 
 // `phone` is the colleague's, if they've given one.
 pub data Step { at: Minute, party: Party, phone: Text = "" }

@@ -6,9 +6,9 @@ import time
 import server/backend { User }
 import server/private_rows
 import ../share/booking { Buyer }
-import ./key_day { Duty, KeyDay, Slot }
+import ./key_day { KeyDay, Slot }
 import ./roles
-import ./state { DayKey, Flag, Home, State }
+import ./state { DatedDuty, DayKey, Flag, Home, State }
 
 pub fn is_manager(user: User) -> Bool { roles.with_rank(user.role) is :manager }
 
@@ -95,9 +95,10 @@ pub fn viewings_of(db: State, agent_id: Str, first_date: time.Date) -> List<Plac
   found
 }
 
-pub fn own_duty(db: State, user: User, viewing_id: Str) -> Duty? {
+pub fn own_duty(db: State, user: User, viewing_id: Str) -> DatedDuty? {
   placed = try find_viewing(db, viewing_id)
-  if placed.slot().agent_id == user.id { placed.day.duty(placed.position) } else { none }
+  if placed.slot().agent_id != user.id { return none }
+  DatedDuty { date: placed.date, duty: placed.day.duty(placed.position) }
 }
 
 // Each comes with its viewing's id.

@@ -43,7 +43,7 @@ test "every key gets round, and everyone is told, however the morning goes" {
       }
 
       check_flags(staff, before, after, subject)
-      handovers += after.count(it => it.instructions.give.party is :colleague(_))
+      handovers += after.count(it => it.instructions.give.party is :colleague(_, _))
     }
 
     expect handovers > 20  // Otherwise the morning was too quiet to show anything.
@@ -127,7 +127,7 @@ fn party(viewing: Viewing, step: Step) -> Text {
   match step.party {
     :office => "office"
     :same_agent => viewing.agent
-    :colleague(name) => name
+    :colleague(_, name) => name
   }
 }
 

@@ -9,7 +9,7 @@ import ./diary_rules
 import ./fairness { FlagKey, key_of }
 import ./key_day { Duty, KeyDay }
 import ./outings { are_agents_free }
-import ./state { DayKey, Flag, State }
+import ./state { DatedDuty, DayKey, Flag, State }
 import ./viewings { instructions_for }
 
 type Flags = store.Table<FlagKey, Flag>
@@ -70,7 +70,7 @@ fn raise_all(
     var flag = Flag {
       date: key.0,
       home_id: key.1,
-      was: find(before, duty),
+      was: find(before, duty).map(known => DatedDuty { date: key.0, duty: known }),
       cause,
       revision: tx.new_id(),
     }
@@ -113,32 +113,39 @@ fn find(duties: [Duty], wanted: Duty) -> Duty? {
 // What an agent acknowledges. Its revision is new at each change.
 pub data Mark { viewing_id: Text, revision: Text }
 
+pub data DatedPlan { date: time.Date, plan: Instructions }
+
 // `was` is none if the viewing is new to this agent, and `now` is none if it's no longer theirs.
 pub data ShownFlag {
   mark: Mark,
   address: Text,
   date: time.Date,
   cause: Text,
-  was: Instructions?,
-  now: Instructions?,
+  was: DatedPlan?,
+  now: DatedPlan?,
 }
 
 // The user's flags, soonest first.
 export query mine(user: User, db: State) -> List<ShownFlag> {
   access.own_flags(db, user)
     .map(((viewing_id, flag)) => shown(db, user, viewing_id, flag))
-    .sorted_by(flag => (flag.date, flag.now?.start else flag.was?.start else 0))
+    .sorted_by(flag => (flag.date, (flag.now else flag.was)?.plan.start else 0))
 }
 
 fn shown(db: State, user: User, viewing_id: Str, flag: Flag) -> ShownFlag {
+  now = access.own_duty(db, user, viewing_id)
   ShownFlag {
     mark: Mark { viewing_id, revision: flag.revision },
     address: access.home(db, flag.home_id).listing.address,
-    date: flag.date,
+    date: (now else flag.was)?.date else flag.date,
     cause: flag.cause,
-    was: flag.was.map(duty => instructions_for(db, duty)),
-    now: access.own_duty(db, user, viewing_id).map(duty => instructions_for(db, duty)),
+    was: flag.was.map(dated => plan_for(db, dated)),
+    now: now.map(dated => plan_for(db, dated)),
   }
+}
+
+fn plan_for(db: State, dated: DatedDuty) -> DatedPlan {
+  DatedPlan { date: dated.date, plan: instructions_for(db, dated.duty) }
 }
 
 export mutation acknowledge(user: User, edit db: State, seen: Seen<Mark>) {

@@ -10,8 +10,8 @@ pub fn flagged(agent: TestClient) -> List<Text> {
   agent.send(Server.flags.mine()).map(flag => "{flag.cause} {steps(flag.was)} => {steps(flag.now)}")
 }
 
-fn steps(instructions: Instructions?) -> Text {
-  instructions.map(it => "{short(it.collect)} > {short(it.give)}") else "nothing"
+fn steps(dated: DatedPlan?) -> Text {
+  dated.map(it => "{short(it.plan.collect)} > {short(it.plan.give)}") else "nothing"
 }
 
 pub fn acknowledge_all(agent: TestClient) {

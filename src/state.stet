@@ -48,8 +48,24 @@ pub DayIndexes is store.Indexes<DayKey, KeyDay> {
   }
 }
 
-// A change that an agent hasn't acknowledged. `was` is what they knew before it, if anything.
-pub data Flag { date: time.Date, home_id: Text, was: Duty?, cause: Text, revision: Text }
+pub data DatedDuty { date: time.Date, duty: Duty }
+
+// A change that an agent hasn't acknowledged. `date` is the day that was last redrawn for them, and
+// `was` is what they knew before the first such change, if anything.
+pub data Flag { date: time.Date, home_id: Text, was: DatedDuty?, cause: Text, revision: Text }
+
+pub Flag is store.Row {
+  version = 2
+
+  fn upgrade(take old: FlagV1) -> Flag {
+    FlagV1 { date, home_id, was, cause, revision } = take old
+    Flag { date, home_id, was: was.map(duty => DatedDuty { date, duty }), cause, revision }
+  }
+}
+
+data FlagV1 { date: time.Date, home_id: Text, was: Duty?, cause: Text, revision: Text }
+
+pub FlagV1 is store.Row
 
 pub type State {
   pub time_zone: Text = "Europe/London",

@@ -313,7 +313,10 @@ test "a second change doesn't alter what an agent is shown to have last known" {
     day = KeyDay { terms, slots: [copy anns, slot("bo", "10:30", "11:00")] }
     set_day(edit db, "mill", day.slots)
     flag(edit db, "ann", anns.id)
-    expect db.flags.update(("ann", anns.id), it => it.was = day.duty(0))
+    expect db.flags.update(("ann", anns.id), it => it.was = DatedDuty {
+      date: tuesday,
+      duty: day.duty(0),
+    })
   }) == news_rule
 }
 
@@ -325,4 +328,23 @@ test "nobody acknowledges a change for someone else" {
 test "nobody sets someone else's phone number" {
   expect broken_rule("ann", db => db.phones.put("ann", "0111")) is none
   expect broken_rule("bo", each(0, manager), db => db.phones.put("ann", "0111")) is not none
+}
+
+test "a flag that the first release saved is about the day that it was raised on" {
+  duty = KeyDay { terms, slots: [anns] }.duty(0)
+  saved = FlagV1 {
+    date: tuesday,
+    home_id: "mill",
+    was: duty,
+    cause: "Bo cancelled.",
+    revision: "1",
+  }
+
+  expect Flag.upgrade(saved) == Flag {
+    date: tuesday,
+    home_id: "mill",
+    was: DatedDuty { date: tuesday, duty },
+    cause: "Bo cancelled.",
+    revision: "1",
+  }
 }

@@ -59,7 +59,7 @@ pub fn short(step: Step) -> Text {
   party = match step.party {
     :office => "office"
     :same_agent => "self"
-    :colleague(name) => name
+    :colleague(_, name) => name
   }
 
   "{party} {time_text(step.at)}"

@@ -87,7 +87,7 @@ fn step_for(db: State, slot: Slot, handover: Handover) -> Step {
   match handover.agent_id {
     none => Step { at, party: :office }
     some(id) if id == slot.agent_id => Step { at, party: :same_agent }
-    some(id) => Step { at, party: :colleague(name_of(db, id)), phone: phone_of(db, id) }
+    some(id) => Step { at, party: :colleague(id, name_of(db, id)), phone: phone_of(db, id) }
   }
 }
 

@@ -82,7 +82,7 @@ fn Movement.new(lane: Lane, visit: Visit) -> Movement {
 fn in_short(step: Step) -> Text {
   match step.party {
     :office => "Office, {time_text(step.at)}"
-    :colleague(name) => "{name}, {time_text(step.at)}"
+    :colleague(_, name) => "{name}, {time_text(step.at)}"
     :same_agent => "Keeps it"
   }
 }

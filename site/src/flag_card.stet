@@ -2,13 +2,13 @@
 import calls
 import icons { Icon }
 import ../../share/clock { date_text, span_text, time_text }
-import ../../share/instructions { Instructions }
-import ../../src/flags { ShownFlag }
-import ./key_steps { collect_text, give_text }
+import ../../share/instructions { Step }
+import ../../src/flags { DatedPlan, ShownFlag }
+import ./key_steps { PhoneLink, collect_text, give_text, visit_text }
 
 pub view FlagCard(flag: ShownFlag) {
   live decision = calls.deciding_on(flag.mark)
-  live span = if (flag.now else flag.was) is some(plan) {
+  live span = if (flag.now else flag.was)?.plan is some(plan) {
     ", {span_text(plan.start, plan.end)}"
   } else {
     ""
@@ -21,12 +21,13 @@ pub view FlagCard(flag: ShownFlag) {
     <div>
       <h3>{@title}</h3>
       <p class="muted">{flag.cause}</p>
-      if flag.now is some(plan) {
-        <Differences was={flag.was} plan={plan}/>
-      } else if flag.was?.is_key_duty == true {
-        <p class="news">"You're no longer needed for the key."</p>
+      if flag.now is some(now) {
+        <Differences was={flag.was} now={now}/>
       } else {
-        <p class="news">"This viewing is no longer yours."</p>
+        if flag.was?.plan.is_key_duty != true {
+          <p class="news">"This viewing is no longer yours."</p>
+        }
+        <p class="news">"You're no longer needed for the key."</p>
       }
     </div>
     <button
@@ -39,23 +40,41 @@ pub view FlagCard(flag: ShownFlag) {
   </article>
 }
 
-view Differences(was: Instructions?, plan: Instructions) {
-  (before, after) = (if was is some(known) { lines(known) } else { List<Text>() }, lines(plan))
+view Differences(was: DatedPlan?, now: DatedPlan) {
+  plan = now.plan
 
-  if was is none { <p class="news">"This is now yours."</p> }
-  if before == after {
-    <p class="news">"Your handover changed, and is now back as it was."</p>
-  }
-  for i, line in after key i {
-    if before.get(i) == line { continue }
-    if before.get(i) is some(old_line) { <p><del>{old_line}</del></p> }
-    <p class="news">{line}</p>
+  if was is some(known) {
+    if known == now {
+      <p class="news">"Your handover changed, and is now back as it was."</p>
+    }
+    <StepChange was={known.plan.collect} now={plan.collect} words={collect_text}/>
+    if visit_line(known) != visit_line(now) {
+      <p><del>{visit_line(known)}</del></p>
+      <p class="news">{visit_line(now)}</p>
+    }
+    <StepChange was={known.plan.give} now={plan.give} words={give_text}/>
+  } else {
+    <p class="news">"This is now yours."</p>
+    <p class="news">"{time_text(plan.collect.at)} {collect_text(plan.collect)}"</p>
+    <p class="news">{visit_line(now)}</p>
+    <p class="news">"{time_text(plan.give.at)} {give_text(plan.give)}"</p>
   }
 }
 
-fn lines(plan: Instructions) -> List<Text> {
-  [
-    "{time_text(plan.collect.at)} {collect_text(plan.collect)}",
-    "{time_text(plan.give.at)} {give_text(plan.give)}",
-  ]
+// This compares the steps and not their words, which can be the same for two colleagues.
+view StepChange(was: Step, now: Step, words: fn(Step) -> Text) {
+  if was == now { return }
+
+  is_namesake = was.party != now.party and words(was) == words(now)
+
+  <p><del>"{time_text(was.at)} {words(was)}"</del></p>
+  <p class="news">
+    "{time_text(now.at)} {words(now)}"
+    if is_namesake { " (someone else of that name)" <PhoneLink step={now}/> }
+  </p>
+}
+
+fn visit_line(dated: DatedPlan) -> Text {
+  plan = dated.plan
+  "{date_text(dated.date)}, {span_text(plan.start, plan.end)} {visit_text(plan)}"
 }

@@ -7,15 +7,20 @@ import ../../share/instructions { Instructions, Party, Step }
 pub fn collect_text(step: Step) -> Text {
   match step.party {
     :office => "Collect the key from the office"
-    :colleague(name) => "Get the key from {name} at the door"
+    :colleague(_, name) => "Get the key from {name} at the door"
     :same_agent => "Keep the key from the viewing before"
   }
+}
+
+pub fn visit_text(plan: Instructions, buyer: Buyer? = none) -> Text {
+  if plan.is_key_duty { return "No visit, just mind the key" }
+  "Show {buyer?.name else "the buyer"} round"
 }
 
 pub fn give_text(step: Step) -> Text {
   match step.party {
     :office => "Return the key to the office"
-    :colleague(name) => "Hand the key to {name} at the door"
+    :colleague(_, name) => "Hand the key to {name} at the door"
     :same_agent => "Keep the key for the next viewing"
   }
 }
@@ -37,11 +42,7 @@ pub view KeySteps(plan: Instructions, buyer: Buyer? = none) {
       </span>
       <p>
         <time>{span_text(plan.start, plan.end)}</time>
-        if plan.is_key_duty {
-          " No visit, just mind the key"
-        } else {
-          " Show {buyer?.name else "the buyer"} round"
-        }
+        " {visit_text(plan, buyer)}"
         if buyer?.contact is some(contact) and not contact.is_blank() {
           <small>" {contact}"</small>
         }
@@ -59,7 +60,7 @@ pub view KeySteps(plan: Instructions, buyer: Buyer? = none) {
   </ol>
 }
 
-view PhoneLink(step: Step) {
+pub view PhoneLink(step: Step) {
   if not step.phone.is_blank() {
     <a href="tel:{step.phone.replace(" ", "")}">" {step.phone}"</a>
   }
@@ -69,7 +70,7 @@ view PartyIcon(party: Party) {
   <span class="step-icon" class.door={party is not :office}>
     match party {
       :office => <Icon name={icons.store}/>
-      :colleague(_) => <Icon name={icons.handshake}/>
+      :colleague(_, _) => <Icon name={icons.handshake}/>
       :same_agent => <Icon name={icons.key_round}/>
     }
   </span>

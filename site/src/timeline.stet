@@ -87,7 +87,7 @@ view VisitMarks(visit: Visit, scale: Scale) {
     {initials(visit.agent)}
     if visit.is_flagged { <i class="unseen"></i> }
   </a>
-  if plan.collect.party is :colleague(_) {
+  if plan.collect.party is :colleague(_, _) {
     <span class="handover" style.left="{scale.left(plan.collect.at)}%">
       <Icon name={icons.key_round}/>
     </span>
