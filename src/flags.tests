@@ -81,3 +81,14 @@ test "flags come soonest first, and moving a viewing clears its own" {
     expect ann.send(Server.flags.mine()).map(it => it.mark.viewing_id) == [copy ids[1], copy ids[0]]
   })
 }
+
+test "a move to the time that a viewing already has doesn't clear its flag" {
+  play(() => {
+    Team { ann, bo, mill, .. } = Team()
+    id = team.reserve(ann, mill, "10:00")
+    _ = team.reserve(bo, mill, "10:30")
+    ann.send(Server.amending.move(id, team.appointment("10:00")))
+    expect flagged(ann)
+      == ["Bo reserved 10:30–11:00. office 09:40 > office 10:50 => office 09:40 > Bo 10:30"]
+  })
+}
