@@ -50,6 +50,59 @@ test "every key gets round, and everyone is told, however the morning goes" {
   })
 }
 
+test "a flag that nobody acknowledges lasts until its agent moves or cancels that viewing" {
+  set_time_limit(3m)
+  var dice = random.new(each(1..=3))
+  play(() => {
+    staff = Team()
+    var kept = 0
+    for _ in 0..60 {
+      (actor, before, marks) = (dice.below(3), everything_told(staff), flagged_ids(staff))
+      subject = act(staff, actor, edit dice) catch _ { none }
+      resave_everything(staff, actor)
+
+      (after, still_flagged) = (everything_told(staff), flagged_ids(staff))
+      for (number, id) in marks {
+        is_own_doing =
+          number == actor and subject == id and span_of(id, before) != span_of(id, after)
+        expect is_own_doing or still_flagged.has((number, id))
+      }
+
+      kept += still_flagged.size
+    }
+
+    expect kept > 20  // Otherwise the morning was too quiet to show anything.
+  })
+}
+
+// Each comes after its agent's number.
+fn flagged_ids(staff: Team) -> List<(Int, Text)> {
+  List
+    .filled_by(3, number => {
+      agent(staff, number)
+        .send(Server.flags.mine())
+        .map(flag => (Int(number), flag.mark.viewing_id))
+    })
+    .flat_map(it => it)
+}
+
+fn span_of(id: Str, viewings: [Viewing]) -> (Int, Int)? {
+  plan = (try viewings.first_where(it => it.id == id)).instructions
+  (plan.start, plan.end)
+}
+
+// Asks for each of an agent's viewings to be just as it is. It may be too late to.
+fn resave_everything(staff: Team, number: Int) {
+  (client, agent_id) = (agent(staff, number), id_of(staff.manager, names[number]))
+  for viewing in client.send(Server.viewings.mine()) {
+    (id, Instructions { start, end, .. }) = (viewing.id, viewing.instructions)
+    same_time = Appointment { date: monday, start, length: end - start }
+    _ = client.post_call(Server.amending.move(id, same_time))
+    _ = client.post_call(Server.amending.update_buyer(id, Edit.of(buyer, buyer)))
+    _ = staff.manager.post_call(Server.amending.reassign(assignment(client, id), agent_id))
+  }
+}
+
 fn everything_told(staff: Team) -> List<Viewing> {
   List.filled_by(3, number => agent(staff, number).send(Server.viewings.mine())).flat_map(it => it)
 }
