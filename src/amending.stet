@@ -67,8 +67,12 @@ pub fn amendable(db: State, user: User, id: Str, action: ViewingAction, now: Mom
 export mutation move(user: User, edit db: State, edit tx: Tx, id: Text, wanted: Appointment) {
   require user.id == tx.user_id  // It always is, but this function's own proof has to be told.
 
-  save_move(edit db, edit tx, id, amendable(db, user, id, :move, tx.now), wanted)
-  db.flags.remove((user.id, id))  // It was about the old time.
+  placed = amendable(db, user, id, :move, tx.now)
+  save_move(edit db, edit tx, id, placed, wanted)
+
+  slot = placed.slot()
+  has_moved = wanted.date != placed.date or wanted.start != slot.start or wanted.end() != slot.end
+  if has_moved { db.flags.remove((user.id, id)) }  // It was about the old time.
 }
 
 fn save_move(edit db: State, edit tx: Tx, id: Str, placed: Placed, wanted: Appointment) {
