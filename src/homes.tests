@@ -144,6 +144,29 @@ test "today keeps its travel time if the key would have had to leave already" wi
   })
 }
 
+test "a day that keeps its travel time needn't suit the new one" with scenarios {
+  play(() => {
+    staff = Team()
+    _ = team.reserve(staff.ann, staff.mill, "09:30", monday)
+    _ = team.reserve(staff.bo, staff.mill, "10:40", monday)
+    relist(staff, listing => listing.travel = 45)
+    expect plans(staff.bo) == ["office 10:20 > office 11:30"]
+  })
+}
+
+test "a day that kept its travel time doesn't stand in the way of a new price" with scenarios {
+  play(() => {
+    staff = Team()
+    early = team.reserve(staff.ann, staff.mill, "09:30", monday)
+    relist(staff, listing => listing.travel = 45)
+    _ = team.reserve(staff.bo, staff.mill, "15:00", monday)
+    _ = team.reserve(staff.cy, staff.mill, "16:10", monday)
+    call_off(staff.ann, early)
+    relist(staff, listing => listing.price = 400_000)
+    expect plans(staff.bo) == ["office 14:40 > office 15:50"] and flagged(staff.bo).is_empty()
+  })
+}
+
 test "a home can't be renamed to another's address" with scenarios {
   play(() => {
     expect relist(Team(), listing => listing.address = "7 Quay Street") fails e
