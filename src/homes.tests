@@ -1,6 +1,7 @@
 import time
 import server/scenarios { anonymous, wait }
-import ../share/listing { Hours }
+import ../share/clock { time_text }
+import ../share/listing { Hours, Travel }
 import ./account { signed_in }
 import ./cancelling { call_off }
 import ./flags { flagged }
@@ -52,7 +53,7 @@ test "a home can't be listed twice, however it's spelled" with scenarios {
   })
 }
 
-fn relist(staff: Team, change: fn(edit Listing)) {
+pub fn relist(staff: Team, change: fn(edit Listing)) {
   was = staff.manager.send(Server.homes.one(staff.mill)).listing
   var listing = copy was
   change(edit listing)
@@ -164,6 +165,39 @@ test "a day that kept its travel time doesn't stand in the way of a new price" w
     call_off(staff.ann, early)
     relist(staff, listing => listing.price = 400_000)
     expect plans(staff.bo) == ["office 14:40 > office 15:50"] and flagged(staff.bo).is_empty()
+  })
+}
+
+// A start from 09:25 on.
+type Mark = Int where 0 <= it <= 40
+
+test "whatever a day has been through, a new price or longer hours are saved and redraw nothing" (
+  marks: [Mark; 3],
+  travel: Travel,
+  first_is_cancelled: Bool,
+) with scenarios {
+  set_time_limit(2m)
+  play(() => {
+    staff = Team()
+    agents = [copy staff.ann, copy staff.bo, copy staff.cy]
+    first = team.reserve(staff.ann, staff.mill, "09:25", monday)
+    relist(staff, listing => listing.travel = travel)
+    for i, mark in marks {
+      _ = team.reserve(
+        agents[i],
+        staff.mill,
+        time_text(9 * 60 + 25 + mark * 10),
+        monday,
+      ) catch refusal {
+        expect refusal.kind is :invalid
+      }
+    }
+
+    if first_is_cancelled { call_off(staff.ann, first) }
+    told = agents.map(agent => (plans(agent), flagged(agent)))
+    relist(staff, listing => listing.price = 400_000)
+    relist(staff, listing => listing.week[0] = hours(8, 20))
+    expect agents.map(agent => (plans(agent), flagged(agent))) == told
   })
 }
 

@@ -127,6 +127,15 @@ pub fn Planner.refitted(self, db: State) -> KeyDay {
 
   claim if succeeds { result == @day or outings.has_no_clash(result, @elsewhere) }
 
+  // A day that it's too late for is left alone, and only its hours can get the listing refused.
+  spec is_too_late = any slot in @day.slots {
+    slot.start - max(@day.terms.travel, @home.listing.travel) <= @now.on(@date)
+  }
+
+  claim if is_too_late and diary_rules.fits_listing(@day, @home, @date, @now.on(@date)) {
+    succeeds and result == @day
+  }
+
   now = @now.on(@date)
   for slot in @day.slots {
     if slot.purpose is :key_duty or slot.start <= now { continue }
