@@ -40,7 +40,7 @@ The brief leaves these open. Each has the answer that the app gives today.
 - Cancelling a viewing erases its buyer's details. They can stay in the server's files for up to two days, and in any backup.
 - A change to one of my viewings is flagged even if I caused it, by reserving or cancelling another. A flag stays even if the change is undone, and acknowledging it is refused if there's been a newer change.
 - Everyone can see that a colleague hasn't yet acknowledged a change. Moving a viewing to a different time, or cancelling it, clears my own flag on it, unless I'm left with a key duty.
-- A change to a home's hours, travel time or wait is refused if a viewing that's still to come wouldn't fit. A day on which the key has already left, or would have had to, keeps its old travel time and wait.
+- A change to a home's hours, travel time or wait is refused if a viewing that's still to come wouldn't fit. A day on which the key has already left, or would have had to, keeps its old travel time and wait, and needn't suit the new ones. An edit that changes neither of those redraws nothing.
 - Taking a home off the market stops new viewings and moves. Those already reserved stand until their agents cancel them.
 - No two homes have the same address and area.
 - All times are on the office's clock, which is London's until a manager changes it. A change that moves the clock is refused if there are viewings today, by the old clock or the new. Prices are in pounds.

@@ -30,7 +30,7 @@ Open http://127.0.0.1:8081 and sign in as that manager. List a home under Homes,
 - A flag is only written when its handover changes, keeps what its agent last knew, and is removed by nobody else. What a flag says is only tested.
 - No handover whose time has come is redrawn, and none is put in the past. That rests on a test that's made each time a day is replanned, which is proved to be enough. Reading the office's clock is only tested.
 - A viewing is reserved only at a home that's on the market, within its hours. Finding a date's hours is only tested.
-- A day is planned with its home's travel time and wait. When a manager changes those or the hours, each day from today on is made to fit, unless the key has left or would have had to, in which case it keeps its travel time and wait. That the store's walk from today finds every such day is only tested.
+- A day is planned with its home's travel time and wait. When a manager changes those, each day from today on gets them, unless the key has left or would have had to. New hours have to hold every viewing that's still to come. That the store's walk from today finds every such day is only tested.
 - No agent is needed for two homes at once, counting travel and any wait at the door.
 - A buyer is saved for each viewing, under its present agent, and for nothing else, so a cancellation removes them. An agent can't change another's buyer. That the details are unaltered when a manager gives a viewing away is only tested.
 - Only a manager changes a home, the time zone or someone else's name. Nobody sets another's phone number.

@@ -2,7 +2,7 @@
 // replanning.stet and flags.stet, so that they'd catch a slip in either.
 import time
 import ./fairness { FlagKey }
-import ./key_day { Duty, KeyDay, Slot }
+import ./key_day { Duty, KeyDay, Slot, Terms }
 import ./state { Flag, Home, State }
 
 // Other people's slots are as they were, but for a key duty that has lapsed. A manager may also
@@ -36,16 +36,16 @@ pub fn has_terms_of(day: KeyDay, home: Home) -> Bool {
   day.terms.travel == home.listing.travel and day.terms.longest_wait == home.listing.longest_wait
 }
 
-// The viewings that haven't started are within the home's hours. The day has the home's travel time
-// and wait, unless the key has left the office, or would have had to.
-pub fn fits_listing(day: KeyDay, home: Home, date: time.Date, now: Int) -> Bool {
+// The viewings that haven't started are within the home's hours. If the home's travel time or wait
+// is new, the day has it too, unless the key has left the office, or would have had to.
+pub fn fits_listing(day: KeyDay, home: Home, old_terms: Terms, date: time.Date, now: Int) -> Bool {
   are_open = day.slots.all(
     slot => slot.purpose is :key_duty
       or slot.start <= now
       or home.listing.is_open_for(date, slot.start, slot.end)
   )
   travel = max(day.terms.travel, home.listing.travel)
-  are_open and (has_terms_of(day, home) or day.slots.any(slot => slot.start - travel <= now))
+  are_open and (home.terms() == old_terms or has_terms_of(day, home) or day.slots.any(slot => slot.start - travel <= now))
 }
 
 // Both have the same agents collect and give the key in the same ways, up to that minute.

@@ -3,7 +3,7 @@
 // here runs or is trusted, since what's proved in the end is `State.rules`.
 import server/backend { Tx }
 import ./diary_rules { duties_of, slots_of }
-import ./key_day { Duty, KeyDay }
+import ./key_day { Duty, KeyDay, Terms }
 import ./office
 import ./replanning
 import ./roles { Role }
@@ -109,16 +109,16 @@ pub spec fn is_own_doing(was: KeyDay?, day: KeyDay, user_id: Str, id: Str) -> Bo
 }
 
 // Each of the days that the home had, from today on, fits its listing.
-pub spec fn are_days_fitted(before: State, after: State, home_id: Str, now: Moment) -> Bool {
+pub spec fn are_days_fitted(before: State, after: State, home_id: Str, old_terms: Terms, now: Moment) -> Bool {
   office.time_in(before.time_zone, now) is some(clock)
     and (every key in before.key_days.all().from(clock.date).keys() {
-      key.1 != home_id or is_fitted(after, key, clock.on(key.0))
+      key.1 != home_id or is_fitted(after, key, old_terms, clock.on(key.0))
     })
 }
 
-pub spec fn is_fitted(db: State, key: DayKey, now: Int) -> Bool {
+pub spec fn is_fitted(db: State, key: DayKey, old_terms: Terms, now: Int) -> Bool {
   if db.key_days.row(key) is some(day) {
-    db.homes.row(key.1) is some(home) and diary_rules.fits_listing(day, home, key.0, now)
+    db.homes.row(key.1) is some(home) and diary_rules.fits_listing(day, home, old_terms, key.0, now)
   }
 }
 

@@ -37,7 +37,7 @@ export mutation update(
   listing = change.over(home.listing)
   check_listed_once(db, id, listing)
   db.homes.put(id, Home { ..home, listing })
-  relisting.refit_viewings(edit db, edit tx, id)
+  relisting.refit_viewings(edit db, edit tx, id, home.terms())
   listing
 }
 

@@ -113,8 +113,9 @@ pub fn Planner.with_agent(self, db: State, id: Str, agent_id: Str) -> KeyDay {
   day
 }
 
-// The day with the home's present travel time and wait, unless it's too late to change them.
-pub fn Planner.refitted(self, db: State) -> KeyDay {
+// The day after a change to the home's listing, which had `old_terms` before. It gets any new travel
+// time and wait, unless it's too late for that.
+pub fn Planner.refitted(self, db: State, old_terms: Terms) -> KeyDay {
   claim if succeeds {
     replanning.has_same_viewings(@day, result)
       and replanning.has_same_past(@day, result, @now.on(@date))
@@ -122,17 +123,13 @@ pub fn Planner.refitted(self, db: State) -> KeyDay {
 
   claim if succeeds { result == @day or result.terms == @home.terms() }
   claim if succeeds {
-    diary_rules.fits_listing(result, @home, @date, @now.on(@date))
+    diary_rules.fits_listing(result, @home, old_terms, @date, @now.on(@date))
   }
 
   claim if succeeds { result == @day or outings.has_no_clash(result, @elsewhere) }
 
-  // A day that it's too late for is left alone, and only its hours can get the listing refused.
-  spec is_too_late = any slot in @day.slots {
-    slot.start - max(@day.terms.travel, @home.listing.travel) <= @now.on(@date)
-  }
-
-  claim if is_too_late and diary_rules.fits_listing(@day, @home, @date, @now.on(@date)) {
+  // A day that needn't change is left alone, and doesn't get the listing refused.
+  claim if diary_rules.fits_listing(@day, @home, old_terms, @date, @now.on(@date)) {
     succeeds and result == @day
   }
 
@@ -144,10 +141,11 @@ pub fn Planner.refitted(self, db: State) -> KeyDay {
     }
   }
 
-  if @day.is_under_way(0, now) { return @day }
-  day = replanning.change_terms(@day, @home.terms(), now) catch conflict {
-    if conflict is :too_late { return @day }
-    fail calls.invalid(@explain(db, conflict, "", @home.terms()))
+  terms = @home.terms()
+  if terms == old_terms or terms == @day.terms { return @day }
+  if @day.slots.any(slot => slot.start - max(@day.terms.travel, terms.travel) <= now) { return @day }
+  day = replanning.change_terms(@day, terms, now) catch conflict {
+    fail calls.invalid(@explain(db, conflict, "", terms))
   }
 
   @check_agents_are_free(db, day)

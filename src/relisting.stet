@@ -6,14 +6,15 @@ import ./account { name_of }
 import ./buyer_rules { are_buyers_in_place }
 import ./fairness
 import ./flags
+import ./key_day { Terms }
 import ./office
 import ./outings { are_agents_free }
 import ./planner { Planner }
 import ./state { State }
 
-pub fn refit_viewings(edit db: State, edit tx: Tx, home_id: Str) {
+pub fn refit_viewings(edit db: State, edit tx: Tx, home_id: Str, old_terms: Terms) {
   claim fairness.is_fair(old db, db, old tx)
-  claim if succeeds { fairness.are_days_fitted(old db, db, home_id, tx.now) }
+  claim if succeeds { fairness.are_days_fitted(old db, db, home_id, old_terms, tx.now) }
   claim if succeeds and are_agents_free(old db) { are_agents_free(db) }
   claim if succeeds and are_buyers_in_place(old db) { are_buyers_in_place(db) }
 
@@ -24,7 +25,7 @@ pub fn refit_viewings(edit db: State, edit tx: Tx, home_id: Str) {
     invariant if are_agents_free(old db) { are_agents_free(db) }
     invariant if are_buyers_in_place(old db) { are_buyers_in_place(db) }
     invariant every i in 0..done {
-      keys[i].1 != home_id or fairness.is_fitted(db, keys[i], clock.on(keys[i].0))
+      keys[i].1 != home_id or fairness.is_fitted(db, keys[i], old_terms, clock.on(keys[i].0))
     }
 
     invariant every i in done..keys.size {
@@ -33,7 +34,7 @@ pub fn refit_viewings(edit db: State, edit tx: Tx, home_id: Str) {
 
     if key.1 != home_id { continue }
     planner = Planner(db, tx.user_id, home_id, key.0, tx.now)
-    day = planner.refitted(db) catch refusal {
+    day = planner.refitted(db, old_terms) catch refusal {
       fail calls.invalid("That doesn't suit {date_text(key.0)}. {refusal.message}")
     }
 

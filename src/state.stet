@@ -155,7 +155,8 @@ pub State is saved_state.Stored {
     proved require kept_terms_are_the_homes
 
     days_follow_homes = homes.all_changes(before.homes, (id, was, home) => {
-      was is none or was?.listing == home?.listing or days_fit(before, after, id, tx.now)
+      old_home = was else return true
+      old_home.listing == home?.listing or days_fit(before, after, id, old_home.terms(), tx.now)
     })
 
     kept_days_follow_homes =
@@ -238,15 +239,15 @@ pub State is saved_state.Stored {
 }
 
 // Whether each of the days that the home had, from today on, fits its listing now.
-fn days_fit(before: State, after: State, home_id: Str, now: Moment) -> Bool {
-  claim if fairness.are_days_fitted(before, after, home_id, now) { result }
+fn days_fit(before: State, after: State, home_id: Str, old_terms: Terms, now: Moment) -> Bool {
+  claim if fairness.are_days_fitted(before, after, home_id, old_terms, now) { result }
 
   clock = office.time_at(before, now)
   before.key_days.all().from(clock.date).keys().all(key => {
     if key.1 != home_id { return true }
     day = after.key_days.get(key) else return true
     after.homes.get(home_id) is some(home)
-      and diary_rules.fits_listing(day, home, key.0, clock.on(key.0))
+      and diary_rules.fits_listing(day, home, old_terms, key.0, clock.on(key.0))
   })
 }
 
