@@ -1,10 +1,10 @@
 // The manager's screens for homes, and the list that agents choose from.
 import test_tabs { css }
-import server/scenarios
+import server/scenarios { wait }
 import ./account { signed_in }
 import ./homes { hours }
 import ./main { play }
-import ./team { Team }
+import ./team { Team, monday }
 
 with scenarios, test_tabs
 
@@ -71,5 +71,23 @@ test "an agent finds homes on the market, and is offered none of the manager's b
     expect office.is_visible("Edit") and not tab.is_visible("Edit")
     tab.visit("/homes/{mill}/edit")
     expect tab.is_visible("This page is for the office manager.")
+  })
+}
+
+test "a manager is told that today keeps its old travel time, and so is whoever reserves" {
+  play(() => {
+    Team { manager, ann, bo, mill, .. } = Team()
+    _ = team.reserve(ann, mill, "09:30", monday)
+    wait(2h)
+    office = manager.open_tab("/homes/{mill}/edit")
+    expect office.has_text(css("hgroup"), "Today keeps the old one if the key has already left")
+    office.type("Minutes from the office", "60")
+    office.click("Save changes")
+    for tab in [office, bo.open_tab("/homes/{mill}")] {
+      expect tab.is_visible("60 min from the office")
+      expect tab.has_text(css("main"), "This day is still planned with 20 minutes' travel")
+      tab.click("Tue 2 Mar")
+      expect not tab.has_text(css("main"), "still planned")
+    }
   })
 }
