@@ -1,8 +1,10 @@
 // Reserving a viewing on a home's screen.
 import test_tabs { BrowserTab, css }
 import server/scenarios { becomes_true, wait }
+import ./homes { relist }
+import ./key_day { at }
 import ./main { play }
-import ./team { Team, plans }
+import ./team { Team, monday, plans }
 
 with scenarios, test_tabs
 
@@ -103,5 +105,26 @@ test "a time that was picked stays on its day, however long the dialog is open" 
     wait(15m)
     expect tab.texts(css("dialog h2")) == ["Mon 1 Mar, 17:30–18:00"]
     expect tab.is_visible("It's too late to get the key to the door by then.")
+  })
+}
+
+test "the last rule that a home's screen gives is the one that its times follow" {
+  // Ann has the key from 09:40, and her viewing ends at 10:30.
+  (minutes_later, travel, longest_wait) = (each(0, 20, 45), each(10, 20, 45), each(5, 15))
+  play(() => {
+    staff = Team()
+    _ = team.reserve(staff.ann, staff.mill, "10:00", monday)
+    wait(1m * minutes_later)
+    relist(staff, listing => {
+      listing.travel = travel
+      listing.longest_wait = longest_wait
+    })
+
+    tab = staff.bo.open_tab("/homes/{staff.mill}")
+    door_gap = at(tab.texts(css(".starts .door")).last() else never) - at("10:30")
+    office_gap = at(tab.texts(css(".starts .office")).first() else never) - at("10:30")
+    rule = tab.texts(css("dd, p")).last_where(it => it.contains("Viewings have to be")) else never
+    expect rule.contains("at most {door_gap} minutes apart")
+      and rule.contains("at least {office_gap} for the key")
   })
 }
