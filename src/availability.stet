@@ -9,6 +9,7 @@ import ./account { name_of }
 import ./amending
 import ./diary { Lane }
 import ./flags
+import ./key_day { Terms }
 import ./office { OfficeTime }
 import ./planner { Planner }
 import ./state { State }
@@ -21,13 +22,15 @@ pub type Outlook = free(Preview) | refused(reason: Text)
 
 pub data Opening { key start: Int, outlook: Outlook }
 
-// `obstacle` says why there are no openings, if there aren't.
+// `obstacle` says why there are no openings, if there aren't. `kept_terms` are the day's, if the home
+// has been given others since.
 pub data Openings {
   lane: Lane,
   date: time.Date,
   length: Length,
   now: OfficeTime,
   open_weekdays: List<Bool>,
+  kept_terms: Terms?,
   openings: List<Opening> = [],
   obstacle: Text? = none,
 }
@@ -89,6 +92,7 @@ fn openings(db: State, planner: Planner, home_id: Str, id: Str, length: Length) 
     length,
     now: planner.now,
     open_weekdays: planner.home.listing.week.map(hours => hours is not none),
+    kept_terms: if planner.day.terms == planner.home.terms() { none } else { planner.day.terms },
   }
 
   hours = planner.bookable_hours() catch refusal {

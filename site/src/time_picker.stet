@@ -7,7 +7,7 @@ import ../../src/availability { Opening, Openings, Outlook }
 import ./day_picker { DayPicker }
 import ./key_steps { KeySteps }
 import ./timeline { Timeline }
-import ./wording { day_heading, in_a_list }
+import ./wording { day_heading, gap_rule, in_a_list }
 
 const usual_lengths: List<Length> = [20, 30, 45, 60, 90, 120]
 
@@ -55,6 +55,11 @@ pub view TimePicker(
     if found.obstacle is some(reason) {
       <p class="empty">{reason}</p>
     } else {
+      if found.kept_terms is some(terms) {
+        <p class="alert warning">
+          "This day is still planned with {terms.travel} minutes' travel, since it was too late to replan it when the home was changed. {gap_rule(terms.travel, terms.longest_wait)}"
+        </p>
+      }
       <StartGrid openings={found.openings} on.pick={pick(value)}/>
     }
   </div>
