@@ -53,6 +53,20 @@ test "a home can't be listed twice, however it's spelled" with scenarios {
   })
 }
 
+test "a home can't be listed again with a pasted address, or one with a comma" with scenarios {
+  play(() => {
+    manager = signed_in("admin")
+    _ = manager.send(Server.homes.add(listing_at("3 Mill Lane")))
+    again = each(listing_at("3\u{a0}Mill Lane"), listing_at("3 Mill Lane,"), Listing {
+      ..listing_at("3 Mill Lane, Lewes"),
+      area: "",
+    })
+
+    expect manager.send(Server.homes.add(again)) fails e
+      and e.message == "That home is already listed."
+  })
+}
+
 pub fn relist(staff: Team, change: fn(edit Listing)) {
   was = staff.manager.send(Server.homes.one(staff.mill)).listing
   var listing = copy was
