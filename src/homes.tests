@@ -67,6 +67,31 @@ test "a home can't be listed again with a pasted address, or one with a comma" w
   })
 }
 
+table Gap  | text: Str {
+  space    | " "
+  no_break | "\u{a0}"
+  thin     | "\u{202f}"
+  tab      | "\t"
+  comma    | ", "
+  stop     | "."
+  unseen   | " \u{200b}"
+}
+
+test "an address is one place however it's spaced and punctuated, and no other is" (
+  gaps: [Gap; 6],
+  numbers: [u8; 2],
+) {
+  name: Str = each("John's", "John’s", "JOHNS", "Jo\u{ad}hn's")
+  words: List<Text> = ["Flat", "{numbers[0]}", "{numbers[1]}", "St", name, "Road"]
+  typed = listing_at(List.filled_by(6, i => "{words[i]}{gaps[i].text}").join(""))
+  for (flat, house) in [(numbers[0], numbers[1]), (numbers[1], numbers[0]), (1, 23), (12, 3)] {
+    is_same = place_of(typed) == place_of(listing_at("Flat {flat}, {house} St John's Road"))
+    expect is_same == (flat == numbers[0] and house == numbers[1])
+  }
+
+  expect place_of(listing_at("1/2 High Street")) != place_of(listing_at("1-2 High Street"))
+}
+
 pub fn relist(staff: Team, change: fn(edit Listing)) {
   was = staff.manager.send(Server.homes.one(staff.mill)).listing
   var listing = copy was
