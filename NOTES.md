@@ -42,5 +42,5 @@ The brief leaves these open. Each has the answer that the app gives today.
 - Everyone can see that a colleague hasn't yet acknowledged a change. Moving a viewing to a different time, or cancelling it, clears my own flag on it, unless I'm left with a key duty.
 - A change to a home's hours, travel time or wait is refused if a viewing that's still to come wouldn't fit. A day on which the key has already left, or would have had to, keeps its old travel time and wait, and needn't suit the new ones. An edit that changes neither of those redraws nothing.
 - Taking a home off the market stops new viewings and moves. Those already reserved stand until their agents cancel them.
-- No two homes have the same address and area.
+- A home can't be given the address and area of another. Case, spacing, commas, full stops and apostrophes don't count as differences.
 - All times are on the office's clock, which is London's until a manager changes it. A change that moves the clock is refused if there are viewings today, by the old clock or the new. Prices are in pounds.

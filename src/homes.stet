@@ -49,18 +49,25 @@ export mutation set_on_market(_manager: Staff, edit db: State, id: Text, is_on_m
 
 // A home that was listed twice would have two diaries for its one key.
 fn check_listed_once(db: State, id: Str, listing: Listing) {
+  place = place_of(listing)
+
+  // A pair that's already saved doesn't stop either of them from being edited.
+  if db.homes.get(id) is some(home) and place_of(home.listing) == place { return }
   for row in db.homes.all() {
-    if row.key() != id and place_of(row.value().listing) == place_of(listing) {
+    if place_of(row.value().listing) == place {
       fail calls.invalid("That home is already listed.", field: "address")
     }
   }
 }
 
-// Case and spacing make no difference to which home is meant.
+// Case, spacing, commas, full stops and apostrophes make no difference to which home is meant.
+// Other marks can, as in 1/2 and 1-2.
 fn place_of(listing: Listing) -> List<Text> {
-  unicode.name_key("{listing.address} {listing.area}")
-    .split(' ')
-    .list()
-    .filter(word => word != "")
-    .map(word => Text(word))
+  var plain = ""
+  for character in "{listing.address} {listing.area}".chars {
+    if character is '\'' | '’' or unicode.is_default_ignorable(character) { continue }
+    plain.push_char(if character.is_space() or character is ',' | '.' { ' ' } else { character })
+  }
+
+  unicode.name_key(plain).split(' ').list().filter(word => word != "").map(word => Text(word))
 }

@@ -92,6 +92,14 @@ test "an address is one place however it's spaced and punctuated, and no other i
   expect place_of(listing_at("1/2 High Street")) != place_of(listing_at("1-2 High Street"))
 }
 
+test "two homes that an earlier release told apart can each still be edited" {
+  var db = State {}
+  db.homes.insert("first", Home { listing: listing_at("3 Mill Lane") })
+  db.homes.insert("second", Home { listing: listing_at("3 Mill Lane,") })
+  expect check_listed_once(db, "second", listing_at("3 Mill Lane,", travel: 5)) succeeds
+  expect check_listed_once(db, "third", listing_at("3 Mill Lane.")) fails _
+}
+
 pub fn relist(staff: Team, change: fn(edit Listing)) {
   was = staff.manager.send(Server.homes.one(staff.mill)).listing
   var listing = copy was
