@@ -22,8 +22,8 @@ pub type Outlook = free(Preview) | refused(reason: Text)
 
 pub data Opening { key start: Int, outlook: Outlook }
 
-// `obstacle` says why there are no openings, if there aren't. `kept_terms` are the day's, if the home
-// has been given others since.
+// `obstacle` says why there are no openings, if there aren't. `kept_terms` are the day's, if the
+// home has been given others since.
 pub data Openings {
   lane: Lane,
   date: time.Date,

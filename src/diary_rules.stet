@@ -45,7 +45,10 @@ pub fn fits_listing(day: KeyDay, home: Home, old_terms: Terms, date: time.Date, 
       or home.listing.is_open_for(date, slot.start, slot.end)
   )
   travel = max(day.terms.travel, home.listing.travel)
-  are_open and (home.terms() == old_terms or has_terms_of(day, home) or day.slots.any(slot => slot.start - travel <= now))
+  are_open
+    and (home.terms() == old_terms
+      or has_terms_of(day, home)
+      or day.slots.any(slot => slot.start - travel <= now))
 }
 
 // Both have the same agents collect and give the key in the same ways, up to that minute.

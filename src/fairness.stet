@@ -109,7 +109,13 @@ pub spec fn is_own_doing(was: KeyDay?, day: KeyDay, user_id: Str, id: Str) -> Bo
 }
 
 // Each of the days that the home had, from today on, fits its listing.
-pub spec fn are_days_fitted(before: State, after: State, home_id: Str, old_terms: Terms, now: Moment) -> Bool {
+pub spec fn are_days_fitted(
+  before: State,
+  after: State,
+  home_id: Str,
+  old_terms: Terms,
+  now: Moment,
+) -> Bool {
   office.time_in(before.time_zone, now) is some(clock)
     and (every key in before.key_days.all().from(clock.date).keys() {
       key.1 != home_id or is_fitted(after, key, old_terms, clock.on(key.0))

@@ -113,8 +113,8 @@ pub fn Planner.with_agent(self, db: State, id: Str, agent_id: Str) -> KeyDay {
   day
 }
 
-// The day after a change to the home's listing, which had `old_terms` before. It gets any new travel
-// time and wait, unless it's too late for that.
+// The day with any new travel time and wait, unless it's too late to change them. `old_terms` are
+// the home's from before its listing was edited.
 pub fn Planner.refitted(self, db: State, old_terms: Terms) -> KeyDay {
   claim if succeeds {
     replanning.has_same_viewings(@day, result)
@@ -143,7 +143,10 @@ pub fn Planner.refitted(self, db: State, old_terms: Terms) -> KeyDay {
 
   terms = @home.terms()
   if terms == old_terms or terms == @day.terms { return @day }
-  if @day.slots.any(slot => slot.start - max(@day.terms.travel, terms.travel) <= now) { return @day }
+  if @day.slots.any(slot => slot.start - max(@day.terms.travel, terms.travel) <= now) {
+    return @day
+  }
+
   day = replanning.change_terms(@day, terms, now) catch conflict {
     fail calls.invalid(@explain(db, conflict, "", terms))
   }

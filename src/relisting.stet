@@ -14,7 +14,10 @@ import ./state { State }
 
 pub fn refit_viewings(edit db: State, edit tx: Tx, home_id: Str, old_terms: Terms) {
   claim fairness.is_fair(old db, db, old tx)
-  claim if succeeds { fairness.are_days_fitted(old db, db, home_id, old_terms, tx.now) }
+  claim if succeeds {
+    fairness.are_days_fitted(old db, db, home_id, old_terms, tx.now)
+  }
+
   claim if succeeds and are_agents_free(old db) { are_agents_free(db) }
   claim if succeeds and are_buyers_in_place(old db) { are_buyers_in_place(db) }
 

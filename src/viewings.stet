@@ -76,7 +76,7 @@ pub fn instructions_for(db: State, duty: Duty) -> Instructions {
   }
 }
 
-// So comparing an agent's instructions is enough to tell whether their duty has changed.
+// A flag compares an agent's instructions to tell whether their duty has changed.
 pub proof fn instructions_leave_nothing_out(db: State, one: Duty, other: Duty) {
   require one.slot.id == other.slot.id, one.slot.agent_id == other.slot.agent_id
   claim (instructions_for(db, one) == instructions_for(db, other)) == (one == other)

@@ -48,7 +48,9 @@ view EditHomeScreen(id: Text) at "/homes/{id}/edit" in ManagersOnly {
   <title>"Edit {@home.listing.address}"</title>
   <hgroup>
     <h1>"Edit {@home.listing.address}"</h1>
-    <p>"A new travel time redraws the viewings that are still to come, and flags their agents. Today keeps the old one if the key has already left, or would have had to."</p>
+    <p>
+      "A new travel time redraws the viewings that are still to come, and flags their agents. Today keeps the old one if the key has already left, or would have had to."
+    </p>
   </hgroup>
   <form
     class="listing-form"
