@@ -17,8 +17,9 @@ Open http://127.0.0.1:8081 and sign in as that manager. List a home under Homes,
 
 **Proved** for every day that can be saved (src/key_day.stet):
 - Between one viewing or key duty and the next, there's time for the office or a short enough wait at the door. That's checked whenever a day is made, and the check is proved to mean this.
-- Each agent has the key for all of their viewing, with time to carry it, and no two have it at once.
+- Each agent has the key for all of their viewing, with the day's travel time to carry it, and no two have it at once. That's an old travel time if it was too late to replan the day.
 - Two agents who hand over are given each other and the same minute. Otherwise the key is back at the office before it's fetched, and it starts and ends the day there.
+- Any change to an agent's times, or to whom they meet, shows in the instructions that the page is sent (src/viewings.stet).
 
 **Proved** of the functions that replan a day (src/replanning.stet):
 - Reserving, moving, cancelling or giving away one viewing does just that, and leaves the day's other viewings as they were. A new travel time or wait keeps them all.
@@ -27,16 +28,16 @@ Open http://127.0.0.1:8081 and sign in as that manager. List a home under Homes,
 **Proved** for every mutation, and also checked on every save (src/state.stet):
 - Only its agent reserves, moves or cancels a viewing, and only a manager gives it away.
 - Anyone whose handover changes gets a new flag, unless their own change added, altered or removed that same viewing or key duty. That they're flagged when their own change makes their key duty lapse is only tested.
-- A flag is only written when its handover changes, keeps what its agent last knew, and is removed by nobody else. What a flag says is only tested.
+- A flag is only written when its handover changes, and only its agent can remove it. A later change leaves the old instructions in it as they were. That those are the right ones, what the flag says, and that it stays until its agent acknowledges it or moves or cancels the viewing, are only tested.
 - No handover whose time has come is redrawn, and none is put in the past. That rests on a test that's made each time a day is replanned, which is proved to be enough. Reading the office's clock is only tested.
 - A viewing is reserved only at a home that's on the market, within its hours. Finding a date's hours is only tested.
 - A day is planned with its home's travel time and wait. When a manager changes those, each day from today on gets them, unless the key has left or would have had to. New hours have to hold every viewing that's still to come. That the store's walk from today finds every such day is only tested.
-- No agent is needed for two homes at once, counting travel and any wait at the door.
+- No agent is needed for two homes at once, counting travel and any wait at the door. Nothing makes sure that there's time to reach a doorstep handover which is arranged at the last minute.
 - A buyer is saved for each viewing, under its present agent, and for nothing else, so a cancellation removes them. An agent can't change another's buyer. That the details are unaltered when a manager gives a viewing away is only tested.
 - Only a manager changes a home, the time zone or someone else's name. Nobody sets another's phone number.
 
 Those proofs stop at four places:
-- They show that nothing wrong is saved, which would also be true if everything were refused. That a valid request is accepted is only tested.
+- They show that nothing wrong is saved, which would also be true if everything were refused. That a valid request is accepted is only tested, except that a day which needn't change is proved not to get an edit of its home refused.
 - Three facts about ids are checked where they're used, and the change fails if one is false: a new id isn't in the diary, no day has an id twice, and a flag's new revision sorts after its old one.
 - The proofs about two homes and about buyers show that a change keeps what was true before it. It's proved of a new diary, and rows that another release saved are tested when this one starts.
 - They take the store's word for how its tables and indexes work.
@@ -49,7 +50,7 @@ Those proofs stop at four places:
 - A change of time zone skips or replays no handover.
 - A day is only saved for a home that's listed.
 
-**Only tested:** that key duties lapse, that a viewing which is under way can't be moved or given away, the limit of 90 days, that no home is listed twice, that a cancelled buyer leaves the disk, signing in, and everything on the page. The tests include lost replies, crashes, three agents racing against a plain model of the rules (src/races.tests), and a random morning in which each key is followed by the agents' instructions alone (src/busy_day.tests).
+**Only tested:** that key duties lapse, that a viewing which is under way can't be moved or given away, the limit of 90 days, that no home is listed twice under the same words, that a cancelled buyer leaves the disk, signing in, and everything on the page. The tests include lost replies, crashes, three agents racing against a plain model of the rules (src/races.tests), and a random morning in which each key is followed by the agents' instructions alone (src/busy_day.tests).
 
 The app knows where each key should be, and not where it is. Flags show in the app, and aren't mailed.
 
