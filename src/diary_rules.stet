@@ -1,6 +1,7 @@
 // The tests that `State.rules` makes of a key's day that has changed. They're written apart from
 // replanning.stet and flags.stet, so that they'd catch a slip in either.
 import time
+import server/members { Members }
 import ./fairness { FlagKey }
 import ./key_day { Duty, KeyDay, Slot, Terms }
 import ./state { Flag, Home, State }
@@ -25,11 +26,27 @@ fn is_among(slot: Slot, slots: [Slot], under_any_agent: Bool) -> Bool {
 // Each slot whose time is new is at a home that's open for it.
 pub fn new_times_are_open(before: [Slot], after: [Slot], listed: Home?, date: time.Date) -> Bool {
   after.all(slot => {
-    before.any(was => was.id == slot.id and was.start == slot.start and was.end == slot.end)
+    has_old_time(slot, before)
       or (listed is some(home)
         and home.is_on_market
         and home.listing.is_open_for(date, slot.start, slot.end))
   })
+}
+
+fn has_old_time(slot: Slot, before: [Slot]) -> Bool {
+  before.any(was => was.id == slot.id and was.start == slot.start and was.end == slot.end)
+}
+
+// Where a disabled account gives or gets the key at the door, neither slot's time is new.
+pub fn arranges_nothing_with_leavers(before: [Slot], saved: KeyDay?, accounts: Members) -> Bool {
+  day = saved else return true
+  every i in 1..day.slots.size {
+    (giver, taker) = (day.slots[i - 1], day.slots[i])
+    day.terms.route(giver, taker) != :door
+      or (has_old_time(giver, before) and has_old_time(taker, before))
+      or (accounts.get(giver.agent_id)?.disabled != true
+        and accounts.get(taker.agent_id)?.disabled != true)
+  }
 }
 
 pub fn has_terms_of(day: KeyDay, home: Home) -> Bool {

@@ -17,6 +17,7 @@ pub spec fn may_save(db: State, tx: Tx, key: DayKey, day: KeyDay?) -> Bool {
   is_manager = tx.role >= Role.manager.rank()
   diary_rules.leaves_others_alone(slots_of(was), slots_of(day), tx.user_id, is_manager)
     and diary_rules.new_times_are_open(slots_of(was), slots_of(day), home, key.0)
+    and diary_rules.arranges_nothing_with_leavers(slots_of(was), day, tx.members)
     and (if day is some(planned) {
       planned.terms == was?.terms or planned.terms == home?.terms()
     })

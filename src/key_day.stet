@@ -158,6 +158,15 @@ pub proof fn one_holder_at_a_time(day: KeyDay, i: Size, j: Size) {
   if i + 1 < j { one_holder_at_a_time(day, i, j - 1) }
 }
 
+// Slots that are near enough for the doorstep have nothing between them. So if a slot goes, or
+// moves away, those on either side of it don't get a doorstep handover with each other.
+pub proof fn only_neighbours_meet(day: KeyDay, i: Size, j: Size) {
+  require i + 1 < j < day.slots.size
+  claim day.terms.route(day.slots[i], day.slots[j]) != :door
+
+  slots_are_in_order(day, i + 1, j)
+}
+
 pub proof fn key_sleeps_at_the_office(day: KeyDay) {
   require not day.slots.is_empty()
   claim day.collect(0).agent_id is none and day.give(day.slots.size - 1).agent_id is none

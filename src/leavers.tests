@@ -1,11 +1,14 @@
 // What happens around an account that has been disabled.
-import server/scenarios
+import server/scenarios { TestClient }
+import ../share/clock { time_text }
 import ./amending { give }
-import ./availability { Outlook }
+import ./availability { Opening, Outlook }
+import ./cancelling { call_off }
 import ./key_day { at }
 import ./main { play }
 import ./people { id_of }
 import ./team { Team, appointment, plans, tuesday }
+import ./viewings
 
 with scenarios
 
@@ -31,4 +34,60 @@ test "nobody reserves or moves to a handover with a disabled account" {
     staff.bo.send(moving)
     expect plans(staff.bo) == ["Cy 10:30 > office 11:20"]
   })
+}
+
+fn meets(outlook: Outlook, name: Str) -> Bool {
+  :free(preview) = outlook else return false
+  plan = preview.instructions
+  [plan.collect.party, plan.give.party].any(it => it is :colleague(_, whom) and whom == name)
+}
+
+// The minutes between one viewing and the next. The last two send the key through the office.
+const gaps: [Int; 5] = [0, 5, 15, 40, 70]
+
+type Gap = Int where 0 <= it < 5
+type Place = Int where 0 <= it < 4
+
+test "disabling someone takes away just the times that would meet them, until they're enabled" (
+  spacing: [Gap; 4],
+  cancelled: Place,
+) {
+  set_time_limit(2m)
+  play(() => {
+    staff = Team()
+    agents = [copy staff.cy, copy staff.ann, copy staff.bo, copy staff.ann]
+    var ids = List<Text>(), start = at("10:00")
+    for i, gap in spacing {
+      ids.push(team.reserve(agents[i], staff.mill, time_text(start)))
+      start += 30 + gaps[gap]
+    }
+
+    call_off(agents[cancelled], ids[cancelled])
+    before = times_offered(staff)
+    set_disabled(staff, "Ann")
+    after = times_offered(staff)
+    for i, opening in before {
+      if meets(opening.outlook, "Ann") {
+        expect after[i].outlook is :refused(_)
+      } else {
+        expect (after[i].outlook is :refused(_)) == (opening.outlook is :refused(_))
+      }
+    }
+
+    set_disabled(staff, "Ann", false)
+    expect times_offered(staff) == before
+  })
+}
+
+// The times for a new viewing of Bo's, and then those that his and Cy's could move to.
+fn times_offered(staff: Team) -> List<Opening> {
+  var openings = staff.bo.send(Server.availability.for_new(staff.mill, tuesday, 30)).openings
+  for agent in [copy staff.bo, copy staff.cy] {
+    for viewing in agent.send(Server.viewings.mine()) {
+      if viewing.instructions.is_key_duty { continue }
+      openings.append(agent.send(Server.availability.for_move(viewing.id, none, none)).openings)
+    }
+  }
+
+  openings
 }

@@ -144,6 +144,16 @@ pub State is saved_state.Stored {
       tx.keeps_rule("a viewing is reserved only while its home is open", within_hours)
     proved require kept_within_hours
 
+    leavers_are_avoided = key_days.all_changes(before.key_days, (_, was, day) => {
+      diary_rules.arranges_nothing_with_leavers(slots_of(was), day, tx.members)
+    })
+
+    kept_leavers_are_avoided = tx.keeps_rule(
+      "no reservation or move arranges a doorstep handover with a disabled account",
+      leavers_are_avoided,
+    )
+    proved require kept_leavers_are_avoided
+
     terms_are_the_homes = key_days.all_changes(before.key_days, (key, was, changed) => {
       day = changed else return true
       day.terms == was?.terms

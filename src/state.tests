@@ -119,6 +119,42 @@ test "a viewing isn't reserved at a home that's off the market, or isn't listed"
     == "a key's day belongs to a listed home"
 }
 
+// Adds an account to the change, and returns its id.
+fn add_account(edit tx: saved_state.Tx, is_disabled: Bool) -> Text {
+  id = members.add_account(edit tx, "di@example.com", members.no_password(), database).id
+  if is_disabled {
+    members.disable(edit tx, id, members.allowed_by_app(), database)
+  }
+
+  id
+}
+
+test "no reservation or move arranges a doorstep handover with a disabled account" {
+  // Di's viewing is from 14:00 to 14:30, and Bo's is new, or was an hour after hers.
+  (start, end, is_at_door) = each(
+    ("13:00", "13:20", false),
+    ("13:15", "13:45", true),
+    ("14:30", "15:00", true),
+    ("15:10", "15:40", false),
+  )
+  (is_disabled, is_move) = (each(false, true), each(false, true))
+  var before = sample_state(), tx = saved_state.fake_tx("bo", Moment.epoch())
+  dis = slot(add_account(edit tx, is_disabled), "14:00", "14:30")
+  bos = slot("bo", "15:30", "16:00")
+  set_day(edit before, "mill", if is_move { [copy dis, copy bos] } else { [copy dis] })
+  var after = copy before
+  wanted = Slot { ..bos, start: at(start), end: at(end) }
+  set_day(edit after, "mill", [copy dis, wanted].sorted_by(it => it.start))
+  if is_at_door { flag(edit after, dis.agent_id, dis.id) }
+  saved_state.run_rules(before, after, edit tx)
+  expect tx.broken_rule.map(error => "{error.text()}")
+    == if is_disabled and is_at_door {
+      some("no reservation or move arranges a doorstep handover with a disabled account")
+    } else {
+      none
+    }
+}
+
 test "a day is planned with its home's travel time and wait" {
   other = each(Terms { ..terms, travel: 19 }, Terms { ..terms, longest_wait: 14 })
   rule = "a day is planned with its home's travel time and wait"
