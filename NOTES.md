@@ -1,10 +1,9 @@
 # Notes
 
 ## Open questions
-The owner has called these two faults, and they are still to be mended.
+The owner has called this a fault, and it's still to be mended.
 
 - **Must an agent have time to get to a doorstep handover?** No, since the app doesn't know where they are. At 11:29 an agent can reserve, or be given, an 11:30 handover an hour from the office, and whoever was on their way to it counts as free at once. The alternative is to count a viewing as under way from when its agent has to set off, which would refuse an agent who is already nearby.
-- **What happens to a leaver's viewings?** They stand until a manager gives each away, and meanwhile a colleague can reserve a handover from the disabled account. The alternative is to refuse that, or to mark those viewings in the diary.
 
 ## Rules that always hold
 ### Who may do what
@@ -26,6 +25,7 @@ The owner has called these two faults, and they are still to be mended.
 
 ### The diary
 - A viewing is reserved only at a home that's on the market, within its viewing hours.
+- No reservation or move arranges a doorstep handover with a disabled account.
 - No agent is needed for two homes at once, counting travel and any wait at the door.
 - If where I get the key, whom I give it to, or when, changes, it's flagged until I acknowledge it. Nobody can acknowledge it for me, and my flag is only rewritten by another change to that handover.
 
@@ -44,6 +44,7 @@ The owner has called these two faults, and they are still to be mended.
 - A viewing is *under way* from when its agent is due to collect the key, or from when the colleague who hands it over starts waiting. It then can't be moved or given to someone else, and cancelling it leaves a key duty.
 - Anyone may reserve a viewing over a key duty that isn't under way, if the key still gets through.
 - A move that would strand the key is refused.
+- A time is refused, and isn't offered, if the viewing would get the key from a disabled account at the door or hand it to one, even if it does so already. Cancelling, giving away and changing a home aren't restricted by that.
 - A buyer's details are kept for ever after the viewing, though its agent can overwrite them.
 - Cancelling a viewing erases its buyer's details. They can stay in the server's files for up to two days, and in any backup.
 - A change to one of my viewings is flagged even if I caused it, by reserving or cancelling another. It shows how my instructions differ from what I last knew, including the day. A flag stays even if the change is undone, and acknowledging it is refused if there's been a newer change.

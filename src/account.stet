@@ -1,6 +1,7 @@
 // Signing in, and a user's own account.
 import calls { Edit }
 import server/backend { Password, Session, User }
+import server/members { Members }
 import ./access
 import ./state { database, State }
 
@@ -9,6 +10,12 @@ pub type UserName = state.UserName
 pub fn name_of(db: State, user_id: Str) -> Text { db.names.get(user_id) else "" }
 
 pub fn phone_of(db: State, user_id: Str) -> Text { db.phones.get(user_id) else "" }
+
+// A mutation has the accounts in `tx.members`. A query gets them from `database.members()`, and so
+// can't take `db`.
+pub fn is_disabled(accounts: Members, user_id: Str) -> Bool {
+  accounts.get(user_id)?.disabled == true
+}
 
 // What colleagues are shown of someone.
 pub data Profile { name: UserName, phone: state.Phone }

@@ -99,7 +99,8 @@ fn save_move(edit db: State, edit tx: Tx, id: Str, placed: Placed, wanted: Appoi
   spec between = db
   spec target = slots_of(db.key_days.row((wanted.date, home_id)))
   prove every other in target { other.id != id or other == slot }
-  day = Planner(db, tx.user_id, home_id, wanted.date, tx.now).with_viewing(db, id, wanted)
+  day = Planner(db, tx.user_id, home_id, wanted.date, tx.now)
+    .with_viewing(db, tx.members, id, wanted)
   prove every other in day.slots { other.agent_id == tx.user_id or target.has(other) }
   prove every other in target {
     other.agent_id == tx.user_id or other.purpose is :key_duty or day.slots.has(other)

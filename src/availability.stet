@@ -1,6 +1,7 @@
 // The times that a viewing could start. Each is tried just as a reservation would be.
 import time
 import server/backend { Now, User }
+import server/members { Members }
 import ../share/booking { Appointment, Length, start_step }
 import ../share/instructions { Instructions }
 import ../share/listing { Listing }
@@ -12,7 +13,7 @@ import ./flags
 import ./key_day { Terms }
 import ./office { OfficeTime }
 import ./planner { Planner }
-import ./state { State }
+import ./state { State, database }
 import ./viewings { instructions_for }
 
 // `colleagues` are those whose own instructions would change.
@@ -38,30 +39,30 @@ pub data Openings {
 // With no date, it's the first day that still has viewing hours left.
 export query for_new(
   user: User,
-  db: State,
   now: Now,
   home_id: Text,
   date: time.Date?,
   length: Length,
 ) -> Openings {
+  (db, accounts) = (database.state(), database.members())
   listing = access.home(db, home_id).listing
   chosen = date else first_open_date(listing, office.time_at(db, now), length)
-  openings(db, Planner(db, user.id, home_id, chosen, now), home_id, "new", length)
+  openings(db, accounts, Planner(db, user.id, home_id, chosen, now), home_id, "new", length)
 }
 
 // The date and the length are the viewing's own, unless others are given.
 export query for_move(
   user: User,
-  db: State,
   now: Now,
   id: Text,
   date: time.Date?,
   length: Length?,
 ) -> Openings {
+  (db, accounts) = (database.state(), database.members())
   placed = amending.amendable(db, user, id, :move, now)
   (slot, home_id, chosen) = (placed.slot(), placed.home_id, date else placed.date)
   wanted = length else Length.of(slot.end - slot.start) else panic("it was reserved with a Length")
-  found = openings(db, Planner(db, user.id, home_id, chosen, now), home_id, id, wanted)
+  found = openings(db, accounts, Planner(db, user.id, home_id, chosen, now), home_id, id, wanted)
   if chosen != placed.date {
     _ = Planner(db, user.id, home_id, placed.date, now).without_viewing(db, id) catch refusal {
       return Openings {
@@ -85,7 +86,14 @@ fn first_open_date(listing: Listing, now: OfficeTime, length: Length) -> time.Da
   now.date
 }
 
-fn openings(db: State, planner: Planner, home_id: Str, id: Str, length: Length) -> Openings {
+fn openings(
+  db: State,
+  accounts: Members,
+  planner: Planner,
+  home_id: Str,
+  id: Str,
+  length: Length,
+) -> Openings {
   var found = Openings {
     lane: diary.lane(db, planner.user_id, home_id, planner.home, planner.date, planner.now),
     date: planner.date,
@@ -102,7 +110,7 @@ fn openings(db: State, planner: Planner, home_id: Str, id: Str, length: Length) 
   for start in hours.start..=hours.end - length {
     if start % start_step != 0 or start <= planner.now.on(planner.date) { continue }
     wanted = Appointment { date: planner.date, start, length }
-    found.openings.push(Opening { start, outlook: outlook(db, planner, id, wanted) })
+    found.openings.push(Opening { start, outlook: outlook(db, accounts, planner, id, wanted) })
   }
 
   if found.openings.is_empty() {
@@ -112,8 +120,17 @@ fn openings(db: State, planner: Planner, home_id: Str, id: Str, length: Length) 
   found
 }
 
-fn outlook(db: State, planner: Planner, id: Str, wanted: Appointment) -> Outlook {
-  day = planner.with_viewing(db, id, wanted) catch refusal { return :refused(refusal.message) }
+fn outlook(
+  db: State,
+  accounts: Members,
+  planner: Planner,
+  id: Str,
+  wanted: Appointment,
+) -> Outlook {
+  day = planner.with_viewing(db, accounts, id, wanted) catch refusal {
+    return :refused(refusal.message)
+  }
+
   position = day.position(id) else panic("it has just been added")
   agent_ids = flags.redrawn(planner.day.duties(), day.duties()).map(duty => duty.slot.agent_id)
   var colleagues = List<Text>()

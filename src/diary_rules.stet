@@ -37,16 +37,17 @@ fn has_old_time(slot: Slot, before: [Slot]) -> Bool {
   before.any(was => was.id == slot.id and was.start == slot.start and was.end == slot.end)
 }
 
-// Where a disabled account gives or gets the key at the door, neither slot's time is new.
+// No slot whose time is new gets the key from a disabled account at the door, or hands it to one.
 pub fn arranges_nothing_with_leavers(before: [Slot], saved: KeyDay?, accounts: Members) -> Bool {
   day = saved else return true
-  every i in 1..day.slots.size {
-    (giver, taker) = (day.slots[i - 1], day.slots[i])
-    day.terms.route(giver, taker) != :door
-      or (has_old_time(giver, before) and has_old_time(taker, before))
-      or (accounts.get(giver.agent_id)?.disabled != true
-        and accounts.get(taker.agent_id)?.disabled != true)
+  every i, slot in day.slots {
+    has_old_time(slot, before) or meets_no_leaver(day.duty(i), accounts)
   }
+}
+
+pub fn meets_no_leaver(duty: Duty, accounts: Members) -> Bool {
+  not (duty.collect.agent_id is some(giver) and accounts.get(giver)?.disabled == true)
+    and not (duty.give.agent_id is some(taker) and accounts.get(taker)?.disabled == true)
 }
 
 pub fn has_terms_of(day: KeyDay, home: Home) -> Bool {

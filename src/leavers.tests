@@ -3,7 +3,7 @@ import server/scenarios { TestClient }
 import ../share/clock { time_text }
 import ./amending { give }
 import ./availability { Opening, Outlook }
-import ./cancelling { call_off }
+import ./cancelling { call_off, chain }
 import ./key_day { at }
 import ./main { play }
 import ./people { id_of }
@@ -90,4 +90,37 @@ fn times_offered(staff: Team) -> List<Opening> {
   }
 
   openings
+}
+
+test "a handover with a disabled account can't be moved, but can be left, given away or cancelled" {
+  play(() => {
+    staff = Team()
+    _ = team.reserve(staff.ann, staff.mill, "10:00")
+    id = team.reserve(staff.bo, staff.mill, "10:30")
+    set_disabled(staff, "Ann")
+    for wanted in [appointment("10:30"), appointment("10:35"), appointment("10:30", length: 45)] {
+      expect staff.bo.send(Server.amending.move(id, wanted)) fails e
+        and e.message.ends_with("Ann, whose account is disabled.")
+    }
+
+    give(staff, id, "Cy")
+    expect plans(staff.cy) == ["Ann 10:30 > office 11:20"]
+    if each(false, true) {
+      call_off(staff.cy, id)
+      expect plans(staff.cy).is_empty()
+    } else {
+      staff.cy.send(Server.amending.move(id, appointment("11:10")))
+      expect plans(staff.cy) == ["office 10:50 > office 12:00"]
+    }
+  })
+}
+
+test "a colleague can reserve over a disabled account's key duty" {
+  play(() => {
+    staff = Team()
+    call_off(staff.bo, chain(staff)[1])
+    set_disabled(staff, "Bo")
+    _ = team.reserve(staff.manager, staff.mill, "10:30")
+    expect plans(staff.manager) == ["Ann 10:30 > Cy 11:00"]
+  })
 }

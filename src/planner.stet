@@ -2,13 +2,14 @@
 // times that the page offers come from here too, so it offers just what the server would accept.
 import calls
 import time
+import server/members { Members }
 import ../share/booking { Appointment, days_ahead }
 import ../share/clock { date_text, span_text, time_text }
 import ../share/listing { Span }
 import ./access
-import ./account { name_of }
+import ./account { is_disabled, name_of }
 import ./diary_rules
-import ./key_day { KeyDay, Slot, Terms }
+import ./key_day { Handover, KeyDay, Slot, Terms }
 import ./office { OfficeTime }
 import ./outings { Outing }
 import ./replanning { Conflict }
@@ -51,7 +52,13 @@ pub fn Planner.new(db: State, user_id: Str, home_id: Str, date: time.Date, now: 
 }
 
 // The day with the user's viewing at this time, whether it's new or is being moved.
-pub fn Planner.with_viewing(self, db: State, id: Str, wanted: Appointment) -> KeyDay {
+pub fn Planner.with_viewing(
+  self,
+  db: State,
+  accounts: Members,
+  id: Str,
+  wanted: Appointment,
+) -> KeyDay {
   claim if succeeds { @keeps_the_rest(result, id) }
   claim if succeeds {
     viewing = Slot { id, agent_id: @user_id, start: wanted.start, end: wanted.end() }
@@ -67,15 +74,23 @@ pub fn Planner.with_viewing(self, db: State, id: Str, wanted: Appointment) -> Ke
   }
 
   claim if succeeds { result == @day or outings.has_no_clash(result, @elsewhere) }
+  claim if succeeds {
+    diary_rules.arranges_nothing_with_leavers(@day.slots, result, accounts)
+  }
 
   (start, end) = (wanted.start, wanted.end())
   @check_bookable(start, end)
   viewing = Slot { id, agent_id: @user_id, start, end }
-  if @day.slots.has(viewing) { return @day }
+  if @day.slots.has(viewing) {
+    check_meets_no_leaver(db, accounts, @day, id)
+    return @day
+  }
+
   day = replanning.reserve(@day, viewing, @now.on(@date)) catch conflict {
     fail calls.invalid(@explain(db, conflict, id, @day.terms))
   }
 
+  check_meets_no_leaver(db, accounts, day, id)
   @check_agents_are_free(db, day)
   day
 }
@@ -180,6 +195,27 @@ fn Planner.check_bookable(self, start: Int, end: Int) {
   if start <= @now.on(@date) { fail calls.invalid("That time has already passed.") }
   if start < hours.start or hours.end < end {
     fail calls.invalid("That day's viewing hours are {span_text(hours.start, hours.end)}.")
+  }
+}
+
+// Nobody would be at the door for a handover with a disabled account.
+fn check_meets_no_leaver(db: State, accounts: Members, day: KeyDay, id: Str) {
+  claim succeeds == every i, slot in day.slots {
+    slot.id != id or diary_rules.meets_no_leaver(day.duty(i), accounts)
+  }
+
+  for i, slot in day.slots {
+    if slot.id != id { continue }
+    check_can_come(db, accounts, day.collect(i))
+    check_can_come(db, accounts, day.give(i))
+  }
+}
+
+fn check_can_come(db: State, accounts: Members, handover: Handover) {
+  if handover.agent_id is some(other) and is_disabled(accounts, other) {
+    fail calls.invalid(
+      "That needs a doorstep handover with {name_of(db, other)}, whose account is disabled."
+    )
   }
 }
 
