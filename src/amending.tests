@@ -1,6 +1,7 @@
 import server/scenarios { TestClient, wait }
 import ./cancelling { call_off, chain }
 import ./flags { flagged }
+import ./homes { listing_at }
 import ./main { play }
 import ./people { id_of }
 import ./team { Team, appointment, buyer, monday, plans }
@@ -145,5 +146,33 @@ test "a viewing can be made longer without changing its start" {
     id = team.reserve(ann, mill, "10:00")
     ann.send(Server.amending.move(id, appointment("10:00", length: 45)))
     expect plans(ann) == ["office 09:40 > office 11:05"]
+  })
+}
+
+// Far Farm is an hour from the office. Today Ann has 11:00 there and Bo 11:30, whose id is
+// returned.
+pub fn bo_follows_ann_at_the_farm(staff: Team) -> Text {
+  farm = staff.manager.send(Server.homes.add(listing_at("Far Farm", travel: 60)))
+  _ = team.reserve(staff.ann, farm, "11:00", monday)
+  team.reserve(staff.bo, farm, "11:30", monday)
+}
+
+test "a viewing isn't given to someone who should have left the office for it already" {
+  play(() => {
+    staff = Team()
+    id = bo_follows_ann_at_the_farm(staff)
+    now = each("10:29", "10:30", "11:29")
+    team.wait_until(now)
+    if now == "10:29" {
+      give(staff, id, "Cy")
+      expect plans(staff.cy) == ["Ann 11:30 > office 13:00"]
+      return
+    }
+
+    expect give(staff, id, "Cy") fails e
+      and e.message
+        == "It's too late for Cy to get there. They'd have had to leave the office at 10:30."
+    give(staff, id, "Ann")
+    expect plans(staff.ann) == ["office 10:00 > self 11:30", "self 11:30 > office 13:00"]
   })
 }

@@ -1,7 +1,7 @@
 // The office that most scenes take place in. A scene starts on Monday 1 March 2027, just after
 // 09:00.
 import time
-import server/scenarios { TestClient }
+import server/scenarios { TestClient, wait }
 import ../share/booking { Appointment, Buyer }
 import ../share/clock { time_text }
 import ../share/instructions { Step }
@@ -37,6 +37,9 @@ pub fn Team.new() -> Team {
     manager,
   }
 }
+
+// Lets Monday go by until that minute.
+pub fn wait_until(text: Str) { wait(monday.start_of_day() + 1m * at(text) - Clock.now()) }
 
 pub fn appointment(start: Str, date: time.Date = tuesday, length: Int = 30) -> Appointment {
   Appointment { date, start: at(start), length }
