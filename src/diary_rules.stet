@@ -50,6 +50,23 @@ pub fn meets_no_leaver(duty: Duty, accounts: Members) -> Bool {
     and not (duty.give.agent_id is some(taker) and accounts.get(taker)?.disabled == true)
 }
 
+// Whoever is given a slot has time to get to it from the office, or has the key at its door.
+pub fn new_agents_can_get_there(before: [Slot], saved: KeyDay?, now: Int) -> Bool {
+  day = saved else return true
+  every i, slot in day.slots { not has_new_agent(slot, before) or can_get_there(day, i, now) }
+}
+
+fn has_new_agent(slot: Slot, before: [Slot]) -> Bool {
+  before.any(was => was.id == slot.id)
+    and not before.any(was => was.id == slot.id and was.agent_id == slot.agent_id)
+}
+
+pub fn can_get_there(day: KeyDay, i: Size, now: Int) -> Bool {
+  require i < day.slots.size
+
+  now < day.slots[i].start - day.terms.travel or day.collect(i).agent_id == day.slots[i].agent_id
+}
+
 pub fn has_terms_of(day: KeyDay, home: Home) -> Bool {
   day.terms.travel == home.listing.travel and day.terms.longest_wait == home.listing.longest_wait
 }

@@ -22,6 +22,7 @@ pub spec fn may_save(db: State, tx: Tx, key: DayKey, day: KeyDay?) -> Bool {
       planned.terms == was?.terms or planned.terms == home?.terms()
     })
     and office.time_in(db.time_zone, tx.now) is some(clock)
+    and diary_rules.new_agents_can_get_there(slots_of(was), day, clock.on(key.0))
     and has_same_past(was, day, clock.on(key.0))
 }
 

@@ -186,6 +186,15 @@ pub State is saved_state.Stored {
     clock_is_steady = time_zone == before.time_zone or skips_no_handover(before, after, tx.now)
     tx.guard_rule("a change of time zone skips or replays no handover", clock_is_steady)
 
+    given_in_time = key_days.all_changes(before.key_days, (key, was, day) => {
+      now = office.time_at(before, tx.now).on(key.0)
+      diary_rules.new_agents_can_get_there(slots_of(was), day, now)
+    })
+
+    kept_given_in_time =
+      tx.keeps_rule("a viewing is given only to someone who can get there", given_in_time)
+    proved require kept_given_in_time
+
     changes_are_flagged = key_days.all_changes(before.key_days, (_, was, day) => {
       diary_rules.is_news_flagged(before, after, was, day, tx.user_id)
     })

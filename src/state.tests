@@ -2,7 +2,7 @@
 // would notice if a rule were weakened or removed.
 
 import ./homes { hours, listing_at }
-import ./key_day { Slot, at, slot, terms }
+import ./key_day { Purpose, Slot, at, slot, terms }
 import ./team { tuesday }
 
 const manager = Role.manager.rank()
@@ -152,6 +152,25 @@ test "no reservation or move arranges a doorstep handover with a disabled accoun
       some("no reservation or move arranges a doorstep handover with a disabled account")
     } else {
       none
+    }
+}
+
+test "a viewing is given only to someone who can get there" {
+  // Bo has to leave at 10:10, to get the key from Ann at 10:30. The manager is no exception.
+  (bos, agent_id) = (slot("bo", "10:30", "11:00"), each("ann", "cy", "mo"))
+  (now, purpose) = (each("10:09", "10:10", "10:29"), each(Purpose.viewing, Purpose.key_duty))
+  var before = sample_state(), tx = saved_state.fake_tx("mo", tuesday_at(now), manager)
+  set_day(edit before, "mill", [copy anns, Slot { ..bos, purpose }])
+  var after = copy before
+  set_day(edit after, "mill", [copy anns, Slot { ..bos, purpose, agent_id }])
+  flag(edit after, "ann", anns.id)
+  for told in [Text("bo"), Text(agent_id)] { flag(edit after, told, bos.id) }
+  saved_state.run_rules(before, after, edit tx)
+  expect tx.broken_rule.map(error => "{error.text()}")
+    == if now == "10:09" or agent_id == "ann" {
+      none
+    } else {
+      some("a viewing is given only to someone who can get there")
     }
 }
 
