@@ -1,9 +1,7 @@
 # Notes
 
 ## Open questions
-The owner has called this a fault, and it's still to be mended.
-
-- **Must an agent have time to get to a doorstep handover?** No, since the app doesn't know where they are. At 11:29 an agent can reserve, or be given, an 11:30 handover an hour from the office, and whoever was on their way to it counts as free at once. The alternative is to count a viewing as under way from when its agent has to set off, which would refuse an agent who is already nearby.
+None.
 
 ## Rules that always hold
 ### Who may do what
@@ -42,6 +40,7 @@ The owner has called this a fault, and it's still to be mended.
 - A viewing starts on a five-minute mark, lasts from 20 minutes to 2 hours, and is at most 90 days ahead.
 - Viewing hours are one stretch for each day of the week, between 06:00 and 22:00. A home is 1 to 120 minutes from the office.
 - A viewing is *under way* from when its agent is due to collect the key, or from when the colleague who hands it over starts waiting. It then can't be moved or given to someone else, and cancelling it leaves a key duty.
+- A viewing or key duty can't be given away from the minute that its agent would have to leave the office, which is its start less that day's travel time. Until it's under way it can still go to the agent who's to hand over the key at that door. Agents can reserve or move to such a time themselves.
 - Anyone may reserve a viewing over a key duty that isn't under way, if the key still gets through.
 - A move that would strand the key is refused.
 - A time is refused, and isn't offered, if the viewing would get the key from a disabled account at the door or hand it to one, even if it does so already. Cancelling, giving away and changing a home aren't restricted by that.

@@ -17,13 +17,18 @@ import ./outings { are_agents_free }
 import ./planner { Planner }
 import ./state { SavedBuyer, State }
 
-pub data Allowed { may_move: Bool, may_reassign: Bool, may_edit_buyer: Bool }
+// Once it's too late to come from the office, a viewing can only be given to `only_agent_id`, who
+// has the key at its door.
+pub data Allowed { may_move: Bool, may_reassign: Bool, only_agent_id: Text?, may_edit_buyer: Bool }
 
 export query allowed(user: User, db: State, now: Now, id: Text) -> Allowed {
   (placed, clock) = (access.viewing(db, user, id, :read), office.time_at(db, now))
+  is_late = placed.day.outing(placed.position).start <= clock.on(placed.date)
+  only_agent_id = if is_late { placed.day.collect(placed.position).agent_id } else { none }
   Allowed {
     may_move: may(user, placed, :move, clock),
-    may_reassign: may(user, placed, :reassign, clock),
+    may_reassign: may(user, placed, :reassign, clock) and only_agent_id != placed.slot().agent_id,
+    only_agent_id,
     may_edit_buyer: may(user, placed, :edit_buyer, clock),
   }
 }

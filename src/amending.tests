@@ -1,7 +1,7 @@
 import server/scenarios { TestClient, wait }
 import ./cancelling { call_off, chain }
 import ./flags { flagged }
-import ./homes { listing_at }
+import ./homes { listing_at, relist }
 import ./main { play }
 import ./people { id_of }
 import ./team { Team, appointment, buyer, monday, plans }
@@ -174,5 +174,46 @@ test "a viewing isn't given to someone who should have left the office for it al
         == "It's too late for Cy to get there. They'd have had to leave the office at 10:30."
     give(staff, id, "Ann")
     expect plans(staff.ann) == ["office 10:00 > self 11:30", "self 11:30 > office 13:00"]
+  })
+}
+
+test "a late key duty can go to whoever hands it the key, and not to whoever gets the key next" {
+  play(() => {
+    staff = Team()
+    ids = chain(staff)
+    call_off(staff.bo, ids[1])
+    wait(24h + 70m)
+    for name in ["Cy", "admin"] {
+      expect give(staff, ids[1], name) fails e and e.message.ends_with("leave the office at 10:10.")
+    }
+
+    give(staff, ids[1], "Ann")
+    expect plans(staff.ann) == ["office 09:40 > self 10:30", "(self 10:30 > Cy 11:00)"]
+  })
+}
+
+test "it's the day's own travel time that says when it's too late to give a viewing away" {
+  play(() => {
+    staff = Team()
+    _ = team.reserve(staff.ann, staff.mill, "10:00", monday)
+    id = team.reserve(staff.bo, staff.mill, "10:30", monday)
+    team.wait_until("09:45")
+    relist(staff, listing => listing.travel = each(5, 60))
+    team.wait_until("10:09")
+    give(staff, id, "Cy")
+    team.wait_until("10:10")
+    expect give(staff, id, "Bo") fails e and e.message.ends_with("leave the office at 10:10.")
+  })
+}
+
+test "an agent can still reserve or move to a handover that it's too late to be given" {
+  play(() => {
+    Team { ann, bo, mill, .. } = Team()
+    _ = team.reserve(ann, mill, "10:00", monday)
+    team.wait_until("10:29")
+    bo.send(
+      Server.amending.move(team.reserve(bo, mill, "10:35", monday), appointment("10:30", monday))
+    )
+    expect plans(bo) == ["Ann 10:30 > office 11:20"]
   })
 }

@@ -111,6 +111,7 @@ pub fn Planner.without_viewing(self, db: State, id: Str) -> KeyDay {
 pub fn Planner.with_agent(self, db: State, id: Str, agent_id: Str) -> KeyDay {
   claim if succeeds { @keeps_the_rest(result, id) }
   claim if succeeds { result == @day or outings.has_no_clash(result, @elsewhere) }
+  claim if succeeds { diary_rules.new_agents_can_get_there(@day.slots, result, @now.on(@date)) }
   claim if succeeds and @day.position(id) is some(i) {
     given = Slot { ..@day.slots[i], agent_id }
     (given.purpose is :key_duty or result.slots.has(given))
@@ -124,6 +125,7 @@ pub fn Planner.with_agent(self, db: State, id: Str, agent_id: Str) -> KeyDay {
     fail calls.invalid(@explain(db, conflict, id, @day.terms))
   }
 
+  @check_can_get_there(db, day, id)
   @check_agents_are_free(db, day)
   day
 }
@@ -216,6 +218,24 @@ fn check_can_come(db: State, accounts: Members, handover: Handover) {
     fail calls.invalid(
       "That needs a doorstep handover with {name_of(db, other)}, whose account is disabled."
     )
+  }
+}
+
+// Someone who is given a slot has to come from the office, unless they'll be at its door with the
+// key. An agent who reserves knows where they are, so this isn't asked of them.
+fn Planner.check_can_get_there(self, db: State, day: KeyDay, id: Str) {
+  claim succeeds == every i, slot in day.slots {
+    slot.id != id or diary_rules.can_get_there(day, i, @now.on(@date))
+  }
+
+  for i, slot in day.slots {
+    if slot.id != id or day.collect(i).agent_id == slot.agent_id { continue }
+    leaves = day.outing(i).start
+    if leaves <= @now.on(@date) {
+      fail calls.invalid(
+        "It's too late for {name_of(db, slot.agent_id)} to get there. They'd have had to leave the office at {time_text(leaves)}."
+      )
+    }
   }
 }
 

@@ -1,6 +1,7 @@
 // A viewing's own screen.
 import test_tabs { css }
 import server/scenarios { becomes_true }
+import ./amending { bo_follows_ann_at_the_farm }
 import ./cancelling { chain }
 import ./main { play }
 import ./team { Team, plans }
@@ -94,5 +95,20 @@ test "a manager gives a viewing to another agent, whose screens both follow" {
     expect tab.is_visible("Bo's instructions") and tab.is_visible("Change not seen yet")
     expect becomes_true(5s, () => anns.is_visible("This viewing is no longer yours."))
     expect becomes_true(5s, () => bos.is_visible("This is now yours."))
+  })
+}
+
+test "when it's too late to come from the office, only the agent at the door is offered" {
+  play(() => {
+    staff = Team()
+    id = bo_follows_ann_at_the_farm(staff)
+    team.wait_until("10:30")
+    tab = staff.manager.open_tab("/viewings/{id}")
+    tab.click("Give to someone else")
+    expect tab.has_text(css("dialog"), "It's too late to get there from the office")
+    expect tab.texts(css("option")) == ["Choose…", "Ann"]
+    tab.type("New agent", "Ann")
+    tab.click("Give it to them")
+    expect tab.is_visible("Ann's instructions") and not tab.is_visible("Give to someone else")
   })
 }

@@ -51,7 +51,7 @@ view BuyerEditor(id: Text, buyer: Buyer, on.close) {
   </form>
 }
 
-pub view ReassignDialog(viewing: Viewing, on.close) {
+pub view ReassignDialog(viewing: Viewing, only_agent_id: Text?, on.close) {
   live everyone = Server.people.list()
   live decision = calls.deciding_on(Assignment {
     id: viewing.id,
@@ -70,12 +70,18 @@ pub view ReassignDialog(viewing: Viewing, on.close) {
     >
       <h2>"Give to someone else"</h2>
       <p>"{viewing.agent}, the new agent and anyone they hand over with will see it flagged."</p>
+      if only_agent_id is not none {
+        <p class="alert warning">
+          "It's too late to get there from the office, so it can only go to whoever is to hand over the key at the door."
+        </p>
+      }
       <label>
         "New agent"
         <select name="agent_id" required>
           <option value="">"Choose…"</option>
           for person in @everyone else [] {
             if person.is_invited or person.is_disabled or person.id == viewing.agent_id { continue }
+            if only_agent_id is some(id) and person.id != id { continue }
             <option value={person.id}>{person.name}</option>
           }
         </select>

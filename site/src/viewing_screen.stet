@@ -72,7 +72,7 @@ view ViewingScreen(id: Text) at "/viewings/{id}" in Shell {
     }
   </div>
   if @is_reassigning {
-    <ReassignDialog viewing={@viewing} on.close={@is_reassigning = false}/>
+    <ReassignDialog viewing={@viewing} only_agent_id={@allowed.only_agent_id} on.close={@is_reassigning = false}/>
   }
 }
 
