@@ -54,12 +54,12 @@ pub spec fn is_only_place(db: State, id: Str, placed: Placed) -> Bool {
     })
 }
 
-pub type ViewingAction = read | cancel | move | edit_buyer | reassign
+pub type ViewingAction = read | cancel | move | edit_buyer | reassign | release
 
 // Returns why the user may not do this, or none if they may. The page is told the answers, so it
 // offers only what the server would allow.
 pub fn viewing_refusal(user: User, slot: Slot, action: ViewingAction) -> Str? {
-  claim if action is :cancel | :move { (result is none) == (slot.agent_id == user.id) }
+  claim if action is :cancel | :move | :release { (result is none) == (slot.agent_id == user.id) }
 
   viewing_rules(action, is_own: slot.agent_id == user.id, is_manager: is_manager(user))
 }
@@ -73,6 +73,7 @@ table viewing_rules(action: ViewingAction, is_own: Bool, is_manager: Bool) -> St
   :cancel     | false | _     => "You can cancel only your own viewings."
   :move       | false | _     => "You can move only your own viewings."
   :edit_buyer | false | _     => "You can change only your own buyers' details."
+  :release    | false | _     => "Only a key duty's own agent can say that the key is at the office."
 }
 
 pub fn viewing(db: State, user: User, id: Str, action: ViewingAction) -> Placed {

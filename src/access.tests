@@ -1,13 +1,16 @@
 import calls { Edit }
 import server/access_test { Customer }
-import server/scenarios { TestClient, anonymous }
+import server/scenarios { TestClient, anonymous, wait }
 import server/two_worlds
+import ../share/clock { time_text }
 import ./account { signed_in }
 import ./amending { assignment }
 import ./cancelling { call_off }
 import ./homes { listing_at }
 import ./main { play }
+import ./office
 import ./people { invited }
+import ./releasing { say_key_is_in }
 import ./team { Team, appointment, monday, tuesday }
 import ./reserving
 import ./availability
@@ -110,6 +113,7 @@ fn set_up_users(name: Str) -> Customer {
   agent.send(Server.amending.move(ids[0], appointment("10:00")))
   manager.send(Server.amending.reassign(assignment(manager, ids[1]), leaver_id))
   call_off(agent, ids[2])
+  end_a_key_duty(agent, home_id, buyer)
   Customer {
     people: [agent],
     staff: [copy manager],  // They may see every user's data.
@@ -120,4 +124,13 @@ fn set_up_users(name: Str) -> Customer {
     refused: [(signed_out, "/_calls/account/me")],
     leavers: [(leaver, manager.new_call(Server.people.set_disabled(leaver_id, true)))],
   }
+}
+
+// Reserves a viewing today, and cancels it once the key is due to have been collected.
+fn end_a_key_duty(agent: TestClient, home_id: Str, buyer: Buyer) {
+  start = time_text(agent.send(Server.office.clock()).now.minute / 5 * 5 + 25)
+  id = agent.send(Server.reserving.reserve(home_id, appointment(start, monday), buyer))
+  wait(5m)
+  call_off(agent, id)
+  say_key_is_in(agent, id)
 }

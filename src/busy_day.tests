@@ -12,6 +12,7 @@ import ./flags { acknowledge_all }
 import ./homes
 import ./main { play }
 import ./people { id_of }
+import ./releasing { say_key_is_in }
 import ./reserving
 import ./team { Team, buyer, monday }
 import ./viewings { Viewing }
@@ -73,6 +74,52 @@ test "a flag that nobody acknowledges lasts until its agent moves or cancels tha
 
     expect kept > 20  // Otherwise the morning was too quiet to show anything.
   })
+}
+
+test "every key still gets round, and everyone is told, when agents say that it's at the office" {
+  set_time_limit(3m)
+  var dice = random.new(each(1..=6))
+  play(() => {
+    staff = Team()
+    for home_id in [copy staff.mill, copy staff.quay] {
+      var start = 9 * 60 + 30
+      while start < 13 * 60 {
+        wanted = Appointment { date: monday, start, length: 20 }
+        _ = agent(staff, dice.below(3)).post_call(Server.reserving.reserve(home_id, wanted, buyer))
+        start += 20 + [0, 15, 40, 45][dice.below(4)]
+      }
+    }
+
+    var ended = 0
+    for _ in 0..48 {
+      wait(5m)
+      for viewing in everything_told(staff) {
+        if viewing.stage is :under_way and not viewing.instructions.is_key_duty {
+          call_off(agent_of(staff, viewing), viewing.id)
+        }
+      }
+
+      for number in 0..3 { acknowledge_all(agent(staff, number)) }
+      before = everything_told(staff)
+      duties = before.filter(it => it.instructions.is_key_duty and it.stage is not :over)
+      duty = duties.get(dice.below(3)) else continue
+      say_key_is_in(agent_of(staff, duty), duty.id) catch refusal {
+        expect refusal.kind is :invalid and everything_told(staff) == before
+        continue
+      }
+
+      after = everything_told(staff)
+      follow_key(after.filter(it => it.home_id == duty.home_id))
+      check_flags(staff, before, after, duty.id)
+      ended += 1
+    }
+
+    expect ended > 2  // Otherwise the morning was too quiet to show anything.
+  })
+}
+
+fn agent_of(staff: Team, viewing: Viewing) -> TestClient {
+  agent(staff, names.find(viewing.agent) else never)
 }
 
 // Each comes after its agent's number.

@@ -86,13 +86,24 @@ pub fn fits_listing(day: KeyDay, home: Home, old_terms: Terms, date: time.Date, 
       or day.slots.any(slot => slot.start - travel <= now))
 }
 
-// Both have the same agents collect and give the key in the same ways, up to that minute.
-pub fn agree_until(was: KeyDay?, day: KeyDay?, now: Int) -> Bool {
+// Both have the same agents collect and give the key in the same ways, up to that minute, but for a
+// collection that the user has undone.
+pub fn agree_until(was: KeyDay?, day: KeyDay?, now: Int, user_id: Str) -> Bool {
   claim if fairness.has_same_past(was, day, now) { result }
+  claim if fairness.undoes_own_collection(was, day, now, user_id) { result }
 
   (before, after) = (duties_of(was), duties_of(day))
-  before.all(duty => is_past_among(duty, after, now))
+  before.all(duty => is_past_among(duty, after, now) or is_undone(duty, after, now, user_id))
     and after.all(duty => is_past_among(duty, before, now))
+}
+
+// The user's own key duty has gone, which began at the office and wasn't over.
+fn is_undone(duty: Duty, after: [Duty], now: Int, user_id: Str) -> Bool {
+  duty.slot.agent_id == user_id
+    and duty.slot.purpose is :key_duty
+    and duty.collect.agent_id is none
+    and now < duty.give.at
+    and after.all(it => it.slot.id != duty.slot.id)
 }
 
 fn is_past_among(duty: Duty, others: [Duty], now: Int) -> Bool {

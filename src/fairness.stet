@@ -23,7 +23,8 @@ pub spec fn may_save(db: State, tx: Tx, key: DayKey, day: KeyDay?) -> Bool {
     })
     and office.time_in(db.time_zone, tx.now) is some(clock)
     and diary_rules.new_agents_can_get_there(slots_of(was), day, clock.on(key.0))
-    and has_same_past(was, day, clock.on(key.0))
+    and (has_same_past(was, day, clock.on(key.0))
+      or undoes_own_collection(was, day, clock.on(key.0), tx.user_id))
 }
 
 // As `replanning.has_same_past`, where a day with no slots isn't saved.
@@ -31,6 +32,20 @@ pub spec fn has_same_past(was: KeyDay?, day: KeyDay?, now: Int) -> Bool {
   (some(one), some(other)) =
     (was, day) else return is_all_to_come(was, now) and is_all_to_come(day, now)
   replanning.has_same_past(one, other, now)
+}
+
+// As `replanning.release` does, with the user's own key duty.
+pub spec fn undoes_own_collection(was: KeyDay?, day: KeyDay?, now: Int, user_id: Str) -> Bool {
+  some(one) = was else return false
+  other = day else KeyDay { terms: one.terms }
+  any i in 0..one.slots.size {
+    slot = one.slots[i]
+    slot.agent_id == user_id
+      and slot.purpose is :key_duty
+      and one.collect(i).agent_id is none
+      and other.slots.all(it => it.id != slot.id)
+      and replanning.is_past_kept_before(one, other, i, now)
+  }
 }
 
 spec fn is_all_to_come(saved: KeyDay?, now: Int) -> Bool {

@@ -213,7 +213,7 @@ pub spec fn is_same_trip(one: Slot, other: Slot) -> Bool {
   one.agent_id == other.agent_id and one.start == other.start and one.end == other.end
 }
 
-proof fn slots_are_in_order(day: KeyDay, i: Size, j: Size) {
+pub proof fn slots_are_in_order(day: KeyDay, i: Size, j: Size) {
   require i < j < day.slots.size
   claim day.slots[i].end <= day.slots[j].start
 

@@ -1,5 +1,6 @@
-// Changes to a key's day. Each one proposes a list of slots, and `replan` decides whether the key
-// can follow it. `now` is as for `KeyDay.is_under_way`.
+// Changes to a key's day. Each one but `release` proposes a list of slots, and `replan` decides
+// whether the key can follow it. `now` is as for `KeyDay.is_under_way`.
+import ../share/clock { Minute }
 import ./key_day { KeyDay, Slot, Terms }
 
 pub type Conflict =
@@ -153,6 +154,70 @@ pub fn cancel(day: KeyDay, i: Size, now: Int) -> KeyDay fails nothing {
   slots[i].purpose = :key_duty
   with_duty = KeyDay { terms: day.terms, slots }
   replan(with_duty, day.terms, with_duty.slots, now) catch _ { with_duty }
+}
+
+// This agent would have had to collect the key from the office at that minute, which has come.
+pub data MissedCollection { agent_id: Text, at: Minute }
+
+// Takes out a key duty that began at the office, because the key is there. Nobody then needs the
+// key duties that directly follow it, and the next viewing's agent collects the key.
+pub fn release(day: KeyDay, i: Size, now: Int) -> KeyDay fails MissedCollection {
+  require i < day.slots.size and day.slots[i].purpose is :key_duty
+  require day.collect(i).agent_id is none and now < day.give(i).at
+  claim never panics
+  claim fails == any j in i..day.slots.size {
+    day.slots[j].purpose is :viewing and day.slots[j].start - day.terms.travel <= now
+  }
+
+  claim if succeeds { result.terms == day.terms and is_past_kept_before(day, result, i, now) }
+  claim if succeeds { has_same_viewings(day, result) }
+  claim if succeeds {
+    every slot in result.slots { is_another(slot, day, i) }
+  }
+
+  claim if succeeds { key_day.asks_no_more(day, result) } by {
+    key_day.fewer_slots_ask_no_more(day, result)
+  }
+
+  var next = i + 1
+  while next < day.slots.size and day.slots[next].purpose is :key_duty {
+    invariant i < next <= day.slots.size and (every j in i..next { day.slots[j].purpose is :key_duty })
+
+    next += 1
+  }
+
+  if day.slots.get(next) is some(taker) and taker.start - day.terms.travel <= now {
+    fail MissedCollection { agent_id: taker.agent_id, at: taker.start - day.terms.travel }
+  }
+
+  prove every j in next + 1..day.slots.size { day.slots[next].end <= day.slots[j].start } by {
+    key_day.slots_are_in_order(day, next, j)
+  }
+
+  prove every j in i + 1..day.slots.size { day.give(i).at <= day.collect(j).at } by {
+    key_day.one_holder_at_a_time(day, i, j)
+  }
+
+  // The key had time for the office before this duty, so it has with the duty gone.
+  prove if 0 < i and next < day.slots.size {
+    day.terms.route(day.slots[i - 1], day.slots[next]) == :office
+  } by { key_day.slots_are_in_order(day, i, next) }
+
+  KeyDay { terms: day.terms, slots: day.slots[..i] + day.slots[next..] }
+}
+
+// The duties before `i` are as they were. Of the other handovers in either day, only the old
+// collection at `i` can be in the past.
+pub spec fn is_past_kept_before(day: KeyDay, changed: KeyDay, i: Size, now: Int) -> Bool {
+  i < day.slots.size
+    and i <= changed.slots.size
+    and (every j in 0..i { changed.duty(j) == day.duty(j) })
+    and (every j in i..day.slots.size {
+      (j == i or now < day.collect(j).at) and now < day.give(j).at
+    })
+    and (every j in i..changed.slots.size {
+      now < changed.collect(j).at and now < changed.give(j).at
+    })
 }
 
 // Gives a viewing or a key duty to another agent.

@@ -11,6 +11,7 @@ import ./flags
 import ./homes
 import ./office
 import ./people
+import ./releasing
 import ./reserving
 import ./reset
 import ./state { database }
@@ -34,6 +35,7 @@ pub fn add(edit router: backend.Router) {
   homes.add_routes(edit router)
   office.add_routes(edit router)
   people.add_routes(edit router)
+  releasing.add_routes(edit router)
   reserving.add_routes(edit router)
   reset.add_routes(edit router)
   viewings.add_routes(edit router)

@@ -173,9 +173,10 @@ pub State is saved_state.Stored {
       tx.keeps_rule("what's still to come fits its home's new listing", days_follow_homes)
     proved require kept_days_follow_homes
 
+    // The one exception is a key duty's collection from the office, which its agent may undo.
     past_is_kept = key_days.all_changes(before.key_days, (key, was, day) => {
       now = office.time_at(before, tx.now).on(key.0)
-      diary_rules.agree_until(was, day, now)
+      diary_rules.agree_until(was, day, now, tx.user_id)
     })
 
     kept_past_is_kept =

@@ -248,6 +248,33 @@ test "the key isn't recalled once it has left the office" {
     == past_rule
 }
 
+test "only its own agent undoes a collection, and only a key duty's from the office" {
+  // Ann's key duty is from the office at 09:40 to Bo's at 10:40, and he's back at 11:30.
+  slots = [
+    Slot { ..anns, purpose: :key_duty },
+    Slot { ..slot("bo", "10:40", "11:10"), purpose: :key_duty },
+  ]
+  (user_id, now, kept, is_allowed) = each<(Str, Str, Int?, Bool)>(
+    ("ann", "09:40", some(1), true),
+    ("ann", "10:19", some(1), true),
+    ("ann", "10:20", some(1), false),  // Bo's collection would be in the past.
+    ("ann", "10:39", none, true),
+    ("ann", "10:40", none, false),    // Hers is over.
+    ("bo", "10:40", some(0), false),  // His began at the door.
+    ("bo", "09:40", some(1), false),
+    ("mo", "09:40", some(1), false),
+  )
+  var before = sample_state()
+  var tx = saved_state.fake_tx(user_id, tuesday_at(now), if user_id == "mo" { manager } else { 0 })
+  set_day(edit before, "mill", slots)
+  var after = copy before
+  set_day(edit after, "mill", if kept is some(i) { [copy slots[i]] } else { [] })
+  for duty in slots { flag(edit after, duty.agent_id, duty.id) }
+  saved_state.run_rules(before, after, edit tx)
+  expect tx.broken_rule.map(error => "{error.text()}")
+    == if is_allowed { none } else { some(past_rule) }
+}
+
 test "the key's return isn't redrawn once it's back" {
   longer = [Slot { ..anns, end: at("11:00") }]
   expect broken_rule("ann", now: tuesday_at("10:49"), db => set_day(edit db, "mill", longer))
