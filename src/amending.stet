@@ -15,11 +15,12 @@ import ./key_day { Slot }
 import ./office { OfficeTime }
 import ./outings { are_agents_free }
 import ./planner { Planner }
+import ./releasing
 import ./state { SavedBuyer, State }
 
 // Once it's too late to come from the office, a viewing can only be given to `only_agent_id`, who
 // has the key at its door.
-pub data Allowed { may_move: Bool, may_reassign: Bool, only_agent_id: Text?, may_edit_buyer: Bool }
+pub data Allowed { may_move: Bool, may_reassign: Bool, only_agent_id: Text?, may_edit_buyer: Bool, may_release: Bool }
 
 export query allowed(user: User, db: State, now: Now, id: Text) -> Allowed {
   (placed, clock) = (access.viewing(db, user, id, :read), office.time_at(db, now))
@@ -30,6 +31,7 @@ export query allowed(user: User, db: State, now: Now, id: Text) -> Allowed {
     may_reassign: may(user, placed, :reassign, clock) and only_agent_id != placed.slot().agent_id,
     only_agent_id,
     may_edit_buyer: may(user, placed, :edit_buyer, clock),
+    may_release: may(user, placed, :release, clock),
   }
 }
 
@@ -39,6 +41,7 @@ fn may(user: User, placed: Placed, action: ViewingAction, clock: OfficeTime) -> 
 }
 
 fn obstacle(placed: Placed, action: ViewingAction, clock: OfficeTime) -> Str? {
+  if action is :release { return releasing.obstacle(placed, clock) }
   obstacles(
     action,
     is_key_duty: placed.slot().purpose is :key_duty,

@@ -2,9 +2,10 @@
 import test_tabs { css }
 import server/scenarios { becomes_true }
 import ./amending { bo_follows_ann_at_the_farm }
-import ./cancelling { chain }
+import ./cancelling { call_off, chain }
 import ./main { play }
-import ./team { Team, plans }
+import ./releasing { cancel_late }
+import ./team { Team, monday, plans }
 
 with scenarios, test_tabs
 
@@ -110,5 +111,53 @@ test "when it's too late to come from the office, only the agent at the door is 
     tab.type("New agent", "Ann")
     tab.click("Give it to them")
     expect tab.is_visible("Ann's instructions") and not tab.is_visible("Give to someone else")
+  })
+}
+
+const key_is_in = "The key is at the office"
+
+test "an agent says that the key is at the office, after being asked, and nobody else is offered to" {
+  play(() => {
+    staff = Team()
+    id = team.reserve(staff.ann, staff.mill, "10:00", monday)
+    expect not staff.ann.open_tab("/viewings/{id}").is_visible(key_is_in)
+    cancel_late(staff, id)
+    for other in [copy staff.bo, copy staff.manager] {
+      expect not other.open_tab("/viewings/{id}").is_visible(key_is_in)
+    }
+
+    tab = staff.ann.open_tab("/viewings/{id}")
+    tab.click(key_is_in)
+    tab.click("Not yet")
+    expect plans(staff.ann).size == 1
+    tab.click(key_is_in)
+    tab.set_network(each(:ok, :lost_reply(1)))
+    tab.click("Yes, it's there")
+    expect becomes_true(30s, () => tab.is_visible("Your key duty has ended."))
+    expect tab.address() == "/" and tab.count(css(".viewing, .flag")) == 0
+  })
+}
+
+test "an agent reads why it's too late to say so, and isn't offered it if they get the key at the door" {
+  play(() => {
+    staff = Team()
+    anns = team.reserve(staff.ann, staff.mill, "10:00", monday)
+    bos = team.reserve(staff.bo, staff.mill, "10:40", monday)
+    _ = team.reserve(staff.cy, staff.mill, "11:10", monday)
+    cancel_late(staff, anns)
+    team.wait_until("10:20")
+    tab = staff.ann.open_tab("/viewings/{anns}")
+    tab.click(key_is_in)
+    tab.click("Yes, it's there")
+    expect tab.has_text(
+      css("body"),
+      "Bo would have had to collect the key from the office at 10:20",
+    )
+    tab.close()
+
+    team.wait_until("10:35")
+    call_off(staff.bo, bos)
+    bos_tab = staff.bo.open_tab("/viewings/{bos}")
+    expect bos_tab.is_visible("Key duty") and not bos_tab.is_visible(key_is_in)
   })
 }

@@ -9,6 +9,7 @@ import ../../src/amending
 import ../../src/cancelling { Cancellation }
 import ../../src/flags
 import ../../src/homes
+import ../../src/releasing
 import ../../src/viewings
 import ./agenda_screen { Badges }
 import ./flag_card { FlagCard }
@@ -44,6 +45,7 @@ view ViewingScreen(id: Text) at "/viewings/{id}" in Shell {
         <a class="button" href="/viewings/{id}/move"><Icon name={icons.calendar_clock}/>"Move"</a>
       }
       if @cancellation is some(offer) { <CancelButton offer={offer}/> }
+      if @allowed.may_release { <ReleaseButton id={id}/> }
     </div>
   </header>
   for flag in @flags if flag.mark.viewing_id == id key flag.mark.viewing_id {
@@ -52,6 +54,7 @@ view ViewingScreen(id: Text) at "/viewings/{id}" in Shell {
   if @plan.is_key_duty {
     <p class="alert">
       "The visit is cancelled, but the key still has to pass through these hands. Until this duty is under way, it ends by itself if a change to the day lets the key do without it, as when someone reserves this time. A manager can also give it to someone else."
+      if @allowed.may_release { " If the key never left the office, or you've brought it back, say so above to end this duty." }
     </p>
   }
   <div class="card stack viewing">
@@ -101,5 +104,25 @@ view CancelButton(offer: Cancellation) {
     }
   >
     "Cancel viewing"
+  </button>
+}
+
+view ReleaseButton(id: Text) {
+  <button
+    class="primary"
+    on.click={
+      if await dialog.confirm(
+        "Is the key at the office now?",
+        detail: "Your key duty will end, and anyone who was to get the key from you will be told to collect it there.",
+        accept: "Yes, it's there",
+        decline: "Not yet",
+      ) {
+        await Server.releasing.release(id)
+        toasts.show("Your key duty has ended.")
+        router.replace("/")
+      }
+    }
+  >
+    <Icon name={icons.store}/>"The key is at the office"
   </button>
 }
