@@ -9,3 +9,7 @@ pub type Party = office | same_agent | colleague(id: Text, name: Text)
 pub data Step { at: Minute, party: Party, phone: Text = "" }
 
 pub data Instructions { start: Minute, end: Minute, is_key_duty: Bool, collect: Step, give: Step }
+
+// Who is still expected, but has a disabled account: the viewing's agent, the colleague they get the
+// key from, or the one they give it to. It's kept out of Instructions, since it's no change to them.
+pub data Absences { agent: Bool = false, giver: Bool = false, taker: Bool = false }

@@ -1,11 +1,12 @@
 // The whole office's day, with a lane for each home's key.
 import time
 import server/backend { Now, User }
+import server/members { Members }
 import ../share/instructions { Instructions }
 import ../share/listing { Span }
 import ./account { name_of }
 import ./office { OfficeTime }
-import ./state { Home, State }
+import ./state { Home, State, database }
 import ./viewings { instructions_for }
 
 // A viewing or a key duty, with nothing about its buyer.
@@ -14,6 +15,7 @@ pub data Visit {
   agent: Text,
   is_mine: Bool,
   is_flagged: Bool,
+  is_agent_absent: Bool,
   instructions: Instructions,
 }
 
@@ -31,14 +33,15 @@ pub data Lane {
 pub data Diary { date: time.Date, now: OfficeTime, week: List<Int>, lanes: List<Lane> }
 
 // The homes that have visits come first. With no date, it's today.
-export query day(user: User, db: State, now: Now, date: time.Date?) -> Diary {
+export query day(user: User, now: Now, date: time.Date?) -> Diary {
+  (db, accounts) = (database.state(), database.members())
   clock = office.time_at(db, now)
   chosen = date else clock.date
   var lanes = List<Lane>()
   for row in db.homes.all() {
     (id, home) = (row.key(), row.value())
     if home.is_on_market or db.key_days.has((chosen, id)) {
-      lanes.push(lane(db, user.id, id, home, chosen, clock))
+      lanes.push(lane(db, accounts, user.id, id, home, chosen, clock))
     }
   }
 
@@ -54,6 +57,7 @@ fn count_viewings(db: State, date: time.Date) -> Int {
 
 pub fn lane(
   db: State,
+  accounts: Members,
   user_id: Str,
   home_id: Str,
   home: Home,
@@ -77,6 +81,7 @@ pub fn lane(
       agent,
       is_mine: slot.agent_id == user_id,
       is_flagged: db.flags.has((slot.agent_id, slot.id)),
+      is_agent_absent: viewings.absences(accounts, duty, clock.on(date)).agent,
       instructions: instructions_for(db, duty),
     })
   }

@@ -1,6 +1,7 @@
 // Proves that the two queries which show a buyer give away nothing about another agent's. Nothing
 // calls this code. access.tests tries every other route in the same way.
 import server/backend { Now, User }
+import server/members { Members }
 import server/private_rows { Private }
 import ../share/booking { Buyer }
 import ./roles { Role }
@@ -15,16 +16,17 @@ fn outcome<T, E>(ask: fn() -> T fails E) -> Outcome<T, E> {
   :replied(ask() catch refusal { return :refused(refusal) })
 }
 
-fn reply_to(db: State, user: User, now: Now, asked: Query) -> List<Viewing> {
+fn reply_to(db: State, accounts: Members, user: User, now: Now, asked: Query) -> List<Viewing> {
   match asked {
-    :one(id) => [viewings.one(user, db, now, id)]
-    :mine => viewings.mine(user, db, now)
+    :one(id) => [viewings.look_up(db, accounts, user, now, id)]
+    :mine => viewings.list_own(db, accounts, user, now)
   }
 }
 
 // Whoever another agent's buyer is, an agent gets the same reply, or the same refusal.
 pub fn buyer_changes_no_reply(
   edit db: State,
+  accounts: Members,
   user: User,
   now: Now,
   asked: Query,
@@ -36,8 +38,8 @@ pub fn buyer_changes_no_reply(
   owner = db.buyers.get(viewing_id)?.owner else return proof_only(true)
   if owner == user.id or user.role >= Role.manager.rank() { return proof_only(true) }
 
-  before = outcome(() => reply_to(db, user, now, asked))
+  before = outcome(() => reply_to(db, accounts, user, now, asked))
   db.buyers.put(viewing_id, Private(owner, SavedBuyer { details }))
-  after = outcome(() => reply_to(db, user, now, asked))
+  after = outcome(() => reply_to(db, accounts, user, now, asked))
   proof_only(identical(before, after))
 }

@@ -1,13 +1,14 @@
 // Viewings as agents see them, each with its instructions for the key.
 import time
 import server/backend { Now, User }
+import server/members { Members }
 import ../share/booking { Buyer }
-import ../share/instructions { Instructions, Step }
+import ../share/instructions { Absences, Instructions, Step }
 import ./access { Placed }
-import ./account { name_of, phone_of }
+import ./account { is_disabled, name_of, phone_of }
 import ./key_day { Duty, Handover, KeyDay, Slot }
 import ./office { OfficeTime }
-import ./state { State }
+import ./state { State, database }
 
 // A viewing is under way from when someone sets off or waits for it, and over once the key is
 // passed on.
@@ -26,23 +27,33 @@ pub data Viewing {
   is_flagged: Bool,
   stage: Stage,
   instructions: Instructions,
+  absences: Absences,
   buyer: Buyer?,
 }
 
+export query mine(user: User, now: Now) -> List<Viewing> {
+  list_own(database.state(), database.members(), user, now)
+}
+
+export query one(user: User, now: Now, id: Text) -> Viewing {
+  look_up(database.state(), database.members(), user, now, id)
+}
+
 // The user's viewings from today on, in order.
-export query mine(user: User, db: State, now: Now) -> List<Viewing> {
+pub fn list_own(db: State, accounts: Members, user: User, now: Moment) -> List<Viewing> {
   clock = office.time_at(db, now)
   access.viewings_of(db, user.id, clock.date)
-    .map(placed => shown(db, user, placed, clock))
+    .map(placed => shown(db, accounts, user, placed, clock))
     .sorted_by(viewing => (viewing.date, viewing.instructions.start))
 }
 
-export query one(user: User, db: State, now: Now, id: Text) -> Viewing {
-  shown(db, user, access.viewing(db, user, id, :read), office.time_at(db, now))
+pub fn look_up(db: State, accounts: Members, user: User, now: Moment, id: Str) -> Viewing {
+  shown(db, accounts, user, access.viewing(db, user, id, :read), office.time_at(db, now))
 }
 
-pub fn shown(db: State, user: User, placed: Placed, clock: OfficeTime) -> Viewing {
+pub fn shown(db: State, accounts: Members, user: User, placed: Placed, clock: OfficeTime) -> Viewing {
   (slot, listing) = (placed.slot(), access.home(db, placed.home_id).listing)
+  duty = placed.day.duty(placed.position)
   Viewing {
     id: slot.id,
     home_id: placed.home_id,
@@ -54,7 +65,8 @@ pub fn shown(db: State, user: User, placed: Placed, clock: OfficeTime) -> Viewin
     is_mine: slot.agent_id == user.id,
     is_flagged: db.flags.has((slot.agent_id, slot.id)),
     stage: stage_of(placed, clock),
-    instructions: instructions_for(db, placed.day.duty(placed.position)),
+    instructions: instructions_for(db, duty),
+    absences: absences(accounts, duty, clock.on(placed.date)),
     buyer: access.buyer(db, user, slot.id),
   }
 }
@@ -64,6 +76,19 @@ pub fn stage_of(placed: Placed, clock: OfficeTime) -> Stage {
   if placed.day.give(placed.position).at <= now { return :over }
   if placed.slot().start <= now { return :started }
   if placed.day.is_under_way(placed.position, now) { :under_way } else { :to_come }
+}
+
+pub fn absences(accounts: Members, duty: Duty, now: Int) -> Absences {
+  Absences {
+    agent: now < duty.give.at and is_disabled(accounts, duty.slot.agent_id),
+    giver: awaits_leaver(accounts, duty.slot, duty.collect, now),
+    taker: awaits_leaver(accounts, duty.slot, duty.give, now),
+  }
+}
+
+fn awaits_leaver(accounts: Members, slot: Slot, handover: Handover, now: Int) -> Bool {
+  other = handover.agent_id else return false
+  now < handover.at and other != slot.agent_id and is_disabled(accounts, other)
 }
 
 pub fn instructions_for(db: State, duty: Duty) -> Instructions {

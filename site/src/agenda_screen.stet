@@ -56,13 +56,14 @@ view ViewingCard(viewing: Viewing) {
         <span class="go">"Details" <Icon name={icons.chevron_right}/></span>
       </span>
     </div>
-    <KeySteps plan={viewing.instructions} buyer={viewing.buyer}/>
+    <KeySteps plan={viewing.instructions} buyer={viewing.buyer} absences={viewing.absences}/>
   </article>
 }
 
 pub view Badges(viewing: Viewing) {
   <span class="row end badges">
     if viewing.instructions.is_key_duty { <span class="badge">"Key duty"</span> }
+    if viewing.absences.agent { <span class="badge danger">"Account disabled"</span> }
     if viewing.is_flagged {
       <span class="badge warning">
         if viewing.is_mine { "Changed" } else { "Change not seen yet" }

@@ -63,7 +63,7 @@ view DiaryScreen(edit day: time.Date? = none) at "/diary" in Shell {
   <Movements lanes={@diary.lanes}/>
 }
 
-data Movement { id: Text, time: Text, home: Text, agent: Text, collect: Text, give: Text }
+data Movement { id: Text, time: Text, home: Text, agent: Text, is_agent_absent: Bool, collect: Text, give: Text }
 
 Movement is fields.Fields
 
@@ -74,6 +74,7 @@ fn Movement.new(lane: Lane, visit: Visit) -> Movement {
     time: span_text(plan.start, plan.end),
     home: lane.address,
     agent: if plan.is_key_duty { "{visit.agent} (key duty)" } else { visit.agent },
+    is_agent_absent: visit.is_agent_absent,
     collect: in_short(plan.collect),
     give: in_short(plan.give),
   }
@@ -107,6 +108,8 @@ view Movements(lanes: [Lane]) {
     view cell(row, field) {
       if field == "time" {
         <a class="row-link" href="/viewings/{row.id}">{row.time}</a>
+      } else if field == "agent" and row.is_agent_absent {
+        <span>"{row.agent} " <span class="badge danger">"Account disabled"</span></span>
       } else {
         "{@table.cell_text(row, field)}"
       }

@@ -4,6 +4,7 @@ p { margin: 0; min-width: 0; line-height: 1.35; overflow-wrap: anywhere }
 time { display: block; font-weight: 700; font-variant-numeric: tabular-nums }
 a { position: relative; z-index: 2; display: block; width: fit-content; font-size: .85rem }
 small { display: block; color: var(--muted-foreground); font-size: .85rem }
+.absence { display: block; font-size: .85rem }
 
 .step-icon {
   flex: none; display: grid; place-items: center; width: 2.4rem; height: 2.4rem;

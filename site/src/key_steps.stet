@@ -2,7 +2,7 @@
 import icons { Icon }
 import ../../share/booking { Buyer }
 import ../../share/clock { span_text, time_text }
-import ../../share/instructions { Instructions, Party, Step }
+import ../../share/instructions { Absences, Instructions, Party, Step }
 
 pub fn collect_text(step: Step) -> Text {
   match step.party {
@@ -25,7 +25,7 @@ pub fn give_text(step: Step) -> Text {
   }
 }
 
-pub view KeySteps(plan: Instructions, buyer: Buyer? = none) {
+pub view KeySteps(plan: Instructions, buyer: Buyer? = none, absences: Absences = Absences {}) {
   wait: Int = plan.give.at - plan.end
 
   <ol class="steps">
@@ -34,6 +34,7 @@ pub view KeySteps(plan: Instructions, buyer: Buyer? = none) {
       <p>
         <time>{time_text(plan.collect.at)}</time> " "
         {collect_text(plan.collect)} <PhoneLink step={plan.collect}/>
+        if absences.giver { <AbsenceNote party={plan.collect.party}/> }
       </p>
     </li>
     <li>
@@ -55,6 +56,7 @@ pub view KeySteps(plan: Instructions, buyer: Buyer? = none) {
         " {give_text(plan.give)}"
         if plan.give.party is not :office and wait > 0 { ", after a {wait}-minute wait" }
         <PhoneLink step={plan.give}/>
+        if absences.taker { <AbsenceNote party={plan.give.party}/> }
       </p>
     </li>
   </ol>
@@ -63,6 +65,12 @@ pub view KeySteps(plan: Instructions, buyer: Buyer? = none) {
 pub view PhoneLink(step: Step) {
   if not step.phone.is_blank() {
     <a href="tel:{step.phone.replace(" ", "")}">" {step.phone}"</a>
+  }
+}
+
+view AbsenceNote(party: Party) {
+  if party is :colleague(_, name) {
+    <strong class="absence danger">" {name}'s account is disabled, so they may not come."</strong>
   }
 }
 

@@ -67,7 +67,8 @@ view VisitMarks(visit: Visit, scale: Scale) {
   plan = visit.instructions
   what = if plan.is_key_duty { "key duty" } else { "viewing" }
   unseen = if visit.is_flagged { ", with a change to acknowledge" } else { "" }
-  description = "{visit.agent}'s {span_text(plan.start, plan.end)} {what}{unseen}"
+  absent = if visit.is_agent_absent { " (account disabled)" } else { "" }
+  description = "{visit.agent}'s {span_text(plan.start, plan.end)} {what}{absent}{unseen}"
 
   <div
     class="key-out"
@@ -78,6 +79,7 @@ view VisitMarks(visit: Visit, scale: Scale) {
     class="visit"
     class.mine={visit.is_mine}
     class.duty={plan.is_key_duty}
+    class.absent={visit.is_agent_absent}
     href="/viewings/{visit.id}"
     aria-label={description}
     data-tip={description}
@@ -111,6 +113,7 @@ pub view TimelineLegend() {
     <li><span class="visit mine"></span>"Yours"</li>
     <li><span class="visit"></span>"A colleague's"</li>
     <li><span class="visit duty"></span>"Key duty"</li>
+    <li><span class="visit absent"></span>"Account disabled"</li>
     <li><span class="key-out"></span>"Key out of the office"</li>
     <li><span class="handover"><Icon name={icons.key_round}/></span>"Doorstep handover"</li>
     <li><i class="unseen"></i>"Change not seen yet"</li>

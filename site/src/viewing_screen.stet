@@ -64,7 +64,7 @@ view ViewingScreen(id: Text) at "/viewings/{id}" in Shell {
       </h2>
       <Badges viewing={@viewing}/>
     </div>
-    <KeySteps plan={@plan} buyer={@viewing.buyer}/>
+    <KeySteps plan={@plan} buyer={@viewing.buyer} absences={@viewing.absences}/>
   </div>
   <div class="columns">
     if @viewing.buyer is some(buyer) {

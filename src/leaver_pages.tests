@@ -1,0 +1,69 @@
+// What the screens show of an account that has been disabled.
+import test_tabs { BrowserTab, css }
+import server/scenarios { becomes_true }
+import ./cancelling { call_off, chain }
+import ./flags { flagged }
+import ./leavers { set_disabled }
+import ./main { play }
+import ./team { Team, monday, plans, wait_until }
+
+with scenarios, test_tabs
+
+fn agents_in(diary: BrowserTab) -> List<Text> { diary.texts(css("tbody td:nth-child(3)")) }
+
+test "whoever is due to meet a disabled account is told, until it's enabled" {
+  play(() => {
+    staff = Team()
+    ids = chain(staff)
+    (bos, cys) = (staff.bo.open_tab("/"), staff.cy.open_tab("/"))
+    (diary, as_it_was) = (staff.cy.open_tab("/diary?day=2027-03-02"), cys.screen())
+    set_disabled(staff, "Ann")
+    expect becomes_true(5s, () => bos.count(css(".absence")) == 1)
+    expect bos.texts(css(".steps p"))[0]
+      == "10:30 Get the key from Ann at the door Ann's account is disabled, so they may not come."
+    expect becomes_true(5s, () => agents_in(diary) == ["Ann Account disabled", "Bo", "Cy"])
+    expect diary.attribute(css(".track .absent"), "aria-label")
+      == "Ann's 10:00–10:30 viewing (account disabled)"
+    expect cys.screen() == as_it_was and flagged(staff.bo).is_empty()
+
+    call_off(staff.bo, ids[1])
+    expect plans(staff.bo) == ["(Ann 10:30 > Cy 11:00)"]
+    bos.visit("/viewings/{ids[1]}")
+    expect bos.count(css(".absence")) == 1
+
+    set_disabled(staff, "Ann", false)
+    expect becomes_true(5s, () => bos.count(css(".absence")) == 0)
+    expect becomes_true(5s, () => agents_in(diary) == ["Ann", "Bo (key duty)", "Cy"])
+    expect diary.count(css(".track .absent")) == 0
+  })
+}
+
+test "a disabled account's key duty is marked, on its own screen and on either side of it" {
+  play(() => {
+    staff = Team()
+    ids = chain(staff)
+    call_off(staff.bo, ids[1])
+    set_disabled(staff, "Bo")
+    marked = [copy staff.ann, copy staff.cy].map(agent => {
+      agent.open_tab("/").texts(css(".steps p")).map(it => it.contains("Bo's account is disabled"))
+    })
+
+    expect marked == [[false, false, true], [true, false, false]]
+    expect staff.ann.open_tab("/viewings/{ids[1]}").texts(css(".badges .badge"))
+      == ["Key duty", "Account disabled"]
+  })
+}
+
+test "a handover is marked until its time, and a viewing until the key is passed on" {
+  play(() => {
+    staff = Team()
+    _ = team.reserve(staff.ann, staff.mill, "10:00", monday)
+    _ = team.reserve(staff.bo, staff.mill, "10:30", monday)
+    set_disabled(staff, "Bo")
+    (now, handovers, viewings) =
+      each(("10:29", 1, 1), ("10:30", 0, 1), ("11:19", 0, 1), ("11:20", 0, 0))
+    wait_until(now)
+    expect staff.ann.open_tab("/").count(css(".absence")) == handovers
+    expect staff.cy.open_tab("/diary").count(css(".track .absent")) == viewings
+  })
+}
