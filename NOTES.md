@@ -33,7 +33,7 @@ None.
 - An agent whose key duty is under way, isn't over, and began at the office can say "The key is at the office", and is asked to confirm it. The duty goes, with their flag on it, and they and the home are free at once. Whoever was to get the key from them collects it from the office, and is flagged. If that collection's time has come, it's refused and the duty stands.
 - Key duties that directly follow such a duty lapse with it, since nobody needs them. It's then the next viewing's collection that has to be still to come.
 - A disabled account's viewings and key duties stand until they're given away. Until they're over they're marked in the diary, and a colleague's handover with that account is marked until its time comes. A mark isn't a flag, and enabling the account ends it.
-- A manager's first screen has "Needs attention", from today on, soonest first, and hidden when it's empty. It lists a disabled account's viewings and key duties that aren't over, and each unacknowledged flag that tells an agent who isn't disabled that they're no longer needed. Such a flag is listed until its day ends, with the agent's phone number, under the day and time that they last knew, or else the ones that were taken from them.
+- A manager's first screen has "Needs attention", from today on, soonest first, and hidden when it's empty. It lists a disabled account's viewings and key duties that aren't over, and each unacknowledged flag that tells an agent who isn't disabled that they're no longer needed. Such a flag is listed with the agent's phone number, under the day and time that they last knew, until that day ends. If they knew none, or that day has gone, it's under the ones that were taken from them.
 - If there's time for the key to go through the office, it does, even if the doorstep would do too.
 - A doorstep handover is at the start of the later viewing, so the earlier agent waits. An agent with both viewings keeps the key.
 - Agents travel between homes by way of the office, since those are the only travel times that the app knows.

@@ -119,7 +119,7 @@ fn set_up_users(name: Str) -> Customer {
     staff: [copy manager],  // They may see every user's data.
     staff_only: [
       "/_calls/people/* /_calls/amending/reassign /_calls/office/* except /_calls/office/clock",
-      "/_calls/homes/add /_calls/homes/update /_calls/homes/set_on_market",
+      "/_calls/homes/add /_calls/homes/update /_calls/homes/set_on_market /_calls/attention/list",
     ],
     refused: [(signed_out, "/_calls/account/me")],
     leavers: [(leaver, manager.new_call(Server.people.set_disabled(leaver_id, true)))],

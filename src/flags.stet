@@ -69,6 +69,7 @@ fn raise_all(
     flag_key = (duty.slot.agent_id, duty.slot.id)
     var flag = Flag {
       date: key.0,
+      start: duty.slot.start,
       home_id: key.1,
       was: find(before, duty).map(known => DatedDuty { date: key.0, duty: known }),
       cause,

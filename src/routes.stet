@@ -4,6 +4,7 @@ import server/http
 import ./account
 import ./account_mail
 import ./amending
+import ./attention
 import ./availability
 import ./cancelling
 import ./diary
@@ -28,6 +29,7 @@ pub fn config() -> http.Config {
 pub fn add(edit router: backend.Router) {
   account.add_routes(edit router)
   amending.add_routes(edit router)
+  attention.add_routes(edit router)
   availability.add_routes(edit router)
   cancelling.add_routes(edit router)
   diary.add_routes(edit router)

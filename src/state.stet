@@ -6,6 +6,7 @@ import server/private_rows { Private }
 import server/saved_state
 import server/store
 import ../share/booking { Buyer }
+import ../share/clock { Minute }
 import ../share/listing { Listing }
 import ./buyer_rules { are_buyers_in_place, is_buyer_in_place }
 import ./diary_rules { slots_of }
@@ -50,9 +51,17 @@ pub DayIndexes is store.Indexes<DayKey, KeyDay> {
 
 pub data DatedDuty { date: time.Date, duty: Duty }
 
-// A change that an agent hasn't acknowledged. `date` is the day that was last redrawn for them, and
-// `was` is what they knew before the first such change, if anything.
-pub data Flag { date: time.Date, home_id: Text, was: DatedDuty?, cause: Text, revision: Text }
+// A change that an agent hasn't acknowledged. `date` and `start` are those of the duty that was
+// last redrawn for them, though older flags have no `start`. `was` is what they knew before the
+// first such change, if anything.
+pub data Flag {
+  date: time.Date,
+  start: Minute? = none,
+  home_id: Text,
+  was: DatedDuty?,
+  cause: Text,
+  revision: Text,
+}
 
 pub Flag is store.Row {
   version = 2

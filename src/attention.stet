@@ -1,0 +1,82 @@
+// What a manager has to see to, so that nobody is left waiting or comes for nothing.
+import time
+import server/backend { Now, Staff }
+import ../share/clock { Minute }
+import ./access
+import ./account { name_of, phone_of }
+import ./office { OfficeTime }
+import ./state { State, database }
+import ./viewings { stage_of }
+
+// A disabled account has a viewing or key duty, or an agent hasn't read that they aren't needed.
+pub type Concern = viewing_to_give | duty_to_give | not_told(phone: Text)
+
+// It has nothing about a buyer. `start` is none only for a flag that was saved without a time.
+pub data Entry {
+  concern: Concern,
+  viewing_id: Text,
+  agent_id: Text,
+  agent: Text,
+  address: Text,
+  date: time.Date,
+  start: Minute?,
+}
+
+// From today on, soonest first.
+export query list(_manager: Staff, now: Now) -> List<Entry> {
+  db = database.state()
+  clock = office.time_at(db, now)
+  database.members()
+    .list().items
+    .flat_map(member => if member.disabled {
+      left_behind(db, member.id, clock)
+    } else {
+      not_yet_told(db, member.id, clock.date)
+    })
+    .sorted_by(entry => (entry.date, entry.start else 0))
+}
+
+fn left_behind(db: State, agent_id: Str, clock: OfficeTime) -> List<Entry> {
+  access.viewings_of(db, agent_id, clock.date)
+    .filter(placed => stage_of(placed, clock) is not :over)
+    .map(placed => Entry {
+      concern: if placed.slot().purpose is :viewing { :viewing_to_give } else { :duty_to_give },
+      viewing_id: placed.slot().id,
+      agent_id,
+      agent: name_of(db, agent_id),
+      address: access.home(db, placed.home_id).listing.address,
+      date: placed.date,
+      start: placed.slot().start,
+    })
+}
+
+// An agent would come at the time that they last knew. If there's none, or its day has gone, they
+// may still have seen the one that was taken from them.
+fn not_yet_told(db: State, agent_id: Str, today: time.Date) -> List<Entry> {
+  var entries = List<Entry>()
+  for row in db.flags.all().under(agent_id) {
+    (viewing_id, flag) = (row.key().1, row.value())
+    (date, start) = if flag.was is some(known) and today <= known.date {
+      (known.date, some(known.duty.slot.start))
+    } else {
+      (flag.date, flag.start)
+    }
+
+    if date < today { continue }
+    if access.find_viewing(db, viewing_id) is some(placed) and placed.slot().agent_id == agent_id {
+      continue
+    }
+
+    entries.push(Entry {
+      concern: :not_told(phone_of(db, agent_id)),
+      viewing_id,
+      agent_id,
+      agent: name_of(db, agent_id),
+      address: access.home(db, flag.home_id).listing.address,
+      date,
+      start,
+    })
+  }
+
+  entries
+}
