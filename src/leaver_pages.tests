@@ -1,8 +1,11 @@
 // What the screens show of an account that has been disabled.
+import calls { Edit }
 import test_tabs { BrowserTab, css }
-import server/scenarios { becomes_true }
+import server/scenarios { becomes_true, wait }
+import ./account { Profile }
+import ./amending { give }
 import ./cancelling { call_off, chain }
-import ./flags { flagged }
+import ./flags { acknowledge_all, flagged }
 import ./leavers { set_disabled }
 import ./main { play }
 import ./team { Team, monday, plans, wait_until }
@@ -65,5 +68,43 @@ test "a handover is marked until its time, and a viewing until the key is passed
     wait_until(now)
     expect staff.ann.open_tab("/").count(css(".absence")) == handovers
     expect staff.cy.open_tab("/diary").count(css(".track .absent")) == viewings
+  })
+}
+
+fn entries_in(tab: BrowserTab) -> List<Text> {
+  tab.texts(css(".attention tbody td")).chunks(4).map(cells => cells.join(" | "))
+}
+
+test "a manager's first screen lists what needs attention, and leads to giving a viewing away" {
+  play(() => {
+    staff = Team()
+    _ = staff.bo.send(
+      Server.account.update_profile(
+        Edit.of(Profile { name: "Bo", phone: "" }, Profile { name: "Bo", phone: "07700 900456" })
+      )
+    )
+    _ = team.reserve(staff.ann, staff.mill, "10:00")
+    tab = staff.manager.open_tab("/")
+    expect not tab.is_visible("Needs attention")
+
+    set_disabled(staff, "Ann")
+    give(staff, team.reserve(staff.bo, staff.quay, "15:00", monday), "Cy")
+    expect becomes_true(5s, () => entries_in(tab).size == 2) and tab.is_visible("Needs attention")
+    expect entries_in(tab) == [
+      "Bo | 7 Quay Street | Mon 1 Mar, 15:00 | Ring them 07700 900456 They haven't acknowledged that they're no longer needed.",
+      "Ann | 3 Mill Lane | Tue 2 Mar, 10:00 | Give this viewing away Their account is disabled.",
+    ]
+    expect not tab.screen().contains("Shah")
+    expect not staff.cy.open_tab("/").is_visible("Needs attention")
+
+    acknowledge_all(staff.bo)
+    expect becomes_true(5s, () => entries_in(tab).size == 1)
+    wait(1s)  // A click is dropped just after its target has moved.
+    tab.click("Give this viewing away")
+    tab.click("Give to someone else")
+    tab.type("New agent", "Cy")
+    tab.click("Give it to them")
+    tab.click("My viewings")
+    expect not tab.is_visible("Needs attention")
   })
 }

@@ -2,6 +2,7 @@
 import test_tabs { css }
 import server/scenarios
 import ./cancelling { chain }
+import ./leavers { set_disabled }
 import ./main { play }
 import ./team { Team }
 
@@ -14,6 +15,7 @@ test "every screen fits a phone" {
     _ = chain(staff)
     (id, home) = (team.reserve(staff.manager, staff.mill, "14:00"), "/homes/{staff.mill}")
     _ = team.reserve(staff.ann, staff.mill, "14:30")
+    set_disabled(staff, "Ann")
     tab = staff.manager.open_tab("/")
     tab.resize(360, 740)
     paths: List<Text> = [

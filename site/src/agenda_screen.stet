@@ -1,14 +1,18 @@
-// The first screen: what has changed, and then the user's own viewings from today on.
+// The first screen: what needs a manager's attention, what has changed, and then the user's own
+// viewings from today on.
 import icons { Icon }
+import ../../src/account
 import ../../src/flags
 import ../../src/office
 import ../../src/viewings { Viewing }
+import ./attention_list { NeedsAttention }
 import ./flag_card { FlagCard }
 import ./key_steps { KeySteps }
 import ./shell { Shell }
 import ./wording { day_heading }
 
 view AgendaScreen() at "/" in Shell {
+  live me = await Server.account.me()
   live flags = await Server.flags.mine()
   live viewings = await Server.viewings.mine()
   live clock = await Server.office.clock()
@@ -23,6 +27,7 @@ view AgendaScreen() at "/" in Shell {
     </hgroup>
     <a class="button primary" href="/homes"><Icon name={icons.plus}/>"Reserve a viewing"</a>
   </header>
+  if @me.is_manager { <NeedsAttention/> }
   if not @flags.is_empty() {
     <div class="stack group">
       <h2>"{@flags.size.with_noun("change", "changes")} to acknowledge"</h2>

@@ -33,7 +33,7 @@ pub view KeySteps(plan: Instructions, buyer: Buyer? = none, absences: Absences =
       <PartyIcon party={plan.collect.party}/>
       <p>
         <time>{time_text(plan.collect.at)}</time> " "
-        {collect_text(plan.collect)} <PhoneLink step={plan.collect}/>
+        {collect_text(plan.collect)} <PhoneLink phone={plan.collect.phone}/>
         if absences.giver { <AbsenceNote party={plan.collect.party}/> }
       </p>
     </li>
@@ -55,16 +55,16 @@ pub view KeySteps(plan: Instructions, buyer: Buyer? = none, absences: Absences =
         <time>{time_text(plan.give.at)}</time>
         " {give_text(plan.give)}"
         if plan.give.party is not :office and wait > 0 { ", after a {wait}-minute wait" }
-        <PhoneLink step={plan.give}/>
+        <PhoneLink phone={plan.give.phone}/>
         if absences.taker { <AbsenceNote party={plan.give.party}/> }
       </p>
     </li>
   </ol>
 }
 
-pub view PhoneLink(step: Step) {
-  if not step.phone.is_blank() {
-    <a href="tel:{step.phone.replace(" ", "")}">" {step.phone}"</a>
+pub view PhoneLink(phone: Str) {
+  if not phone.is_blank() {
+    <a href="tel:{phone.replace(" ", "")}">" {phone}"</a>
   }
 }
 

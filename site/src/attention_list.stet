@@ -1,0 +1,58 @@
+// The managers' list of who won't come, and who may come for nothing.
+import fields
+import extra/data_table
+import ../../share/clock { date_text, time_text }
+import ../../src/attention { Entry }
+import ./key_steps { PhoneLink }
+
+data EntryRow { agent: Text, home: Text, when: Text, entry: Entry }
+
+EntryRow is fields.Fields
+
+fn EntryRow.new(entry: Entry) -> EntryRow {
+  day = date_text(entry.date)
+  EntryRow {
+    agent: entry.agent,
+    home: entry.address,
+    when: if entry.start is some(start) { "{day}, {time_text(start)}" } else { day },
+    entry,
+  }
+}
+
+pub view NeedsAttention() {
+  live entries = Server.attention.list()
+  live rows = (@entries else []).map(entry => EntryRow(entry))
+  live columns = [
+    data_table.column("agent", "Agent", sortable: false),
+    data_table.column("home", "Home", sortable: false),
+    data_table.column("when", "When", sortable: false),
+    data_table.column("entry", "What to do", has_data: false),
+  ]
+  live table = data_table.table(@rows, row => "{row.entry.agent_id} {row.entry.viewing_id}", @columns)
+
+  if @rows.is_empty() { return }
+
+  <div class="stack group attention">
+    <h2>"Needs attention"</h2>
+    <data_table.Table table={@table} label="Needs attention">
+      view cell(row, field) {
+        if field == "entry" { <Remedy entry={row.entry}/> } else { "{@table.cell_text(row, field)}" }
+      }
+    </data_table.Table>
+    if @rows.size > 25 { <data_table.Footer table={@table}/> }
+  </div>
+}
+
+view Remedy(entry: Entry) {
+  what = if entry.concern is :duty_to_give { "key duty" } else { "viewing" }
+
+  <div class="two-lines">
+    if entry.concern is :not_told(phone) {
+      <span>"Ring them" <PhoneLink phone={phone}/></span>
+      <small class="muted">" They haven't acknowledged that they're no longer needed."</small>
+    } else {
+      <a href="/viewings/{entry.viewing_id}">"Give this {what} away"</a>
+      <small class="muted">" Their account is disabled."</small>
+    }
+  </div>
+}
