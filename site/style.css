@@ -62,7 +62,7 @@
 
 a.go, .go { display: inline-flex; align-items: center; color: var(--primary-text); font-weight: 500; white-space: nowrap }
 
-main > p.alert { max-width: none }
+main > p.alert, .viewing > p.alert { max-width: none }
 
 .legend { display: flex; flex-wrap: wrap; gap: .25rem 1.25rem; margin: 0; padding: 0; list-style: none; font-size: .85rem; color: var(--muted-foreground) }
 .legend li { display: flex; align-items: center; gap: .4rem; margin: 0 }

@@ -3,8 +3,9 @@ import test_tabs { css }
 import server/scenarios { becomes_true, wait }
 import ./cancelling { call_off, chain }
 import ./flags { flagged }
+import ./homes { relist }
 import ./main { play }
-import ./team { Team, monday }
+import ./team { Team, monday, plans, wait_until }
 
 with scenarios, test_tabs
 
@@ -80,5 +81,48 @@ test "a handover has the colleague's own name and number" {
     expect tab.texts(css(".steps p"))[0]
       == "10:30 Get the key from Ann Lee at the door 07700 900456"
     expect tab.attribute(css(".steps a"), "href") == "tel:07700900456"
+  })
+}
+
+test "a viewing whose day keeps an old travel time has a warning, and no flag" {
+  play(() => {
+    staff = Team()
+    _ = team.reserve(staff.ann, staff.mill, "10:00", monday)
+    ids = [
+      team.reserve(staff.bo, staff.mill, "15:00", monday),
+      team.reserve(staff.bo, staff.mill, "15:00"),
+    ]
+    wait_until("11:00")
+    relist(staff, listing => listing.travel = 60)
+    expect plans(staff.bo) == ["office 14:40 > office 15:50", "office 14:00 > office 16:30"]
+    expect staff.bo.send(Server.flags.mine()).map(it => it.mark.viewing_id) == [copy ids[1]]
+
+    warning = "These times allow 20 minutes for travel, but the home is now 60 minutes from the office. It was too late to replan this day."
+    tab = staff.bo.open_tab("/")
+    expect tab.texts(css(".viewing:not(.flagged) .alert")) == [Text(warning)]
+    expect tab.count(css(".alert")) == 1
+    for i, id in ids {
+      tab.visit("/viewings/{id}")
+      expect tab.is_visible(warning) == (i == 0)
+    }
+
+    expect staff.ann.open_tab("/").count(css(".alert")) == 0
+  })
+}
+
+test "the warning lasts until the viewing starts, and only while the travel times differ" {
+  play(() => {
+    staff = Team()
+    _ = team.reserve(staff.ann, staff.mill, "10:00", monday)
+    wait_until("09:45")
+    relist(staff, listing => listing.travel = 60)
+    (travel, now, warnings) = each((5, "09:59", 1), (5, "10:00", 0), (20, "09:59", 0))
+    relist(staff, listing => {
+      listing.travel = travel
+      listing.longest_wait = 5
+    })
+
+    wait_until(now)
+    expect staff.ann.open_tab("/").count(css(".alert")) == warnings
   })
 }

@@ -14,7 +14,12 @@ import ./state { State, database }
 // passed on.
 pub type Stage = to_come | under_way | started | over
 
-// `buyer` is none for a key duty, and for someone who may not see it.
+// A day that it was too late to replan allows `planned` minutes, though its home is now `actual`
+// away.
+pub data OldTravel { planned: Int, actual: Int }
+
+// `buyer` is none for a key duty, and for someone who may not see it. `old_travel` is none once the
+// viewing has started.
 pub data Viewing {
   key id: Text,
   home_id: Text,
@@ -28,6 +33,7 @@ pub data Viewing {
   stage: Stage,
   instructions: Instructions,
   absences: Absences,
+  old_travel: OldTravel?,
   buyer: Buyer?,
 }
 
@@ -53,7 +59,8 @@ pub fn look_up(db: State, accounts: Members, user: User, now: Moment, id: Str) -
 
 pub fn shown(db: State, accounts: Members, user: User, placed: Placed, clock: OfficeTime) -> Viewing {
   (slot, listing) = (placed.slot(), access.home(db, placed.home_id).listing)
-  duty = placed.day.duty(placed.position)
+  (duty, now) = (placed.day.duty(placed.position), clock.on(placed.date))
+  travel = OldTravel { planned: placed.day.terms.travel, actual: listing.travel }
   Viewing {
     id: slot.id,
     home_id: placed.home_id,
@@ -66,7 +73,8 @@ pub fn shown(db: State, accounts: Members, user: User, placed: Placed, clock: Of
     is_flagged: db.flags.has((slot.agent_id, slot.id)),
     stage: stage_of(placed, clock),
     instructions: instructions_for(db, duty),
-    absences: absences(accounts, duty, clock.on(placed.date)),
+    absences: absences(accounts, duty, now),
+    old_travel: if travel.planned != travel.actual and now < slot.start { travel } else { none },
     buyer: access.buyer(db, user, slot.id),
   }
 }

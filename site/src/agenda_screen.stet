@@ -62,7 +62,16 @@ view ViewingCard(viewing: Viewing) {
       </span>
     </div>
     <KeySteps plan={viewing.instructions} buyer={viewing.buyer} absences={viewing.absences}/>
+    <TravelWarning viewing={viewing}/>
   </article>
+}
+
+pub view TravelWarning(viewing: Viewing) {
+  travel = viewing.old_travel else return
+
+  <p class="alert warning">
+    "These times allow {travel.planned.with_noun("minute", "minutes")} for travel, but the home is now {travel.actual.with_noun("minute", "minutes")} from the office. It was too late to replan this day."
+  </p>
 }
 
 pub view Badges(viewing: Viewing) {

@@ -11,7 +11,7 @@ import ../../src/flags
 import ../../src/homes
 import ../../src/releasing
 import ../../src/viewings
-import ./agenda_screen { Badges }
+import ./agenda_screen { Badges, TravelWarning }
 import ./flag_card { FlagCard }
 import ./key_steps { KeySteps }
 import ./shell { Shell }
@@ -65,6 +65,7 @@ view ViewingScreen(id: Text) at "/viewings/{id}" in Shell {
       <Badges viewing={@viewing}/>
     </div>
     <KeySteps plan={@plan} buyer={@viewing.buyer} absences={@viewing.absences}/>
+    <TravelWarning viewing={@viewing}/>
   </div>
   <div class="columns">
     if @viewing.buyer is some(buyer) {
