@@ -120,13 +120,17 @@ test "an agent says that the key is at the office, after being asked, and nobody
   play(() => {
     staff = Team()
     id = team.reserve(staff.ann, staff.mill, "10:00", monday)
-    expect not staff.ann.open_tab("/viewings/{id}").is_visible(key_is_in)
-    cancel_late(staff, id)
+    team.wait_until("09:41")
+    tab = staff.ann.open_tab("/viewings/{id}")
+    expect not tab.is_visible(key_is_in)
+    tab.click("Cancel viewing")
+    expect tab.has_text(css("dialog"), "If the key is at the office, open that duty and say so.")
+    tab.click("Yes, cancel it")
     for other in [copy staff.bo, copy staff.manager] {
       expect not other.open_tab("/viewings/{id}").is_visible(key_is_in)
     }
 
-    tab = staff.ann.open_tab("/viewings/{id}")
+    tab.click("3 Mill Lane")
     tab.click(key_is_in)
     tab.click("Not yet")
     expect plans(staff.ann).size == 1

@@ -31,7 +31,7 @@
 .visit.mine { background: var(--primary); color: var(--primary-foreground); box-shadow: inset 0 0 0 1px var(--card) }
 .visit.duty { border: 1px dashed var(--brass); background: var(--brass-wash); color: var(--brass) }
 .visit.absent {
-  border-color: var(--destructive); color: var(--destructive); text-decoration: line-through;
+  border: 2px solid var(--destructive); color: var(--destructive);
   background: color-mix(in oklab, var(--destructive) 12%, var(--card));
 }
 .key-out { top: calc(50% + .9rem); height: 4px; background: var(--brass-line) }

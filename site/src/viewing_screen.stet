@@ -44,7 +44,7 @@ view ViewingScreen(id: Text) at "/viewings/{id}" in Shell {
       if @allowed.may_move {
         <a class="button" href="/viewings/{id}/move"><Icon name={icons.calendar_clock}/>"Move"</a>
       }
-      if @cancellation is some(offer) { <CancelButton offer={offer}/> }
+      if @cancellation is some(offer) { <CancelButton offer={offer} begins_at_office={@plan.collect.party is :office}/> }
       if @allowed.may_release { <ReleaseButton id={id}/> }
     </div>
   </header>
@@ -80,9 +80,11 @@ view ViewingScreen(id: Text) at "/viewings/{id}" in Shell {
   }
 }
 
-view CancelButton(offer: Cancellation) {
+view CancelButton(offer: Cancellation, begins_at_office: Bool) {
   live decision = calls.deciding_on(offer)
-  live consequence = if offer.leaves_key_duty {
+  live consequence = if offer.leaves_key_duty and begins_at_office {
+    "The visit will be cancelled, but you were already due to collect the key, so you'll keep a key duty. If the key is at the office, open that duty and say so."
+  } else if offer.leaves_key_duty {
     "The visit will be cancelled, but the key can't do without you. You'll keep a key duty, to take it and pass it on at the same times, for as long as it's needed."
   } else {
     "The key is released, and anyone whose handover changes will see it flagged."
