@@ -4,6 +4,7 @@ import server/backend { Now, User }
 import server/members { Members }
 import server/private_rows { Private }
 import ../share/booking { Buyer }
+import ./access
 import ./roles { Role }
 import ./state { SavedBuyer, State }
 import ./viewings { Viewing }
@@ -40,6 +41,7 @@ pub fn buyer_changes_no_reply(
 
   before = outcome(() => reply_to(db, accounts, user, now, asked))
   db.buyers.put(viewing_id, Private(owner, SavedBuyer { details }))
+  prove every id: Text { identical(access.buyer(db, user, id), access.buyer(old db, user, id)) }
   after = outcome(() => reply_to(db, accounts, user, now, asked))
   proof_only(identical(before, after))
 }
