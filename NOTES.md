@@ -1,7 +1,10 @@
 # Notes
 
 ## Open questions
-None.
+Each has the answer that the app gives today.
+
+1. **What if the key is at the office, and the next person was only to mind it?** Their key duty lapses and they're flagged, even if it was under way, since nobody needs it. So it's the next viewing's collection that has to be still to come. The alternative is to send them to collect the key, and refuse if it's too late for that.
+2. **Does a key duty warn of an old travel time?** Yes, as a viewing does, since a colleague may be waiting for its agent. The alternative is to warn of viewings alone.
 
 ## Rules that always hold
 ### Who may do what
@@ -31,8 +34,7 @@ None.
 - The manager says, for each home, how long an agent may be kept waiting at its door: up to 15 minutes, which is also the default.
 - If a cancellation would strand the key, the visit is cancelled and its agent keeps a *key duty*: they still take the key and pass it on, at the same times. The duty lapses by itself once nobody needs it.
 - An agent whose key duty is under way, isn't over, and began at the office can say "The key is at the office", and is asked to confirm it. The duty goes, with their flag on it, and they and the home are free at once. Whoever was to get the key from them collects it from the office, and is flagged. If that collection's time has come, it's refused and the duty stands.
-- Key duties that directly follow such a duty lapse with it, since nobody needs them. It's then the next viewing's collection that has to be still to come.
-- A disabled account's viewings and key duties stand until they're given away. Until they're over they're marked in the diary, and a colleague's handover with that account is marked until its time comes. A mark isn't a flag, and enabling the account ends it.
+- A disabled account's viewings and key duties stand until they're given away, which can't be done once they're under way. Until they're over they're marked in the diary, and a colleague's handover with that account is marked until its time comes. A mark isn't a flag, and enabling the account ends it.
 - A manager's first screen has "Needs attention", from today on, soonest first, and hidden when it's empty. It lists a disabled account's viewings and key duties that aren't over, and each unacknowledged flag that tells an agent who isn't disabled that they're no longer needed. Such a flag is listed with the agent's phone number, under the day and time that they last knew, until that day ends. If they knew none, or that day has gone, it's under the ones that were taken from them.
 - If there's time for the key to go through the office, it does, even if the doorstep would do too.
 - A doorstep handover is at the start of the later viewing, so the earlier agent waits. An agent with both viewings keeps the key.
@@ -49,7 +51,7 @@ None.
 - A change to one of my viewings is flagged even if I caused it, by reserving or cancelling another. It shows how my instructions differ from what I last knew, including the day. A flag stays even if the change is undone, and acknowledging it is refused if there's been a newer change.
 - Everyone can see that a viewing's present agent hasn't yet acknowledged a change to it. Moving a viewing to a different time, or cancelling it, clears my own flag on it, unless I'm left with a key duty.
 - A change to a home's hours, travel time or wait is refused if a viewing that's still to come wouldn't fit. A day on which the key has already left, or would have had to, keeps its old travel time and wait, and needn't suit the new ones. The home's screen then says so. An edit that changes neither of those redraws nothing.
-- While a home's travel time differs from a day's, each viewing or key duty there that hasn't started has a warning with both figures, in My viewings and on its own screen. That isn't a flag.
+- While a home's travel time differs from a day's, each viewing or key duty there that hasn't started has a warning with both figures, in its agent's My viewings, and on its own screen for anyone who opens it. That isn't a flag.
 - Taking a home off the market stops new viewings and moves. Those already reserved stand until their agents cancel them.
 - A home can't be given the address and area of another. Case, spacing, commas, full stops and apostrophes don't count as differences.
 - All times are on the office's clock, which is London's until a manager changes it. A change that moves the clock is refused if there are viewings today, by the old clock or the new. Prices are in pounds.

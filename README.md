@@ -2,7 +2,7 @@
 
 An estate agency's viewing diary that reserves each home's only key along with the visit. A manager lists the homes and invites the team. Agents pick from the times that the key allows, and are told where to get it and whom to give it to. When a colleague's change redraws those instructions, it's flagged until they acknowledge it.
 
-If cancelling a viewing would strand the key between two others, the visit is cancelled but its agent keeps a *key duty*. [NOTES.md](NOTES.md) explains that choice, and has all the rules.
+If cancelling a viewing would strand the key between two others, the visit is cancelled but its agent keeps a *key duty*. An agent who cancels after they were due to collect the key keeps one too, until they say that the key is at the office. A manager's first screen lists what needs attention: the viewings of someone who has left, and agents who haven't read that they're no longer needed. [NOTES.md](NOTES.md) has all the rules.
 
 ## Starting it
 
@@ -19,20 +19,24 @@ Open http://127.0.0.1:8081 and sign in as that manager. List a home under Homes,
 - Between one viewing or key duty and the next, there's time for the office or a short enough wait at the door. That's checked whenever a day is made, and the check is proved to mean this.
 - Each agent has the key for all of their viewing, with the day's travel time to carry it, and no two have it at once. That's an old travel time if it was too late to replan the day.
 - Two agents who hand over are given each other and the same minute. Otherwise the key is back at the office before it's fetched, and it starts and ends the day there.
+- Two viewings with another between them are never near enough for the doorstep, so taking one out makes no new handover there.
 - Any change to an agent's times, or to whom they meet, shows in the instructions that the page is sent (src/viewings.stet).
 
 **Proved** of the functions that replan a day (src/replanning.stet):
 - Reserving, moving, cancelling or giving away one viewing does just that, and leaves the day's other viewings as they were. A new travel time or wait keeps them all.
 - Working out the day after a cancellation never fails, and keeps nobody out for longer. That the server then saves it is only tested.
+- Ending a key duty because the key is at the office removes it, keeps every viewing, and keeps nobody out for longer. It fails just if a later viewing's agent would have had to collect the key already. Which duties it may be said of is only tested, beyond what the rule about the past allows.
 
 **Proved** for every mutation, and also checked on every save (src/state.stet):
 - Only its agent reserves, moves or cancels a viewing, and only a manager gives it away.
 - Anyone whose handover changes gets a new flag, unless their own change added, altered or removed that same viewing or key duty. That they're flagged when their own change makes their key duty lapse is only tested.
 - A flag is only written when its handover changes, and only its agent can remove it. A later change leaves the old instructions in it as they were. That those are the right ones, what the flag says, and that it stays until its agent acknowledges it or moves or cancels the viewing, are only tested.
-- No handover whose time has come is redrawn, and none is put in the past. That rests on a test that's made each time a day is replanned, which is proved to be enough. Reading the office's clock is only tested.
+- No reservation or move gives a viewing a new time at which it gets the key from a disabled account at the door, or hands it to one. That takes the accounts library's word for who is disabled.
+- A viewing or key duty is given only to someone who has time to come from the office, by that day's travel time, or who has the key at that door.
+- No handover is put in the past. None whose time has come is redrawn, except that an agent can remove their own key duty if it began at the office and isn't over. That rests on a test that's made each time a day is replanned, which is proved to be enough. Reading the office's clock is only tested.
 - A viewing is reserved only at a home that's on the market, within its hours. Finding a date's hours is only tested.
 - A day is planned with its home's travel time and wait. When a manager changes those, each day from today on gets them, unless the key has left or would have had to. New hours have to hold every viewing that's still to come. That the store's walk from today finds every such day is only tested.
-- No agent is needed for two homes at once, counting travel and any wait at the door. Nothing makes sure that there's time to reach a doorstep handover which is arranged at the last minute.
+- No agent is needed for two homes at once, counting travel and any wait at the door. An agent who reserves or moves to a doorstep handover at the last minute is trusted to get there.
 - A buyer is saved for each viewing, under its present agent, and for nothing else, so a cancellation removes them. An agent can't change another's buyer. That the details are unaltered when a manager gives a viewing away is only tested.
 - Only a manager changes a home, the time zone or someone else's name. Nobody sets another's phone number.
 
@@ -50,7 +54,7 @@ Those proofs stop at four places:
 - A change of time zone skips or replays no handover.
 - A day is only saved for a home that's listed.
 
-**Only tested:** that key duties lapse, that a viewing which is under way can't be moved or given away, the limit of 90 days, that no home is listed twice under the same words, that a cancelled buyer leaves the disk, signing in, and everything on the page. The tests include lost replies, crashes, three agents racing against a plain model of the rules (src/races.tests), and a random morning in which each key is followed by the agents' instructions alone (src/busy_day.tests).
+**Only tested:** that key duties lapse, that a viewing which is under way can't be moved or given away, the marks on a disabled account's viewings, what's in "Needs attention" and who gets it, the warning of an old travel time, the limit of 90 days, that no home is listed twice under the same words, that a cancelled buyer leaves the disk, signing in, and everything on the page. The tests include lost replies, crashes, three agents racing against a plain model of the rules (src/races.tests), and random mornings in which each key is followed by the agents' instructions alone (src/busy_day.tests).
 
 The app knows where each key should be, and not where it is. Flags show in the app, and aren't mailed.
 
