@@ -111,7 +111,10 @@ pub fn Planner.without_viewing(self, db: State, id: Str) -> KeyDay {
 pub fn Planner.with_agent(self, db: State, id: Str, agent_id: Str) -> KeyDay {
   claim if succeeds { @keeps_the_rest(result, id) }
   claim if succeeds { result == @day or outings.has_no_clash(result, @elsewhere) }
-  claim if succeeds { diary_rules.new_agents_can_get_there(@day.slots, result, @now.on(@date)) }
+  claim if succeeds {
+    diary_rules.new_agents_can_get_there(@day.slots, result, @now.on(@date))
+  }
+
   claim if succeeds and @day.position(id) is some(i) {
     given = Slot { ..@day.slots[i], agent_id }
     (given.purpose is :key_duty or result.slots.has(given))
@@ -123,6 +126,14 @@ pub fn Planner.with_agent(self, db: State, id: Str, agent_id: Str) -> KeyDay {
   if @day.slots[position].agent_id == agent_id { return @day }
   day = replanning.reassign(@day, position, agent_id, @now.on(@date)) catch conflict {
     fail calls.invalid(@explain(db, conflict, id, @day.terms))
+  }
+
+  // No two slots start together, so the old agent's has gone.
+  prove every j in 0..@day.slots.size {
+    j == position or @day.slots[j] != @day.slots[position]
+  } by {
+    if j < position { key_day.slots_are_in_order(@day, j, position) }
+    if position < j { key_day.slots_are_in_order(@day, position, j) }
   }
 
   @check_can_get_there(db, day, id)
