@@ -10,6 +10,6 @@ pub data Step { at: Minute, party: Party, phone: Text = "" }
 
 pub data Instructions { start: Minute, end: Minute, is_key_duty: Bool, collect: Step, give: Step }
 
-// Who is still expected, but has a disabled account: the viewing's agent, the colleague they get the
-// key from, or the one they give it to. It's kept out of Instructions, since it's no change to them.
+// Who is still expected, but has a disabled account: the viewing's agent, the colleague they get
+// the key from, or the one they give it to. It's not in Instructions, which a flag compares.
 pub data Absences { agent: Bool = false, giver: Bool = false, taker: Bool = false }

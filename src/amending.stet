@@ -20,7 +20,13 @@ import ./state { SavedBuyer, State }
 
 // Once it's too late to come from the office, a viewing can only be given to `only_agent_id`, who
 // has the key at its door.
-pub data Allowed { may_move: Bool, may_reassign: Bool, only_agent_id: Text?, may_edit_buyer: Bool, may_release: Bool }
+pub data Allowed {
+  may_move: Bool,
+  may_reassign: Bool,
+  only_agent_id: Text?,
+  may_edit_buyer: Bool,
+  may_release: Bool,
+}
 
 export query allowed(user: User, db: State, now: Now, id: Text) -> Allowed {
   (placed, clock) = (access.viewing(db, user, id, :read), office.time_at(db, now))

@@ -95,7 +95,9 @@ fn openings(
   length: Length,
 ) -> Openings {
   var found = Openings {
-    lane: diary.lane(db, accounts, planner.user_id, home_id, planner.home, planner.date, planner.now),
+    lane: diary.lane(
+      db, accounts, planner.user_id, home_id, planner.home, planner.date, planner.now,
+    ),
     date: planner.date,
     length,
     now: planner.now,

@@ -53,7 +53,9 @@ pub fn meets_no_leaver(duty: Duty, accounts: Members) -> Bool {
 // Whoever is given a slot has time to get to it from the office, or has the key at its door.
 pub fn new_agents_can_get_there(before: [Slot], saved: KeyDay?, now: Int) -> Bool {
   day = saved else return true
-  every i, slot in day.slots { not has_new_agent(slot, before) or can_get_there(day, i, now) }
+  every i, slot in day.slots {
+    not has_new_agent(slot, before) or can_get_there(day, i, now)
+  }
 }
 
 fn has_new_agent(slot: Slot, before: [Slot]) -> Bool {

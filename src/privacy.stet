@@ -41,7 +41,10 @@ pub fn buyer_changes_no_reply(
 
   before = outcome(() => reply_to(db, accounts, user, now, asked))
   db.buyers.put(viewing_id, Private(owner, SavedBuyer { details }))
-  prove every id: Text { identical(access.buyer(db, user, id), access.buyer(old db, user, id)) }
+  prove every id: Text {
+    identical(access.buyer(db, user, id), access.buyer(old db, user, id))
+  }
+
   after = outcome(() => reply_to(db, accounts, user, now, asked))
   proof_only(identical(before, after))
 }

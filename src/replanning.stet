@@ -169,7 +169,10 @@ pub fn release(day: KeyDay, i: Size, now: Int) -> KeyDay fails MissedCollection 
     day.slots[j].purpose is :viewing and day.slots[j].start - day.terms.travel <= now
   }
 
-  claim if succeeds { result.terms == day.terms and is_past_kept_before(day, result, i, now) }
+  claim if succeeds {
+    result.terms == day.terms and is_past_kept_before(day, result, i, now)
+  }
+
   claim if succeeds { has_same_viewings(day, result) }
   claim if succeeds {
     every slot in result.slots { is_another(slot, day, i) }
@@ -181,7 +184,8 @@ pub fn release(day: KeyDay, i: Size, now: Int) -> KeyDay fails MissedCollection 
 
   var next = i + 1
   while next < day.slots.size and day.slots[next].purpose is :key_duty {
-    invariant i < next <= day.slots.size and (every j in i..next { day.slots[j].purpose is :key_duty })
+    invariant i < next <= day.slots.size
+      and (every j in i..next { day.slots[j].purpose is :key_duty })
 
     next += 1
   }
@@ -201,7 +205,9 @@ pub fn release(day: KeyDay, i: Size, now: Int) -> KeyDay fails MissedCollection 
   // The key had time for the office before this duty, so it has with the duty gone.
   prove if 0 < i and next < day.slots.size {
     day.terms.route(day.slots[i - 1], day.slots[next]) == :office
-  } by { key_day.slots_are_in_order(day, i, next) }
+  } by {
+    key_day.slots_are_in_order(day, i, next)
+  }
 
   KeyDay { terms: day.terms, slots: day.slots[..i] + day.slots[next..] }
 }

@@ -57,7 +57,13 @@ pub fn look_up(db: State, accounts: Members, user: User, now: Moment, id: Str) -
   shown(db, accounts, user, access.viewing(db, user, id, :read), office.time_at(db, now))
 }
 
-pub fn shown(db: State, accounts: Members, user: User, placed: Placed, clock: OfficeTime) -> Viewing {
+pub fn shown(
+  db: State,
+  accounts: Members,
+  user: User,
+  placed: Placed,
+  clock: OfficeTime,
+) -> Viewing {
   (slot, listing) = (placed.slot(), access.home(db, placed.home_id).listing)
   (duty, now) = (placed.day.duty(placed.position), clock.on(placed.date))
   travel = OldTravel { planned: placed.day.terms.travel, actual: listing.travel }

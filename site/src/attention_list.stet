@@ -28,7 +28,8 @@ pub view NeedsAttention() {
     data_table.column("when", "When", sortable: false),
     data_table.column("entry", "What to do", has_data: false),
   ]
-  live table = data_table.table(@rows, row => "{row.entry.agent_id} {row.entry.viewing_id}", @columns)
+  live table =
+    data_table.table(@rows, row => "{row.entry.agent_id} {row.entry.viewing_id}", @columns)
 
   if @rows.is_empty() { return }
 
@@ -36,7 +37,11 @@ pub view NeedsAttention() {
     <h2>"Needs attention"</h2>
     <data_table.Table table={@table} label="Needs attention">
       view cell(row, field) {
-        if field == "entry" { <Remedy entry={row.entry}/> } else { "{@table.cell_text(row, field)}" }
+        if field == "entry" {
+          <Remedy entry={row.entry}/>
+        } else {
+          "{@table.cell_text(row, field)}"
+        }
       }
     </data_table.Table>
     if @rows.size > 25 { <data_table.Footer table={@table}/> }

@@ -63,7 +63,15 @@ view DiaryScreen(edit day: time.Date? = none) at "/diary" in Shell {
   <Movements lanes={@diary.lanes}/>
 }
 
-data Movement { id: Text, time: Text, home: Text, agent: Text, is_agent_absent: Bool, collect: Text, give: Text }
+data Movement {
+  id: Text,
+  time: Text,
+  home: Text,
+  agent: Text,
+  is_agent_absent: Bool,
+  collect: Text,
+  give: Text,
+}
 
 Movement is fields.Fields
 

@@ -70,7 +70,9 @@ view StepChange(was: Step, now: Step, words: fn(Step) -> Text) {
   <p><del>"{time_text(was.at)} {words(was)}"</del></p>
   <p class="news">
     "{time_text(now.at)} {words(now)}"
-    if is_namesake { " (someone else of that name)" <PhoneLink phone={now.phone}/> }
+    if is_namesake {
+      " (someone else of that name)" <PhoneLink phone={now.phone}/>
+    }
   </p>
 }
 

@@ -44,7 +44,9 @@ view ViewingScreen(id: Text) at "/viewings/{id}" in Shell {
       if @allowed.may_move {
         <a class="button" href="/viewings/{id}/move"><Icon name={icons.calendar_clock}/>"Move"</a>
       }
-      if @cancellation is some(offer) { <CancelButton offer={offer} begins_at_office={@plan.collect.party is :office}/> }
+      if @cancellation is some(offer) {
+        <CancelButton offer={offer} begins_at_office={@plan.collect.party is :office}/>
+      }
       if @allowed.may_release { <ReleaseButton id={id}/> }
     </div>
   </header>
@@ -54,7 +56,9 @@ view ViewingScreen(id: Text) at "/viewings/{id}" in Shell {
   if @plan.is_key_duty {
     <p class="alert">
       "The visit is cancelled, but the key still has to pass through these hands. Until this duty is under way, it ends by itself if a change to the day lets the key do without it, as when someone reserves this time. A manager can also give it to someone else."
-      if @allowed.may_release { " If the key never left the office, or you've brought it back, say so above to end this duty." }
+      if @allowed.may_release {
+        " If the key never left the office, or you've brought it back, say so above to end this duty."
+      }
     </p>
   }
   <div class="card stack viewing">
@@ -76,7 +80,11 @@ view ViewingScreen(id: Text) at "/viewings/{id}" in Shell {
     }
   </div>
   if @is_reassigning {
-    <ReassignDialog viewing={@viewing} only_agent_id={@allowed.only_agent_id} on.close={@is_reassigning = false}/>
+    <ReassignDialog
+      viewing={@viewing}
+      only_agent_id={@allowed.only_agent_id}
+      on.close={@is_reassigning = false}
+    />
   }
 }
 
