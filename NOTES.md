@@ -3,8 +3,8 @@
 ## Open questions
 Each has the answer that the app gives today.
 
-1. **What if the key is at the office, and the next person was only to mind it?** Their key duty lapses and they're flagged, even if it was under way, since nobody needs it. So it's the next viewing's collection that has to be still to come. The alternative is to send them to collect the key, and refuse if it's too late for that.
-2. **Does a key duty warn of an old travel time?** Yes, as a viewing does, since a colleague may be waiting for its agent. The alternative is to warn of viewings alone.
+1. **What if a drive would start a viewing off a five-minute mark?** The round is refused, naming the home, since each viewing follows the usual rules. So the page offers drives in fives. The alternative is to take any drive, and start the viewing at the next mark.
+2. **Which travel time does a round use on a day that it was too late to replan?** That day's old one, for its drives as well as its leaving and return, as an ordinary viewing does. Its viewing there has the usual warning. The alternative is to hold a new round's drives to the new time too.
 
 ## Rules that always hold
 ### Who may do what
@@ -24,21 +24,28 @@ Each has the answer that the app gives today.
 - I can always cancel my viewing before it starts, and that cancels nobody else's.
 - Nobody is told to do something at a time that has passed, and no handover is redrawn once its time has come, except a key duty's collection from the office that its own agent undoes.
 
+### Rounds
+- A round is reserved, moved or given away whole, or not at all.
+- While a round has a key, nobody else is told to collect it or to hand it over, and the agent has time to get from each door to the next.
+- A round's keys all leave the office together and come back together. None is handed over at a door, even to the same agent.
+- From the minute that a round leaves, its leaving and return never change.
+- I can always cancel a viewing on my round before it starts, and that never keeps anyone, or any key, out for longer.
+
 ### The diary
 - A viewing is reserved only at a home that's on the market, within its viewing hours.
 - No reservation or move arranges a doorstep handover with a disabled account.
-- No agent is needed for two homes at once, counting travel and any wait at the door.
+- No agent is needed for two homes at once, counting travel and any wait at the door. From a round's leaving to its return, its agent is needed for nothing else.
 - If where I get the key, whom I give it to, or when, changes, it's flagged until I acknowledge it. Nobody can acknowledge it for me, and my flag is only rewritten by another change to that handover.
 
 ## Other rules
 - The manager says, for each home, how long an agent may be kept waiting at its door: up to 15 minutes, which is also the default.
 - If a cancellation would strand the key, the visit is cancelled and its agent keeps a *key duty*: they still take the key and pass it on, at the same times. The duty lapses by itself once nobody needs it.
-- An agent whose key duty is under way, isn't over, and began at the office can say "The key is at the office", and is asked to confirm it. The duty goes, with their flag on it, and they and the home are free at once. Whoever was to get the key from them collects it from the office, and is flagged. If that collection's time has come, it's refused and the duty stands.
+- An agent whose key duty is under way, isn't over, and began at the office can say "The key is at the office", and is asked to confirm it. The duty goes, with their flag on it, and they and the home are free at once. Whoever was to get the key from them collects it from the office, and is flagged. If they were only to mind it, their duty lapses too, even if it was under way, and the next viewing's agent collects it. If that collection's time has come, it's refused and the duty stands.
 - A disabled account's viewings and key duties stand until they're given away, which can't be done once they're under way. Until they're over they're marked in the diary, and a colleague's handover with that account is marked until its time comes. A mark isn't a flag, and enabling the account ends it.
-- A manager's first screen has "Needs attention", from today on, soonest first, and hidden when it's empty. It lists a disabled account's viewings and key duties that aren't over, and each unacknowledged flag that tells an agent who isn't disabled that they're no longer needed. Such a flag is listed with the agent's phone number, under the day and time that they last knew, until that day ends. If they knew none, or that day has gone, it's under the ones that were taken from them.
+- A manager's first screen has "Needs attention", from today on, soonest first, and hidden when it's empty. It lists a disabled account's viewings and key duties that aren't over, saying of each whether it's too late to give it to anyone who can sign in, and each unacknowledged flag that tells an agent who isn't disabled that they're no longer needed. Such a flag is listed with the agent's phone number, under the day and time that they last knew, until that day ends. If they knew none, or that day has gone, it's under the ones that were taken from them.
 - If there's time for the key to go through the office, it does, even if the doorstep would do too.
 - A doorstep handover is at the start of the later viewing, so the earlier agent waits. An agent with both viewings keeps the key.
-- Agents travel between homes by way of the office, since those are the only travel times that the app knows.
+- Except on a round, agents travel between homes by way of the office, since those are the only travel times that the app knows.
 - A viewing starts on a five-minute mark, lasts from 20 minutes to 2 hours, and is at most 90 days ahead.
 - Viewing hours are one stretch for each day of the week, between 06:00 and 22:00. A home is 1 to 120 minutes from the office.
 - A viewing is *under way* from when its agent is due to collect the key, or from when the colleague who hands it over starts waiting. It then can't be moved or given to someone else, and cancelling it leaves a key duty.
@@ -55,3 +62,13 @@ Each has the answer that the app gives today.
 - Taking a home off the market stops new viewings and moves. Those already reserved stand until their agents cancel them.
 - A home can't be given the address and area of another. Case, spacing, commas, full stops and apostrophes don't count as differences.
 - All times are on the office's clock, which is London's until a manager changes it. A change that moves the clock is refused if there are viewings today, by the old clock or the new. Prices are in pounds.
+
+### On a round
+- A round has two to six different homes, in the order that its agent chose. A drive between two of them is 5 to 60 minutes, and no less than the difference between their travel times. Each viewing follows the usual rules, and a refusal names the home that's in the way.
+- It leaves at its first viewing's start, less that home's travel time, and is back at its last viewing's end, plus that home's. A key may be returned just as it leaves, or collected just as it's back.
+- Its buyer is entered once, and an edit on any of its viewings changes them all. Cancelling one erases only that viewing's copy.
+- Its agent can cancel any viewing that hasn't started, or all of those at once, and the others keep their times. Before it leaves, that frees the key, and its leaving and return are worked out afresh. If one viewing remains, it becomes an ordinary one.
+- Cancelling a viewing in the middle leaves one longer gap, which then counts as the drive, even if it's over 60 minutes. The other viewings aren't flagged, since their times and keys are as they were.
+- From the minute it leaves, all its viewings are under way. Cancelling one leaves a key duty, to keep the key and skip that home, until the round is back or its agent says that the key is at the office. What's left is still a round, even with one home, and its agent is free once nothing remains.
+- Until it leaves, its agent can move it, keeping its order, lengths and gaps, and a manager can give it away. One of its viewings can't be moved or given away alone.
+- A new travel time redraws its keys at all its homes, and is refused if it would no longer fit or a drive would be too short. It's left as it was if it's too late to replan that home's day, as it is once the round has left.
