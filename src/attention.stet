@@ -1,15 +1,20 @@
 // What a manager has to see to, so that nobody is left waiting or comes for nothing.
 import time
 import server/backend { Now, Staff }
+import server/members { Members }
 import ../share/clock { Minute }
-import ./access
+import ./access { Placed }
 import ./account { name_of, phone_of }
 import ./office { OfficeTime }
 import ./state { State, database }
-import ./viewings { stage_of }
+import ./viewings { can_be_given_away, stage_of }
 
 // A disabled account has a viewing or key duty, or an agent hasn't read that they aren't needed.
-pub type Concern = viewing_to_give | duty_to_give | not_told(phone: Text)
+pub type Concern =
+  | viewing_to_give
+  | duty_to_give
+  | too_late_to_give(is_key_duty: Bool)
+  | not_told(phone: Text)
 
 // It has nothing about a buyer. `start` is none only for a flag that was saved without a time.
 pub data Entry {
@@ -24,23 +29,22 @@ pub data Entry {
 
 // From today on, soonest first.
 export query list(_manager: Staff, now: Now) -> List<Entry> {
-  db = database.state()
+  (db, accounts) = (database.state(), database.members())
   clock = office.time_at(db, now)
-  database.members()
-    .list().items
+  accounts.list().items
     .flat_map(member => if member.disabled {
-      left_behind(db, member.id, clock)
+      left_behind(db, accounts, member.id, clock)
     } else {
       not_yet_told(db, member.id, clock.date)
     })
     .sorted_by(entry => (entry.date, entry.start else 0))
 }
 
-fn left_behind(db: State, agent_id: Str, clock: OfficeTime) -> List<Entry> {
+fn left_behind(db: State, accounts: Members, agent_id: Str, clock: OfficeTime) -> List<Entry> {
   access.viewings_of(db, agent_id, clock.date)
     .filter(placed => stage_of(placed, clock) is not :over)
     .map(placed => Entry {
-      concern: if placed.slot().purpose is :viewing { :viewing_to_give } else { :duty_to_give },
+      concern: concern_about(accounts, placed, clock),
       viewing_id: placed.slot().id,
       agent_id,
       agent: name_of(db, agent_id),
@@ -48,6 +52,12 @@ fn left_behind(db: State, agent_id: Str, clock: OfficeTime) -> List<Entry> {
       date: placed.date,
       start: placed.slot().start,
     })
+}
+
+fn concern_about(accounts: Members, placed: Placed, clock: OfficeTime) -> Concern {
+  is_key_duty = placed.slot().purpose is :key_duty
+  if not can_be_given_away(accounts, placed, clock) { return :too_late_to_give(is_key_duty) }
+  if is_key_duty { :duty_to_give } else { :viewing_to_give }
 }
 
 // An agent would come at the time that they last knew. If there's none, or its day has gone, they

@@ -16,6 +16,7 @@ pub fn needing_attention(staff: Team) -> List<Text> {
     what = match entry.concern {
       :viewing_to_give => "give"
       :duty_to_give => "give duty"
+      :too_late_to_give(is_key_duty) => if is_key_duty { "late duty" } else { "late" }
       :not_told(_) => "ring"
     }
 
@@ -137,5 +138,24 @@ test "an agent who ends their own key duty isn't listed" {
     cancel_late(staff, id)
     say_key_is_in(staff.ann, id)
     expect needing_attention(staff).is_empty()
+  })
+}
+
+test "when it's too late to come from the office, a viewing is to be given only to a colleague at the door" {
+  play(() => {
+    staff = Team()
+    (giver, is_giver_disabled, what) = each(
+      (copy staff.ann, false, "give"),
+      (copy staff.ann, true, "late"),
+      (copy staff.bo, false, "late"),
+    )
+    _ = team.reserve(giver, staff.mill, "10:00", monday)
+    _ = team.reserve(staff.bo, staff.mill, "10:30", monday)
+    set_disabled(staff, "Bo")
+    set_disabled(staff, "Ann", is_giver_disabled)
+    for (now, expected) in [("10:09", "give"), ("10:10", what), ("10:30", "late")] {
+      wait_until(now)
+      expect needing_attention(staff).last() == "{expected}: Bo, 3 Mill Lane, Mon 1 Mar 10:30"
+    }
   })
 }

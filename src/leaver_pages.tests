@@ -108,3 +108,20 @@ test "a manager's first screen lists what needs attention, and leads to giving a
     expect not tab.is_visible("Needs attention")
   })
 }
+
+test "the list says when it's too late to give a viewing or a key duty away" {
+  play(() => {
+    staff = Team()
+    id = team.reserve(staff.ann, staff.mill, "10:00", monday)
+    (now, is_cancelled, advice) = each(
+      ("09:39", false, "Give this viewing away"),
+      ("09:40", false, "It's too late to give this viewing away"),
+      ("09:40", true, "It's too late to give this key duty away"),
+    )
+    wait_until(now)
+    if is_cancelled { call_off(staff.ann, id) }
+    set_disabled(staff, "Ann")
+    expect entries_in(staff.manager.open_tab("/"))
+      == ["Ann | 3 Mill Lane | Mon 1 Mar, 10:00 | {advice} Their account is disabled."]
+  })
+}

@@ -5,7 +5,7 @@ import ./amending { bo_follows_ann_at_the_farm }
 import ./cancelling { call_off, chain }
 import ./main { play }
 import ./releasing { cancel_late }
-import ./team { Team, monday, plans }
+import ./team { Team, monday, plans, wait_until }
 
 with scenarios, test_tabs
 
@@ -163,5 +163,20 @@ test "an agent reads why it's too late to say so, and isn't offered it if they g
     call_off(staff.bo, bos)
     bos_tab = staff.bo.open_tab("/viewings/{bos}")
     expect bos_tab.is_visible("Key duty") and not bos_tab.is_visible(key_is_in)
+  })
+}
+
+test "a key duty says that a manager can give it away only until it's under way" {
+  play(() => {
+    Team { ann, bo, cy, mill, .. } = Team()
+    _ = team.reserve(ann, mill, "10:00", monday)
+    id = team.reserve(bo, mill, "10:30", monday)
+    _ = team.reserve(cy, mill, "11:00", monday)
+    call_off(bo, id)
+    (now, is_said) = each(("10:29", true), ("10:30", false))
+    wait_until(now)
+    screen = bo.open_tab("/viewings/{id}").screen()
+    expect screen.contains("The visit is cancelled")
+    expect screen.contains("A manager can also give it to someone else.") == is_said
   })
 }

@@ -31,6 +31,7 @@ pub data Viewing {
   is_mine: Bool,
   is_flagged: Bool,
   stage: Stage,
+  can_be_given_away: Bool,
   instructions: Instructions,
   absences: Absences,
   old_travel: OldTravel?,
@@ -78,6 +79,7 @@ pub fn shown(
     is_mine: slot.agent_id == user.id,
     is_flagged: db.flags.has((slot.agent_id, slot.id)),
     stage: stage_of(placed, clock),
+    can_be_given_away: can_be_given_away(accounts, placed, clock),
     instructions: instructions_for(db, duty),
     absences: absences(accounts, duty, now),
     old_travel: if travel.planned != travel.actual and now < slot.start { travel } else { none },
@@ -90,6 +92,15 @@ pub fn stage_of(placed: Placed, clock: OfficeTime) -> Stage {
   if placed.day.give(placed.position).at <= now { return :over }
   if placed.slot().start <= now { return :started }
   if placed.day.is_under_way(placed.position, now) { :under_way } else { :to_come }
+}
+
+// Once it's too late to come from the office, that takes a colleague who has the key at the door.
+pub fn can_be_given_away(accounts: Members, placed: Placed, clock: OfficeTime) -> Bool {
+  if stage_of(placed, clock) is not :to_come { return false }
+  clock.on(placed.date) < placed.day.outing(placed.position).start
+    or (placed.day.collect(placed.position).agent_id is some(giver)
+      and giver != placed.slot().agent_id
+      and not is_disabled(accounts, giver))
 }
 
 pub fn absences(accounts: Members, duty: Duty, now: Int) -> Absences {

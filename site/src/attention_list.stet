@@ -2,7 +2,7 @@
 import fields
 import extra/data_table
 import ../../share/clock { date_text, time_text }
-import ../../src/attention { Entry }
+import ../../src/attention { Concern, Entry }
 import ./key_steps { PhoneLink }
 
 data EntryRow { agent: Text, home: Text, when: Text, entry: Entry }
@@ -49,15 +49,21 @@ pub view NeedsAttention() {
 }
 
 view Remedy(entry: Entry) {
-  what = if entry.concern is :duty_to_give { "key duty" } else { "viewing" }
-
   <div class="two-lines">
     if entry.concern is :not_told(phone) {
-      <span>"Ring them" <PhoneLink phone={phone}/></span>
+      <span>{advice(entry.concern)} <PhoneLink phone={phone}/></span>
       <small class="muted">" They haven't acknowledged that they're no longer needed."</small>
     } else {
-      <a href="/viewings/{entry.viewing_id}">"Give this {what} away"</a>
+      <a href="/viewings/{entry.viewing_id}">{advice(entry.concern)}</a>
       <small class="muted">" Their account is disabled."</small>
     }
   </div>
+}
+
+table advice(concern: Concern) -> Str {
+  :viewing_to_give         => "Give this viewing away"
+  :duty_to_give            => "Give this key duty away"
+  :too_late_to_give(false) => "It's too late to give this viewing away"
+  :too_late_to_give(true)  => "It's too late to give this key duty away"
+  :not_told(_)             => "Ring them"
 }

@@ -55,7 +55,8 @@ view ViewingScreen(id: Text) at "/viewings/{id}" in Shell {
   }
   if @plan.is_key_duty {
     <p class="alert">
-      "The visit is cancelled, but the key still has to pass through these hands. Until this duty is under way, it ends by itself if a change to the day lets the key do without it, as when someone reserves this time. A manager can also give it to someone else."
+      "The visit is cancelled, but the key still has to pass through these hands. Until this duty is under way, it ends by itself if a change to the day lets the key do without it, as when someone reserves this time."
+      if @viewing.can_be_given_away { " A manager can also give it to someone else." }
       if @allowed.may_release {
         " If the key never left the office, or you've brought it back, say so above to end this duty."
       }
