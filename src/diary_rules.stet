@@ -66,7 +66,7 @@ fn has_new_agent(slot: Slot, before: [Slot]) -> Bool {
 pub fn can_get_there(day: KeyDay, i: Size, now: Int) -> Bool {
   require i < day.slots.size
 
-  now < day.slots[i].start - day.terms.travel or day.collect(i).agent_id == day.slots[i].agent_id
+  now < day.outing(i).start or day.collect(i).agent_id == day.slots[i].agent_id
 }
 
 pub fn has_terms_of(day: KeyDay, home: Home) -> Bool {

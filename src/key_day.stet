@@ -1,6 +1,7 @@
 // One key's day: who has it when, and how it gets from each of them to the next. There's no clock
 // or store in here. replanning.stet changes a day.
 import ../share/clock { Minute }
+import ../share/instructions { Round }
 import ../share/listing { Span, Travel, Wait }
 
 // The home's figures that the day was planned with.
@@ -11,21 +12,49 @@ pub data Terms { travel: Travel, longest_wait: Wait }
 pub type Purpose = viewing | key_duty
 
 // A slot lasts longer than the longest wait. So taking one out never makes a new doorstep handover,
-// and never keeps another agent for longer than they'd planned.
-pub data Slot { id: Text, agent_id: Text, start: Minute, end: Minute, purpose: Purpose = :viewing }
-  where 6 * 60 <= start and start + 20 <= end <= 22 * 60
+// and never keeps another agent for longer than they'd planned. Each of a round's slots has its
+// own copy of `round`, so that a key's day can be read by itself.
+pub data Slot {
+  id: Text,
+  agent_id: Text,
+  start: Minute,
+  end: Minute,
+  purpose: Purpose = :viewing,
+  round: Round? = none,
+} where 6 * 60 <= start and start + 20 <= end <= 22 * 60
+
+// When the key leaves the office for this slot, unless it comes by the door.
+pub fn Terms.leaves(self, slot: Slot) -> Int {
+  if slot.round is some(round) { round.leaves } else { slot.start - @travel }
+}
+
+// When it's back there, unless it goes by the door.
+pub fn Terms.back(self, slot: Slot) -> Int {
+  if slot.round is some(round) { round.back } else { slot.end + @travel }
+}
+
+// A round gets no key to its door, or home from it, sooner than a trip of its own would.
+pub fn Terms.has_time_to_carry(self, slot: Slot) -> Bool {
+  @leaves(slot) <= slot.start - @travel and slot.end + @travel <= @back(slot)
+}
 
 pub type Route = office | door
 
 // How the key gets from one slot to the next, or none if it can't.
 pub fn Terms.route(self, earlier: Slot, later: Slot) -> Route? {
-  spec has_time_for_office = earlier.end + @travel <= later.start - @travel
+  spec has_time_for_office = (earlier.round?.back else earlier.end + @travel)
+    <= (later.round?.leaves else later.start - @travel)
   claim (result == :office) == has_time_for_office
   claim (result == :door)
-    == (not has_time_for_office and earlier.end <= later.start <= earlier.end + @longest_wait)
+    == (not has_time_for_office
+      and earlier.round is none
+      and later.round is none
+      and earlier.end <= later.start <= earlier.end + @longest_wait)
 
+  if @back(earlier) <= @leaves(later) { return :office }
+  if earlier.round is not none or later.round is not none { return none }
   gap: Int = later.start - earlier.end
-  if gap >= 2 * @travel { :office } else if 0 <= gap <= @longest_wait { :door } else { none }
+  if 0 <= gap <= @longest_wait { :door } else { none }
 }
 
 // The position of the first slot that the key can't reach from the one before it.
@@ -45,7 +74,7 @@ pub fn Terms.first_unreachable(self, slots: [Slot]) -> Int? {
 
 // This is the brief's rule. A day that breaks it can't be made, so it can't be saved either.
 pub data KeyDay { terms: Terms, slots: List<Slot> = [] }
-  where terms.first_unreachable(slots) is none
+  where terms.first_unreachable(slots) is none and slots.all(slot => terms.has_time_to_carry(slot))
 
 // The key changes hands with another agent at the door, or with nobody at the office.
 pub data Handover { at: Minute, agent_id: Text? = none }
@@ -65,14 +94,14 @@ pub fn KeyDay.collect(self, i: Size) -> Handover {
     return Handover { at: slot.start, agent_id: @slots[i - 1].agent_id }
   }
 
-  Handover { at: slot.start - @terms.travel }
+  Handover { at: @terms.leaves(slot) }
 }
 
 // Where they leave it.
 pub fn KeyDay.give(self, i: Size) -> Handover {
   require i < @slots.size
 
-  if not @comes_from_door(i + 1) { return Handover { at: @slots[i].end + @terms.travel } }
+  if not @comes_from_door(i + 1) { return Handover { at: @terms.back(@slots[i]) } }
   Handover { at: @slots[i + 1].start, agent_id: @slots[i + 1].agent_id }
 }
 
@@ -112,13 +141,19 @@ pub fn KeyDay.outing(self, i: Size) -> Span {
   require i < @slots.size
 
   // The agent is out for the viewing, the trips each way, and any wait for whoever has the key
-  // next.
+  // next. On a round, they're out for all of it.
   spec give = @give(i)
-  claim result.start == @slots[i].start - @terms.travel
+  claim result.start == (@slots[i].round?.leaves else @slots[i].start - @terms.travel)
   claim result.end == if give.agent_id is none { give.at } else { give.at + @terms.travel }
 
-  leaves_home = if @comes_from_door(i + 1) { @slots[i + 1].start } else { @slots[i].end }
-  Span { start: @slots[i].start - @terms.travel, end: leaves_home + @terms.travel }
+  slot = @slots[i]
+  end = if @comes_from_door(i + 1) {
+    @slots[i + 1].start + @terms.travel
+  } else {
+    @terms.back(slot)
+  }
+
+  Span { start: @terms.leaves(slot), end }
 }
 
 // ## What the instructions promise
@@ -158,6 +193,19 @@ pub proof fn one_holder_at_a_time(day: KeyDay, i: Size, j: Size) {
   if i + 1 < j { one_holder_at_a_time(day, i, j - 1) }
 }
 
+// A round has each of its keys from the office and back to it. Everyone else gets that key and
+// passes it on by the time the round leaves, or else from the time that it's back.
+pub proof fn round_keeps_its_key(day: KeyDay, i: Size, round: Round, j: Size) {
+  require i < day.slots.size and day.slots[i].round == round
+  require j < day.slots.size and j != i
+  claim day.collect(i) == Handover { at: round.leaves }
+    and day.give(i) == Handover { at: round.back }
+  claim day.collect(j).at < day.give(j).at
+  claim day.give(j).at <= round.leaves or round.back <= day.collect(j).at
+
+  one_holder_at_a_time(day, min(i, j), max(i, j))
+}
+
 // Slots that are near enough for the doorstep have nothing between them. So if a slot goes, or
 // moves away, those on either side of it don't get a doorstep handover with each other.
 pub proof fn only_neighbours_meet(day: KeyDay, i: Size, j: Size) {
@@ -183,6 +231,7 @@ spec fn is_within(changed: KeyDay, i: Size, day: KeyDay, j: Size) -> Bool {
   require i < changed.slots.size, j < day.slots.size
 
   changed.slots[i].agent_id == day.slots[j].agent_id
+    and changed.slots[i].round == day.slots[j].round
     and day.outing(j).start <= changed.outing(i).start
     and changed.outing(i).end <= day.outing(j).end
 }
@@ -210,7 +259,10 @@ pub proof fn fewer_slots_ask_no_more(day: KeyDay, fewer: KeyDay) {
 }
 
 pub spec fn is_same_trip(one: Slot, other: Slot) -> Bool {
-  one.agent_id == other.agent_id and one.start == other.start and one.end == other.end
+  one.agent_id == other.agent_id
+    and one.start == other.start
+    and one.end == other.end
+    and one.round == other.round
 }
 
 pub proof fn slots_are_in_order(day: KeyDay, i: Size, j: Size) {

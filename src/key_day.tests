@@ -44,3 +44,27 @@ test "each agent is told where to get the key and where to leave it" {
   expect day.is_under_way(1, at("10:30")) and not day.is_under_way(1, at("10:29"))
   expect day.is_under_way(2, at("11:40")) and not day.is_under_way(2, at("11:39"))
 }
+
+// The same slot, on a round that's out between those times.
+pub fn on_round(viewing: Slot, leaves: Str, back: Str) -> Slot {
+  Slot { ..viewing, round: Round { id: "round", leaves: at(leaves), back: at(back) } }
+}
+
+test "a round's key goes by the office, and is out for the whole round" {
+  anns = on_round(slot("ann", "10:35", "11:05"), "09:40", "11:55")
+  day = KeyDay {
+    terms,
+    slots: [slot("bo", "08:50", "09:20"), copy anns, slot("cy", "12:15", "12:45")],
+  }
+
+  expect day.duties().map(it => (it.collect, it.give))[1]
+    == (Handover { at: at("09:40") }, Handover { at: at("11:55") })
+  expect day.give(0) == Handover { at: at("09:40") }
+    and day.collect(2) == Handover { at: at("11:55") }
+  expect day.outing(1) == Span { start: at("09:40"), end: at("11:55") }
+  expect day.is_under_way(1, at("09:40")) and not day.is_under_way(1, at("09:39"))
+
+  agent = each("ann", "bo")
+  expect terms.route(slot(agent, "08:50", each("09:21", "10:30")), anns) is none
+  expect terms.route(anns, slot(agent, each("11:05", "12:14"), "13:00")) is none
+}

@@ -1,10 +1,10 @@
-// An agent can't be out for two homes at once.
+// An agent can't be out for two homes at once, unless those are on the same round.
 import time
 import ../share/listing { Span }
-import ./key_day { KeyDay }
+import ./key_day { KeyDay, Slot }
 import ./state { DayKey, State }
 
-pub data Outing { agent_id: Text, home_id: Text, span: Span }
+pub data Outing { agent_id: Text, home_id: Text, span: Span, round_id: Text? }
 
 // Everyone's outings on that date, to every home but this one.
 pub fn elsewhere(db: State, date: time.Date, home_id: Str) -> List<Outing> {
@@ -40,7 +40,7 @@ pub fn first_clash(day: KeyDay, others: [Outing]) -> Outing? {
     span = day.outing(i)
     for other in others {
       overlaps = span.start < other.span.end and other.span.start < span.end
-      if other.agent_id == slot.agent_id and overlaps { return other }
+      if other.agent_id == slot.agent_id and overlaps and not is_on_round(slot, other.round_id) { return other }
     }
   }
 
@@ -50,7 +50,12 @@ pub fn first_clash(day: KeyDay, others: [Outing]) -> Outing? {
 fn outing_at(day: KeyDay, i: Size, home_id: Str) -> Outing {
   require i < day.slots.size
 
-  Outing { agent_id: day.slots[i].agent_id, home_id, span: day.outing(i) }
+  slot = day.slots[i]
+  Outing { agent_id: slot.agent_id, home_id, span: day.outing(i), round_id: slot.round?.id }
+}
+
+fn is_on_round(slot: Slot, round_id: Text?) -> Bool {
+  slot.round is some(round) and round_id == round.id
 }
 
 spec fn are_apart(one: Span, other: Span) -> Bool {
@@ -68,7 +73,7 @@ pub spec fn are_all_listed(outings: [Outing], db: State, key: DayKey) -> Bool {
 pub spec fn has_no_clash(day: KeyDay, others: [Outing]) -> Bool {
   every i in 0..day.slots.size {
     every other in others {
-      other.agent_id != day.slots[i].agent_id or are_apart(day.outing(i), other.span)
+      other.agent_id != day.slots[i].agent_id or are_apart(day.outing(i), other.span) or is_on_round(day.slots[i], other.round_id)
     }
   }
 }
@@ -93,7 +98,7 @@ pub spec fn is_free(db: State, key: DayKey, day: KeyDay) -> Bool {
 spec fn are_days_apart(one: KeyDay, other: KeyDay) -> Bool {
   every i in 0..one.slots.size {
     every j in 0..other.slots.size {
-      one.slots[i].agent_id != other.slots[j].agent_id or are_apart(one.outing(i), other.outing(j))
+      one.slots[i].agent_id != other.slots[j].agent_id or are_apart(one.outing(i), other.outing(j)) or is_on_round(one.slots[i], other.slots[j].round?.id)
     }
   }
 }

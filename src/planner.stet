@@ -275,6 +275,10 @@ fn Planner.explain(self, db: State, conflict: Conflict, id: Str, terms: Terms) -
       gap = "That leaves {later.start - earlier.end} minutes between {@describe(db, earlier, id)} and {@describe(db, later, id)}."
       "{gap} The key needs {2 * travel} to go through the office, or at most {longest_wait} to be handed over at the door."
     }
+    :not_back(earlier, later) => {
+      (back, leaves) = (time_text(terms.back(earlier)), time_text(terms.leaves(later)))
+      "The key would be out until {back} for {@describe(db, earlier, id)}, and has to leave the office at {leaves} for {@describe(db, later, id)}. On a round, it isn't handed over at the door."
+    }
   }
 }
 

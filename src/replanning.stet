@@ -7,6 +7,7 @@ pub type Conflict =
   | too_late  // Someone would have to be under way already, or is and can't be called back.
   | overlap(earlier: Slot, later: Slot)
   | stranded(earlier: Slot, later: Slot)  // too far apart for the door, too close for the office
+  | not_back(earlier: Slot, later: Slot)  // One is on a round, and there's no time for the office.
 
 // Nothing that has happened is redrawn, and nobody is given something to do in the past.
 pub spec fn has_same_past(day: KeyDay, changed: KeyDay, now: Int) -> Bool {
@@ -23,10 +24,11 @@ spec fn is_past_kept(day: KeyDay, other: KeyDay, now: Int) -> Bool {
 }
 
 fn replan(day: KeyDay, terms: Terms, proposed: [Slot], now: Int) -> KeyDay fails Conflict {
+  require proposed.all(slot => terms.has_time_to_carry(slot))
   claim if succeeds { result.terms == terms and has_same_past(day, result, now) }
   claim if fails Conflict.too_late {
-    (any slot in day.slots { slot.start - day.terms.travel <= now })
-      or (any slot in proposed { slot.start - terms.travel <= now })
+    (any slot in day.slots { day.terms.leaves(slot) <= now })
+      or (any slot in proposed { terms.leaves(slot) <= now })
   }
 
   // No viewing is lost, added or altered on the way.
@@ -42,6 +44,10 @@ fn replan(day: KeyDay, terms: Terms, proposed: [Slot], now: Int) -> KeyDay fails
     without_spare_duties(terms, proposed.sorted_by(slot => slot.start), settled_until(day, now))
   if terms.first_unreachable(slots) is some(i) {
     (earlier, later) = (slots[i - 1], slots[i])
+    if earlier.round is not none or later.round is not none {
+      fail Conflict.not_back(earlier, later)
+    }
+
     if later.start < earlier.end { fail Conflict.overlap(earlier, later) }
     fail Conflict.stranded(earlier, later)
   }
@@ -90,7 +96,7 @@ fn is_needed(terms: Terms, slots: [Slot], duty: Slot, settled: Int) -> Bool {
 // Adds a viewing, or moves the one that has its id. It takes the place of any key duty that it
 // overlaps and that isn't under way.
 pub fn reserve(day: KeyDay, viewing: Slot, now: Int) -> KeyDay fails Conflict {
-  require viewing.purpose is :viewing
+  require viewing.purpose is :viewing and day.terms.has_time_to_carry(viewing)
   claim if succeeds {
     result.terms == day.terms and has_same_past(day, result, now)
   }
@@ -166,7 +172,7 @@ pub fn release(day: KeyDay, i: Size, now: Int) -> KeyDay fails MissedCollection 
   require day.collect(i).agent_id is none and now < day.give(i).at
   claim never panics
   claim fails == any j in i..day.slots.size {
-    day.slots[j].purpose is :viewing and day.slots[j].start - day.terms.travel <= now
+    day.slots[j].purpose is :viewing and day.terms.leaves(day.slots[j]) <= now
   }
 
   claim if succeeds {
@@ -190,8 +196,8 @@ pub fn release(day: KeyDay, i: Size, now: Int) -> KeyDay fails MissedCollection 
     next += 1
   }
 
-  if day.slots.get(next) is some(taker) and taker.start - day.terms.travel <= now {
-    fail MissedCollection { agent_id: taker.agent_id, at: taker.start - day.terms.travel }
+  if day.slots.get(next) is some(taker) and day.terms.leaves(taker) <= now {
+    fail MissedCollection { agent_id: taker.agent_id, at: day.terms.leaves(taker) }
   }
 
   prove every j in next + 1..day.slots.size { day.slots[next].end <= day.slots[j].start } by {
@@ -254,7 +260,7 @@ pub fn change_terms(day: KeyDay, terms: Terms, now: Int) -> KeyDay fails Conflic
 
   // It's only too late if the key has left the office, or would have had to.
   claim if fails Conflict.too_late {
-    any slot in day.slots { slot.start - max(day.terms.travel, terms.travel) <= now }
+    any slot in day.slots { min(day.terms.leaves(slot), terms.leaves(slot)) <= now }
   }
 
   replan(day, terms, day.slots, now)

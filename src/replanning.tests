@@ -1,4 +1,4 @@
-import ./key_day { Handover, at, slot, terms }
+import ./key_day { Handover, at, on_round, slot, terms }
 
 const day_before = -600
 
@@ -77,6 +77,16 @@ test "it's too late to fetch the key, or to meet someone who has left" {
 
 test "a viewing can't be moved out of the middle of a chain" {
   expect remove(chain(), "bo 10:30", day_before) fails Conflict.stranded(_, _)
+}
+
+test "a round's key is freed by a cancellation until the round leaves, and then by its agent" {
+  day = KeyDay { terms, slots: [on_round(slot("ann", "11:15", "11:45"), "09:40", "12:05")] }
+  expect reserve(day, slot("bo", "10:00", "10:30"), day_before) fails Conflict.not_back(_, _)
+  expect names(cancel(day, 0, at("09:39"))) == ""
+  with_duty = cancel(day, 0, at("09:40"))
+  expect names(with_duty) == "(ann)" and with_duty.give(0) == day.give(0)
+  expect reserve(with_duty, slot("bo", "10:05", "10:35"), at("09:41")) fails Conflict.not_back(_, _)
+  expect names(release(with_duty, 0, at("09:41"))) == ""
 }
 
 type Choice = Int where 0 <= it <= 11

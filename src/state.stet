@@ -33,7 +33,11 @@ pub data SavedBuyer { details: Buyer }
 
 pub type DayKey = (time.Date, Text)  // a date, and a home's id
 
-pub data DayIndexes { slot: store.Index<Text>, agent: store.Index<(Text, time.Date)> }
+pub data DayIndexes {
+  slot: store.Index<Text>,
+  agent: store.Index<(Text, time.Date)>,
+  round: store.Index<Text>,
+}
 
 pub DayIndexes is store.Indexes<DayKey, KeyDay> {
   fn add_keys(edit self, key: DayKey, day: KeyDay) {
@@ -45,6 +49,7 @@ pub DayIndexes is store.Indexes<DayKey, KeyDay> {
     for slot in day.slots {
       @slot.add_unique(slot.id)
       @agent.add((slot.agent_id, key.0))
+      if slot.round is some(round) { @round.add(round.id) }
     }
   }
 }

@@ -123,6 +123,7 @@ pub fn instructions_for(db: State, duty: Duty) -> Instructions {
     is_key_duty: duty.slot.purpose is :key_duty,
     collect: step_for(db, duty.slot, duty.collect),
     give: step_for(db, duty.slot, duty.give),
+    round: duty.slot.round,
   }
 }
 
