@@ -2,7 +2,7 @@
 import time
 import ./clock
 import ./clock { Minute }
-import ./listing { Caption, Note }
+import ./listing { Caption, Note, Travel }
 
 pub const start_step = 5
 pub const days_ahead = 90
@@ -14,6 +14,13 @@ pub data Appointment { date: time.Date, start: Start, length: Length }
 
 pub fn Appointment.end(self) -> Int { Int(@start) + @length }
 pub fn Appointment.span_text(self) -> Text { clock.span_text(@start, @end()) }
+
+pub const most_stops = 6
+
+pub type Drive = Int where 5 <= it <= 60, "A drive takes 5 to 60 minutes."
+
+// No drive is a short cut to a home from the office. These are the two homes' travel times.
+pub fn shortest_drive(one: Travel, other: Travel) -> Int { max(5, (Int(one) - other).abs()) }
 
 pub type BuyerName = Text
   where not it.is_blank() and it.char_count() <= 80, "Enter a name of up to 80 characters."
