@@ -22,6 +22,12 @@ pub type Drive = Int where 5 <= it <= 60, "A drive takes 5 to 60 minutes."
 // No drive is a short cut to a home from the office. These are the two homes' travel times.
 pub fn shortest_drive(one: Travel, other: Travel) -> Int { max(5, (Int(one) - other).abs()) }
 
+pub data Stop { home_id: Text, length: Length }
+
+// A round's homes in order, and the drives between them.
+pub data RoundPlan { stops: List<Stop>, drives: List<Drive> }
+  where drives.size + 1 == stops.size, "Give a drive between each home and the next."
+
 pub type BuyerName = Text
   where not it.is_blank() and it.char_count() <= 80, "Enter a name of up to 80 characters."
 

@@ -83,6 +83,24 @@ pub fn viewing(db: State, user: User, id: Str, action: ViewingAction) -> Placed 
   placed
 }
 
+// What's left of a round, in order.
+pub fn round(db: State, round_id: Str) -> List<Placed> {
+  var found = List<Placed>()
+  for row in db.key_days.all_with_key(it => it.round, round_id) {
+    ((date, home_id), day) = (row.key(), row.value())
+    for position, slot in day.slots {
+      if slot.round?.id == round_id { found.push(Placed { date, home_id, day, position }) }
+    }
+  }
+
+  found.sorted_by(placed => placed.slot().start)
+}
+
+// This viewing, and any others on its round.
+pub fn whole_trip(db: State, placed: Placed) -> List<Placed> {
+  if placed.slot().round is some(shared) { round(db, shared.id) } else { [copy placed] }
+}
+
 // Everyone in the office may know where a colleague is going.
 pub fn viewings_of(db: State, agent_id: Str, first_date: time.Date) -> List<Placed> {
   var found = List<Placed>()

@@ -25,6 +25,7 @@ test "each route keeps users apart" with scenarios {
     :shared("/_calls/homes/list"),
     :shared("/_calls/homes/one"),
     :shared("/_calls/reserving/reserve"),
+    :shared("/_calls/reserving/reserve_round"),
     :shared("/_calls/viewings/one"),
     :shared("/_calls/diary/day"),
     :shared("/_calls/availability/for_new"),

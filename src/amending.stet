@@ -78,10 +78,19 @@ pub fn amendable(db: State, user: User, id: Str, action: ViewingAction, now: Mom
   placed
 }
 
+pub fn check_stands_alone(placed: Placed) {
+  claim succeeds == (placed.slot().round is none)
+
+  if placed.slot().round is not none {
+    fail calls.invalid("That viewing is on a round, which can only be moved or given away whole.")
+  }
+}
+
 export mutation move(user: User, edit db: State, edit tx: Tx, id: Text, wanted: Appointment) {
   require user.id == tx.user_id  // It always is, but this function's own proof has to be told.
 
   placed = amendable(db, user, id, :move, tx.now)
+  check_stands_alone(placed)
   save_move(edit db, edit tx, id, placed, wanted)
 
   slot = placed.slot()
@@ -143,6 +152,7 @@ export mutation reassign(
 
   id = seen.value.id
   placed = amendable(db, user, id, :reassign, tx.now)
+  check_stands_alone(placed)
   (slot, date) = (placed.slot(), placed.date)
   seen.check_unchanged(Assignment {
     id,
@@ -176,6 +186,7 @@ export mutation reassign(
   proof buyer_rules.one_slot_changes(old db, db, Slot { ..slot, agent_id }, key)
 }
 
+// A round's viewings all have the same buyer.
 export mutation update_buyer(
   user: User,
   edit db: State,
@@ -183,8 +194,14 @@ export mutation update_buyer(
   id: Text,
   change: Edit<Buyer>,
 ) -> Buyer {
-  _ = amendable(db, user, id, :edit_buyer, tx.now)
+  placed = amendable(db, user, id, :edit_buyer, tx.now)
   details = change.over(access.buyer(db, user, id) else panic("each viewing has a buyer"))
-  db.buyers.put(id, Private(user.id, SavedBuyer { details }))
+  for stop in access.whole_trip(db, placed) {
+    slot = stop.slot()
+    if slot.purpose is :key_duty { continue }
+    _ = amendable(db, user, slot.id, :edit_buyer, tx.now)
+    db.buyers.put(slot.id, Private(user.id, SavedBuyer { details }))
+  }
+
   details
 }

@@ -60,6 +60,7 @@ export query for_move(
 ) -> Openings {
   (db, accounts) = (database.state(), database.members())
   placed = amending.amendable(db, user, id, :move, now)
+  amending.check_stands_alone(placed)
   (slot, home_id, chosen) = (placed.slot(), placed.home_id, date else placed.date)
   wanted = length else Length.of(slot.end - slot.start) else panic("it was reserved with a Length")
   found = openings(db, accounts, Planner(db, user.id, home_id, chosen, now), home_id, id, wanted)

@@ -5,6 +5,7 @@ import time
 import server/members { Members }
 import ../share/booking { Appointment, days_ahead }
 import ../share/clock { date_text, span_text, time_text }
+import ../share/instructions { Round }
 import ../share/listing { Span }
 import ./access
 import ./account { is_disabled, name_of }
@@ -58,10 +59,11 @@ pub fn Planner.with_viewing(
   accounts: Members,
   id: Str,
   wanted: Appointment,
+  round: Round? = none,
 ) -> KeyDay {
   claim if succeeds { @keeps_the_rest(result, id) }
   claim if succeeds {
-    viewing = Slot { id, agent_id: @user_id, start: wanted.start, end: wanted.end() }
+    viewing = Slot { id, agent_id: @user_id, start: wanted.start, end: wanted.end(), round }
     result.slots.has(viewing)
       and (result == @day
         or (every slot in result.slots {
@@ -80,14 +82,15 @@ pub fn Planner.with_viewing(
 
   (start, end) = (wanted.start, wanted.end())
   @check_bookable(start, end)
-  viewing = Slot { id, agent_id: @user_id, start, end }
+  viewing = Slot { id, agent_id: @user_id, start, end, round }
   if @day.slots.has(viewing) {
     check_meets_no_leaver(db, accounts, @day, id)
     return @day
   }
 
   day = replanning.reserve(@day, viewing, @now.on(@date)) catch conflict {
-    fail calls.invalid(@explain(db, conflict, id, @day.terms))
+    reason = @explain(db, conflict, id, @day.terms)
+    fail calls.invalid(if round is none { reason } else { @naming_home(reason) })
   }
 
   check_meets_no_leaver(db, accounts, day, id)
@@ -203,7 +206,10 @@ pub fn Planner.bookable_hours(self) -> Span {
     else fail calls.invalid("This home has no viewing hours on {date_text(@date)}.")
 }
 
-fn Planner.check_bookable(self, start: Int, end: Int) {
+// A round has several homes, so a refusal says which is in the way.
+pub fn Planner.naming_home(self, reason: Str) -> Text { "{@home.listing.address}: {reason}" }
+
+pub fn Planner.check_bookable(self, start: Int, end: Int) {
   hours = @bookable_hours()
   if start <= @now.on(@date) { fail calls.invalid("That time has already passed.") }
   if start < hours.start or hours.end < end {
@@ -257,8 +263,9 @@ fn Planner.check_agents_are_free(self, db: State, day: KeyDay) {
   who = if clash.agent_id == @user_id { "You" } else { name_of(db, clash.agent_id) }
   address = access.home(db, clash.home_id).listing.address
   busy = span_text(clash.span.start, clash.span.end)
+  trip = if clash.round_id is none { "trip to" } else { "round that goes to" }
   fail calls.invalid(
-    "{who} would be needed in two places. The trip to {address} takes {busy}, counting travel."
+    "{who} would be needed in two places. The {trip} {address} takes {busy}, counting travel."
   )
 }
 

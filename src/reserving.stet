@@ -1,11 +1,14 @@
-// Reserving a viewing, which reserves the key with it.
+// Reserving a viewing, or a round of them, which reserves each key too.
+import time
 import server/backend { Now, Tx, User }
 import server/private_rows { Private }
-import ../share/booking { Appointment, Buyer }
+import ../share/booking { Appointment, Buyer, RoundPlan, Start }
+import ../share/instructions { Round }
 import ./access
 import ./account { name_of }
 import ./flags
 import ./planner { Planner }
+import ./round_planner { RoundPlanner }
 import ./state { SavedBuyer, State }
 
 // Returns the new viewing's id.
@@ -16,10 +19,40 @@ export mutation reserve(
   wanted: Appointment,
   buyer: Buyer,
 ) -> Text {
+  save_new(edit db, edit tx, home_id, wanted, none, buyer)
+}
+
+// Returns the new viewings' ids, in order. If any is refused, the change fails and none is saved.
+export mutation reserve_round(
+  edit db: State,
+  edit tx: Tx,
+  plan: RoundPlan,
+  date: time.Date,
+  start: Start,
+  buyer: Buyer,
+) -> List<Text> {
+  (round_id, legs) = (tx.new_id(), round_planner.legs_for(plan))
+  round = RoundPlanner(db, tx.user_id, round_id, legs, date, tx.now).starting_at(start)
+  var ids = List<Text>()
+  for leg in legs {
+    ids.push(save_new(edit db, edit tx, leg.home_id, leg.appointment(date, start), round, buyer))
+  }
+
+  ids
+}
+
+fn save_new(
+  edit db: State,
+  edit tx: Tx,
+  home_id: Str,
+  wanted: Appointment,
+  round: Round?,
+  buyer: Buyer,
+) -> Text {
   id = tx.new_id()
   if access.find_viewing(db, id) is not none { panic("a new id isn't in the diary") }
   day = Planner(db, tx.user_id, home_id, wanted.date, tx.now)
-    .with_viewing(db, tx.members, id, wanted)
+    .with_viewing(db, tx.members, id, wanted, round: round)
   cause = "{name_of(db, tx.user_id)} reserved {wanted.span_text()}."
   flags.save_day(edit db, edit tx, (wanted.date, home_id), day, id, cause)
   db.buyers.insert(id, Private(tx.user_id, SavedBuyer { details: buyer }))
