@@ -15,6 +15,7 @@ import ./key_day { Duty, KeyDay, Terms }
 import ./office
 import ./outings { are_agents_free }
 import ./roles { Role }
+import ./round_rules { round_ids }
 
 // A form shows the message that follows each `where`.
 pub type UserName = Text
@@ -210,6 +211,18 @@ pub State is saved_state.Stored {
       tx.keeps_rule("a viewing is given only to someone who can get there", given_in_time)
     proved require kept_given_in_time
 
+    rounds_change_whole = key_days.all_changes(before.key_days, (_, was, day) => {
+      round_ids(was, day).all(id => round_rules.changes_whole(before, after, id))
+    })
+
+    tx.guard_rule("a round is reserved, moved or given away whole", rounds_change_whole)
+
+    rounds_are_timed = key_days.all_changes(before.key_days, (_, was, day) => {
+      round_ids(was, day).all(id => round_rules.has_right_times(before, after, id, office.time_at(before, tx.now)))
+    })
+
+    tx.guard_rule("a round's times follow its viewings until it leaves, and then stand", rounds_are_timed)
+
     changes_are_flagged = key_days.all_changes(before.key_days, (_, was, day) => {
       diary_rules.is_news_flagged(before, after, was, day, tx.user_id)
     })
@@ -258,6 +271,12 @@ pub State is saved_state.Stored {
     })
 
     checks.guard_rule("no agent is needed for two homes at once", agents_are_free)
+
+    rounds_are_trips = key_days.all_changes(before.key_days, (_, was, day) => {
+      round_ids(was, day).all(id => round_rules.is_one_trip(after, id))
+    })
+
+    checks.guard_rule("a round is one agent's trip, with time for each drive", rounds_are_trips)
 
     // The tie can be broken from either table.
     buyers_follow = buyers.all_changes(before.buyers, (id, _, _) => is_buyer_in_place(after, id))

@@ -20,7 +20,7 @@ fn sample_state() -> State {
 const anns = slot("ann", "10:00", "10:30")
 
 // The buyers are kept in step with the viewings, as the mutations keep them.
-fn set_day(edit db: State, home_id: Str, slots: List<Slot>) {
+pub fn set_day(edit db: State, home_id: Str, slots: List<Slot>) {
   for old_slot in slots_of(db.key_days.get((tuesday, home_id))) { db.buyers.remove(old_slot.id) }
   for viewing in slots {
     if viewing.purpose is :viewing { set_buyer(edit db, viewing.id, viewing.agent_id) }
@@ -44,7 +44,7 @@ fn flag(edit db: State, agent_id: Str, viewing_id: Str, revision: Str = "2") {
 }
 
 // London's clocks show UTC on that day.
-fn tuesday_at(text: Str) -> Moment { tuesday.start_of_day() + 1m * at(text) }
+pub fn tuesday_at(text: Str) -> Moment { tuesday.start_of_day() + 1m * at(text) }
 
 // Returns the name of the rule that this edit breaks, if any.
 fn broken_rule(
