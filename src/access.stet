@@ -8,6 +8,7 @@ import server/private_rows
 import ../share/booking { Buyer }
 import ./key_day { KeyDay, Slot }
 import ./roles
+import ./round_times { Door }
 import ./state { DatedDuty, DayKey, Flag, Home, State }
 
 pub fn is_manager(user: User) -> Bool { roles.with_rank(user.role) is :manager }
@@ -24,6 +25,10 @@ pub data Placed { date: time.Date, home_id: Text, day: KeyDay, position: Size }
   where position < day.slots.size
 
 pub fn Placed.slot(self) -> Slot { @day.slots[@position] }
+
+pub fn Placed.door(self) -> Door {
+  Door { start: @slot().start, end: @slot().end, travel: @day.terms.travel }
+}
 
 pub fn find_viewing(db: State, id: Str) -> Placed? {
   claim if result is some(placed) { is_only_place(db, id, placed) }

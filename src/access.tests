@@ -33,6 +33,7 @@ test "each route keeps users apart" with scenarios {
     :shared("/_calls/office/clock"),
     :shared("/_calls/amending/allowed"),
     :shared("/_calls/cancelling/offer"),
+    :shared("/_calls/cancelling/round_offer"),
   ])
 }
 

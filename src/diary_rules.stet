@@ -129,11 +129,14 @@ pub fn duties_of(saved: KeyDay?) -> List<Duty> {
 }
 
 // Whether this duty is in only one of the two days, and its agent has to be told. The user needs no
-// telling about a slot that they've added, removed or altered themselves.
+// telling about a slot that they've added, removed or altered themselves, but does if it's only its
+// round that has been redrawn.
 pub fn is_news(duty: Duty, before: [Duty], after: [Duty], user_id: Str) -> Bool {
-  is_slot_kept = before.any(it => it.slot == duty.slot) and after.any(it => it.slot == duty.slot)
+  is_slot_kept = before.any(it => is_same_visit(it.slot, duty.slot)) and after.any(it => is_same_visit(it.slot, duty.slot))
   before.has(duty) != after.has(duty) and (duty.slot.agent_id != user_id or is_slot_kept)
 }
+
+pub fn is_same_visit(one: Slot, other: Slot) -> Bool { Slot { ..one, round: other.round } == other }
 
 // Each agent who has to be told has a flag that they hadn't seen before the change.
 pub fn is_news_flagged(

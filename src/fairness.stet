@@ -117,11 +117,11 @@ pub spec fn is_raised(was: Flag?, raised: Flag?) -> Bool {
     and (if was is some(unread) { unread.revision < flag.revision and unread.was == flag.was })
 }
 
-// The user has altered their slot with this id, and not just its handovers.
+// The user has altered their slot with this id, and not just its handovers or its round.
 pub spec fn is_own_doing(was: KeyDay?, day: KeyDay, user_id: Str, id: Str) -> Bool {
   was == day
     or (every slot in day.slots {
-      slot.id != id or slot.agent_id != user_id or not slots_of(was).has(slot)
+      slot.id != id or slot.agent_id != user_id or not slots_of(was).any(it => diary_rules.is_same_visit(it, slot))
     })
 }
 

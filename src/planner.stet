@@ -144,6 +144,13 @@ pub fn Planner.with_agent(self, db: State, id: Str, agent_id: Str) -> KeyDay {
   day
 }
 
+// The day once another viewing on this one's round has been cancelled.
+pub fn Planner.with_shorter_round(self, db: State, position: Size, round: Round?) -> KeyDay {
+  day = replanning.shorten(@day, position, round, @now.on(@date))
+  @check_agents_are_free(db, day)
+  day
+}
+
 // The day with any new travel time and wait, unless it's too late to change them. `old_terms` are
 // the home's from before its listing was edited.
 pub fn Planner.refitted(self, db: State, old_terms: Terms) -> KeyDay {

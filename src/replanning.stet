@@ -1,6 +1,7 @@
-// Changes to a key's day. Each one but `release` proposes a list of slots, and `replan` decides
+// Changes to a key's day. Each one but `release` and `shorten` proposes a list of slots, and `replan` decides
 // whether the key can follow it. `now` is as for `KeyDay.is_under_way`.
 import ../share/clock { Minute }
+import ../share/instructions { Round }
 import ./key_day { KeyDay, Slot, Terms }
 
 pub type Conflict =
@@ -160,6 +161,33 @@ pub fn cancel(day: KeyDay, i: Size, now: Int) -> KeyDay fails nothing {
   slots[i].purpose = :key_duty
   with_duty = KeyDay { terms: day.terms, slots }
   replan(with_duty, day.terms, with_duty.slots, now) catch _ { with_duty }
+}
+
+// Gives a slot what's left of its round, which hasn't left yet. With none, it's an ordinary viewing.
+pub fn shorten(day: KeyDay, i: Size, round: Round?, now: Int) -> KeyDay fails nothing {
+  require i < day.slots.size and day.slots[i].round is some(was) and now < was.leaves
+  require is_shorter(day.terms, day.slots[i], round)
+  claim never panics
+  claim result.terms == day.terms and has_same_past(day, result, now)
+  claim result.slots.size == day.slots.size and result.slots[i] == Slot { ..day.slots[i], round }
+  claim every j in 0..day.slots.size { j == i or result.duty(j) == day.duty(j) }
+
+  // Neither the key nor anyone's trip is out for longer.
+  claim day.collect(i).at <= result.collect(i).at and result.give(i).at <= day.give(i).at
+  claim every j in 0..day.slots.size {
+    day.outing(j).start <= result.outing(j).start and result.outing(j).end <= day.outing(j).end
+  }
+
+  var slots = day.slots
+  slots[i].round = round
+  KeyDay { terms: day.terms, slots }
+}
+
+pub fn is_shorter(terms: Terms, slot: Slot, round: Round?) -> Bool {
+  changed = Slot { ..slot, round }
+  terms.has_time_to_carry(changed)
+    and terms.leaves(slot) <= terms.leaves(changed)
+    and terms.back(changed) <= terms.back(slot)
 }
 
 // This agent would have had to collect the key from the office at that minute, which has come.

@@ -218,10 +218,14 @@ pub State is saved_state.Stored {
     tx.guard_rule("a round is reserved, moved or given away whole", rounds_change_whole)
 
     rounds_are_timed = key_days.all_changes(before.key_days, (_, was, day) => {
-      round_ids(was, day).all(id => round_rules.has_right_times(before, after, id, office.time_at(before, tx.now)))
+      round_ids(was, day)
+        .all(id => round_rules.has_right_times(before, after, id, office.time_at(before, tx.now)))
     })
 
-    tx.guard_rule("a round's times follow its viewings until it leaves, and then stand", rounds_are_timed)
+    tx.guard_rule(
+      "a round's times follow its viewings until it leaves, and then stand",
+      rounds_are_timed,
+    )
 
     changes_are_flagged = key_days.all_changes(before.key_days, (_, was, day) => {
       diary_rules.is_news_flagged(before, after, was, day, tx.user_id)

@@ -2,7 +2,7 @@
 // would notice if a rule were weakened or removed.
 
 import ./homes { hours, listing_at }
-import ./key_day { Purpose, Slot, at, slot, terms }
+import ./key_day { Purpose, Slot, at, on_round, slot, terms }
 import ./team { tuesday }
 
 const manager = Role.manager.rank()
@@ -366,6 +366,22 @@ test "anyone whose handover changes has it flagged, even if it was flagged alrea
 test "an agent's own viewing is flagged when they reserve another beside it" {
   slots = [copy anns, slot("ann", "10:30", "11:00")]
   expect broken_rule("ann", db => set_day(edit db, "mill", slots)) == flagged_rule
+}
+
+test "an agent's own viewing is flagged when they cancel another on its round" {
+  (mills, quays) =
+    (on_round(anns, "09:40", "11:25"), on_round(slot("ann", "10:35", "11:05"), "09:40", "11:25"))
+  var before = sample_state(), tx = saved_state.fake_tx("ann", Moment.epoch())
+  set_day(edit before, "mill", [mills])
+  set_day(edit before, "quay", [quays])
+  var after = copy before
+  set_day(edit after, "mill", [anns])
+  set_day(edit after, "quay", [])
+  is_told = each(false, true)
+  if is_told { flag(edit after, "ann", anns.id) }
+  saved_state.run_rules(before, after, edit tx)
+  expect tx.broken_rule.map(error => "{error.text()}")
+    == if is_told { none } else { some(flagged_rule) }
 }
 
 test "both agents are flagged when a viewing is given away" {
