@@ -1,10 +1,12 @@
-// Changing a viewing that's already reserved: its time, its agent or its buyer's details.
+// Changing a viewing that's already reserved: its time, its agent or its buyer's details. One
+// that's on a round changes with the rest of it, and any of their ids stands for them all.
 import calls { Edit, Seen }
 import time
 import server/backend { Now, Tx, User }
 import server/private_rows { Private }
-import ../share/booking { Appointment, Buyer }
+import ../share/booking { Appointment, Buyer, Start }
 import ../share/clock { date_text, span_text }
+import ../share/instructions { Round }
 import ./access { Placed, ViewingAction }
 import ./account { name_of }
 import ./buyer_rules { are_buyers_in_place }
@@ -16,6 +18,7 @@ import ./office { OfficeTime }
 import ./outings { are_agents_free }
 import ./planner { Planner }
 import ./releasing
+import ./round_planner { RoundPlanner }
 import ./state { SavedBuyer, State }
 
 // Once it's too late to come from the office, a viewing can only be given to `only_agent_id`, who
@@ -86,19 +89,58 @@ pub fn check_stands_alone(placed: Placed) {
   }
 }
 
+pub fn round_of(placed: Placed) -> Round {
+  placed.slot().round else fail calls.invalid("That viewing isn't on a round.")
+}
+
 export mutation move(user: User, edit db: State, edit tx: Tx, id: Text, wanted: Appointment) {
   require user.id == tx.user_id  // It always is, but this function's own proof has to be told.
 
   placed = amendable(db, user, id, :move, tx.now)
   check_stands_alone(placed)
-  save_move(edit db, edit tx, id, placed, wanted)
-
-  slot = placed.slot()
-  has_moved = wanted.date != placed.date or wanted.start != slot.start or wanted.end() != slot.end
-  if has_moved { db.flags.remove((user.id, id)) }  // It was about the old time.
+  save_move(edit db, edit tx, id, placed, wanted, none)
+  if is_elsewhen(placed, wanted) { db.flags.remove((user.id, id)) }  // It was about the old time.
 }
 
-fn save_move(edit db: State, edit tx: Tx, id: Str, placed: Placed, wanted: Appointment) {
+fn is_elsewhen(placed: Placed, wanted: Appointment) -> Bool {
+  slot = placed.slot()
+  wanted.date != placed.date or wanted.start != slot.start or wanted.end() != slot.end
+}
+
+// `start` is the first viewing's. If any is refused, the change fails and none is moved.
+export mutation move_round(
+  user: User,
+  edit db: State,
+  edit tx: Tx,
+  id: Text,
+  date: time.Date,
+  start: Start,
+) {
+  require user.id == tx.user_id
+
+  round_id = round_of(amendable(db, user, id, :move, tx.now)).id
+  stops = access.round(db, round_id)
+  legs = round_planner.legs_of(stops)
+  round = RoundPlanner(db, user.id, round_id, legs, date, tx.now).starting_at(start)
+  if date == stops[0].date and start == stops[0].slot().start { return }
+
+  for leg in legs {
+    placed = amendable(db, user, leg.id, :move, tx.now)
+    save_move(edit db, edit tx, leg.id, placed, leg.appointment(date, start), round)
+  }
+
+  for leg in legs { db.flags.remove((user.id, leg.id)) }
+}
+
+fn save_move(
+  edit db: State,
+  edit tx: Tx,
+  id: Str,
+  placed: Placed,
+  wanted: Appointment,
+  round: Round?,
+) {
+  require round == placed.slot().round or is_elsewhen(placed, wanted)
   proved require access.is_only_place(db, id, placed) and placed.slot().agent_id == tx.user_id
   proved require placed.slot().purpose is :viewing
   claim if succeeds { fairness.is_fair(old db, db, old tx) }
@@ -123,7 +165,7 @@ fn save_move(edit db: State, edit tx: Tx, id: Str, placed: Placed, wanted: Appoi
   spec target = slots_of(db.key_days.row((wanted.date, home_id)))
   prove every other in target { other.id != id or other == slot }
   day = Planner(db, tx.user_id, home_id, wanted.date, tx.now)
-    .with_viewing(db, tx.members, id, wanted)
+    .with_viewing(db, tx.members, id, wanted, round: round)
   prove every other in day.slots { other.agent_id == tx.user_id or target.has(other) }
   prove every other in target {
     other.agent_id == tx.user_id or other.purpose is :key_duty or day.slots.has(other)
@@ -131,7 +173,7 @@ fn save_move(edit db: State, edit tx: Tx, id: Str, placed: Placed, wanted: Appoi
 
   flags.save_day(edit db, edit tx, (wanted.date, home_id), day, id, cause)
   proof fairness.steps_add_up(old db, between, db, old tx)
-  spec moved = Slot { ..slot, start: wanted.start, end: wanted.end() }
+  spec moved = Slot { ..slot, start: wanted.start, end: wanted.end(), round }
   proof buyer_rules.one_slot_changes(old db, db, moved, (wanted.date, home_id))
 }
 
@@ -146,22 +188,44 @@ export mutation reassign(
   agent_id: Text,
 ) {
   require user.id == tx.user_id and user.role == tx.role
+
+  placed = amendable(db, user, seen.value.id, :reassign, tx.now)
+  check_stands_alone(placed)
+  seen.check_unchanged(assignment_of(placed))
+  save_reassignment(edit db, edit tx, user, seen.value.id, agent_id)
+}
+
+// The manager has seen each of the round's viewings. If any is refused, none is given away.
+export mutation reassign_round(
+  user: User,
+  edit db: State,
+  edit tx: Tx,
+  id: Text,
+  seen: Seen<List<Assignment>>,
+  agent_id: Text,
+) {
+  require user.id == tx.user_id and user.role == tx.role
+
+  stops = access.round(db, round_of(amendable(db, user, id, :reassign, tx.now)).id)
+  seen.check_unchanged(stops.map(assignment_of))
+  for stop in stops {
+    save_reassignment(edit db, edit tx, user, stop.slot().id, agent_id)
+  }
+}
+
+fn assignment_of(placed: Placed) -> Assignment {
+  Slot { id, agent_id, start, end, .. } = placed.slot()
+  Assignment { id, agent_id, date: placed.date, start, end }
+}
+
+fn save_reassignment(edit db: State, edit tx: Tx, user: User, id: Str, agent_id: Str) {
+  proved require user.id == tx.user_id and user.role == tx.role
   claim if succeeds { fairness.is_fair(old db, db, old tx) }
   claim if succeeds and are_agents_free(old db) { are_agents_free(db) }
   claim if succeeds and are_buyers_in_place(old db) { are_buyers_in_place(db) }
 
-  id = seen.value.id
   placed = amendable(db, user, id, :reassign, tx.now)
-  check_stands_alone(placed)
   (slot, date) = (placed.slot(), placed.date)
-  seen.check_unchanged(Assignment {
-    id,
-    agent_id: slot.agent_id,
-    date,
-    start: slot.start,
-    end: slot.end,
-  })
-
   if not (tx.members.get(agent_id) is some(member) and not member.disabled and not member.invited) {
     fail calls.invalid("Choose someone who can sign in.", field: "agent_id")
   }

@@ -13,6 +13,7 @@ import ./viewings { can_be_given_away, stage_of }
 pub type Concern =
   | viewing_to_give
   | duty_to_give
+  | round_to_give
   | too_late_to_give(is_key_duty: Bool)
   | not_told(phone: Text)
 
@@ -57,6 +58,7 @@ fn left_behind(db: State, accounts: Members, agent_id: Str, clock: OfficeTime) -
 fn concern_about(accounts: Members, placed: Placed, clock: OfficeTime) -> Concern {
   is_key_duty = placed.slot().purpose is :key_duty
   if not can_be_given_away(accounts, placed, clock) { return :too_late_to_give(is_key_duty) }
+  if placed.slot().round is not none { return :round_to_give }
   if is_key_duty { :duty_to_give } else { :viewing_to_give }
 }
 

@@ -16,6 +16,7 @@ pub fn needing_attention(staff: Team) -> List<Text> {
     what = match entry.concern {
       :viewing_to_give => "give"
       :duty_to_give => "give duty"
+      :round_to_give => "give round"
       :too_late_to_give(is_key_duty) => if is_key_duty { "late duty" } else { "late" }
       :not_told(_) => "ring"
     }

@@ -5,6 +5,7 @@ import time
 import ../share/booking { Appointment, Length, RoundPlan, Start, most_stops, shortest_drive }
 import ../share/clock { Minute, time_text }
 import ../share/instructions { Round }
+import ./access { Placed }
 import ./planner { Planner }
 import ./round_times { Door }
 import ./state { State }
@@ -28,6 +29,16 @@ pub fn legs_for(plan: RoundPlan) -> List<Leg> {
   }
 
   legs
+}
+
+// A round that's reserved keeps its order, lengths and gaps wherever it's moved.
+pub fn legs_of(stops: [Placed]) -> List<Leg> {
+  stops.map(stop => Leg {
+    id: stop.slot().id,
+    home_id: stop.home_id,
+    after: stop.slot().start - stops[0].slot().start,
+    length: stop.slot().end - stop.slot().start,
+  })
 }
 
 // There's a planner for each leg's home.
