@@ -9,10 +9,10 @@ import ./amending { assignment }
 import ./availability
 import ./cancelling { call_off }
 import ./flags { acknowledge_all }
-import ./homes
 import ./main { play }
 import ./people { id_of }
 import ./releasing { say_key_is_in }
+import ./relisting { set_travel }
 import ./reserving
 import ./team { Team, buyer, monday }
 import ./viewings { Viewing }
@@ -193,13 +193,6 @@ fn reserve_as_offered(client: TestClient, home_id: Str, wanted: Appointment) -> 
   expect outlook is some(:free(preview))
     and preview.instructions == client.send(Server.viewings.one(id)).instructions
   id
-}
-
-fn set_travel(staff: Team, home_id: Str, travel: Int) {
-  was = staff.manager.send(Server.homes.one(home_id)).listing
-  var listing = copy was
-  listing.travel = travel
-  _ = staff.manager.send(Server.homes.update(home_id, Edit.of(was, listing)))
 }
 
 // Walks one key through the day, from its hook and back.

@@ -7,7 +7,7 @@ import ./key_day { Duty, KeyDay, Slot, Terms }
 import ./state { Flag, Home, State }
 
 // Other people's slots are as they were, but for a key duty that has lapsed. A manager may also
-// change whose they are.
+// change whose they are, or when their round leaves and is back.
 pub fn leaves_others_alone(before: [Slot], after: [Slot], user_id: Str, is_manager: Bool) -> Bool {
   before.all(
     slot => slot.agent_id == user_id
@@ -16,10 +16,10 @@ pub fn leaves_others_alone(before: [Slot], after: [Slot], user_id: Str, is_manag
   ) and after.all(slot => slot.agent_id == user_id or is_among(slot, before, is_manager))
 }
 
-fn is_among(slot: Slot, slots: [Slot], under_any_agent: Bool) -> Bool {
+fn is_among(slot: Slot, slots: [Slot], is_manager: Bool) -> Bool {
   slots.any(
     other => other == slot
-      or (under_any_agent and Slot { ..other, agent_id: slot.agent_id } == slot)
+      or (is_manager and other.round?.id == slot.round?.id and Slot { ..other, agent_id: slot.agent_id, round: slot.round } == slot)
   )
 }
 
@@ -85,7 +85,7 @@ pub fn fits_listing(day: KeyDay, home: Home, old_terms: Terms, date: time.Date, 
   are_open
     and (home.terms() == old_terms
       or has_terms_of(day, home)
-      or day.slots.any(slot => slot.start - travel <= now))
+      or day.slots.any(slot => slot.start - travel <= now or (slot.round is some(round) and round.leaves <= now)))
 }
 
 // Both have the same agents collect and give the key in the same ways, up to that minute, but for a

@@ -23,6 +23,13 @@ pub data Slot {
   round: Round? = none,
 } where 6 * 60 <= start and start + 20 <= end <= 22 * 60
 
+// The slot with its round's new times, if those are among these.
+pub fn Slot.retimed(self, rounds: [Round]) -> Slot {
+  claim result == Slot { ..self, round: result.round } and result.round?.id == @round?.id
+
+  Slot { ..self, round: rounds.first_where(round => @round?.id == round.id) else @round }
+}
+
 // When the key leaves the office for this slot, unless it comes by the door.
 pub fn Terms.leaves(self, slot: Slot) -> Int {
   if slot.round is some(round) { round.leaves } else { slot.start - @travel }

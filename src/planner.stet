@@ -152,10 +152,10 @@ pub fn Planner.with_shorter_round(self, db: State, position: Size, round: Round?
 }
 
 // The day with any new travel time and wait, unless it's too late to change them. `old_terms` are
-// the home's from before its listing was edited.
-pub fn Planner.refitted(self, db: State, old_terms: Terms) -> KeyDay {
+// the home's from before its listing was edited, and `rounds` have the times that follow from the edit.
+pub fn Planner.refitted(self, db: State, old_terms: Terms, rounds: [Round]) -> KeyDay {
   claim if succeeds {
-    replanning.has_same_viewings(@day, result)
+    (result == @day or replanning.is_just_retimed(@day, result, rounds))
       and replanning.has_same_past(@day, result, @now.on(@date))
   }
 
@@ -179,14 +179,29 @@ pub fn Planner.refitted(self, db: State, old_terms: Terms) -> KeyDay {
     }
   }
 
-  terms = @home.terms()
-  if terms == old_terms or terms == @day.terms { return @day }
-  if @day.slots.any(slot => slot.start - max(@day.terms.travel, terms.travel) <= now) {
-    return @day
+  if takes_new_terms(@day, @home.terms(), old_terms, now) { @replanned(db, @home.terms(), rounds) } else { @day }
+}
+
+// Whether a day is replanned when its home's terms are edited. It's too late once its key has left
+// the office, or would have had to.
+pub fn takes_new_terms(day: KeyDay, terms: Terms, old_terms: Terms, now: Int) -> Bool {
+  terms != old_terms
+    and terms != day.terms
+    and day.slots.all(slot => now < day.terms.leaves(slot) and now < slot.start - terms.travel)
+}
+
+// The day with these terms, and with these rounds' new times.
+pub fn Planner.replanned(self, db: State, terms: Terms, rounds: [Round]) -> KeyDay {
+  claim if succeeds {
+    result.terms == terms
+      and replanning.is_just_retimed(@day, result, rounds)
+      and replanning.has_same_past(@day, result, @now.on(@date))
+      and outings.has_no_clash(result, @elsewhere)
   }
 
-  day = replanning.change_terms(@day, terms, now) catch conflict {
-    fail calls.invalid(@explain(db, conflict, "", terms))
+  day = replanning.change_terms(@day, terms, @now.on(@date), rounds: rounds) catch conflict {
+    reason = @explain(db, conflict, "", terms)
+    fail calls.invalid(if rounds.is_empty() { reason } else { @naming_home(reason) })
   }
 
   @check_agents_are_free(db, day)

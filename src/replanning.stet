@@ -281,17 +281,24 @@ pub fn reassign(day: KeyDay, i: Size, agent_id: Str, now: Int) -> KeyDay fails C
   replan(day, day.terms, slots, now)
 }
 
-// Plans the same viewings with a new travel time or wait.
-pub fn change_terms(day: KeyDay, terms: Terms, now: Int) -> KeyDay fails Conflict {
+// Plans the same viewings with a new travel time or wait, and with new times for these rounds.
+pub fn change_terms(day: KeyDay, terms: Terms, now: Int, rounds: [Round] = []) -> KeyDay fails Conflict {
+  require day.slots.all(slot => terms.has_time_to_carry(slot.retimed(rounds)))
   claim if succeeds { result.terms == terms and has_same_past(day, result, now) }
-  claim if succeeds { has_same_viewings(day, result) }
+  claim if succeeds { is_just_retimed(day, result, rounds) }
 
   // It's only too late if the key has left the office, or would have had to.
   claim if fails Conflict.too_late {
-    any slot in day.slots { min(day.terms.leaves(slot), terms.leaves(slot)) <= now }
+    any slot in day.slots { min(day.terms.leaves(slot), terms.leaves(slot.retimed(rounds))) <= now }
   }
 
-  replan(day, terms, day.slots, now)
+  replan(day, terms, day.slots.map(slot => slot.retimed(rounds)), now)
+}
+
+// As `has_same_viewings`, but these rounds have their new times.
+pub spec fn is_just_retimed(day: KeyDay, changed: KeyDay, rounds: [Round]) -> Bool {
+  (every slot in day.slots { slot.purpose is :key_duty or changed.slots.has(slot.retimed(rounds)) })
+    and (every slot in changed.slots { any was in day.slots { slot == was.retimed(rounds) } })
 }
 
 // Every viewing stays, with its agent and its times, and nothing is added.
