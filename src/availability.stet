@@ -1,9 +1,9 @@
-// The times that a viewing could start. Each is tried just as a reservation would be.
+// The times that a viewing or a round could start. Each is tried just as a reservation would be.
 import time
 import server/backend { Now, User }
 import server/members { Members }
-import ../share/booking { Appointment, Length, start_step }
-import ../share/instructions { Instructions }
+import ../share/booking { Appointment, Length, RoundPlan, Start, start_step }
+import ../share/instructions { Instructions, Round }
 import ../share/listing { Listing }
 import ./access
 import ./account { name_of }
@@ -13,6 +13,7 @@ import ./flags
 import ./key_day { Terms }
 import ./office { OfficeTime }
 import ./planner { Planner }
+import ./round_planner { RoundPlanner }
 import ./state { State, database }
 import ./viewings { instructions_for }
 
@@ -77,7 +78,7 @@ export query for_move(
   found
 }
 
-fn first_open_date(listing: Listing, now: OfficeTime, length: Length) -> time.Date {
+fn first_open_date(listing: Listing, now: OfficeTime, length: Int) -> time.Date {
   for ahead in 0..=7 {
     date = now.date.plus_days(ahead) else break
     earliest_end = now.on(date) + listing.travel + start_step + length
@@ -129,8 +130,9 @@ fn outlook(
   planner: Planner,
   id: Str,
   wanted: Appointment,
+  round: Round? = none,
 ) -> Outlook {
-  day = planner.with_viewing(db, accounts, id, wanted) catch refusal {
+  day = planner.with_viewing(db, accounts, id, wanted, round: round) catch refusal {
     return :refused(refusal.message)
   }
 
@@ -142,4 +144,95 @@ fn outlook(
   }
 
   :free(Preview { instructions: instructions_for(db, day.duty(position)), colleagues })
+}
+
+// ## Rounds
+
+// A viewing that starts `after` minutes later than its round's first.
+pub data ShownLeg { address: Text, after: Int, length: Int }
+
+// Each opening is the first viewing's, and its instructions have the round's leaving and return.
+pub data RoundOpenings {
+  legs: List<ShownLeg>,
+  lanes: List<Lane>,
+  date: time.Date,
+  now: OfficeTime,
+  open_weekdays: List<Bool>,
+  openings: List<Opening> = [],
+  obstacle: Text? = none,
+}
+
+// With no date, it's the first day that the first home has enough viewing hours left.
+export query for_new_round(
+  user: User,
+  now: Now,
+  plan: RoundPlan,
+  date: time.Date?,
+) -> RoundOpenings {
+  (db, legs) = (database.state(), round_planner.legs_for(plan))
+  (listing, last) = (access.home(db, legs[0].home_id).listing, legs[legs.size - 1])
+  chosen = date else first_open_date(listing, office.time_at(db, now), last.after + last.length)
+  round_openings(db, database.members(), RoundPlanner(db, user.id, "new", legs, chosen, now))
+}
+
+// `id` is any of the round's viewings. The date is the round's own, unless another is given.
+export query for_round_move(user: User, now: Now, id: Text, date: time.Date?) -> RoundOpenings {
+  db = database.state()
+  placed = amending.amendable(db, user, id, :move, now)
+  round_id = amending.round_of(placed).id
+  legs = round_planner.legs_of(access.round(db, round_id))
+  round_openings(
+    db,
+    database.members(),
+    RoundPlanner(db, user.id, round_id, legs, date else placed.date, now),
+  )
+}
+
+fn round_openings(db: State, accounts: Members, route: RoundPlanner) -> RoundOpenings {
+  (first, stops) =
+    (route.planners[0], List.filled_by(route.legs.size, i => (route.legs[i], route.planners[i])))
+  var found = RoundOpenings {
+    legs: stops.map(((leg, planner)) => ShownLeg {
+      address: planner.home.listing.address,
+      after: leg.after,
+      length: leg.length,
+    }),
+    lanes: stops.map(
+      ((leg, planner)) => diary.lane(
+        db, accounts, planner.user_id, leg.home_id, planner.home, planner.date, planner.now,
+      )
+    ),
+    date: first.date,
+    now: first.now,
+    open_weekdays: List.filled_by(
+      7,
+      weekday => route.planners.all(it => it.home.listing.week[weekday] is not none),
+    ),
+  }
+
+  route.check_route() catch refusal {
+    return RoundOpenings { ..found, lanes: [], obstacle: refusal.message }
+  }
+
+  hours = first.bookable_hours()
+  for start in hours.start..=hours.end - route.legs[0].length {
+    if start % start_step != 0 or start <= first.now.on(first.date) { continue }
+    found.openings.push(Opening { start, outlook: round_outlook(db, accounts, route, start) })
+  }
+
+  if found.openings.is_empty() {
+    found.obstacle = first.naming_home("There isn't time left in that day's viewing hours.")
+  }
+
+  found
+}
+
+fn round_outlook(db: State, accounts: Members, route: RoundPlanner, start: Start) -> Outlook {
+  round = route.starting_at(start) catch refusal { return :refused(refusal.message) }
+  outlooks = List.filled_by(route.legs.size, i => {
+    (leg, planner) = (route.legs[i], route.planners[i])
+    outlook(db, accounts, planner, leg.id, leg.appointment(planner.date, start), round: round)
+  })
+
+  outlooks.first_where(it => it is :refused(_)) else outlooks[0]
 }
