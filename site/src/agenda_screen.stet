@@ -1,15 +1,16 @@
 // The first screen: what needs a manager's attention, what has changed, and then the user's own
 // viewings from today on.
 import icons { Icon }
+import ../../share/instructions { Round }
 import ../../src/account
 import ../../src/flags
 import ../../src/office
-import ../../src/viewings { Viewing }
+import ../../src/viewings { Stage, Viewing }
 import ./attention_list { NeedsAttention }
 import ./flag_card { FlagCard }
-import ./key_steps { KeySteps }
+import ./key_steps { Itinerary, KeySteps, Stopover }
 import ./shell { Shell }
-import ./wording { day_heading }
+import ./wording { day_heading, dotted }
 
 view AgendaScreen() at "/" in Shell {
   live me = await Server.account.me()
@@ -42,7 +43,14 @@ view AgendaScreen() at "/" in Shell {
   for date in Set.of(@viewings.map(it => it.date)) key date {
     <div class="stack group">
       <h2>{day_heading(date, @clock.now.date)}</h2>
-      for viewing in @viewings if viewing.date == date { <ViewingCard viewing={viewing}/> }
+      for viewing in @viewings if viewing.date == date {
+        if viewing.instructions.round is some(round) {
+          stops = @viewings.filter(it => it.instructions.round?.id == round.id)
+          if stops.first()?.id == viewing.id { <RoundCard round={round} stops={stops}/> }
+        } else {
+          <ViewingCard viewing={viewing}/>
+        }
+      }
     </div>
   }
 }
@@ -66,6 +74,35 @@ view ViewingCard(viewing: Viewing) {
   </article>
 }
 
+pub view RoundCard(round: Round, stops: [Viewing]) {
+  first = stops.first() else return
+  buyer = stops.first_where(it => it.buyer is not none)?.buyer
+  whose = if first.is_mine { "Your" } else { "{first.agent}'s" }
+
+  <article class="card stack viewing" class.flagged={stops.any(it => it.is_flagged)} class.over={first.stage is :over}>
+    <div class="row">
+      <h3>"{whose} round of {stops.size.with_noun("home", "homes")}"</h3>
+      if buyer is some(details) { <span class="muted">{dotted([details.name, details.contact])}</span> }
+      <span class="row end badges">
+        if first.absences.agent { <span class="badge danger">"Account disabled"</span> }
+        <StageBadge stage={first.stage}/>
+      </span>
+    </div>
+    <Itinerary round={round} stops={stops.map(stopover)}>
+      view notes(i) {
+        stop = stops.get(i) else return
+        if stop.is_flagged { <FlagBadge viewing={stop}/> }
+        <TravelWarning viewing={stop}/>
+      }
+    </Itinerary>
+  </article>
+}
+
+fn stopover(viewing: Viewing) -> Stopover {
+  plan = viewing.instructions
+  Stopover { id: viewing.id, address: viewing.address, start: plan.start, end: plan.end, is_key_duty: plan.is_key_duty }
+}
+
 pub view TravelWarning(viewing: Viewing) {
   travel = viewing.old_travel else return
 
@@ -78,15 +115,21 @@ pub view Badges(viewing: Viewing) {
   <span class="row end badges">
     if viewing.instructions.is_key_duty { <span class="badge">"Key duty"</span> }
     if viewing.absences.agent { <span class="badge danger">"Account disabled"</span> }
-    if viewing.is_flagged {
-      <span class="badge warning">
-        if viewing.is_mine { "Changed" } else { "Change not seen yet" }
-      </span>
-    }
-    match viewing.stage {
-      :to_come => {}
-      :under_way | :started => <span class="badge success">"Under way"</span>
-      :over => <span class="badge">"Finished"</span>
-    }
+    if viewing.is_flagged { <FlagBadge viewing={viewing}/> }
+    <StageBadge stage={viewing.stage}/>
   </span>
+}
+
+view FlagBadge(viewing: Viewing) {
+  <span class="badge warning">
+    if viewing.is_mine { "Changed" } else { "Change not seen yet" }
+  </span>
+}
+
+view StageBadge(stage: Stage) {
+  match stage {
+    :to_come => {}
+    :under_way | :started => <span class="badge success">"Under way"</span>
+    :over => <span class="badge">"Finished"</span>
+  }
 }

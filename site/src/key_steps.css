@@ -18,7 +18,10 @@ li:not(:last-child)::after {
   border-left: 2px dotted var(--border);
 }
 
+.stop { display: grid; justify-items: start; gap: .35rem; min-width: 0 }
+.stop a { display: inline; font-size: inherit; font-weight: 600 }
+
 @container (min-width: 42rem) {
-  .steps { grid-template-columns: repeat(3, 1fr); gap: 1.5rem }
-  li:not(:last-child)::after { display: none }
+  .steps:not(.itinerary) { grid-template-columns: repeat(3, 1fr); gap: 1.5rem }
+  .steps:not(.itinerary) li:not(:last-child)::after { display: none }
 }

@@ -2,7 +2,7 @@
 import icons { Icon }
 import ../../share/booking { Buyer }
 import ../../share/clock { span_text, time_text }
-import ../../share/instructions { Absences, Instructions, Party, Step }
+import ../../share/instructions { Absences, Instructions, Party, Round, Step }
 
 pub fn collect_text(step: Step) -> Text {
   match step.party {
@@ -13,6 +13,7 @@ pub fn collect_text(step: Step) -> Text {
 }
 
 pub fn visit_text(plan: Instructions, buyer: Buyer? = none) -> Text {
+  if plan.is_key_duty and plan.round is not none { return "Keep the key, and skip this home" }
   if plan.is_key_duty { return "No visit, just mind the key" }
   "Show {buyer?.name else "the buyer"} round"
 }
@@ -58,6 +59,43 @@ pub view KeySteps(plan: Instructions, buyer: Buyer? = none, absences: Absences =
         <PhoneLink phone={plan.give.phone}/>
         if absences.taker { <AbsenceNote party={plan.give.party}/> }
       </p>
+    </li>
+  </ol>
+}
+
+// One of a round's homes. A round that isn't reserved yet has no ids.
+pub data Stopover { id: Text? = none, address: Text, start: Int, end: Int, is_key_duty: Bool = false }
+
+// `notes` draws whatever else there is to say about the stop at that position.
+pub view Itinerary(round: Round, stops: [Stopover], notes: view(Size)) {
+  keys = stops.size.with_noun("key", "keys")
+
+  <ol class="steps itinerary">
+    <li>
+      <PartyIcon party={:office}/>
+      <p><time>{time_text(round.leaves)}</time> " Collect {keys} from the office"</p>
+    </li>
+    for i, stop in stops key i {
+      <li>
+        <span class="step-icon" class.visit={not stop.is_key_duty}>
+          <Icon name={if stop.is_key_duty { icons.key_round } else { icons.house }}/>
+        </span>
+        <div class="stop">
+          <p>
+            <time>{span_text(stop.start, stop.end)}</time>
+            if stop.is_key_duty { " Keep the key, and skip " } else { " Show " }
+            if stop.id is some(id) { <a href="/viewings/{id}">{stop.address}</a> } else { {stop.address} }
+            if not stop.is_key_duty and stops[i + 1..].first_where(it => not it.is_key_duty) is some(next) {
+              <small>" Then {next.start - stop.end} minutes to get to {next.address}"</small>
+            }
+          </p>
+          notes(i)
+        </div>
+      </li>
+    }
+    <li>
+      <PartyIcon party={:office}/>
+      <p><time>{time_text(round.back)}</time> " Return {keys} to the office"</p>
     </li>
   </ol>
 }
