@@ -1,4 +1,4 @@
-// Proves that the two queries which show a buyer give away nothing about another agent's. Nothing
+// Proves that the three queries which show a buyer give away nothing about another agent's. Nothing
 // calls this code. access.tests tries every other route in the same way.
 import server/backend { Now, User }
 import server/members { Members }
@@ -9,7 +9,7 @@ import ./roles { Role }
 import ./state { SavedBuyer, State }
 import ./viewings { Viewing }
 
-pub type Query = one(id: Text) | mine
+pub type Query = one(id: Text) | round(id: Text) | mine
 
 type Outcome<T, E> = replied(T) | refused(E)
 
@@ -20,6 +20,7 @@ fn outcome<T, E>(ask: fn() -> T fails E) -> Outcome<T, E> {
 fn reply_to(db: State, accounts: Members, user: User, now: Now, asked: Query) -> List<Viewing> {
   match asked {
     :one(id) => [viewings.look_up(db, accounts, user, now, id)]
+    :round(id) => viewings.list_round(db, accounts, user, now, id)
     :mine => viewings.list_own(db, accounts, user, now)
   }
 }

@@ -2,9 +2,10 @@
 import test_tabs { BrowserTab, css }
 import server/scenarios { becomes_true }
 import ./cancelling { call_off }
+import ./leavers { set_disabled }
 import ./main { play }
-import ./round_planner { Village }
-import ./team { monday, wait_until }
+import ./round_planner { Village, thrice }
+import ./team { monday, plans, wait_until }
 
 with scenarios, test_tabs
 
@@ -76,5 +77,90 @@ test "a key duty on a round says to keep the key and skip that home" {
       "11:15–11:45 Show 7 Quay Street",
       "11:55 Return 3 keys to the office",
     ]
+  })
+}
+
+test "a viewing's screen shows its round, and offers each person just what they may do" {
+  play(() => {
+    village = Village()
+    (staff, ids) = (village.staff, village.the_round())
+    things = [
+      "Cancel viewing",
+      "Cancel the whole round",
+      "Move",
+      "Edit details",
+      "Give to someone else",
+      "Give the round to someone else",
+    ]
+    seen = [copy staff.ann, copy staff.bo, copy staff.manager].map(person => {
+      tab = person.open_tab("/viewings/{ids[1]}")
+      expect itinerary(tab) == as_reserved
+      (things.filter(thing => tab.is_visible(thing)).join(", "), tab.screen().contains("Shah"))
+    })
+
+    expect seen == [
+      ("Cancel viewing, Cancel the whole round, Edit details", true),
+      ("", false),
+      ("Give the round to someone else", true),
+    ]
+  })
+}
+
+test "an agent cancels one viewing of a round, and then the whole of it" {
+  play(() => {
+    village = Village()
+    (ann, _) = (village.staff.ann, village.the_round())
+    tab = ann.open_tab("/")
+    tab.click("5 Church Row")
+    tab.click("Cancel viewing")
+    expect tab.has_text(css("dialog"), "The round's other viewings keep their times")
+    tab.click("Yes, cancel it")
+    tab.click("3 Mill Lane")
+    tab.click("Cancel the whole round")
+    expect tab.has_text(css("dialog"), "That cancels 2 viewings, and releases their keys.")
+    tab.click("Yes, cancel it")
+    expect tab.address() == "/" and plans(ann).is_empty()
+  })
+}
+
+test "an agent who is out on a round cancels the rest of it, and says that a key is at the office" {
+  play(() => {
+    village = Village()
+    (ann, ids) = (village.staff.ann, village.the_round(monday))
+    wait_until("10:00")
+    tab = ann.open_tab("/viewings/{ids[0]}")
+    tab.click("Cancel the rest of the round")
+    expect tab.has_text(css("dialog"), "you'll have a key duty for each")
+    tab.click("Yes, cancel it")
+    tab.click("7 Quay Street")
+    expect tab.screen().contains("Keep the key until the round is back, and skip this home.")
+    expect not tab.screen().contains("A manager can")
+    tab.click("The key is at the office")
+    tab.click("Yes, it's there")
+    expect itinerary(tab).last() == "11:55 Return 2 keys to the office"
+  })
+}
+
+test "a manager gives a disabled account's round away from the list" {
+  play(() => {
+    village = Village()
+    (staff, ids) = (village.staff, village.the_round())
+    _ = team.reserve(staff.cy, village.farm, "12:00")
+    set_disabled(staff, "Ann")
+    tab = staff.manager.open_tab("/")
+    expect becomes_true(
+      5s,
+      () => tab.texts(css(".attention td a")) == thrice("Give this round away"),
+    )
+    tab.click(css(".attention a[href='/viewings/{ids[2]}']"))
+    tab.click("Give the round to someone else")
+    tab.type("New agent", "Cy")
+    tab.click("Give it to them")
+    expect tab.has_text(css("dialog"), "Cy would be needed in two places.")
+    tab.type("New agent", "Bo")
+    tab.click("Give it to them")
+    expect tab.is_visible("Bo's round of 3 homes") and plans(staff.bo).size == 3
+    tab.click("My viewings")
+    expect not tab.is_visible("Needs attention")
   })
 }

@@ -46,6 +46,11 @@ export query one(user: User, now: Now, id: Text) -> Viewing {
   look_up(database.state(), database.members(), user, now, id)
 }
 
+// The viewings and key duties on this one's round, in order. There are none if it isn't on one.
+export query round(user: User, now: Now, id: Text) -> List<Viewing> {
+  list_round(database.state(), database.members(), user, now, id)
+}
+
 // The user's viewings from today on, in order.
 pub fn list_own(db: State, accounts: Members, user: User, now: Moment) -> List<Viewing> {
   clock = office.time_at(db, now)
@@ -56,6 +61,12 @@ pub fn list_own(db: State, accounts: Members, user: User, now: Moment) -> List<V
 
 pub fn look_up(db: State, accounts: Members, user: User, now: Moment, id: Str) -> Viewing {
   shown(db, accounts, user, access.viewing(db, user, id, :read), office.time_at(db, now))
+}
+
+pub fn list_round(db: State, accounts: Members, user: User, now: Moment, id: Str) -> List<Viewing> {
+  shared = access.viewing(db, user, id, :read).slot().round else return []
+  clock = office.time_at(db, now)
+  access.round(db, shared.id).map(placed => shown(db, accounts, user, placed, clock))
 }
 
 pub fn shown(

@@ -8,7 +8,7 @@ import ../../src/people
 import ../../src/viewings { Viewing }
 import ./layout { Field }
 
-pub view BuyerCard(id: Text, buyer: Buyer, may_edit: Bool) {
+pub view BuyerCard(id: Text, buyer: Buyer, may_edit: Bool, is_on_round: Bool) {
   var is_editing = false
 
   <div class="card stack">
@@ -25,6 +25,7 @@ pub view BuyerCard(id: Text, buyer: Buyer, may_edit: Bool) {
       if not buyer.notes.is_blank() { <p class="as-typed">{buyer.notes}</p> }
       <small class="muted">
         "Only this viewing's agent and the managers can see these details."
+        if is_on_round { " They're the same for the whole round." }
       </small>
     }
   </div>
@@ -51,25 +52,44 @@ view BuyerEditor(id: Text, buyer: Buyer, on.close) {
   </form>
 }
 
-pub view ReassignDialog(viewing: Viewing, only_agent_id: Text?, on.close) {
-  live everyone = Server.people.list()
-  live decision = calls.deciding_on(Assignment {
+pub fn giving_label(viewing: Viewing) -> Str {
+  if viewing.instructions.round is none { "Give to someone else" } else { "Give the round to someone else" }
+}
+
+fn assignment(viewing: Viewing) -> Assignment {
+  Assignment {
     id: viewing.id,
     agent_id: viewing.agent_id,
     date: viewing.date,
     start: viewing.instructions.start,
     end: viewing.instructions.end,
-  })
+  }
+}
 
-  <dialog.Dialog aria-label="Give to someone else" on.close={on.close()}>
+// `stops` are those of the viewing's round, if it's on one.
+pub view ReassignDialog(viewing: Viewing, stops: [Viewing], only_agent_id: Text?, on.close) {
+  live everyone = Server.people.list()
+  live decision = calls.deciding_on(assignment(viewing))
+  live round_decision = calls.deciding_on(stops.map(assignment))
+
+  <dialog.Dialog aria-label={giving_label(viewing)} on.close={on.close()}>
     <form
       on.submit={
-        await Server.amending.reassign(@decision.seen, form)
+        if stops.is_empty() {
+          await Server.amending.reassign(@decision.seen, form)
+        } else {
+          await Server.amending.reassign_round(viewing.id, @round_decision.seen, form)
+        }
+
         on.close()
       }
     >
-      <h2>"Give to someone else"</h2>
-      <p>"{viewing.agent}, the new agent and anyone they hand over with will see it flagged."</p>
+      <h2>{giving_label(viewing)}</h2>
+      if stops.is_empty() {
+        <p>"{viewing.agent}, the new agent and anyone they hand over with will see it flagged."</p>
+      } else {
+        <p>"All {stops.size} viewings go together, with their buyer. {viewing.agent} and the new agent will see each one flagged."</p>
+      }
       if only_agent_id is not none {
         <p class="alert warning">
           "It's too late to get there from the office, so it can only go to whoever is to hand over the key at the door."
