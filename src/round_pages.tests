@@ -4,7 +4,8 @@ import server/scenarios { becomes_true }
 import ./cancelling { call_off }
 import ./leavers { set_disabled }
 import ./main { play }
-import ./round_planner { Village, thrice }
+import ./reserving_pages { starts }
+import ./round_planner { Village, keys_out, thrice }
 import ./team { monday, plans, wait_until }
 
 with scenarios, test_tabs
@@ -162,5 +163,61 @@ test "a manager gives a disabled account's round away from the list" {
     expect tab.is_visible("Bo's round of 3 homes") and plans(staff.bo).size == 3
     tab.click("My viewings")
     expect not tab.is_visible("Needs attention")
+  })
+}
+
+fn add_homes(tab: BrowserTab, searches: [Str]) {
+  for search in searches {
+    tab.type("Add a home", search)
+    tab.press_in("Add a home", "enter")
+  }
+}
+
+test "an agent plans a round, is told what's in the way, and reserves it" {
+  play(() => {
+    staff = Village().staff
+    _ = team.reserve(staff.bo, staff.quay, "14:00")
+    tab = staff.ann.open_tab("/")
+    tab.click("Plan a round")
+    add_homes(tab, ["mill"])
+    expect tab.is_visible("Add at least two homes to see the times that suit them all.")
+    add_homes(tab, ["church", "quay"])
+    tab.click("Tue 2 Mar")
+    tab.type("Drive to 7 Quay Street", "5 min")
+    expect tab.has_text(
+      css(".empty"),
+      "The drive from 5 Church Row to 7 Quay Street needs at least 10 minutes",
+    )
+    tab.type("Drive to 7 Quay Street", "10 min")
+    expect starts(tab, "office").contains("11:50 11:55 15:00 15:05")
+
+    tab.click("12:00, not possible")
+    expect tab.has_text(css("dialog"), "7 Quay Street: The key would be out until 13:55")
+    expect not tab.is_visible("Reserve round and keys")
+    tab.click("Close")
+    tab.click("10:00")
+    expect itinerary(tab) == as_reserved
+    tab.type("Buyer's name", "Ms Lund")
+    tab.click("Reserve round and keys")
+    expect tab.address() == "/" and itinerary(tab) == as_reserved and tab.is_visible("Ms Lund")
+  })
+}
+
+test "a round's homes can be removed and put in another order, each with its own length" {
+  play(() => {
+    staff = Village().staff
+    tab = staff.ann.open_tab("/new-round?day=2027-03-02")
+    add_homes(tab, ["mill", "farm", "quay"])
+    expect tab.value("Drive to Far Farm") == "40"
+    tab.click("Remove Far Farm")
+    tab.type("Length at 7 Quay Street", "45 min")
+    handle = css("[aria-label='Move 7 Quay Street']")
+    for key in ["space", "up", "space"] { tab.press_in(handle, key) }
+    tab.type("Drive to 3 Mill Lane", "20 min")
+    tab.click("10:00")
+    tab.type("Buyer's name", "Ms Lund")
+    tab.click("Reserve round and keys")
+    expect keys_out(staff)
+      == ["7 Quay Street: Ann 10:00, key 09:50–11:55", "3 Mill Lane: Ann 11:05, key 09:50–11:55"]
   })
 }

@@ -26,7 +26,10 @@ view AgendaScreen() at "/" in Shell {
       <h1>"My viewings"</h1>
       <p>"{@to_show.with_noun("viewing", "viewings")} to come"</p>
     </hgroup>
-    <a class="button primary" href="/homes"><Icon name={icons.plus}/>"Reserve a viewing"</a>
+    <div class="row">
+      <a class="button" href="/new-round"><Icon name={icons.route}/>"Plan a round"</a>
+      <a class="button primary" href="/homes"><Icon name={icons.plus}/>"Reserve a viewing"</a>
+    </div>
   </header>
   if @me.is_manager { <NeedsAttention/> }
   if not @flags.is_empty() {

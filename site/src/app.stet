@@ -11,6 +11,7 @@ import ./listing_screens
 import ./move_screen
 import ./people_screen
 import ./reset_screens
+import ./round_screen
 import ./sign_in { SignInForm }
 import ./viewing_screen
 

@@ -9,12 +9,10 @@ import ../../src/account
 import ../../src/availability
 import ../../src/homes { ListedHome }
 import ../../src/reserving
-import ./layout { Field }
 import ./shell { Shell }
 import ./time_picker { TimePicker }
+import ./viewing_forms { BuyerFields, TypedBuyer }
 import ./wording { dotted, gap_rule, pounds, week_lines }
-
-data TypedBuyer { name: Text = "", contact: Text = "", notes: Text = "" }
 
 view HomeScreen(
   id: Text,
@@ -74,23 +72,7 @@ view ReserveForm(
     }
   >
     if is_free {
-      <div class="pair">
-        <Field
-          label="Buyer's name"
-          name="name"
-          value={edit @typed.name}
-          required
-          autofocus
-          autocomplete="off"
-        />
-        <Field
-          label="Phone or email"
-          name="contact"
-          value={edit @typed.contact}
-          autocomplete="off"
-        />
-      </div>
-      <label>"Notes" <textarea name="notes" value={edit @typed.notes}></textarea></label>
+      <BuyerFields typed={edit @typed}/>
     }
     <footer>
       <button type="button" on.click={on.close()}>"Close"</button>

@@ -1,15 +1,15 @@
-// Choosing when a viewing starts, whether it's new or is being moved.
+// Choosing when a viewing or a round starts, whether it's new or is being moved.
 import time
 import widgets/dialog
-import ../../share/booking { Appointment, Length }
+import ../../share/booking { Appointment, Length, Start }
 import ../../share/clock { date_text, time_text }
-import ../../src/availability { Opening, Openings, Outlook }
+import ../../src/availability { Opening, Openings, Outlook, RoundOpenings }
 import ./day_picker { DayPicker }
-import ./key_steps { KeySteps }
+import ./key_steps { Itinerary, KeySteps, Stopover }
 import ./timeline { Timeline }
 import ./wording { day_heading, gap_rule, in_a_list }
 
-const usual_lengths: List<Length> = [20, 30, 45, 60, 90, 120]
+pub const usual_lengths: List<Length> = [20, 30, 45, 60, 90, 120]
 
 // Picking a time opens a dialog with its instructions, or with why it can't be had. `confirm` draws
 // the form in that dialog, and is told whether the time is still free.
@@ -29,7 +29,7 @@ pub view TimePicker(
   <DayPicker
     date={found.date}
     today={found.now.date}
-    notes={found.open_weekdays.map(is_open => Text(if is_open { "" } else { "Closed" }))}
+    notes={closed_notes(found.open_weekdays)}
     on.pick={on.day(value)}
   />
   <div class="card stack">
@@ -65,8 +65,7 @@ pub view TimePicker(
   </div>
   if @start is some(minute) {
     wanted = Appointment { date: found.date, start: minute, length: found.length }
-    outlook = found.openings.first_where(it => it.start == minute)?.outlook
-      else Outlook.refused(found.obstacle else "That time has already passed.")
+    outlook = outlook_at(found.openings, minute, found.obstacle)
     <dialog.Dialog aria-label="This time" on.close={@start = none}>
       <div class="stack">
         <h2>"{date_text(wanted.date)}, {wanted.span_text()}"</h2>
@@ -77,10 +76,62 @@ pub view TimePicker(
   }
 }
 
-view StartGrid(openings: [Opening], on.pick: Int) {
+// As TimePicker, for the start of a round's first viewing.
+pub view RoundPicker(found: RoundOpenings, edit start: Int?, on.day: time.Date, confirm: view(Start, Bool)) {
+  fn pick(minute: Int) {
+    on.day(found.date)
+    @start = minute
+  }
+
+  <DayPicker date={found.date} today={found.now.date} notes={closed_notes(found.open_weekdays)} on.pick={on.day(value)}/>
+  <div class="card stack">
+    <h2>{day_heading(found.date, found.now.date)}</h2>
+    if found.lanes.any(lane => not lane.visits.is_empty()) {
+      <Timeline lanes={found.lanes} now={if found.date == found.now.date { some(found.now.minute) } else { none }}>
+        view label(lane) { <b>{lane.address}</b> }
+      </Timeline>
+    }
+    if found.obstacle is some(reason) {
+      <p class="empty">{reason}</p>
+    } else {
+      <StartGrid openings={found.openings} is_for_round={true} on.pick={pick(value)}/>
+    }
+  </div>
+  if @start is some(minute) {
+    outlook = outlook_at(found.openings, minute, found.obstacle)
+    <dialog.Dialog aria-label="This time" on.close={@start = none}>
+      <div class="stack">
+        <h2>"{date_text(found.date)}, from {time_text(minute)}"</h2>
+        if outlook is :free(preview) and preview.instructions.round is some(round) {
+          <Itinerary round={round} stops={found.legs.map(leg => Stopover { address: leg.address, start: minute + leg.after, end: minute + leg.after + leg.length })}>
+            view notes(_) {}
+          </Itinerary>
+        } else {
+          <Prospect outlook={outlook}/>
+        }
+        confirm(minute, outlook is :free(_))
+      </div>
+    </dialog.Dialog>
+  }
+}
+
+fn closed_notes(open_weekdays: [Bool]) -> List<Text> {
+  open_weekdays.map(is_open => Text(if is_open { "" } else { "Closed" }))
+}
+
+fn outlook_at(openings: [Opening], start: Int, obstacle: Text?) -> Outlook {
+  openings.first_where(it => it.start == start)?.outlook
+    else Outlook.refused(obstacle else "That time has already passed.")
+}
+
+view StartGrid(openings: [Opening], is_for_round: Bool = false, on.pick: Int) {
   <ul class="legend">
-    <li><i class="office"></i>"Key goes by the office"</li>
-    <li><i class="door"></i>"Doorstep handover"</li>
+    if is_for_round {
+      <li><i class="office"></i>"The first viewing can start then"</li>
+    } else {
+      <li><i class="office"></i>"Key goes by the office"</li>
+      <li><i class="door"></i>"Doorstep handover"</li>
+    }
     <li><i class="refused"></i>"Not possible (choose it to see why)"</li>
   </ul>
   <div class="starts" role="group" aria-label="Start time">

@@ -1,4 +1,4 @@
-// The forms on a viewing's screen.
+// The forms for a viewing's buyer and its agent.
 import calls
 import editing { Draft }
 import widgets/dialog
@@ -7,6 +7,29 @@ import ../../src/amending { Assignment }
 import ../../src/people
 import ../../src/viewings { Viewing }
 import ./layout { Field }
+
+pub data TypedBuyer { name: Text = "", contact: Text = "", notes: Text = "" }
+
+// A new buyer's details, in a form that reserves.
+pub view BuyerFields(edit typed: TypedBuyer) {
+  <div class="pair">
+    <Field
+      label="Buyer's name"
+      name="name"
+      value={edit @typed.name}
+      required
+      autofocus
+      autocomplete="off"
+    />
+    <Field
+      label="Phone or email"
+      name="contact"
+      value={edit @typed.contact}
+      autocomplete="off"
+    />
+  </div>
+  <label>"Notes" <textarea name="notes" value={edit @typed.notes}></textarea></label>
+}
 
 pub view BuyerCard(id: Text, buyer: Buyer, may_edit: Bool, is_on_round: Bool) {
   var is_editing = false
