@@ -5,6 +5,7 @@ import ./cancelling { call_off }
 import ./leavers { set_disabled }
 import ./main { play }
 import ./reserving_pages { starts }
+import ./round_amending { wednesday }
 import ./round_planner { Village, keys_out, thrice }
 import ./team { monday, plans, wait_until }
 
@@ -85,22 +86,14 @@ test "a viewing's screen shows its round, and offers each person just what they 
   play(() => {
     village = Village()
     (staff, ids) = (village.staff, village.the_round())
-    things = [
-      "Cancel viewing",
-      "Cancel the whole round",
-      "Move",
-      "Edit details",
-      "Give to someone else",
-      "Give the round to someone else",
-    ]
     seen = [copy staff.ann, copy staff.bo, copy staff.manager].map(person => {
       tab = person.open_tab("/viewings/{ids[1]}")
       expect itinerary(tab) == as_reserved
-      (things.filter(thing => tab.is_visible(thing)).join(", "), tab.screen().contains("Shah"))
+      (tab.texts(css("main button, main .button")).join(", "), tab.screen().contains("Shah"))
     })
 
     expect seen == [
-      ("Cancel viewing, Cancel the whole round, Edit details", true),
+      ("Move the round, Cancel viewing, Cancel the whole round, Edit details", true),
       ("", false),
       ("Give the round to someone else", true),
     ]
@@ -219,5 +212,49 @@ test "a round's homes can be removed and put in another order, each with its own
     tab.click("Reserve round and keys")
     expect keys_out(staff)
       == ["7 Quay Street: Ann 10:00, key 09:50–11:55", "3 Mill Lane: Ann 11:05, key 09:50–11:55"]
+  })
+}
+
+test "an agent moves a round to another day" {
+  play(() => {
+    village = Village()
+    (staff, ids) = (village.staff, village.the_round())
+    _ = team.reserve(staff.bo, village.church, "14:00", wednesday)
+    tab = staff.ann.open_tab("/viewings/{ids[1]}")
+    tab.click("Move the round")
+    expect tab.is_visible("3 Mill Lane, 5 Church Row and 7 Quay Street, now Tue 2 Mar from 10:00")
+    tab.click("Wed 3 Mar")
+    expect starts(tab, "office").contains("11:40 11:45 15:10")
+    tab.click("11:45")
+    tab.click("Move it here")
+    expect tab.address() == "/viewings/{ids[1]}" and keys_out(staff).is_empty()
+    expect plans(staff.ann) == thrice("office 11:25 > office 13:40")
+  })
+}
+
+test "a round's screens fit a phone" {
+  set_time_limit(3m)
+  play(() => {
+    village = Village()
+    (ann, ids) = (village.staff.ann, village.the_round())
+    tab = ann.open_tab("/")
+    tab.resize(360, 740)
+    paths: List<Text> = ["/", "/viewings/{ids[1]}", "/viewings/{ids[1]}/move-round", "/new-round"]
+    expect paths.filter(path => {
+      tab.visit(path)
+      if path == "/new-round" { add_homes(tab, ["mill", "church", "farm"]) }
+      tab.overflows_horizontally(css("html"))
+    }) == []
+  })
+}
+
+test "clicking and typing at random on a round's screens breaks nothing" {
+  set_time_limit(3m)
+  play(() => {
+    village = Village()
+    id = copy village.the_round()[1]
+    tab = village.staff.ann.open_tab(each<Text>("/viewings/{id}", "/new-round"))
+    if tab.address() == "/new-round" { add_homes(tab, ["mill", "church", "quay"]) }
+    tab.run_random_steps(40)
   })
 }

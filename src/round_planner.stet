@@ -19,7 +19,7 @@ pub fn Leg.appointment(self, date: time.Date, round_start: Start) -> Appointment
 
 pub fn legs_for(plan: RoundPlan) -> List<Leg> {
   if not (2 <= plan.stops.size <= most_stops) {
-    fail calls.invalid("A round takes in two to {most_stops} homes.")
+    fail calls.invalid("A round takes in 2 to {most_stops} homes.")
   }
 
   var legs = List<Leg>(), after = 0

@@ -92,8 +92,8 @@ test "a round needs two to six different homes, and time for each drive" {
         plan_of([mill, church, quay], [5, 5]),
         "The drive from 5 Church Row to 7 Quay Street needs at least 10 minutes, and has 5. They're 20 and 10 minutes from the office.",
       ),
-      (plan_of([mill], []), "A round takes in two to 6 homes."),
-      (plan_of(List.filled(7, mill), List.filled(6, 5)), "A round takes in two to 6 homes."),
+      (plan_of([mill], []), "A round takes in 2 to 6 homes."),
+      (plan_of(List.filled(7, mill), List.filled(6, 5)), "A round takes in 2 to 6 homes."),
       (
         plan_of([mill, church, mill], [5, 5]),
         "3 Mill Lane: A round can't go to the same home twice.",

@@ -1,14 +1,15 @@
-// Choosing a new time for a viewing.
+// Choosing a new time for a viewing, or for its round.
 import router
 import time
 import widgets/toasts
 import ../../share/booking { Length }
-import ../../share/clock { date_text, span_text }
+import ../../share/clock { date_text, span_text, time_text }
 import ../../src/amending
 import ../../src/availability
 import ../../src/viewings
 import ./shell { Shell }
-import ./time_picker { TimePicker }
+import ./time_picker { RoundPicker, TimePicker }
+import ./wording { in_a_list }
 
 view MoveScreen(
   id: Text,
@@ -46,4 +47,39 @@ view MoveScreen(
       </form>
     }
   </TimePicker>
+}
+
+view MoveRoundScreen(id: Text, edit day: time.Date? = none) at "/viewings/{id}/move-round" in Shell {
+  live stops = await Server.viewings.round(id)
+  live found = await Server.availability.for_round_move(id, @day)
+  var start: Int? = none
+
+  <title>"Move a round"</title>
+  <header>
+    <hgroup>
+      <h1>"Move your round"</h1>
+      if @stops.first() is some(first) {
+        <p>
+          "{in_a_list(@stops.map(stop => stop.address))}, now {date_text(first.date)} from {time_text(first.instructions.start)}"
+        </p>
+      }
+    </hgroup>
+    <a class="button" href="/viewings/{id}">"Leave it as it is"</a>
+  </header>
+  <RoundPicker found={@found} start={edit @start} on.day={@day = value}>
+    view confirm(minute, is_free) {
+      <form
+        on.submit={
+          await Server.amending.move_round(id, @found.date, minute)
+          toasts.show("The round and its keys are moved.", kind: :success)
+          router.push("/viewings/{id}")
+        }
+      >
+        <footer>
+          <button type="button" on.click={@start = none}>"Close"</button>
+          if is_free { <button class="primary">"Move it here"</button> }
+        </footer>
+      </form>
+    }
+  </RoundPicker>
 }

@@ -37,7 +37,7 @@ view RoundScreen(edit day: time.Date? = none) at "/new-round" in Shell {
   <header>
     <hgroup>
       <h1>"Plan a round"</h1>
-      <p>"Take one buyer round two to {most_stops} homes, with all the keys in the car."</p>
+      <p>"Take one buyer round 2 to {most_stops} homes, with all the keys in the car."</p>
     </hgroup>
   </header>
   <div class="card stack">
@@ -135,27 +135,28 @@ view ChoiceRow(id: Text, edit choices: List<Choice>, edit drives: Drives) {
 
 view RoundTimes(plan: RoundPlan, edit day: time.Date?) {
   live latest = Server.availability.for_new_round(plan, @day)
-  var shown: RoundOpenings? = none
+  var shown: (RoundPlan, RoundOpenings)? = none
   var start: Int? = none
 
   // These outlast the dialog, so that an agent can try another time for the same buyer.
   var typed = TypedBuyer {}
 
   // The times stay on the screen while the next are fetched, so the day's buttons keep the focus.
+  // What's reserved is the plan that they were for.
   task keep_showing {
     restart on @latest
 
-    if @latest is some(found) { @shown = found }
+    if @latest is some(found) { @shown = (plan, found) }
   }
 
-  found = @shown else return
+  (shown_plan, found) = @shown else return
 
   <h2>"Choose a time to reserve"</h2>
   <RoundPicker found={found} start={edit @start} on.day={@day = value}>
     view confirm(minute, is_free) {
       <form
         on.submit={
-          _ = await Server.reserving.reserve_round(plan, found.date, minute, form)
+          _ = await Server.reserving.reserve_round(shown_plan, found.date, minute, form)
           toasts.show("The round and its keys are reserved.", kind: :success)
           router.push("/")
         }

@@ -46,6 +46,8 @@ view ViewingScreen(id: Text) at "/viewings/{id}" in Shell {
       }
       if @allowed.may_move and @plan.round is none {
         <a class="button" href="/viewings/{id}/move"><Icon name={icons.calendar_clock}/>"Move"</a>
+      } else if @allowed.may_move {
+        <a class="button" href="/viewings/{id}/move-round"><Icon name={icons.calendar_clock}/>"Move the round"</a>
       }
       if @cancellation is some(offer) {
         <CancelButton offer={offer} plan={@plan} stop_count={@stops.size}/>
