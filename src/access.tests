@@ -1,16 +1,21 @@
-import calls { Edit }
+import calls { Edit, Seen }
 import server/access_test { Customer }
 import server/scenarios { TestClient, anonymous, wait }
 import server/two_worlds
+import ../share/booking { RoundPlan }
 import ../share/clock { time_text }
 import ./account { signed_in }
 import ./amending { assignment }
-import ./cancelling { call_off }
+import ./cancelling { RoundCancellation, call_off }
 import ./homes { listing_at }
+import ./key_day { at }
 import ./main { play }
 import ./office
 import ./people { invited }
 import ./releasing { say_key_is_in }
+import ./round_amending { assignments, move_round, wednesday }
+import ./round_cancelling { call_off_round }
+import ./round_planner { plan_of, reserve_round }
 import ./team { Team, appointment, monday, tuesday }
 import ./reserving
 import ./availability
@@ -27,9 +32,12 @@ test "each route keeps users apart" with scenarios {
     :shared("/_calls/reserving/reserve"),
     :shared("/_calls/reserving/reserve_round"),
     :shared("/_calls/viewings/one"),
+    :shared("/_calls/viewings/round"),
     :shared("/_calls/diary/day"),
     :shared("/_calls/availability/for_new"),
     :shared_reply("/_calls/availability/for_move"),
+    :shared("/_calls/availability/for_new_round"),
+    :shared_reply("/_calls/availability/for_round_move"),
     :shared("/_calls/office/clock"),
     :shared("/_calls/amending/allowed"),
     :shared("/_calls/cancelling/offer"),
@@ -52,7 +60,12 @@ test "only a manager can tell what an agent's email address is" with scenarios {
       () => admin.post_call(Server.people.invite("Ann", "amy@example.com", :agent)),
     )
     id = team.reserve(bo, mill, "10:00")
-    for outsider in [copy bo, anonymous()] { probe(outsider, mill, id, "ann@example.com") }
+    plan = plan_of([copy mill, admin.send(Server.homes.add(listing_at("7 Quay Street")))], [5])
+    round_ids = reserve_round(bo, plan, "14:00")
+    for outsider in [copy bo, anonymous()] {
+      probe(outsider, mill, id, "ann@example.com")
+      probe_rounds(outsider, plan, round_ids[0])
+    }
   })
 }
 
@@ -82,7 +95,37 @@ test "another agent can't tell who a viewing's buyer is" with scenarios {
     }
 
     id = team.reserve(office.bo, office.mill, "10:30")
-    for outsider in [copy office.bo, anonymous()] { probe(outsider, office.mill, id, "Mr Shah") }
+    plan = plan_of([copy office.mill, copy office.quay], [10])
+    round_ids = reserve_round(office.bo, plan, "14:00")
+    for outsider in [copy office.bo, anonymous()] {
+      probe(outsider, office.mill, id, "Mr Shah")
+      probe_rounds(outsider, plan, round_ids[0])
+    }
+  })
+}
+
+test "another agent can't tell who a round's buyer is" with scenarios {
+  set_time_limit(5m)
+  two_worlds.run(play, worlds => {
+    office = Team()
+    plan = plan_of([copy office.mill, copy office.quay], [10])
+    reserving_for = [
+      Buyer { name: "Mr Shah", contact: "0111", notes: "Cash" },
+      Buyer { name: "Ms Lund", contact: "0222", notes: "Chain" },
+    ].map(buyer => Server.reserving.reserve_round(plan, tuesday, at("10:00"), buyer))
+    _ = worlds.secretly_either(
+      owner: office.ann,
+      outsiders: [office.bo, anonymous()],
+      () => office.ann.post_call(reserving_for[0]),
+      () => office.ann.post_call(reserving_for[1]),
+    )
+
+    (round_ids, id) =
+      (reserve_round(office.bo, plan, "14:00"), team.reserve(office.bo, office.mill, "17:00"))
+    for outsider in [copy office.bo, anonymous()] {
+      probe(outsider, office.mill, id, "Mr Shah")
+      probe_rounds(outsider, plan, round_ids[0])
+    }
   })
 }
 
@@ -98,6 +141,20 @@ fn probe(outsider: TestClient, home_id: Str, viewing_id: Str, guess: Str) {
   }
 
   _ = outsider.post_call(Server.amending.move(viewing_id, appointment("10:15")))
+}
+
+fn probe_rounds(outsider: TestClient, plan: RoundPlan, viewing_id: Str) {
+  _ = outsider.post_call(Server.reserving.reserve_round(plan, tuesday, at("10:15"), team.buyer))
+  _ = outsider.post_call(Server.amending.move_round(viewing_id, tuesday, at("10:15")))
+  _ = outsider.post_call(Server.cancelling.cancel_round(Seen.of(RoundCancellation {
+    id: viewing_id,
+    viewings: [],
+  })))
+
+  for date in [some(tuesday), none] {
+    _ = outsider.post_call(Server.availability.for_new_round(plan, date))
+    _ = outsider.post_call(Server.availability.for_round_move(viewing_id, date))
+  }
 }
 
 // This is called for each of two users, on one server. If the test can't make an export work, it
@@ -116,11 +173,20 @@ fn set_up_users(name: Str) -> Customer {
   manager.send(Server.amending.reassign(assignment(manager, ids[1]), leaver_id))
   call_off(agent, ids[2])
   end_a_key_duty(agent, home_id, buyer)
+  plan = plan_of([copy home_id, manager.send(Server.homes.add(listing_at("2 {name} Road")))], [5])
+  rounds = ["09:00", "12:00", "15:00"].map(
+    start => agent.send(Server.reserving.reserve_round(plan, wednesday, at(start), buyer))
+  )
+  move_round(agent, rounds[0][0], "09:30", wednesday)
+  manager.send(
+    Server.amending.reassign_round(rounds[1][0], assignments(manager, rounds[1]), leaver_id)
+  )
+  call_off_round(agent, rounds[2][0])
   Customer {
     people: [agent],
     staff: [copy manager],  // They may see every user's data.
     staff_only: [
-      "/_calls/people/* /_calls/amending/reassign /_calls/office/* except /_calls/office/clock",
+      "/_calls/people/* /_calls/amending/reassign /_calls/amending/reassign_round /_calls/office/* except /_calls/office/clock",
       "/_calls/homes/add /_calls/homes/update /_calls/homes/set_on_market /_calls/attention/list",
     ],
     refused: [(signed_out, "/_calls/account/me")],

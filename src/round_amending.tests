@@ -9,7 +9,7 @@ import ./flags { flagged }
 import ./key_day { at }
 import ./leavers { set_disabled }
 import ./main { play }
-import ./people { id_of }
+import ./people { id_of, invited }
 import ./round_planner { Village, is_nobody_flagged, keys_out, thrice }
 import ./team { Team, buyer, monday, plans, tuesday, wait_until }
 import ./viewings
@@ -92,6 +92,16 @@ test "only its agent moves a round, and only a manager gives it away" {
     // Nor on the word of a screen from before it was moved.
     move_round(staff.ann, ids[0], "14:00")
     expect staff.manager.send(giving) fails e and e.message.contains("changed")
+  })
+}
+
+test "a manager who has left can't give a round away" {
+  play(() => {
+    village = Village()
+    (staff, ids, (di, di_id)) = (village.staff, village.the_round(), invited("Di", :manager))
+    giving = Server.amending.reassign_round(ids[0], assignments(di, ids), id_of(di, "Bo"))
+    staff.manager.send(Server.people.set_disabled(di_id, true))
+    expect di.send(giving) fails e and e.kind is :signed_out
   })
 }
 
