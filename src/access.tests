@@ -1,4 +1,4 @@
-import calls { Edit, Seen }
+import calls { Edit }
 import server/access_test { Customer }
 import server/scenarios { TestClient, anonymous, wait }
 import server/two_worlds
@@ -6,7 +6,7 @@ import ../share/booking { RoundPlan }
 import ../share/clock { time_text }
 import ./account { signed_in }
 import ./amending { assignment }
-import ./cancelling { RoundCancellation, call_off }
+import ./cancelling { call_off }
 import ./homes { listing_at }
 import ./key_day { at }
 import ./main { play }
@@ -101,6 +101,8 @@ test "another agent can't tell who a viewing's buyer is" with scenarios {
       probe(outsider, office.mill, id, "Mr Shah")
       probe_rounds(outsider, plan, round_ids[0])
     }
+
+    call_off_round(office.bo, reserve_round(office.bo, plan, "10:00", wednesday)[0])
   })
 }
 
@@ -126,6 +128,8 @@ test "another agent can't tell who a round's buyer is" with scenarios {
       probe(outsider, office.mill, id, "Mr Shah")
       probe_rounds(outsider, plan, round_ids[0])
     }
+
+    call_off_round(office.bo, reserve_round(office.bo, plan, "10:00", wednesday)[0])
   })
 }
 
@@ -146,11 +150,6 @@ fn probe(outsider: TestClient, home_id: Str, viewing_id: Str, guess: Str) {
 fn probe_rounds(outsider: TestClient, plan: RoundPlan, viewing_id: Str) {
   _ = outsider.post_call(Server.reserving.reserve_round(plan, tuesday, at("10:15"), team.buyer))
   _ = outsider.post_call(Server.amending.move_round(viewing_id, tuesday, at("10:15")))
-  _ = outsider.post_call(Server.cancelling.cancel_round(Seen.of(RoundCancellation {
-    id: viewing_id,
-    viewings: [],
-  })))
-
   for date in [some(tuesday), none] {
     _ = outsider.post_call(Server.availability.for_new_round(plan, date))
     _ = outsider.post_call(Server.availability.for_round_move(viewing_id, date))
