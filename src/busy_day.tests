@@ -19,9 +19,9 @@ import ./viewings { Viewing }
 
 with scenarios
 
-const names: [Str; 3] = ["Ann", "Bo", "Cy"]
+pub const names: [Str; 3] = ["Ann", "Bo", "Cy"]
 
-fn agent(staff: Team, number: Int) -> TestClient { [staff.ann, staff.bo, staff.cy][number] }
+pub fn agent(staff: Team, number: Int) -> TestClient { [staff.ann, staff.bo, staff.cy][number] }
 
 test "every key gets round, and everyone is told, however the morning goes" {
   set_time_limit(3m)
@@ -43,7 +43,7 @@ test "every key gets round, and everyone is told, however the morning goes" {
         follow_key(after.filter(it => it.home_id == home_id))
       }
 
-      check_flags(staff, before, after, subject)
+      check_flags(staff, before, after, if subject is some(id) { [copy id] } else { [] })
       handovers += after.count(it => it.instructions.give.party is :colleague(_, _))
     }
 
@@ -110,7 +110,7 @@ test "every key still gets round, and everyone is told, when agents say that it'
 
       after = everything_told(staff)
       follow_key(after.filter(it => it.home_id == duty.home_id))
-      check_flags(staff, before, after, duty.id)
+      check_flags(staff, before, after, [copy duty.id])
       ended += 1
     }
 
@@ -150,7 +150,7 @@ fn resave_everything(staff: Team, number: Int) {
   }
 }
 
-fn everything_told(staff: Team) -> List<Viewing> {
+pub fn everything_told(staff: Team) -> List<Viewing> {
   List.filled_by(3, number => agent(staff, number).send(Server.viewings.mine())).flat_map(it => it)
 }
 
@@ -196,7 +196,7 @@ fn reserve_as_offered(client: TestClient, home_id: Str, wanted: Appointment) -> 
 }
 
 // Walks one key through the day, from its hook and back.
-fn follow_key(viewings: [Viewing]) {
+pub fn follow_key(viewings: [Viewing]) {
   var holder = "office", promised_to = "office", since = 0
   for viewing in viewings.sorted_by(it => it.instructions.start) {
     Instructions { start, end, collect, give, .. } = viewing.instructions
@@ -224,12 +224,13 @@ fn party(viewing: Viewing, step: Step) -> Text {
   }
 }
 
-fn check_flags(staff: Team, before: [Viewing], after: [Viewing], subject: Text?) {
+// `subjects` are the viewings that their own agent acted on.
+pub fn check_flags(staff: Team, before: [Viewing], after: [Viewing], subjects: [Text]) {
   for number, name in names {
     (was, now) = (told(before, name), told(after, name))
     changed = Set.of(was.keys() + now.keys())
       .keys()
-      .filter(id => was.get(id) != now.get(id) and id != subject)
+      .filter(id => was.get(id) != now.get(id) and not subjects.has(id))
     flagged = agent(staff, number).send(Server.flags.mine()).map(flag => flag.mark.viewing_id)
     expect flagged.sorted() == changed.sorted()
     acknowledge_all(agent(staff, number))
