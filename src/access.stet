@@ -90,15 +90,27 @@ pub fn viewing(db: State, user: User, id: Str, action: ViewingAction) -> Placed 
 
 // What's left of a round, in order.
 pub fn round(db: State, round_id: Str) -> List<Placed> {
-  var found = List<Placed>()
-  for row in db.key_days.all_with_key(it => it.round, round_id) {
-    ((date, home_id), day) = (row.key(), row.value())
-    for position, slot in day.slots {
-      if slot.round?.id == round_id { found.push(Placed { date, home_id, day, position }) }
-    }
-  }
+  claim are_placed_apart(db, result)
 
-  found.sorted_by(placed => placed.slot().start)
+  stops = db.key_days
+    .all_with_key(it => it.round, round_id)
+    .values()
+    .flat_map(day => day.slots.filter(slot => slot.round?.id == round_id))
+    .sorted_by(slot => slot.start)
+    .map(slot => find_viewing(db, slot.id) else panic("it has just been listed"))
+  if not are_at_different_homes(stops) { panic("no round goes to a home twice") }
+  stops
+}
+
+pub fn are_at_different_homes(stops: [Placed]) -> Bool {
+  every i in 0..stops.size {
+    every j in 0..stops.size { i == j or stops[i].home_id != stops[j].home_id }
+  }
+}
+
+pub spec fn are_placed_apart(db: State, stops: [Placed]) -> Bool {
+  are_at_different_homes(stops)
+    and (every stop in stops { is_only_place(db, stop.slot().id, stop) })
 }
 
 // This viewing, and any others on its round.

@@ -9,16 +9,16 @@ import ../share/clock { date_text, span_text }
 import ../share/instructions { Round }
 import ./access { Placed, ViewingAction }
 import ./account { name_of }
-import ./buyer_rules { are_buyers_in_place }
+import ./buyer_rules
 import ./diary_rules { slots_of }
 import ./fairness
 import ./flags
 import ./key_day { Slot }
 import ./office { OfficeTime }
-import ./outings { are_agents_free }
 import ./planner { Planner }
 import ./releasing
 import ./round_planner { RoundPlanner }
+import ./round_steps { is_partway, is_sound, is_step, keeps_the_diary }
 import ./state { SavedBuyer, State }
 
 // Once it's too late to come from the office, a viewing can only be given to `only_agent_id`, who
@@ -95,6 +95,9 @@ pub fn round_of(placed: Placed) -> Round {
 
 export mutation move(user: User, edit db: State, edit tx: Tx, id: Text, wanted: Appointment) {
   require user.id == tx.user_id  // It always is, but this function's own proof has to be told.
+  claim if succeeds {
+    fairness.is_fair_once_cleared(old db, db, old tx) and keeps_the_diary(old db, db, old tx)
+  }
 
   placed = amendable(db, user, id, :move, tx.now)
   check_stands_alone(placed)
@@ -117,6 +120,9 @@ export mutation move_round(
   start: Start,
 ) {
   require user.id == tx.user_id
+  claim if succeeds {
+    fairness.is_fair_once_cleared(old db, db, old tx) and keeps_the_diary(old db, db, old tx)
+  }
 
   round_id = round_of(amendable(db, user, id, :move, tx.now)).id
   stops = access.round(db, round_id)
@@ -124,12 +130,19 @@ export mutation move_round(
   round = RoundPlanner(db, user.id, round_id, legs, date, tx.now).starting_at(start)
   if date == stops[0].date and start == stops[0].slot().start { return }
 
-  for leg in legs {
-    placed = amendable(db, user, leg.id, :move, tx.now)
-    save_move(edit db, edit tx, leg.id, placed, leg.appointment(date, start), round)
+  for done, stop in stops {
+    invariant is_partway(old db, db, old tx, stops, done)
+    invariant every it in stops {
+      round_steps.has_same_flag(old db, db, (user.id, it.slot().id))
+    }
+
+    spec between = db
+    placed = amendable(db, user, stop.slot().id, :move, tx.now)
+    save_move(edit db, edit tx, stop.slot().id, placed, legs[done].appointment(date, start), round)
+    proof round_steps.next_stop(old db, between, db, old tx, stops, done)
   }
 
-  for leg in legs { db.flags.remove((user.id, leg.id)) }
+  flags.clear_own(edit db.flags, user.id, stops.map(stop => stop.slot().id))
 }
 
 fn save_move(
@@ -143,13 +156,8 @@ fn save_move(
   require round == placed.slot().round or is_elsewhen(placed, wanted)
   proved require access.is_only_place(db, id, placed) and placed.slot().agent_id == tx.user_id
   proved require placed.slot().purpose is :viewing
-  claim if succeeds { fairness.is_fair(old db, db, old tx) }
-  claim if succeeds {
-    db.flags.row((tx.user_id, id)) == (old db).flags.row((tx.user_id, id))
-  }
-
-  claim if succeeds and are_agents_free(old db) { are_agents_free(db) }
-  claim if succeeds and are_buyers_in_place(old db) { are_buyers_in_place(db) }
+  claim if succeeds { is_step(old db, db, old tx, placed.home_id, id) }
+  claim if succeeds { round_steps.has_same_flag(old db, db, (tx.user_id, id)) }
 
   (slot, home_id) = (placed.slot(), placed.home_id)
   was = "{date_text(placed.date)} {span_text(slot.start, slot.end)}"
@@ -188,11 +196,12 @@ export mutation reassign(
   agent_id: Text,
 ) {
   require user.id == tx.user_id and user.role == tx.role
+  claim if succeeds { is_sound(old db, db, old tx) }
 
   placed = amendable(db, user, seen.value.id, :reassign, tx.now)
   check_stands_alone(placed)
   seen.check_unchanged(assignment_of(placed))
-  save_reassignment(edit db, edit tx, user, seen.value.id, agent_id)
+  save_reassignment(edit db, edit tx, user, placed, agent_id)
 }
 
 // The manager has seen each of the round's viewings. If any is refused, none is given away.
@@ -205,11 +214,17 @@ export mutation reassign_round(
   agent_id: Text,
 ) {
   require user.id == tx.user_id and user.role == tx.role
+  claim if succeeds { is_sound(old db, db, old tx) }
 
   stops = access.round(db, round_of(amendable(db, user, id, :reassign, tx.now)).id)
   seen.check_unchanged(stops.map(assignment_of))
-  for stop in stops {
-    save_reassignment(edit db, edit tx, user, stop.slot().id, agent_id)
+  for done, stop in stops {
+    invariant is_partway(old db, db, old tx, stops, done)
+
+    spec between = db
+    placed = amendable(db, user, stop.slot().id, :reassign, tx.now)
+    save_reassignment(edit db, edit tx, user, placed, agent_id)
+    proof round_steps.next_stop(old db, between, db, old tx, stops, done)
   }
 }
 
@@ -218,14 +233,14 @@ fn assignment_of(placed: Placed) -> Assignment {
   Assignment { id, agent_id, date: placed.date, start, end }
 }
 
-fn save_reassignment(edit db: State, edit tx: Tx, user: User, id: Str, agent_id: Str) {
-  proved require user.id == tx.user_id and user.role == tx.role
-  claim if succeeds { fairness.is_fair(old db, db, old tx) }
-  claim if succeeds and are_agents_free(old db) { are_agents_free(db) }
-  claim if succeeds and are_buyers_in_place(old db) { are_buyers_in_place(db) }
+fn save_reassignment(edit db: State, edit tx: Tx, user: User, placed: Placed, agent_id: Str) {
+  proved require user.id == tx.user_id and user.role == tx.role and access.is_manager(user)
+  proved require access.is_only_place(db, placed.slot().id, placed)
+  claim if succeeds {
+    is_step(old db, db, old tx, placed.home_id, placed.slot().id)
+  }
 
-  placed = amendable(db, user, id, :reassign, tx.now)
-  (slot, date) = (placed.slot(), placed.date)
+  (slot, id, date) = (placed.slot(), placed.slot().id, placed.date)
   if not (tx.members.get(agent_id) is some(member) and not member.disabled and not member.invited) {
     fail calls.invalid("Choose someone who can sign in.", field: "agent_id")
   }

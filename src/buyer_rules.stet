@@ -1,7 +1,9 @@
 // A buyer's details are saved for each viewing, under its agent, and for nothing else.
 // `State.invariants` tests that of the saved rows, and `State.rules` has every mutation prove it.
+import ../share/instructions { Round }
 import ./diary_rules { slots_of }
-import ./key_day { Slot }
+import ./key_day { KeyDay, Slot }
+import ./replanning
 import ./state { DayKey, State }
 
 pub spec fn are_buyers_in_place(db: State) -> Bool {
@@ -48,6 +50,26 @@ pub proof fn one_slot_changes(before: State, after: State, changed: Slot, key: D
   prove changed.purpose is :key_duty or is_viewing(after, changed.id)
   prove every id: Text {
     if id != changed.id and is_viewing(before, id) { is_viewing(after, id) }
+  }
+}
+
+// New times for a day's rounds leave each viewing with its id and its agent.
+pub proof fn retiming_keeps_buyers(
+  before: State,
+  after: State,
+  key: DayKey,
+  was: KeyDay,
+  day: KeyDay,
+  rounds: [Round],
+) {
+  require day == was or replanning.is_just_retimed(was, day, rounds)
+  require slots_on(before, key) == was.slots and slots_on(after, key) == day.slots
+  require after.key_days.differs_only_at(before.key_days, key)
+    and identical(after.buyers, before.buyers)
+  claim if are_buyers_in_place(before) { are_buyers_in_place(after) }
+
+  prove every id: Text {
+    if is_viewing(before, id) { is_viewing(after, id) }
   }
 }
 

@@ -3,13 +3,17 @@ import calls { Seen }
 import time
 import server/backend { Now, Tx, User }
 import ../share/clock { span_text }
+import ../share/instructions { Round }
 import ./access { Placed }
 import ./account { name_of }
+import ./buyer_rules
+import ./fairness
 import ./flags
-import ./key_day { KeyDay }
+import ./key_day { KeyDay, Slot }
 import ./office { OfficeTime }
 import ./planner { Planner }
 import ./replanning
+import ./round_steps { has_same_flag, is_step, keeps_the_diary }
 import ./round_times
 import ./state { State }
 
@@ -34,26 +38,18 @@ export mutation cancel(user: User, edit db: State, edit tx: Tx, seen: Seen<Cance
   (placed, clock) = (access.viewing(db, user, id, :cancel), office.time_at(db, tx.now))
   if obstacle(placed, clock) is some(reason) { fail calls.invalid(reason) }
 
-  cancellation = describe(placed, without(placed, clock))
   seen.check_unchanged(
-    cancellation,
+    describe(placed, without(placed, clock)),
     message: "This viewing, or what happens to its key, has changed. Have another look before you cancel.",
   )
 
-  save_cancellation(edit db, edit tx, user, id)
-  if placed.slot().round is some(round) and clock.on(placed.date) < round.leaves {
-    span = span_text(cancellation.start, cancellation.end)
-    address = access.home(db, placed.home_id).listing.address
-    shorten_round(
-      edit db,
-      edit tx,
-      user,
-      round.id,
-      "{name_of(db, user.id)} cancelled {span} at {address}.",
-    )
+  to_redraw = if placed.slot().round is some(round) and clock.on(placed.date) < round.leaves {
+    access.round(db, round.id).filter(stop => stop.slot().id != id)
+  } else {
+    List<Placed>()
   }
 
-  if not cancellation.leaves_key_duty { db.flags.remove((user.id, id)) }
+  save_cancellations(edit db, edit tx, user, [placed], to_redraw)
 }
 
 // The viewings that haven't started, on the round that has the viewing or key duty with this id.
@@ -78,6 +74,9 @@ export mutation cancel_round(
   seen: Seen<RoundCancellation>,
 ) {
   require user.id == tx.user_id
+  claim if succeeds {
+    fairness.is_fair_once_cleared(old db, db, old tx) and keeps_the_diary(old db, db, old tx)
+  }
 
   placed = access.viewing(db, user, seen.value.id, :cancel)
   offered = round_offer_for(db, user, placed, office.time_at(db, tx.now))
@@ -87,35 +86,104 @@ export mutation cancel_round(
     message: "This round, or what happens to its keys, has changed. Have another look before you cancel.",
   )
 
-  for viewing in offered.viewings { save_cancellation(edit db, edit tx, user, viewing.id) }
-  for viewing in offered.viewings {
-    if not viewing.leaves_key_duty { db.flags.remove((user.id, viewing.id)) }
+  cancelled = offered.viewings.map(viewing => access.viewing(db, user, viewing.id, :cancel))
+  save_cancellations(edit db, edit tx, user, cancelled, [])
+}
+
+// `to_redraw` is what remains of their round, if that hasn't left. Its leaving and return are
+// worked out afresh, and one viewing alone is no round.
+fn save_cancellations(
+  edit db: State,
+  edit tx: Tx,
+  user: User,
+  cancelled: [Placed],
+  to_redraw: [Placed],
+) {
+  proved require user.id == tx.user_id
+  proved require every stop in cancelled { access.is_only_place(db, stop.slot().id, stop) }
+  proved require every stop in to_redraw { access.is_only_place(db, stop.slot().id, stop) }
+  claim if succeeds {
+    fairness.is_fair_once_cleared(old db, db, old tx) and keeps_the_diary(old db, db, old tx)
   }
-}
 
-fn save_cancellation(edit db: State, edit tx: Tx, user: User, id: Str) {
-  placed = access.viewing(db, user, id, :cancel)
-  day = without(placed, office.time_at(db, tx.now))
-  cause = "{name_of(db, user.id)} cancelled {span_text(placed.slot().start, placed.slot().end)}."
-  flags.save_day(edit db, edit tx, (placed.date, placed.home_id), day, id, cause)
-  db.buyers.remove(id)
-}
-
-// Works out a round's leaving and return from what remains of it.
-fn shorten_round(edit db: State, edit tx: Tx, user: User, round_id: Str, cause: Str) {
-  stops = access.round(db, round_id)
-  round = if stops.size > 1 {
-    some(round_times.round_for(round_id, stops.map(it => it.door())))
+  stops = cancelled + to_redraw
+  if not access.are_at_different_homes(stops) { panic("no round goes to a home twice") }
+  round = if to_redraw.size > 1 and to_redraw[0].slot().round is some(was) {
+    some(round_times.round_for(was.id, to_redraw.map(stop => stop.door())))
   } else {
     none
   }
 
-  for stop in stops {
+  for done, stop in stops {
+    invariant round_steps.is_partway(old db, db, old tx, stops, done)
+    invariant every i in 0..cancelled.size {
+      has_same_flag(old db, db, (user.id, stops[i].slot().id))
+    }
+
+    spec between = db
     placed = access.viewing(db, user, stop.slot().id, :cancel)
-    day = Planner(db, user.id, placed.home_id, placed.date, tx.now)
-      .with_shorter_round(db, placed.position, round)
-    flags.save_day(edit db, edit tx, (placed.date, placed.home_id), day, none, cause)
+    if done < cancelled.size {
+      save_cancellation(edit db, edit tx, placed)
+    } else {
+      save_shorter_round(edit db, edit tx, placed, round, cancelled[0])
+    }
+
+    proof round_steps.next_stop(old db, between, db, old tx, stops, done)
   }
+
+  gone = cancelled.map(stop => stop.slot().id).filter(id => access.find_viewing(db, id) is none)
+  prove every i, stop in cancelled {
+    stop == stops[i] and has_same_flag(old db, db, (user.id, stop.slot().id))
+  }
+
+  prove every id in gone { has_same_flag(old db, db, (user.id, id)) }
+  spec saved = db
+  flags.clear_own(edit db.flags, user.id, gone)
+  proof round_steps.clearing_is_fair(old db, saved, db, old tx, gone)
+}
+
+fn save_cancellation(edit db: State, edit tx: Tx, placed: Placed) {
+  require placed.slot().purpose is :viewing
+
+  spec id = placed.slot().id
+  proved require access.is_only_place(db, id, placed) and placed.slot().agent_id == tx.user_id
+  claim is_step(old db, db, old tx, placed.home_id, id)
+    and has_same_flag(old db, db, (tx.user_id, id))
+
+  (slot, day) = (placed.slot(), without(placed, office.time_at(db, tx.now)))
+  cause = "{name_of(db, tx.user_id)} cancelled {span_text(slot.start, slot.end)}."
+  flags.save_day(edit db, edit tx, (placed.date, placed.home_id), day, slot.id, cause)
+  db.buyers.remove(slot.id)
+  proof buyer_rules.one_slot_changes(
+    old db,
+    db,
+    Slot { ..slot, purpose: :key_duty },
+    (placed.date, placed.home_id),
+  )
+}
+
+fn save_shorter_round(
+  edit db: State,
+  edit tx: Tx,
+  placed: Placed,
+  round: Round?,
+  cancelled: Placed,
+) {
+  spec id = placed.slot().id
+  proved require access.is_only_place(db, id, placed) and placed.slot().agent_id == tx.user_id
+  claim if succeeds { is_step(old db, db, old tx, placed.home_id, id) }
+
+  day = Planner(db, tx.user_id, placed.home_id, placed.date, tx.now)
+    .with_shorter_round(db, placed.position, round)
+  span = span_text(cancelled.slot().start, cancelled.slot().end)
+  cause = "{name_of(db, tx.user_id)} cancelled {span} at {access.home(db, cancelled.home_id).listing.address}."
+  flags.save_day(edit db, edit tx, (placed.date, placed.home_id), day, none, cause)
+  proof buyer_rules.one_slot_changes(
+    old db,
+    db,
+    Slot { ..placed.slot(), round },
+    (placed.date, placed.home_id),
+  )
 }
 
 fn obstacle(placed: Placed, clock: OfficeTime) -> Str? {

@@ -19,7 +19,9 @@ pub fn leaves_others_alone(before: [Slot], after: [Slot], user_id: Str, is_manag
 fn is_among(slot: Slot, slots: [Slot], is_manager: Bool) -> Bool {
   slots.any(
     other => other == slot
-      or (is_manager and other.round?.id == slot.round?.id and Slot { ..other, agent_id: slot.agent_id, round: slot.round } == slot)
+      or (is_manager
+        and other.round?.id == slot.round?.id
+        and Slot { ..other, agent_id: slot.agent_id, round: slot.round } == slot)
   )
 }
 
@@ -85,7 +87,9 @@ pub fn fits_listing(day: KeyDay, home: Home, old_terms: Terms, date: time.Date, 
   are_open
     and (home.terms() == old_terms
       or has_terms_of(day, home)
-      or day.slots.any(slot => slot.start - travel <= now or (slot.round is some(round) and round.leaves <= now)))
+      or day.slots.any(
+        slot => slot.start - travel <= now or (slot.round is some(round) and round.leaves <= now)
+      ))
 }
 
 // Both have the same agents collect and give the key in the same ways, up to that minute, but for a
@@ -132,7 +136,8 @@ pub fn duties_of(saved: KeyDay?) -> List<Duty> {
 // telling about a slot that they've added, removed or altered themselves, but does if it's only its
 // round that has been redrawn.
 pub fn is_news(duty: Duty, before: [Duty], after: [Duty], user_id: Str) -> Bool {
-  is_slot_kept = before.any(it => is_same_visit(it.slot, duty.slot)) and after.any(it => is_same_visit(it.slot, duty.slot))
+  is_slot_kept = before.any(it => is_same_visit(it.slot, duty.slot))
+    and after.any(it => is_same_visit(it.slot, duty.slot))
   before.has(duty) != after.has(duty) and (duty.slot.agent_id != user_id or is_slot_kept)
 }
 

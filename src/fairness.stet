@@ -2,6 +2,7 @@
 // callers to prove `may_save`, and a function that saves several days claims `is_fair`. Nothing
 // here runs or is trusted, since what's proved in the end is `State.rules`.
 import server/backend { Tx }
+import ../share/instructions { Round }
 import ./diary_rules { duties_of, slots_of }
 import ./key_day { Duty, KeyDay, Terms }
 import ./office
@@ -79,17 +80,28 @@ pub spec fn is_everyone_told(before: State, after: State, user_id: Str) -> Bool 
 }
 
 pub spec fn are_flags_news(before: State, after: State) -> Bool {
-  every key: FlagKey {
-    (unread, raised) = (before.flags.row(key), after.flags.row(key))
-    raised == unread
-      or (is_raised(unread, raised)
-        and raised is some(flag)
-        and is_redrawn(
-          key,
-          before.key_days.row((flag.date, flag.home_id)),
-          after.key_days.row((flag.date, flag.home_id)),
-        ))
-  }
+  every key: FlagKey { is_kept_or_news(before, after, key) }
+}
+
+// As `is_fair`, but the user may also have cleared flags of their own.
+pub spec fn is_fair_once_cleared(before: State, after: State, tx: Tx) -> Bool {
+  are_days_fair(before, after, tx)
+    and is_everyone_told(before, after, tx.user_id)
+    and (every key: FlagKey {
+      (key.0 == tx.user_id and after.flags.row(key) is none) or is_kept_or_news(before, after, key)
+    })
+}
+
+spec fn is_kept_or_news(before: State, after: State, key: FlagKey) -> Bool {
+  (unread, raised) = (before.flags.row(key), after.flags.row(key))
+  raised == unread
+    or (is_raised(unread, raised)
+      and raised is some(flag)
+      and is_redrawn(
+        key,
+        before.key_days.row((flag.date, flag.home_id)),
+        after.key_days.row((flag.date, flag.home_id)),
+      ))
 }
 
 pub spec fn key_of(duty: Duty) -> FlagKey { (duty.slot.agent_id, duty.slot.id) }
@@ -107,6 +119,9 @@ pub spec fn is_redrawn(key: FlagKey, was: KeyDay?, day: KeyDay?) -> Bool {
   opaque
 
   claim if result { was != day }
+  claim if result {
+    slots_of(was).any(it => it.id == key.1) or slots_of(day).any(it => it.id == key.1)
+  }
 
   diary_rules.is_redrawn(duties_of(was), duties_of(day), key.0, key.1)
 }
@@ -121,7 +136,9 @@ pub spec fn is_raised(was: Flag?, raised: Flag?) -> Bool {
 pub spec fn is_own_doing(was: KeyDay?, day: KeyDay, user_id: Str, id: Str) -> Bool {
   was == day
     or (every slot in day.slots {
-      slot.id != id or slot.agent_id != user_id or not slots_of(was).any(it => diary_rules.is_same_visit(it, slot))
+      slot.id != id
+        or slot.agent_id != user_id
+        or not slots_of(was).any(it => diary_rules.is_same_visit(it, slot))
     })
 }
 
@@ -157,4 +174,20 @@ pub proof fn steps_add_up(before: State, between: State, after: State, tx: Tx) {
   claim are_days_fair(before, after, tx)
   claim is_everyone_told(before, after, tx.user_id)
   claim are_flags_news(before, after)
+}
+
+// A manager who gives rounds new times leaves each slot with its agent, at its own time.
+pub proof fn retiming_is_allowed(
+  db: State,
+  tx: Tx,
+  key: DayKey,
+  was: KeyDay,
+  day: KeyDay,
+  rounds: [Round],
+) {
+  require day == was or replanning.is_just_retimed(was, day, rounds)
+  claim diary_rules.leaves_others_alone(was.slots, day.slots, tx.user_id, true)
+  claim diary_rules.new_times_are_open(was.slots, day.slots, db.homes.row(key.1), key.0)
+  claim diary_rules.arranges_nothing_with_leavers(was.slots, day, tx.members)
+  claim every now: Int { diary_rules.new_agents_can_get_there(was.slots, day, now) }
 }

@@ -12,7 +12,7 @@ import ./outings { are_agents_free }
 import ./state { DatedDuty, DayKey, Flag, State }
 import ./viewings { instructions_for }
 
-type Flags = store.Table<FlagKey, Flag>
+pub type Flags = store.Table<FlagKey, Flag>
 
 // Every change to a key's day is saved through here. `subject` is the slot that the user has acted
 // on, which they needn't be told about, and `cause` tells everyone else what was done.
@@ -50,6 +50,24 @@ pub fn save_day(edit db: State, edit tx: Tx, key: DayKey, day: KeyDay, subject: 
   prove fairness.is_everyone_told(old db, db, tx.user_id)
   prove fairness.are_flags_news(old db, db)
   proof outings.saving_keeps_agents_free(old db, db, key, day)
+}
+
+// Removes the user's flags on viewings that they've just moved or cancelled themselves.
+pub fn clear_own(edit flags: Flags, user_id: Str, ids: [Text]) {
+  claim are_just_cleared(old flags, flags, user_id, ids)
+
+  for done, id in ids {
+    invariant are_just_cleared(old flags, flags, user_id, ids[..done])
+
+    flags.remove((user_id, id))
+  }
+}
+
+pub spec fn are_just_cleared(was: Flags, flags: Flags, user_id: Str, ids: [Text]) -> Bool {
+  flags.has_same_origin(was)
+    and (every key: FlagKey {
+      flags.row(key) == if key.0 == user_id and ids.has(key.1) { none } else { was.row(key) }
+    })
 }
 
 // Flags each of these duties, and touches no other flag.

@@ -40,7 +40,9 @@ pub fn first_clash(day: KeyDay, others: [Outing]) -> Outing? {
     span = day.outing(i)
     for other in others {
       overlaps = span.start < other.span.end and other.span.start < span.end
-      if other.agent_id == slot.agent_id and overlaps and not is_on_round(slot, other.round_id) { return other }
+      if other.agent_id == slot.agent_id and overlaps and not is_on_round(slot, other.round_id) {
+        return other
+      }
     }
   }
 
@@ -73,7 +75,9 @@ pub spec fn are_all_listed(outings: [Outing], db: State, key: DayKey) -> Bool {
 pub spec fn has_no_clash(day: KeyDay, others: [Outing]) -> Bool {
   every i in 0..day.slots.size {
     every other in others {
-      other.agent_id != day.slots[i].agent_id or are_apart(day.outing(i), other.span) or is_on_round(day.slots[i], other.round_id)
+      other.agent_id != day.slots[i].agent_id
+        or are_apart(day.outing(i), other.span)
+        or is_on_round(day.slots[i], other.round_id)
     }
   }
 }
@@ -98,7 +102,9 @@ pub spec fn is_free(db: State, key: DayKey, day: KeyDay) -> Bool {
 spec fn are_days_apart(one: KeyDay, other: KeyDay) -> Bool {
   every i in 0..one.slots.size {
     every j in 0..other.slots.size {
-      one.slots[i].agent_id != other.slots[j].agent_id or are_apart(one.outing(i), other.outing(j)) or is_on_round(one.slots[i], other.slots[j].round?.id)
+      one.slots[i].agent_id != other.slots[j].agent_id
+        or are_apart(one.outing(i), other.outing(j))
+        or is_on_round(one.slots[i], other.slots[j].round?.id)
     }
   }
 }

@@ -146,13 +146,27 @@ pub fn Planner.with_agent(self, db: State, id: Str, agent_id: Str) -> KeyDay {
 
 // The day once another viewing on this one's round has been cancelled.
 pub fn Planner.with_shorter_round(self, db: State, position: Size, round: Round?) -> KeyDay {
+  claim if succeeds {
+    result.terms == @day.terms
+      and replanning.has_same_past(@day, result, @now.on(@date))
+      and outings.has_no_clash(result, @elsewhere)
+  }
+
+  claim if succeeds {
+    result.slots.size == @day.slots.size
+      and (every i, slot in @day.slots {
+        result.slots[i] == if i == position { Slot { ..slot, round } } else { slot }
+      })
+  }
+
   day = replanning.shorten(@day, position, round, @now.on(@date))
   @check_agents_are_free(db, day)
   day
 }
 
 // The day with any new travel time and wait, unless it's too late to change them. `old_terms` are
-// the home's from before its listing was edited, and `rounds` have the times that follow from the edit.
+// the home's from before its listing was edited, and `rounds` have the times that follow from the
+// edit.
 pub fn Planner.refitted(self, db: State, old_terms: Terms, rounds: [Round]) -> KeyDay {
   claim if succeeds {
     (result == @day or replanning.is_just_retimed(@day, result, rounds))
@@ -179,7 +193,11 @@ pub fn Planner.refitted(self, db: State, old_terms: Terms, rounds: [Round]) -> K
     }
   }
 
-  if takes_new_terms(@day, @home.terms(), old_terms, now) { @replanned(db, @home.terms(), rounds) } else { @day }
+  if takes_new_terms(@day, @home.terms(), old_terms, now) {
+    @replanned(db, @home.terms(), rounds)
+  } else {
+    @day
+  }
 }
 
 // Whether a day is replanned when its home's terms are edited. It's too late once its key has left

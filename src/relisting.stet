@@ -13,11 +13,13 @@ import ./key_day { Terms }
 import ./office { OfficeTime }
 import ./outings { are_agents_free }
 import ./planner { Planner }
+import ./roles { Role }
 import ./round_planner
 import ./round_times { Door }
 import ./state { DayKey, State }
 
 pub fn refit_viewings(edit db: State, edit tx: Tx, home_id: Str, old_terms: Terms) {
+  require tx.role >= Role.manager.rank()
   claim fairness.is_fair(old db, db, old tx)
   claim if succeeds {
     fairness.are_days_fitted(old db, db, home_id, old_terms, tx.now)
@@ -56,7 +58,9 @@ pub fn refit_viewings(edit db: State, edit tx: Tx, home_id: Str, old_terms: Term
     whose = if is_edited { "the" } else { "{listing.address}'s" }
     cause = "{name_of(db, tx.user_id)} set {whose} travel time to {listing.travel} minutes."
     spec between = db
+    proof fairness.retiming_is_allowed(db, tx, key, planner.day, day, rounds)
     flags.save_day(edit db, edit tx, key, day, none, cause)
+    proof buyer_rules.retiming_keeps_buyers(between, db, key, planner.day, day, rounds)
     proof fairness.steps_add_up(old db, between, db, old tx)
   }
 }

@@ -1,5 +1,5 @@
-// Changes to a key's day. Each one but `release` and `shorten` proposes a list of slots, and `replan` decides
-// whether the key can follow it. `now` is as for `KeyDay.is_under_way`.
+// Changes to a key's day. Each one but `release` and `shorten` proposes a list of slots, and
+// `replan` decides whether the key can follow it. `now` is as for `KeyDay.is_under_way`.
 import ../share/clock { Minute }
 import ../share/instructions { Round }
 import ./key_day { KeyDay, Slot, Terms }
@@ -163,7 +163,8 @@ pub fn cancel(day: KeyDay, i: Size, now: Int) -> KeyDay fails nothing {
   replan(with_duty, day.terms, with_duty.slots, now) catch _ { with_duty }
 }
 
-// Gives a slot what's left of its round, which hasn't left yet. With none, it's an ordinary viewing.
+// Gives a slot what's left of its round, which hasn't left yet. With none, it's an ordinary
+// viewing.
 pub fn shorten(day: KeyDay, i: Size, round: Round?, now: Int) -> KeyDay fails nothing {
   require i < day.slots.size and day.slots[i].round is some(was) and now < was.leaves
   require is_shorter(day.terms, day.slots[i], round)
@@ -282,14 +283,17 @@ pub fn reassign(day: KeyDay, i: Size, agent_id: Str, now: Int) -> KeyDay fails C
 }
 
 // Plans the same viewings with a new travel time or wait, and with new times for these rounds.
-pub fn change_terms(day: KeyDay, terms: Terms, now: Int, rounds: [Round] = []) -> KeyDay fails Conflict {
+pub fn change_terms(day: KeyDay, terms: Terms, now: Int, rounds: [Round] = []) -> KeyDay
+    fails Conflict {
   require day.slots.all(slot => terms.has_time_to_carry(slot.retimed(rounds)))
   claim if succeeds { result.terms == terms and has_same_past(day, result, now) }
   claim if succeeds { is_just_retimed(day, result, rounds) }
 
   // It's only too late if the key has left the office, or would have had to.
   claim if fails Conflict.too_late {
-    any slot in day.slots { min(day.terms.leaves(slot), terms.leaves(slot.retimed(rounds))) <= now }
+    any slot in day.slots {
+      min(day.terms.leaves(slot), terms.leaves(slot.retimed(rounds))) <= now
+    }
   }
 
   replan(day, terms, day.slots.map(slot => slot.retimed(rounds)), now)
@@ -297,8 +301,12 @@ pub fn change_terms(day: KeyDay, terms: Terms, now: Int, rounds: [Round] = []) -
 
 // As `has_same_viewings`, but these rounds have their new times.
 pub spec fn is_just_retimed(day: KeyDay, changed: KeyDay, rounds: [Round]) -> Bool {
-  (every slot in day.slots { slot.purpose is :key_duty or changed.slots.has(slot.retimed(rounds)) })
-    and (every slot in changed.slots { any was in day.slots { slot == was.retimed(rounds) } })
+  (every slot in day.slots {
+    slot.purpose is :key_duty or changed.slots.has(slot.retimed(rounds))
+  })
+    and (every slot in changed.slots {
+      any was in day.slots { slot == was.retimed(rounds) }
+    })
 }
 
 // Every viewing stays, with its agent and its times, and nothing is added.

@@ -6,10 +6,14 @@ import ../share/booking { Appointment, Buyer, RoundPlan, Start }
 import ../share/instructions { Round }
 import ./access
 import ./account { name_of }
+import ./buyer_rules
+import ./fairness
 import ./flags
+import ./key_day { Slot }
 import ./planner { Planner }
 import ./round_planner { RoundPlanner }
-import ./state { SavedBuyer, State }
+import ./round_steps { is_sound }
+import ./state { DayKey, SavedBuyer, State }
 
 // Returns the new viewing's id.
 export mutation reserve(
@@ -31,11 +35,22 @@ export mutation reserve_round(
   start: Start,
   buyer: Buyer,
 ) -> List<Text> {
+  claim if succeeds { is_sound(old db, db, old tx) }
+
   (round_id, legs) = (tx.new_id(), round_planner.legs_for(plan))
   round = RoundPlanner(db, tx.user_id, round_id, legs, date, tx.now).starting_at(start)
   var ids = List<Text>()
-  for leg in legs {
+  for done, leg in legs {
+    invariant is_sound(old db, db, old tx)
+    invariant every i in done..legs.size {
+      every key: DayKey {
+        key.1 != legs[i].home_id or db.key_days.row(key) == (old db).key_days.row(key)
+      }
+    }
+
+    spec between = db
     ids.push(save_new(edit db, edit tx, leg.home_id, leg.appointment(date, start), round, buyer))
+    proof fairness.steps_add_up(old db, between, db, old tx)
   }
 
   ids
@@ -49,6 +64,8 @@ fn save_new(
   round: Round?,
   buyer: Buyer,
 ) -> Text {
+  claim if succeeds { round_steps.is_step(old db, db, old tx, home_id, result) }
+
   id = tx.new_id()
   if access.find_viewing(db, id) is not none { panic("a new id isn't in the diary") }
   day = Planner(db, tx.user_id, home_id, wanted.date, tx.now)
@@ -56,5 +73,7 @@ fn save_new(
   cause = "{name_of(db, tx.user_id)} reserved {wanted.span_text()}."
   flags.save_day(edit db, edit tx, (wanted.date, home_id), day, id, cause)
   db.buyers.insert(id, Private(tx.user_id, SavedBuyer { details: buyer }))
+  spec added = Slot { id, agent_id: tx.user_id, start: wanted.start, end: wanted.end(), round }
+  proof buyer_rules.one_slot_changes(old db, db, added, (wanted.date, home_id))
   id
 }

@@ -58,6 +58,8 @@ pub fn RoundPlanner.new(
 
 // Refuses a round that no start time on this day would suit.
 pub fn RoundPlanner.check_route(self) {
+  claim if succeeds { are_at_different_homes(@legs) }
+
   for i, leg in @legs {
     planner = @planners[i]
     if @legs[..i].any(it => it.home_id == leg.home_id) {
@@ -79,8 +81,16 @@ pub fn RoundPlanner.check_route(self) {
   }
 }
 
+spec fn are_at_different_homes(legs: [Leg]) -> Bool {
+  every j in 0..legs.size {
+    every i in 0..j { legs[i].home_id != legs[j].home_id }
+  }
+}
+
 // When the round leaves and is back, if its first viewing starts then and each home is open.
 pub fn RoundPlanner.starting_at(self, start: Start) -> Round {
+  claim if succeeds { are_at_different_homes(@legs) }
+
   @check_route()
   for i, leg in @legs {
     (planner, begins) = (@planners[i], Int(start) + leg.after)

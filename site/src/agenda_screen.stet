@@ -82,10 +82,16 @@ pub view RoundCard(round: Round, stops: [Viewing]) {
   buyer = stops.first_where(it => it.buyer is not none)?.buyer
   whose = if first.is_mine { "Your" } else { "{first.agent}'s" }
 
-  <article class="card stack viewing" class.flagged={stops.any(it => it.is_flagged)} class.over={first.stage is :over}>
+  <article
+    class="card stack viewing"
+    class.flagged={stops.any(it => it.is_flagged)}
+    class.over={first.stage is :over}
+  >
     <div class="row">
       <h3>"{whose} round of {stops.size.with_noun("home", "homes")}"</h3>
-      if buyer is some(details) { <span class="muted">{dotted([details.name, details.contact])}</span> }
+      if buyer is some(details) {
+        <span class="muted">{dotted([details.name, details.contact])}</span>
+      }
       <span class="row end badges">
         if first.absences.agent { <span class="badge danger">"Account disabled"</span> }
         <StageBadge stage={first.stage}/>
@@ -103,7 +109,13 @@ pub view RoundCard(round: Round, stops: [Viewing]) {
 
 fn stopover(viewing: Viewing) -> Stopover {
   plan = viewing.instructions
-  Stopover { id: viewing.id, address: viewing.address, start: plan.start, end: plan.end, is_key_duty: plan.is_key_duty }
+  Stopover {
+    id: viewing.id,
+    address: viewing.address,
+    start: plan.start,
+    end: plan.end,
+    is_key_duty: plan.is_key_duty,
+  }
 }
 
 pub view TravelWarning(viewing: Viewing) {

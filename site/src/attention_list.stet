@@ -63,7 +63,7 @@ view Remedy(entry: Entry) {
 table advice(concern: Concern) -> Str {
   :viewing_to_give         => "Give this viewing away"
   :duty_to_give            => "Give this key duty away"
-  :round_to_give => "Give this round away"
+  :round_to_give           => "Give this round away"
   :too_late_to_give(false) => "It's too late to give this viewing away"
   :too_late_to_give(true)  => "It's too late to give this key duty away"
   :not_told(_)             => "Ring them"

@@ -81,7 +81,13 @@ fn Movement.new(lane: Lane, visit: Visit) -> Movement {
     id: visit.id,
     time: span_text(plan.start, plan.end),
     home: lane.address,
-    agent: if plan.is_key_duty { "{visit.agent} (key duty)" } else if plan.round is not none { "{visit.agent} (round)" } else { visit.agent },
+    agent: if plan.is_key_duty {
+      "{visit.agent} (key duty)"
+    } else if plan.round is not none {
+      "{visit.agent} (round)"
+    } else {
+      visit.agent
+    },
     is_agent_absent: visit.is_agent_absent,
     collect: in_short(plan.collect),
     give: in_short(plan.give),

@@ -47,7 +47,9 @@ view Differences(was: DatedPlan?, now: DatedPlan) {
     if known == now {
       <p class="news">"Your handover changed, and is now back as it was."</p>
     }
-    if known.plan.round is not none and plan.round is none { <p class="news">"It's no longer on a round."</p> }
+    if known.plan.round is not none and plan.round is none {
+      <p class="news">"It's no longer on a round."</p>
+    }
     <StepChange was={known.plan.collect} now={plan.collect} words={collect_text}/>
     if visit_line(known) != visit_line(now) {
       <p><del>{visit_line(known)}</del></p>
@@ -55,7 +57,13 @@ view Differences(was: DatedPlan?, now: DatedPlan) {
     }
     <StepChange was={known.plan.give} now={plan.give} words={give_text}/>
   } else {
-    <p class="news">if plan.round is none { "This is now yours." } else { "This is now yours, as part of a round." }</p>
+    <p class="news">
+      if plan.round is none {
+        "This is now yours."
+      } else {
+        "This is now yours, as part of a round."
+      }
+    </p>
     <p class="news">"{time_text(plan.collect.at)} {collect_text(plan.collect)}"</p>
     <p class="news">{visit_line(now)}</p>
     <p class="news">"{time_text(plan.give.at)} {give_text(plan.give)}"</p>

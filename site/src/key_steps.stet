@@ -64,7 +64,13 @@ pub view KeySteps(plan: Instructions, buyer: Buyer? = none, absences: Absences =
 }
 
 // One of a round's homes. A round that isn't reserved yet has no ids.
-pub data Stopover { id: Text? = none, address: Text, start: Int, end: Int, is_key_duty: Bool = false }
+pub data Stopover {
+  id: Text? = none,
+  address: Text,
+  start: Int,
+  end: Int,
+  is_key_duty: Bool = false,
+}
 
 // `notes` draws whatever else there is to say about the stop at that position.
 pub view Itinerary(round: Round, stops: [Stopover], notes: view(Size)) {
@@ -84,8 +90,13 @@ pub view Itinerary(round: Round, stops: [Stopover], notes: view(Size)) {
           <p>
             <time>{span_text(stop.start, stop.end)}</time>
             if stop.is_key_duty { " Keep the key, and skip " } else { " Show " }
-            if stop.id is some(id) { <a href="/viewings/{id}">{stop.address}</a> } else { {stop.address} }
-            if not stop.is_key_duty and stops[i + 1..].first_where(it => not it.is_key_duty) is some(next) {
+            if stop.id is some(id) {
+              <a href="/viewings/{id}">{stop.address}</a>
+            } else {
+              {stop.address}
+            }
+            if not stop.is_key_duty
+                and stops[i + 1..].first_where(it => not it.is_key_duty) is some(next) {
               <small>" Then {next.start - stop.end} minutes to get to {next.address}"</small>
             }
           </p>

@@ -49,7 +49,10 @@ view MoveScreen(
   </TimePicker>
 }
 
-view MoveRoundScreen(id: Text, edit day: time.Date? = none) at "/viewings/{id}/move-round" in Shell {
+view MoveRoundScreen(
+  id: Text,
+  edit day: time.Date? = none,
+) at "/viewings/{id}/move-round" in Shell {
   live stops = await Server.viewings.round(id)
   live found = await Server.availability.for_round_move(id, @day)
   var start: Int? = none

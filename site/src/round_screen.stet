@@ -6,7 +6,9 @@ import time
 import extra/sortable { Sortable }
 import widgets/combobox
 import widgets/toasts
-import ../../share/booking { Drive, Length, RoundPlan, Stop, most_stops, shortest_drive, start_step }
+import ../../share/booking {
+  Drive, Length, RoundPlan, Stop, most_stops, shortest_drive, start_step,
+}
 import ../../src/availability { RoundOpenings }
 import ../../src/homes { ListedHome }
 import ../../src/reserving
@@ -51,12 +53,16 @@ view RoundScreen(edit day: time.Date? = none) at "/new-round" in Shell {
         by_handle_only={true}
         on.move={value.apply(edit @choices, choice => choice.home.id)}
       >
-        view row(choice) { <ChoiceRow id={choice.home.id} choices={edit @choices} drives={edit @drives}/> }
+        view row(choice) {
+          <ChoiceRow id={choice.home.id} choices={edit @choices} drives={edit @drives}/>
+        }
       </Sortable>
     }
     if @choices.size < most_stops {
       <HomeFinder
-        homes={@homes.filter(home => home.is_on_market and @choices.all(it => it.home.id != home.id))}
+        homes={@homes.filter(
+          home => home.is_on_market and @choices.all(it => it.home.id != home.id)
+        )}
         on.pick={@choices.push(Choice { home: value })}
       />
     }
@@ -71,7 +77,10 @@ view RoundScreen(edit day: time.Date? = none) at "/new-round" in Shell {
 fn plan_for(choices: [Choice], drives: Drives) -> RoundPlan {
   RoundPlan {
     stops: choices.map(choice => Stop { home_id: choice.home.id, length: choice.length }),
-    drives: List.filled_by(choices.size - 1, i => drive_between(choices[i].home, choices[i + 1].home, drives)),
+    drives: List.filled_by(
+      choices.size - 1,
+      i => drive_between(choices[i].home, choices[i + 1].home, drives),
+    ),
   }
 }
 
@@ -106,14 +115,20 @@ view ChoiceRow(id: Text, edit choices: List<Choice>, edit drives: Drives) {
   <div class="choice">
     <div class="two-lines">
       <b>{address}</b>
-      <small class="muted">{dotted([home.listing.area, "{home.listing.travel} min from the office"])}</small>
+      <small class="muted">
+        {dotted([home.listing.area, "{home.listing.travel} min from the office"])}
+      </small>
     </div>
     <div class="minutes">
       if i > 0 {
         from = @choices[i - 1].home
         <label>
           "Drive here"
-          <select aria-label="Drive to {address}" value={drive_between(from, home, @drives)} on.change={@drives[(from.id, id)] = value}>
+          <select
+            aria-label="Drive to {address}"
+            value={drive_between(from, home, @drives)}
+            on.change={@drives[(from.id, id)] = value}
+          >
             for minutes in start_step..=longest_drive by start_step {
               <option value={minutes}>"{minutes} min"</option>
             }
@@ -122,12 +137,22 @@ view ChoiceRow(id: Text, edit choices: List<Choice>, edit drives: Drives) {
       }
       <label>
         "Length"
-        <select aria-label="Length at {address}" value={length} on.change={@choices[i].length = value}>
-          for minutes in usual_lengths key minutes { <option value={minutes}>"{minutes} min"</option> }
+        <select
+          aria-label="Length at {address}"
+          value={length}
+          on.change={@choices[i].length = value}
+        >
+          for minutes in usual_lengths key minutes {
+            <option value={minutes}>"{minutes} min"</option>
+          }
         </select>
       </label>
     </div>
-    <button class="ghost icon" aria-label="Remove {address}" on.click={@choices.retain(choice => choice.home.id != id)}>
+    <button
+      class="ghost icon"
+      aria-label="Remove {address}"
+      on.click={@choices.retain(choice => choice.home.id != id)}
+    >
       <Icon name={icons.x}/>
     </button>
   </div>

@@ -77,17 +77,30 @@ pub view TimePicker(
 }
 
 // As TimePicker, for the start of a round's first viewing.
-pub view RoundPicker(found: RoundOpenings, edit start: Int?, on.day: time.Date, confirm: view(Start, Bool)) {
+pub view RoundPicker(
+  found: RoundOpenings,
+  edit start: Int?,
+  on.day: time.Date,
+  confirm: view(Start, Bool),
+) {
   fn pick(minute: Int) {
     on.day(found.date)
     @start = minute
   }
 
-  <DayPicker date={found.date} today={found.now.date} notes={closed_notes(found.open_weekdays)} on.pick={on.day(value)}/>
+  <DayPicker
+    date={found.date}
+    today={found.now.date}
+    notes={closed_notes(found.open_weekdays)}
+    on.pick={on.day(value)}
+  />
   <div class="card stack">
     <h2>{day_heading(found.date, found.now.date)}</h2>
     if found.lanes.any(lane => not lane.visits.is_empty()) {
-      <Timeline lanes={found.lanes} now={if found.date == found.now.date { some(found.now.minute) } else { none }}>
+      <Timeline
+        lanes={found.lanes}
+        now={if found.date == found.now.date { some(found.now.minute) } else { none }}
+      >
         view label(lane) { <b>{lane.address}</b> }
       </Timeline>
     }
@@ -103,7 +116,14 @@ pub view RoundPicker(found: RoundOpenings, edit start: Int?, on.day: time.Date, 
       <div class="stack">
         <h2>"{date_text(found.date)}, from {time_text(minute)}"</h2>
         if outlook is :free(preview) and preview.instructions.round is some(round) {
-          <Itinerary round={round} stops={found.legs.map(leg => Stopover { address: leg.address, start: minute + leg.after, end: minute + leg.after + leg.length })}>
+          <Itinerary
+            round={round}
+            stops={found.legs.map(leg => Stopover {
+              address: leg.address,
+              start: minute + leg.after,
+              end: minute + leg.after + leg.length,
+            })}
+          >
             view notes(_) {}
           </Itinerary>
         } else {

@@ -21,12 +21,7 @@ pub view BuyerFields(edit typed: TypedBuyer) {
       autofocus
       autocomplete="off"
     />
-    <Field
-      label="Phone or email"
-      name="contact"
-      value={edit @typed.contact}
-      autocomplete="off"
-    />
+    <Field label="Phone or email" name="contact" value={edit @typed.contact} autocomplete="off"/>
   </div>
   <label>"Notes" <textarea name="notes" value={edit @typed.notes}></textarea></label>
 }
@@ -76,7 +71,11 @@ view BuyerEditor(id: Text, buyer: Buyer, on.close) {
 }
 
 pub fn giving_label(viewing: Viewing) -> Str {
-  if viewing.instructions.round is none { "Give to someone else" } else { "Give the round to someone else" }
+  if viewing.instructions.round is none {
+    "Give to someone else"
+  } else {
+    "Give the round to someone else"
+  }
 }
 
 fn assignment(viewing: Viewing) -> Assignment {
@@ -111,7 +110,9 @@ pub view ReassignDialog(viewing: Viewing, stops: [Viewing], only_agent_id: Text?
       if stops.is_empty() {
         <p>"{viewing.agent}, the new agent and anyone they hand over with will see it flagged."</p>
       } else {
-        <p>"All {stops.size} viewings go together, with their buyer. {viewing.agent} and the new agent will see each one flagged."</p>
+        <p>
+          "All {stops.size} viewings go together, with their buyer. {viewing.agent} and the new agent will see each one flagged."
+        </p>
       }
       if only_agent_id is not none {
         <p class="alert warning">

@@ -47,12 +47,16 @@ view ViewingScreen(id: Text) at "/viewings/{id}" in Shell {
       if @allowed.may_move and @plan.round is none {
         <a class="button" href="/viewings/{id}/move"><Icon name={icons.calendar_clock}/>"Move"</a>
       } else if @allowed.may_move {
-        <a class="button" href="/viewings/{id}/move-round"><Icon name={icons.calendar_clock}/>"Move the round"</a>
+        <a class="button" href="/viewings/{id}/move-round">
+          <Icon name={icons.calendar_clock}/>"Move the round"
+        </a>
       }
       if @cancellation is some(offer) {
         <CancelButton offer={offer} plan={@plan} stop_count={@stops.size}/>
       }
-      if @round_cancellation is some(offer) { <CancelRoundButton offer={offer} stop_count={@stops.size}/> }
+      if @round_cancellation is some(offer) {
+        <CancelRoundButton offer={offer} stop_count={@stops.size}/>
+      }
       if @allowed.may_release { <ReleaseButton id={id}/> }
     </div>
   </header>
@@ -85,7 +89,12 @@ view ViewingScreen(id: Text) at "/viewings/{id}" in Shell {
   if @plan.round is some(round) { <RoundCard round={round} stops={@stops}/> }
   <div class="columns">
     if @viewing.buyer is some(buyer) {
-      <BuyerCard id={id} buyer={buyer} may_edit={@allowed.may_edit_buyer} is_on_round={@plan.round is not none}/>
+      <BuyerCard
+        id={id}
+        buyer={buyer}
+        may_edit={@allowed.may_edit_buyer}
+        is_on_round={@plan.round is not none}
+      />
     }
     if @home?.listing.notes is some(notes) and not notes.is_blank() {
       <div class="card stack"><h2>"About the home"</h2><p class="as-typed">{notes}</p></div>
@@ -140,7 +149,12 @@ view CancelButton(offer: Cancellation, plan: Instructions, stop_count: Int) {
 view CancelRoundButton(offer: RoundCancellation, stop_count: Int) {
   live decision = calls.deciding_on(offer)
   live count = offer.viewings.size.with_noun("viewing", "viewings")
-  live label = if offer.viewings.size == stop_count { "Cancel the whole round" } else { "Cancel the rest of the round" }
+  live label = if offer.viewings.size == stop_count {
+    "Cancel the whole round"
+  } else {
+    "Cancel the rest of the round"
+  }
+
   live consequence = if offer.viewings.any(it => it.leaves_key_duty) {
     "That cancels {@count}, but the round has already left, so you'll have a key duty for each. If a key is at the office, open its duty and say so."
   } else {
