@@ -148,8 +148,9 @@ fn outlook(
 
 // ## Rounds
 
-// A viewing that starts `after` minutes later than its round's first.
-pub data ShownLeg { address: Text, after: Int, length: Int }
+// A viewing that starts `after` minutes later than its round's first. `kept_travel` is its day's,
+// if the home has been given another travel time since.
+pub data ShownLeg { address: Text, after: Int, length: Int, kept_travel: Int? }
 
 // Each opening is the first viewing's, and its instructions have the round's leaving and return.
 pub data RoundOpenings {
@@ -196,6 +197,11 @@ fn round_openings(db: State, accounts: Members, route: RoundPlanner) -> RoundOpe
       address: planner.home.listing.address,
       after: leg.after,
       length: leg.length,
+      kept_travel: if planner.day.terms.travel == planner.home.listing.travel {
+        none
+      } else {
+        planner.day.terms.travel
+      },
     }),
     lanes: stops.map(
       ((leg, planner)) => diary.lane(

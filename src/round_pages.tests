@@ -4,6 +4,7 @@ import server/scenarios { becomes_true }
 import ./cancelling { call_off }
 import ./leavers { set_disabled }
 import ./main { play }
+import ./relisting { set_travel }
 import ./reserving_pages { starts }
 import ./round_amending { wednesday }
 import ./round_planner { Village, keys_out, thrice }
@@ -212,6 +213,24 @@ test "a round's homes can be removed and put in another order, each with its own
     tab.click("Reserve round and keys")
     expect keys_out(staff)
       == ["7 Quay Street: Ann 10:00, key 09:50–11:55", "3 Mill Lane: Ann 11:05, key 09:50–11:55"]
+  })
+}
+
+test "a round on a day that kept an old travel time is planned with that, and warns of it" {
+  play(() => {
+    staff = Village().staff
+    _ = team.reserve(staff.bo, staff.quay, "09:15", monday)
+    wait_until("09:05")
+    set_travel(staff, staff.quay, 25)
+    tab = staff.ann.open_tab("/new-round")
+    add_homes(tab, ["mill", "quay"])
+    expect tab.has_text(css(".alert"), "7 Quay Street is still planned with 10 minutes' travel")
+    tab.type("Drive to 7 Quay Street", "10 min")
+    tab.click("12:00")
+    tab.type("Buyer's name", "Ms Lund")
+    tab.click("Reserve round and keys")
+    expect itinerary(tab).last() == "13:20 Return 2 keys to the office"
+    expect tab.has_text(css(".itinerary .alert"), "the home is now 25 minutes from the office")
   })
 }
 

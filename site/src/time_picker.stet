@@ -104,6 +104,12 @@ pub view RoundPicker(
         view label(lane) { <b>{lane.address}</b> }
       </Timeline>
     }
+    for i, leg in found.legs key i {
+      travel = leg.kept_travel else continue
+      <p class="alert warning">
+        "{leg.address} is still planned with {travel} minutes' travel on this day, since it was too late to replan it when the home was changed."
+      </p>
+    }
     if found.obstacle is some(reason) {
       <p class="empty">{reason}</p>
     } else {
