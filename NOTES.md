@@ -4,7 +4,7 @@
 Each has the answer that the app gives today.
 
 1. **What if a drive would start a viewing off a five-minute mark?** The round is refused, naming the home, since each viewing follows the usual rules. So the page offers drives in fives. The alternative is to take any drive, and start the viewing at the next mark.
-2. **Which travel time does a round use on a day that it was too late to replan?** That day's old one, for its drives as well as its leaving and return, as an ordinary viewing does. Its viewing there has the usual warning. The alternative is to hold a new round's drives to the new time too.
+2. **Which travel time does a round use on a day that it was too late to replan?** That day's old one, for its drives as well as its leaving and return, as an ordinary viewing does. The round's planner warns of that, and so does its viewing there. The alternative is to hold a new round's drives to the new time too.
 
 ## Rules that always hold
 ### Who may do what
@@ -71,4 +71,4 @@ Each has the answer that the app gives today.
 - Cancelling a viewing in the middle leaves one longer gap, which then counts as the drive, even if it's over 60 minutes. The other viewings aren't flagged, since their times and keys are as they were.
 - From the minute it leaves, all its viewings are under way. Cancelling one leaves a key duty, to keep the key and skip that home, until the round is back or its agent says that the key is at the office. What's left is still a round, even with one home, and its agent is free once nothing remains.
 - Until it leaves, its agent can move it, keeping its order, lengths and gaps, and a manager can give it away. One of its viewings can't be moved or given away alone.
-- A new travel time redraws its keys at all its homes, and is refused if it would no longer fit or a drive would be too short. It's left as it was if it's too late to replan that home's day, as it is once the round has left.
+- A new travel time redraws its keys at all its homes, and is refused if it would no longer fit or a drive would be too short. It's left as it was if it's too late to replan that home's day, as it is once the round has left, or once the key would have had to leave to reach that viewing in the new time.
