@@ -46,6 +46,11 @@ pub fn buyer_changes_no_reply(
     identical(access.buyer(db, user, id), access.buyer(old db, user, id))
   }
 
+  prove every id: Text { identical(access.round(db, id), access.round(old db, id)) }
+
   after = outcome(() => reply_to(db, accounts, user, now, asked))
+  prove asked is not :mine or identical(before, after)
+  prove asked is not :one(_) or identical(before, after)
+  prove asked is not :round(_) or identical(before, after)
   proof_only(identical(before, after))
 }
