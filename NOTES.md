@@ -3,8 +3,7 @@
 ## Open questions
 Each has the answer that the app gives today.
 
-1. **What if a drive would start a viewing off a five-minute mark?** The round is refused, naming the home, since each viewing follows the usual rules. So the page offers drives in fives. The alternative is to take any drive, and start the viewing at the next mark.
-2. **Which travel time does a round use on a day that it was too late to replan?** That day's old one, for its drives as well as its leaving and return, as an ordinary viewing does. The round's planner warns of that, and so does its viewing there. The alternative is to hold a new round's drives to the new time too.
+1. **Should "Find a viewing" let an agent find a colleague's buyer?** It doesn't, since only a viewing's agent and managers may see its buyer, and a match would give the buyer away. An agent finds a colleague's viewing by its home or its agent, with no buyer's name, and the box says that only their own buyers are searched. So if Mr Shah rings and Bo answers, Bo has to ask which home or agent it's with, or ask a manager. The alternative is to let the whole office see buyers' names and search their contact details.
 
 ## Rules that always hold
 ### Who may do what
@@ -14,7 +13,7 @@ Each has the answer that the app gives today.
 - Only its own agent reserves, moves or cancels a viewing. Only a manager gives it to someone else, which may be themselves, so a manager can take a viewing and then cancel it.
 - Only a key duty's own agent can say that the key is at the office, and never of a viewing that isn't cancelled.
 - Only managers can get the "Needs attention" list, and it has nothing about a buyer.
-- A buyer's details are seen only by the viewing's agent and by managers. Each viewing has them, and they go with it to a new agent.
+- A buyer's details are seen only by the viewing's agent and by managers. Each viewing has them, and they go with it to a new agent. They make no difference to what anyone else's search finds.
 
 ### The key
 - A home's key is never needed in two places at once.
@@ -36,6 +35,10 @@ Each has the answer that the app gives today.
 - No reservation or move arranges a doorstep handover with a disabled account.
 - No agent is needed for two homes at once, counting travel and any wait at the door. From a round's leaving to its return, its agent is needed for nothing else.
 - If where I get the key, whom I give it to, or when, changes, it's flagged until I acknowledge it. Nobody can acknowledge it for me, and my flag is only rewritten by another change to that handover.
+
+### Finding a viewing
+- Searching changes nothing, and acknowledges no flag.
+- No viewing is listed twice, and none that had been cancelled when I searched.
 
 ## Other rules
 - The manager says, for each home, how long an agent may be kept waiting at its door: up to 15 minutes, which is also the default.
@@ -65,6 +68,8 @@ Each has the answer that the app gives today.
 
 ### On a round
 - A round has two to six different homes, in the order that its agent chose. A drive between two of them is 5 to 60 minutes, and no less than the difference between their travel times. Each viewing follows the usual rules, and a refusal names the home that's in the way.
+- A drive that would start a viewing off a five-minute mark gets the round refused, so the page offers drives in fives.
+- On a day that it was too late to replan, a round uses that day's old travel time, for its drives as well as its leaving and return. The round's planner warns of that, and so does its viewing there.
 - It leaves at its first viewing's start, less that home's travel time, and is back at its last viewing's end, plus that home's. A key may be returned just as it leaves, or collected just as it's back.
 - Its buyer is entered once, and an edit on any of its viewings changes them all. Cancelling one erases only that viewing's copy.
 - Its agent can cancel any viewing that hasn't started, or all of those at once, and the others keep their times. Before it leaves, that frees the key, and its leaving and return are worked out afresh. If one viewing remains, it becomes an ordinary one.
@@ -72,3 +77,12 @@ Each has the answer that the app gives today.
 - From the minute it leaves, all its viewings are under way. Cancelling one leaves a key duty, to keep the key and skip that home, until the round is back or its agent says that the key is at the office. What's left is still a round, even with one home, and its agent is free once nothing remains.
 - Until it leaves, its agent can move it, keeping its order, lengths and gaps, and a manager can give it away. One of its viewings can't be moved or given away alone.
 - A new travel time redraws its keys at all its homes, and is refused if it would no longer fit or a drive would be too short. It's left as it was if it's too late to replan that home's day, as it is once the round has left, or once the key would have had to leave to reach that viewing in the new time.
+
+### In "Find a viewing"
+- Everyone in the office has the box, on the Diary screen. It searches every viewing, past or to come, whichever day is showing, including those at a home that's off the market and those of a disabled account. Key duties aren't listed.
+- What's typed has to be within one of these: the home's address, its area, the agent's name, the buyer's name or the buyer's contact details, as they are now. Notes aren't searched. Case and spaces don't count, but accents and punctuation do.
+- It takes up to 80 characters, counting spaces. With fewer than two, leaving out spaces, it lists nothing and asks for more. An empty box shows nothing, and leaves the diary as it was.
+- Each result has the date, with its year if that isn't this one, the times, the home, the agent and the buyer's name, and opens that viewing. A round's viewings are listed separately, each marked as on a round.
+- Today's viewings, even those that are over, and later ones come first, soonest first. Earlier days' follow, latest first. Two that start together go by address, as the Homes screen sorts them, so 3 Mill Lane comes before 12 High Street.
+- It lists the first 50, and says how many were found in all, or that none was.
+- What's typed may be a buyer's details, so it isn't put in the page's address or stored on the device.
