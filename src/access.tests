@@ -20,6 +20,7 @@ import ./team { Team, appointment, monday, tuesday }
 import ./reserving
 import ./availability
 import ../share/listing { Listing }
+import ./finding
 
 // This fails if a user can see or change what's another's, or use what's only for staff. It finds
 // each export by itself. What the whole office is meant to share is listed here.
@@ -34,6 +35,7 @@ test "each route keeps users apart" with scenarios {
     :shared("/_calls/viewings/one"),
     :shared("/_calls/viewings/round"),
     :shared("/_calls/diary/day"),
+    :shared("/_calls/finding/search"),
     :shared("/_calls/availability/for_new"),
     :shared_reply("/_calls/availability/for_move"),
     :shared("/_calls/availability/for_new_round"),
@@ -144,6 +146,7 @@ fn probe(outsider: TestClient, home_id: Str, viewing_id: Str, guess: Str) {
     _ = outsider.post_call(Server.availability.for_move(viewing_id, date, none))
   }
 
+  for typed in [guess, "0111", "Mill Lane"] { _ = outsider.post_call(Server.finding.search(typed)) }
   _ = outsider.post_call(Server.amending.move(viewing_id, appointment("10:15")))
 }
 

@@ -8,6 +8,7 @@ import ./attention
 import ./availability
 import ./cancelling
 import ./diary
+import ./finding
 import ./flags
 import ./homes
 import ./office
@@ -33,6 +34,7 @@ pub fn add(edit router: backend.Router) {
   availability.add_routes(edit router)
   cancelling.add_routes(edit router)
   diary.add_routes(edit router)
+  finding.add_routes(edit router)
   flags.add_routes(edit router)
   homes.add_routes(edit router)
   office.add_routes(edit router)

@@ -1,0 +1,230 @@
+import calls { Edit }
+import server/scenarios { TestClient, wait }
+import ../share/booking { Buyer }
+import ../share/clock { date_text, span_text }
+import ../share/listing { Listing }
+import ./account { rename }
+import ./amending { give }
+import ./cancelling { call_off }
+import ./homes { listing_at }
+import ./key_day { at }
+import ./leavers { set_disabled }
+import ./main { play }
+import ./reserving
+import ./round_amending { wednesday }
+import ./round_planner { plan_of }
+import ./team { Team, appointment, monday, plans, tuesday }
+
+with scenarios
+
+// `shah` is the id of Mr Shah's viewing.
+pub data Week { staff: Team, shah: Text }
+
+// Ms Lund is with Bo on Tuesday. Mr Shah is with Ann on Tuesday, and Mrs Shaw on Wednesday.
+pub fn Week.new() -> Week {
+  staff = Team()
+  lund = Buyer { name: "Ms Lund", contact: "07700 900456", notes: "" }
+  shah = Buyer { name: "Mr Shah", contact: "07700 900123", notes: "cash buyer" }
+  shaw = Buyer { name: "Mrs Shaw", contact: "shaw@example.com", notes: "" }
+  _ = staff.bo.send(Server.reserving.reserve(staff.quay, appointment("09:30"), lund))
+  _ = staff.ann.send(Server.reserving.reserve(staff.quay, appointment("14:00", wednesday), shaw))
+  Week {
+    shah: staff.ann.send(Server.reserving.reserve(staff.mill, appointment("10:00"), shah)),
+    staff,
+  }
+}
+
+const lunds = "Tue 2 Mar 09:30–10:00, 7 Quay Street, Bo, Ms Lund"
+const shahs = "Tue 2 Mar 10:00–10:30, 3 Mill Lane, Ann, Mr Shah"
+const shaws = "Wed 3 Mar 14:00–14:30, 7 Quay Street, Ann, Mrs Shaw"
+
+pub const thursday = time.Date { year: 2027, month: 3, day: 4 }
+
+pub fn findings(client: TestClient, typed: SearchText) -> Findings {
+  client.send(Server.finding.search(typed)) else panic("too little was typed")
+}
+
+fn found(client: TestClient, typed: SearchText) -> List<Text> {
+  findings(client, typed).listed.map(it => {
+    when = "{date_text(it.date)} {span_text(it.start, it.end)}"
+    mark = if it.is_on_round { " (round)" } else { "" }
+    "{when}, {it.address}, {it.agent}, {it.buyer else "private"}{mark}"
+  })
+}
+
+pub fn wait_for(date: time.Date, text: Str) {
+  wait(date.start_of_day() + 1m * at(text) - Clock.now())
+}
+
+test "a viewing is found by its buyer's name or contact details, whatever the case and spaces" {
+  play(() => {
+    Week { staff, shah } = Week()
+    expect found(staff.ann, "shah") == [shahs] and findings(staff.ann, "shah").listed[0].id == shah
+    expect found(staff.ann, "07700900123") == [shahs]
+    expect found(staff.ann, " S HA ") == [shahs, shaws]
+    expect found(staff.ann, "mr\u{a0}s\thah") == [shahs]
+    expect found(staff.ann, "W@EXAMPLE") == [shaws]
+  })
+}
+
+test "a viewing is found by its home or its agent, and not by any notes" {
+  play(() => {
+    Team { manager, mill, .. } = Week().staff
+    listing = listing_at("3 Mill Lane")
+    _ = manager.send(Server.homes.update(mill, Edit.of(listing, Listing {
+      ..listing,
+      notes: "Alarm",
+    })))
+
+    expect found(manager, "quay") == [lunds, shaws]
+    expect found(manager, "lund") == [lunds]
+    expect found(manager, "ann") == [shahs, shaws]
+
+    // The last three run from the end of one text into the start of another.
+    for typed in ["zzz", "cash", "alarm", "terrace", "Lane Lewes", "Lewes Ann", "Shah 07700"] {
+      expect findings(manager, typed).listed.is_empty() and findings(manager, typed).total == 0
+    }
+  })
+}
+
+test "it takes from two characters, leaving out spaces, to 80 with them" {
+  play(() => {
+    Team { manager, .. } = Week().staff
+    for typed in ["", "   ", "e", "e ", " é\u{a0}", "ß"] {
+      expect manager.send(Server.finding.search(typed)) is none
+    }
+
+    expect found(manager, "b o") == [lunds]
+    expect found(manager, "lund".pad_end(80)) == [lunds] and found(manager, "é".repeat(80)) == []
+    too_long = manager.post("/_calls/finding/search", `{"typed":"` + "lund".pad_end(81) + `"}`)
+    expect too_long.contains("Type no more than 80 characters.")
+  })
+}
+
+test "case doesn't count in any alphabet, but accents do, however they were typed" {
+  play(() => {
+    Team { manager, bo, .. } = Week().staff
+    rename(bo, "Zoë Straße-Οδός")
+    for typed in ["ZOË", "zoe\u{308}", "STRASSE", "ΟΔΌΣ"] {
+      expect findings(manager, typed).total == 1
+    }
+
+    expect findings(manager, "zoe").total == 0
+  })
+}
+
+test "an agent finds a colleague's viewing, but not by its buyer or with their name" {
+  play(() => {
+    Week { staff, shah } = Week()
+    expect found(staff.bo, "mill") == ["Tue 2 Mar 10:00–10:30, 3 Mill Lane, Ann, private"]
+    expect findings(staff.bo, "shah").total == 0 and findings(staff.bo, "900123").total == 0
+    expect found(staff.bo, "07700") == [lunds] and findings(staff.bo, "07700").total == 1
+
+    give(staff, shah, "Cy")
+    expect found(staff.cy, "shah") == ["Tue 2 Mar 10:00–10:30, 3 Mill Lane, Cy, Mr Shah"]
+    expect found(staff.ann, "shah") == []
+  })
+}
+
+test "today's and later viewings come soonest first, and then earlier days' latest first" {
+  play(() => {
+    Team { manager, cy, mill, .. } = Week().staff
+    wait_for(wednesday, "16:00")
+    expect found(manager, "lewes") == [shaws, shahs, lunds]
+
+    // Wednesday's is over, and still comes before Thursday's until Wednesday ends.
+    _ = team.reserve(cy, mill, "09:00", thursday)
+    cys = "Thu 4 Mar 09:00–09:30, 3 Mill Lane, Cy, Mr Shah"
+    wait_for(wednesday, "23:59")
+    expect found(manager, "lewes") == [shaws, cys, shahs, lunds]
+    wait(1m)
+    expect found(manager, "lewes") == [cys, shaws, shahs, lunds]
+  })
+}
+
+test "today is the office's, and not that of UTC" {
+  play(() => {
+    Team { manager, .. } = Week().staff
+    manager.send(Server.office.set_time_zone(calls.Seen.of(Text("Europe/London")), "Asia/Tokyo"))
+    wait_for(tuesday, "15:00")
+    expect found(manager, "lewes") == [shaws, shahs, lunds]
+  })
+}
+
+test "viewings that start together go by address, on earlier days too" {
+  play(() => {
+    Team { manager, ann, bo, cy, quay, .. } = Team()
+    _ = team.reserve(ann, manager.send(Server.homes.add(listing_at("Zion Place"))), "10:00")
+    _ = team.reserve(bo, manager.send(Server.homes.add(listing_at("the Barn"))), "10:00")
+    _ = team.reserve(cy, manager.send(Server.homes.add(listing_at("12 High Street"))), "10:00")
+    _ = team.reserve(manager, quay, "10:00")
+    wait_for(each(tuesday, wednesday), "09:00")
+    expect findings(ann, "lewes").listed.map(it => it.address)
+      == ["7 Quay Street", "12 High Street", "the Barn", "Zion Place"]
+  })
+}
+
+// Returns the ids of Dr Okoro's two viewings.
+pub fn reserve_for_okoro(staff: Team) -> List<Text> {
+  plan = plan_of([copy staff.mill, copy staff.quay], [10])
+  okoro = Buyer { name: "Dr Okoro", contact: "", notes: "" }
+  staff.ann.send(Server.reserving.reserve_round(plan, thursday, at("10:00"), okoro))
+}
+
+test "a round's viewings are found separately, as they are now" {
+  play(() => {
+    staff = Week().staff
+    ids = reserve_for_okoro(staff)
+    expect found(staff.ann, "okoro") == [
+      "Thu 4 Mar 10:00–10:30, 3 Mill Lane, Ann, Dr Okoro (round)",
+      "Thu 4 Mar 10:40–11:10, 7 Quay Street, Ann, Dr Okoro (round)",
+    ]
+
+    okoro = Buyer { name: "Dr Okoro", contact: "", notes: "" }
+    _ = staff.ann.send(Server.amending.update_buyer(ids[0], Edit.of(okoro, Buyer {
+      ..okoro,
+      name: "Dr Obi",
+    })))
+
+    expect found(staff.ann, "okoro") == []
+    call_off(staff.ann, ids[1])
+    expect found(staff.ann, "obi") == ["Thu 4 Mar 10:00–10:30, 3 Mill Lane, Ann, Dr Obi"]
+  })
+}
+
+test "a cancelled viewing isn't found, though its key duty stands" {
+  play(() => {
+    Week { staff, shah } = Week()
+    wait_for(tuesday, "09:41")
+    call_off(staff.ann, shah)
+    expect plans(staff.ann)[0] == "(office 09:40 > office 10:50)"
+    expect findings(staff.manager, "mill").total == 0 and findings(staff.manager, "shah").total == 0
+    expect found(staff.manager, "ann") == [shaws]
+  })
+}
+
+test "a viewing is still found when its home is off the market and its agent has left" {
+  play(() => {
+    staff = Week().staff
+    staff.manager.send(Server.homes.set_on_market(staff.mill, false))
+    set_disabled(staff, "Ann")
+    expect found(staff.manager, "mill") == [shahs] and found(staff.manager, "ann") == [shahs, shaws]
+  })
+}
+
+// Cy reserves Mill Lane on each of the 53 days after Tuesday that it's open. Returns those days.
+pub fn fill_mill_lane(staff: Team) -> List<time.Date> {
+  days = List.filled_by(70, i => wednesday.plus_days(i) else never).filter(it => it.weekday() < 7)
+  for date in days[..53] { _ = team.reserve(staff.cy, staff.mill, "10:00", date) }
+  days[..53]
+}
+
+test "the first 50 are listed, and all are counted" {
+  play(() => {
+    staff = Week().staff
+    days = fill_mill_lane(staff)
+    Findings { listed, total, .. } = findings(staff.manager, "mill")
+    expect total == 54 and listed.map(it => it.date) == [tuesday] + days[..49]
+    expect listed[0].agent == "Ann" and listed[1..].all(it => it.agent == "Cy")
+  })
+}
