@@ -2,14 +2,14 @@
 import time
 import unicode
 import extra/text_order
-import server/backend { Now, User }
+import server/backend { Now, Request, User }
 import ../share/clock { Minute }
 import ../share/search_text { SearchText }
 import ./access
 import ./account { name_of }
 import ./key_day { Slot }
 import ./office
-import ./state { DayKey, State }
+import ./state { DayKey, State, database }
 
 const most_listed = 50
 
@@ -29,9 +29,10 @@ pub data Found {
 // `listed` has the first of the `total` that were found.
 pub data Findings { listed: List<Found>, total: Int }
 
-// It's none if too little has been typed to look for.
-export query search(user: User, db: State, now: Now, typed: SearchText) -> Findings? {
-  look_for(db, user, office.time_at(db, now).date, typed)
+// It's none if too little has been typed to look for. This reads the whole diary, and
+// `database.read` lets other requests go on meanwhile.
+export query search(request: Request, user: User, now: Now, typed: SearchText) -> Findings? {
+  database.read(request, db => look_for(db, user, office.time_at(db, now).date, typed))
 }
 
 pub fn look_for(db: State, user: User, today: time.Date, typed: Str) -> Findings? {
@@ -48,7 +49,7 @@ data Hit { key: DayKey, slot: Slot, home_rank: Int }
 
 data SearchedHome { rank: Int, is_match: Bool }
 
-// This reads the whole diary, so each home's and agent's text is only compared once.
+// Each home's and agent's text is compared once, however many viewings they have.
 fn hits_for(db: State, user: User, wanted: Str) -> List<Hit> {
   homes = searched_homes(db, wanted)
   agent_ids = Set.of(db.names.all().keys().filter(id => is_in(wanted, name_of(db, id))))
