@@ -4,14 +4,12 @@ import unicode
 import extra/text_order
 import server/backend { Now, Request, User }
 import ../share/clock { Minute }
-import ../share/search_text { SearchText }
+import ../share/search_text { SearchText, most_listed, without_spaces }
 import ./access
 import ./account { name_of }
 import ./key_day { Slot }
 import ./office
 import ./state { DayKey, State, database }
-
-const most_listed = 50
 
 // `buyer` is their name, or none for someone who may not see it.
 pub data Found {
@@ -20,7 +18,6 @@ pub data Found {
   start: Minute,
   end: Minute,
   address: Text,
-  area: Text,
   agent: Text,
   buyer: Text?,
   is_on_round: Bool,
@@ -29,15 +26,12 @@ pub data Found {
 // `listed` has the first of the `total` that were found.
 pub data Findings { listed: List<Found>, total: Int }
 
-// It's none if too little has been typed to look for. This reads the whole diary, and
-// `database.read` lets other requests go on meanwhile.
-export query search(request: Request, user: User, now: Now, typed: SearchText) -> Findings? {
+// This reads the whole diary, and `database.read` lets other requests go on meanwhile.
+export query search(request: Request, user: User, now: Now, typed: SearchText) -> Findings {
   database.read(request, db => look_for(db, user, office.time_at(db, now).date, typed))
 }
 
-pub fn look_for(db: State, user: User, today: time.Date, typed: Str) -> Findings? {
-  if without_spaces(typed).char_count() < 2 { return none }
-
+pub fn look_for(db: State, user: User, today: time.Date, typed: Str) -> Findings {
   var hits = hits_for(db, user, comparable(typed))
   hits.sort_by(hit => (distance_from(today, hit), hit.home_rank))
   listed = hits[..min(hits.size, most_listed)].map(hit => shown(db, user, hit))
@@ -90,15 +84,6 @@ fn is_in(wanted: Str, text: Str) -> Bool { comparable(text).contains(wanted) }
 
 fn comparable(text: Str) -> Text { unicode.name_key(without_spaces(text)) }
 
-fn without_spaces(text: Str) -> Text {
-  var rest = ""
-  for character in text.chars {
-    if not character.is_space() { rest.push_char(character) }
-  }
-
-  rest
-}
-
 // Whether it was before today, and then how many minutes it starts from the start of today.
 fn distance_from(today: time.Date, hit: Hit) -> (Bool, Int) {
   minutes = time.days_between(today, hit.key.0) * 1440 + hit.slot.start
@@ -113,7 +98,6 @@ fn shown(db: State, user: User, hit: Hit) -> Found {
     start: slot.start,
     end: slot.end,
     address: listing.address,
-    area: listing.area,
     agent: name_of(db, slot.agent_id),
     buyer: access.buyer(db, user, slot.id)?.name,
     is_on_round: slot.round is not none,

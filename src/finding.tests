@@ -41,7 +41,7 @@ const shaws = "Wed 3 Mar 14:00–14:30, 7 Quay Street, Ann, Mrs Shaw"
 pub const thursday = time.Date { year: 2027, month: 3, day: 4 }
 
 pub fn findings(client: TestClient, typed: SearchText) -> Findings {
-  client.send(Server.finding.search(typed)) else panic("too little was typed")
+  client.send(Server.finding.search(typed))
 }
 
 fn found(client: TestClient, typed: SearchText) -> List<Text> {
@@ -90,14 +90,13 @@ test "a viewing is found by its home or its agent, and not by any notes" {
 test "it takes from two characters, leaving out spaces, to 80 with them" {
   play(() => {
     Team { manager, .. } = Week().staff
-    for typed in ["", "   ", "e", "e ", " é\u{a0}", "ß"] {
-      expect manager.send(Server.finding.search(typed)) is none
+    for typed in ["", "   ", "e", "e ", " é\u{a0}", "ß", "lund".pad_end(81)] {
+      reply = manager.post("/_calls/finding/search", `{"typed":"` + typed + `"}`)
+      expect reply.status() == 400 and reply.contains("Type from 2 to 80 characters.")
     }
 
     expect found(manager, "b o") == [lunds]
     expect found(manager, "lund".pad_end(80)) == [lunds] and found(manager, "é".repeat(80)) == []
-    too_long = manager.post("/_calls/finding/search", `{"typed":"` + "lund".pad_end(81) + `"}`)
-    expect too_long.contains("Type no more than 80 characters.")
   })
 }
 

@@ -6,6 +6,7 @@ import ../../share/clock { span_text, time_text }
 import ../../share/instructions { Step }
 import ../../src/diary { Lane, Visit }
 import ./day_picker { DayPicker }
+import ./find_box { FindBox }
 import ./shell { Shell }
 import ./timeline { Timeline, TimelineLegend }
 import ./wording { day_heading }
@@ -16,6 +17,7 @@ view DiaryScreen(edit day: time.Date? = none) at "/diary" in Shell {
   live keys_out = @diary.lanes.count(lane => lane.holder is not none)
 
   <title>"Diary"</title>
+  <FindBox today={@diary.now.date}/>
   <header>
     <hgroup>
       <h1>{day_heading(@diary.date, @diary.now.date)}</h1>
