@@ -7,6 +7,7 @@ import ../share/clock { Minute }
 import ../share/search_text { SearchText, most_listed, without_spaces }
 import ./access
 import ./account { name_of }
+import ./buyer_rules { is_viewing }
 import ./key_day { Slot }
 import ./office
 import ./state { DayKey, State, database }
@@ -32,34 +33,65 @@ export query search(request: Request, user: User, now: Now, typed: SearchText) -
 }
 
 pub fn look_for(db: State, user: User, today: time.Date, typed: Str) -> Findings {
+  claim if succeeds { result.listed.size == min(result.total, 50) }
+  claim if succeeds { result.listed.all_distinct(it => it.id) }
+  claim if succeeds {
+    every found in result.listed { is_viewing(db, found.id) }
+  }
+
   var hits = hits_for(db, user, comparable(typed))
-  hits.sort_by(hit => (distance_from(today, hit), hit.home_rank))
+  hits.sort_by(hit => (distance_from(today, hit), hit.home.rank))
   listed = hits[..min(hits.size, most_listed)].map(hit => shown(db, user, hit))
   Findings { listed, total: hits.size }
 }
 
-// `home_rank` is its home's place in order of address.
-data Hit { key: DayKey, slot: Slot, home_rank: Int }
-
+// `rank` is the home's place in order of address.
 data SearchedHome { rank: Int, is_match: Bool }
 
+data Candidate { key: DayKey, position: Size, slot: Slot, home: SearchedHome }
+
+// It's saved just there, and isn't a key duty.
+spec fn is_saved(db: State, candidate: Candidate) -> Bool {
+  db.key_days.row(candidate.key) is some(day)
+    and day.slots.get(candidate.position) == candidate.slot
+    and candidate.slot.purpose is :viewing
+}
+
 // Each home's and agent's text is compared once, however many viewings they have.
-fn hits_for(db: State, user: User, wanted: Str) -> List<Hit> {
-  homes = searched_homes(db, wanted)
+fn hits_for(db: State, user: User, wanted: Str) -> List<Candidate> {
+  claim result.all_distinct(it => (it.key, it.position))
+  claim every hit in result { is_saved(db, hit) }
+
   agent_ids = Set.of(db.names.all().keys().filter(id => is_in(wanted, name_of(db, id))))
-  var hits = List<Hit>()
+  candidates(db, searched_homes(db, wanted)).filter(it => {
+    it.home.is_match or agent_ids.has(it.slot.agent_id) or is_in_buyer(db, user, wanted, it.slot.id)
+  })
+}
+
+// Every viewing in the diary.
+fn candidates(db: State, homes: Map<Text, SearchedHome>) -> List<Candidate> {
+  claim result.all_distinct(it => (it.key, it.position))
+  claim every candidate in result { is_saved(db, candidate) }
+
+  var all = List<Candidate>()
   for row in db.key_days.all() {
+    invariant all.all_distinct(it => (it.key, it.position))
+    invariant every it in all { is_saved(db, it) and not _rest.rows_left().has(it.key) }
+
     key = row.key()
     home = homes.get(key.1) else panic("a day is only saved for a home that's listed")
-    for slot in row.value().slots {
-      if slot.purpose is :key_duty { continue }
-      if home.is_match or agent_ids.has(slot.agent_id) or is_in_buyer(db, user, wanted, slot.id) {
-        hits.push(Hit { key, slot, home_rank: home.rank })
+    spec earlier = all
+    for position, slot in row.value().slots {
+      invariant all.all_distinct(it => (it.key, it.position))
+      invariant every it in all {
+        is_saved(db, it) and (if it.key == key { it.position < position } else { earlier.has(it) })
       }
+
+      if slot.purpose is :viewing { all.push(Candidate { key, position, slot, home }) }
     }
   }
 
-  hits
+  all
 }
 
 // By id.
@@ -85,16 +117,20 @@ fn is_in(wanted: Str, text: Str) -> Bool { comparable(text).contains(wanted) }
 fn comparable(text: Str) -> Text { unicode.name_key(without_spaces(text)) }
 
 // Whether it was before today, and then how many minutes it starts from the start of today.
-fn distance_from(today: time.Date, hit: Hit) -> (Bool, Int) {
+fn distance_from(today: time.Date, hit: Candidate) -> (Bool, Int) {
   minutes = time.days_between(today, hit.key.0) * 1440 + hit.slot.start
   (minutes < 0, minutes.abs())
 }
 
-fn shown(db: State, user: User, hit: Hit) -> Found {
-  (slot, listing) = (hit.slot, access.home(db, hit.key.1).listing)
+fn shown(db: State, user: User, hit: Candidate) -> Found {
+  claim if succeeds { result.id == hit.slot.id }
+  claim if succeeds and is_saved(db, hit) { is_only_at(db, result.id, hit.key, hit.position) }
+
+  placed = access.find_viewing(db, hit.slot.id) else panic("it has just been found")
+  (slot, listing) = (placed.slot(), access.home(db, placed.home_id).listing)
   Found {
     id: slot.id,
-    date: hit.key.0,
+    date: placed.date,
     start: slot.start,
     end: slot.end,
     address: listing.address,
@@ -102,4 +138,10 @@ fn shown(db: State, user: User, hit: Hit) -> Found {
     buyer: access.buyer(db, user, slot.id)?.name,
     is_on_round: slot.round is not none,
   }
+}
+
+spec fn is_only_at(db: State, id: Str, key: DayKey, position: Int) -> Bool {
+  access.find_viewing(db, id) is some(placed)
+    and (placed.date, placed.home_id) == key
+    and placed.position == position
 }

@@ -62,7 +62,8 @@ view Results(typed: SearchText, today: time.Date) {
     data_table.column("agent", "Agent", sortable: false, cell_class: "wrap"),
     data_table.column("buyer", "Buyer", sortable: false, cell_class: "wrap"),
   ]
-  live table = data_table.table(@rows, row => row.found.id, @columns, Query { page_size: most_listed })
+  live table =
+    data_table.table(@rows, row => row.found.id, @columns, Query { page_size: most_listed })
 
   if @findings.failure is some(error) {
     <p class="alert danger" role="alert">{error.message}</p>
