@@ -33,22 +33,19 @@ export query search(request: Request, user: User, now: Now, typed: SearchText) -
 }
 
 pub fn look_for(db: State, user: User, today: time.Date, typed: Str) -> Findings {
-  claim if succeeds { result.listed.size == min(result.total, 50) }
-  claim if succeeds { result.listed.all_distinct(it => it.id) }
-  claim if succeeds {
-    every found in result.listed { is_viewing(db, found.id) }
-  }
+  claim result.listed.size == min(result.total, 50)
+  claim result.listed.all_distinct(it => it.id)
+  claim every found in result.listed { is_viewing(db, found.id) }
 
-  var hits = hits_for(db, user, comparable(typed))
-  hits.sort_by(hit => (distance_from(today, hit), hit.home.rank))
-  listed = hits[..min(hits.size, most_listed)].map(hit => shown(db, user, hit))
-  Findings { listed, total: hits.size }
+  hits = hits_for(db, user, comparable(typed))
+  Findings { total: hits.size, listed: first_of(hits, today).map(hit => shown(db, user, hit)) }
 }
 
 // `rank` is the home's place in order of address.
 data SearchedHome { rank: Int, is_match: Bool }
 
-data Candidate { key: DayKey, position: Size, slot: Slot, home: SearchedHome }
+// `is_match` goes by its home and its agent alone.
+data Candidate { key: DayKey, position: Size, slot: Slot, home_rank: Int, is_match: Bool }
 
 // It's saved just there, and isn't a key duty.
 spec fn is_saved(db: State, candidate: Candidate) -> Bool {
@@ -57,22 +54,20 @@ spec fn is_saved(db: State, candidate: Candidate) -> Bool {
     and candidate.slot.purpose is :viewing
 }
 
-// Each home's and agent's text is compared once, however many viewings they have.
 fn hits_for(db: State, user: User, wanted: Str) -> List<Candidate> {
-  claim result.all_distinct(it => (it.key, it.position))
-  claim every hit in result { is_saved(db, hit) }
+  // This only lets the proof about buyers, below, see what the function does.
+  claim identical(result, candidates(db, wanted).filter(it => is_hit(db, user, wanted, it)))
 
-  agent_ids = Set.of(db.names.all().keys().filter(id => is_in(wanted, name_of(db, id))))
-  candidates(db, searched_homes(db, wanted)).filter(it => {
-    it.home.is_match or agent_ids.has(it.slot.agent_id) or is_in_buyer(db, user, wanted, it.slot.id)
-  })
+  candidates(db, wanted).filter(it => is_hit(db, user, wanted, it))
 }
 
-// Every viewing in the diary.
-fn candidates(db: State, homes: Map<Text, SearchedHome>) -> List<Candidate> {
+// Every viewing in the diary. Each home's and agent's text is compared just once.
+fn candidates(db: State, wanted: Str) -> List<Candidate> {
   claim result.all_distinct(it => (it.key, it.position))
   claim every candidate in result { is_saved(db, candidate) }
 
+  homes = searched_homes(db, wanted)
+  agent_ids = Set.of(db.names.all().keys().filter(id => is_in(wanted, name_of(db, id))))
   var all = List<Candidate>()
   for row in db.key_days.all() {
     invariant all.all_distinct(it => (it.key, it.position))
@@ -87,7 +82,9 @@ fn candidates(db: State, homes: Map<Text, SearchedHome>) -> List<Candidate> {
         is_saved(db, it) and (if it.key == key { it.position < position } else { earlier.has(it) })
       }
 
-      if slot.purpose is :viewing { all.push(Candidate { key, position, slot, home }) }
+      if slot.purpose is :key_duty { continue }
+      is_match = home.is_match or agent_ids.has(slot.agent_id)
+      all.push(Candidate { key, position, slot, home_rank: home.rank, is_match })
     }
   }
 
@@ -107,14 +104,27 @@ fn searched_homes(db: State, wanted: Str) -> Map<Text, SearchedHome> {
 }
 
 // A match would give a buyer away, so only those whom the user may see are searched.
-fn is_in_buyer(db: State, user: User, wanted: Str, viewing_id: Str) -> Bool {
-  buyer = access.buyer(db, user, viewing_id) else return false
+fn is_hit(db: State, user: User, wanted: Str, candidate: Candidate) -> Bool {
+  if candidate.is_match { return true }
+  buyer = access.buyer(db, user, candidate.slot.id) else return false
   is_in(wanted, buyer.name) or is_in(wanted, buyer.contact)
 }
 
 fn is_in(wanted: Str, text: Str) -> Bool { comparable(text).contains(wanted) }
 
 fn comparable(text: Str) -> Text { unicode.name_key(without_spaces(text)) }
+
+fn first_of(take hits: List<Candidate>, today: time.Date) -> List<Candidate> {
+  claim result.size == min(hits.size, most_listed)
+  claim every hit in result { hits.has(hit) }
+  claim if hits.all_distinct(it => (it.key, it.position)) {
+    result.all_distinct(it => (it.key, it.position))
+  }
+
+  var sorted = hits
+  sorted.sort_by(hit => (distance_from(today, hit), hit.home_rank))
+  sorted[..min(sorted.size, most_listed)]
+}
 
 // Whether it was before today, and then how many minutes it starts from the start of today.
 fn distance_from(today: time.Date, hit: Candidate) -> (Bool, Int) {
@@ -123,17 +133,19 @@ fn distance_from(today: time.Date, hit: Candidate) -> (Bool, Int) {
 }
 
 fn shown(db: State, user: User, hit: Candidate) -> Found {
-  claim if succeeds { result.id == hit.slot.id }
-  claim if succeeds and is_saved(db, hit) { is_only_at(db, result.id, hit.key, hit.position) }
+  claim result.id == hit.slot.id
+  claim if is_saved(db, hit) { is_only_at(db, result.id, hit.key, hit.position) }
 
+  // Finding it by its id shows that no other result has that id.
   placed = access.find_viewing(db, hit.slot.id) else panic("it has just been found")
-  (slot, listing) = (placed.slot(), access.home(db, placed.home_id).listing)
+  home = db.homes.get(placed.home_id) else panic("a day is only saved for a home that's listed")
+  slot = placed.slot()
   Found {
     id: slot.id,
     date: placed.date,
     start: slot.start,
     end: slot.end,
-    address: listing.address,
+    address: home.listing.address,
     agent: name_of(db, slot.agent_id),
     buyer: access.buyer(db, user, slot.id)?.name,
     is_on_round: slot.round is not none,
@@ -144,4 +156,39 @@ spec fn is_only_at(db: State, id: Str, key: DayKey, position: Int) -> Bool {
   access.find_viewing(db, id) is some(placed)
     and (placed.date, placed.home_id) == key
     and placed.position == position
+}
+
+// Buyers whom the user can't see make no difference. privacy.stet uses this.
+pub proof fn only_seen_buyers_count(
+  db: State,
+  other: State,
+  user: User,
+  today: time.Date,
+  typed: Str,
+) {
+  require identical(other.homes, db.homes),
+    identical(other.names, db.names),
+    identical(other.key_days, db.key_days)
+  require every id: Text {
+    identical(access.buyer(db, user, id), access.buyer(other, user, id))
+  }
+
+  claim if look_for(db, user, today, typed) returns one
+      and look_for(other, user, today, typed) returns two {
+    identical(one, two)
+  }
+
+  wanted = comparable(typed)
+  prove identical(candidates(db, wanted), candidates(other, wanted))
+  filter_same(
+    candidates(db, wanted),
+    it => is_hit(db, user, wanted, it),
+    it => is_hit(other, user, wanted, it),
+  )
+  prove identical(hits_for(db, user, wanted), hits_for(other, user, wanted))
+  prove every hit: Candidate {
+    if shown(db, user, hit) returns one and shown(other, user, hit) returns two {
+      identical(one, two)
+    }
+  }
 }

@@ -1,10 +1,12 @@
-// Proves that the three queries which show a buyer give away nothing about another agent's. Nothing
+// Proves that the four queries which show a buyer give away nothing about another agent's. Nothing
 // calls this code. access.tests tries every other route in the same way.
+import time
 import server/backend { Now, User }
 import server/members { Members }
 import server/private_rows { Private }
 import ../share/booking { Buyer }
 import ./access
+import ./finding
 import ./roles { Role }
 import ./state { SavedBuyer, State }
 import ./viewings { Viewing }
@@ -52,5 +54,26 @@ pub fn buyer_changes_no_reply(
   prove asked is not :mine or identical(before, after)
   prove asked is not :one(_) or identical(before, after)
   prove asked is not :round(_) or identical(before, after)
+  proof_only(identical(before, after))
+}
+
+// Nor does it change what an agent's search finds, or how many.
+pub fn buyer_changes_no_search(
+  edit db: State,
+  user: User,
+  today: time.Date,
+  typed: Str,
+  viewing_id: Str,
+  details: Buyer,
+) -> ProofOnly<Bool> fails nothing {
+  claim result
+
+  owner = db.buyers.get(viewing_id)?.owner else return proof_only(true)
+  if owner == user.id or user.role >= Role.manager.rank() { return proof_only(true) }
+
+  before = finding.look_for(db, user, today, typed)
+  db.buyers.put(viewing_id, Private(owner, SavedBuyer { details }))
+  after = finding.look_for(db, user, today, typed)
+  proof finding.only_seen_buyers_count(old db, db, user, today, typed)
   proof_only(identical(before, after))
 }
