@@ -4,6 +4,8 @@ An estate agency's viewing diary that reserves each home's only key along with t
 
 An agent can also take one buyer to two to six homes in a *round*, with all the keys in the car. Those leave the office together and come back together, and the round is reserved, moved or given away whole.
 
+"Find a viewing", on the Diary screen, searches past and coming viewings by home, agent or buyer. A manager searches every buyer, and an agent only their own.
+
 If cancelling a viewing would strand the key between two others, the visit is cancelled but its agent keeps a *key duty*. An agent who cancels after they were due to collect the key keeps one too, until they say that the key is at the office. A manager's first screen lists what needs attention: the viewings of someone who has left, and agents who haven't read that they're no longer needed. [NOTES.md](NOTES.md) has all the rules.
 
 ## Starting it
@@ -35,6 +37,10 @@ Open http://127.0.0.1:8081 and sign in as that manager. List a home under Homes,
 - The drives pass just if each is at least five minutes, and at least the difference between its homes' travel times. The round then leaves for its first viewing and is back from its last, by those homes' travel times.
 - Whichever viewings are cancelled, there's time to drive between the rest, and the round leaves no sooner and is back no later.
 
+**Proved** of a search (src/finding.stet):
+- It lists no viewing twice, and only ones that are in the diary and aren't cancelled. It lists as many as it says that it found, up to 50. Which viewings match, their count, their order and what's shown of each are only tested.
+- It changes nothing, since it's a query and the compiler lets it only read. That the box acknowledges no flag, and shows nothing from an earlier search, is only tested.
+
 **Proved** for every mutation, and also checked on every save (src/state.stet):
 - Only its agent reserves, moves or cancels a viewing, and only a manager gives it away.
 - Anyone whose handover changes gets a new flag, unless their own change added, altered or removed that same viewing or key duty. One whose round they've only redrawn is flagged. That they're flagged when their own change makes their key duty lapse is only tested.
@@ -56,7 +62,7 @@ Those proofs stop at four places:
 
 **Proved** about who sees a buyer (src/access.stet and src/privacy.stet):
 - One function reads a buyer's saved details, and only for the agent they're saved under or a manager.
-- Who another agent's buyer is makes no difference to what an agent gets when they ask for a viewing, its round or their own list, even if that's a refusal. For the other routes, and for email addresses, that's only tested (src/access.tests).
+- Who another agent's buyer is makes no difference to what an agent gets when they ask for a viewing, its round or their own list, even if that's a refusal. Nor does it to what their search finds, or how many. For the other routes, and for email addresses, that's only tested (src/access.tests).
 
 **Checked on every save,** and tested, but not proved:
 - A change of time zone skips or replays no handover.
@@ -65,15 +71,15 @@ Those proofs stop at four places:
 - A round is reserved, moved or given away whole. Its viewings keep their homes, lengths and gaps, and only the last one left becomes an ordinary viewing.
 - Until a round leaves, its leaving and return follow its first and last viewings. After that they never change.
 
-**Only tested:** that key duties lapse, that a viewing which is under way can't be moved or given away, that a round's viewings share their buyer, that a drive is chosen from 5 to 60 minutes, the start times that are offered, the marks on a disabled account's viewings, what's in "Needs attention" and who gets it, the warning of an old travel time, the limit of 90 days, that no home is listed twice under the same words, that a cancelled buyer leaves the disk, signing in, and everything on the page. The tests include lost replies, crashes, three agents racing against a plain model of the rules (src/races.tests), random days of rounds against another model (src/round_day.tests), and random mornings in which each key is followed by the agents' instructions alone (src/busy_day.tests).
+**Only tested:** that key duties lapse, that a viewing which is under way can't be moved or given away, that a round's viewings share their buyer, that a drive is chosen from 5 to 60 minutes, the start times that are offered, the marks on a disabled account's viewings, what's in "Needs attention" and who gets it, the warning of an old travel time, the limit of 90 days, that no home is listed twice under the same words, that a cancelled buyer leaves the disk, signing in, and everything on the page. The tests include lost replies, crashes, three agents racing against a plain model of the rules (src/races.tests), random days of rounds against another model (src/round_day.tests), searches of a random diary against a third (src/finding_model.tests), and random mornings in which each key is followed by the agents' instructions alone (src/busy_day.tests).
 
-The app knows where each key should be, and not where it is. Flags show in the app, and aren't mailed.
+The app knows where each key should be, and not where it is. Flags show in the app, and aren't mailed. A search reads the whole diary, which takes about a tenth of a second with 100,000 viewings, and it's run again every two seconds while its results are showing.
 
 ## Reading the code
 
 Start with src/key_day.stet and src/replanning.stet, which have no store or clock in them. src/planner.stet adds the office's other rules and words each refusal, src/round_planner.stet does that for a round, src/state.stet has what's saved, and src/access.stet says who may do what. A round has no row of its own: each of its viewings is on its home's day, with the round's id, leaving and return. src/diary_rules.stet, src/buyer_rules.stet and src/round_rules.stet spell out the rules that each save is held to, and src/fairness.stet and src/round_steps.stet have the steps that prove the first two. The screens are in site/src/, and share/ has what both sides use.
 
-The page uses Stet's look, data tables, dialogs, menus, toasts, tooltips, combobox and sortable list. The drawing of each key's day and the grid of start times are written by hand, since no part draws either. A round's homes are added by the plain combobox and not its MultiSelect, since each has a place in the order, a length and a drive, which a chip can't hold. The week's days are plain buttons and not widgets/tabs, because they choose a date beside other controls that do, and don't switch between panels.
+The page uses Stet's look, data tables, dialogs, menus, toasts, tooltips, combobox and sortable list. The drawing of each key's day and the grid of start times are written by hand, since no part draws either. A round's homes are added by the plain combobox and not its MultiSelect, since each has a place in the order, a length and a drive, which a chip can't hold. "Find a viewing" is a plain field above a data table, and not the table's own search, since the server does the matching. The week's days are plain buttons and not widgets/tabs, because they choose a date beside other controls that do, and don't switch between panels.
 
 ## Putting it online
 Stet's pages are experimental, and `stet doc KNOWN.pages` lists their known bugs.
