@@ -38,7 +38,7 @@ Open http://127.0.0.1:8081 and sign in as that manager. List a home under Homes,
 - Whichever viewings are cancelled, there's time to drive between the rest, and the round leaves no sooner and is back no later.
 
 **Proved** of a search (src/finding.stet):
-- It lists no viewing twice, and only ones that are in the diary and aren't cancelled. It lists as many as it says that it found, up to 50. Which viewings match, their count, their order and what's shown of each are only tested.
+- It lists no viewing twice, and only ones that are in the diary and aren't cancelled. That rests on no day's having an id twice, which is checked on every call. It lists as many as it says that it found, up to 50. Which viewings match, their count, their order and what's shown of each are only tested.
 - It changes nothing, since it's a query and the compiler lets it only read. That the box acknowledges no flag, and shows nothing from an earlier search, is only tested.
 
 **Proved** for every mutation, and also checked on every save (src/state.stet):
@@ -79,7 +79,7 @@ The app knows where each key should be, and not where it is. Flags show in the a
 
 Start with src/key_day.stet and src/replanning.stet, which have no store or clock in them. src/planner.stet adds the office's other rules and words each refusal, src/round_planner.stet does that for a round, src/state.stet has what's saved, and src/access.stet says who may do what. A round has no row of its own: each of its viewings is on its home's day, with the round's id, leaving and return. src/diary_rules.stet, src/buyer_rules.stet and src/round_rules.stet spell out the rules that each save is held to, and src/fairness.stet and src/round_steps.stet have the steps that prove the first two. The screens are in site/src/, and share/ has what both sides use.
 
-The page uses Stet's look, data tables, dialogs, menus, toasts, tooltips, combobox and sortable list. The drawing of each key's day and the grid of start times are written by hand, since no part draws either. A round's homes are added by the plain combobox and not its MultiSelect, since each has a place in the order, a length and a drive, which a chip can't hold. "Find a viewing" is a plain field above a data table, and not the table's own search, since the server does the matching. The week's days are plain buttons and not widgets/tabs, because they choose a date beside other controls that do, and don't switch between panels.
+The page uses Stet's look, data tables, dialogs, menus, toasts, tooltips, combobox and sortable list. The drawing of each key's day and the grid of start times are written by hand, since no part draws either. A round's homes are added by the plain combobox and not its MultiSelect, since each has a place in the order, a length and a drive, which a chip can't hold. "Find a viewing" is a plain field above a data table, and not the table's own search, since the server does the matching, or a combobox, since up to 50 results of five columns need more room than its popup. The week's days are plain buttons and not widgets/tabs, because they choose a date beside other controls that do, and don't switch between panels.
 
 ## Putting it online
 Stet's pages are experimental, and `stet doc KNOWN.pages` lists their known bugs.
