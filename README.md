@@ -19,59 +19,70 @@ Open http://127.0.0.1:8081 and sign in as that manager. List a home under Homes,
 
 ## What's proved, and what isn't
 
-**Proved** for every day that can be saved (src/key_day.stet):
+*Proved* means true for every input. *Checked* means that the running server tests it each time, and saves nothing if it's false. A *day* here is one home's key on one date.
+
+**Proved** of every day that can be saved (src/key_day.stet):
 - Between one viewing or key duty and the next, there's time for the office or a short enough wait at the door. That's checked whenever a day is made, and the check is proved to mean this.
-- Each agent has the key for all of their viewing, with the day's travel time to carry it, and no two have it at once. That's an old travel time if it was too late to replan the day.
+- Each agent has the key for all of their viewing, with time to carry it, and no two have it at once.
 - Two agents who hand over are given each other and the same minute. Otherwise the key is back at the office before it's fetched, and it starts and ends the day there.
 - A round collects each key from the office as it leaves, and returns it there when it's back. Nobody else collects that key or hands it over in between.
-- Two viewings with another between them are never near enough for the doorstep, so taking one out makes no new handover there.
-- Any change to an agent's times, or to whom they meet, shows in the instructions that the page is sent (src/viewings.stet).
+- Taking a viewing out never puts the ones on either side of it on a doorstep handover.
 
-**Proved** of the functions that replan a day (src/replanning.stet):
-- Reserving, moving, cancelling or giving away one viewing does just that, and leaves the day's other viewings as they were. A new travel time or wait keeps them all.
-- Working out the day after a cancellation never fails, and keeps nobody out for longer. That the server then saves it is only tested.
-- Ending a key duty because the key is at the office removes it, keeps every viewing, and keeps nobody out for longer. It fails just if a later viewing's agent would have had to collect the key already. Which duties it may be said of is only tested, beyond what the rule about the past allows.
-- Giving a viewing the shorter times of what's left of its round never fails, changes nobody else's instructions, and keeps no key and nobody out for longer. That the server passes it such times is checked on every call.
+**Proved** of working out a day's new plan (src/replanning.stet):
+- Reserving, moving, cancelling or giving away one viewing does just that. The day's other viewings keep their agents and times, though their handovers may change. A new travel time or wait keeps every viewing too.
+- A cancellation can always be worked out, and keeps nobody out for longer.
+- "The key is at the office" removes the key duty, keeps every viewing, and keeps nobody out for longer. Working it out fails just if a later viewing's agent would have had to collect the key already.
+- When a round gets shorter, each viewing that's left can always take the shorter times. That changes nobody else's instructions, and keeps no key and nobody out for longer. That the times are no longer than before is checked.
 
 **Proved** of a round's arithmetic (src/round_times.stet):
-- The drives pass just if each is at least five minutes, and at least the difference between its homes' travel times. The round then leaves for its first viewing and is back from its last, by those homes' travel times.
+- The drives pass just if each is at least five minutes, and at least the difference between its homes' travel times. The round then leaves in time for its first viewing, and comes straight back from its last.
 - Whichever viewings are cancelled, there's time to drive between the rest, and the round leaves no sooner and is back no later.
 
-**Proved** of a search (src/finding.stet):
-- It lists no viewing twice, and only ones that are in the diary and aren't cancelled. That rests on no day's having an id twice, which is checked on every call. It lists as many as it says that it found, up to 50. Which viewings match, their count, their order and what's shown of each are only tested.
-- It changes nothing, since it's a query and the compiler lets it only read. That the box acknowledges no flag, and shows nothing from an earlier search, is only tested.
-
-**Proved** for every mutation, and also checked on every save (src/state.stet):
-- Only its agent reserves, moves or cancels a viewing, and only a manager gives it away.
-- Anyone whose handover changes gets a new flag, unless their own change added, altered or removed that same viewing or key duty. One whose round they've only redrawn is flagged. That they're flagged when their own change makes their key duty lapse is only tested.
-- A flag is only written when its handover changes, and only its agent can remove it. A later change leaves the old instructions in it as they were. That those are the right ones, what the flag says, and that it stays until its agent acknowledges it or moves or cancels the viewing, are only tested.
-- No reservation or move gives a viewing a new time at which it gets the key from a disabled account at the door, or hands it to one. That takes the accounts library's word for who is disabled.
-- A viewing or key duty is given only to someone who has time to come from the office, by that day's travel time, or who has the key at that door.
-- No handover is put in the past. None whose time has come is redrawn, except that an agent can remove their own key duty if it began at the office and isn't over. That rests on a test that's made each time a day is replanned, which is proved to be enough. Reading the office's clock is only tested.
+**Proved** of every change, and also checked (src/state.stet):
+- Only its agent reserves, moves or cancels a viewing, and only a manager gives it away. A manager can take one, and then cancel it as their own.
+- Anyone whose handover changes gets a new flag, unless they themselves added, altered or removed that same viewing or key duty. So cancelling one viewing of your round flags the others, if their times for the keys change.
+- A flag is only written when its handover changes, and only its agent can remove it. A later change leaves the old instructions in it as they were. What a flag says, and that its agent doesn't remove it by accident, are only tested.
+- No reservation or move gives a viewing a new time at which it gets the key from a disabled account at the door, or hands it to one.
+- A viewing or key duty is given only to someone who has time to come from the office, or who has the key at that door.
+- No handover is put in the past. None whose time has come is redrawn, except that an agent can remove their own key duty if it began at the office and isn't over.
 - A viewing is reserved only at a home that's on the market, within its hours. Finding a date's hours is only tested.
-- A day is planned with its home's travel time and wait. When a manager changes those, each day from today on gets them, unless the key has left or would have had to. New hours have to hold every viewing that's still to come. That the store's walk from today finds every such day is only tested.
-- No agent is needed for two homes at once, counting travel, any wait at the door and the whole of a round, unless both homes are on the same round. An agent who reserves or moves to a doorstep handover at the last minute is trusted to get there.
-- A buyer is saved for each viewing, under its present agent, and for nothing else, so a cancellation removes them. An agent can't change another's buyer. That the details are unaltered when a manager gives a viewing away is only tested.
+- A day is planned with its home's travel time and wait. When a manager changes those, each day from today on gets them, unless the key has left or would have had to. New hours have to hold every viewing that's still to come. Finding all of those days is only tested.
+- No agent is needed for two homes at once, unless both are on the same round. That counts travel, any wait at the door and the whole of a round. An agent who reserves or moves to a doorstep handover at the last minute is trusted to get there.
+- Each viewing has a buyer, saved under its present agent, and a cancellation removes them. An agent can't change another's buyer. That the details are the ones that were typed, even after the viewing is given away, is only tested.
 - Only a manager changes a home, the time zone or someone else's name. Nobody sets another's phone number.
 
-Those proofs stop at four places:
-- They show that nothing wrong is saved, which would also be true if everything were refused. That a valid request is accepted is only tested, except that a day which needn't change is proved not to get an edit of its home refused.
-- Four facts about ids are checked where they're used, and the change fails if one is false: a new id isn't in the diary, no day has an id twice, no round has a home twice, and a flag's new revision sorts after its old one.
-- The proofs about two homes and about buyers show that a change keeps what was true before it. It's proved of a new diary, and rows that another release saved are tested when this one starts.
-- They take the store's word for how its tables and indexes work.
+**Proved** of a search (src/finding.stet):
+- It lists no viewing twice, and only ones that are in the diary and aren't cancelled. It lists as many as it says that it found, up to 50. Which viewings match, their count, their order and what's shown of each are only tested.
+- It changes nothing, since the compiler lets it only read.
 
 **Proved** about who sees a buyer (src/access.stet and src/privacy.stet):
-- One function reads a buyer's saved details, and only for the agent they're saved under or a manager.
-- Who another agent's buyer is makes no difference to what an agent gets when they ask for a viewing, its round or their own list, even if that's a refusal. Nor does it to what their search finds, or how many. For the other routes, and for email addresses, that's only tested (src/access.tests).
+- One function reads a buyer's saved details, and only for their agent or a manager.
+- An agent learns nothing about a colleague's buyer from a viewing, a round, their own list or a search. The answer, or the refusal, is the same whoever that buyer is. For other requests, and for the team's email addresses, that's only tested (src/access.tests).
 
-**Checked on every save,** and tested, but not proved:
+**Where those proofs stop:**
+- They take each listing to have its own key. A home that's listed twice has two diaries for one key, and the server lets some spellings of the same address through ([REVIEWS.md](REVIEWS.md)).
+- They're about the plan that's saved. That each agent is shown their part of it correctly is only tested, though it's proved that a changed handover changes the instructions that are made from it (src/viewings.stet).
+- They show that nothing wrong is saved, which would also be true if everything were refused. That a valid request is accepted and carried out, even a cancellation, is only tested.
+- They go by each day's own travel time, which is an old one if it was too late to replan that day.
+- Reading the office's clock is only tested, and they take the libraries' word for what's in the store and who is disabled.
+- Four facts about ids are only checked: a new id isn't in the diary, no day has an id twice, no round has a home twice, and a flag's new revision sorts after its old one.
+- The rules about two homes at once and about each viewing's buyer are proved of a new diary, and to stay true. A diary that another release saved is checked when this one starts.
+
+**Checked** and tested, but not proved:
 - A change of time zone skips or replays no handover.
 - A day is only saved for a home that's listed.
 - A round is one agent's trip on one day, to at most six homes, with time for each drive (src/round_rules.stet).
 - A round is reserved, moved or given away whole. Its viewings keep their homes, lengths and gaps, and only the last one left becomes an ordinary viewing.
 - Until a round leaves, its leaving and return follow its first and last viewings. After that they never change.
 
-**Only tested:** that key duties lapse, that a viewing which is under way can't be moved or given away, that a round's viewings share their buyer, that a drive is chosen from 5 to 60 minutes, the start times that are offered, the marks on a disabled account's viewings, what's in "Needs attention" and who gets it, the warning of an old travel time, the limit of 90 days, that no home is listed twice under the same words, that a cancelled buyer leaves the disk, signing in, and everything on the page. The tests include lost replies, crashes, three agents racing against a plain model of the rules (src/races.tests), random days of rounds against another model (src/round_day.tests), searches of a random diary against a third (src/finding_model.tests), and random mornings in which each key is followed by the agents' instructions alone (src/busy_day.tests).
+**Only tested:**
+- Key duties: that one is left only when it's needed, that it lapses, that its agent is flagged even if they made it lapse, and when they may say that the key is at the office.
+- Reserving: the start times that are offered, the limit of 90 days, that a drive is chosen from 5 to 60 minutes, and that a viewing which is under way can't be moved or given away.
+- Buyers: that a round's viewings share theirs, and that a cancelled one leaves the disk.
+- Accounts: signing in, managing the team, the marks on a disabled account's viewings, and what's in "Needs attention" and who gets it.
+- Everything on the page, including the warning of an old travel time, and that the search box acknowledges no flag and shows nothing from an earlier search.
+
+The tests include lost replies, crashes, three agents racing against a plain model of the rules (src/races.tests), random days of rounds against another model (src/round_day.tests), searches of a random diary against a third (src/finding_model.tests), and random mornings in which each key is followed by the agents' instructions alone (src/busy_day.tests).
 
 The app knows where each key should be, and not where it is. Flags show in the app, and aren't mailed. A search reads the whole diary, which takes about a tenth of a second with 100,000 viewings, and it's run again every two seconds while its results are showing.
 
