@@ -67,6 +67,39 @@ test "a home can't be listed again with a pasted address, or one with a comma" w
   })
 }
 
+test "a home can't be listed again, or another edited to it, with other spacing" with scenarios {
+  play(() => {
+    staff = Team()
+    for (first, second) in [
+      ("12A High Street", "12 A High Street"),
+      ("4 RAF Cottages", "4 R.A.F. Cottages"),
+      ("3 Millfield Road", "3 Mill Field Road"),
+      ("3 Mill Lane", "3Mill Lane"),
+      ("1 O'Neill Close", "1 O‘Neill Close"),
+      ("10-12 Bay Road", "10 - 12 Bay Road"),
+      ("Flat 1, 23 Elm Road", "Flat 1.23 Elm Road"),
+    ] {
+      relist(staff, listing => listing.address = first)
+      expect staff.manager.send(Server.homes.add(listing_at(second))) fails e
+        and e.message == "That home is already listed."
+      editing = Edit.of(listing_at("7 Quay Street", travel: 10), listing_at(second, travel: 10))
+      expect staff.manager.send(Server.homes.update(staff.quay, editing)) fails e
+        and e.message == "That home is already listed."
+    }
+  })
+}
+
+test "numbers that are split differently are different homes" with scenarios {
+  play(() => {
+    manager = signed_in("admin")
+    for flat in ["1, 23", "12, 3", "123", "1/23", "1-23"] {
+      _ = manager.send(Server.homes.add(listing_at("Flat {flat} Elm Road")))
+    }
+
+    expect manager.send(Server.homes.list()).size == 5
+  })
+}
+
 table Gap  | text: Str {
   space    | " "
   no_break | "\u{a0}"
