@@ -125,12 +125,89 @@ test "an address is one place however it's spaced and punctuated, and no other i
   expect place_of(listing_at("1/2 High Street")) != place_of(listing_at("1-2 High Street"))
 }
 
+// What tells one address from another.
+table Sign | text: Str | is_digit: Bool {
+  one      | "1"       | true
+  two      | "2"       | true
+  arabic   | "٣"       | true
+  letter   | "e"       | false
+  accented | "é"       | false
+  hyphen   | "-"       | false
+  slash    | "/"       | false
+}
+
+// What doesn't, unless it parts two digits.
+table Filler | text: Str  | parts_digits: Bool {
+  nothing    | ""         | false
+  space      | " "        | true
+  no_break   | "\u{a0}"   | true
+  comma      | ","        | true
+  stop       | "."        | true
+  straight   | "'"        | false
+  closing    | "’"        | false
+  opening    | "‘"        | false
+  direction  | "\u{200e}" | false
+  zero_width | "\u{200b}" | false
+}
+
+// There are two fillers before each sign, and two after the last.
+type Fillers = [[Filler; 2]; 5]
+
+fn spelled(signs: [Sign; 4], fillers: Fillers) -> Listing {
+  gaps = fillers.map(gap => gap.map(it => it.text).join(""))
+  listing_at(List.filled_by(4, i => "{gaps[i]}{signs[i].text}").join("") + gaps[4])
+}
+
+fn parted_digits(signs: [Sign; 4], fillers: Fillers) -> List<Bool> {
+  List.filled_by(3, i => {
+    signs[i].is_digit and signs[i + 1].is_digit and fillers[i + 1].any(it => it.parts_digits)
+  })
+}
+
+test "a listing is refused just if another has the same signs, with its digits parted alike" (
+  signs: [Sign; 4],
+  listed: Fillers,
+  typed: Fillers,
+  second_sign: Sign,
+) {
+  var db = State {}
+  db.homes.insert("listed", Home { listing: spelled(signs, listed) })
+  db.homes.insert("edited", Home { listing: listing_at("7 Quay Street") })
+  for typed_signs in [signs, [signs[0], second_sign, signs[2], signs[3]]] {
+    is_same = typed_signs == signs and parted_digits(signs, typed) == parted_digits(signs, listed)
+    for id in ["new", "edited"] {
+      if is_same {
+        expect check_listed_once(db, id, spelled(typed_signs, typed)) fails _
+      } else {
+        expect check_listed_once(db, id, spelled(typed_signs, typed)) succeeds
+      }
+    }
+  }
+}
+
 test "two homes that an earlier release told apart can each still be edited" {
   var db = State {}
   db.homes.insert("first", Home { listing: listing_at("3 Mill Lane") })
   db.homes.insert("second", Home { listing: listing_at("3 Mill Lane,") })
   expect check_listed_once(db, "second", listing_at("3 Mill Lane,", travel: 5)) succeeds
   expect check_listed_once(db, "third", listing_at("3 Mill Lane.")) fails _
+}
+
+test "either of a saved pair can be edited, but isn't given the other's very words" {
+  (first, second) =
+    each(("12A High Street", "12 A High Street"), ("1 O'Neill Close", "1 O‘Neill Close"))
+  var db = State {}
+  db.homes.insert("first", Home { listing: listing_at(first) })
+  db.homes.insert("second", Home { listing: listing_at(second) })
+  for (id, own, other) in [("first", first, second), ("second", second, first)] {
+    expect check_listed_once(db, id, Listing { ..listing_at(own), price: 400_000 }) succeeds
+    for address in [own.upper_ascii(), own.replace(" ", ""), Text("9 Castle Way")] {
+      expect check_listed_once(db, id, listing_at(address)) succeeds
+    }
+
+    expect check_listed_once(db, id, listing_at(other)) fails _
+    expect check_listed_once(db, id, listing_at("{other.upper_ascii()},")) fails _
+  }
 }
 
 pub fn relist(staff: Team, change: fn(edit Listing)) {
