@@ -16,6 +16,7 @@ Each has the answer that the app gives today.
 - A buyer's details are seen only by the viewing's agent and by managers. Each viewing has them, and they go with it to a new agent. They make no difference to what anyone else's search finds.
 
 ### The key
+- A home can't be listed again, or another edited to it, by spacing or punctuating it differently.
 - A home's key is never needed in two places at once.
 - Between one viewing and the next there's either time for the key to go to the office and come back, or a wait short enough to hand it over at the door. A key duty counts as a viewing here.
 - Instructions agree. If I'm told to give you the key at 10:30, you're told to get it from me at 10:30.
@@ -63,7 +64,8 @@ Each has the answer that the app gives today.
 - A change to a home's hours, travel time or wait is refused if a viewing that's still to come wouldn't fit. A day on which the key has already left, or would have had to, keeps its old travel time and wait, and needn't suit the new ones. The home's screen then says so. An edit that changes neither of those redraws nothing.
 - While a home's travel time differs from a day's, each viewing or key duty there that hasn't started has a warning with both figures, in its agent's My viewings, and on its own screen for anyone who opens it. That isn't a flag.
 - Taking a home off the market stops new viewings and moves. Those already reserved stand until their agents cancel them.
-- A home can't be given the address and area of another. Case, spacing, commas, full stops and apostrophes don't count as differences.
+- Two listings are of one home if their address and area, read together, differ only in case, spaces, commas, full stops, invisible characters or apostrophes (' ’ ‘). But spaces, commas or full stops between two digits keep those numbers apart, so "Flat 1, 23" isn't "Flat 12, 3" or "Flat 123". The *invisible characters* are those that Unicode calls default ignorable, such as U+200B and U+200E.
+- Such a pair that's already saved stays, and either can be edited, though not to the other's very words.
 - All times are on the office's clock, which is London's until a manager changes it. A change that moves the clock is refused if there are viewings today, by the old clock or the new. Prices are in pounds.
 
 ### On a round

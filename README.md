@@ -60,7 +60,7 @@ Open http://127.0.0.1:8081 and sign in as that manager. List a home under Homes,
 - An agent learns nothing about a colleague's buyer from a viewing, a round, their own list or a search. The answer, or the refusal, is the same whoever that buyer is. For other requests, and for the team's email addresses, that's only tested (src/access.tests).
 
 **Where those proofs stop:**
-- They take each listing to have its own key. A home that's listed twice has two diaries for one key, and the server lets some spellings of the same address through ([REVIEWS.md](REVIEWS.md)).
+- They take each listing to have its own key. A home that's listed twice has two diaries for one key. It's only tested that a home can't be listed again with other case, spaces, commas, full stops, apostrophes or invisible characters. Other spellings, such as "Rd" for "Road", get through, and a pair that's already saved stays.
 - They're about the plan that's saved. That each agent is shown their part of it correctly is only tested, though it's proved that a changed handover changes the instructions that are made from it (src/viewings.stet).
 - They show that nothing wrong is saved, which would also be true if everything were refused. That a valid request is accepted and carried out, even a cancellation, is only tested.
 - They go by each day's own travel time, which is an old one if it was too late to replan that day.

@@ -47,27 +47,43 @@ export mutation set_on_market(_manager: Staff, edit db: State, id: Text, is_on_m
   db.homes.put(id, Home { ..access.home(db, id), is_on_market })
 }
 
-// A home that was listed twice would have two diaries for its one key.
+// A home that was listed twice would have two diaries for its one key. Either of a pair that's
+// already saved can be edited, so long as it isn't given the other's very words.
 fn check_listed_once(db: State, id: Str, listing: Listing) {
-  place = place_of(listing)
-
-  // A pair that's already saved doesn't stop either of them from being edited.
-  if db.homes.get(id) is some(home) and place_of(home.listing) == place { return }
-  for row in db.homes.all() {
-    if place_of(row.value().listing) == place {
-      fail calls.invalid("That home is already listed.", field: "address")
-    }
+  if newly_matches(db, id, listing, place_of) or newly_matches(db, id, listing, words_of) {
+    fail calls.invalid("That home is already listed.", field: "address")
   }
 }
 
-// Case, spacing, commas, full stops and apostrophes make no difference to which home is meant.
-// Other marks can, as in 1/2 and 1-2.
-fn place_of(listing: Listing) -> List<Text> {
+// Whether this listing would change the home's spelling to one that another home has.
+fn newly_matches(db: State, id: Str, listing: Listing, spelling: fn(Listing) -> Text) -> Bool {
+  wanted = spelling(listing)
+  if db.homes.get(id) is some(home) and spelling(home.listing) == wanted { return false }
+  db.homes.all().values().any(home => spelling(home.listing) == wanted)
+}
+
+// Which home is meant. Its words run together, but two numbers don't, as in "Flat 1, 23". Other
+// marks count, as in 1/2 and 1-2.
+fn place_of(listing: Listing) -> Text {
+  var place = "", follows_digit = false
+  for word in words_of(listing).replace("‘", "").words() {
+    characters = word.char_list()
+    if follows_digit and unicode.is_digit(characters[0]) { place.push(' ') }
+    place.add(word)
+    follows_digit = unicode.is_digit(characters[characters.size - 1])
+  }
+
+  unicode.nfc(place)
+}
+
+// The address and area in lower case, with one space for each run of spaces, commas and full stops.
+// ‘ stays, since a saved pair may differ by that alone.
+fn words_of(listing: Listing) -> Text {
   var plain = ""
   for character in "{listing.address} {listing.area}".chars {
     if character is '\'' | '’' or unicode.is_default_ignorable(character) { continue }
     plain.push_char(if character.is_space() or character is ',' | '.' { ' ' } else { character })
   }
 
-  unicode.name_key(plain).split(' ').list().filter(word => word != "").map(word => Text(word))
+  unicode.name_key(plain).words().list().join(" ")
 }
