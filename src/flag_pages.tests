@@ -5,6 +5,7 @@ import server/scenarios { TestClient }
 import ../share/clock { date_text, span_text }
 import ./account { rename }
 import ./amending { give }
+import ./attention { needing_attention }
 import ./cancelling { call_off, chain }
 import ./flags { acknowledge_all }
 import ./main { play }
@@ -82,6 +83,38 @@ test "a viewing that comes back as a key duty says so, and so does the duty's en
     call_off(staff.cy, ids[2])
     expect card(staff.bo)[1..]
       == ["This viewing is no longer yours.", "You're no longer needed for the key."]
+  })
+}
+
+test "a key duty that lapses unread isn't taken for its agent's viewing" {
+  play(() => {
+    staff = Team()
+    (ids, (di, _)) = (chain(staff), invited("Di"))
+    call_off(staff.bo, ids[1])
+    _ = team.reserve(di, staff.mill, "15:00")
+    give(staff, ids[1], "Di")
+    call_off(staff.cy, ids[2])
+    expect card(di) == [
+      "3 Mill Lane, Tue 2 Mar, 10:30–11:00",
+      "Your 10:30–11:00 key duty has gone.",
+      "You're no longer needed for 10:30–11:00.",
+    ]
+    expect needing_attention(staff)
+      == ["ring: Bo, 3 Mill Lane, Tue 2 Mar 10:30", "ring: Di, 3 Mill Lane, Tue 2 Mar 10:30"]
+  })
+}
+
+test "a viewing that's given and taken away unread has its times" {
+  play(() => {
+    staff = Team()
+    id = team.reserve(staff.ann, staff.mill, "10:00")
+    give(staff, id, "Bo")
+    give(staff, id, "Cy")
+    expect card(staff.bo) == [
+      "3 Mill Lane, Tue 2 Mar, 10:00–10:30",
+      "Your 10:00–10:30 viewing has gone.",
+      "You're no longer needed for 10:00–10:30.",
+    ]
   })
 }
 
