@@ -1,0 +1,150 @@
+// What agents are told of what they've lost, against a plain model that watches their own lists.
+import random
+import test_tabs { css }
+import time
+import server/scenarios { TestClient }
+import ../share/booking { Appointment }
+import ../share/clock { date_text, span_text }
+import ./amending { assignment }
+import ./busy_day { agent, everything_told, names }
+import ./cancelling { call_off }
+import ./flags { acknowledge_all }
+import ./main { play }
+import ./people { id_of }
+import ./reserving
+import ./round_amending { wednesday }
+import ./team { Team, buyer, tuesday }
+import ./viewings { Viewing }
+
+with scenarios, test_tabs
+
+// A viewing or key duty as it stood in an agent's list.
+data Held { address: Text, date: time.Date, start: Int, end: Int, kind: Text }
+
+fn held(viewings: [Viewing], name: Str, id: Str) -> Held? {
+  viewing = try viewings.first_where(it => it.agent == name and it.id == id)
+  plan = viewing.instructions
+  kind = if plan.is_key_duty { "key duty" } else { "viewing" }
+  Held { address: viewing.address, date: viewing.date, start: plan.start, end: plan.end, kind }
+}
+
+// What an agent had before they were flagged, if anything, and what they had last.
+data Unread { known: Held?, last: Held }
+
+// By viewing id.
+type Unreads = Map<Text, Unread>
+
+fn caught_up(
+  was: Unreads,
+  staff: Team,
+  number: Int,
+  before: [Viewing],
+  after: [Viewing],
+) -> Unreads {
+  var unreads = Unreads()
+  for flag in agent(staff, number).send(Server.flags.mine()) {
+    id = flag.mark.viewing_id
+    (had, has) = (held(before, names[number], id), held(after, names[number], id))
+    unreads[id] = if was.get(id) is some(unread) {
+      Unread { ..unread, last: has else unread.last }
+    } else {
+      Unread { known: had, last: (has else had) else panic("it's flagged, and was never theirs") }
+    }
+  }
+
+  unreads
+}
+
+// What they knew, and then what they had last, if that was at another time.
+fn losses_in(unread: Unread) -> List<Held> {
+  (known, last) = (unread.known else unread.last, unread.last)
+  if (known.date, known.start, known.end) != (last.date, last.start, last.end) {
+    return [known, last]
+  }
+
+  if known == last { [known] } else { [Held { ..known, kind: "viewing became a key duty, which" }] }
+}
+
+fn expected_card(losses: [Held]) -> Text {
+  first = losses[0]
+  var card = "{first.address}, {date_text(first.date)}, {span_text(first.start, first.end)}"
+  for lost in losses {
+    day = if lost.date == first.date { "" } else { " on {date_text(lost.date)}" }
+    span = span_text(lost.start, lost.end)
+    card.add(" | Your {span} {lost.kind}{day} has gone.")
+    card.add(" | You're no longer needed for {span}{day}.")
+  }
+
+  card
+}
+
+// Each flag on an agent's first screen that speaks of a loss, without its cause.
+fn lost_cards(client: TestClient) -> List<Text> {
+  tab = client.open_tab("/")
+  var cards = List<Text>()
+  for line in tab.texts(css(".flag h3, .flag .news")) {
+    if line.starts_with("3 Mill Lane") or line.starts_with("7 Quay Street") {
+      cards.push(line)
+    } else {
+      cards[cards.size - 1].add(" | {line}")
+    }
+  }
+
+  tab.close()
+  cards.filter(card => ["gone", "needed", "no longer yours"].any(word => card.contains(word)))
+}
+
+test "whatever agents lose, read or unread, their flags say what it was and when" {
+  set_time_limit(3m)
+  var dice = random.new(each(1..=6))
+  play(() => {
+    staff = Team()
+    var unreads = List.filled(3, Unreads()), seen = Set<Text>()
+    for step in 1..=120 {
+      before = everything_told(staff)
+      act(staff, before, edit dice) catch refusal { expect refusal.kind is :invalid }
+      after = everything_told(staff)
+      for number, name in names {
+        unreads[number] = caught_up(unreads[number], staff, number, before, after)
+        if step % 10 != 0 { continue }
+        lost = unreads[number].keys().filter(id => held(after, name, id) is none)
+        cards = lost.map(id => expected_card(losses_in(unreads[number][id])))
+        expect lost_cards(agent(staff, number)).sorted() == cards.sorted()
+        for id in lost {
+          unread = unreads[number][id]
+          seen.add("{if unread.known is none { "unread" } else { "known" }} {unread.last.kind}")
+        }
+      }
+    }
+
+    expect seen.size >= 3  // Otherwise the days were too quiet to show anything.
+  })
+}
+
+// Most of it happens at Mill Lane on Tuesday, so that viewings meet and leave key duties.
+fn act(staff: Team, viewings: [Viewing], edit dice: random.Rng) {
+  wanted = Appointment {
+    date: if dice.below(6) == 0 { wednesday } else { tuesday },
+    start: 10 * 60 + dice.below(5) * 30 + if dice.below(5) == 0 { 15 } else { 0 },
+    length: if dice.below(5) == 0 { 45 } else { 30 },
+  }
+
+  (number, choice) = (dice.below(3), dice.below(25))
+  if choice == 0 { return acknowledge_all(agent(staff, number)) }
+  if choice < 10 or viewings.is_empty() {
+    home_id = if dice.below(6) == 0 { staff.quay } else { staff.mill }
+    _ = agent(staff, number).send(Server.reserving.reserve(home_id, wanted, buyer))
+    return
+  }
+
+  viewing = viewings[dice.below(viewings.size)]
+  owner = agent(staff, names.find(viewing.agent) else never)
+  if choice < 18 or viewing.instructions.is_key_duty {
+    new_agent = id_of(staff.manager, names[number])
+    staff.manager.send(Server.amending.reassign(assignment(owner, viewing.id), new_agent))
+  } else if choice < 22 {
+    call_off(owner, viewing.id)
+  } else {
+    owner.send(Server.amending.move(viewing.id, wanted))
+  }
+}
