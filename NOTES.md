@@ -60,6 +60,7 @@ Each has the answer that the app gives today.
 - A buyer's details are kept for ever after the viewing, though its agent can overwrite them.
 - Cancelling a viewing erases its buyer's details. They can stay in the server's files for up to two days, and in any backup.
 - A change to one of my viewings is flagged even if I caused it, by reserving or cancelling another. It shows how my instructions differ from what I last knew, including the day. A flag stays even if the change is undone, and acknowledging it is refused if there's been a newer change.
+- A flag about something lost gives its day and times, and says whether it was a viewing or a key duty, even if its agent never acknowledged getting it. If what they last knew isn't what was taken from them, it gives both: two times, or a viewing that became a key duty. An older flag may have only the start, or only the day, and then says "viewing or key duty".
 - Everyone can see that a viewing's present agent hasn't yet acknowledged a change to it. Moving a viewing to a different time, or cancelling it, clears my own flag on it, unless I'm left with a key duty.
 - A change to a home's hours, travel time or wait is refused if a viewing that's still to come wouldn't fit. A day on which the key has already left, or would have had to, keeps its old travel time and wait, and needn't suit the new ones. The home's screen then says so. An edit that changes neither of those redraws nothing.
 - While a home's travel time differs from a day's, each viewing or key duty there that hasn't started has a warning with both figures, in its agent's My viewings, and on its own screen for anyone who opens it. That isn't a flag.

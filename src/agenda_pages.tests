@@ -65,7 +65,7 @@ test "a key duty is shown as one, and so is its end" {
     expect tab.is_visible("Key duty") and tab.is_visible("0 viewings to come")
     expect tab.texts(css(".steps p"))[1] == "10:30–11:00 No visit, just mind the key"
     call_off(staff.cy, ids[2])
-    expect becomes_true(5s, () => tab.is_visible("You're no longer needed for the key."))
+    expect becomes_true(5s, () => tab.is_visible("You're no longer needed for 10:30–11:00."))
   })
 }
 

@@ -5,6 +5,7 @@ import server/members { Members }
 import ../share/clock { Minute }
 import ./access { Placed }
 import ./account { name_of, phone_of }
+import ./losses { losses_in }
 import ./office { OfficeTime }
 import ./state { State, database }
 import ./viewings { can_be_given_away, stage_of }
@@ -68,25 +69,16 @@ fn not_yet_told(db: State, agent_id: Str, today: time.Date) -> List<Entry> {
   var entries = List<Entry>()
   for row in db.flags.all().under(agent_id) {
     (viewing_id, flag) = (row.key().1, row.value())
-    (date, start) = if flag.was is some(known) and today <= known.date {
-      (known.date, some(known.duty.slot.start))
-    } else {
-      (flag.date, flag.start)
-    }
-
-    if date < today { continue }
-    if access.find_viewing(db, viewing_id) is some(placed) and placed.slot().agent_id == agent_id {
-      continue
-    }
-
+    lost =
+      losses_in(db, agent_id, viewing_id, flag).first_where(it => today <= it.date) else continue
     entries.push(Entry {
       concern: :not_told(phone_of(db, agent_id)),
       viewing_id,
       agent_id,
       agent: name_of(db, agent_id),
       address: access.home(db, flag.home_id).listing.address,
-      date,
-      start,
+      date: lost.date,
+      start: lost.start,
     })
   }
 

@@ -81,8 +81,10 @@ test "a viewing that comes back as a key duty says so, and so does the duty's en
     ]
 
     call_off(staff.cy, ids[2])
-    expect card(staff.bo)[1..]
-      == ["This viewing is no longer yours.", "You're no longer needed for the key."]
+    expect card(staff.bo)[1..] == [
+      "Your 10:30–11:00 viewing became a key duty, which has gone.",
+      "You're no longer needed for 10:30–11:00.",
+    ]
   })
 }
 
@@ -114,6 +116,36 @@ test "a viewing that's given and taken away unread has its times" {
       "3 Mill Lane, Tue 2 Mar, 10:00–10:30",
       "Your 10:00–10:30 viewing has gone.",
       "You're no longer needed for 10:00–10:30.",
+    ]
+  })
+}
+
+test "a key duty that's left by its agent's own cancellation is named, though the viewing was flagged" {
+  play(() => {
+    staff = Team()
+    _ = team.reserve(staff.ann, staff.mill, "10:00")
+    bos = team.reserve(staff.bo, staff.mill, "10:30")
+    cys = team.reserve(staff.cy, staff.mill, "11:00")
+    call_off(staff.bo, bos)
+    call_off(staff.cy, cys)
+    expect card(staff.bo)[1] == "Your 10:30–11:00 viewing became a key duty, which has gone."
+  })
+}
+
+test "a viewing that's lost twice has the time that its agent knew, and the one that they didn't" {
+  play(() => {
+    staff = Team()
+    id = team.reserve(staff.ann, staff.mill, "10:00", monday)
+    give(staff, id, "Bo")
+    staff.bo.send(Server.amending.move(id, appointment("15:00")))
+    give(staff, id, "Ann")
+    give(staff, id, "Bo")
+    expect card(staff.ann) == [
+      "3 Mill Lane, Mon 1 Mar, 10:00–10:30",
+      "Your 10:00–10:30 viewing has gone.",
+      "You're no longer needed for 10:00–10:30.",
+      "Your 15:00–15:30 viewing on Tue 2 Mar has gone.",
+      "You're no longer needed for 15:00–15:30 on Tue 2 Mar.",
     ]
   })
 }
@@ -176,7 +208,7 @@ test "whatever an agent has missed, their flag has the facts, and says when none
     }
 
     now = facts(staff, id, next_ids) else {
-      expect card(owner).has("This viewing is no longer yours.")
+      expect card(owner).has("Your 10:00–10:30 viewing has gone.")
       return
     }
 

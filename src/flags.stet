@@ -8,6 +8,7 @@ import ./access
 import ./diary_rules
 import ./fairness { FlagKey, key_of }
 import ./key_day { Duty, KeyDay }
+import ./losses { Loss, losses_in }
 import ./outings { are_agents_free }
 import ./state { DatedDuty, DayKey, Flag, State }
 import ./viewings { instructions_for }
@@ -88,6 +89,8 @@ fn raise_all(
     var flag = Flag {
       date: key.0,
       start: duty.slot.start,
+      end: duty.slot.end,
+      purpose: duty.slot.purpose,
       home_id: key.1,
       was: find(before, duty).map(known => DatedDuty { date: key.0, duty: known }),
       cause,
@@ -134,7 +137,8 @@ pub data Mark { viewing_id: Text, revision: Text }
 
 pub data DatedPlan { date: time.Date, plan: Instructions }
 
-// `was` is none if the viewing is new to this agent, and `now` is none if it's no longer theirs.
+// `was` is none if the viewing is new to this agent. If it's no longer theirs, `now` is none, and
+// `lost` says what has gone.
 pub data ShownFlag {
   mark: Mark,
   address: Text,
@@ -142,13 +146,14 @@ pub data ShownFlag {
   cause: Text,
   was: DatedPlan?,
   now: DatedPlan?,
+  lost: List<Loss>,
 }
 
 // The user's flags, soonest first.
 export query mine(user: User, db: State) -> List<ShownFlag> {
   access.own_flags(db, user)
     .map(((viewing_id, flag)) => shown(db, user, viewing_id, flag))
-    .sorted_by(flag => (flag.date, (flag.now else flag.was)?.plan.start else 0))
+    .sorted_by(flag => (flag.date, flag.now?.plan.start else flag.lost.first()?.start else 0))
 }
 
 fn shown(db: State, user: User, viewing_id: Str, flag: Flag) -> ShownFlag {
@@ -160,6 +165,7 @@ fn shown(db: State, user: User, viewing_id: Str, flag: Flag) -> ShownFlag {
     cause: flag.cause,
     was: flag.was.map(dated => plan_for(db, dated)),
     now: now.map(dated => plan_for(db, dated)),
+    lost: losses_in(db, user.id, viewing_id, flag),
   }
 }
 

@@ -7,16 +7,43 @@ import ../share/booking { Appointment }
 import ../share/clock { date_text, span_text }
 import ./amending { assignment }
 import ./busy_day { agent, everything_told, names }
-import ./cancelling { call_off }
+import ./cancelling { call_off, chain }
 import ./flags { acknowledge_all }
+import ./key_day { KeyDay, Slot, at, terms }
 import ./main { play }
 import ./people { id_of }
 import ./reserving
 import ./round_amending { wednesday }
+import ./state { DatedDuty }
 import ./team { Team, buyer, tuesday }
 import ./viewings { Viewing }
 
 with scenarios, test_tabs
+
+// A flag as an earlier release saved it, for something of Bo's at Mill Lane on Tuesday.
+fn saved_flag(start: Minute?, was: DatedDuty? = none) -> Flag {
+  Flag { date: tuesday, start, home_id: "mill", was, cause: "", revision: "1" }
+}
+
+test "a flag that an earlier release saved has all that's known, and no more" {
+  (start, end) = (at("10:30"), at("11:00"))
+  slot = Slot { id: "lost", agent_id: "bo", start, end, purpose: :key_duty }
+  duty = KeyDay { terms, slots: [slot] }.duty(0)
+  known = Loss { date: tuesday, start, end, kind: :key_duty }
+  for saved_start in [some(Minute(start)), none] {
+    unknown = Loss { date: tuesday, start: saved_start, end: none, kind: :unknown }
+    expect losses_in(State {}, "bo", "lost", saved_flag(saved_start)) == [unknown]
+    expect losses_in(State {}, "bo", "lost", saved_flag(saved_start, DatedDuty {
+      date: tuesday,
+      duty,
+    })) == [known]
+
+    expect losses_in(State {}, "bo", "lost", saved_flag(saved_start, DatedDuty {
+      date: wednesday,
+      duty,
+    })) == [Loss { ..known, date: wednesday }, unknown]
+  }
+}
 
 // A viewing or key duty as it stood in an agent's list.
 data Held { address: Text, date: time.Date, start: Int, end: Int, kind: Text }
@@ -56,7 +83,7 @@ fn caught_up(
 }
 
 // What they knew, and then what they had last, if that was at another time.
-fn losses_in(unread: Unread) -> List<Held> {
+fn all_lost(unread: Unread) -> List<Held> {
   (known, last) = (unread.known else unread.last, unread.last)
   if (known.date, known.start, known.end) != (last.date, last.start, last.end) {
     return [known, last]
@@ -99,6 +126,7 @@ test "whatever agents lose, read or unread, their flags say what it was and when
   var dice = random.new(each(1..=6))
   play(() => {
     staff = Team()
+    call_off(staff.bo, chain(staff)[1])
     var unreads = List.filled(3, Unreads()), seen = Set<Text>()
     for step in 1..=120 {
       before = everything_told(staff)
@@ -108,7 +136,7 @@ test "whatever agents lose, read or unread, their flags say what it was and when
         unreads[number] = caught_up(unreads[number], staff, number, before, after)
         if step % 10 != 0 { continue }
         lost = unreads[number].keys().filter(id => held(after, name, id) is none)
-        cards = lost.map(id => expected_card(losses_in(unreads[number][id])))
+        cards = lost.map(id => expected_card(all_lost(unreads[number][id])))
         expect lost_cards(agent(staff, number)).sorted() == cards.sorted()
         for id in lost {
           unread = unreads[number][id]
@@ -125,24 +153,28 @@ test "whatever agents lose, read or unread, their flags say what it was and when
 fn act(staff: Team, viewings: [Viewing], edit dice: random.Rng) {
   wanted = Appointment {
     date: if dice.below(6) == 0 { wednesday } else { tuesday },
-    start: 10 * 60 + dice.below(5) * 30 + if dice.below(5) == 0 { 15 } else { 0 },
-    length: if dice.below(5) == 0 { 45 } else { 30 },
+    start: 10 * 60 + dice.below(4) * 30 + if dice.below(5) == 0 { 5 } else { 0 },
+    length: if dice.below(5) == 0 { 25 } else { 30 },
   }
 
-  (number, choice) = (dice.below(3), dice.below(25))
+  (number, choice) = (dice.below(3), dice.below(30))
   if choice == 0 { return acknowledge_all(agent(staff, number)) }
-  if choice < 10 or viewings.is_empty() {
+  if choice < 15 or viewings.is_empty() {
     home_id = if dice.below(6) == 0 { staff.quay } else { staff.mill }
     _ = agent(staff, number).send(Server.reserving.reserve(home_id, wanted, buyer))
     return
   }
 
-  viewing = viewings[dice.below(viewings.size)]
+  // One that has a doorstep handover on each side is a key duty, or leaves one if it's cancelled.
+  linked = viewings.filter(
+    it => it.instructions.collect.party is not :office and it.instructions.give.party is not :office
+  )
+  viewing = linked.get(dice.below(4)) else viewings[dice.below(viewings.size)]
   owner = agent(staff, names.find(viewing.agent) else never)
-  if choice < 18 or viewing.instructions.is_key_duty {
+  if choice < 22 or viewing.instructions.is_key_duty {
     new_agent = id_of(staff.manager, names[number])
     staff.manager.send(Server.amending.reassign(assignment(owner, viewing.id), new_agent))
-  } else if choice < 22 {
+  } else if choice < 27 {
     call_off(owner, viewing.id)
   } else {
     owner.send(Server.amending.move(viewing.id, wanted))

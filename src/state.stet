@@ -11,7 +11,7 @@ import ../share/listing { Listing }
 import ./buyer_rules { are_buyers_in_place, is_buyer_in_place }
 import ./diary_rules { slots_of }
 import ./fairness
-import ./key_day { Duty, KeyDay, Terms }
+import ./key_day { Duty, KeyDay, Purpose, Terms }
 import ./office
 import ./outings { are_agents_free }
 import ./roles { Role }
@@ -57,12 +57,14 @@ pub DayIndexes is store.Indexes<DayKey, KeyDay> {
 
 pub data DatedDuty { date: time.Date, duty: Duty }
 
-// A change that an agent hasn't acknowledged. `date` and `start` are those of the duty that was
-// last redrawn for them, though older flags have no `start`. `was` is what they knew before the
-// first such change, if anything.
+// A change that an agent hasn't acknowledged. `date`, `start`, `end` and `purpose` are those of
+// the duty that was last redrawn for them. Older flags lack the last two, or the last three. `was`
+// is what they knew before the first such change, if anything.
 pub data Flag {
   date: time.Date,
   start: Minute? = none,
+  end: Minute? = none,
+  purpose: Purpose? = none,
   home_id: Text,
   was: DatedDuty?,
   cause: Text,

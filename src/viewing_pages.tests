@@ -94,7 +94,7 @@ test "a manager gives a viewing to another agent, whose screens both follow" {
     tab.type("New agent", "Bo")
     tab.click("Give it to them")
     expect tab.is_visible("Bo's instructions") and tab.is_visible("Change not seen yet")
-    expect becomes_true(5s, () => anns.is_visible("This viewing is no longer yours."))
+    expect becomes_true(5s, () => anns.is_visible("Your 10:00–10:30 viewing has gone."))
     expect becomes_true(5s, () => bos.is_visible("This is now yours."))
   })
 }

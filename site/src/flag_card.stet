@@ -1,15 +1,19 @@
 // A change to the user's instructions, which stays until they acknowledge it.
 import calls
 import icons { Icon }
+import time
 import ../../share/clock { date_text, span_text, time_text }
 import ../../share/instructions { Step }
 import ../../src/flags { DatedPlan, ShownFlag }
+import ../../src/losses { Loss, LostKind }
 import ./key_steps { PhoneLink, collect_text, give_text, visit_text }
 
 pub view FlagCard(flag: ShownFlag) {
   live decision = calls.deciding_on(flag.mark)
-  live span = if (flag.now else flag.was)?.plan is some(plan) {
+  live span = if flag.now?.plan is some(plan) {
     ", {span_text(plan.start, plan.end)}"
+  } else if flag.lost.first() is some(loss) and times_of(loss) is some(times) {
+    ", {times}"
   } else {
     ""
   }
@@ -21,13 +25,9 @@ pub view FlagCard(flag: ShownFlag) {
     <div>
       <h3>{@title}</h3>
       <p class="muted">{flag.cause}</p>
-      if flag.now is some(now) {
-        <Differences was={flag.was} now={now}/>
-      } else {
-        if flag.was?.plan.is_key_duty != true {
-          <p class="news">"This viewing is no longer yours."</p>
-        }
-        <p class="news">"You're no longer needed for the key."</p>
+      if flag.now is some(now) { <Differences was={flag.was} now={now}/> }
+      for i, loss in flag.lost key i {
+        for line in loss_lines(loss, flag.date) { <p class="news">{line}</p> }
       }
     </div>
     <button
@@ -38,6 +38,29 @@ pub view FlagCard(flag: ShownFlag) {
       "Acknowledge"
     </button>
   </article>
+}
+
+// What has gone, and then whether the agent is needed. `titled` is the day in the flag's title.
+fn loss_lines(loss: Loss, titled: time.Date) -> List<Text> {
+  day = if loss.date == titled { "" } else { " on {date_text(loss.date)}" }
+  times = times_of(loss) else return [
+    "A {noun(loss.kind)} of yours{day} has gone, but its time wasn't saved.",
+    "You're no longer needed there that day.",
+  ]
+
+  ["Your {times} {noun(loss.kind)}{day} has gone.", "You're no longer needed for {times}{day}."]
+}
+
+fn times_of(loss: Loss) -> Text? {
+  start = try loss.start
+  if loss.end is some(end) { span_text(start, end) } else { time_text(start) }
+}
+
+table noun(kind: LostKind) -> Str {
+  :viewing           => "viewing"
+  :key_duty          => "key duty"
+  :viewing_then_duty => "viewing became a key duty, which"
+  :unknown           => "viewing or key duty"
 }
 
 view Differences(was: DatedPlan?, now: DatedPlan) {

@@ -1,0 +1,40 @@
+// What a flag says that its agent has lost. Their own screen and the managers' list both go by
+// this.
+import time
+import ../share/clock { Minute }
+import ./access
+import ./key_day { Purpose }
+import ./state { Flag, State }
+
+pub type LostKind = viewing | key_duty | viewing_then_duty | unknown
+
+// An older flag may have been saved without the kind and the end, or even the start.
+pub data Loss { date: time.Date, start: Minute?, end: Minute?, kind: LostKind }
+
+// What the agent last knew, and then what was taken from them, if that was at another time. There
+// are none while it's still theirs.
+pub fn losses_in(db: State, agent_id: Str, viewing_id: Str, flag: Flag) -> List<Loss> {
+  if access.find_viewing(db, viewing_id)?.slot().agent_id == agent_id { return [] }
+  taken = Loss { date: flag.date, start: flag.start, end: flag.end, kind: kind_of(flag.purpose) }
+  was = flag.was else return [taken]
+  slot = was.duty.slot
+  known = Loss { date: was.date, start: slot.start, end: slot.end, kind: kind_of(slot.purpose) }
+  if is_elsewhen(taken, known) { return [known, taken] }
+  was_cancelled = known.kind is :viewing and taken.kind is :key_duty
+  [if was_cancelled { Loss { ..known, kind: :viewing_then_duty } } else { known }]
+}
+
+fn kind_of(purpose: Purpose?) -> LostKind {
+  match purpose {
+    some(:viewing) => :viewing
+    some(:key_duty) => :key_duty
+    none => :unknown
+  }
+}
+
+// A time that wasn't saved isn't taken for a different one.
+fn is_elsewhen(taken: Loss, known: Loss) -> Bool {
+  taken.date != known.date
+    or (taken.start is not none and taken.start != known.start)
+    or (taken.end is not none and taken.end != known.end)
+}
