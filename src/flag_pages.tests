@@ -15,8 +15,8 @@ import ./viewings
 
 with scenarios, test_tabs
 
-// The title of an agent's only flag, and then its lines after the cause. One that's struck out is
-// in brackets.
+// The title of each of an agent's flags, and then its lines after the cause. One that's struck out
+// is in brackets.
 fn card(agent: TestClient) -> List<Text> {
   tab = agent.open_tab("/")
   var struck = tab.texts(css(".flag del"))
@@ -147,6 +147,67 @@ test "a viewing that's lost twice has the time that its agent knew, and the one 
       "Your 15:00–15:30 viewing on Tue 2 Mar has gone.",
       "You're no longer needed for 15:00–15:30 on Tue 2 Mar.",
     ]
+  })
+}
+
+const still_needed: List<Text> = [
+  "3 Mill Lane, Tue 2 Mar, 10:30–11:00",
+  "Your 10:30–11:00 key duty has gone.",
+  "You're still needed there for 10:30–11:00.",
+]
+
+test "an agent who fills their own key duty is still needed, until that viewing goes too" {
+  play(() => {
+    staff = Team()
+    call_off(staff.bo, chain(staff)[1])
+    is_moved = each(false, true)
+    id = team.reserve(staff.bo, staff.mill, if is_moved { "15:00" } else { "10:30" })
+    if is_moved {
+      staff.bo.send(Server.amending.move(id, appointment("10:30")))
+    }
+
+    expect card(staff.bo) == still_needed
+    expect not staff.manager.open_tab("/").is_visible("Needs attention")
+
+    give(staff, id, "Cy")
+    expect card(staff.bo).count(it => it == "You're no longer needed for 10:30–11:00.") == 2
+    expect needing_attention(staff)
+      == List.filled(2, Text("ring: Bo, 3 Mill Lane, Tue 2 Mar 10:30"))
+  })
+}
+
+test "an agent who is given the viewing that took their key duty's place is needed again" {
+  play(() => {
+    staff = Team()
+    call_off(staff.bo, chain(staff)[1])
+    id = team.reserve(invited("Di").0, staff.mill, "10:30")
+    expect card(staff.bo) == still_needed[..2] + [Text("You're no longer needed for 10:30–11:00.")]
+    expect needing_attention(staff) == ["ring: Bo, 3 Mill Lane, Tue 2 Mar 10:30"]
+
+    give(staff, id, "Bo")
+    expect card(staff.bo)[..3] == still_needed
+    expect not staff.bo.open_tab("/").screen().contains("no longer needed")
+    expect needing_attention(staff) == ["ring: Di, 3 Mill Lane, Tue 2 Mar 10:30"]
+  })
+}
+
+test "an agent is still needed if the times overlap, and not if they only touch" {
+  play(() => {
+    staff = Team()
+    id = team.reserve(staff.ann, staff.mill, "10:00")
+    give(staff, id, "Bo")
+    give(staff, id, "Cy")
+    call_off(staff.cy, id)
+    again = team.reserve(staff.ann, staff.mill, "10:15")
+    gone: Text = "Your 10:00–10:30 viewing has gone."
+    (anns, bos): (Text, Text) =
+      ("ring: Ann, 3 Mill Lane, Tue 2 Mar 10:00", "ring: Bo, 3 Mill Lane, Tue 2 Mar 10:00")
+    expect card(staff.ann)[1..] == [gone, "You're still needed there for 10:15–10:45."]
+    expect needing_attention(staff) == [copy bos]
+
+    staff.ann.send(Server.amending.move(again, appointment(each("10:30", "09:30"))))
+    expect card(staff.ann)[1..] == [gone, "You're no longer needed for 10:00–10:30."]
+    expect needing_attention(staff) == [anns, bos]
   })
 }
 
