@@ -5,7 +5,7 @@ import server/members { Members }
 import ../share/clock { Minute }
 import ./access { Placed }
 import ./account { name_of, phone_of }
-import ./losses { losses_in }
+import ./losses { can_stay_away, losses_in }
 import ./office { OfficeTime }
 import ./state { State, database }
 import ./viewings { can_be_given_away, stage_of }
@@ -66,8 +66,12 @@ fn concern_about(accounts: Members, placed: Placed, clock: OfficeTime) -> Concer
 // An agent would come at the time that they last knew. If there's none, or its day has gone, they
 // may still have seen the one that was taken from them.
 fn not_yet_told(db: State, agent_id: Str, today: time.Date) -> List<Entry> {
+  claim if succeeds { every entry in result { is_safe_to_pass_on(db, entry) } }
+
   var entries = List<Entry>()
   for row in db.flags.all().under(agent_id) {
+    invariant every entry in entries { is_safe_to_pass_on(db, entry) }
+
     (viewing_id, flag) = (row.key().1, row.value())
     lost =
       losses_in(db, agent_id, viewing_id, flag).first_where(it => today <= it.date) else continue
@@ -83,4 +87,13 @@ fn not_yet_told(db: State, agent_id: Str, today: time.Date) -> List<Entry> {
   }
 
   entries
+}
+
+// The entry is about something that its agent has lost, and they aren't needed there at that time.
+spec fn is_safe_to_pass_on(db: State, entry: Entry) -> Bool {
+  db.flags.row((entry.agent_id, entry.viewing_id)) is some(flag)
+    and (any loss in losses_in(db, entry.agent_id, entry.viewing_id, flag) {
+      (loss.date, loss.start) == (entry.date, entry.start)
+        and can_stay_away(db, entry.agent_id, flag.home_id, loss)
+    })
 }

@@ -3,6 +3,7 @@
 import time
 import ../share/clock { Minute }
 import ./access
+import ./diary_rules { slots_of }
 import ./key_day { Purpose }
 import ./state { Flag, State }
 
@@ -37,4 +38,16 @@ fn is_elsewhen(taken: Loss, known: Loss) -> Bool {
   taken.date != known.date
     or (taken.start is not none and taken.start != known.start)
     or (taken.end is not none and taken.end != known.end)
+}
+
+// The agent has no viewing or key duty at that home in any minute of what they lost. With no end
+// saved, that's its first minute, and with no start, the whole day.
+pub spec fn can_stay_away(db: State, agent_id: Str, home_id: Str, loss: Loss) -> Bool {
+  every slot in slots_of(db.key_days.row((loss.date, home_id))) {
+    slot.agent_id != agent_id
+      or (loss.start is some(start)
+        and (every minute in slot.start..slot.end {
+          minute < start or (loss.end else start + 1) <= minute
+        }))
+  }
 }

@@ -4,8 +4,9 @@ import test_tabs { css }
 import time
 import server/scenarios { TestClient }
 import ../share/booking { Appointment }
-import ../share/clock { date_text, span_text }
+import ../share/clock { date_text, span_text, time_text }
 import ./amending { assignment }
+import ./attention { needing_attention }
 import ./busy_day { agent, everything_told, names }
 import ./cancelling { call_off, chain }
 import ./flags { acknowledge_all }
@@ -92,14 +93,26 @@ fn all_lost(unread: Unread) -> List<Held> {
   if known == last { [known] } else { [Held { ..known, kind: "viewing became a key duty, which" }] }
 }
 
-fn expected_card(losses: [Held]) -> Text {
+// The times of those of an agent's own that share a minute with what they've lost, at its home.
+fn in_place_of(lost: Held, own: [Viewing]) -> List<Text> {
+  own
+    .filter(it => it.address == lost.address and it.date == lost.date)
+    .map(it => it.instructions)
+    .filter(plan => any minute in plan.start..plan.end { lost.start <= minute < lost.end })
+    .map(plan => span_text(plan.start, plan.end))
+}
+
+fn expected_card(losses: [Held], own: [Viewing]) -> Text {
   first = losses[0]
   var card = "{first.address}, {date_text(first.date)}, {span_text(first.start, first.end)}"
   for lost in losses {
     day = if lost.date == first.date { "" } else { " on {date_text(lost.date)}" }
     span = span_text(lost.start, lost.end)
     card.add(" | Your {span} {lost.kind}{day} has gone.")
-    card.add(" | You're no longer needed for {span}{day}.")
+    card.add(match in_place_of(lost, own) {
+      [] => " | You're no longer needed for {span}{day}."
+      spans => " | You're still needed there for {spans.join(" and ")}{day}."
+    })
   }
 
   card
@@ -121,31 +134,45 @@ fn lost_cards(client: TestClient) -> List<Text> {
   cards.filter(card => ["gone", "needed", "no longer yours"].any(word => card.contains(word)))
 }
 
-test "whatever agents lose, read or unread, their flags say what it was and when" {
+test "whatever agents lose, read or unread, their flags say what it was, and if they're needed" {
   set_time_limit(3m)
   var dice = random.new(each(1..=6))
   play(() => {
     staff = Team()
     call_off(staff.bo, chain(staff)[1])
-    var unreads = List.filled(3, Unreads()), seen = Set<Text>()
+    var unreads = List.filled(3, Unreads()), seen = Set<Text>(), still_needed = 0
     for step in 1..=120 {
       before = everything_told(staff)
       act(staff, before, edit dice) catch refusal { expect refusal.kind is :invalid }
       after = everything_told(staff)
+      var to_ring = List<Text>()
       for number, name in names {
         unreads[number] = caught_up(unreads[number], staff, number, before, after)
-        if step % 10 != 0 { continue }
-        lost = unreads[number].keys().filter(id => held(after, name, id) is none)
-        cards = lost.map(id => expected_card(all_lost(unreads[number][id])))
-        expect lost_cards(agent(staff, number)).sorted() == cards.sorted()
-        for id in lost {
-          unread = unreads[number][id]
+        own = after.filter(it => it.agent == name)
+        var cards = List<Text>()
+        for id, unread in unreads[number] {
+          if own.any(it => it.id == id) { continue }
           seen.add("{if unread.known is none { "unread" } else { "known" }} {unread.last.kind}")
+          cards.push(expected_card(all_lost(unread), own))
+          if all_lost(unread).first_where(it => in_place_of(it, own).is_empty()) is some(lost) {
+            to_ring.push(
+              "ring: {name}, {lost.address}, {date_text(lost.date)} {time_text(lost.start)}"
+            )
+          } else {
+            still_needed += 1
+          }
+        }
+
+        if step % 10 == 0 {
+          expect lost_cards(agent(staff, number)).sorted() == cards.sorted()
         }
       }
+
+      expect needing_attention(staff).sorted() == to_ring.sorted()
     }
 
-    expect seen.size >= 3  // Otherwise the days were too quiet to show anything.
+    // Otherwise the days were too quiet to show anything.
+    expect seen.size >= 3 and still_needed > 10
   })
 }
 
