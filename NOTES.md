@@ -36,6 +36,7 @@ Each has the answer that the app gives today.
 - No reservation or move arranges a doorstep handover with a disabled account.
 - No agent is needed for two homes at once, counting travel and any wait at the door. From a round's leaving to its return, its agent is needed for nothing else.
 - If where I get the key, whom I give it to, or when, changes, it's flagged until I acknowledge it. Nobody can acknowledge it for me, and my flag is only rewritten by another change to that handover.
+- Nobody is told that I'm not needed at a home for a time when I have a viewing or key duty there.
 
 ### Finding a viewing
 - Searching changes nothing, and acknowledges no flag.
@@ -46,7 +47,7 @@ Each has the answer that the app gives today.
 - If a cancellation would strand the key, the visit is cancelled and its agent keeps a *key duty*: they still take the key and pass it on, at the same times. The duty lapses by itself once nobody needs it.
 - An agent whose key duty is under way, isn't over, and began at the office can say "The key is at the office", and is asked to confirm it. The duty goes, with their flag on it, and they and the home are free at once. Whoever was to get the key from them collects it from the office, and is flagged. If they were only to mind it, their duty lapses too, even if it was under way, and the next viewing's agent collects it. If that collection's time has come, it's refused and the duty stands.
 - A disabled account's viewings and key duties stand until they're given away, which can't be done once they're under way. Until they're over they're marked in the diary, and a colleague's handover with that account is marked until its time comes. A mark isn't a flag, and enabling the account ends it.
-- A manager's first screen has "Needs attention", from today on, soonest first, and hidden when it's empty. It lists a disabled account's viewings and key duties that aren't over, saying of each whether it's too late to give it to anyone who can sign in, and each unacknowledged flag that tells an agent who isn't disabled that they're no longer needed. Such a flag is listed with the agent's phone number, under the day and time that they last knew, until that day ends. If they knew none, or that day has gone, it's under the ones that were taken from them.
+- A manager's first screen has "Needs attention", from today on, soonest first, and hidden when it's empty. It lists a disabled account's viewings and key duties that aren't over, saying of each whether it's too late to give it to anyone who can sign in, and each unacknowledged flag that tells an agent who isn't disabled that they're no longer needed. Such a flag is listed with the agent's phone number, under the day and time that they last knew, until that day ends. If they knew none, or that day has gone, or they're still needed at that time, it's under the ones that were taken from them.
 - If there's time for the key to go through the office, it does, even if the doorstep would do too.
 - A doorstep handover is at the start of the later viewing, so the earlier agent waits. An agent with both viewings keeps the key.
 - Except on a round, agents travel between homes by way of the office, since those are the only travel times that the app knows.
@@ -61,6 +62,7 @@ Each has the answer that the app gives today.
 - Cancelling a viewing erases its buyer's details. They can stay in the server's files for up to two days, and in any backup.
 - A change to one of my viewings is flagged even if I caused it, by reserving or cancelling another. It shows how my instructions differ from what I last knew, including the day. A flag stays even if the change is undone, and acknowledging it is refused if there's been a newer change.
 - A flag about something lost gives its day and times, and says whether it was a viewing or a key duty, even if its agent never acknowledged getting it. If what they last knew isn't what was taken from them, it gives both: two times, or a viewing that became a key duty. An older flag may have only the start, or only the day, and then says "viewing or key duty".
+- While that agent has another viewing or key duty at the same home that overlaps what they lost, the flag says that they're still needed there, and when, and "Needs attention" leaves it out. That goes by the start and end, without travel, and times that only touch don't overlap. An older flag with no end goes by its first 20 minutes, the shortest that it can have been, and one with no start by its whole day.
 - Everyone can see that a viewing's present agent hasn't yet acknowledged a change to it. Moving a viewing to a different time, or cancelling it, clears my own flag on it, unless I'm left with a key duty.
 - A change to a home's hours, travel time or wait is refused if a viewing that's still to come wouldn't fit. A day on which the key has already left, or would have had to, keeps its old travel time and wait, and needn't suit the new ones. The home's screen then says so. An edit that changes neither of those redraws nothing.
 - While a home's travel time differs from a day's, each viewing or key duty there that hasn't started has a warning with both figures, in its agent's My viewings, and on its own screen for anyone who opens it. That isn't a flag.

@@ -66,15 +66,18 @@ fn concern_about(accounts: Members, placed: Placed, clock: OfficeTime) -> Concer
 // An agent would come at the time that they last knew. If there's none, or its day has gone, they
 // may still have seen the one that was taken from them.
 fn not_yet_told(db: State, agent_id: Str, today: time.Date) -> List<Entry> {
-  claim if succeeds { every entry in result { is_safe_to_pass_on(db, entry) } }
+  claim if succeeds {
+    every entry in result { is_safe_to_pass_on(db, entry) }
+  }
 
   var entries = List<Entry>()
   for row in db.flags.all().under(agent_id) {
     invariant every entry in entries { is_safe_to_pass_on(db, entry) }
 
     (viewing_id, flag) = (row.key().1, row.value())
-    lost =
-      losses_in(db, agent_id, viewing_id, flag).first_where(it => today <= it.date) else continue
+    lost = losses_in(db, agent_id, viewing_id, flag)
+        .first_where(it => today <= it.date and it.still_needed.is_empty())
+      else continue
     entries.push(Entry {
       concern: :not_told(phone_of(db, agent_id)),
       viewing_id,

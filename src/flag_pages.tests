@@ -7,9 +7,13 @@ import ./account { rename }
 import ./amending { give }
 import ./attention { needing_attention }
 import ./cancelling { call_off, chain }
+import ./finding { thursday }
 import ./flags { acknowledge_all }
+import ./key_day { at }
 import ./main { play }
 import ./people { invited }
+import ./reserving
+import ./round_planner { plan_of }
 import ./team { Team, appointment, monday, tuesday }
 import ./viewings
 
@@ -188,6 +192,23 @@ test "an agent who is given the viewing that took their key duty's place is need
     expect card(staff.bo)[..3] == still_needed
     expect not staff.bo.open_tab("/").screen().contains("no longer needed")
     expect needing_attention(staff) == ["ring: Di, 3 Mill Lane, Tue 2 Mar 10:30"]
+  })
+}
+
+test "a viewing on a round counts as still being needed, but one at its other home doesn't" {
+  play(() => {
+    staff = Team()
+    id = team.reserve(staff.ann, staff.mill, "10:00", thursday)
+    give(staff, id, "Bo")
+    call_off(staff.bo, id)
+    (home_ids, needed) = each(
+      ([copy staff.mill, copy staff.quay], "You're still needed there for 10:00–10:30."),
+      ([copy staff.quay, copy staff.mill], "You're no longer needed for 10:00–10:30."),
+    )
+    _ = staff.ann.send(
+      Server.reserving.reserve_round(plan_of(home_ids, [10]), thursday, at("10:00"), team.buyer)
+    )
+    expect card(staff.ann)[2] == needed
   })
 }
 

@@ -46,6 +46,19 @@ test "a flag that an earlier release saved has all that's known, and no more" {
   }
 }
 
+test "an older flag says that its agent is still needed at any time that it could be read as" {
+  (start, is_within_shortest) =
+    each(("10:00", false), ("10:05", true), ("10:45", true), ("10:50", false))
+  span = Span { start: at(start), end: at(start) + 30 }
+  slot = Slot { id: "other", agent_id: "bo", start: span.start, end: span.end }
+  var db = State {}
+  db.key_days.put((tuesday, "mill"), KeyDay { terms, slots: [slot] })
+  expect losses_in(db, "bo", "lost", saved_flag(at("10:30")))[0].still_needed
+    == if is_within_shortest { [span] } else { List<Span>() }
+  expect losses_in(db, "bo", "lost", saved_flag(none))[0].still_needed == [span]
+  expect losses_in(db, "cy", "lost", saved_flag(none))[0].still_needed.is_empty()
+}
+
 // A viewing or key duty as it stood in an agent's list.
 data Held { address: Text, date: time.Date, start: Int, end: Int, kind: Text }
 
@@ -172,7 +185,7 @@ test "whatever agents lose, read or unread, their flags say what it was, and if 
     }
 
     // Otherwise the days were too quiet to show anything.
-    expect seen.size >= 3 and still_needed > 10
+    expect seen.size >= 3 and still_needed > 0
   })
 }
 

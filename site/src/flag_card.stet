@@ -7,6 +7,7 @@ import ../../share/instructions { Step }
 import ../../src/flags { DatedPlan, ShownFlag }
 import ../../src/losses { Loss, LostKind }
 import ./key_steps { PhoneLink, collect_text, give_text, visit_text }
+import ./wording { in_a_list }
 
 pub view FlagCard(flag: ShownFlag) {
   live decision = calls.deciding_on(flag.mark)
@@ -43,12 +44,18 @@ pub view FlagCard(flag: ShownFlag) {
 // What has gone, and then whether the agent is needed. `titled` is the day in the flag's title.
 fn loss_lines(loss: Loss, titled: time.Date) -> List<Text> {
   day = if loss.date == titled { "" } else { " on {date_text(loss.date)}" }
-  times = times_of(loss) else return [
-    "A {noun(loss.kind)} of yours{day} has gone, but its time wasn't saved.",
-    "You're no longer needed there that day.",
-  ]
+  (gone, when) = if times_of(loss) is some(times) {
+    ("Your {times} {noun(loss.kind)}{day} has gone.", "for {times}{day}")
+  } else {
+    (
+      "A {noun(loss.kind)} of yours{day} has gone, but its time wasn't saved.",
+      Text("there that day"),
+    )
+  }
 
-  ["Your {times} {noun(loss.kind)}{day} has gone.", "You're no longer needed for {times}{day}."]
+  if loss.still_needed.is_empty() { return [gone, "You're no longer needed {when}."] }
+  spans = loss.still_needed.map(span => span_text(span.start, span.end))
+  [gone, "You're still needed there for {in_a_list(spans)}{day}."]
 }
 
 fn times_of(loss: Loss) -> Text? {

@@ -1,4 +1,6 @@
 // No scene can make a flag as an earlier release saved it, so these are its words alone.
+import ../../share/listing { Span }
+
 const tuesday = time.Date { year: 2027, month: 3, day: 2 }
 const unknown = Loss { date: tuesday, start: none, end: none, kind: :unknown }
 
@@ -9,4 +11,10 @@ test "an older flag doesn't guess what was lost, or until when" {
     "A viewing or key duty of yours has gone, but its time wasn't saved.",
     "You're no longer needed there that day.",
   ]
+}
+
+test "an older flag with no time gives all its agent's times there that day" {
+  still_needed: List<Span> = [Span { start: 600, end: 630 }, Span { start: 900, end: 930 }]
+  expect loss_lines(Loss { ..unknown, still_needed }, tuesday)[1]
+    == "You're still needed there for 10:00–10:30 and 15:00–15:30."
 }
