@@ -1,12 +1,19 @@
 // A table that shows fewer than all its rows says how many there are, and can reach them all.
+import calls { Seen }
 import test_tabs { BrowserTab, css }
 import time
 import server/scenarios { becomes_true, wait }
 import ../share/clock { time_text }
+import ./amending { give }
+import ./cancelling { call_off }
+import ./flags
+import ./homes { listing_at }
 import ./leavers { set_disabled }
 import ./main { play }
+import ./people
 import ./round_amending { wednesday }
 import ./team { Team, tuesday }
+import ./viewings
 
 with scenarios, test_tabs
 
@@ -59,5 +66,74 @@ test "what needs attention is all within reach when the list shrinks" {
     expect becomes_true(5s, () => rows(tab).all(it => it.contains("Ann")))
     wait(1s)  // A click is dropped just after its target has moved.
     expect_all_reached(tab, 14)
+  })
+}
+
+table Listed | path: Str {
+  movements  | "/diary?day=2027-03-02"
+  attention  | "/"
+  homes      | "/homes"
+  team       | "/people"
+}
+
+// Brings a table up to 28 rows.
+fn grow(staff: Team, listed: Listed) {
+  match listed {
+    :movements => fill(staff, tuesday, 28)
+    :attention => {
+      fill(staff, tuesday, 28)
+      for agent in [copy staff.ann, copy staff.bo] {
+        for viewing in agent.send(Server.viewings.mine()) {
+          give(staff, viewing.id, if viewing.agent == "Ann" { "Cy" } else { "admin" })
+        }
+      }
+    }
+    :homes => for i in 0..26 {
+      _ = staff.manager.send(Server.homes.add(listing_at("{i} Bay Road")))
+    }
+    :team => for i in 0..24 {
+      staff.manager.send(Server.people.invite("Sam", "sam{i}@example.com", :agent))
+    }
+  }
+}
+
+fn remove_a_row(staff: Team, listed: Listed) {
+  (manager, agents) = (staff.manager, [copy staff.ann, copy staff.bo])
+  match listed {
+    :movements => {
+      agent = agents.first_where(it => not it.send(Server.viewings.mine()).is_empty()) else never
+      call_off(agent, agent.send(Server.viewings.mine())[0].id)
+    }
+    :attention => {
+      agent = agents.first_where(it => not it.send(Server.flags.mine()).is_empty()) else never
+      agent.send(Server.flags.acknowledge(Seen.of(agent.send(Server.flags.mine())[0].mark)))
+    }
+    :homes => {
+      home = manager.send(Server.homes.list()).first_where(it => it.is_on_market) else never
+      manager.send(Server.homes.set_on_market(home.id, false))
+    }
+    :team => {
+      person = manager.send(Server.people.list()).first_where(it => it.is_invited) else never
+      manager.send(Server.people.withdraw(person.id))
+    }
+  }
+}
+
+test "no table hides rows, whatever its page size and page, and however far it shrinks" {
+  set_time_limit(3m)
+  play(() => {
+    (staff, listed) = (Team(), each(Listed.movements, :attention, :homes, :team))
+    grow(staff, listed)
+    tab = staff.manager.open_tab(listed.path)
+    tab.type("Rows per page", each("10", "25"))
+    var count = 28
+    for left in [28, 26, 25, 20, 11, 10, 4] {
+      for _ in left..count { remove_a_row(staff, listed) }
+      count = left
+      wait(5s)
+
+      // This leaves the table on its last page, which is the first to go.
+      expect_all_reached(tab, count)
+    }
   })
 }
