@@ -42,6 +42,9 @@ Each has the answer that the app gives today.
 - Searching changes nothing, and acknowledges no flag.
 - No viewing is listed twice, and none that had been cancelled when I searched.
 
+### Tables
+- A table that shows fewer than all its rows says how many there are, and has the buttons to reach them. "Find a viewing" gives the number, but lists only its first 50.
+
 ## Other rules
 - The manager says, for each home, how long an agent may be kept waiting at its door: up to 15 minutes, which is also the default.
 - If a cancellation would strand the key, the visit is cancelled and its agent keeps a *key duty*: they still take the key and pass it on, at the same times. The duty lapses by itself once nobody needs it.

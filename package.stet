@@ -13,6 +13,8 @@ limits src/main.stet
 // The sites that the page may load from or send to. It checks each address against this as it runs (stet doc NEEDS, Pages).
 limits site
   may connect to self
+  // A table that was drawn anywhere else could lack its count and its page buttons.
+  only site/src/tables may use extra/data_table.Table, extra/data_table.DataTable, extra/data_table.GroupedTable
 
 ui site/
 shared share/  // Both the server and the page may import these files, so anyone can read them.

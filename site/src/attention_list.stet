@@ -4,6 +4,7 @@ import extra/data_table
 import ../../share/clock { date_text, time_text }
 import ../../src/attention { Concern, Entry }
 import ./key_steps { PhoneLink }
+import ./tables { PagedTable }
 
 data EntryRow { agent: Text, home: Text, when: Text, entry: Entry }
 
@@ -35,7 +36,7 @@ pub view NeedsAttention() {
 
   <div class="stack group attention">
     <h2>"Needs attention"</h2>
-    <data_table.Table table={@table} label="Needs attention">
+    <PagedTable table={@table} label="Needs attention">
       view cell(row, field) {
         if field == "entry" {
           <Remedy entry={row.entry}/>
@@ -43,8 +44,7 @@ pub view NeedsAttention() {
           "{@table.cell_text(row, field)}"
         }
       }
-    </data_table.Table>
-    if @rows.size > 25 { <data_table.Footer table={@table}/> }
+    </PagedTable>
   </div>
 }
 

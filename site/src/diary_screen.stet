@@ -8,6 +8,7 @@ import ../../src/diary { Lane, Visit }
 import ./day_picker { DayPicker }
 import ./find_box { FindBox }
 import ./shell { Shell }
+import ./tables { PagedTable }
 import ./timeline { Timeline, TimelineLegend }
 import ./wording { day_heading }
 
@@ -116,7 +117,7 @@ view Movements(lanes: [Lane]) {
   live table = data_table.table(@rows, row => row.id, @columns, default_sort: "time")
 
   <h2>"Where the keys go"</h2>
-  <data_table.Table
+  <PagedTable
     table={@table}
     label="Where the keys go"
     empty="No viewings are reserved for this day. Choose a home above to reserve one."
@@ -130,6 +131,5 @@ view Movements(lanes: [Lane]) {
         "{@table.cell_text(row, field)}"
       }
     }
-  </data_table.Table>
-  if @rows.size > 25 { <data_table.Footer table={@table}/> }
+  </PagedTable>
 }

@@ -6,6 +6,7 @@ import ../../share/clock { date_text, span_text }
 import ../../share/search_text { SearchText, longest_search, most_listed }
 import ../../src/account
 import ../../src/finding { Findings, Found }
+import ./tables { PagedTable }
 
 // What's typed may be a buyer's details, so it's kept out of the address and off the device.
 pub view FindBox(today: time.Date) {
@@ -80,7 +81,7 @@ view Results(typed: SearchText, today: time.Date) {
   </div>
   if @findings?.total == 0 { return }
 
-  <data_table.Table table={@table} label="Viewings found">
+  <PagedTable table={@table} label="Viewings found" has_fixed_size={true}>
     view cell(row, field) {
       match field {
         "date" => <a class="row-link" href="/viewings/{row.found.id}">{row.date}</a>
@@ -92,7 +93,7 @@ view Results(typed: SearchText, today: time.Date) {
         else => "{@table.cell_text(row, field)}"
       }
     }
-  </data_table.Table>
+  </PagedTable>
 }
 
 fn summary(findings: Findings) -> Text {

@@ -5,6 +5,7 @@ import extra/data_table
 import ../../src/account
 import ../../src/homes { ListedHome }
 import ./shell { Shell }
+import ./tables { PagedTable }
 import ./wording { dotted, pounds, week_lines }
 
 data HomeRow {
@@ -73,10 +74,9 @@ view HomesScreen(edit shows_all: Bool = false) at "/homes" in Shell {
       </label>
     }
   </div>
-  <data_table.Table table={@table} label="Homes" empty="No homes are on the market.">
+  <PagedTable table={@table} label="Homes" empty="No homes are on the market.">
     view cell(row, field) { <HomeCell row={row} field={field}/> }
-  </data_table.Table>
-  if @table.page_count > 1 or @rows.size > 25 { <data_table.Footer table={@table}/> }
+  </PagedTable>
 }
 
 view HomeCell(row: HomeRow, field: Str) {

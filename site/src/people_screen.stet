@@ -14,6 +14,7 @@ import ../../src/people { Person }
 import ../../src/roles { Role }
 import ./layout { Field }
 import ./shell { ManagersOnly }
+import ./tables { PagedTable }
 
 data PersonRow { name: Text, email: Text, role: Text, to_come: Int, person: Person }
 
@@ -46,10 +47,9 @@ view PeopleScreen() at "/people" in ManagersOnly {
       "When someone leaves, disable their account, and give their viewings to colleagues from the diary."
     </p>
   </hgroup>
-  <data_table.Table table={@table} label="Team">
+  <PagedTable table={@table} label="Team">
     view cell(row, field) { <PersonCell person={row.person} field={field}/> }
-  </data_table.Table>
-  if @rows.size > 25 { <data_table.Footer table={@table}/> }
+  </PagedTable>
   <div class="columns">
     <InviteForm/>
     <TimeZoneForm saved={@clock.time_zone} zones={@zones}/>
