@@ -61,6 +61,38 @@ test "the box asks for more, or for less, or says that none was found" {
   })
 }
 
+test "what reads the same is found, whatever is invisible in it and whichever apostrophe it has" {
+  play(() => {
+    staff = Week().staff
+    for (name, start) in [("Ms O’Brien", "12:00"), ("Mrs O'Neill", "14:00")] {
+      buyer = Buyer { name, contact: "", notes: "" }
+      _ = staff.ann.send(Server.reserving.reserve(staff.mill, appointment(start), buyer))
+    }
+
+    obriens = "Tue 2 Mar | 12:00–12:30 | 3 Mill Lane | Ann | Ms O’Brien"
+    oneills = "Tue 2 Mar | 14:00–14:30 | 3 Mill Lane | Ann | Mrs O'Neill"
+    (anns, bos) = (staff.ann.open_tab("/diary"), staff.bo.open_tab("/diary"))
+    for (typed, row) in [
+      ("07700 900123\u{200e}", shahs),
+      ("\u{202d}07700 900123\u{202c}", shahs),
+      ("07700\u{200b}900123", shahs),
+      ("o'brien", obriens),
+      ("o‘brien", obriens),
+      ("o’neill", oneills),
+    ] {
+      expect search_for(anns, typed) == ["1 viewing found.", row]
+      expect search_for(bos, typed) == ["No viewing was found."]
+    }
+
+    for tab in [anns, bos] {
+      expect search_for(tab, "obrien") == ["No viewing was found."]
+      for typed in ["\u{feff}\u{feff}", "e\u{200e}"] {
+        expect search_for(tab, typed) == ["Type at least two characters."]
+      }
+    }
+  })
+}
+
 test "an agent is told that a colleague's buyer is private, and isn't searched" {
   play(() => {
     tab = Week().staff.bo.open_tab("/diary")

@@ -2,7 +2,7 @@
 import test_tabs { css }
 import server/scenarios { wait }
 import ./account { signed_in }
-import ./homes { hours }
+import ./homes { hours, listing_at }
 import ./main { play }
 import ./team { Team, monday }
 
@@ -71,6 +71,21 @@ test "an agent finds homes on the market, and is offered none of the manager's b
     expect office.is_visible("Edit") and not tab.is_visible("Edit")
     tab.visit("/homes/{mill}/edit")
     expect tab.is_visible("This page is for the office manager.")
+  })
+}
+
+test "a home is found in the list, or for a round, whatever is invisible in its address" {
+  play(() => {
+    manager = Team().manager
+    _ = manager.send(Server.homes.add(listing_at("1 O’Ne\u{200b}ill Close")))
+    (typed, address) = each(("o'neill", "1 O’Ne"), ("\u{feff}qu\u{2060}ay", "7 Quay Street"))
+    tab = manager.open_tab("/homes")
+    tab.type("Search homes", typed)
+    wait(1s)
+    expect tab.texts(css(".row-link")) is [found] and found.starts_with(address)
+    tab.visit("/new-round")
+    tab.type("Add a home", typed)
+    expect tab.texts(css("[role=option]")) is [offered] and offered.starts_with(address)
   })
 }
 
