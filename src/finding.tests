@@ -112,6 +112,53 @@ test "case doesn't count in any alphabet, but accents do, however they were type
   })
 }
 
+// What can be seen of a text. Each may be written in any of its forms.
+table Glyph  | forms: [Str; 3] {
+  letter     | ["e", "E", "e"]
+  accented   | ["é", "É", "e\u{301}"]
+  digit      | ["7", "7", "7"]
+  apostrophe | ["'", "’", "‘"]
+  stop       | [".", ".", "."]
+}
+
+table Blank   | text: Str {
+  nothing     | ""
+  space       | " "
+  soft_hyphen | "\u{ad}"
+  zero_width  | "\u{200b}"
+  direction   | "\u{200e}"
+  override    | "\u{202d}\u{202c}"
+  byte_order  | "\u{feff}"
+}
+
+type Form = Int where 0 <= it < 3
+
+fn written(glyphs: [Glyph], styles: [(Form, Blank); 4]) -> Text {
+  List.filled_by(glyphs.size, i => "{glyphs[i].forms[styles[i].0]}{styles[i].1.text}").join("")
+}
+
+test "a search matches just what reads the same, however either text is written" (
+  saved: [Glyph; 4],
+  other: [Glyph; 2],
+  saved_styles: [(Form, Blank); 4],
+  typed_styles: [(Form, Blank); 4],
+) {
+  for typed in [[saved[1], saved[2]], other] {
+    is_within = any i in 0..3 { saved[i] == typed[0] and saved[i + 1] == typed[1] }
+    expect is_in(comparable(written(typed, typed_styles)), written(saved, saved_styles))
+      == is_within
+  }
+}
+
+test "no invisible character counts in a match, or toward the two that a search needs" {
+  for code in 0..0xe1000 {
+    unseen = Char.of(code) else continue
+    if not unicode.is_default_ignorable(unseen) { continue }
+    expect is_in(comparable("s{unseen}ha"), "Sh{unseen}ah")
+    expect SearchText.of("e{unseen}") is none and SearchText.of("{unseen}ee") is not none
+  }
+}
+
 test "an agent finds a colleague's viewing, but not by its buyer or with their name" {
   play(() => {
     Week { staff, shah } = Week()

@@ -21,9 +21,21 @@ const buyers: List<Buyer> = [
   Buyer { name: "Mr Shah", contact: "07700 900123", notes: "cash buyer" },
   Buyer { name: "Hannah Mills", contact: "hm@example.com", notes: "rang Mr Shah" },
   Buyer { name: "Ms Boyd", contact: "07700900456", notes: "" },
+  Buyer { name: "Mr O’Shah", contact: "\u{202d}07700\u{200b}900789\u{202c}", notes: "" },
 ]
 
-const searches: [Str] = ["le wes", "ANN", "mill", "bo", "shah", "0 0900", "cash", "7q"]
+const searches: [Str] = [
+  "le wes",
+  "ANN",
+  "mill",
+  "bo",
+  "shah",
+  "0 0900",
+  "cash",
+  "7q",
+  "o's\u{200e}h",
+  "osh",
+]
 
 test "a search agrees with a plain model, as viewings come, go and pass" {
   set_time_limit(3m)
@@ -57,7 +69,7 @@ test "a search agrees with a plain model, as viewings come, go and pass" {
 }
 
 fn act(staff: Team, edit ids: List<Text>, edit dice: random.Rng) {
-  (client, buyer) = (agent(staff, dice.below(3)), buyers[dice.below(3)])
+  (client, buyer) = (agent(staff, dice.below(3)), buyers[dice.below(buyers.size)])
   date = client.send(Server.office.clock()).now.date.plus_days(dice.below(3)) else never
   wanted = Appointment { date, start: 10 * 60 + dice.below(15) * 30, length: 30 }
   home_ids = [copy staff.mill, copy staff.quay]
@@ -115,7 +127,14 @@ fn plain_search(viewings: [Viewing], typed: Str, today: time.Date) -> List<Found
   })
 }
 
-fn squeezed(text: Str) -> Text { text.replace(" ", "").lower_ascii() }
+fn squeezed(text: Str) -> Text {
+  var rest = text.lower_ascii().replace("’", "'").replace("‘", "'")
+  for blank in [" ", "\u{200b}", "\u{200e}", "\u{202c}", "\u{202d}"] {
+    rest = rest.replace(blank, "")
+  }
+
+  rest
+}
 
 test "a viewing that's being moved is listed once, and one that's been cancelled isn't" {
   simulate(only: [], () => play(() => {
