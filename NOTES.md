@@ -1,9 +1,7 @@
 # Notes
 
 ## Open questions
-Each has the answer that the app gives today.
-
-1. **Should "Find a viewing" let an agent find a colleague's buyer?** It doesn't, since only a viewing's agent and managers may see its buyer, and a match would give the buyer away. An agent finds a colleague's viewing by its home or its agent, with no buyer's name, and the box says that only their own buyers are searched. So if Mr Shah rings and Bo answers, Bo has to ask which home or agent it's with, or ask a manager. The alternative is to let the whole office see buyers' names and search their contact details.
+None.
 
 ## Rules that always hold
 ### Who may do what
@@ -73,6 +71,7 @@ Each has the answer that the app gives today.
 - Two listings are of one home if their address and area, read together, differ only in case, spaces, commas, full stops, invisible characters or apostrophes (' ’ ‘). But spaces, commas or full stops between two digits keep those numbers apart, so "Flat 1, 23" isn't "Flat 12, 3" or "Flat 123". The *invisible characters* are those that Unicode calls default ignorable, such as U+200B and U+200E.
 - Such a pair that's already saved stays, and either can be edited, though not to the other's very words.
 - All times are on the office's clock, which is London's until a manager changes it. A change that moves the clock is refused if there are viewings today, by the old clock or the new. Prices are in pounds.
+- Invisible characters don't count in "Search homes", "Add a home" or the choice of time zone.
 
 ### On a round
 - A round has two to six different homes, in the order that its agent chose. A drive between two of them is 5 to 60 minutes, and no less than the difference between their travel times. Each viewing follows the usual rules, and a refusal names the home that's in the way.
@@ -88,8 +87,9 @@ Each has the answer that the app gives today.
 
 ### In "Find a viewing"
 - Everyone in the office has the box, on the Diary screen. It searches every viewing, past or to come, whichever day is showing, including those at a home that's off the market and those of a disabled account. Key duties aren't listed.
-- What's typed has to be within one of these: the home's address, its area, the agent's name, the buyer's name or the buyer's contact details, as they are now. Notes aren't searched. Case and spaces don't count, but accents and punctuation do.
-- It takes up to 80 characters, counting spaces. With fewer than two, leaving out spaces, it lists nothing and asks for more. An empty box shows nothing, and leaves the diary as it was.
+- What's typed has to be within one of these: the home's address, its area, the agent's name, the buyer's name or the buyer's contact details, as they are now. Notes aren't searched. Case, spaces and invisible characters don't count, in what's typed or what's saved, and the three apostrophes match each other. Accents and other punctuation do count.
+- An agent finds a colleague's viewing by its home or its agent, and never by its buyer. The box says that only their own buyers are searched.
+- It takes up to 80 characters, counting spaces and invisible ones. With fewer than two, leaving those out, it lists nothing and asks for more. An empty box shows nothing, and leaves the diary as it was.
 - Each result has the date, with its year if that isn't this one, the times, the home, the agent and the buyer's name, and opens that viewing. A round's viewings are listed separately, each marked as on a round.
 - Today's viewings, even those that are over, and later ones come first, soonest first. Earlier days' follow, latest first. Two that start together go by address, as the Homes screen sorts them, so 3 Mill Lane comes before 12 High Street.
 - It lists the first 50, and says how many were found in all, or that none was.

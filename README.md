@@ -4,7 +4,7 @@ An estate agency's viewing diary that reserves each home's only key along with t
 
 An agent can also take one buyer to two to six homes in a *round*, with all the keys in the car. Those leave the office together and come back together, and the round is reserved, moved or given away whole.
 
-"Find a viewing", on the Diary screen, searches past and coming viewings by home, agent or buyer. A manager searches every buyer, and an agent only their own.
+"Find a viewing", on the Diary screen, searches past and coming viewings by home, agent or buyer. A manager searches every buyer, and an agent only their own. Case, spaces and invisible characters don't count, and the apostrophes ' ’ ‘ match each other. Accents and other punctuation do count, so "o'brien" finds "O’Brien" and "obrien" doesn't.
 
 If cancelling a viewing would strand the key between two others, the visit is cancelled but its agent keeps a *key duty*. An agent who cancels after they were due to collect the key keeps one too, until they say that the key is at the office. A manager's first screen lists what needs attention: the viewings of someone who has left, and agents who haven't read that they're no longer needed. [NOTES.md](NOTES.md) has all the rules.
 

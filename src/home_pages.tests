@@ -83,6 +83,9 @@ test "a home is found in the list, or for a round, whatever is invisible in its 
     tab.type("Search homes", typed)
     wait(1s)
     expect tab.texts(css(".row-link")) is [found] and found.starts_with(address)
+    tab.type("Search homes", "lewes terrace")
+    wait(1s)
+    expect tab.count(css(".row-link")) == 3
     tab.visit("/new-round")
     tab.type("Add a home", typed)
     expect tab.texts(css("[role=option]")) is [offered] and offered.starts_with(address)

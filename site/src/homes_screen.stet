@@ -1,17 +1,18 @@
 // Every home that the office has listed.
 import fields
 import icons { Icon }
-import extra/data_table
+import extra/data_table { Query }
 import ../../src/account
 import ../../src/homes { ListedHome }
 import ./shell { Shell }
 import ./tables { PagedTable }
-import ./wording { dotted, pounds, week_lines }
+import ./wording { dotted, pounds, week_lines, without_invisibles }
 
 data HomeRow {
   id: Text,
   address: Text,
   about: Text,
+  searched: Text,
   price: Int?,
   travel: Int,
   hours: Text,
@@ -22,10 +23,12 @@ HomeRow is fields.Fields
 
 fn HomeRow.new(home: ListedHome) -> HomeRow {
   listing = home.listing
+  about = dotted([listing.area, listing.summary])
   HomeRow {
     id: home.id,
     address: listing.address,
-    about: dotted([listing.area, listing.summary]),
+    about,
+    searched: without_invisibles("{listing.address} {about}"),
     price: listing.price,
     travel: listing.travel,
     hours: week_lines(listing.week).join(", "),
@@ -39,13 +42,21 @@ view HomesScreen(edit shows_all: Bool = false) at "/homes" in Shell {
   live off_market = @homes.count(home => not home.is_on_market)
   live rows = @homes.filter(home => @shows_all or home.is_on_market).map(home => HomeRow(home))
   live columns = [
-    data_table.column("address", "Home", also_shows: ["about"]),
+    data_table.column("address", "Home", also_shows: ["searched"]),
     data_table.column("price", "Asking price"),
     data_table.column("travel", "From the office"),
     data_table.column("hours", "Viewing hours", sortable: false, cell_class: "wrap"),
     data_table.actions_column("Viewings", width: 120),
   ]
-  live table = data_table.table(@rows, row => row.id, @columns, default_sort: "address")
+  var query = Query {}
+  live table = data_table.table(
+    @rows,
+    row => row.id,
+    @columns,
+    @query,
+    default_sort: "address",
+    on.query: @query = Query { ..value, search: without_invisibles(value.search) },
+  )
 
   <title>"Homes"</title>
   <header>

@@ -15,6 +15,7 @@ import ../../src/roles { Role }
 import ./layout { Field }
 import ./shell { ManagersOnly }
 import ./tables { PagedTable }
+import ./wording { without_invisibles }
 
 data PersonRow { name: Text, email: Text, role: Text, to_come: Int, person: Person }
 
@@ -124,8 +125,8 @@ view InviteForm() {
 view TimeZoneForm(saved: Text, zones: [Text]) {
   var search = ""
   live decision = calls.deciding_on(saved)
-  live matches =
-    zones.filter(name => text_search.contains(name.replace("_", " "), @search.replace("_", " ")))
+  live wanted = without_invisibles(@search).replace("_", " ")
+  live matches = zones.filter(name => text_search.contains(name.replace("_", " "), @wanted))
   live options = @matches[..min(@matches.size, 50)].map(name => zone_option(name))
 
   <form

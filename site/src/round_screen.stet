@@ -15,7 +15,7 @@ import ../../src/reserving
 import ./shell { Shell }
 import ./time_picker { RoundPicker, usual_lengths }
 import ./viewing_forms { BuyerFields, TypedBuyer }
-import ./wording { dotted }
+import ./wording { dotted, without_invisibles }
 
 const longest_drive = 60
 
@@ -86,8 +86,14 @@ fn plan_for(choices: [Choice], drives: Drives) -> RoundPlan {
 
 view HomeFinder(homes: [ListedHome], on.pick: ListedHome) {
   var search = ""
+  live wanted = without_invisibles(@search)
   live matches = homes
-    .filter(home => text_search.contains("{home.listing.address} {home.listing.area}", @search))
+    .filter(
+      home => text_search.contains(
+        without_invisibles("{home.listing.address} {home.listing.area}"),
+        @wanted,
+      )
+    )
     .sorted_by(home => home.listing.address)
 
   <combobox.Combobox
