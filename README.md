@@ -41,7 +41,7 @@ Open http://127.0.0.1:8081 and sign in as that manager. List a home under Homes,
 **Proved** of every change, and also checked (src/state.stet):
 - Only its agent reserves, moves or cancels a viewing, and only a manager gives it away. A manager can take one, and then cancel it as their own.
 - Anyone whose handover changes gets a new flag, unless they themselves added, altered or removed that same viewing or key duty. So cancelling one viewing of your round flags the others, if their times for the keys change.
-- A flag is only written when its handover changes, and only its agent can remove it. A later change leaves the old instructions in it as they were. What a flag says, and that its agent doesn't remove it by accident, are only tested.
+- A flag is only written when its handover changes, and only its agent can remove it. A later change leaves the old instructions in it as they were. What a flag says has changed, and that its agent doesn't remove it by accident, are only tested.
 - No reservation or move gives a viewing a new time at which it gets the key from a disabled account at the door, or hands it to one.
 - A viewing or key duty is given only to someone who has time to come from the office, or who has the key at that door.
 - No handover is put in the past. None whose time has come is redrawn, except that an agent can remove their own key duty if it began at the office and isn't over.
@@ -50,6 +50,11 @@ Open http://127.0.0.1:8081 and sign in as that manager. List a home under Homes,
 - No agent is needed for two homes at once, unless both are on the same round. That counts travel, any wait at the door and the whole of a round. An agent who reserves or moves to a doorstep handover at the last minute is trusted to get there.
 - Each viewing has a buyer, saved under its present agent, and a cancellation removes them. An agent can't change another's buyer. That the details are the ones that were typed, even after the viewing is given away, is only tested.
 - Only a manager changes a home, the time zone or someone else's name. Nobody sets another's phone number.
+
+**Proved** of a flag about something lost (src/losses.stet and src/attention.stet):
+- A flag reports a loss just when its viewing or key duty is no longer its agent's.
+- The server says that they're no longer needed, in the flag or in "Needs attention", only if they have no viewing or key duty at that home in any minute of the times that the flag gives. Any time that it says they're still needed for is one of their own there that day.
+- That the flag gives the right times, and says rightly whether it was a viewing or a key duty, is only tested. So are its words on the page, and that everyone who isn't needed is told so and listed.
 
 **Proved** of a search (src/finding.stet):
 - It lists no viewing twice, and only ones that are in the diary and aren't cancelled. It lists as many as it says that it found, up to 50. Which viewings match, their count, their order and what's shown of each are only tested.
@@ -79,23 +84,23 @@ Open http://127.0.0.1:8081 and sign in as that manager. List a home under Homes,
 - Key duties: that one is left only when it's needed, that it lapses, that its agent is flagged even if they made it lapse, and when they may say that the key is at the office.
 - Reserving: the start times that are offered, the limit of 90 days, that a drive is chosen from 5 to 60 minutes, and that a viewing which is under way can't be moved or given away.
 - Buyers: that a round's viewings share theirs, and that a cancelled one leaves the disk.
-- Accounts: signing in, managing the team, the marks on a disabled account's viewings, and what's in "Needs attention" and who gets it.
-- Everything on the page, including the warning of an old travel time, and that the search box acknowledges no flag and shows nothing from an earlier search.
+- Accounts: signing in, managing the team, the marks on a disabled account's viewings, and the rest of what's in "Needs attention", and who gets it.
+- Everything on the page, including the warning of an old travel time, that no table hides rows without saying so, and that the search box acknowledges no flag and shows nothing from an earlier search.
 
-The tests include lost replies, crashes, three agents racing against a plain model of the rules (src/races.tests), random days of rounds against another model (src/round_day.tests), searches of a random diary against a third (src/finding_model.tests), and random mornings in which each key is followed by the agents' instructions alone (src/busy_day.tests).
+The tests include lost replies, crashes, three agents racing against a plain model of the rules (src/races.tests), random days of rounds against another model (src/round_day.tests), searches of a random diary against a third (src/finding_model.tests), flags about losses against a fourth (src/losses.tests), and random mornings in which each key is followed by the agents' instructions alone (src/busy_day.tests).
 
 The app knows where each key should be, and not where it is. Flags show in the app, and aren't mailed. A search reads the whole diary, which takes about a tenth of a second with 100,000 viewings, and it's run again every two seconds while its results are showing.
 
 ## Reading the code
 
-Start with src/key_day.stet and src/replanning.stet, which have no store or clock in them. src/planner.stet adds the office's other rules and words each refusal, src/round_planner.stet does that for a round, src/state.stet has what's saved, and src/access.stet says who may do what. A round has no row of its own: each of its viewings is on its home's day, with the round's id, leaving and return. src/diary_rules.stet, src/buyer_rules.stet and src/round_rules.stet spell out the rules that each save is held to, and src/fairness.stet and src/round_steps.stet have the steps that prove the first two. The screens are in site/src/, and share/ has what both sides use.
+Start with src/key_day.stet and src/replanning.stet, which have no store or clock in them. src/planner.stet adds the office's other rules and words each refusal, src/round_planner.stet does that for a round, src/state.stet has what's saved, src/losses.stet works out what a flag's agent has lost, and src/access.stet says who may do what. A round has no row of its own: each of its viewings is on its home's day, with the round's id, leaving and return. src/diary_rules.stet, src/buyer_rules.stet and src/round_rules.stet spell out the rules that each save is held to, and src/fairness.stet and src/round_steps.stet have the steps that prove the first two. The screens are in site/src/, and share/ has what both sides use.
 
 The page uses Stet's look, data tables, dialogs, menus, toasts, tooltips, combobox and sortable list. The drawing of each key's day and the grid of start times are written by hand, since no part draws either. A round's homes are added by the plain combobox and not its MultiSelect, since each has a place in the order, a length and a drive, which a chip can't hold. "Find a viewing" is a plain field above a data table, and not the table's own search, since the server does the matching, or a combobox, since up to 50 results of five columns need more room than its popup. The week's days are plain buttons and not widgets/tabs, because they choose a date beside other controls that do, and don't switch between panels.
 
 ## Putting it online
 Stet's pages are experimental, and `stet doc KNOWN.pages` lists their known bugs.
 
-For a hosting service, run `stet release --verify --target x86_64-linux-gnu` and then `stet deploy docker`, which adds a Dockerfile and out/backup. Ship everything in out/, and give it these settings. `stet doc DEPLOY BACKUPS` has the rest.
+For a hosting service, run `stet release --verify --target x86_64-linux-gnu` and then `stet deploy docker`, which adds a Dockerfile and out/backup. Ship everything in out/, and give it these settings. `stet doc DEPLOY BACKUPS` has the rest. Back up before an upgrade, since an earlier release may refuse what a later one has saved.
 - HOST=0.0.0.0 serves other machines, and PORT is 8080 by default. HOSTS lists the names that people call it by, separated by commas, such as notes.example.com or a router's nas.lan or nas.fritz.box. The server refuses any other, apart from an address or a local name such as localhost.
 - STET_BEHIND_PROXY=https says that a proxy in front of it handles TLS. With no proxy, as on a local network, set it to `none`. Passwords and cookies then travel unencrypted.
 - DATA is the folder that it saves in, which has to be on a disk that lasts. After the first start, set DATA_THERE=1, so that it won't start empty if that disk is missing. Back it up with `out/backup --from FOLDER --to NEW_FOLDER`, and never with cp.

@@ -1,5 +1,7 @@
 # Reviews
 
+The five bugs below have since been fixed. The owner has let the questions stand as the app answers them, except that a search now matches the three apostrophes.
+
 ## 9 January 2027, at eda047c
 Two bugs were found. Neither is in the planning of a key's day.
 
