@@ -4,23 +4,24 @@ import server/scenarios { TestClient, anonymous, wait }
 import server/two_worlds
 import ../share/booking { RoundPlan }
 import ../share/clock { time_text }
+import ../share/listing { Listing }
 import ./account { signed_in }
 import ./amending { assignment }
+import ./availability
 import ./cancelling { call_off }
-import ./homes { listing_at }
-import ./key_day { at }
+import ./finding
+import ./homes
 import ./main { play }
 import ./office
 import ./people { invited }
 import ./releasing { say_key_is_in }
-import ./round_amending { assignments, move_round, wednesday }
-import ./round_cancelling { call_off_round }
-import ./round_planner { plan_of, reserve_round }
-import ./team { Team, appointment, monday, tuesday }
 import ./reserving
-import ./availability
-import ../share/listing { Listing }
-import ./finding
+import ./round_amending { assignments, move_round }
+import ./round_cancelling { call_off_round }
+import ./round_planner { reserve_round }
+import ./testing/calendar { at, monday, tuesday, wednesday }
+import ./testing/samples { appointment, listing_at, plan_of }
+import ./testing/team { Team }
 
 // This fails if a user can see or change what's another's, or use what's only for staff. It finds
 // each export by itself. What the whole office is meant to share is listed here.
@@ -151,7 +152,7 @@ fn probe(outsider: TestClient, home_id: Str, viewing_id: Str, guess: Str) {
 }
 
 fn probe_rounds(outsider: TestClient, plan: RoundPlan, viewing_id: Str) {
-  _ = outsider.post_call(Server.reserving.reserve_round(plan, tuesday, at("10:15"), team.buyer))
+  _ = outsider.post_call(Server.reserving.reserve_round(plan, tuesday, at("10:15"), samples.buyer))
   _ = outsider.post_call(Server.amending.move_round(viewing_id, tuesday, at("10:15")))
   for date in [some(tuesday), none] {
     _ = outsider.post_call(Server.availability.for_new_round(plan, date))

@@ -5,7 +5,8 @@ import ./cancelling { call_off, chain }
 import ./flags { flagged }
 import ./homes { relist }
 import ./main { play }
-import ./team { Team, monday, plans, wait_until }
+import ./testing/calendar { monday, wait_until }
+import ./testing/team { Team, plans }
 
 with scenarios, test_tabs
 

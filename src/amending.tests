@@ -1,11 +1,13 @@
 import server/scenarios { TestClient, wait }
 import ./cancelling { call_off, chain }
 import ./flags { flagged }
-import ./homes { listing_at, relist }
+import ./homes { relist }
 import ./main { play }
 import ./people { id_of }
-import ./team { Team, appointment, buyer, monday, plans }
 import ./viewings
+import ./testing/calendar { monday, wait_until }
+import ./testing/samples { appointment, buyer, listing_at }
+import ./testing/team { Team, plans }
 
 with scenarios
 
@@ -162,7 +164,7 @@ test "a viewing isn't given to someone who should have left the office for it al
     staff = Team()
     id = bo_follows_ann_at_the_farm(staff)
     now = each("10:29", "10:30", "11:29")
-    team.wait_until(now)
+    wait_until(now)
     if now == "10:29" {
       give(staff, id, "Cy")
       expect plans(staff.cy) == ["Ann 11:30 > office 13:00"]
@@ -197,11 +199,11 @@ test "it's the day's own travel time that says when it's too late to give a view
     staff = Team()
     _ = team.reserve(staff.ann, staff.mill, "10:00", monday)
     id = team.reserve(staff.bo, staff.mill, "10:30", monday)
-    team.wait_until("09:45")
+    wait_until("09:45")
     relist(staff, listing => listing.travel = each(5, 60))
-    team.wait_until("10:09")
+    wait_until("10:09")
     give(staff, id, "Cy")
-    team.wait_until("10:10")
+    wait_until("10:10")
     expect give(staff, id, "Bo") fails e and e.message.ends_with("leave the office at 10:10.")
   })
 }
@@ -210,7 +212,7 @@ test "an agent can still reserve or move to a handover that it's too late to be 
   play(() => {
     Team { ann, bo, mill, .. } = Team()
     _ = team.reserve(ann, mill, "10:00", monday)
-    team.wait_until("10:29")
+    wait_until("10:29")
     bo.send(
       Server.amending.move(team.reserve(bo, mill, "10:35", monday), appointment("10:30", monday))
     )

@@ -6,7 +6,9 @@ import ./flags { acknowledge_all }
 import ./leavers { set_disabled }
 import ./main { play }
 import ./releasing { cancel_late, say_key_is_in }
-import ./team { Team, appointment, monday, wait_until }
+import ./testing/calendar { monday, wait_until }
+import ./testing/samples { appointment }
+import ./testing/team { Team }
 
 with scenarios
 

@@ -2,11 +2,11 @@
 import server/scenarios
 import ../share/clock { time_text }
 import ./homes { relist }
-import ./key_day { at }
 import ./main { play }
-import ./round_amending { wednesday }
-import ./round_planner { Village, plan_of }
-import ./team { monday, tuesday, wait_until }
+import ./round_planner { Village }
+import ./testing/calendar { at, monday, tuesday, wait_until, wednesday }
+import ./testing/samples { plan_of }
+import ./testing/team
 
 with scenarios
 

@@ -1,6 +1,6 @@
 // A long, random morning in the office. After each step this follows every key by nothing but what
 // the agents have been told, and checks that they were flagged exactly when that changed.
-import calls { CallError, Edit, Seen }
+import calls { Edit }
 import random
 import server/scenarios { TestClient, wait }
 import ../share/booking { Appointment }
@@ -14,8 +14,10 @@ import ./people { id_of }
 import ./releasing { say_key_is_in }
 import ./relisting { set_travel }
 import ./reserving
-import ./team { Team, buyer, monday }
 import ./viewings { Viewing }
+import ./testing/calendar { monday }
+import ./testing/samples { buyer }
+import ./testing/team { Team }
 
 with scenarios
 

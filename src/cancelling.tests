@@ -5,9 +5,11 @@ import ../share/booking { Buyer }
 import ./amending
 import ./flags { acknowledge_all, flagged }
 import ./main { play }
-import ./team { Team, appointment, buyer, monday, plans }
-import ./viewings
 import ./reserving
+import ./viewings
+import ./testing/calendar { monday }
+import ./testing/samples { appointment, buyer }
+import ./testing/team { Team, plans }
 
 with scenarios
 

@@ -1,9 +1,10 @@
 import test_tabs { BrowserTab, css }
 import server/scenarios { wait }
 import ./cancelling { call_off, chain }
-import ./main { play }
-import ./team { Team, monday }
 import ./homes
+import ./main { play }
+import ./testing/calendar { monday }
+import ./testing/team { Team }
 
 with scenarios, test_tabs
 

@@ -6,14 +6,13 @@ import ../share/listing { Listing }
 import ./account { rename }
 import ./amending { give }
 import ./cancelling { call_off }
-import ./homes { listing_at }
-import ./key_day { at }
+import ./homes
 import ./leavers { set_disabled }
 import ./main { play }
 import ./reserving
-import ./round_amending { wednesday }
-import ./round_planner { plan_of }
-import ./team { Team, appointment, monday, plans, tuesday }
+import ./testing/calendar { at, thursday, tuesday, wait_until, wednesday }
+import ./testing/samples { appointment, listing_at, plan_of }
+import ./testing/team { Team, plans }
 
 with scenarios
 
@@ -38,8 +37,6 @@ const lunds = "Tue 2 Mar 09:30–10:00, 7 Quay Street, Bo, Ms Lund"
 const shahs = "Tue 2 Mar 10:00–10:30, 3 Mill Lane, Ann, Mr Shah"
 const shaws = "Wed 3 Mar 14:00–14:30, 7 Quay Street, Ann, Mrs Shaw"
 
-pub const thursday = time.Date { year: 2027, month: 3, day: 4 }
-
 pub fn findings(client: TestClient, typed: SearchText) -> Findings {
   client.send(Server.finding.search(typed))
 }
@@ -50,10 +47,6 @@ fn found(client: TestClient, typed: SearchText) -> List<Text> {
     mark = if it.is_on_round { " (round)" } else { "" }
     "{when}, {it.address}, {it.agent}, {it.buyer else "private"}{mark}"
   })
-}
-
-pub fn wait_for(date: time.Date, text: Str) {
-  wait(date.start_of_day() + 1m * at(text) - Clock.now())
 }
 
 test "a viewing is found by its buyer's name or contact details, whatever the case and spaces" {
@@ -175,13 +168,13 @@ test "an agent finds a colleague's viewing, but not by its buyer or with their n
 test "today's and later viewings come soonest first, and then earlier days' latest first" {
   play(() => {
     Team { manager, cy, mill, .. } = Week().staff
-    wait_for(wednesday, "16:00")
+    wait_until("16:00", wednesday)
     expect found(manager, "lewes") == [shaws, shahs, lunds]
 
     // Wednesday's is over, and still comes before Thursday's until Wednesday ends.
     _ = team.reserve(cy, mill, "09:00", thursday)
     cys = "Thu 4 Mar 09:00–09:30, 3 Mill Lane, Cy, Mr Shah"
-    wait_for(wednesday, "23:59")
+    wait_until("23:59", wednesday)
     expect found(manager, "lewes") == [shaws, cys, shahs, lunds]
     wait(1m)
     expect found(manager, "lewes") == [cys, shaws, shahs, lunds]
@@ -192,7 +185,7 @@ test "today is the office's, and not that of UTC" {
   play(() => {
     Team { manager, .. } = Week().staff
     manager.send(Server.office.set_time_zone(calls.Seen.of(Text("Europe/London")), "Asia/Tokyo"))
-    wait_for(tuesday, "15:00")
+    wait_until("15:00", tuesday)
     expect found(manager, "lewes") == [shaws, shahs, lunds]
   })
 }
@@ -204,7 +197,7 @@ test "viewings that start together go by address, on earlier days too" {
     _ = team.reserve(bo, manager.send(Server.homes.add(listing_at("the Barn"))), "10:00")
     _ = team.reserve(cy, manager.send(Server.homes.add(listing_at("12 High Street"))), "10:00")
     _ = team.reserve(manager, quay, "10:00")
-    wait_for(each(tuesday, wednesday), "09:00")
+    wait_until("09:00", each(tuesday, wednesday))
     expect findings(ann, "lewes").listed.map(it => it.address)
       == ["7 Quay Street", "12 High Street", "the Barn", "Zion Place"]
   })
@@ -241,7 +234,7 @@ test "a round's viewings are found separately, as they are now" {
 test "a cancelled viewing isn't found, though its key duty stands" {
   play(() => {
     Week { staff, shah } = Week()
-    wait_for(tuesday, "09:41")
+    wait_until("09:41", tuesday)
     call_off(staff.ann, shah)
     expect plans(staff.ann)[0] == "(office 09:40 > office 10:50)"
     expect findings(staff.manager, "mill").total == 0 and findings(staff.manager, "shah").total == 0

@@ -7,13 +7,14 @@ import ../share/booking { Appointment, Buyer }
 import ./amending { give }
 import ./busy_day { agent, names }
 import ./cancelling { call_off }
-import ./finding { Found, Week, findings, thursday }
+import ./finding { Found, Week, findings }
 import ./main { play }
 import ./office
 import ./reserving
-import ./round_planner { plan_of }
-import ./team { Team, appointment }
 import ./viewings { Viewing }
+import ./testing/calendar { thursday }
+import ./testing/samples { appointment, plan_of }
+import ./testing/team { Team }
 
 with scenarios
 

@@ -7,10 +7,11 @@ import ./account { rename }
 import ./cancelling { call_off }
 import ./finding { Week, fill_mill_lane, reserve_for_okoro }
 import ./flags { flagged }
-import ./homes { listing_at }
+import ./homes
 import ./main { play }
 import ./reserving
-import ./team { Team, appointment }
+import ./testing/samples { appointment, listing_at }
+import ./testing/team { Team }
 
 with scenarios, test_tabs
 

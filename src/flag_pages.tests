@@ -7,15 +7,14 @@ import ./account { rename }
 import ./amending { give }
 import ./attention { needing_attention }
 import ./cancelling { call_off, chain }
-import ./finding { thursday }
 import ./flags { acknowledge_all }
-import ./key_day { at }
 import ./main { play }
 import ./people { invited }
 import ./reserving
-import ./round_planner { plan_of }
-import ./team { Team, appointment, monday, tuesday }
 import ./viewings
+import ./testing/calendar { at, monday, thursday, tuesday }
+import ./testing/samples { appointment, buyer, plan_of }
+import ./testing/team { Team }
 
 with scenarios, test_tabs
 
@@ -206,7 +205,7 @@ test "a viewing on a round counts as still being needed, but one at its other ho
       ([copy staff.quay, copy staff.mill], "You're no longer needed for 10:00–10:30."),
     )
     _ = staff.ann.send(
-      Server.reserving.reserve_round(plan_of(home_ids, [10]), thursday, at("10:00"), team.buyer)
+      Server.reserving.reserve_round(plan_of(home_ids, [10]), thursday, at("10:00"), buyer)
     )
     expect card(staff.ann)[2] == needed
   })

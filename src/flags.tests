@@ -1,7 +1,8 @@
 import server/scenarios { TestClient, kill, start }
-import ./main { play }
-import ./team { Team, short }
 import ./amending
+import ./main { play }
+import ./testing/samples { appointment }
+import ./testing/team { Team, short }
 
 with scenarios
 
@@ -77,7 +78,7 @@ test "flags come soonest first, and moving a viewing clears its own" {
     Team { ann, bo, mill, .. } = Team()
     ids = ["16:00", "10:00", "13:00"].map(time => team.reserve(ann, mill, time))
     for time in ["16:30", "10:30", "13:30"] { _ = team.reserve(bo, mill, time) }
-    ann.send(Server.amending.move(ids[2], team.appointment("12:55")))
+    ann.send(Server.amending.move(ids[2], appointment("12:55")))
     expect ann.send(Server.flags.mine()).map(it => it.mark.viewing_id) == [copy ids[1], copy ids[0]]
   })
 }
@@ -87,7 +88,7 @@ test "a move to the time that a viewing already has doesn't clear its flag" {
     Team { ann, bo, mill, .. } = Team()
     id = team.reserve(ann, mill, "10:00")
     _ = team.reserve(bo, mill, "10:30")
-    ann.send(Server.amending.move(id, team.appointment("10:00")))
+    ann.send(Server.amending.move(id, appointment("10:00")))
     expect flagged(ann)
       == ["Bo reserved 10:30–11:00. office 09:40 > office 10:50 => office 09:40 > Bo 10:30"]
   })

@@ -2,9 +2,11 @@
 import test_tabs { css }
 import server/scenarios { wait }
 import ./account { signed_in }
-import ./homes { hours, listing_at }
+import ./homes
 import ./main { play }
-import ./team { Team, monday }
+import ./testing/calendar { monday }
+import ./testing/samples { hours, listing_at }
+import ./testing/team { Team }
 
 with scenarios, test_tabs
 

@@ -1,36 +1,16 @@
-import time
 import server/scenarios { anonymous, wait }
 import ../share/clock { time_text }
-import ../share/listing { Hours, Travel }
+import ../share/listing { Travel }
 import ./account { signed_in }
+import ./amending
 import ./cancelling { call_off }
 import ./flags { flagged }
 import ./main { play }
 import ./people { invited }
-import ./team { Team, monday, plans }
 import ./viewings
-import ./amending
-
-pub fn hours(opens: Int, closes: Int) -> Hours {
-  Hours {
-    opens: time.TimeOfDay { hour: opens, minute: 0, second: 0, ms: 0 },
-    closes: time.TimeOfDay { hour: closes, minute: 0, second: 0, ms: 0 },
-  }
-}
-
-// A home that can be viewed from 09:00 to 18:00, except on Sundays.
-pub fn listing_at(address: Str, travel: Int = 20) -> Listing {
-  week = List.filled_by(7, weekday => if weekday < 6 { some(hours(9, 18)) } else { none })
-  Listing {
-    address,
-    area: "Lewes",
-    summary: "3-bed terrace",
-    price: 425_000,
-    notes: "",
-    travel,
-    week,
-  }
-}
+import ./testing/calendar { monday }
+import ./testing/samples { appointment, hours, listing_at }
+import ./testing/team { Team, plans }
 
 test "only a manager lists a home, and only the office sees it" with scenarios {
   play(() => {
@@ -281,7 +261,7 @@ test "a home that's off the market keeps its viewings, and takes no more" with s
     id = team.reserve(ann, mill, "10:00")
     manager.send(Server.homes.set_on_market(mill, false))
     expect team.reserve(ann, mill, "14:00") fails e and e.message == "This home is off the market."
-    expect ann.send(Server.amending.move(id, team.appointment(each("10:00", "14:00")))) fails e
+    expect ann.send(Server.amending.move(id, appointment(each("10:00", "14:00")))) fails e
       and e.message == "This home is off the market."
     expect plans(ann).size == 1
     call_off(ann, id)

@@ -1,17 +1,5 @@
-import time
-import ../share/clock { minute_of }
-
-// The office is 20 minutes away, so a gap has to be at most 15 minutes or at least 40.
-pub const terms = Terms { travel: 20, longest_wait: 15 }
-
-pub fn at(text: Str) -> Minute {
-  minute_of(time.TimeOfDay.parse(text) else panic("not a time"))
-}
-
-// Its id is its agent's name and its start, as in "ann 10:00".
-pub fn slot(agent_id: Str, start: Str, end: Str) -> Slot {
-  Slot { id: "{agent_id} {start}", agent_id, start: at(start), end: at(end) }
-}
+import ./testing/calendar { at }
+import ./testing/samples { on_round, slot, terms }
 
 test "a gap suits the doorstep, the office or neither" {
   first = slot("ann", "10:00", "10:30")
@@ -43,11 +31,6 @@ test "each agent is told where to get the key and where to leave it" {
   expect day.outing(1) == Span { start: at("10:20"), end: at("11:20") }
   expect day.is_under_way(1, at("10:30")) and not day.is_under_way(1, at("10:29"))
   expect day.is_under_way(2, at("11:40")) and not day.is_under_way(2, at("11:39"))
-}
-
-// The same slot, on a round that's out between those times.
-pub fn on_round(viewing: Slot, leaves: Str, back: Str) -> Slot {
-  Slot { ..viewing, round: Round { id: "round", leaves: at(leaves), back: at(back) } }
 }
 
 test "a round's key goes by the office, and is out for the whole round" {

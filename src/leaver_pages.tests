@@ -8,7 +8,8 @@ import ./cancelling { call_off, chain }
 import ./flags { acknowledge_all, flagged }
 import ./leavers { set_disabled }
 import ./main { play }
-import ./team { Team, monday, plans, wait_until }
+import ./testing/calendar { monday, wait_until }
+import ./testing/team { Team, plans }
 
 with scenarios, test_tabs
 

@@ -1,14 +1,15 @@
 // What happens around an account that has been disabled.
-import server/scenarios { TestClient }
+import server/scenarios
 import ../share/clock { time_text }
 import ./amending { give }
 import ./availability { Opening, Outlook }
 import ./cancelling { call_off, chain }
-import ./key_day { at }
 import ./main { play }
 import ./people { id_of }
-import ./team { Team, appointment, plans, tuesday }
 import ./viewings
+import ./testing/calendar { at, tuesday }
+import ./testing/samples { appointment }
+import ./testing/team { Team, plans }
 
 with scenarios
 

@@ -10,14 +10,15 @@ import ./attention { needing_attention }
 import ./busy_day { agent, everything_told, names }
 import ./cancelling { call_off, chain }
 import ./flags { acknowledge_all }
-import ./key_day { KeyDay, Slot, at, terms }
+import ./key_day { KeyDay, Slot }
 import ./main { play }
 import ./people { id_of }
 import ./reserving
-import ./round_amending { wednesday }
 import ./state { DatedDuty }
-import ./team { Team, buyer, tuesday }
 import ./viewings { Viewing }
+import ./testing/calendar { at, tuesday, wednesday }
+import ./testing/samples { buyer, terms }
+import ./testing/team { Team }
 
 with scenarios, test_tabs
 

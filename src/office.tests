@@ -1,6 +1,7 @@
 import server/scenarios { wait }
 import ./main { play }
-import ./team { Team, monday, tuesday }
+import ./testing/calendar { monday, tuesday }
+import ./testing/team { Team }
 
 with scenarios
 

@@ -4,7 +4,7 @@ import server/scenarios
 import ./cancelling { chain }
 import ./leavers { set_disabled }
 import ./main { play }
-import ./team { Team }
+import ./testing/team { Team }
 
 with scenarios, test_tabs
 

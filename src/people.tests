@@ -5,7 +5,8 @@ import ./main { play }
 import ./people
 import ./reset
 import ./roles { Role }
-import ./team { Team, monday }
+import ./testing/calendar { monday }
+import ./testing/team { Team }
 
 // Returns someone whom the manager has invited, and their account's id.
 pub fn invited(name: Str, role: Role = :agent) -> (TestClient, Text) {

@@ -12,7 +12,9 @@ import ./cancelling { Cancellation }
 import ./diary
 import ./main { play }
 import ./reserving
-import ./team { Team, buyer, tuesday }
+import ./testing/calendar { tuesday }
+import ./testing/samples { buyer }
+import ./testing/team { Team }
 
 with scenarios
 

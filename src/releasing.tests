@@ -4,7 +4,9 @@ import ./cancelling { call_off }
 import ./flags { acknowledge_all, flagged }
 import ./main { play }
 import ./reserving
-import ./team { Team, appointment, buyer, monday, plans, wait_until }
+import ./testing/calendar { monday, wait_until }
+import ./testing/samples { appointment, buyer }
+import ./testing/team { Team, plans }
 
 with scenarios
 

@@ -4,11 +4,13 @@ import server/scenarios
 import ../share/listing { Listing, Travel }
 import ./cancelling { call_off }
 import ./flags { flagged }
-import ./main { play }
-import ./round_planner { Village, is_nobody_flagged, plan_of, reserve_round, thrice }
-import ./team { Team, monday, plans, wait_until }
 import ./homes
+import ./main { play }
+import ./round_planner { Village, is_nobody_flagged, reserve_round, thrice }
 import ./viewings
+import ./testing/calendar { monday, wait_until }
+import ./testing/samples { plan_of }
+import ./testing/team { Team, plans }
 
 with scenarios
 

@@ -1,4 +1,6 @@
-import ./key_day { Handover, at, on_round, slot, terms }
+import ./key_day { Handover }
+import ./testing/calendar { at }
+import ./testing/samples { on_round, slot, terms }
 
 const day_before = -600
 

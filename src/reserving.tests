@@ -1,8 +1,10 @@
 import tasks
 import server/scenarios { anonymous, kill, start, wait }
 import ./main { play }
-import ./team { Team, appointment, buyer, monday, plans, tuesday }
 import ./viewings
+import ./testing/calendar { monday, tuesday }
+import ./testing/samples { appointment, buyer }
+import ./testing/team { Team, plans }
 
 with scenarios
 

@@ -2,9 +2,9 @@
 import test_tabs { BrowserTab, css }
 import server/scenarios { becomes_true, wait }
 import ./homes { relist }
-import ./key_day { at }
 import ./main { play }
-import ./team { Team, monday, plans }
+import ./testing/calendar { at, monday }
+import ./testing/team { Team, plans }
 
 with scenarios, test_tabs
 

@@ -6,17 +6,16 @@ import ./amending { assignment }
 import ./attention { needing_attention }
 import ./cancelling { call_off }
 import ./flags { flagged }
-import ./key_day { at }
 import ./leavers { set_disabled }
 import ./main { play }
 import ./people { id_of, invited }
 import ./round_planner { Village, is_nobody_flagged, keys_out, thrice }
-import ./team { Team, buyer, monday, plans, tuesday, wait_until }
 import ./viewings
+import ./testing/calendar { at, monday, tuesday, wait_until, wednesday }
+import ./testing/samples { buyer }
+import ./testing/team { Team, plans }
 
 with scenarios
-
-pub const wednesday = time.Date { year: 2027, month: 3, day: 3 }
 
 pub fn move_round(agent: TestClient, id: Str, start: Str, date: time.Date = tuesday) {
   agent.send(Server.amending.move_round(id, date, at(start)))

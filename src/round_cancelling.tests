@@ -5,9 +5,11 @@ import ./cancelling { call_off }
 import ./flags { flagged }
 import ./main { play }
 import ./releasing { say_key_is_in }
-import ./round_planner { Village, keys_out, plan_of, reserve_round, thrice }
-import ./team { Team, monday, plans, wait_until }
+import ./round_planner { Village, keys_out, reserve_round, thrice }
 import ./viewings
+import ./testing/calendar { monday, wait_until }
+import ./testing/samples { buyer, plan_of }
+import ./testing/team { Team, plans }
 
 with scenarios
 
@@ -34,7 +36,7 @@ test "before it leaves, a round is worked out afresh, and its last viewing becom
     expect plans(ann) == ["office 10:15 > office 11:25"] and flagged(ann).size == 1
     _ = team.reserve(cy, village.church, "11:05")
     expect plans(cy) == ["Ann 11:05 > office 11:55"]
-    expect ann.send(Server.viewings.one(ids[1])).buyer == team.buyer
+    expect ann.send(Server.viewings.one(ids[1])).buyer == buyer
   })
 }
 

@@ -18,9 +18,11 @@ import ./relisting { set_travel }
 import ./reserving
 import ./round_amending { assignments, give_round, move_round }
 import ./round_cancelling { call_off_round }
-import ./round_planner { Village, plan_of, reserve_round, thrice }
-import ./team { Team, buyer, monday, plans, tuesday }
+import ./round_planner { Village, reserve_round, thrice }
 import ./viewings { Viewing }
+import ./testing/calendar { monday, tuesday }
+import ./testing/samples { buyer, plan_of }
+import ./testing/team { Team, plans }
 
 with scenarios
 

@@ -6,9 +6,9 @@ import ./leavers { set_disabled }
 import ./main { play }
 import ./relisting { set_travel }
 import ./reserving_pages { starts }
-import ./round_amending { wednesday }
 import ./round_planner { Village, keys_out, thrice }
-import ./team { monday, plans, wait_until }
+import ./testing/calendar { monday, wait_until, wednesday }
+import ./testing/team { plans }
 
 with scenarios, test_tabs
 

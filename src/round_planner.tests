@@ -1,17 +1,18 @@
 // Reserving a round. The other scenes about rounds take place in this office too.
 import calls { Edit }
 import server/scenarios { TestClient }
-import ../share/booking { Buyer, Drive, Stop }
+import ../share/booking { Buyer }
 import ../share/clock { span_text, time_text }
 import ./amending { give }
 import ./diary
 import ./flags { flagged }
-import ./homes { listing_at }
-import ./key_day { at }
+import ./homes
 import ./main { play }
 import ./reserving
-import ./team { Team, appointment, buyer, monday, plans, tuesday, wait_until }
 import ./viewings
+import ./testing/calendar { at, monday, tuesday, wait_until }
+import ./testing/samples { appointment, buyer, listing_at, plan_of }
+import ./testing/team { Team, plans }
 
 with scenarios
 
@@ -25,11 +26,6 @@ pub fn Village.new() -> Village {
     farm: staff.manager.send(Server.homes.add(listing_at("Far Farm", travel: 60))),
     staff,
   }
-}
-
-// Half an hour at each home.
-pub fn plan_of(home_ids: [Text], drives: List<Drive>) -> RoundPlan {
-  RoundPlan { stops: home_ids.map(home_id => Stop { home_id, length: 30 }), drives }
 }
 
 // Mill Lane, a drive of 5, Church Row, a drive of 10, and Quay Street.

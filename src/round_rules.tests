@@ -1,10 +1,9 @@
 // These tests break each rule about rounds on purpose, as state.tests does for the others.
 import server/saved_state
-import ./homes { listing_at }
-import ./key_day { at, on_round, slot }
 import ./roles { Role }
-import ./state { Flag, Home, set_day, tuesday_at }
-import ./team { tuesday }
+import ./state { Flag, Home }
+import ./testing/calendar { at, moment_at, tuesday }
+import ./testing/samples { listing_at, on_round, set_day, slot }
 
 const places: List<Text> = ["mill", "church", "quay", "farm"]
 
@@ -22,7 +21,8 @@ fn usual() -> List<Slot?> { round_at(["10:00", "10:35", "11:10"], "09:40", "12:0
 // Returns the name of the rule that's broken, if any, when Ann changes the one to the other. She's
 // a manager, and everyone is flagged for whatever has changed.
 fn broken_rule(was: [Slot?], changed: [Slot?], now: Str = "09:00") -> Text? {
-  var before = State {}, tx = saved_state.fake_tx("ann", tuesday_at(now), Role.manager.rank())
+  var before = State {}
+  var tx = saved_state.fake_tx("ann", moment_at(now, tuesday), Role.manager.rank())
   for i, home_id in places {
     before.homes.insert(home_id, Home { listing: listing_at(home_id) })
     set_day(edit before, home_id, slot_at(was, i))

@@ -1,4 +1,4 @@
-import ./key_day { at }
+import ./testing/calendar { at }
 
 fn door(start: Str, travel: Travel) -> Door {
   Door { start: at(start), end: at(start) + 30, travel }

@@ -1,9 +1,9 @@
 // These tests break each rule in `State.rules` on purpose. The mutations never do, so nothing else
 // would notice if a rule were weakened or removed.
 
-import ./homes { hours, listing_at }
-import ./key_day { Purpose, Slot, at, on_round, slot, terms }
-import ./team { tuesday }
+import ./key_day { Purpose, Slot }
+import ./testing/calendar { at, moment_at, tuesday }
+import ./testing/samples { buyer, hours, listing_at, on_round, set_buyer, set_day, slot, terms }
 
 const manager = Role.manager.rank()
 
@@ -19,20 +19,6 @@ fn sample_state() -> State {
 
 const anns = slot("ann", "10:00", "10:30")
 
-// The buyers are kept in step with the viewings, as the mutations keep them.
-pub fn set_day(edit db: State, home_id: Str, slots: List<Slot>) {
-  for old_slot in slots_of(db.key_days.get((tuesday, home_id))) { db.buyers.remove(old_slot.id) }
-  for viewing in slots {
-    if viewing.purpose is :viewing { set_buyer(edit db, viewing.id, viewing.agent_id) }
-  }
-
-  db.key_days.put((tuesday, home_id), KeyDay { terms, slots })
-}
-
-fn set_buyer(edit db: State, viewing_id: Str, agent_id: Str, details: Buyer = team.buyer) {
-  db.buyers.put(viewing_id, Private(agent_id, SavedBuyer { details }))
-}
-
 fn flag(edit db: State, agent_id: Str, viewing_id: Str, revision: Str = "2") {
   db.flags.put((agent_id, viewing_id), Flag {
     date: tuesday,
@@ -42,9 +28,6 @@ fn flag(edit db: State, agent_id: Str, viewing_id: Str, revision: Str = "2") {
     revision,
   })
 }
-
-// London's clocks show UTC on that day.
-pub fn tuesday_at(text: Str) -> Moment { tuesday.start_of_day() + 1m * at(text) }
 
 // Returns the name of the rule that this edit breaks, if any.
 fn broken_rule(
@@ -159,7 +142,7 @@ test "a viewing is given only to someone who can get there" {
   // Bo has to leave at 10:10, to get the key from Ann at 10:30. The manager is no exception.
   (bos, agent_id) = (slot("bo", "10:30", "11:00"), each("ann", "cy", "mo"))
   (now, purpose) = (each("10:09", "10:10", "10:29"), each(Purpose.viewing, Purpose.key_duty))
-  var before = sample_state(), tx = saved_state.fake_tx("mo", tuesday_at(now), manager)
+  var before = sample_state(), tx = saved_state.fake_tx("mo", moment_at(now, tuesday), manager)
   set_day(edit before, "mill", [copy anns, Slot { ..bos, purpose }])
   var after = copy before
   set_day(edit after, "mill", [copy anns, Slot { ..bos, purpose, agent_id }])
@@ -214,7 +197,7 @@ test "a home's new travel time or wait has to reach the days that are still to c
 test "a day keeps its old travel time only if the key has left, or would have had to" {
   (travel, leaves) = each((5, "09:40"), (45, "09:15"))
   is_late = each(false, true)
-  now = tuesday_at(leaves) - if is_late { 0m } else { 1m }
+  now = moment_at(leaves, tuesday) - if is_late { 0m } else { 1m }
   expect broken_rule("mo", manager, now, db => relist(edit db, it => it.travel = travel))
     == if is_late { none } else { some(listing_rule) }
 }
@@ -222,7 +205,7 @@ test "a day keeps its old travel time only if the key has left, or would have ha
 test "a home's new hours have to hold the viewings that haven't started" {
   closed = each(none, some(hours(11, 18)), some(hours(8, 10)))
   has_started = each(false, true)
-  now = tuesday_at(if has_started { "10:00" } else { "09:59" })
+  now = moment_at(if has_started { "10:00" } else { "09:59" }, tuesday)
   expect broken_rule("mo", manager, now, db => relist(edit db, it => it.week[1] = closed))
     == if has_started { none } else { some(listing_rule) }
   expect broken_rule("mo", manager, now, db => relist(edit db, it => it.week[2] = closed)) is none
@@ -243,8 +226,9 @@ const past_rule = "no handover is redrawn, or added, once its time has come"
 
 test "the key isn't recalled once it has left the office" {
   slots: List<Slot> = each([], [Slot { ..anns, start: at("10:05") }])
-  expect broken_rule("ann", now: tuesday_at("09:39"), db => set_day(edit db, "mill", slots)) is none
-  expect broken_rule("ann", now: tuesday_at("09:40"), db => set_day(edit db, "mill", slots))
+  expect broken_rule("ann", now: moment_at("09:39", tuesday), db => set_day(edit db, "mill", slots))
+    is none
+  expect broken_rule("ann", now: moment_at("09:40", tuesday), db => set_day(edit db, "mill", slots))
     == past_rule
 }
 
@@ -265,7 +249,8 @@ test "only its own agent undoes a collection, and only a key duty's from the off
     ("mo", "09:40", some(1), false),
   )
   var before = sample_state()
-  var tx = saved_state.fake_tx(user_id, tuesday_at(now), if user_id == "mo" { manager } else { 0 })
+  var tx =
+    saved_state.fake_tx(user_id, moment_at(now, tuesday), if user_id == "mo" { manager } else { 0 })
   set_day(edit before, "mill", slots)
   var after = copy before
   set_day(edit after, "mill", if kept is some(i) { [copy slots[i]] } else { [] })
@@ -277,24 +262,31 @@ test "only its own agent undoes a collection, and only a key duty's from the off
 
 test "the key's return isn't redrawn once it's back" {
   longer = [Slot { ..anns, end: at("11:00") }]
-  expect broken_rule("ann", now: tuesday_at("10:49"), db => set_day(edit db, "mill", longer))
-    is none
-  expect broken_rule("ann", now: tuesday_at("10:50"), db => set_day(edit db, "mill", longer))
-    == past_rule
+  expect broken_rule(
+    "ann",
+    now: moment_at("10:49", tuesday),
+    db => set_day(edit db, "mill", longer),
+  ) is none
+  expect broken_rule(
+    "ann",
+    now: moment_at("10:50", tuesday),
+    db => set_day(edit db, "mill", longer),
+  ) == past_rule
 }
 
 test "nobody is told to fetch a key at a time that has passed" {
   slots = [slot("bo", "14:00", "14:30")]
-  expect broken_rule("bo", now: tuesday_at("13:39"), db => set_day(edit db, "quay", slots)) is none
+  expect broken_rule("bo", now: moment_at("13:39", tuesday), db => set_day(edit db, "quay", slots))
+    is none
   expect broken_rule(
     "bo",
-    now: tuesday_at("13:40") + each(0h, 24h),
+    now: moment_at("13:40", tuesday) + each(0h, 24h),
     db => set_day(edit db, "quay", slots),
   ) == past_rule
 }
 
 test "a key that has been fetched isn't put down to someone else" {
-  expect broken_rule("mo", manager, now: tuesday_at("09:40"), db => {
+  expect broken_rule("mo", manager, now: moment_at("09:40", tuesday), db => {
     set_day(edit db, "mill", [Slot { ..anns, agent_id: "bo" }])
     for agent_id in ["ann", "bo"] { flag(edit db, agent_id, anns.id) }
   }) == past_rule
@@ -310,13 +302,13 @@ test "a change of time zone skips or replays no handover" {
     ("Pacific/Honolulu", "09:39", true),
     ("Pacific/Honolulu", "09:40", false),
   )
-  expect broken_rule("mo", manager, tuesday_at(now), db => db.time_zone = zone)
+  expect broken_rule("mo", manager, moment_at(now, tuesday), db => db.time_zone = zone)
     == if is_kept { none } else { some("a change of time zone skips or replays no handover") }
 }
 
 test "an agent can't change another's buyer" {
   rule = "an agent can't change another's buyer"
-  renamed = Buyer { ..team.buyer, name: "Ms Lund" }
+  renamed = Buyer { ..buyer, name: "Ms Lund" }
   expect broken_rule("ann", db => set_buyer(edit db, anns.id, "ann", renamed)) is none
   expect broken_rule("bo", db => set_buyer(edit db, anns.id, each("ann", "bo"), renamed)) == rule
   expect broken_rule("bo", db => db.buyers.remove(anns.id)) == rule

@@ -7,13 +7,14 @@ import ../share/clock { time_text }
 import ./amending { give }
 import ./cancelling { call_off }
 import ./flags
-import ./homes { listing_at }
+import ./homes
 import ./leavers { set_disabled }
 import ./main { play }
 import ./people
-import ./round_amending { wednesday }
-import ./team { Team, tuesday }
 import ./viewings
+import ./testing/calendar { tuesday, wednesday }
+import ./testing/samples { listing_at }
+import ./testing/team { Team }
 
 with scenarios, test_tabs
 

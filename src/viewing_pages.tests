@@ -5,7 +5,8 @@ import ./amending { bo_follows_ann_at_the_farm }
 import ./cancelling { call_off, chain }
 import ./main { play }
 import ./releasing { cancel_late }
-import ./team { Team, monday, plans, wait_until }
+import ./testing/calendar { monday, wait_until }
+import ./testing/team { Team, plans }
 
 with scenarios, test_tabs
 
@@ -103,7 +104,7 @@ test "when it's too late to come from the office, only the agent at the door is 
   play(() => {
     staff = Team()
     id = bo_follows_ann_at_the_farm(staff)
-    team.wait_until("10:30")
+    wait_until("10:30")
     tab = staff.manager.open_tab("/viewings/{id}")
     tab.click("Give to someone else")
     expect tab.has_text(css("dialog"), "It's too late to get there from the office")
@@ -120,7 +121,7 @@ test "an agent says that the key is at the office, after being asked, and nobody
   play(() => {
     staff = Team()
     id = team.reserve(staff.ann, staff.mill, "10:00", monday)
-    team.wait_until("09:41")
+    wait_until("09:41")
     tab = staff.ann.open_tab("/viewings/{id}")
     expect not tab.is_visible(key_is_in)
     tab.click("Cancel viewing")
@@ -149,7 +150,7 @@ test "an agent reads why it's too late to say so, and isn't offered it if they g
     bos = team.reserve(staff.bo, staff.mill, "10:40", monday)
     _ = team.reserve(staff.cy, staff.mill, "11:10", monday)
     cancel_late(staff, anns)
-    team.wait_until("10:20")
+    wait_until("10:20")
     tab = staff.ann.open_tab("/viewings/{anns}")
     tab.click(key_is_in)
     tab.click("Yes, it's there")
@@ -159,7 +160,7 @@ test "an agent reads why it's too late to say so, and isn't offered it if they g
     )
     tab.close()
 
-    team.wait_until("10:35")
+    wait_until("10:35")
     call_off(staff.bo, bos)
     bos_tab = staff.bo.open_tab("/viewings/{bos}")
     expect bos_tab.is_visible("Key duty") and not bos_tab.is_visible(key_is_in)

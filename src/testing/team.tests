@@ -1,20 +1,15 @@
-// The office that most scenes take place in. A scene starts on Monday 1 March 2027, just after
-// 09:00.
+// The office that most scenes take place in.
 import time
-import server/scenarios { TestClient, wait }
-import ../share/booking { Appointment, Buyer }
-import ../share/clock { time_text }
-import ../share/instructions { Step }
-import ./account { signed_in }
-import ./homes { listing_at }
-import ./key_day { at }
-import ./people { invited }
-import ./reserving
-import ./viewings
-
-pub const monday = time.Date { year: 2027, month: 3, day: 1 }
-pub const tuesday = time.Date { year: 2027, month: 3, day: 2 }
-pub const buyer = Buyer { name: "Mr Shah", contact: "07700 900123", notes: "" }
+import server/scenarios { TestClient }
+import ../../share/clock { time_text }
+import ../../share/instructions { Step }
+import ../account { signed_in }
+import ../homes
+import ../people { invited }
+import ../reserving
+import ../viewings
+import ./calendar { tuesday }
+import ./samples { appointment, buyer, listing_at }
 
 // Mill Lane is 20 minutes from the office, and Quay Street is 10.
 pub data Team {
@@ -36,13 +31,6 @@ pub fn Team.new() -> Team {
     quay: manager.send(Server.homes.add(listing_at("7 Quay Street", travel: 10))),
     manager,
   }
-}
-
-// Lets Monday go by until that minute.
-pub fn wait_until(text: Str) { wait(monday.start_of_day() + 1m * at(text) - Clock.now()) }
-
-pub fn appointment(start: Str, date: time.Date = tuesday, length: Int = 30) -> Appointment {
-  Appointment { date, start: at(start), length }
 }
 
 // Reserves half an hour, and returns the viewing's id.
