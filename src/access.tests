@@ -5,23 +5,20 @@ import server/two_worlds
 import ../share/booking { RoundPlan }
 import ../share/clock { time_text }
 import ../share/listing { Listing }
-import ./account { signed_in }
-import ./amending { assignment }
+import ./amending
 import ./availability
-import ./cancelling { call_off }
 import ./finding
 import ./homes
 import ./main { play }
 import ./office
-import ./people { invited }
-import ./releasing { say_key_is_in }
+import ./people
 import ./reserving
-import ./round_amending { assignments, move_round }
-import ./round_cancelling { call_off_round }
-import ./round_planner { reserve_round }
+import ./testing/accounts { invited, signed_in }
 import ./testing/calendar { at, monday, tuesday, wednesday }
 import ./testing/samples { appointment, listing_at, plan_of }
-import ./testing/team { Team }
+import ./testing/team {
+  Team, assignment, assignments, call_off, call_off_round, move_round, reserve_round, say_key_is_in,
+}
 
 // This fails if a user can see or change what's another's, or use what's only for staff. It finds
 // each export by itself. What the whole office is meant to share is listed here.

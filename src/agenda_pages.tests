@@ -1,12 +1,11 @@
 // An agent's first screen.
 import test_tabs { css }
 import server/scenarios { becomes_true, wait }
-import ./cancelling { call_off, chain }
+import ./cancelling { chain }
 import ./flags { flagged }
-import ./homes { relist }
 import ./main { play }
 import ./testing/calendar { monday, wait_until }
-import ./testing/team { Team, plans }
+import ./testing/team { Team, call_off, plans, relist }
 
 with scenarios, test_tabs
 

@@ -1,27 +1,16 @@
-import server/scenarios { TestClient, wait }
-import ./cancelling { call_off, chain }
+import server/scenarios { wait }
+import ./cancelling { chain }
 import ./flags { flagged }
-import ./homes { relist }
+import ./homes
 import ./main { play }
-import ./people { id_of }
+import ./people
 import ./viewings
+import ./testing/accounts { id_of }
 import ./testing/calendar { monday, wait_until }
 import ./testing/samples { appointment, buyer, listing_at }
-import ./testing/team { Team, plans }
+import ./testing/team { Team, assignment, call_off, give, plans, relist }
 
 with scenarios
-
-pub fn assignment(client: TestClient, id: Str) -> Seen<Assignment> {
-  viewing = client.send(Server.viewings.one(id))
-  (start, end) = (viewing.instructions.start, viewing.instructions.end)
-  Seen.of(Assignment { id, agent_id: viewing.agent_id, date: viewing.date, start, end })
-}
-
-pub fn give(staff: Team, id: Str, name: Str) {
-  staff.manager.send(
-    Server.amending.reassign(assignment(staff.manager, id), id_of(staff.manager, name))
-  )
-}
 
 test "moving a viewing to another day redraws both days" {
   play(() => {
@@ -75,7 +64,7 @@ test "only its agent moves a viewing or edits its buyer, and only a manager give
 test "a viewing that's given away takes its buyer along, and all four agents are told" {
   play(() => {
     staff = Team()
-    (ids, (di, _)) = (chain(staff), people.invited("Di"))
+    (ids, (di, _)) = (chain(staff), accounts.invited("Di"))
     give(staff, ids[1], "Di")
     cause = "Office manager gave Bo's 10:30–11:00 to Di."
     expect flagged(staff.ann) == ["{cause} office 09:40 > Bo 10:30 => office 09:40 > Di 10:30"]

@@ -1,14 +1,12 @@
 import server/scenarios { anonymous, wait }
 import ../share/clock { date_text, time_text }
-import ./amending { give }
-import ./cancelling { call_off, chain }
-import ./flags { acknowledge_all }
-import ./leavers { set_disabled }
+import ./amending
+import ./cancelling { chain }
 import ./main { play }
-import ./releasing { cancel_late, say_key_is_in }
+import ./releasing { cancel_late }
 import ./testing/calendar { monday, wait_until }
 import ./testing/samples { appointment }
-import ./testing/team { Team }
+import ./testing/team { Team, acknowledge_all, call_off, give, say_key_is_in, set_disabled }
 
 with scenarios
 

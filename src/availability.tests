@@ -1,12 +1,10 @@
 // The times that are offered for a round. reserving.tests has those for one viewing.
 import server/scenarios
 import ../share/clock { time_text }
-import ./homes { relist }
 import ./main { play }
-import ./round_planner { Village }
 import ./testing/calendar { at, monday, tuesday, wait_until, wednesday }
 import ./testing/samples { plan_of }
-import ./testing/team
+import ./testing/team { Village, relist }
 
 with scenarios
 

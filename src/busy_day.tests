@@ -5,25 +5,20 @@ import random
 import server/scenarios { TestClient, wait }
 import ../share/booking { Appointment }
 import ../share/instructions { Instructions, Step }
-import ./amending { assignment }
+import ./amending
 import ./availability
-import ./cancelling { call_off }
-import ./flags { acknowledge_all }
+import ./flags
 import ./main { play }
-import ./people { id_of }
-import ./releasing { say_key_is_in }
-import ./relisting { set_travel }
 import ./reserving
 import ./viewings { Viewing }
+import ./testing/accounts { id_of }
 import ./testing/calendar { monday }
 import ./testing/samples { buyer }
-import ./testing/team { Team }
+import ./testing/team {
+  Team, acknowledge_all, agent, assignment, call_off, names, relist, say_key_is_in,
+}
 
 with scenarios
-
-pub const names: [Str; 3] = ["Ann", "Bo", "Cy"]
-
-pub fn agent(staff: Team, number: Int) -> TestClient { [staff.ann, staff.bo, staff.cy][number] }
 
 test "every key gets round, and everyone is told, however the morning goes" {
   set_time_limit(3m)
@@ -176,7 +171,7 @@ fn act(staff: Team, actor: Int, edit dice: random.Rng) -> Text? {
       new_agent = id_of(staff.manager, names[dice.below(3)])
       staff.manager.send(Server.amending.reassign(assignment(client, id), new_agent))
     }
-    10 => set_travel(staff, home_id, 10 + dice.below(4) * 5)
+    10 => relist(staff, home_id, listing => listing.travel = 10 + dice.below(4) * 5)
     else => wait(15m)
   }
 

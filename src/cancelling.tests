@@ -1,25 +1,17 @@
 import calls { Edit }
 import tasks
-import server/scenarios { TestClient, checkpoint, count_files_containing, stored_rows, wait }
+import server/scenarios { checkpoint, count_files_containing, stored_rows, wait }
 import ../share/booking { Buyer }
 import ./amending
-import ./flags { acknowledge_all, flagged }
+import ./flags { flagged }
 import ./main { play }
 import ./reserving
 import ./viewings
 import ./testing/calendar { monday }
 import ./testing/samples { appointment, buyer }
-import ./testing/team { Team, plans }
+import ./testing/team { Team, acknowledge_all, call_off, offered, plans }
 
 with scenarios
-
-pub fn offered(agent: TestClient, id: Str) -> Cancellation {
-  agent.send(Server.cancelling.offer(id)) else panic("it can't be cancelled")
-}
-
-pub fn call_off(agent: TestClient, id: Str) {
-  agent.send(Server.cancelling.cancel(Seen.of(offered(agent, id))))
-}
 
 // Ann, Bo and Cy are back to back at Mill Lane from 10:00, with no flags. Returns the three ids.
 pub fn chain(staff: Team) -> [Text; 3] {

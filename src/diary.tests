@@ -1,10 +1,10 @@
 import test_tabs { BrowserTab, css }
 import server/scenarios { wait }
-import ./cancelling { call_off, chain }
+import ./cancelling { chain }
 import ./homes
 import ./main { play }
 import ./testing/calendar { monday }
-import ./testing/team { Team }
+import ./testing/team { Team, call_off }
 
 with scenarios, test_tabs
 

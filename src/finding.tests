@@ -3,16 +3,14 @@ import server/scenarios { TestClient, wait }
 import ../share/booking { Buyer }
 import ../share/clock { date_text, span_text }
 import ../share/listing { Listing }
-import ./account { rename }
-import ./amending { give }
-import ./cancelling { call_off }
+import ./amending
 import ./homes
-import ./leavers { set_disabled }
 import ./main { play }
 import ./reserving
+import ./testing/accounts { rename }
 import ./testing/calendar { at, thursday, tuesday, wait_until, wednesday }
 import ./testing/samples { appointment, listing_at, plan_of }
-import ./testing/team { Team, plans }
+import ./testing/team { Team, call_off, give, plans, set_disabled }
 
 with scenarios
 

@@ -4,9 +4,7 @@ import tasks
 import time
 import server/scenarios { TestClient, wait }
 import ../share/booking { Appointment, Buyer }
-import ./amending { give }
-import ./busy_day { agent, names }
-import ./cancelling { call_off }
+import ./amending
 import ./finding { Found, Week, findings }
 import ./main { play }
 import ./office
@@ -14,7 +12,7 @@ import ./reserving
 import ./viewings { Viewing }
 import ./testing/calendar { thursday }
 import ./testing/samples { appointment, plan_of }
-import ./testing/team { Team }
+import ./testing/team { Team, agent, call_off, give, names }
 
 with scenarios
 

@@ -3,15 +3,14 @@ import test_tabs { BrowserTab, css }
 import time
 import server/scenarios { checkpoint, stored_rows, wait }
 import ../share/booking { Buyer }
-import ./account { rename }
-import ./cancelling { call_off }
 import ./finding { Week, fill_mill_lane, reserve_for_okoro }
 import ./flags { flagged }
 import ./homes
 import ./main { play }
 import ./reserving
+import ./testing/accounts { rename }
 import ./testing/samples { appointment, listing_at }
-import ./testing/team { Team }
+import ./testing/team { Team, call_off }
 
 with scenarios, test_tabs
 
@@ -192,7 +191,7 @@ test "a date in another year has its year" {
   play(() => {
     _ = Week()
     wait(time.Date { year: 2028, month: 1, day: 3 }.start_of_day() - Clock.now())
-    expect search_for(account.signed_in("admin").open_tab("/diary"), "lund")[1]
+    expect search_for(accounts.signed_in("admin").open_tab("/diary"), "lund")[1]
       == "Tue 2 Mar 2027 | 09:30–10:00 | 7 Quay Street | Bo | Ms Lund"
   })
 }

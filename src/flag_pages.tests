@@ -3,18 +3,16 @@ import test_tabs { css }
 import time
 import server/scenarios { TestClient }
 import ../share/clock { date_text, span_text }
-import ./account { rename }
-import ./amending { give }
+import ./amending
 import ./attention { needing_attention }
-import ./cancelling { call_off, chain }
-import ./flags { acknowledge_all }
+import ./cancelling { chain }
 import ./main { play }
-import ./people { invited }
 import ./reserving
 import ./viewings
+import ./testing/accounts { invited, rename }
 import ./testing/calendar { at, monday, thursday, tuesday }
 import ./testing/samples { appointment, buyer, plan_of }
-import ./testing/team { Team }
+import ./testing/team { Team, acknowledge_all, call_off, give }
 
 with scenarios, test_tabs
 

@@ -15,12 +15,6 @@ fn steps(dated: DatedPlan?) -> Text {
   dated.map(it => "{short(it.plan.collect)} > {short(it.plan.give)}") else "nothing"
 }
 
-pub fn acknowledge_all(agent: TestClient) {
-  for flag in agent.send(Server.flags.mine()) {
-    agent.send(Server.flags.acknowledge(Seen.of(flag.mark)))
-  }
-}
-
 test "only the agents whose handovers change are flagged" {
   play(() => {
     Team { ann, bo, cy, mill, .. } = Team()

@@ -1,9 +1,9 @@
 // The manager's screens for homes, and the list that agents choose from.
 import test_tabs { css }
 import server/scenarios { wait }
-import ./account { signed_in }
 import ./homes
 import ./main { play }
+import ./testing/accounts { signed_in }
 import ./testing/calendar { monday }
 import ./testing/samples { hours, listing_at }
 import ./testing/team { Team }

@@ -1,16 +1,14 @@
 import server/scenarios { anonymous, wait }
 import ../share/clock { time_text }
 import ../share/listing { Travel }
-import ./account { signed_in }
 import ./amending
-import ./cancelling { call_off }
 import ./flags { flagged }
 import ./main { play }
-import ./people { invited }
 import ./viewings
+import ./testing/accounts { invited, signed_in }
 import ./testing/calendar { monday }
 import ./testing/samples { appointment, hours, listing_at }
-import ./testing/team { Team, plans }
+import ./testing/team { Team, call_off, plans, relist }
 
 test "only a manager lists a home, and only the office sees it" with scenarios {
   play(() => {
@@ -188,13 +186,6 @@ test "either of a saved pair can be edited, but isn't given the other's very wor
     expect check_listed_once(db, id, listing_at(other)) fails _
     expect check_listed_once(db, id, listing_at("{other.upper_ascii()},")) fails _
   }
-}
-
-pub fn relist(staff: Team, change: fn(edit Listing)) {
-  was = staff.manager.send(Server.homes.one(staff.mill)).listing
-  var listing = copy was
-  change(edit listing)
-  _ = staff.manager.send(Server.homes.update(staff.mill, Edit.of(was, listing)))
 }
 
 test "a new travel time redraws and flags the viewings that are still to come" with scenarios {

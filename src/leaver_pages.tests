@@ -3,13 +3,11 @@ import calls { Edit }
 import test_tabs { BrowserTab, css }
 import server/scenarios { becomes_true, wait }
 import ./account { Profile }
-import ./amending { give }
-import ./cancelling { call_off, chain }
-import ./flags { acknowledge_all, flagged }
-import ./leavers { set_disabled }
+import ./cancelling { chain }
+import ./flags { flagged }
 import ./main { play }
 import ./testing/calendar { monday, wait_until }
-import ./testing/team { Team, plans }
+import ./testing/team { Team, acknowledge_all, call_off, give, plans, set_disabled }
 
 with scenarios, test_tabs
 

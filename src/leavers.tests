@@ -1,21 +1,16 @@
 // What happens around an account that has been disabled.
 import server/scenarios
 import ../share/clock { time_text }
-import ./amending { give }
+import ./amending
 import ./availability { Opening, Outlook }
-import ./cancelling { call_off, chain }
+import ./cancelling { chain }
 import ./main { play }
-import ./people { id_of }
 import ./viewings
 import ./testing/calendar { at, tuesday }
 import ./testing/samples { appointment }
-import ./testing/team { Team, plans }
+import ./testing/team { Team, call_off, give, plans, set_disabled }
 
 with scenarios
-
-pub fn set_disabled(staff: Team, name: Str, is_disabled: Bool = true) {
-  staff.manager.send(Server.people.set_disabled(id_of(staff.manager, name), is_disabled))
-}
 
 test "nobody reserves or moves to a handover with a disabled account" {
   play(() => {

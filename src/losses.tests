@@ -5,20 +5,20 @@ import time
 import server/scenarios { TestClient }
 import ../share/booking { Appointment }
 import ../share/clock { date_text, span_text, time_text }
-import ./amending { assignment }
+import ./amending
 import ./attention { needing_attention }
-import ./busy_day { agent, everything_told, names }
-import ./cancelling { call_off, chain }
-import ./flags { acknowledge_all }
+import ./busy_day { everything_told }
+import ./cancelling { chain }
+import ./flags
 import ./key_day { KeyDay, Slot }
 import ./main { play }
-import ./people { id_of }
 import ./reserving
 import ./state { DatedDuty }
 import ./viewings { Viewing }
+import ./testing/accounts { id_of }
 import ./testing/calendar { at, tuesday, wednesday }
 import ./testing/samples { buyer, terms }
-import ./testing/team { Team }
+import ./testing/team { Team, acknowledge_all, agent, assignment, call_off, names }
 
 with scenarios, test_tabs
 

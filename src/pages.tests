@@ -2,9 +2,8 @@
 import test_tabs { css }
 import server/scenarios
 import ./cancelling { chain }
-import ./leavers { set_disabled }
 import ./main { play }
-import ./testing/team { Team }
+import ./testing/team { Team, set_disabled }
 
 with scenarios, test_tabs
 

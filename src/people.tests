@@ -1,26 +1,11 @@
 import test_tabs { css }
-import server/scenarios { TestClient, anonymous, checkpoint, wait }
-import ./account { mailed_code, signed_in }
+import server/scenarios { anonymous, checkpoint, wait }
 import ./main { play }
 import ./people
 import ./reset
-import ./roles { Role }
+import ./testing/accounts { id_of, invited, mailed_code, signed_in }
 import ./testing/calendar { monday }
 import ./testing/team { Team }
-
-// Returns someone whom the manager has invited, and their account's id.
-pub fn invited(name: Str, role: Role = :agent) -> (TestClient, Text) {
-  (admin, since) = (signed_in("admin"), checkpoint())
-  admin.send(Server.people.invite(name, "{name.lower_ascii()}@example.com", role))
-  anonymous().send(Server.reset.set_password(mailed_code(name, since), "a-password"))
-  (signed_in(name), id_of(admin, name))
-}
-
-pub fn id_of(staff: TestClient, name: Str) -> Text {
-  everyone = staff.send(Server.people.list())
-  copy (everyone.first_where(it => it.email == "{name.lower_ascii()}@example.com")
-    else panic("not listed")).id
-}
 
 test "a manager invites another, demotes them, and disables them" with scenarios, test_tabs {
   play(() => {

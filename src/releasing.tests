@@ -1,16 +1,13 @@
 import tasks
-import server/scenarios { TestClient }
-import ./cancelling { call_off }
-import ./flags { acknowledge_all, flagged }
+import server/scenarios
+import ./flags { flagged }
 import ./main { play }
 import ./reserving
 import ./testing/calendar { monday, wait_until }
 import ./testing/samples { appointment, buyer }
-import ./testing/team { Team, plans }
+import ./testing/team { Team, acknowledge_all, call_off, plans, say_key_is_in }
 
 with scenarios
-
-pub fn say_key_is_in(agent: TestClient, id: Str) { agent.send(Server.releasing.release(id)) }
 
 // Cancels Ann's 10:00 a minute after she was due to collect the key.
 pub fn cancel_late(staff: Team, id: Str) {

@@ -1,29 +1,20 @@
 // What a new travel time does to rounds. homes.tests has what it does to other viewings.
-import calls { Edit }
 import server/scenarios
-import ../share/listing { Listing, Travel }
-import ./cancelling { call_off }
 import ./flags { flagged }
-import ./homes
 import ./main { play }
-import ./round_planner { Village, is_nobody_flagged, reserve_round, thrice }
+import ./round_planner { is_nobody_flagged, thrice }
 import ./viewings
 import ./testing/calendar { monday, wait_until }
 import ./testing/samples { plan_of }
-import ./testing/team { Team, plans }
+import ./testing/team { Village, call_off, plans, relist, reserve_round }
 
 with scenarios
-
-pub fn set_travel(staff: Team, home_id: Str, travel: Travel) {
-  was = staff.manager.send(Server.homes.one(home_id)).listing
-  _ = staff.manager.send(Server.homes.update(home_id, Edit.of(was, Listing { ..was, travel })))
-}
 
 test "a new travel time redraws and flags a round's keys at all its homes" {
   play(() => {
     village = Village()
     (staff, _) = (village.staff, village.the_round())
-    set_travel(staff, staff.quay, 15)
+    relist(staff, staff.quay, listing => listing.travel = 15)
     expect plans(staff.ann) == thrice("office 09:40 > office 12:00")
     change = "travel time to 15 minutes. office 09:40 > office 11:55 => office 09:40 > office 12:00"
     expect flagged(staff.ann) == [
@@ -31,7 +22,7 @@ test "a new travel time redraws and flags a round's keys at all its homes" {
       "Office manager set 7 Quay Street's {change}",
       "Office manager set the {change}",
     ]
-    set_travel(staff, staff.mill, 15)
+    relist(staff, staff.mill, listing => listing.travel = 15)
     expect plans(staff.ann) == thrice("office 09:45 > office 12:00")
   })
 }
@@ -40,10 +31,10 @@ test "a new travel time in the middle of a round flags nothing, and is refused i
   play(() => {
     village = Village()
     (staff, ids) = (village.staff, village.the_round())
-    expect set_travel(staff, village.church, 30) fails e
+    expect relist(staff, village.church, listing => listing.travel = 30) fails e
       and e.message
         == "That doesn't suit Tue 2 Mar. The drive from 3 Mill Lane to 5 Church Row needs at least 10 minutes, and has 5. They're 20 and 30 minutes from the office."
-    set_travel(staff, village.church, 15)
+    relist(staff, village.church, listing => listing.travel = 15)
     expect plans(staff.ann) == thrice("office 09:40 > office 11:55") and is_nobody_flagged(staff)
     call_off(staff.ann, ids[0])
     expect plans(staff.ann)[0] == "office 10:20 > office 11:55"
@@ -59,7 +50,8 @@ test "a new travel time is refused if another of the round's keys, or its agent,
       (copy staff.ann, copy village.farm, "12:55", "Ann would be needed in two places."),
     )
     _ = team.reserve(agent, home_id, start)
-    expect set_travel(staff, staff.quay, 15) fails e and e.message.contains(reason)
+    expect relist(staff, staff.quay, listing => listing.travel = 15) fails e
+      and e.message.contains(reason)
     expect plans(staff.ann)[..3] == thrice("office 09:40 > office 11:55")
       and is_nobody_flagged(staff)
   })
@@ -75,9 +67,9 @@ test "two rounds that share their homes are redrawn together" {
       plan_of([copy staff.quay, copy staff.mill], [15]),
       "11:45",
     )
-    expect set_travel(staff, staff.quay, 16) fails e and e.kind is :invalid
+    expect relist(staff, staff.quay, listing => listing.travel = 16) fails e and e.kind is :invalid
     for (travel, back, leaves) in [(15, "11:30", "11:30"), (5, "11:20", "11:40")] {
-      set_travel(staff, staff.quay, travel)
+      relist(staff, staff.quay, listing => listing.travel = travel)
       expect Set.of(plans(staff.ann) + plans(staff.bo)).keys()
         == ["office 09:40 > office {back}", "office {leaves} > office 13:20"]
     }
@@ -99,7 +91,7 @@ test "a round is left as it was if it's too late to replan that home's day" {
     }
 
     as_it_was = (plans(staff.ann), flagged(staff.ann))
-    set_travel(staff, staff.quay, each(15, 60))
+    relist(staff, staff.quay, listing => listing.travel = each(15, 60))
     expect (plans(staff.ann), flagged(staff.ann)) == as_it_was
     expect staff.ann.send(Server.viewings.one(ids[2])).old_travel?.planned == 10
     call_off(staff.ann, ids[1])
@@ -113,7 +105,7 @@ test "a round is redrawn though another of its homes' keys has been out already"
     _ = reserve_round(staff.ann, village.plan(), "14:00", monday)
     _ = team.reserve(staff.bo, staff.mill, "10:00", monday)
     wait_until("10:00")
-    set_travel(staff, staff.quay, 15)
+    relist(staff, staff.quay, listing => listing.travel = 15)
     expect plans(staff.ann) == thrice("office 13:40 > office 16:00")
       and flagged(staff.bo).is_empty()
   })

@@ -1,10 +1,9 @@
 // Reserving a viewing on a home's screen.
 import test_tabs { BrowserTab, css }
 import server/scenarios { becomes_true, wait }
-import ./homes { relist }
 import ./main { play }
 import ./testing/calendar { at, monday }
-import ./testing/team { Team, plans }
+import ./testing/team { Team, plans, relist }
 
 with scenarios, test_tabs
 

@@ -1,34 +1,20 @@
 // Moving a round, and giving it away.
-import calls { Seen }
-import time
-import server/scenarios { TestClient }
-import ./amending { assignment }
+import server/scenarios
+import ./amending
 import ./attention { needing_attention }
-import ./cancelling { call_off }
 import ./flags { flagged }
-import ./leavers { set_disabled }
 import ./main { play }
-import ./people { id_of, invited }
-import ./round_planner { Village, is_nobody_flagged, keys_out, thrice }
+import ./people
+import ./round_planner { is_nobody_flagged, keys_out, thrice }
 import ./viewings
-import ./testing/calendar { at, monday, tuesday, wait_until, wednesday }
+import ./testing/accounts { id_of, invited }
+import ./testing/calendar { at, monday, wait_until, wednesday }
 import ./testing/samples { buyer }
-import ./testing/team { Team, plans }
+import ./testing/team {
+  Village, assignments, call_off, give_round, move_round, plans, set_disabled,
+}
 
 with scenarios
-
-pub fn move_round(agent: TestClient, id: Str, start: Str, date: time.Date = tuesday) {
-  agent.send(Server.amending.move_round(id, date, at(start)))
-}
-
-pub fn assignments(client: TestClient, ids: [Text]) -> Seen<List<amending.Assignment>> {
-  Seen.of(ids.map(id => assignment(client, id).value))
-}
-
-pub fn give_round(staff: Team, ids: [Text], name: Str) {
-  seen = assignments(staff.manager, ids)
-  staff.manager.send(Server.amending.reassign_round(ids[0], seen, id_of(staff.manager, name)))
-}
 
 test "a round moves to another day whole, or not at all" {
   play(() => {

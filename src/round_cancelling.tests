@@ -1,22 +1,18 @@
 // Cancelling a round's viewings, before it leaves and after.
 import calls { Seen }
-import server/scenarios { TestClient }
-import ./cancelling { call_off }
+import server/scenarios
+import ./cancelling
 import ./flags { flagged }
 import ./main { play }
-import ./releasing { say_key_is_in }
-import ./round_planner { Village, keys_out, reserve_round, thrice }
+import ./round_planner { keys_out, thrice }
 import ./viewings
 import ./testing/calendar { monday, wait_until }
 import ./testing/samples { buyer, plan_of }
-import ./testing/team { Team, plans }
+import ./testing/team {
+  Team, Village, call_off, call_off_round, plans, reserve_round, say_key_is_in,
+}
 
 with scenarios
-
-pub fn call_off_round(agent: TestClient, id: Str) {
-  offer = agent.send(Server.cancelling.round_offer(id)) else panic("it can't be cancelled")
-  agent.send(Server.cancelling.cancel_round(Seen.of(offer)))
-}
 
 test "before it leaves, a round is worked out afresh, and its last viewing becomes an ordinary one" {
   play(() => {

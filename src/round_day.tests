@@ -8,21 +8,20 @@ import ../share/booking { Appointment, RoundPlan }
 import ../share/clock { time_text }
 import ./amending
 import ./availability
-import ./busy_day { agent, check_flags, everything_told, follow_key, names }
-import ./cancelling { call_off, offered }
+import ./busy_day { check_flags, everything_told, follow_key }
+import ./cancelling
 import ./diary
 import ./main { play }
-import ./people { id_of }
-import ./releasing { say_key_is_in }
-import ./relisting { set_travel }
 import ./reserving
-import ./round_amending { assignments, give_round, move_round }
-import ./round_cancelling { call_off_round }
-import ./round_planner { Village, reserve_round, thrice }
+import ./round_planner { thrice }
 import ./viewings { Viewing }
+import ./testing/accounts { id_of }
 import ./testing/calendar { monday, tuesday }
 import ./testing/samples { buyer, plan_of }
-import ./testing/team { Team, plans }
+import ./testing/team {
+  Team, Village, agent, assignments, call_off, call_off_round, give_round, move_round, names,
+  offered, plans, relist, reserve_round, say_key_is_in,
+}
 
 with scenarios
 
@@ -130,7 +129,7 @@ fn act(staff: Team, homes: [Text], day: Day, edit dice: random.Rng) -> List<Text
   )
   choice = dice.below(12)
   match choice {
-    0 => set_travel(staff, homes[dice.below(3)], 10 + dice.below(3) * 5)
+    0 => relist(staff, homes[dice.below(3)], listing => listing.travel = 10 + dice.below(3) * 5)
     1 => wait(20m)
     2 => {
       if day.told.first_where(

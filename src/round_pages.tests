@@ -1,14 +1,11 @@
 // What the screens show of a round.
 import test_tabs { BrowserTab, css }
 import server/scenarios { becomes_true }
-import ./cancelling { call_off }
-import ./leavers { set_disabled }
 import ./main { play }
-import ./relisting { set_travel }
 import ./reserving_pages { starts }
-import ./round_planner { Village, keys_out, thrice }
+import ./round_planner { keys_out, thrice }
 import ./testing/calendar { monday, wait_until, wednesday }
-import ./testing/team { plans }
+import ./testing/team { Village, call_off, plans, relist, set_disabled }
 
 with scenarios, test_tabs
 
@@ -221,7 +218,7 @@ test "a round on a day that kept an old travel time is planned with that, and wa
     staff = Village().staff
     _ = team.reserve(staff.bo, staff.quay, "09:15", monday)
     wait_until("09:05")
-    set_travel(staff, staff.quay, 25)
+    relist(staff, staff.quay, listing => listing.travel = 25)
     tab = staff.ann.open_tab("/new-round")
     add_homes(tab, ["mill", "quay"])
     expect tab.has_text(css(".alert"), "7 Quay Street is still planned with 10 minutes' travel")

@@ -1,51 +1,19 @@
-// Reserving a round. The other scenes about rounds take place in this office too.
+// Reserving a round.
 import calls { Edit }
-import server/scenarios { TestClient }
+import server/scenarios
 import ../share/booking { Buyer }
 import ../share/clock { span_text, time_text }
-import ./amending { give }
+import ./amending
 import ./diary
 import ./flags { flagged }
 import ./homes
 import ./main { play }
-import ./reserving
 import ./viewings
 import ./testing/calendar { at, monday, tuesday, wait_until }
-import ./testing/samples { appointment, buyer, listing_at, plan_of }
-import ./testing/team { Team, plans }
+import ./testing/samples { appointment, buyer, plan_of }
+import ./testing/team { Team, Village, give, plans, reserve_round }
 
 with scenarios
-
-// Besides the team's two homes, Church Row is 20 minutes from the office, and Far Farm is 60.
-pub data Village { staff: Team, church: Text, farm: Text }
-
-pub fn Village.new() -> Village {
-  staff = Team()
-  Village {
-    church: staff.manager.send(Server.homes.add(listing_at("5 Church Row"))),
-    farm: staff.manager.send(Server.homes.add(listing_at("Far Farm", travel: 60))),
-    staff,
-  }
-}
-
-// Mill Lane, a drive of 5, Church Row, a drive of 10, and Quay Street.
-pub fn Village.plan(self) -> RoundPlan {
-  plan_of([copy @staff.mill, copy @church, copy @staff.quay], [5, 10])
-}
-
-pub fn reserve_round(
-  agent: TestClient,
-  plan: RoundPlan,
-  start: Str,
-  date: time.Date = tuesday,
-) -> List<Text> {
-  agent.send(Server.reserving.reserve_round(plan, date, at(start), buyer))
-}
-
-// Ann reserves that plan for 10:00. Returns the three ids.
-pub fn Village.the_round(self, date: time.Date = tuesday) -> List<Text> {
-  reserve_round(@staff.ann, @plan(), "10:00", date)
-}
 
 // Three viewings' instructions, as `plans` writes them.
 pub fn thrice(plan: Str) -> List<Text> { List.filled(3, Text(plan)) }

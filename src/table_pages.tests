@@ -4,17 +4,14 @@ import test_tabs { BrowserTab, css }
 import time
 import server/scenarios { becomes_true, wait }
 import ../share/clock { time_text }
-import ./amending { give }
-import ./cancelling { call_off }
 import ./flags
 import ./homes
-import ./leavers { set_disabled }
 import ./main { play }
 import ./people
 import ./viewings
 import ./testing/calendar { tuesday, wednesday }
 import ./testing/samples { listing_at }
-import ./testing/team { Team }
+import ./testing/team { Team, call_off, give, set_disabled }
 
 with scenarios, test_tabs
 

@@ -2,11 +2,11 @@
 import test_tabs { css }
 import server/scenarios { becomes_true }
 import ./amending { bo_follows_ann_at_the_farm }
-import ./cancelling { call_off, chain }
+import ./cancelling { chain }
 import ./main { play }
 import ./releasing { cancel_late }
 import ./testing/calendar { monday, wait_until }
-import ./testing/team { Team, plans }
+import ./testing/team { Team, call_off, plans }
 
 with scenarios, test_tabs
 
