@@ -1,11 +1,12 @@
 // An agent's first screen.
 import test_tabs { css }
 import server/scenarios { becomes_true, wait }
-import ./cancelling { chain }
-import ./flags { flagged }
+import ./flags
 import ./main { play }
 import ./testing/calendar { monday, wait_until }
-import ./testing/team { Team, call_off, plans, relist }
+import ./testing/diaries { chain }
+import ./testing/team { Team, call_off, relist }
+import ./testing/told { flagged, plans }
 
 with scenarios, test_tabs
 

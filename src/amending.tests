@@ -1,14 +1,13 @@
 import server/scenarios { wait }
-import ./cancelling { chain }
-import ./flags { flagged }
-import ./homes
 import ./main { play }
 import ./people
 import ./viewings
 import ./testing/accounts { id_of }
 import ./testing/calendar { monday, wait_until }
-import ./testing/samples { appointment, buyer, listing_at }
-import ./testing/team { Team, assignment, call_off, give, plans, relist }
+import ./testing/diaries { bo_follows_ann_at_the_farm, chain }
+import ./testing/samples { appointment, buyer }
+import ./testing/team { Team, assignment, call_off, give, relist }
+import ./testing/told { flagged, plans }
 
 with scenarios
 
@@ -138,14 +137,6 @@ test "a viewing can be made longer without changing its start" {
     ann.send(Server.amending.move(id, appointment("10:00", length: 45)))
     expect plans(ann) == ["office 09:40 > office 11:05"]
   })
-}
-
-// Far Farm is an hour from the office. Today Ann has 11:00 there and Bo 11:30, whose id is
-// returned.
-pub fn bo_follows_ann_at_the_farm(staff: Team) -> Text {
-  farm = staff.manager.send(Server.homes.add(listing_at("Far Farm", travel: 60)))
-  _ = team.reserve(staff.ann, farm, "11:00", monday)
-  team.reserve(staff.bo, farm, "11:30", monday)
 }
 
 test "a viewing isn't given to someone who should have left the office for it already" {

@@ -1,30 +1,13 @@
 import server/scenarios { anonymous, wait }
-import ../share/clock { date_text, time_text }
 import ./amending
-import ./cancelling { chain }
 import ./main { play }
-import ./releasing { cancel_late }
 import ./testing/calendar { monday, wait_until }
+import ./testing/diaries { cancel_late, chain }
 import ./testing/samples { appointment }
 import ./testing/team { Team, acknowledge_all, call_off, give, say_key_is_in, set_disabled }
+import ./testing/told { needing_attention }
 
 with scenarios
-
-// The list in short, as in "give: Ann, 3 Mill Lane, Tue 2 Mar 10:00".
-pub fn needing_attention(staff: Team) -> List<Text> {
-  staff.manager.send(Server.attention.list()).map(entry => {
-    what = match entry.concern {
-      :viewing_to_give => "give"
-      :duty_to_give => "give duty"
-      :round_to_give => "give round"
-      :too_late_to_give(is_key_duty) => if is_key_duty { "late duty" } else { "late" }
-      :not_told(_) => "ring"
-    }
-
-    start = time_text(entry.start else panic("every new entry has a time"))
-    "{what}: {entry.agent}, {entry.address}, {date_text(entry.date)} {start}"
-  })
-}
 
 test "a disabled account's viewing is listed until it's given away, or they're enabled" {
   play(() => {

@@ -4,7 +4,7 @@ import calls { Edit }
 import random
 import server/scenarios { TestClient, wait }
 import ../share/booking { Appointment }
-import ../share/instructions { Instructions, Step }
+import ../share/instructions { Instructions }
 import ./amending
 import ./availability
 import ./flags
@@ -17,6 +17,7 @@ import ./testing/samples { buyer }
 import ./testing/team {
   Team, acknowledge_all, agent, assignment, call_off, names, relist, say_key_is_in,
 }
+import ./testing/told { check_flags, everything_told, follow_key }
 
 with scenarios
 
@@ -147,10 +148,6 @@ fn resave_everything(staff: Team, number: Int) {
   }
 }
 
-pub fn everything_told(staff: Team) -> List<Viewing> {
-  List.filled_by(3, number => agent(staff, number).send(Server.viewings.mine())).flat_map(it => it)
-}
-
 // Does one thing, and returns the id of the viewing that the agent acted on, if any.
 fn act(staff: Team, actor: Int, edit dice: random.Rng) -> Text? {
   (client, home_id) =
@@ -190,50 +187,4 @@ fn reserve_as_offered(client: TestClient, home_id: Str, wanted: Appointment) -> 
   expect outlook is some(:free(preview))
     and preview.instructions == client.send(Server.viewings.one(id)).instructions
   id
-}
-
-// Walks one key through the day, from its hook and back.
-pub fn follow_key(viewings: [Viewing]) {
-  var holder = "office", promised_to = "office", since = 0
-  for viewing in viewings.sorted_by(it => it.instructions.start) {
-    Instructions { start, end, collect, give, .. } = viewing.instructions
-    expect party(viewing, collect) == holder
-    expect if holder == "office" {
-      since <= collect.at
-    } else {
-      since == collect.at and promised_to == viewing.agent
-    }
-
-    expect collect.at <= start and end <= give.at
-    (promised_to, since) = (party(viewing, give), give.at)
-    holder = if promised_to == "office" { "office" } else { viewing.agent }
-    expect promised_to == "office" or give.at - end <= 15
-  }
-
-  expect holder == "office"
-}
-
-fn party(viewing: Viewing, step: Step) -> Text {
-  match step.party {
-    :office => "office"
-    :same_agent => viewing.agent
-    :colleague(_, name) => name
-  }
-}
-
-// `subjects` are the viewings that their own agent acted on.
-pub fn check_flags(staff: Team, before: [Viewing], after: [Viewing], subjects: [Text]) {
-  for number, name in names {
-    (was, now) = (told(before, name), told(after, name))
-    changed = Set.of(was.keys() + now.keys())
-      .keys()
-      .filter(id => was.get(id) != now.get(id) and not subjects.has(id))
-    flagged = agent(staff, number).send(Server.flags.mine()).map(flag => flag.mark.viewing_id)
-    expect flagged.sorted() == changed.sorted()
-    acknowledge_all(agent(staff, number))
-  }
-}
-
-fn told(viewings: [Viewing], name: Str) -> Map<Text, Instructions> {
-  Map.of(viewings.filter(it => it.agent == name), it => (it.id, it.instructions))
 }

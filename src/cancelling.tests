@@ -3,28 +3,16 @@ import tasks
 import server/scenarios { checkpoint, count_files_containing, stored_rows, wait }
 import ../share/booking { Buyer }
 import ./amending
-import ./flags { flagged }
 import ./main { play }
 import ./reserving
 import ./viewings
 import ./testing/calendar { monday }
+import ./testing/diaries { chain }
 import ./testing/samples { appointment, buyer }
-import ./testing/team { Team, acknowledge_all, call_off, offered, plans }
+import ./testing/team { Team, call_off, offered }
+import ./testing/told { flagged, plans }
 
 with scenarios
-
-// Ann, Bo and Cy are back to back at Mill Lane from 10:00, with no flags. Returns the three ids.
-pub fn chain(staff: Team) -> [Text; 3] {
-  ids = [
-    team.reserve(staff.ann, staff.mill, "10:00"),
-    team.reserve(staff.bo, staff.mill, "10:30"),
-    team.reserve(staff.cy, staff.mill, "11:00"),
-  ]
-
-  acknowledge_all(staff.ann)
-  acknowledge_all(staff.bo)
-  ids
-}
 
 test "a cancellation redraws and flags its neighbour, and nobody else" {
   play(() => {

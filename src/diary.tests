@@ -1,9 +1,10 @@
 import test_tabs { BrowserTab, css }
 import server/scenarios { wait }
-import ./cancelling { chain }
 import ./homes
 import ./main { play }
 import ./testing/calendar { monday }
+import ./testing/diaries { chain }
+import ./testing/screens { table_rows }
 import ./testing/team { Team, call_off }
 
 with scenarios, test_tabs
@@ -18,7 +19,7 @@ test "the diary lists each key's movements, and counts visits but not key duties
     expect tab.texts(css(".days .note")) == ["1 visit", "3 visits", "", "", "", "", ""]
     tab.click("Tue 2 Mar")
     expect tab.is_visible("Tomorrow, Tuesday 2 March") and tab.is_visible("3 viewings")
-    expect tab.texts(css("tbody td")).chunks(5).map(cells => cells.join(" | ")) == [
+    expect table_rows(tab) == [
       "09:00–09:30 | 7 Quay Street | Bo | Office, 08:50 | Office, 09:40",
       "10:00–10:30 | 3 Mill Lane | Ann | Office, 09:40 | Bo, 10:30",
       "10:30–11:00 | 3 Mill Lane | Bo (key duty) | Ann, 10:30 | Cy, 11:00",

@@ -6,38 +6,18 @@ import ../share/listing { Listing }
 import ./amending
 import ./homes
 import ./main { play }
-import ./reserving
 import ./testing/accounts { rename }
-import ./testing/calendar { at, thursday, tuesday, wait_until, wednesday }
-import ./testing/samples { appointment, listing_at, plan_of }
-import ./testing/team { Team, call_off, give, plans, set_disabled }
+import ./testing/calendar { thursday, tuesday, wait_until, wednesday }
+import ./testing/diaries { Week, fill_mill_lane, reserve_for_okoro }
+import ./testing/samples { listing_at }
+import ./testing/team { Team, call_off, give, set_disabled }
+import ./testing/told { findings, plans }
 
 with scenarios
-
-// `shah` is the id of Mr Shah's viewing.
-pub data Week { staff: Team, shah: Text }
-
-// Ms Lund is with Bo on Tuesday. Mr Shah is with Ann on Tuesday, and Mrs Shaw on Wednesday.
-pub fn Week.new() -> Week {
-  staff = Team()
-  lund = Buyer { name: "Ms Lund", contact: "07700 900456", notes: "" }
-  shah = Buyer { name: "Mr Shah", contact: "07700 900123", notes: "cash buyer" }
-  shaw = Buyer { name: "Mrs Shaw", contact: "shaw@example.com", notes: "" }
-  _ = staff.bo.send(Server.reserving.reserve(staff.quay, appointment("09:30"), lund))
-  _ = staff.ann.send(Server.reserving.reserve(staff.quay, appointment("14:00", wednesday), shaw))
-  Week {
-    shah: staff.ann.send(Server.reserving.reserve(staff.mill, appointment("10:00"), shah)),
-    staff,
-  }
-}
 
 const lunds = "Tue 2 Mar 09:30–10:00, 7 Quay Street, Bo, Ms Lund"
 const shahs = "Tue 2 Mar 10:00–10:30, 3 Mill Lane, Ann, Mr Shah"
 const shaws = "Wed 3 Mar 14:00–14:30, 7 Quay Street, Ann, Mrs Shaw"
-
-pub fn findings(client: TestClient, typed: SearchText) -> Findings {
-  client.send(Server.finding.search(typed))
-}
 
 fn found(client: TestClient, typed: SearchText) -> List<Text> {
   findings(client, typed).listed.map(it => {
@@ -201,13 +181,6 @@ test "viewings that start together go by address, on earlier days too" {
   })
 }
 
-// Returns the ids of Dr Okoro's two viewings.
-pub fn reserve_for_okoro(staff: Team) -> List<Text> {
-  plan = plan_of([copy staff.mill, copy staff.quay], [10])
-  okoro = Buyer { name: "Dr Okoro", contact: "", notes: "" }
-  staff.ann.send(Server.reserving.reserve_round(plan, thursday, at("10:00"), okoro))
-}
-
 test "a round's viewings are found separately, as they are now" {
   play(() => {
     staff = Week().staff
@@ -247,13 +220,6 @@ test "a viewing is still found when its home is off the market and its agent has
     set_disabled(staff, "Ann")
     expect found(staff.manager, "mill") == [shahs] and found(staff.manager, "ann") == [shahs, shaws]
   })
-}
-
-// Cy reserves Mill Lane on each of the 53 days after Tuesday that it's open. Returns those days.
-pub fn fill_mill_lane(staff: Team) -> List<time.Date> {
-  days = List.filled_by(70, i => wednesday.plus_days(i) else never).filter(it => it.weekday() < 7)
-  for date in days[..53] { _ = team.reserve(staff.cy, staff.mill, "10:00", date) }
-  days[..53]
 }
 
 test "the first 50 are listed, and all are counted" {

@@ -5,14 +5,16 @@ import time
 import server/scenarios { TestClient, wait }
 import ../share/booking { Appointment, Buyer }
 import ./amending
-import ./finding { Found, Week, findings }
+import ./finding { Found }
 import ./main { play }
 import ./office
 import ./reserving
 import ./viewings { Viewing }
 import ./testing/calendar { thursday }
+import ./testing/diaries { Week }
 import ./testing/samples { appointment, plan_of }
 import ./testing/team { Team, agent, call_off, give, names }
+import ./testing/told { findings }
 
 with scenarios
 

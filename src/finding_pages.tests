@@ -3,22 +3,21 @@ import test_tabs { BrowserTab, css }
 import time
 import server/scenarios { checkpoint, stored_rows, wait }
 import ../share/booking { Buyer }
-import ./finding { Week, fill_mill_lane, reserve_for_okoro }
-import ./flags { flagged }
 import ./homes
 import ./main { play }
 import ./reserving
 import ./testing/accounts { rename }
+import ./testing/diaries { Week, fill_mill_lane, reserve_for_okoro }
 import ./testing/samples { appointment, listing_at }
+import ./testing/screens { table_rows }
 import ./testing/team { Team, call_off }
+import ./testing/told { flagged }
 
 with scenarios, test_tabs
 
 const box = "Find a viewing"
 
-fn rows(tab: BrowserTab) -> List<Text> {
-  tab.texts(css(".finder tbody td")).chunks(5).map(cells => cells.join(" | "))
-}
+fn rows(tab: BrowserTab) -> List<Text> { table_rows(tab, within: ".finder") }
 
 // What the box says, and then its rows.
 fn search_for(tab: BrowserTab, typed: Str) -> List<Text> {

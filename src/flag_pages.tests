@@ -4,15 +4,15 @@ import time
 import server/scenarios { TestClient }
 import ../share/clock { date_text, span_text }
 import ./amending
-import ./attention { needing_attention }
-import ./cancelling { chain }
 import ./main { play }
 import ./reserving
 import ./viewings
 import ./testing/accounts { invited, rename }
 import ./testing/calendar { at, monday, thursday, tuesday }
+import ./testing/diaries { chain }
 import ./testing/samples { appointment, buyer, plan_of }
 import ./testing/team { Team, acknowledge_all, call_off, give }
+import ./testing/told { needing_attention }
 
 with scenarios, test_tabs
 

@@ -1,19 +1,11 @@
-import server/scenarios { TestClient, kill, start }
+import server/scenarios { kill, start }
 import ./amending
 import ./main { play }
 import ./testing/samples { appointment }
-import ./testing/team { Team, short }
+import ./testing/team { Team }
+import ./testing/told { flagged }
 
 with scenarios
-
-// An agent's flags in short, as in "Bo reserved 10:30–11:00. office 09:40 > office 10:50 => …".
-pub fn flagged(agent: TestClient) -> List<Text> {
-  agent.send(Server.flags.mine()).map(flag => "{flag.cause} {steps(flag.was)} => {steps(flag.now)}")
-}
-
-fn steps(dated: DatedPlan?) -> Text {
-  dated.map(it => "{short(it.plan.collect)} > {short(it.plan.give)}") else "nothing"
-}
 
 test "only the agents whose handovers change are flagged" {
   play(() => {

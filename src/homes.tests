@@ -2,13 +2,13 @@ import server/scenarios { anonymous, wait }
 import ../share/clock { time_text }
 import ../share/listing { Travel }
 import ./amending
-import ./flags { flagged }
 import ./main { play }
 import ./viewings
 import ./testing/accounts { invited, signed_in }
 import ./testing/calendar { monday }
 import ./testing/samples { appointment, hours, listing_at }
-import ./testing/team { Team, call_off, plans, relist }
+import ./testing/team { Team, call_off, relist }
+import ./testing/told { flagged, plans }
 
 test "only a manager lists a home, and only the office sees it" with scenarios {
   play(() => {

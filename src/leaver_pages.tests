@@ -3,11 +3,12 @@ import calls { Edit }
 import test_tabs { BrowserTab, css }
 import server/scenarios { becomes_true, wait }
 import ./account { Profile }
-import ./cancelling { chain }
-import ./flags { flagged }
 import ./main { play }
 import ./testing/calendar { monday, wait_until }
-import ./testing/team { Team, acknowledge_all, call_off, give, plans, set_disabled }
+import ./testing/diaries { chain }
+import ./testing/screens { table_rows }
+import ./testing/team { Team, acknowledge_all, call_off, give, set_disabled }
+import ./testing/told { flagged, plans }
 
 with scenarios, test_tabs
 
@@ -70,9 +71,7 @@ test "a handover is marked until its time, and a viewing until the key is passed
   })
 }
 
-fn entries_in(tab: BrowserTab) -> List<Text> {
-  tab.texts(css(".attention tbody td")).chunks(4).map(cells => cells.join(" | "))
-}
+fn entries_in(tab: BrowserTab) -> List<Text> { table_rows(tab, within: ".attention") }
 
 test "a manager's first screen lists what needs attention, and leads to giving a viewing away" {
   play(() => {

@@ -3,12 +3,13 @@ import server/scenarios
 import ../share/clock { time_text }
 import ./amending
 import ./availability { Opening, Outlook }
-import ./cancelling { chain }
 import ./main { play }
 import ./viewings
 import ./testing/calendar { at, tuesday }
+import ./testing/diaries { chain }
 import ./testing/samples { appointment }
-import ./testing/team { Team, call_off, give, plans, set_disabled }
+import ./testing/team { Team, call_off, give, set_disabled }
+import ./testing/told { plans }
 
 with scenarios
 

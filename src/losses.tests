@@ -6,9 +6,6 @@ import server/scenarios { TestClient }
 import ../share/booking { Appointment }
 import ../share/clock { date_text, span_text, time_text }
 import ./amending
-import ./attention { needing_attention }
-import ./busy_day { everything_told }
-import ./cancelling { chain }
 import ./flags
 import ./key_day { KeyDay, Slot }
 import ./main { play }
@@ -17,8 +14,10 @@ import ./state { DatedDuty }
 import ./viewings { Viewing }
 import ./testing/accounts { id_of }
 import ./testing/calendar { at, tuesday, wednesday }
+import ./testing/diaries { chain }
 import ./testing/samples { buyer, terms }
 import ./testing/team { Team, acknowledge_all, agent, assignment, call_off, names }
+import ./testing/told { everything_told, needing_attention }
 
 with scenarios, test_tabs
 

@@ -1,8 +1,8 @@
 // What has to be true of every screen.
 import test_tabs { css }
 import server/scenarios
-import ./cancelling { chain }
 import ./main { play }
+import ./testing/diaries { chain }
 import ./testing/team { Team, set_disabled }
 
 with scenarios, test_tabs

@@ -14,11 +14,9 @@ import ./main { play }
 import ./reserving
 import ./testing/calendar { tuesday }
 import ./testing/samples { buyer }
-import ./testing/team { Team }
+import ./testing/team { Team, names }
 
 with scenarios
-
-const names: [Str; 3] = ["Ann", "Bo", "Cy"]
 
 // ## The model, for a home that's 20 minutes away and has a wait of 15
 

@@ -1,19 +1,14 @@
 import tasks
 import server/scenarios
-import ./flags { flagged }
 import ./main { play }
 import ./reserving
 import ./testing/calendar { monday, wait_until }
+import ./testing/diaries { cancel_late }
 import ./testing/samples { appointment, buyer }
-import ./testing/team { Team, acknowledge_all, call_off, plans, say_key_is_in }
+import ./testing/team { Team, acknowledge_all, call_off, say_key_is_in }
+import ./testing/told { flagged, plans }
 
 with scenarios
-
-// Cancels Ann's 10:00 a minute after she was due to collect the key.
-pub fn cancel_late(staff: Team, id: Str) {
-  wait_until("09:41")
-  call_off(staff.ann, id)
-}
 
 test "an agent says that the key is at the office, and they and the home are free at once" {
   play(() => {

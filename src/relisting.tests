@@ -1,12 +1,11 @@
 // What a new travel time does to rounds. homes.tests has what it does to other viewings.
 import server/scenarios
-import ./flags { flagged }
 import ./main { play }
-import ./round_planner { is_nobody_flagged, thrice }
 import ./viewings
 import ./testing/calendar { monday, wait_until }
 import ./testing/samples { plan_of }
-import ./testing/team { Village, call_off, plans, relist, reserve_round }
+import ./testing/team { Village, call_off, relist, reserve_round }
+import ./testing/told { flagged, is_nobody_flagged, plans, thrice }
 
 with scenarios
 

@@ -4,7 +4,8 @@ import ./main { play }
 import ./viewings
 import ./testing/calendar { monday, tuesday }
 import ./testing/samples { appointment, buyer }
-import ./testing/team { Team, plans }
+import ./testing/team { Team }
+import ./testing/told { plans }
 
 with scenarios
 

@@ -1,13 +1,13 @@
 // Reserving a viewing on a home's screen.
-import test_tabs { BrowserTab, css }
+import test_tabs { css }
 import server/scenarios { becomes_true, wait }
 import ./main { play }
 import ./testing/calendar { at, monday }
-import ./testing/team { Team, plans, relist }
+import ./testing/screens { starts }
+import ./testing/team { Team, relist }
+import ./testing/told { plans }
 
 with scenarios, test_tabs
-
-pub fn starts(tab: BrowserTab, kind: Str) -> Text { tab.texts(css(".starts .{kind}")).join(" ") }
 
 test "the times on offer show where the doorstep works and where the key can't get to" {
   play(() => {

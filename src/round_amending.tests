@@ -1,18 +1,14 @@
 // Moving a round, and giving it away.
 import server/scenarios
 import ./amending
-import ./attention { needing_attention }
-import ./flags { flagged }
 import ./main { play }
 import ./people
-import ./round_planner { is_nobody_flagged, keys_out, thrice }
 import ./viewings
 import ./testing/accounts { id_of, invited }
 import ./testing/calendar { at, monday, wait_until, wednesday }
 import ./testing/samples { buyer }
-import ./testing/team {
-  Village, assignments, call_off, give_round, move_round, plans, set_disabled,
-}
+import ./testing/team { Village, assignments, call_off, give_round, move_round, set_disabled }
+import ./testing/told { flagged, is_nobody_flagged, keys_out, needing_attention, plans, thrice }
 
 with scenarios
 

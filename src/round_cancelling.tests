@@ -2,15 +2,12 @@
 import calls { Seen }
 import server/scenarios
 import ./cancelling
-import ./flags { flagged }
 import ./main { play }
-import ./round_planner { keys_out, thrice }
 import ./viewings
 import ./testing/calendar { monday, wait_until }
 import ./testing/samples { buyer, plan_of }
-import ./testing/team {
-  Team, Village, call_off, call_off_round, plans, reserve_round, say_key_is_in,
-}
+import ./testing/team { Team, Village, call_off, call_off_round, reserve_round, say_key_is_in }
+import ./testing/told { flagged, keys_out, plans, thrice }
 
 with scenarios
 
@@ -136,6 +133,6 @@ test "a round that's hemmed in on both sides can be cancelled in any order, and 
 
     expect plans(ann) == thrice("office 11:30 > office 15:00")
     for i in [each(0..3), each(0..2), 0] { call_off(ann, ids.remove(i)) }
-    expect plans(ann).is_empty() and round_planner.is_nobody_flagged(village.staff)
+    expect plans(ann).is_empty() and told.is_nobody_flagged(village.staff)
   })
 }

@@ -1,5 +1,6 @@
-// A long, random day of rounds and ordinary viewings. A plain model of the ticket says which rounds
-// should be accepted, and after each step everything that the agents have been told is checked.
+// A long, random day of rounds and ordinary viewings. A plain model of the rules in NOTES.md says
+// which rounds should be accepted, and after each step all that the agents have been told is
+// checked.
 import calls { CallError, Seen }
 import random
 import tasks
@@ -8,20 +9,19 @@ import ../share/booking { Appointment, RoundPlan }
 import ../share/clock { time_text }
 import ./amending
 import ./availability
-import ./busy_day { check_flags, everything_told, follow_key }
 import ./cancelling
 import ./diary
 import ./main { play }
 import ./reserving
-import ./round_planner { thrice }
 import ./viewings { Viewing }
 import ./testing/accounts { id_of }
 import ./testing/calendar { monday, tuesday }
 import ./testing/samples { buyer, plan_of }
 import ./testing/team {
   Team, Village, agent, assignments, call_off, call_off_round, give_round, move_round, names,
-  offered, plans, relist, reserve_round, say_key_is_in,
+  offered, relist, reserve_round, say_key_is_in,
 }
+import ./testing/told { check_flags, everything_told, follow_key, plans, thrice }
 
 with scenarios
 

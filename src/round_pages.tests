@@ -2,10 +2,10 @@
 import test_tabs { BrowserTab, css }
 import server/scenarios { becomes_true }
 import ./main { play }
-import ./reserving_pages { starts }
-import ./round_planner { keys_out, thrice }
 import ./testing/calendar { monday, wait_until, wednesday }
-import ./testing/team { Village, call_off, plans, relist, set_disabled }
+import ./testing/screens { starts, table_rows }
+import ./testing/team { Village, call_off, relist, set_disabled }
+import ./testing/told { keys_out, plans, thrice }
 
 with scenarios, test_tabs
 
@@ -37,7 +37,7 @@ test "the diary shows each key as out for the whole round" {
     _ = village.the_round(monday)
     wait_until("09:40")
     tab = village.staff.bo.open_tab("/diary")
-    expect tab.texts(css("tbody td")).chunks(5).map(cells => cells.join(" | ")) == [
+    expect table_rows(tab) == [
       "10:00–10:30 | 3 Mill Lane | Ann (round) | Office, 09:40 | Office, 11:55",
       "10:35–11:05 | 5 Church Row | Ann (round) | Office, 09:40 | Office, 11:55",
       "11:15–11:45 | 7 Quay Street | Ann (round) | Office, 09:40 | Office, 11:55",

@@ -2,33 +2,16 @@
 import calls { Edit }
 import server/scenarios
 import ../share/booking { Buyer }
-import ../share/clock { span_text, time_text }
 import ./amending
-import ./diary
-import ./flags { flagged }
 import ./homes
 import ./main { play }
 import ./viewings
-import ./testing/calendar { at, monday, tuesday, wait_until }
+import ./testing/calendar { at, monday, wait_until }
 import ./testing/samples { appointment, buyer, plan_of }
-import ./testing/team { Team, Village, give, plans, reserve_round }
+import ./testing/team { Team, Village, give, reserve_round }
+import ./testing/told { is_nobody_flagged, keys_out, plans, thrice }
 
 with scenarios
-
-// Three viewings' instructions, as `plans` writes them.
-pub fn thrice(plan: Str) -> List<Text> { List.filled(3, Text(plan)) }
-
-// The diary in short, as in "3 Mill Lane: Ann 10:00, key 09:40–11:55".
-pub fn keys_out(staff: Team, date: time.Date = tuesday) -> List<Text> {
-  staff.cy.send(Server.diary.day(date)).lanes.flat_map(lane => lane.visits.map(visit => {
-    plan = visit.instructions
-    "{lane.address}: {visit.agent} {time_text(plan.start)}, key {span_text(plan.collect.at, plan.give.at)}"
-  }))
-}
-
-pub fn is_nobody_flagged(staff: Team) -> Bool {
-  [copy staff.ann, copy staff.bo, copy staff.cy].all(agent => flagged(agent).is_empty())
-}
 
 test "a round has all its keys from when it leaves until it's back, and its buyer is private" {
   play(() => {

@@ -1,12 +1,11 @@
 // A viewing's own screen.
 import test_tabs { css }
 import server/scenarios { becomes_true }
-import ./amending { bo_follows_ann_at_the_farm }
-import ./cancelling { chain }
 import ./main { play }
-import ./releasing { cancel_late }
 import ./testing/calendar { monday, wait_until }
-import ./testing/team { Team, call_off, plans }
+import ./testing/diaries { bo_follows_ann_at_the_farm, cancel_late, chain }
+import ./testing/team { Team, call_off }
+import ./testing/told { plans }
 
 with scenarios, test_tabs
 

@@ -3,8 +3,6 @@ import calls { Edit, Seen }
 import time
 import server/scenarios { TestClient }
 import ../../share/booking { RoundPlan }
-import ../../share/clock { time_text }
-import ../../share/instructions { Step }
 import ../../share/listing { Listing }
 import ../amending { Assignment }
 import ../cancelling { Cancellation }
@@ -38,24 +36,6 @@ pub fn Team.new() -> Team {
     quay: manager.send(Server.homes.add(listing_at("7 Quay Street", travel: 10))),
     manager,
   }
-}
-
-// An agent's instructions in short, as in "office 09:40 > Bo 10:30". A key duty is in brackets.
-pub fn plans(agent: TestClient) -> List<Text> {
-  agent.send(Server.viewings.mine()).map(viewing => {
-    steps = "{short(viewing.instructions.collect)} > {short(viewing.instructions.give)}"
-    if viewing.instructions.is_key_duty { "({steps})" } else { steps }
-  })
-}
-
-pub fn short(step: Step) -> Text {
-  party = match step.party {
-    :office => "office"
-    :same_agent => "self"
-    :colleague(_, name) => name
-  }
-
-  "{party} {time_text(step.at)}"
 }
 
 pub const names: [Str; 3] = ["Ann", "Bo", "Cy"]
