@@ -1,14 +1,11 @@
-import server/scenarios { anonymous, wait }
-import ../share/clock { time_text }
-import ../share/listing { Travel }
+import server/scenarios { anonymous }
+import ../share/listing
 import ./amending
 import ./main { play }
-import ./viewings
 import ./testing/accounts { invited, signed_in }
-import ./testing/calendar { monday }
-import ./testing/samples { appointment, hours, listing_at }
+import ./testing/samples { appointment, listing_at }
 import ./testing/team { Team, call_off, relist }
-import ./testing/told { flagged, plans }
+import ./testing/told { plans }
 
 test "only a manager lists a home, and only the office sees it" with scenarios {
   play(() => {
@@ -188,64 +185,6 @@ test "either of a saved pair can be edited, but isn't given the other's very wor
   }
 }
 
-test "a new travel time redraws and flags the viewings that are still to come" with scenarios {
-  play(() => {
-    staff = Team()
-    _ = team.reserve(staff.ann, staff.mill, "10:00")
-    _ = team.reserve(staff.bo, staff.mill, "10:40")
-    _ = team.reserve(staff.cy, staff.mill, "09:30", monday)
-    relist(staff, listing => listing.price = 400_000)
-    expect flagged(staff.bo).is_empty()
-
-    wait(15m)
-    relist(staff, listing => listing.travel = 5)
-    expect flagged(staff.bo) == [
-      "Office manager set the travel time to 5 minutes. Ann 10:40 > office 11:30 => office 10:35 > office 11:15",
-    ]
-
-    // Cy had already left with the key.
-    expect plans(staff.cy) == ["office 09:10 > office 10:20"] and flagged(staff.cy).is_empty()
-  })
-}
-
-test "a home isn't changed in a way that breaks a viewing" with scenarios {
-  play(() => {
-    staff = Team()
-    _ = team.reserve(staff.ann, staff.mill, "10:00")
-    _ = team.reserve(staff.bo, staff.mill, "11:10")
-    _ = team.reserve(staff.bo, staff.quay, "12:10")
-    expect relist(staff, listing => listing.travel = 21) fails e
-      and e.message.starts_with("That doesn't suit Tue 2 Mar. That leaves 40 minutes between Ann's")
-    expect relist(staff, listing => listing.week[1] = each(none, hours(11, 18))) fails e
-      and e.message
-        == "That doesn't suit Tue 2 Mar. It would leave Ann's 10:00–10:30 viewing outside the viewing hours."
-    call_off(staff.ann, staff.ann.send(Server.viewings.mine())[0].id)
-    expect relist(staff, listing => listing.travel = 21) fails e
-      and e.message.starts_with("That doesn't suit Tue 2 Mar. Bo would be needed in two places.")
-    expect staff.bo.send(Server.homes.one(staff.mill)).listing == listing_at("3 Mill Lane")
-  })
-}
-
-test "new hours needn't hold a viewing that has started, or a key duty" with scenarios {
-  play(() => {
-    staff = Team()
-    _ = team.reserve(staff.ann, staff.mill, "09:30", monday)
-    _ = team.reserve(staff.bo, staff.mill, "10:00", monday)
-    wait(29m)
-    expect relist(staff, listing => listing.week[0] = hours(10, 18)) fails e
-      and e.message.ends_with("Ann's 09:30–10:00 viewing outside the viewing hours.")
-    wait(1m)
-    relist(staff, listing => listing.week[0] = hours(10, 18))
-
-    // Cy has set off, so cancelling leaves a key duty that's still to start.
-    cys = team.reserve(staff.cy, staff.mill, "12:00", monday)
-    wait(2h + 15m)
-    call_off(staff.cy, cys)
-    relist(staff, listing => listing.week[0] = none)
-    expect plans(staff.cy) == ["(office 11:40 > office 12:50)"]
-  })
-}
-
 test "a home that's off the market keeps its viewings, and takes no more" with scenarios {
   play(() => {
     Team { manager, ann, mill, .. } = Team()
@@ -258,74 +197,6 @@ test "a home that's off the market keeps its viewings, and takes no more" with s
     call_off(ann, id)
     manager.send(Server.homes.set_on_market(mill, true))
     _ = team.reserve(ann, mill, "14:00")
-  })
-}
-
-test "today keeps its travel time if the key would have had to leave already" with scenarios {
-  play(() => {
-    staff = Team()
-    _ = (
-      team.reserve(staff.ann, staff.mill, "09:30", monday),
-      team.reserve(staff.ann, staff.mill, "09:30"),
-    )
-    relist(staff, listing => listing.travel = 45)
-    expect plans(staff.ann) == ["office 09:10 > office 10:20", "office 08:45 > office 10:45"]
-  })
-}
-
-test "a day that keeps its travel time needn't suit the new one" with scenarios {
-  play(() => {
-    staff = Team()
-    _ = team.reserve(staff.ann, staff.mill, "09:30", monday)
-    _ = team.reserve(staff.bo, staff.mill, "10:40", monday)
-    relist(staff, listing => listing.travel = 45)
-    expect plans(staff.bo) == ["office 10:20 > office 11:30"]
-  })
-}
-
-test "a day that kept its travel time doesn't stand in the way of a new price" with scenarios {
-  play(() => {
-    staff = Team()
-    early = team.reserve(staff.ann, staff.mill, "09:30", monday)
-    relist(staff, listing => listing.travel = 45)
-    _ = team.reserve(staff.bo, staff.mill, "15:00", monday)
-    _ = team.reserve(staff.cy, staff.mill, "16:10", monday)
-    call_off(staff.ann, early)
-    relist(staff, listing => listing.price = 400_000)
-    expect plans(staff.bo) == ["office 14:40 > office 15:50"] and flagged(staff.bo).is_empty()
-  })
-}
-
-// A start from 09:25 on.
-type Mark = Int where 0 <= it <= 40
-
-test "whatever a day has been through, a new price or longer hours are saved and redraw nothing" (
-  marks: [Mark; 3],
-  travel: Travel,
-  first_is_cancelled: Bool,
-) with scenarios {
-  set_time_limit(2m)
-  play(() => {
-    staff = Team()
-    agents = [copy staff.ann, copy staff.bo, copy staff.cy]
-    first = team.reserve(staff.ann, staff.mill, "09:25", monday)
-    relist(staff, listing => listing.travel = travel)
-    for i, mark in marks {
-      _ = team.reserve(
-        agents[i],
-        staff.mill,
-        time_text(9 * 60 + 25 + mark * 10),
-        monday,
-      ) catch refusal {
-        expect refusal.kind is :invalid
-      }
-    }
-
-    if first_is_cancelled { call_off(staff.ann, first) }
-    told = agents.map(agent => (plans(agent), flagged(agent)))
-    relist(staff, listing => listing.price = 400_000)
-    relist(staff, listing => listing.week[0] = hours(8, 20))
-    expect agents.map(agent => (plans(agent), flagged(agent))) == told
   })
 }
 

@@ -1,13 +1,144 @@
-// What a new travel time does to rounds. homes.tests has what it does to other viewings.
-import server/scenarios
+// What a change to a home's listing does to its viewings, and to the rounds that go there.
+import server/scenarios { wait }
+import ../share/clock { time_text }
+import ../share/listing { Travel }
+import ./homes
 import ./main { play }
 import ./viewings
 import ./testing/calendar { monday, wait_until }
-import ./testing/samples { plan_of }
-import ./testing/team { Village, call_off, relist, reserve_round }
+import ./testing/samples { hours, listing_at, plan_of }
+import ./testing/team { Team, Village, call_off, relist, reserve_round }
 import ./testing/told { flagged, is_nobody_flagged, plans, thrice }
 
 with scenarios
+
+test "a new travel time redraws and flags the viewings that are still to come" {
+  play(() => {
+    staff = Team()
+    _ = team.reserve(staff.ann, staff.mill, "10:00")
+    _ = team.reserve(staff.bo, staff.mill, "10:40")
+    _ = team.reserve(staff.cy, staff.mill, "09:30", monday)
+    relist(staff, listing => listing.price = 400_000)
+    expect flagged(staff.bo).is_empty()
+
+    wait(15m)
+    relist(staff, listing => listing.travel = 5)
+    expect flagged(staff.bo) == [
+      "Office manager set the travel time to 5 minutes. Ann 10:40 > office 11:30 => office 10:35 > office 11:15",
+    ]
+
+    // Cy had already left with the key.
+    expect plans(staff.cy) == ["office 09:10 > office 10:20"] and flagged(staff.cy).is_empty()
+  })
+}
+
+test "a home isn't changed in a way that breaks a viewing" {
+  play(() => {
+    staff = Team()
+    _ = team.reserve(staff.ann, staff.mill, "10:00")
+    _ = team.reserve(staff.bo, staff.mill, "11:10")
+    _ = team.reserve(staff.bo, staff.quay, "12:10")
+    expect relist(staff, listing => listing.travel = 21) fails e
+      and e.message.starts_with("That doesn't suit Tue 2 Mar. That leaves 40 minutes between Ann's")
+    expect relist(staff, listing => listing.week[1] = each(none, hours(11, 18))) fails e
+      and e.message
+        == "That doesn't suit Tue 2 Mar. It would leave Ann's 10:00–10:30 viewing outside the viewing hours."
+    call_off(staff.ann, staff.ann.send(Server.viewings.mine())[0].id)
+    expect relist(staff, listing => listing.travel = 21) fails e
+      and e.message.starts_with("That doesn't suit Tue 2 Mar. Bo would be needed in two places.")
+    expect staff.bo.send(Server.homes.one(staff.mill)).listing == listing_at("3 Mill Lane")
+  })
+}
+
+test "new hours needn't hold a viewing that has started, or a key duty" {
+  play(() => {
+    staff = Team()
+    _ = team.reserve(staff.ann, staff.mill, "09:30", monday)
+    _ = team.reserve(staff.bo, staff.mill, "10:00", monday)
+    wait(29m)
+    expect relist(staff, listing => listing.week[0] = hours(10, 18)) fails e
+      and e.message.ends_with("Ann's 09:30–10:00 viewing outside the viewing hours.")
+    wait(1m)
+    relist(staff, listing => listing.week[0] = hours(10, 18))
+
+    // Cy has set off, so cancelling leaves a key duty that's still to start.
+    cys = team.reserve(staff.cy, staff.mill, "12:00", monday)
+    wait(2h + 15m)
+    call_off(staff.cy, cys)
+    relist(staff, listing => listing.week[0] = none)
+    expect plans(staff.cy) == ["(office 11:40 > office 12:50)"]
+  })
+}
+
+test "today keeps its travel time if the key would have had to leave already" {
+  play(() => {
+    staff = Team()
+    _ = (
+      team.reserve(staff.ann, staff.mill, "09:30", monday),
+      team.reserve(staff.ann, staff.mill, "09:30"),
+    )
+    relist(staff, listing => listing.travel = 45)
+    expect plans(staff.ann) == ["office 09:10 > office 10:20", "office 08:45 > office 10:45"]
+  })
+}
+
+test "a day that keeps its travel time needn't suit the new one" {
+  play(() => {
+    staff = Team()
+    _ = team.reserve(staff.ann, staff.mill, "09:30", monday)
+    _ = team.reserve(staff.bo, staff.mill, "10:40", monday)
+    relist(staff, listing => listing.travel = 45)
+    expect plans(staff.bo) == ["office 10:20 > office 11:30"]
+  })
+}
+
+test "a day that kept its travel time doesn't stand in the way of a new price" {
+  play(() => {
+    staff = Team()
+    early = team.reserve(staff.ann, staff.mill, "09:30", monday)
+    relist(staff, listing => listing.travel = 45)
+    _ = team.reserve(staff.bo, staff.mill, "15:00", monday)
+    _ = team.reserve(staff.cy, staff.mill, "16:10", monday)
+    call_off(staff.ann, early)
+    relist(staff, listing => listing.price = 400_000)
+    expect plans(staff.bo) == ["office 14:40 > office 15:50"] and flagged(staff.bo).is_empty()
+  })
+}
+
+// A start from 09:25 on.
+type Mark = Int where 0 <= it <= 40
+
+test "whatever a day has been through, a new price or longer hours are saved and redraw nothing" (
+  marks: [Mark; 3],
+  travel: Travel,
+  first_is_cancelled: Bool,
+) {
+  set_time_limit(2m)
+  play(() => {
+    staff = Team()
+    agents = [copy staff.ann, copy staff.bo, copy staff.cy]
+    first = team.reserve(staff.ann, staff.mill, "09:25", monday)
+    relist(staff, listing => listing.travel = travel)
+    for i, mark in marks {
+      _ = team.reserve(
+        agents[i],
+        staff.mill,
+        time_text(9 * 60 + 25 + mark * 10),
+        monday,
+      ) catch refusal {
+        expect refusal.kind is :invalid
+      }
+    }
+
+    if first_is_cancelled { call_off(staff.ann, first) }
+    told = agents.map(agent => (plans(agent), flagged(agent)))
+    relist(staff, listing => listing.price = 400_000)
+    relist(staff, listing => listing.week[0] = hours(8, 20))
+    expect agents.map(agent => (plans(agent), flagged(agent))) == told
+  })
+}
+
+// ## Rounds
 
 test "a new travel time redraws and flags a round's keys at all its homes" {
   play(() => {
