@@ -16,9 +16,7 @@ import ./reserving
 import ./testing/accounts { invited, signed_in }
 import ./testing/calendar { at, monday, tuesday, wednesday }
 import ./testing/samples { appointment, listing_at, plan_of }
-import ./testing/team {
-  Team, assignment, assignments, call_off, call_off_round, move_round, reserve_round, say_key_is_in,
-}
+import ./testing/team { Team, assignment, assignments, call_off, call_off_round, move_round, reserve_round, say_key_is_in }
 
 // This fails if a user can see or change what's another's, or use what's only for staff. It finds
 // each export by itself. What the whole office is meant to share is listed here.
@@ -95,7 +93,7 @@ test "another agent can't tell who a viewing's buyer is" with scenarios {
     }
 
     id = team.reserve(office.bo, office.mill, "10:30")
-    plan = plan_of([copy office.mill, copy office.quay], [10])
+    plan = office.plan()
     round_ids = reserve_round(office.bo, plan, "14:00")
     for outsider in [copy office.bo, anonymous()] {
       probe(outsider, office.mill, id, "Mr Shah")
@@ -110,7 +108,7 @@ test "another agent can't tell who a round's buyer is" with scenarios {
   set_time_limit(5m)
   two_worlds.run(play, worlds => {
     office = Team()
-    plan = plan_of([copy office.mill, copy office.quay], [10])
+    plan = office.plan()
     reserving_for = [
       Buyer { name: "Mr Shah", contact: "0111", notes: "Cash" },
       Buyer { name: "Ms Lund", contact: "0222", notes: "Chain" },

@@ -210,3 +210,29 @@ test "the longest results fit a phone, and open from it" {
     expect tab.address() == "/viewings/{id}"
   })
 }
+
+test "each search for a home, and the check that it's listed once, has its own way of matching" {
+  play(() => {
+    manager = Team().manager
+    _ = team.reserve(manager, manager.send(Server.homes.add(listing_at("2 Café Row"))), "10:00")
+    tab = manager.open_tab("/")
+    for (typed, homes_found, viewings_found, homes_offered) in [
+      ("cafe", 1, 0, 1), ("row café", 1, 0, 0), ("2café", 0, 1, 0),
+    ] {
+      tab.visit("/homes")
+      tab.type("Search homes", typed)
+      wait(1s)
+      expect tab.texts(css(".row-link")) == List.filled(homes_found, Text("2 Café Row"))
+      tab.visit("/diary")
+      expect search_for(tab, typed)[0]
+        == if viewings_found == 0 { "No viewing was found." } else { "1 viewing found." }
+      tab.visit("/new-round")
+      tab.type("Add a home", typed)
+      expect tab.texts(css("[role=option]")).count(it => it.contains("Café")) == homes_offered
+    }
+
+    expect manager.send(Server.homes.add(listing_at("2Café Row"))) fails e
+      and e.message == "That home is already listed."
+    expect manager.send(Server.homes.add(listing_at("2 Cafe Row"))) succeeds
+  })
+}

@@ -8,7 +8,7 @@ import ./main { play }
 import ./reserving
 import ./viewings
 import ./testing/accounts { invited, rename }
-import ./testing/calendar { at, monday, thursday, tuesday }
+import ./testing/calendar { at, monday, thursday, tuesday, wednesday }
 import ./testing/diaries { chain }
 import ./testing/samples { appointment, buyer, plan_of }
 import ./testing/team { Team, acknowledge_all, call_off, give }
@@ -206,6 +206,29 @@ test "a viewing on a round counts as still being needed, but one at its other ho
       Server.reserving.reserve_round(plan_of(home_ids, [10]), thursday, at("10:00"), buyer)
     )
     expect card(staff.ann)[2] == needed
+  })
+}
+
+test "a flag keeps the heading that its agent knew, though the manager's list moves on" {
+  play(() => {
+    staff = Team()
+    id = team.reserve(staff.ann, staff.mill, "10:00")
+    give(staff, id, "Bo")
+    staff.bo.send(Server.amending.move(id, appointment("14:00", wednesday)))
+    give(staff, id, "Ann")
+    give(staff, id, "Cy")
+    acknowledge_all(staff.bo)
+    expect needing_attention(staff) == ["ring: Ann, 3 Mill Lane, Tue 2 Mar 10:00"]
+
+    _ = team.reserve(staff.ann, staff.mill, "10:00")
+    expect card(staff.ann) == [
+      "3 Mill Lane, Tue 2 Mar, 10:00–10:30",
+      "Your 10:00–10:30 viewing has gone.",
+      "You're still needed there for 10:00–10:30.",
+      "Your 14:00–14:30 viewing on Wed 3 Mar has gone.",
+      "You're no longer needed for 14:00–14:30 on Wed 3 Mar.",
+    ]
+    expect needing_attention(staff) == ["ring: Ann, 3 Mill Lane, Wed 3 Mar 14:00"]
   })
 }
 

@@ -4,7 +4,7 @@ import server/scenarios { becomes_true }
 import ./main { play }
 import ./testing/calendar { monday, wait_until }
 import ./testing/diaries { bo_follows_ann_at_the_farm, cancel_late, chain }
-import ./testing/team { Team, call_off }
+import ./testing/team { Team, call_off, set_disabled }
 import ./testing/told { plans }
 
 with scenarios, test_tabs
@@ -111,6 +111,37 @@ test "when it's too late to come from the office, only the agent at the door is 
     tab.type("New agent", "Ann")
     tab.click("Give it to them")
     expect tab.is_visible("Ann's instructions") and not tab.is_visible("Give to someone else")
+  })
+}
+
+test "a late key duty keeps its button if the agent at the door is disabled, with nobody to choose" {
+  play(() => {
+    staff = Team()
+    _ = team.reserve(staff.ann, staff.mill, "10:00", monday)
+    id = team.reserve(staff.bo, staff.mill, "10:30", monday)
+    _ = team.reserve(staff.cy, staff.mill, "11:00", monday)
+    call_off(staff.bo, id)
+    wait_until("10:10")
+    is_disabled = each(false, true)
+    if is_disabled { set_disabled(staff, "Ann") }
+    tab = staff.manager.open_tab("/viewings/{id}")
+    expect tab.screen().contains("A manager can also give it to someone else.") != is_disabled
+    tab.click("Give to someone else")
+    expect tab.texts(css("option")).join(" ") == if is_disabled { "Choose…" } else { "Choose… Ann" }
+  })
+}
+
+test "an agent's second viewing in a row can't be given away once it's late, but can be moved" {
+  play(() => {
+    Team { manager, ann, mill, .. } = Team()
+    _ = team.reserve(ann, mill, "10:00", monday)
+    path = "/viewings/{team.reserve(ann, mill, "10:30", monday)}"
+    (now, is_offered) = each(("10:09", true), ("10:10", false))
+    wait_until(now)
+    (managers, anns) = (manager.open_tab(path), ann.open_tab(path))
+    expect managers.is_visible("Ann's instructions")
+    expect managers.is_visible("Give to someone else") == is_offered
+    expect anns.is_visible("Move") and anns.is_visible("Cancel viewing")
   })
 }
 

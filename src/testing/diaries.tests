@@ -4,7 +4,7 @@ import ../../share/booking { Buyer }
 import ../homes
 import ../reserving
 import ./calendar { at, monday, thursday, wait_until, wednesday }
-import ./samples { appointment, listing_at, plan_of }
+import ./samples { appointment, listing_at }
 import ./team { Team, acknowledge_all, call_off }
 
 // Ann, Bo and Cy are back to back at Mill Lane from 10:00, with no flags. Returns the three ids.
@@ -53,7 +53,7 @@ pub fn Week.new() -> Week {
 
 // Returns the ids of Dr Okoro's two viewings.
 pub fn reserve_for_okoro(staff: Team) -> List<Text> {
-  plan = plan_of([copy staff.mill, copy staff.quay], [10])
+  plan = staff.plan()
   okoro = Buyer { name: "Dr Okoro", contact: "", notes: "" }
   staff.ann.send(Server.reserving.reserve_round(plan, thursday, at("10:00"), okoro))
 }

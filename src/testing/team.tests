@@ -38,6 +38,9 @@ pub fn Team.new() -> Team {
   }
 }
 
+// A round to Mill Lane, with a drive of 10 to Quay Street.
+pub fn Team.plan(self) -> RoundPlan { plan_of([copy @mill, copy @quay], [10]) }
+
 pub const names: [Str; 3] = ["Ann", "Bo", "Cy"]
 
 pub fn agent(staff: Team, number: Int) -> TestClient { [staff.ann, staff.bo, staff.cy][number] }
