@@ -1,0 +1,2 @@
+
+2950621844 21667 31 2 5355
