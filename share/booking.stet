@@ -22,6 +22,8 @@ pub type Drive = Int where 5 <= it <= 60, "A drive takes 5 to 60 minutes."
 // No drive is a short cut to a home from the office. These are the two homes' travel times.
 pub fn shortest_drive(one: Travel, other: Travel) -> Int { max(5, (Int(one) - other).abs()) }
 
+// A stop is one home on a round, and this is what its agent asks for. The server makes it a
+// PlannedStop to place it in the round, and a TimedStop to work out the drives.
 pub data Stop { home_id: Text, length: Length }
 
 // A round's homes in order, and the drives between them.

@@ -8,7 +8,7 @@ import server/private_rows
 import ../share/booking { Buyer }
 import ./key_day { KeyDay, Slot }
 import ./roles
-import ./round_times { Door }
+import ./round_times { TimedStop }
 import ./state { DatedDuty, DayKey, Flag, Home, State }
 
 pub fn is_manager(user: User) -> Bool { roles.with_rank(user.role) is :manager }
@@ -26,8 +26,8 @@ pub data Placed { date: time.Date, home_id: Text, day: KeyDay, position: Size }
 
 pub fn Placed.slot(self) -> Slot { @day.slots[@position] }
 
-pub fn Placed.door(self) -> Door {
-  Door { start: @slot().start, end: @slot().end, travel: @day.terms.travel }
+pub fn Placed.timed_stop(self) -> TimedStop {
+  TimedStop { start: @slot().start, end: @slot().end, travel: @day.terms.travel }
 }
 
 pub fn find_viewing(db: State, id: Str) -> Placed? {
@@ -92,25 +92,25 @@ pub fn viewing(db: State, user: User, id: Str, action: ViewingAction) -> Placed 
 pub fn round(db: State, round_id: Str) -> List<Placed> {
   claim are_placed_apart(db, result)
 
-  stops = db.key_days
+  viewings = db.key_days
     .all_with_key(it => it.round, round_id)
     .values()
     .flat_map(day => day.slots.filter(slot => slot.round?.id == round_id))
     .sorted_by(slot => slot.start)
     .map(slot => find_viewing(db, slot.id) else panic("it has just been listed"))
-  if not are_at_different_homes(stops) { panic("no round goes to a home twice") }
-  stops
+  if not are_at_different_homes(viewings) { panic("no round goes to a home twice") }
+  viewings
 }
 
-pub fn are_at_different_homes(stops: [Placed]) -> Bool {
-  every i in 0..stops.size {
-    every j in 0..stops.size { i == j or stops[i].home_id != stops[j].home_id }
+pub fn are_at_different_homes(viewings: [Placed]) -> Bool {
+  every i in 0..viewings.size {
+    every j in 0..viewings.size { i == j or viewings[i].home_id != viewings[j].home_id }
   }
 }
 
-pub spec fn are_placed_apart(db: State, stops: [Placed]) -> Bool {
-  are_at_different_homes(stops)
-    and (every stop in stops { is_only_place(db, stop.slot().id, stop) })
+pub spec fn are_placed_apart(db: State, viewings: [Placed]) -> Bool {
+  are_at_different_homes(viewings)
+    and (every placed in viewings { is_only_place(db, placed.slot().id, placed) })
 }
 
 // This viewing, and any others on its round.

@@ -16,7 +16,9 @@ import ./reserving
 import ./testing/accounts { invited, signed_in }
 import ./testing/calendar { at, monday, tuesday, wednesday }
 import ./testing/samples { appointment, listing_at, plan_of }
-import ./testing/team { Team, assignment, assignments, call_off, call_off_round, move_round, reserve_round, say_key_is_in }
+import ./testing/team {
+  Team, assignment, assignments, call_off, call_off_round, move_round, reserve_round, say_key_is_in,
+}
 
 // This fails if a user can see or change what's another's, or use what's only for staff. It finds
 // each export by itself. What the whole office is meant to share is listed here.

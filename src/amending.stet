@@ -125,24 +125,31 @@ export mutation move_round(
   }
 
   round_id = round_of(amendable(db, user, id, :move, tx.now)).id
-  stops = access.round(db, round_id)
-  legs = round_planner.legs_of(stops)
-  round = RoundPlanner(db, user.id, round_id, legs, date, tx.now).starting_at(start)
-  if date == stops[0].date and start == stops[0].slot().start { return }
+  viewings = access.round(db, round_id)
+  stops = round_planner.stops_of(viewings)
+  round = RoundPlanner(db, user.id, round_id, stops, date, tx.now).starting_at(start)
+  if date == viewings[0].date and start == viewings[0].slot().start { return }
 
-  for done, stop in stops {
-    invariant is_partway(old db, db, old tx, stops, done)
-    invariant every it in stops {
+  for done, viewing in viewings {
+    invariant is_partway(old db, db, old tx, viewings, done)
+    invariant every it in viewings {
       round_steps.has_same_flag(old db, db, (user.id, it.slot().id))
     }
 
     spec between = db
-    placed = amendable(db, user, stop.slot().id, :move, tx.now)
-    save_move(edit db, edit tx, stop.slot().id, placed, legs[done].appointment(date, start), round)
-    proof round_steps.next_stop(old db, between, db, old tx, stops, done)
+    placed = amendable(db, user, viewing.slot().id, :move, tx.now)
+    save_move(
+      edit db,
+      edit tx,
+      viewing.slot().id,
+      placed,
+      stops[done].appointment(date, start),
+      round,
+    )
+    proof round_steps.next_viewing(old db, between, db, old tx, viewings, done)
   }
 
-  flags.clear_own(edit db.flags, user.id, stops.map(stop => stop.slot().id))
+  flags.clear_own(edit db.flags, user.id, viewings.map(viewing => viewing.slot().id))
 }
 
 fn save_move(
@@ -216,15 +223,15 @@ export mutation reassign_round(
   require user.id == tx.user_id and user.role == tx.role
   claim if succeeds { is_sound(old db, db, old tx) }
 
-  stops = access.round(db, round_of(amendable(db, user, id, :reassign, tx.now)).id)
-  seen.check_unchanged(stops.map(assignment_of))
-  for done, stop in stops {
-    invariant is_partway(old db, db, old tx, stops, done)
+  viewings = access.round(db, round_of(amendable(db, user, id, :reassign, tx.now)).id)
+  seen.check_unchanged(viewings.map(assignment_of))
+  for done, viewing in viewings {
+    invariant is_partway(old db, db, old tx, viewings, done)
 
     spec between = db
-    placed = amendable(db, user, stop.slot().id, :reassign, tx.now)
+    placed = amendable(db, user, viewing.slot().id, :reassign, tx.now)
     save_reassignment(edit db, edit tx, user, placed, agent_id)
-    proof round_steps.next_stop(old db, between, db, old tx, stops, done)
+    proof round_steps.next_viewing(old db, between, db, old tx, viewings, done)
   }
 }
 
@@ -275,8 +282,8 @@ export mutation update_buyer(
 ) -> Buyer {
   placed = amendable(db, user, id, :edit_buyer, tx.now)
   details = change.over(access.buyer(db, user, id) else panic("each viewing has a buyer"))
-  for stop in access.whole_trip(db, placed) {
-    slot = stop.slot()
+  for viewing in access.whole_trip(db, placed) {
+    slot = viewing.slot()
     if slot.purpose is :key_duty { continue }
     _ = amendable(db, user, slot.id, :edit_buyer, tx.now)
     db.buyers.put(slot.id, Private(user.id, SavedBuyer { details }))

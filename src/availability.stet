@@ -170,7 +170,7 @@ export query for_new_round(
   plan: RoundPlan,
   date: time.Date?,
 ) -> RoundOpenings {
-  (db, legs) = (database.state(), round_planner.legs_for(plan))
+  (db, legs) = (database.state(), round_planner.stops_for(plan))
   (listing, last) = (access.home(db, legs[0].home_id).listing, legs[legs.size - 1])
   chosen = date else first_open_date(listing, office.time_at(db, now), last.after + last.length)
   round_openings(db, database.members(), RoundPlanner(db, user.id, "new", legs, chosen, now))
@@ -181,7 +181,7 @@ export query for_round_move(user: User, now: Now, id: Text, date: time.Date?) ->
   db = database.state()
   placed = amending.amendable(db, user, id, :move, now)
   round_id = amending.round_of(placed).id
-  legs = round_planner.legs_of(access.round(db, round_id))
+  legs = round_planner.stops_of(access.round(db, round_id))
   round_openings(
     db,
     database.members(),
@@ -191,7 +191,7 @@ export query for_round_move(user: User, now: Now, id: Text, date: time.Date?) ->
 
 fn round_openings(db: State, accounts: Members, route: RoundPlanner) -> RoundOpenings {
   (first, stops) =
-    (route.planners[0], List.filled_by(route.legs.size, i => (route.legs[i], route.planners[i])))
+    (route.planners[0], List.filled_by(route.stops.size, i => (route.stops[i], route.planners[i])))
   var found = RoundOpenings {
     legs: stops.map(((leg, planner)) => ShownLeg {
       address: planner.home.listing.address,
@@ -221,7 +221,7 @@ fn round_openings(db: State, accounts: Members, route: RoundPlanner) -> RoundOpe
   }
 
   hours = first.bookable_hours()
-  for start in hours.start..=hours.end - route.legs[0].length {
+  for start in hours.start..=hours.end - route.stops[0].length {
     if start % start_step != 0 or start <= first.now.on(first.date) { continue }
     found.openings.push(Opening { start, outlook: round_outlook(db, accounts, route, start) })
   }
@@ -235,8 +235,8 @@ fn round_openings(db: State, accounts: Members, route: RoundPlanner) -> RoundOpe
 
 fn round_outlook(db: State, accounts: Members, route: RoundPlanner, start: Start) -> Outlook {
   round = route.starting_at(start) catch refusal { return :refused(refusal.message) }
-  outlooks = List.filled_by(route.legs.size, i => {
-    (leg, planner) = (route.legs[i], route.planners[i])
+  outlooks = List.filled_by(route.stops.size, i => {
+    (leg, planner) = (route.stops[i], route.planners[i])
     outlook(db, accounts, planner, leg.id, leg.appointment(planner.date, start), round: round)
   })
 

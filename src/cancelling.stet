@@ -44,7 +44,7 @@ export mutation cancel(user: User, edit db: State, edit tx: Tx, seen: Seen<Cance
   )
 
   to_redraw = if placed.slot().round is some(round) and clock.on(placed.date) < round.leaves {
-    access.round(db, round.id).filter(stop => stop.slot().id != id)
+    access.round(db, round.id).filter(viewing => viewing.slot().id != id)
   } else {
     List<Placed>()
   }
@@ -62,7 +62,7 @@ export query round_offer(user: User, db: State, now: Now, id: Text) -> RoundCanc
 
 fn round_offer_for(db: State, user: User, placed: Placed, clock: OfficeTime) -> RoundCancellation? {
   round = try placed.slot().round
-  viewings = access.round(db, round.id).filter_map(stop => offer_for(user, stop, clock))
+  viewings = access.round(db, round.id).filter_map(viewing => offer_for(user, viewing, clock))
   if viewings.is_empty() { none } else { RoundCancellation { id: placed.slot().id, viewings } }
 }
 
@@ -100,40 +100,41 @@ fn save_cancellations(
   to_redraw: [Placed],
 ) {
   proved require user.id == tx.user_id
-  proved require every stop in cancelled { access.is_only_place(db, stop.slot().id, stop) }
-  proved require every stop in to_redraw { access.is_only_place(db, stop.slot().id, stop) }
+  proved require every viewing in cancelled { access.is_only_place(db, viewing.slot().id, viewing) }
+  proved require every viewing in to_redraw { access.is_only_place(db, viewing.slot().id, viewing) }
   claim if succeeds {
     fairness.is_fair_once_cleared(old db, db, old tx) and keeps_the_diary(old db, db, old tx)
   }
 
-  stops = cancelled + to_redraw
-  if not access.are_at_different_homes(stops) { panic("no round goes to a home twice") }
+  viewings = cancelled + to_redraw
+  if not access.are_at_different_homes(viewings) { panic("no round goes to a home twice") }
   round = if to_redraw.size > 1 and to_redraw[0].slot().round is some(was) {
-    some(round_times.round_for(was.id, to_redraw.map(stop => stop.door())))
+    some(round_times.round_for(was.id, to_redraw.map(viewing => viewing.timed_stop())))
   } else {
     none
   }
 
-  for done, stop in stops {
-    invariant round_steps.is_partway(old db, db, old tx, stops, done)
+  for done, viewing in viewings {
+    invariant round_steps.is_partway(old db, db, old tx, viewings, done)
     invariant every i in 0..cancelled.size {
-      has_same_flag(old db, db, (user.id, stops[i].slot().id))
+      has_same_flag(old db, db, (user.id, viewings[i].slot().id))
     }
 
     spec between = db
-    placed = access.viewing(db, user, stop.slot().id, :cancel)
+    placed = access.viewing(db, user, viewing.slot().id, :cancel)
     if done < cancelled.size {
       save_cancellation(edit db, edit tx, placed)
     } else {
       save_shorter_round(edit db, edit tx, placed, round, cancelled[0])
     }
 
-    proof round_steps.next_stop(old db, between, db, old tx, stops, done)
+    proof round_steps.next_viewing(old db, between, db, old tx, viewings, done)
   }
 
-  gone = cancelled.map(stop => stop.slot().id).filter(id => access.find_viewing(db, id) is none)
-  prove every i, stop in cancelled {
-    stop == stops[i] and has_same_flag(old db, db, (user.id, stop.slot().id))
+  gone =
+    cancelled.map(viewing => viewing.slot().id).filter(id => access.find_viewing(db, id) is none)
+  prove every i, viewing in cancelled {
+    viewing == viewings[i] and has_same_flag(old db, db, (user.id, viewing.slot().id))
   }
 
   prove every id in gone { has_same_flag(old db, db, (user.id, id)) }

@@ -15,7 +15,7 @@ import ./outings { are_agents_free }
 import ./planner { Planner }
 import ./roles { Role }
 import ./round_planner
-import ./round_times { Door }
+import ./round_times { TimedStop }
 import ./state { DayKey, State }
 
 pub fn refit_viewings(edit db: State, edit tx: Tx, home_id: Str, old_terms: Terms) {
@@ -79,23 +79,25 @@ fn retimed_rounds(
     terms = access.home(db, home_id).terms()
     if not planner.takes_new_terms(day, terms, old_terms, clock.on(date)) { continue }
     for was in day.slots.filter_map(slot => slot.round) {
-      stops = access.round(db, was.id)
-      doors = stops.map(stop => if stop.home_id == home_id {
-        Door { ..stop.door(), travel: terms.travel }
+      viewings = access.round(db, was.id)
+      stops = viewings.map(viewing => if viewing.home_id == home_id {
+        TimedStop { ..viewing.timed_stop(), travel: terms.travel }
       } else {
-        stop.door()
+        viewing.timed_stop()
       })
 
       round_planner.check_drives(
-        doors,
-        stops.map(stop => access.home(db, stop.home_id).listing.address),
+        stops,
+        viewings.map(viewing => access.home(db, viewing.home_id).listing.address),
       ) catch refusal {
         fail unsuitable(date, refusal)
       }
 
-      round = round_times.round_for(was.id, doors)
+      round = round_times.round_for(was.id, stops)
       if round == was { continue }
-      for stop in stops { retimed.get_or_insert((date, stop.home_id), []).push(round) }
+      for viewing in viewings {
+        retimed.get_or_insert((date, viewing.home_id), []).push(round)
+      }
     }
   }
 

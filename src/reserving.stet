@@ -37,19 +37,19 @@ export mutation reserve_round(
 ) -> List<Text> {
   claim if succeeds { is_sound(old db, db, old tx) }
 
-  (round_id, legs) = (tx.new_id(), round_planner.legs_for(plan))
-  round = RoundPlanner(db, tx.user_id, round_id, legs, date, tx.now).starting_at(start)
+  (round_id, stops) = (tx.new_id(), round_planner.stops_for(plan))
+  round = RoundPlanner(db, tx.user_id, round_id, stops, date, tx.now).starting_at(start)
   var ids = List<Text>()
-  for done, leg in legs {
+  for done, stop in stops {
     invariant is_sound(old db, db, old tx)
-    invariant every i in done..legs.size {
+    invariant every i in done..stops.size {
       every key: DayKey {
-        key.1 != legs[i].home_id or db.key_days.row(key) == (old db).key_days.row(key)
+        key.1 != stops[i].home_id or db.key_days.row(key) == (old db).key_days.row(key)
       }
     }
 
     spec between = db
-    ids.push(save_new(edit db, edit tx, leg.home_id, leg.appointment(date, start), round, buyer))
+    ids.push(save_new(edit db, edit tx, stop.home_id, stop.appointment(date, start), round, buyer))
     proof fairness.steps_add_up(old db, between, db, old tx)
   }
 

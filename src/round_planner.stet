@@ -7,62 +7,66 @@ import ../share/clock { Minute, time_text }
 import ../share/instructions { Round }
 import ./access { Placed }
 import ./planner { Planner }
-import ./round_times { Door }
+import ./round_times { TimedStop }
 import ./state { State }
 
-// One of a round's viewings, which starts `after` minutes later than the first.
-pub data Leg { id: Text = "new", home_id: Text, after: Minute, length: Length }
+// A stop whose viewing starts `after` minutes later than the round's first. `id` is the viewing's.
+pub data PlannedStop { id: Text = "new", home_id: Text, after: Minute, length: Length }
 
-pub fn Leg.appointment(self, date: time.Date, round_start: Start) -> Appointment {
+pub fn PlannedStop.appointment(self, date: time.Date, round_start: Start) -> Appointment {
   Appointment { date, start: round_start + @after, length: @length }
 }
 
-pub fn legs_for(plan: RoundPlan) -> List<Leg> {
+pub fn stops_for(plan: RoundPlan) -> List<PlannedStop> {
   if not (2 <= plan.stops.size <= most_stops) {
     fail calls.invalid("A round takes in 2 to {most_stops} homes.")
   }
 
-  var legs = List<Leg>(), after = 0
+  var stops = List<PlannedStop>(), after = 0
   for i, stop in plan.stops {
     if i > 0 { after += plan.stops[i - 1].length + plan.drives[i - 1] }
-    legs.push(Leg { home_id: stop.home_id, after, length: stop.length })
+    stops.push(PlannedStop { home_id: stop.home_id, after, length: stop.length })
   }
 
-  legs
+  stops
 }
 
 // A round that's reserved keeps its order, lengths and gaps wherever it's moved.
-pub fn legs_of(stops: [Placed]) -> List<Leg> {
-  stops.map(stop => Leg {
-    id: stop.slot().id,
-    home_id: stop.home_id,
-    after: stop.slot().start - stops[0].slot().start,
-    length: stop.slot().end - stop.slot().start,
+pub fn stops_of(viewings: [Placed]) -> List<PlannedStop> {
+  viewings.map(viewing => PlannedStop {
+    id: viewing.slot().id,
+    home_id: viewing.home_id,
+    after: viewing.slot().start - viewings[0].slot().start,
+    length: viewing.slot().end - viewing.slot().start,
   })
 }
 
-// There's a planner for each leg's home.
-pub data RoundPlanner { id: Text, legs: List<Leg>, planners: List<Planner> }
-  where not legs.is_empty() and planners.size == legs.size
+// There's a planner for each stop's home.
+pub data RoundPlanner { id: Text, stops: List<PlannedStop>, planners: List<Planner> }
+  where not stops.is_empty() and planners.size == stops.size
 
 pub fn RoundPlanner.new(
   db: State,
   user_id: Str,
   id: Str,
-  legs: [Leg],
+  stops: [PlannedStop],
   date: time.Date,
   now: Moment,
 ) -> RoundPlanner {
-  RoundPlanner { id, legs, planners: legs.map(leg => Planner(db, user_id, leg.home_id, date, now)) }
+  RoundPlanner {
+    id,
+    stops,
+    planners: stops.map(stop => Planner(db, user_id, stop.home_id, date, now)),
+  }
 }
 
 // Refuses a round that no start time on this day would suit.
 pub fn RoundPlanner.check_route(self) {
-  claim if succeeds { are_at_different_homes(@legs) }
+  claim if succeeds { are_at_different_homes(@stops) }
 
-  for i, leg in @legs {
+  for i, stop in @stops {
     planner = @planners[i]
-    if @legs[..i].any(it => it.home_id == leg.home_id) {
+    if @stops[..i].any(it => it.home_id == stop.home_id) {
       fail calls.invalid(planner.naming_home("A round can't go to the same home twice."))
     }
 
@@ -71,8 +75,8 @@ pub fn RoundPlanner.check_route(self) {
     }
   }
 
-  check_drives(@doors(0), @planners.map(planner => planner.home.listing.address))
-  if @legs.find_where(leg => leg.after % booking.start_step != 0) is some(i) {
+  check_drives(@timed_stops(0), @planners.map(planner => planner.home.listing.address))
+  if @stops.find_where(stop => stop.after % booking.start_step != 0) is some(i) {
     fail calls.invalid(
       @planners[i].naming_home(
         "That viewing wouldn't start on a five-minute mark. Allow longer for the drive to it."
@@ -81,42 +85,42 @@ pub fn RoundPlanner.check_route(self) {
   }
 }
 
-spec fn are_at_different_homes(legs: [Leg]) -> Bool {
-  every j in 0..legs.size {
-    every i in 0..j { legs[i].home_id != legs[j].home_id }
+spec fn are_at_different_homes(stops: [PlannedStop]) -> Bool {
+  every j in 0..stops.size {
+    every i in 0..j { stops[i].home_id != stops[j].home_id }
   }
 }
 
 // When the round leaves and is back, if its first viewing starts then and each home is open.
 pub fn RoundPlanner.starting_at(self, start: Start) -> Round {
-  claim if succeeds { are_at_different_homes(@legs) }
+  claim if succeeds { are_at_different_homes(@stops) }
 
   @check_route()
-  for i, leg in @legs {
-    (planner, begins) = (@planners[i], Int(start) + leg.after)
-    planner.check_bookable(begins, begins + leg.length) catch refusal {
+  for i, stop in @stops {
+    (planner, begins) = (@planners[i], Int(start) + stop.after)
+    planner.check_bookable(begins, begins + stop.length) catch refusal {
       fail calls.invalid(planner.naming_home(refusal.message))
     }
   }
 
-  round_times.round_for(@id, @doors(start))
+  round_times.round_for(@id, @timed_stops(start))
 }
 
 // A day that it was too late to replan has its old travel time, as it does for any viewing.
-fn RoundPlanner.doors(self, start: Minute) -> List<Door> {
-  List.filled_by(@legs.size, i => Door {
-    start: start + @legs[i].after,
-    end: start + @legs[i].after + @legs[i].length,
+fn RoundPlanner.timed_stops(self, start: Minute) -> List<TimedStop> {
+  List.filled_by(@stops.size, i => TimedStop {
+    start: start + @stops[i].after,
+    end: start + @stops[i].after + @stops[i].length,
     travel: @planners[i].day.terms.travel,
   })
 }
 
-pub fn check_drives(doors: [Door], addresses: [Text]) {
-  require addresses.size == doors.size
-  claim succeeds == round_times.is_drivable(doors)
+pub fn check_drives(stops: [TimedStop], addresses: [Text]) {
+  require addresses.size == stops.size
+  claim succeeds == round_times.is_drivable(stops)
 
-  i = round_times.first_rushed(doors) else return
-  (earlier, later) = (doors[i - 1], doors[i])
+  i = round_times.first_rushed(stops) else return
+  (earlier, later) = (stops[i - 1], stops[i])
   fail calls.invalid(
     "The drive from {addresses[i - 1]} to {addresses[i]} needs at least {shortest_drive(earlier.travel, later.travel)} minutes, and has {later.start - earlier.end}. They're {earlier.travel} and {later.travel} minutes from the office."
   )

@@ -50,40 +50,40 @@ pub spec fn is_step(before: State, after: State, tx: Tx, home_id: Str, id: Str) 
     })
 }
 
-// The first `done` of these stops have been saved, and the other homes are as they were.
-pub spec fn is_partway(before: State, after: State, tx: Tx, stops: [Placed], done: Int) -> Bool {
+// The first `done` of these viewings have been saved, and the other homes are as they were.
+pub spec fn is_partway(before: State, after: State, tx: Tx, viewings: [Placed], done: Int) -> Bool {
   is_sound(before, after, tx)
-    and (every i, stop in stops {
+    and (every i, viewing in viewings {
       every key: DayKey {
-        if key.1 == stop.home_id {
+        if key.1 == viewing.home_id {
           i < done or after.key_days.row(key) == before.key_days.row(key)
         } else {
-          not is_on_day(after, stop.slot().id, key)
+          not is_on_day(after, viewing.slot().id, key)
         }
       }
     })
 }
 
-pub proof fn next_stop(
+pub proof fn next_viewing(
   before: State,
   between: State,
   after: State,
   tx: Tx,
-  stops: [Placed],
+  viewings: [Placed],
   done: Size,
 ) {
-  require done < stops.size and access.are_placed_apart(before, stops)
-  require is_partway(before, between, tx, stops, done)
-  require is_step(between, after, tx, stops[done].home_id, stops[done].slot().id)
-  claim is_partway(before, after, tx, stops, done + 1)
+  require done < viewings.size and access.are_placed_apart(before, viewings)
+  require is_partway(before, between, tx, viewings, done)
+  require is_step(between, after, tx, viewings[done].home_id, viewings[done].slot().id)
+  claim is_partway(before, after, tx, viewings, done + 1)
 
-  // The user's flags on the other stops aren't touched.
-  claim every i, stop in stops {
-    i == done or has_same_flag(between, after, (tx.user_id, stop.slot().id))
+  // The user's flags on the other viewings aren't touched.
+  claim every i, viewing in viewings {
+    i == done or has_same_flag(between, after, (tx.user_id, viewing.slot().id))
   }
 
   fairness.steps_add_up(before, between, after, tx)
-  prove every i, stop in stops { i == done or stop.slot().id != stops[done].slot().id }
+  prove every i, viewing in viewings { i == done or viewing.slot().id != viewings[done].slot().id }
 }
 
 // The user may clear any of their flags that the change hasn't raised.

@@ -48,8 +48,8 @@ view AgendaScreen() at "/" in Shell {
       <h2>{day_heading(date, @clock.now.date)}</h2>
       for viewing in @viewings if viewing.date == date {
         if viewing.instructions.round is some(round) {
-          stops = @viewings.filter(it => it.instructions.round?.id == round.id)
-          if stops.first()?.id == viewing.id { <RoundCard round={round} stops={stops}/> }
+          on_round = @viewings.filter(it => it.instructions.round?.id == round.id)
+          if on_round.first()?.id == viewing.id { <RoundCard round={round} viewings={on_round}/> }
         } else {
           <ViewingCard viewing={viewing}/>
         }
@@ -77,18 +77,18 @@ view ViewingCard(viewing: Viewing) {
   </article>
 }
 
-pub view RoundCard(round: Round, stops: [Viewing]) {
-  first = stops.first() else return
-  buyer = stops.first_where(it => it.buyer is not none)?.buyer
+pub view RoundCard(round: Round, viewings: [Viewing]) {
+  first = viewings.first() else return
+  buyer = viewings.first_where(it => it.buyer is not none)?.buyer
   whose = if first.is_mine { "Your" } else { "{first.agent}'s" }
 
   <article
     class="card stack viewing"
-    class.flagged={stops.any(it => it.is_flagged)}
+    class.flagged={viewings.any(it => it.is_flagged)}
     class.over={first.stage is :over}
   >
     <div class="row">
-      <h3>"{whose} round of {stops.size.with_noun("home", "homes")}"</h3>
+      <h3>"{whose} round of {viewings.size.with_noun("home", "homes")}"</h3>
       if buyer is some(details) {
         <span class="muted">{dotted([details.name, details.contact])}</span>
       }
@@ -97,11 +97,11 @@ pub view RoundCard(round: Round, stops: [Viewing]) {
         <StageBadge stage={first.stage}/>
       </span>
     </div>
-    <Itinerary round={round} stops={stops.map(stopover)}>
+    <Itinerary round={round} stops={viewings.map(stopover)}>
       view notes(i) {
-        stop = stops.get(i) else return
-        if stop.is_flagged { <FlagBadge viewing={stop}/> }
-        <TravelWarning viewing={stop}/>
+        viewing = viewings.get(i) else return
+        if viewing.is_flagged { <FlagBadge viewing={viewing}/> }
+        <TravelWarning viewing={viewing}/>
       }
     </Itinerary>
   </article>

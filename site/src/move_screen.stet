@@ -53,7 +53,7 @@ view MoveRoundScreen(
   id: Text,
   edit day: time.Date? = none,
 ) at "/viewings/{id}/move-round" in Shell {
-  live stops = await Server.viewings.round(id)
+  live viewings = await Server.viewings.round(id)
   live found = await Server.availability.for_round_move(id, @day)
   var start: Int? = none
 
@@ -61,9 +61,9 @@ view MoveRoundScreen(
   <header>
     <hgroup>
       <h1>"Move your round"</h1>
-      if @stops.first() is some(first) {
+      if @viewings.first() is some(first) {
         <p>
-          "{in_a_list(@stops.map(stop => stop.address))}, now {date_text(first.date)} from {time_text(first.instructions.start)}"
+          "{in_a_list(@viewings.map(viewing => viewing.address))}, now {date_text(first.date)} from {time_text(first.instructions.start)}"
         </p>
       }
     </hgroup>

@@ -88,16 +88,21 @@ fn assignment(viewing: Viewing) -> Assignment {
   }
 }
 
-// `stops` are those of the viewing's round, if it's on one.
-pub view ReassignDialog(viewing: Viewing, stops: [Viewing], only_agent_id: Text?, on.close) {
+// `round_viewings` are those of the viewing's round, if it's on one.
+pub view ReassignDialog(
+  viewing: Viewing,
+  round_viewings: [Viewing],
+  only_agent_id: Text?,
+  on.close,
+) {
   live everyone = Server.people.list()
   live decision = calls.deciding_on(assignment(viewing))
-  live round_decision = calls.deciding_on(stops.map(assignment))
+  live round_decision = calls.deciding_on(round_viewings.map(assignment))
 
   <dialog.Dialog aria-label={giving_label(viewing)} on.close={on.close()}>
     <form
       on.submit={
-        if stops.is_empty() {
+        if round_viewings.is_empty() {
           await Server.amending.reassign(@decision.seen, form)
         } else {
           await Server.amending.reassign_round(viewing.id, @round_decision.seen, form)
@@ -107,11 +112,11 @@ pub view ReassignDialog(viewing: Viewing, stops: [Viewing], only_agent_id: Text?
       }
     >
       <h2>{giving_label(viewing)}</h2>
-      if stops.is_empty() {
+      if round_viewings.is_empty() {
         <p>"{viewing.agent}, the new agent and anyone they hand over with will see it flagged."</p>
       } else {
         <p>
-          "All {stops.size} viewings go together, with their buyer. {viewing.agent} and the new agent will see each one flagged."
+          "All {round_viewings.size} viewings go together, with their buyer. {viewing.agent} and the new agent will see each one flagged."
         </p>
       }
       if only_agent_id is not none {

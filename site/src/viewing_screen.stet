@@ -23,7 +23,7 @@ view ViewingScreen(id: Text) at "/viewings/{id}" in Shell {
   live viewing = await Server.viewings.one(id)
   live allowed = await Server.amending.allowed(id)
   live cancellation = await Server.cancelling.offer(id)
-  live stops = await Server.viewings.round(id)
+  live round_viewings = await Server.viewings.round(id)
   live round_cancellation = await Server.cancelling.round_offer(id)
   live flags = await Server.flags.mine()
   live home = Server.homes.one(@viewing.home_id)
@@ -52,10 +52,10 @@ view ViewingScreen(id: Text) at "/viewings/{id}" in Shell {
         </a>
       }
       if @cancellation is some(offer) {
-        <CancelButton offer={offer} plan={@plan} stop_count={@stops.size}/>
+        <CancelButton offer={offer} plan={@plan} round_size={@round_viewings.size}/>
       }
       if @round_cancellation is some(offer) {
-        <CancelRoundButton offer={offer} stop_count={@stops.size}/>
+        <CancelRoundButton offer={offer} round_size={@round_viewings.size}/>
       }
       if @allowed.may_release { <ReleaseButton id={id}/> }
     </div>
@@ -86,7 +86,7 @@ view ViewingScreen(id: Text) at "/viewings/{id}" in Shell {
     <KeySteps plan={@plan} buyer={@viewing.buyer} absences={@viewing.absences}/>
     <TravelWarning viewing={@viewing}/>
   </div>
-  if @plan.round is some(round) { <RoundCard round={round} stops={@stops}/> }
+  if @plan.round is some(round) { <RoundCard round={round} viewings={@round_viewings}/> }
   <div class="columns">
     if @viewing.buyer is some(buyer) {
       <BuyerCard
@@ -103,18 +103,18 @@ view ViewingScreen(id: Text) at "/viewings/{id}" in Shell {
   if @is_reassigning {
     <ReassignDialog
       viewing={@viewing}
-      stops={@stops}
+      round_viewings={@round_viewings}
       only_agent_id={@allowed.only_agent_id}
       on.close={@is_reassigning = false}
     />
   }
 }
 
-view CancelButton(offer: Cancellation, plan: Instructions, stop_count: Int) {
+view CancelButton(offer: Cancellation, plan: Instructions, round_size: Int) {
   live decision = calls.deciding_on(offer)
   live consequence = if offer.leaves_key_duty and plan.round is not none {
     "The visit will be cancelled, but the round has already left, so you'll have a key duty: keep the key, and skip this home. If the key is at the office, open that duty and say so."
-  } else if stop_count == 2 {
+  } else if round_size == 2 {
     "The key is released. The round's other viewing keeps its time, and becomes an ordinary one."
   } else if plan.round is not none {
     "The key is released. The round's other viewings keep their times, and its leaving and return are worked out afresh."
@@ -146,10 +146,10 @@ view CancelButton(offer: Cancellation, plan: Instructions, stop_count: Int) {
   </button>
 }
 
-view CancelRoundButton(offer: RoundCancellation, stop_count: Int) {
+view CancelRoundButton(offer: RoundCancellation, round_size: Int) {
   live decision = calls.deciding_on(offer)
   live count = offer.viewings.size.with_noun("viewing", "viewings")
-  live label = if offer.viewings.size == stop_count {
+  live label = if offer.viewings.size == round_size {
     "Cancel the whole round"
   } else {
     "Cancel the rest of the round"
