@@ -23,7 +23,8 @@ pub type Drive = Int where 5 <= it <= 60, "A drive takes 5 to 60 minutes."
 pub fn shortest_drive(one: Travel, other: Travel) -> Int { max(5, (Int(one) - other).abs()) }
 
 // A stop is one home on a round, and this is what its agent asks for. The server makes it a
-// PlannedStop to place it in the round, and a TimedStop to work out the drives.
+// PlannedStop to place it in the round, a TimedStop to work out the drives, and a ShownStop for the
+// page.
 pub data Stop { home_id: Text, length: Length }
 
 // A round's homes in order, and the drives between them.

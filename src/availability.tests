@@ -9,7 +9,7 @@ import ./testing/team { Village, relist }
 with scenarios
 
 // The free starts, as in "09:00-09:55 13:00-16:15".
-fn stretches(found: RoundOpenings) -> Text {
+fn stretches(found: Openings) -> Text {
   free = found.openings.filter(it => it.outlook is :free(_)).map(it => it.start)
   var text = ""
   for start in free {
@@ -20,7 +20,7 @@ fn stretches(found: RoundOpenings) -> Text {
   text.trim()
 }
 
-fn reason_at(found: RoundOpenings, start: Str) -> Text {
+fn reason_at(found: Openings, start: Str) -> Text {
   some(:refused(reason)) =
     found.openings.first_where(it => it.start == at(start))?.outlook else panic("it isn't refused")
   reason

@@ -19,6 +19,7 @@ import ./state { Home, State }
 pub data Planner {
   user_id: Text,
   date: time.Date,
+  home_id: Text,
   home: Home,
   day: KeyDay,
   now: OfficeTime,
@@ -45,6 +46,7 @@ pub fn Planner.new(db: State, user_id: Str, home_id: Str, date: time.Date, now: 
   Planner {
     user_id,
     date,
+    home_id,
     day: db.key_days.get((date, home_id)) else KeyDay { terms: home.terms() },
     home,
     now: office.time_at(db, now),

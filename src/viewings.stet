@@ -8,15 +8,12 @@ import ./access { Placed }
 import ./account { is_disabled, name_of, phone_of }
 import ./key_day { Duty, Handover, KeyDay, Slot }
 import ./office { OfficeTime }
+import ./old_travel { OldTravel }
 import ./state { State, database }
 
 // A viewing is under way from when someone sets off or waits for it, and over once the key is
 // passed on.
 pub type Stage = to_come | under_way | started | over
-
-// A day that it was too late to replan allows `planned` minutes, though its home is now `actual`
-// away.
-pub data OldTravel { planned: Int, actual: Int }
 
 // `buyer` is none for a key duty, and for someone who may not see it. `old_travel` is none once the
 // viewing has started.
@@ -76,14 +73,13 @@ pub fn shown(
   placed: Placed,
   clock: OfficeTime,
 ) -> Viewing {
-  (slot, listing) = (placed.slot(), access.home(db, placed.home_id).listing)
+  (slot, home) = (placed.slot(), access.home(db, placed.home_id))
   (duty, now) = (placed.day.duty(placed.position), clock.on(placed.date))
-  travel = OldTravel { planned: placed.day.terms.travel, actual: listing.travel }
   Viewing {
     id: slot.id,
     home_id: placed.home_id,
-    address: listing.address,
-    area: listing.area,
+    address: home.listing.address,
+    area: home.listing.area,
     date: placed.date,
     agent_id: slot.agent_id,
     agent: name_of(db, slot.agent_id),
@@ -93,7 +89,11 @@ pub fn shown(
     can_be_given_away: can_be_given_away(accounts, placed, clock),
     instructions: instructions_for(db, duty),
     absences: absences(accounts, duty, now),
-    old_travel: if travel.planned != travel.actual and now < slot.start { travel } else { none },
+    old_travel: if now < slot.start {
+      old_travel.if_travel_differs(placed.day, home)
+    } else {
+      none
+    },
     buyer: access.buyer(db, user, slot.id),
   }
 }

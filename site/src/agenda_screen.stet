@@ -3,12 +3,13 @@
 import icons { Icon }
 import ../../share/instructions { Round }
 import ../../src/account
+import ../../src/availability { ShownStop }
 import ../../src/flags
 import ../../src/office
 import ../../src/viewings { Stage, Viewing }
 import ./attention_list { NeedsAttention }
 import ./flag_card { FlagCard }
-import ./key_steps { Itinerary, KeySteps, Stopover }
+import ./key_steps { Itinerary, KeySteps }
 import ./shell { Shell }
 import ./wording { day_heading, dotted }
 
@@ -97,7 +98,7 @@ pub view RoundCard(round: Round, viewings: [Viewing]) {
         <StageBadge stage={first.stage}/>
       </span>
     </div>
-    <Itinerary round={round} stops={viewings.map(stopover)}>
+    <Itinerary round={round} stops={viewings.map(stop_for)}>
       view notes(i) {
         viewing = viewings.get(i) else return
         if viewing.is_flagged { <FlagBadge viewing={viewing}/> }
@@ -107,14 +108,15 @@ pub view RoundCard(round: Round, viewings: [Viewing]) {
   </article>
 }
 
-fn stopover(viewing: Viewing) -> Stopover {
+fn stop_for(viewing: Viewing) -> ShownStop {
   plan = viewing.instructions
-  Stopover {
+  ShownStop {
     id: viewing.id,
     address: viewing.address,
     start: plan.start,
     end: plan.end,
     is_key_duty: plan.is_key_duty,
+    old_travel: viewing.old_travel,
   }
 }
 

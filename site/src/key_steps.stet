@@ -3,6 +3,7 @@ import icons { Icon }
 import ../../share/booking { Buyer }
 import ../../share/clock { span_text, time_text }
 import ../../share/instructions { Absences, Instructions, Party, Round, Step }
+import ../../src/availability { ShownStop }
 
 pub fn collect_text(step: Step) -> Text {
   match step.party {
@@ -63,17 +64,8 @@ pub view KeySteps(plan: Instructions, buyer: Buyer? = none, absences: Absences =
   </ol>
 }
 
-// One of a round's homes. A round that isn't reserved yet has no ids.
-pub data Stopover {
-  id: Text? = none,
-  address: Text,
-  start: Int,
-  end: Int,
-  is_key_duty: Bool = false,
-}
-
 // `notes` draws whatever else there is to say about the stop at that position.
-pub view Itinerary(round: Round, stops: [Stopover], notes: view(Size)) {
+pub view Itinerary(round: Round, stops: [ShownStop], notes: view(Size)) {
   keys = stops.size.with_noun("key", "keys")
 
   <ol class="steps itinerary">

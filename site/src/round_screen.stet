@@ -9,7 +9,7 @@ import widgets/toasts
 import ../../share/booking {
   Drive, Length, RoundPlan, Stop, most_stops, shortest_drive, start_step,
 }
-import ../../src/availability { RoundOpenings }
+import ../../src/availability { Openings }
 import ../../src/homes { ListedHome }
 import ../../src/reserving
 import ./shell { Shell }
@@ -166,7 +166,7 @@ view ChoiceRow(id: Text, edit choices: List<Choice>, edit drives: Drives) {
 
 view RoundTimes(plan: RoundPlan, edit day: time.Date?) {
   live latest = Server.availability.for_new_round(plan, @day)
-  var shown: (RoundPlan, RoundOpenings)? = none
+  var shown: (RoundPlan, Openings)? = none
   var start: Int? = none
 
   // These outlast the dialog, so that an agent can try another time for the same buyer.

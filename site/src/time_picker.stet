@@ -3,22 +3,108 @@ import time
 import widgets/dialog
 import ../../share/booking { Appointment, Length, Start }
 import ../../share/clock { date_text, time_text }
-import ../../src/availability { Opening, Openings, Outlook, RoundOpenings }
+import ../../src/availability { Opening, Openings, Outlook, ShownStop }
+import ../../src/diary { Lane }
+import ../../src/old_travel { OldTravel }
 import ./day_picker { DayPicker }
-import ./key_steps { Itinerary, KeySteps, Stopover }
+import ./key_steps { Itinerary, KeySteps }
 import ./timeline { Timeline }
 import ./wording { day_heading, gap_rule, in_a_list }
 
 pub const usual_lengths: List<Length> = [20, 30, 45, 60, 90, 120]
 
-// Picking a time opens a dialog with its instructions, or with why it can't be had. `confirm` draws
-// the form in that dialog, and is told whether the time is still free.
+// `confirm` draws the form in the chosen time's dialog, and is told whether it's still free.
 pub view TimePicker(
   found: Openings,
   edit start: Int?,
   on.day: time.Date,
   on.length: Length,
   confirm: view(Appointment, Bool),
+) {
+  live length = Length(found.stops[0].end)
+
+  <Picker found={found} start={edit @start} on.day={on.day(value)}>
+    view heading(day) {
+      <div class="row">
+        <h2>{day}</h2>
+        <label class="length end">
+          "Length"
+          <select value={@length} on.change={on.length(value)}>
+            for minutes in Set.of(usual_lengths + [@length]) key minutes {
+              <option value={minutes}>"{minutes} minutes"</option>
+            }
+          </select>
+        </label>
+      </div>
+    }
+    view lane_label(_) { <b>"Already reserved"</b> }
+    view warning(_, travel) {
+      if found.obstacle is none {
+        <p class="alert warning">
+          "This day is still planned with {travel.planned} minutes' travel, since it was too late to replan it when the home was changed. {gap_rule(travel.planned, travel.longest_wait)}"
+        </p>
+      }
+    }
+    view legend() {
+      <li><i class="office"></i>"Key goes by the office"</li>
+      <li><i class="door"></i>"Doorstep handover"</li>
+    }
+    view chosen(minute, outlook) {
+      wanted = Appointment { date: found.date, start: minute, length: @length }
+      <h2>"{date_text(wanted.date)}, {wanted.span_text()}"</h2>
+      <Prospect outlook={outlook}/>
+      confirm(wanted, outlook is :free(_))
+    }
+  </Picker>
+}
+
+// As TimePicker, for the start of a round's first viewing.
+pub view RoundPicker(
+  found: Openings,
+  edit start: Int?,
+  on.day: time.Date,
+  confirm: view(Start, Bool),
+) {
+  <Picker found={found} start={edit @start} on.day={on.day(value)}>
+    view heading(day) { <h2>{day}</h2> }
+    view lane_label(lane) { <b>{lane.address}</b> }
+    view warning(address, travel) {
+      <p class="alert warning">
+        "{address} is still planned with {travel.planned} minutes' travel on this day, since it was too late to replan it when the home was changed."
+      </p>
+    }
+    view legend() {
+      <li><i class="office"></i>"The first viewing can start then"</li>
+    }
+    view chosen(minute, outlook) {
+      <h2>"{date_text(found.date)}, from {time_text(minute)}"</h2>
+      if outlook is :free(preview) and preview.instructions.round is some(round) {
+        <Itinerary round={round} stops={found.stops.map(stop => later_by(stop, minute))}>
+          view notes(_) {}
+        </Itinerary>
+      } else {
+        <Prospect outlook={outlook}/>
+      }
+      confirm(minute, outlook is :free(_))
+    }
+  </Picker>
+}
+
+fn later_by(stop: ShownStop, minutes: Int) -> ShownStop {
+  ShownStop { ..stop, start: stop.start + minutes, end: stop.end + minutes }
+}
+
+// The days, the drawing, the grid of times and the dialog that picking one opens. The views that
+// it's given are all that differs between a viewing and a round.
+view Picker(
+  found: Openings,
+  edit start: Int?,
+  on.day: time.Date,
+  heading: view(Text),
+  lane_label: view(Lane),
+  warning: view(Text, OldTravel),
+  legend: view(),
+  chosen: view(Int, Outlook),
 ) {
   // Until a day is chosen the server suggests one, which mustn't change under an open dialog.
   fn pick(minute: Int) {
@@ -29,137 +115,44 @@ pub view TimePicker(
   <DayPicker
     date={found.date}
     today={found.now.date}
-    notes={closed_notes(found.open_weekdays)}
+    notes={found.open_weekdays.map(is_open => Text(if is_open { "" } else { "Closed" }))}
     on.pick={on.day(value)}
   />
   <div class="card stack">
-    <div class="row">
-      <h2>{day_heading(found.date, found.now.date)}</h2>
-      <label class="length end">
-        "Length"
-        <select value={found.length} on.change={on.length(value)}>
-          for length in Set.of(usual_lengths + [found.length]) key length {
-            <option value={length}>"{length} minutes"</option>
-          }
-        </select>
-      </label>
-    </div>
-    if not found.lane.visits.is_empty() {
-      <Timeline
-        lanes={[copy found.lane]}
-        now={if found.date == found.now.date { some(found.now.minute) } else { none }}
-      >
-        view label(_) { <b>"Already reserved"</b> }
-      </Timeline>
-    }
-    if found.obstacle is some(reason) {
-      <p class="empty">{reason}</p>
-    } else {
-      if found.kept_terms is some(terms) {
-        <p class="alert warning">
-          "This day is still planned with {terms.travel} minutes' travel, since it was too late to replan it when the home was changed. {gap_rule(terms.travel, terms.longest_wait)}"
-        </p>
-      }
-      <StartGrid openings={found.openings} on.pick={pick(value)}/>
-    }
-  </div>
-  if @start is some(minute) {
-    wanted = Appointment { date: found.date, start: minute, length: found.length }
-    outlook = outlook_at(found.openings, minute, found.obstacle)
-    <dialog.Dialog aria-label="This time" on.close={@start = none}>
-      <div class="stack">
-        <h2>"{date_text(wanted.date)}, {wanted.span_text()}"</h2>
-        <Prospect outlook={outlook}/>
-        confirm(wanted, outlook is :free(_))
-      </div>
-    </dialog.Dialog>
-  }
-}
-
-// As TimePicker, for the start of a round's first viewing.
-pub view RoundPicker(
-  found: RoundOpenings,
-  edit start: Int?,
-  on.day: time.Date,
-  confirm: view(Start, Bool),
-) {
-  fn pick(minute: Int) {
-    on.day(found.date)
-    @start = minute
-  }
-
-  <DayPicker
-    date={found.date}
-    today={found.now.date}
-    notes={closed_notes(found.open_weekdays)}
-    on.pick={on.day(value)}
-  />
-  <div class="card stack">
-    <h2>{day_heading(found.date, found.now.date)}</h2>
+    heading(day_heading(found.date, found.now.date))
     if found.lanes.any(lane => not lane.visits.is_empty()) {
       <Timeline
         lanes={found.lanes}
         now={if found.date == found.now.date { some(found.now.minute) } else { none }}
-      >
-        view label(lane) { <b>{lane.address}</b> }
-      </Timeline>
+        label={lane_label}
+      />
     }
-    for i, leg in found.legs key i {
-      travel = leg.kept_travel else continue
-      <p class="alert warning">
-        "{leg.address} is still planned with {travel} minutes' travel on this day, since it was too late to replan it when the home was changed."
-      </p>
+    for i, stop in found.stops key i {
+      if stop.old_travel is some(travel) { warning(stop.address, travel) }
     }
     if found.obstacle is some(reason) {
       <p class="empty">{reason}</p>
     } else {
-      <StartGrid openings={found.openings} is_for_round={true} on.pick={pick(value)}/>
+      <ul class="legend">
+        legend()
+        <li><i class="refused"></i>"Not possible (choose it to see why)"</li>
+      </ul>
+      <StartGrid openings={found.openings} on.pick={pick(value)}/>
     }
   </div>
   if @start is some(minute) {
-    outlook = outlook_at(found.openings, minute, found.obstacle)
     <dialog.Dialog aria-label="This time" on.close={@start = none}>
-      <div class="stack">
-        <h2>"{date_text(found.date)}, from {time_text(minute)}"</h2>
-        if outlook is :free(preview) and preview.instructions.round is some(round) {
-          <Itinerary
-            round={round}
-            stops={found.legs.map(leg => Stopover {
-              address: leg.address,
-              start: minute + leg.after,
-              end: minute + leg.after + leg.length,
-            })}
-          >
-            view notes(_) {}
-          </Itinerary>
-        } else {
-          <Prospect outlook={outlook}/>
-        }
-        confirm(minute, outlook is :free(_))
-      </div>
+      <div class="stack">chosen(minute, outlook_at(found, minute))</div>
     </dialog.Dialog>
   }
 }
 
-fn closed_notes(open_weekdays: [Bool]) -> List<Text> {
-  open_weekdays.map(is_open => Text(if is_open { "" } else { "Closed" }))
+fn outlook_at(found: Openings, start: Int) -> Outlook {
+  found.openings.first_where(it => it.start == start)?.outlook
+    else Outlook.refused(found.obstacle else "That time has already passed.")
 }
 
-fn outlook_at(openings: [Opening], start: Int, obstacle: Text?) -> Outlook {
-  openings.first_where(it => it.start == start)?.outlook
-    else Outlook.refused(obstacle else "That time has already passed.")
-}
-
-view StartGrid(openings: [Opening], is_for_round: Bool = false, on.pick: Int) {
-  <ul class="legend">
-    if is_for_round {
-      <li><i class="office"></i>"The first viewing can start then"</li>
-    } else {
-      <li><i class="office"></i>"Key goes by the office"</li>
-      <li><i class="door"></i>"Doorstep handover"</li>
-    }
-    <li><i class="refused"></i>"Not possible (choose it to see why)"</li>
-  </ul>
+view StartGrid(openings: [Opening], on.pick: Int) {
   <div class="starts" role="group" aria-label="Start time">
     for opening in openings {
       kind = kind_of(opening.outlook)
