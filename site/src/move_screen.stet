@@ -21,30 +21,18 @@ view MoveScreen(
   live plan = @viewing.instructions
   var start: Int? = none
 
-  <title>"Move a viewing"</title>
-  <header>
-    <hgroup>
-      <h1>"Move your viewing"</h1>
-      <p>
-        "{@viewing.address}, now {date_text(@viewing.date)}, {span_text(@plan.start, @plan.end)}"
-      </p>
-    </hgroup>
-    <a class="button" href="/viewings/{id}">"Leave it as it is"</a>
-  </header>
+  <MoveHeader id={id} what="viewing">
+    <p>"{@viewing.address}, now {date_text(@viewing.date)}, {span_text(@plan.start, @plan.end)}"</p>
+  </MoveHeader>
   <TimePicker found={@found} start={edit @start} on.day={@day = value} on.length={@length = value}>
     view confirm(wanted, is_free) {
-      <form
-        on.submit={
-          await Server.amending.move(id, wanted)
-          toasts.show("The viewing and its key are moved.", kind: :success)
-          router.push("/viewings/{id}")
-        }
-      >
-        <footer>
-          <button type="button" on.click={@start = none}>"Close"</button>
-          if is_free { <button class="primary">"Move it here"</button> }
-        </footer>
-      </form>
+      <MoveForm
+        id={id}
+        is_free={is_free}
+        done="The viewing and its key are moved."
+        on.move={await Server.amending.move(id, wanted)}
+        on.close={@start = none}
+      />
     }
   </TimePicker>
 }
@@ -57,32 +45,49 @@ view MoveRoundScreen(
   live found = await Server.availability.for_round_move(id, @day)
   var start: Int? = none
 
-  <title>"Move a round"</title>
+  <MoveHeader id={id} what="round">
+    if @viewings.first() is some(first) {
+      <p>
+        "{in_a_list(@viewings.map(viewing => viewing.address))}, now {date_text(first.date)} from {time_text(first.instructions.start)}"
+      </p>
+    }
+  </MoveHeader>
+  <RoundPicker found={@found} start={edit @start} on.day={@day = value}>
+    view confirm(minute, is_free) {
+      <MoveForm
+        id={id}
+        is_free={is_free}
+        done="The round and its keys are moved."
+        on.move={await Server.amending.move_round(id, @found.date, minute)}
+        on.close={@start = none}
+      />
+    }
+  </RoundPicker>
+}
+
+view MoveHeader(id: Text, what: Str, children: view()) {
+  <title>"Move a {what}"</title>
   <header>
     <hgroup>
-      <h1>"Move your round"</h1>
-      if @viewings.first() is some(first) {
-        <p>
-          "{in_a_list(@viewings.map(viewing => viewing.address))}, now {date_text(first.date)} from {time_text(first.instructions.start)}"
-        </p>
-      }
+      <h1>"Move your {what}"</h1>
+      children()
     </hgroup>
     <a class="button" href="/viewings/{id}">"Leave it as it is"</a>
   </header>
-  <RoundPicker found={@found} start={edit @start} on.day={@day = value}>
-    view confirm(minute, is_free) {
-      <form
-        on.submit={
-          await Server.amending.move_round(id, @found.date, minute)
-          toasts.show("The round and its keys are moved.", kind: :success)
-          router.push("/viewings/{id}")
-        }
-      >
-        <footer>
-          <button type="button" on.click={@start = none}>"Close"</button>
-          if is_free { <button class="primary">"Move it here"</button> }
-        </footer>
-      </form>
+}
+
+// `done` is what the agent is told once `on.move` has saved it.
+view MoveForm(id: Text, is_free: Bool, done: Text, on.move, on.close) {
+  <form
+    on.submit={
+      await on.move()
+      toasts.show(done, kind: :success)
+      router.push("/viewings/{id}")
     }
-  </RoundPicker>
+  >
+    <footer>
+      <button type="button" on.click={on.close()}>"Close"</button>
+      if is_free { <button class="primary">"Move it here"</button> }
+    </footer>
+  </form>
 }
