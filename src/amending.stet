@@ -20,6 +20,7 @@ import ./releasing
 import ./round_planner { RoundPlanner }
 import ./round_steps { is_partway, is_sound, is_step, keeps_the_diary }
 import ./state { SavedBuyer, State }
+import ./takers
 
 // Once it's too late to come from the office, a viewing can only be given to `only_agent_id`, who
 // has the key at its door.
@@ -33,24 +34,24 @@ pub data Allowed {
 
 export query allowed(user: User, db: State, now: Now, id: Text) -> Allowed {
   (placed, clock) = (access.viewing(db, user, id, :read), office.time_at(db, now))
-  is_late = placed.day.outing(placed.position).start <= clock.on(placed.date)
-  only_agent_id = if is_late { placed.day.collect(placed.position).agent_id } else { none }
+  in_time = takers.in_time(placed.day, placed.position, clock.on(placed.date))
   Allowed {
-    may_move: may(user, placed, :move, clock),
-    may_reassign: may(user, placed, :reassign, clock) and only_agent_id != placed.slot().agent_id,
-    only_agent_id,
-    may_edit_buyer: may(user, placed, :edit_buyer, clock),
-    may_release: may(user, placed, :release, clock),
+    may_move: may(user, placed, :move) and obstacle(placed, :move, clock) is none,
+    may_reassign: may(user, placed, :reassign) and takers.has_time_to_give_away(placed, clock),
+    only_agent_id: if in_time is :only(agent_id) { agent_id } else { none },
+    may_edit_buyer: may(user, placed, :edit_buyer) and obstacle(placed, :edit_buyer, clock) is none,
+    may_release: may(user, placed, :release) and releasing.obstacle(placed, clock) is none,
   }
 }
 
-fn may(user: User, placed: Placed, action: ViewingAction, clock: OfficeTime) -> Bool {
+fn may(user: User, placed: Placed, action: ViewingAction) -> Bool {
   access.viewing_refusal(user, placed.slot(), action) is none
-    and obstacle(placed, action, clock) is none
 }
 
-fn obstacle(placed: Placed, action: ViewingAction, clock: OfficeTime) -> Str? {
-  if action is :release { return releasing.obstacle(placed, clock) }
+// Cancelling and releasing have obstacles of their own, in their own files.
+pub type Amendment = ViewingAction where it is :move | :reassign | :edit_buyer
+
+fn obstacle(placed: Placed, action: Amendment, clock: OfficeTime) -> Str? {
   obstacles(
     action,
     is_key_duty: placed.slot().purpose is :key_duty,
@@ -58,14 +59,14 @@ fn obstacle(placed: Placed, action: ViewingAction, clock: OfficeTime) -> Str? {
   )
 }
 
-table obstacles(action: ViewingAction, is_key_duty: Bool, is_under_way: Bool) -> Str? {
+table obstacles(action: Amendment, is_key_duty: Bool, is_under_way: Bool) -> Str? {
   :move or :edit_buyer | true | _    => "That viewing has been cancelled."
   :move or :reassign   | _    | true => "It's too late for that, as the key has already left the office."
   _                    | _    | _    => none
 }
 
 // Returns the viewing, if the user may do this to it now.
-pub fn amendable(db: State, user: User, id: Str, action: ViewingAction, now: Moment) -> Placed {
+pub fn amendable(db: State, user: User, id: Str, action: Amendment, now: Moment) -> Placed {
   claim if succeeds { access.is_only_place(db, id, result) }
   claim if succeeds and action is :move | :edit_buyer {
     result.slot().agent_id == user.id and result.slot().purpose is :viewing

@@ -8,7 +8,8 @@ import ./account { name_of, phone_of }
 import ./losses { can_stay_away, losses_in }
 import ./office { OfficeTime }
 import ./state { State, database }
-import ./viewings { can_be_given_away, stage_of }
+import ./takers { can_be_given_away }
+import ./viewings { stage_of }
 
 // A disabled account has a viewing or key duty, or an agent hasn't read that they aren't needed.
 pub type Concern =

@@ -15,6 +15,7 @@ import ./office { OfficeTime }
 import ./outings { Outing }
 import ./replanning { Conflict }
 import ./state { Home, State }
+import ./takers
 
 pub data Planner {
   user_id: Text,
@@ -280,21 +281,17 @@ fn check_can_come(db: State, accounts: Members, handover: Handover) {
   }
 }
 
-// Someone who is given a slot has to come from the office, unless they'll be at its door with the
-// key. An agent who reserves knows where they are, so this isn't asked of them.
+// This is asked of someone who is given a slot. An agent who reserves knows where they are.
 fn Planner.check_can_get_there(self, db: State, day: KeyDay, id: Str) {
   claim succeeds == every i, slot in day.slots {
     slot.id != id or diary_rules.can_get_there(day, i, @now.on(@date))
   }
 
   for i, slot in day.slots {
-    if slot.id != id or day.collect(i).agent_id == slot.agent_id { continue }
-    leaves = day.outing(i).start
-    if leaves <= @now.on(@date) {
-      fail calls.invalid(
-        "It's too late for {name_of(db, slot.agent_id)} to get there. They'd have had to leave the office at {time_text(leaves)}."
-      )
-    }
+    if slot.id != id or takers.in_time(day, i, @now.on(@date)).has(slot.agent_id) { continue }
+    fail calls.invalid(
+      "It's too late for {name_of(db, slot.agent_id)} to get there. They'd have had to leave the office at {time_text(day.outing(i).start)}."
+    )
   }
 }
 

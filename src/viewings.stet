@@ -10,6 +10,7 @@ import ./key_day { Duty, Handover, KeyDay, Slot }
 import ./office { OfficeTime }
 import ./old_travel { OldTravel }
 import ./state { State, database }
+import ./takers { can_be_given_away }
 
 // A viewing is under way from when someone sets off or waits for it, and over once the key is
 // passed on.
@@ -103,15 +104,6 @@ pub fn stage_of(placed: Placed, clock: OfficeTime) -> Stage {
   if placed.day.give(placed.position).at <= now { return :over }
   if placed.slot().start <= now { return :started }
   if placed.day.is_under_way(placed.position, now) { :under_way } else { :to_come }
-}
-
-// Once it's too late to come from the office, that takes a colleague who has the key at the door.
-pub fn can_be_given_away(accounts: Members, placed: Placed, clock: OfficeTime) -> Bool {
-  if stage_of(placed, clock) is not :to_come { return false }
-  clock.on(placed.date) < placed.day.outing(placed.position).start
-    or (placed.day.collect(placed.position).agent_id is some(giver)
-      and giver != placed.slot().agent_id
-      and not is_disabled(accounts, giver))
 }
 
 pub fn absences(accounts: Members, duty: Duty, now: Int) -> Absences {
