@@ -19,7 +19,8 @@ import ./office { OfficeTime }
 import ./planner { Planner }
 import ./releasing
 import ./round_planner { RoundPlanner }
-import ./round_steps { is_partway, is_sound, is_step, keeps_the_diary }
+import ./round_steps { is_partway }
+import ./soundness { has_same_flag, is_sound, is_sound_once_cleared, is_step }
 import ./state { SavedBuyer, State }
 import ./takers
 

@@ -13,8 +13,9 @@ import ./key_day { KeyDay, Slot }
 import ./office { OfficeTime }
 import ./planner { Planner }
 import ./replanning
-import ./round_steps { has_same_flag, is_step, keeps_the_diary }
+import ./round_steps
 import ./round_times
+import ./soundness { has_same_flag, is_sound_once_cleared, is_step }
 import ./state { State }
 
 // What an agent agrees to when they cancel. Whether they'd be left with the key is part of it.
@@ -74,9 +75,7 @@ export mutation cancel_round(
   seen: Seen<RoundCancellation>,
 ) {
   require user.id == tx.user_id
-  claim if succeeds {
-    fairness.is_fair_once_cleared(old db, db, old tx) and keeps_the_diary(old db, db, old tx)
-  }
+  claim if succeeds { is_sound_once_cleared(old db, db, old tx) }
 
   placed = access.viewing(db, user, seen.value.id, :cancel)
   offered = round_offer_for(db, user, placed, office.time_at(db, tx.now))
@@ -102,9 +101,7 @@ fn save_cancellations(
   proved require user.id == tx.user_id
   proved require every viewing in cancelled { access.is_only_place(db, viewing.slot().id, viewing) }
   proved require every viewing in to_redraw { access.is_only_place(db, viewing.slot().id, viewing) }
-  claim if succeeds {
-    fairness.is_fair_once_cleared(old db, db, old tx) and keeps_the_diary(old db, db, old tx)
-  }
+  claim if succeeds { is_sound_once_cleared(old db, db, old tx) }
 
   viewings = cancelled + to_redraw
   if not access.are_at_different_homes(viewings) { panic("no round goes to a home twice") }
@@ -140,7 +137,7 @@ fn save_cancellations(
   prove every id in gone { has_same_flag(old db, db, (user.id, id)) }
   spec saved = db
   flags.clear_own(edit db.flags, user.id, gone)
-  proof round_steps.clearing_is_fair(old db, saved, db, old tx, gone)
+  proof soundness.clearing_is_fair(old db, saved, db, old tx, gone)
 }
 
 fn save_cancellation(edit db: State, edit tx: Tx, placed: Placed) {

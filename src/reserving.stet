@@ -12,7 +12,7 @@ import ./flags
 import ./key_day { Slot }
 import ./planner { Planner }
 import ./round_planner { RoundPlanner }
-import ./round_steps { is_sound }
+import ./soundness { is_sound, is_step }
 import ./state { DayKey, SavedBuyer, State }
 
 // Returns the new viewing's id.
@@ -64,7 +64,7 @@ fn save_new(
   round: Round?,
   buyer: Buyer,
 ) -> Text {
-  claim if succeeds { round_steps.is_step(old db, db, old tx, home_id, result) }
+  claim if succeeds { is_step(old db, db, old tx, home_id, result) }
 
   id = tx.new_id()
   if access.find_viewing(db, id) is not none { panic("a new id isn't in the diary") }

@@ -3,9 +3,7 @@ part of amending
 
 export mutation move(user: User, edit db: State, edit tx: Tx, id: Text, wanted: Appointment) {
   require user.id == tx.user_id  // It always is, but this function's own proof has to be told.
-  claim if succeeds {
-    fairness.is_fair_once_cleared(old db, db, old tx) and keeps_the_diary(old db, db, old tx)
-  }
+  claim if succeeds { is_sound_once_cleared(old db, db, old tx) }
 
   placed = amendable(db, user, id, :move, tx.now)
   check_stands_alone(placed)
@@ -28,9 +26,7 @@ export mutation move_round(
   start: Start,
 ) {
   require user.id == tx.user_id
-  claim if succeeds {
-    fairness.is_fair_once_cleared(old db, db, old tx) and keeps_the_diary(old db, db, old tx)
-  }
+  claim if succeeds { is_sound_once_cleared(old db, db, old tx) }
 
   round_id = round_of(amendable(db, user, id, :move, tx.now)).id
   viewings = access.round(db, round_id)
@@ -40,9 +36,7 @@ export mutation move_round(
 
   for done, viewing in viewings {
     invariant is_partway(old db, db, old tx, viewings, done)
-    invariant every it in viewings {
-      round_steps.has_same_flag(old db, db, (user.id, it.slot().id))
-    }
+    invariant every it in viewings { has_same_flag(old db, db, (user.id, it.slot().id)) }
 
     spec between = db
     placed = amendable(db, user, viewing.slot().id, :move, tx.now)
@@ -72,7 +66,7 @@ fn save_move(
   proved require access.is_only_place(db, id, placed) and placed.slot().agent_id == tx.user_id
   proved require placed.slot().purpose is :viewing
   claim if succeeds { is_step(old db, db, old tx, placed.home_id, id) }
-  claim if succeeds { round_steps.has_same_flag(old db, db, (tx.user_id, id)) }
+  claim if succeeds { has_same_flag(old db, db, (tx.user_id, id)) }
 
   (slot, home_id) = (placed.slot(), placed.home_id)
   was = "{date_text(placed.date)} {span_text(slot.start, slot.end)}"
