@@ -13,9 +13,9 @@ import ./key_day { KeyDay, Slot }
 import ./office { OfficeTime }
 import ./planner { Planner }
 import ./replanning
-import ./round_steps
+import ./round_steps { is_partway }
 import ./round_times
-import ./soundness { has_same_flag, is_sound_once_cleared, is_step }
+import ./soundness { has_same_flag, is_sound, is_sound_once_cleared, is_step }
 import ./state { State }
 
 // What an agent agrees to when they cancel. Whether they'd be left with the key is part of it.
@@ -34,6 +34,7 @@ fn offer_for(user: User, placed: Placed, clock: OfficeTime) -> Cancellation? {
 
 export mutation cancel(user: User, edit db: State, edit tx: Tx, seen: Seen<Cancellation>) {
   require user.id == tx.user_id  // It always is, but this function's own proof has to be told.
+  claim if succeeds { is_sound_once_cleared(old db, db, old tx) }
 
   id = seen.value.id
   (placed, clock) = (access.viewing(db, user, id, :cancel), office.time_at(db, tx.now))
@@ -44,13 +45,17 @@ export mutation cancel(user: User, edit db: State, edit tx: Tx, seen: Seen<Cance
     message: "This viewing, or what happens to its key, has changed. Have another look before you cancel.",
   )
 
-  to_redraw = if placed.slot().round is some(round) and clock.on(placed.date) < round.leaves {
-    access.round(db, round.id).filter(viewing => viewing.slot().id != id)
-  } else {
-    List<Placed>()
+  save_cancellation(edit db, edit tx, placed)
+  if placed.slot().round is some(round) and clock.on(placed.date) < round.leaves {
+    spec between = db
+    shorten_round(edit db, edit tx, user, round.id, placed)
+    proof fairness.steps_add_up(old db, between, db, old tx)
   }
 
-  save_cancellations(edit db, edit tx, user, [placed], to_redraw)
+  spec saved = db
+  gone = no_longer_in_diary(db, [placed])
+  flags.clear_own(edit db.flags, user.id, gone)
+  proof soundness.clearing_is_fair(old db, saved, db, old tx, gone)
 }
 
 // The viewings that haven't started, on the round that has the viewing or key duty with this id.
@@ -86,58 +91,25 @@ export mutation cancel_round(
   )
 
   cancelled = offered.viewings.map(viewing => access.viewing(db, user, viewing.id, :cancel))
-  save_cancellations(edit db, edit tx, user, cancelled, [])
-}
-
-// `to_redraw` is what remains of their round, if that hasn't left. Its leaving and return are
-// worked out afresh, and one viewing alone is no round.
-fn save_cancellations(
-  edit db: State,
-  edit tx: Tx,
-  user: User,
-  cancelled: [Placed],
-  to_redraw: [Placed],
-) {
-  proved require user.id == tx.user_id
-  proved require every viewing in cancelled { access.is_only_place(db, viewing.slot().id, viewing) }
-  proved require every viewing in to_redraw { access.is_only_place(db, viewing.slot().id, viewing) }
-  claim if succeeds { is_sound_once_cleared(old db, db, old tx) }
-
-  viewings = cancelled + to_redraw
-  if not access.are_at_different_homes(viewings) { panic("no round goes to a home twice") }
-  round = if to_redraw.size > 1 and to_redraw[0].slot().round is some(was) {
-    some(round_times.round_for(was.id, to_redraw.map(viewing => viewing.timed_stop())))
-  } else {
-    none
-  }
-
-  for done, viewing in viewings {
-    invariant round_steps.is_partway(old db, db, old tx, viewings, done)
-    invariant every i in 0..cancelled.size {
-      has_same_flag(old db, db, (user.id, viewings[i].slot().id))
-    }
+  if not access.are_at_different_homes(cancelled) { panic("no round goes to a home twice") }
+  for done, viewing in cancelled {
+    invariant is_partway(old db, db, old tx, cancelled, done)
+    invariant every it in cancelled { has_same_flag(old db, db, (user.id, it.slot().id)) }
 
     spec between = db
-    placed = access.viewing(db, user, viewing.slot().id, :cancel)
-    if done < cancelled.size {
-      save_cancellation(edit db, edit tx, placed)
-    } else {
-      save_shorter_round(edit db, edit tx, placed, round, cancelled[0])
-    }
-
-    proof round_steps.next_viewing(old db, between, db, old tx, viewings, done)
+    save_cancellation(edit db, edit tx, access.viewing(db, user, viewing.slot().id, :cancel))
+    proof round_steps.next_viewing(old db, between, db, old tx, cancelled, done)
   }
 
-  gone =
-    cancelled.map(viewing => viewing.slot().id).filter(id => access.find_viewing(db, id) is none)
-  prove every i, viewing in cancelled {
-    viewing == viewings[i] and has_same_flag(old db, db, (user.id, viewing.slot().id))
-  }
-
-  prove every id in gone { has_same_flag(old db, db, (user.id, id)) }
   spec saved = db
+  gone = no_longer_in_diary(db, cancelled)
   flags.clear_own(edit db.flags, user.id, gone)
   proof soundness.clearing_is_fair(old db, saved, db, old tx, gone)
+}
+
+// The ids of those that left no key duty. An agent's flag on a key duty stays.
+fn no_longer_in_diary(db: State, cancelled: [Placed]) -> List<Text> {
+  cancelled.map(viewing => viewing.slot().id).filter(id => access.find_viewing(db, id) is none)
 }
 
 fn save_cancellation(edit db: State, edit tx: Tx, placed: Placed) {
@@ -158,6 +130,33 @@ fn save_cancellation(edit db: State, edit tx: Tx, placed: Placed) {
     Slot { ..slot, purpose: :key_duty },
     (placed.date, placed.home_id),
   )
+}
+
+// Works out the leaving and return afresh, for a round that has lost a viewing and hasn't left. One
+// viewing alone is no round.
+fn shorten_round(edit db: State, edit tx: Tx, user: User, round_id: Str, cancelled: Placed) {
+  proved require user.id == tx.user_id and round_steps.is_at_no_other_home(db, cancelled)
+  claim if succeeds {
+    is_sound(old db, db, old tx) and round_steps.leaves_alone(old db, db, user.id, cancelled)
+  }
+
+  rest = access.round(db, round_id).filter(viewing => viewing.home_id != cancelled.home_id)
+  if not access.are_at_different_homes(rest) { panic("no round goes to a home twice") }
+  round = if rest.size > 1 {
+    some(round_times.round_for(round_id, rest.map(viewing => viewing.timed_stop())))
+  } else {
+    none
+  }
+
+  for done, viewing in rest {
+    invariant is_partway(old db, db, old tx, rest, done)
+    invariant round_steps.leaves_alone(old db, db, user.id, cancelled)
+
+    spec between = db
+    placed = access.viewing(db, user, viewing.slot().id, :cancel)
+    save_shorter_round(edit db, edit tx, placed, round, cancelled)
+    proof round_steps.next_viewing(old db, between, db, old tx, rest, done)
+  }
 }
 
 fn save_shorter_round(

@@ -41,3 +41,16 @@ pub proof fn next_viewing(
   fairness.steps_add_up(before, between, after, tx)
   prove every i, viewing in viewings { i == done or viewing.slot().id != viewings[done].slot().id }
 }
+
+pub spec fn is_at_no_other_home(db: State, viewing: Placed) -> Bool {
+  every key: DayKey { key.1 == viewing.home_id or not is_on_day(db, viewing.slot().id, key) }
+}
+
+// The change hasn't touched this viewing's home, or the user's flag on it.
+pub spec fn leaves_alone(before: State, after: State, user_id: Str, viewing: Placed) -> Bool {
+  is_at_no_other_home(after, viewing)
+    and has_same_flag(before, after, (user_id, viewing.slot().id))
+    and (every key: DayKey {
+      key.1 != viewing.home_id or after.key_days.row(key) == before.key_days.row(key)
+    })
+}
