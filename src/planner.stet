@@ -167,68 +167,6 @@ pub fn Planner.with_shorter_round(self, db: State, position: Size, round: Round?
   day
 }
 
-// The day with any new travel time and wait, unless it's too late to change them. `old_terms` are
-// the home's from before its listing was edited, and `rounds` have the times that follow from the
-// edit.
-pub fn Planner.refitted(self, db: State, old_terms: Terms, rounds: [Round]) -> KeyDay {
-  claim if succeeds {
-    (result == @day or replanning.is_just_retimed(@day, result, rounds))
-      and replanning.has_same_past(@day, result, @now.on(@date))
-  }
-
-  claim if succeeds { result == @day or result.terms == @home.terms() }
-  claim if succeeds {
-    diary_rules.fits_listing(result, @home, old_terms, @date, @now.on(@date))
-  }
-
-  claim if succeeds { result == @day or outings.has_no_clash(result, @elsewhere) }
-
-  // A day that needn't change is left alone, and doesn't get the listing refused.
-  claim if diary_rules.fits_listing(@day, @home, old_terms, @date, @now.on(@date)) {
-    succeeds and result == @day
-  }
-
-  now = @now.on(@date)
-  for slot in @day.slots {
-    if slot.purpose is :key_duty or slot.start <= now { continue }
-    if not @home.listing.is_open_for(@date, slot.start, slot.end) {
-      fail calls.invalid("It would leave {@describe(db, slot, "")} outside the viewing hours.")
-    }
-  }
-
-  if takes_new_terms(@day, @home.terms(), old_terms, now) {
-    @replanned(db, @home.terms(), rounds)
-  } else {
-    @day
-  }
-}
-
-// Whether a day is replanned when its home's terms are edited. It's too late once its key has left
-// the office, or would have had to.
-pub fn takes_new_terms(day: KeyDay, terms: Terms, old_terms: Terms, now: Int) -> Bool {
-  terms != old_terms
-    and terms != day.terms
-    and day.slots.all(slot => now < day.terms.leaves(slot) and now < slot.start - terms.travel)
-}
-
-// The day with these terms, and with these rounds' new times.
-pub fn Planner.replanned(self, db: State, terms: Terms, rounds: [Round]) -> KeyDay {
-  claim if succeeds {
-    result.terms == terms
-      and replanning.is_just_retimed(@day, result, rounds)
-      and replanning.has_same_past(@day, result, @now.on(@date))
-      and outings.has_no_clash(result, @elsewhere)
-  }
-
-  day = replanning.change_terms(@day, terms, @now.on(@date), rounds: rounds) catch conflict {
-    reason = @explain(db, conflict, "", terms)
-    fail calls.invalid(if rounds.is_empty() { reason } else { @naming_home(reason) })
-  }
-
-  @check_agents_are_free(db, day)
-  day
-}
-
 // Apart from the slot with this id, all that has changed is that key duties may have lapsed.
 spec fn Planner.keeps_the_rest(self, day: KeyDay, id: Str) -> Bool {
   day.terms == @day.terms
@@ -295,7 +233,7 @@ fn Planner.check_can_get_there(self, db: State, day: KeyDay, id: Str) {
   }
 }
 
-fn Planner.check_agents_are_free(self, db: State, day: KeyDay) {
+pub fn Planner.check_agents_are_free(self, db: State, day: KeyDay) {
   claim if succeeds { outings.has_no_clash(day, @elsewhere) }
 
   clash = outings.first_clash(day, @elsewhere) else return
@@ -309,7 +247,7 @@ fn Planner.check_agents_are_free(self, db: State, day: KeyDay) {
 }
 
 // `id` is the viewing that's being reserved or changed, if any.
-fn Planner.explain(self, db: State, conflict: Conflict, id: Str, terms: Terms) -> Text {
+pub fn Planner.explain(self, db: State, conflict: Conflict, id: Str, terms: Terms) -> Text {
   match conflict {
     :too_late => "It's too late to get the key to the door by then."
     :overlap(earlier, later) => {
@@ -328,7 +266,7 @@ fn Planner.explain(self, db: State, conflict: Conflict, id: Str, terms: Terms) -
   }
 }
 
-fn Planner.describe(self, db: State, slot: Slot, id: Str) -> Text {
+pub fn Planner.describe(self, db: State, slot: Slot, id: Str) -> Text {
   if slot.id == id { return "this viewing" }
   whose = if slot.agent_id == @user_id { "your" } else { "{name_of(db, slot.agent_id)}'s" }
   what = if slot.purpose is :viewing { "viewing" } else { "key duty" }

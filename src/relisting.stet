@@ -7,12 +7,14 @@ import ../share/instructions { Round }
 import ./access
 import ./account { name_of }
 import ./buyer_rules { are_buyers_in_place }
+import ./diary_rules { fits_listing }
 import ./fairness
 import ./flags
-import ./key_day { Terms }
+import ./key_day { KeyDay, Terms }
 import ./office { OfficeTime }
-import ./outings { are_agents_free }
+import ./outings { are_agents_free, has_no_clash }
 import ./planner { Planner }
+import ./replanning
 import ./roles { Role }
 import ./round_planner
 import ./round_times { TimedStop }
@@ -48,9 +50,9 @@ pub fn refit_viewings(edit db: State, edit tx: Tx, home_id: Str, old_terms: Term
     if not is_edited and not retimed.has(key) { continue }
     (planner, rounds) = (Planner(db, tx.user_id, key.1, key.0, tx.now), retimed.get(key) else [])
     day = (if is_edited {
-      planner.refitted(db, old_terms, rounds)
+      fitted_to_listing(planner, db, old_terms, rounds)
     } else {
-      planner.replanned(db, planner.day.terms, rounds)
+      with_new_times(planner, db, planner.day.terms, rounds)
     }) catch refusal {
       fail unsuitable(key.0, refusal)
     }
@@ -65,6 +67,70 @@ pub fn refit_viewings(edit db: State, edit tx: Tx, home_id: Str, old_terms: Term
   }
 }
 
+// One of the edited home's own days. It has to suit the new hours, and gets any new travel time and
+// wait unless it's too late. `old_terms` are the home's from before the edit, and `rounds` have the
+// times that follow from it.
+fn fitted_to_listing(planner: Planner, db: State, old_terms: Terms, rounds: [Round]) -> KeyDay {
+  spec was = planner.day
+  spec minute = planner.now.on(planner.date)
+  claim if succeeds {
+    (result == was or replanning.is_just_retimed(was, result, rounds))
+      and replanning.has_same_past(was, result, minute)
+  }
+
+  claim if succeeds { result == was or result.terms == planner.home.terms() }
+  claim if succeeds {
+    fits_listing(result, planner.home, old_terms, planner.date, minute)
+  }
+
+  claim if succeeds { result == was or has_no_clash(result, planner.elsewhere) }
+
+  // A day that needn't change is left alone, and doesn't get the listing refused.
+  claim if fits_listing(was, planner.home, old_terms, planner.date, minute) {
+    succeeds and result == was
+  }
+
+  (day, home, now) = (planner.day, planner.home, planner.now.on(planner.date))
+  for slot in day.slots {
+    if slot.purpose is :key_duty or slot.start <= now { continue }
+    if not home.listing.is_open_for(planner.date, slot.start, slot.end) {
+      viewing = planner.describe(db, slot, "")
+      fail calls.invalid("It would leave {viewing} outside the viewing hours.")
+    }
+  }
+
+  if not takes_new_terms(day, home.terms(), old_terms, now) { return day }
+  with_new_times(planner, db, home.terms(), rounds)
+}
+
+// Whether a day is replanned when its home's terms are edited. It's too late once its key has left
+// the office, or would have had to.
+fn takes_new_terms(day: KeyDay, terms: Terms, old_terms: Terms, now: Int) -> Bool {
+  terms != old_terms
+    and terms != day.terms
+    and day.slots.all(slot => now < day.terms.leaves(slot) and now < slot.start - terms.travel)
+}
+
+// The day redrawn with these terms, and with these rounds' new times. It may be another home's, on
+// a round that goes to the edited one.
+fn with_new_times(planner: Planner, db: State, terms: Terms, rounds: [Round]) -> KeyDay {
+  claim if succeeds {
+    result.terms == terms
+      and replanning.is_just_retimed(planner.day, result, rounds)
+      and replanning.has_same_past(planner.day, result, planner.now.on(planner.date))
+      and has_no_clash(result, planner.elsewhere)
+  }
+
+  now = planner.now.on(planner.date)
+  day = replanning.change_terms(planner.day, terms, now, rounds: rounds) catch conflict {
+    reason = planner.explain(db, conflict, "", terms)
+    fail calls.invalid(if rounds.is_empty() { reason } else { planner.naming_home(reason) })
+  }
+
+  planner.check_agents_are_free(db, day)
+  day
+}
+
 // The new times of each round that's on one of the edited home's days, under each day that it's on.
 // A day can have several, and gets them all at once.
 fn retimed_rounds(
@@ -77,7 +143,7 @@ fn retimed_rounds(
   for (date, home_id) in keys {
     day = db.key_days.get((date, home_id)) else panic("it has just been listed")
     terms = access.home(db, home_id).terms()
-    if not planner.takes_new_terms(day, terms, old_terms, clock.on(date)) { continue }
+    if not takes_new_terms(day, terms, old_terms, clock.on(date)) { continue }
     for was in day.slots.filter_map(slot => slot.round) {
       viewings = access.round(db, was.id)
       stops = viewings.map(viewing => if viewing.home_id == home_id {
