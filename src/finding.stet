@@ -3,8 +3,9 @@ import time
 import unicode
 import extra/text_order
 import server/backend { Now, Request, User }
+import ../share/cleaning { cleaned }
 import ../share/clock { Minute }
-import ../share/search_text { SearchText, as_read, most_listed }
+import ../share/search_text { SearchText, most_listed }
 import ./access
 import ./account { name_of }
 import ./buyer_rules { is_viewing }
@@ -112,7 +113,7 @@ fn is_hit(db: State, user: User, wanted: Str, candidate: Candidate) -> Bool {
 
 fn is_in(wanted: Str, text: Str) -> Bool { comparable(text).contains(wanted) }
 
-fn comparable(text: Str) -> Text { unicode.name_key(as_read(text)) }
+fn comparable(text: Str) -> Text { unicode.name_key(cleaned(text, :finding)) }
 
 fn first_of(take hits: List<Candidate>, today: time.Date) -> List<Candidate> {
   claim result.size == min(hits.size, most_listed)

@@ -2,6 +2,7 @@
 import calls { Edit }
 import unicode
 import server/backend { Staff, Tx, User }
+import ../share/cleaning { Comparison, cleaned }
 import ../share/listing { Listing }
 import ./access
 import ./relisting
@@ -47,10 +48,11 @@ export mutation set_on_market(_manager: Staff, edit db: State, id: Text, is_on_m
   db.homes.put(id, Home { ..access.home(db, id), is_on_market })
 }
 
-// A home that was listed twice would have two diaries for its one key. Either of a pair that's
-// already saved can be edited, so long as it isn't given the other's very words.
+// A home that was listed twice would have two diaries for its one key. Two that an earlier release
+// told apart may now be one place. Either can still be edited, so long as that release would still
+// tell them apart.
 fn check_listed_once(db: State, id: Str, listing: Listing) {
-  if newly_matches(db, id, listing, place_of) or newly_matches(db, id, listing, words_of) {
+  if newly_matches(db, id, listing, place_of) or newly_matches(db, id, listing, earlier_place_of) {
     fail calls.invalid("That home is already listed.", field: "address")
   }
 }
@@ -66,7 +68,7 @@ fn newly_matches(db: State, id: Str, listing: Listing, spelling: fn(Listing) -> 
 // marks count, as in 1/2 and 1-2.
 fn place_of(listing: Listing) -> Text {
   var place = "", follows_digit = false
-  for word in words_of(listing).replace("‘", "").words() {
+  for word in spelling_of(listing, :listing).words() {
     characters = word.char_list()
     if follows_digit and unicode.is_digit(characters[0]) { place.push(' ') }
     place.add(word)
@@ -76,14 +78,11 @@ fn place_of(listing: Listing) -> Text {
   unicode.nfc(place)
 }
 
-// The address and area in lower case, with one space for each run of spaces, commas and full stops.
-// ‘ stays, since a saved pair may differ by that alone.
-fn words_of(listing: Listing) -> Text {
-  var plain = ""
-  for character in "{listing.address} {listing.area}".chars {
-    if character is '\'' | '’' or unicode.is_default_ignorable(character) { continue }
-    plain.push_char(if character.is_space() or character is ',' | '.' { ' ' } else { character })
-  }
+// As an earlier release had it, where every space between words counted, and so did ‘.
+fn earlier_place_of(listing: Listing) -> Text {
+  spelling_of(listing, :earlier_listing).words().list().join(" ")
+}
 
-  unicode.name_key(plain).words().list().join(" ")
+fn spelling_of(listing: Listing, comparison: Comparison) -> Text {
+  unicode.name_key(cleaned("{listing.address} {listing.area}", comparison))
 }

@@ -100,6 +100,12 @@ test "an address is one place however it's spaced and punctuated, and no other i
   expect place_of(listing_at("1/2 High Street")) != place_of(listing_at("1-2 High Street"))
 }
 
+test "no apostrophe makes another place, even between a letter and its accent" {
+  (letter, apostrophe) = (each("e", "ᾳ"), each("'", "’", "‘"))
+  expect place_of(listing_at("{letter}{apostrophe}\u{301}"))
+    == place_of(listing_at("{letter}\u{301}"))
+}
+
 // What tells one address from another.
 table Sign | text: Str | is_digit: Bool {
   one      | "1"       | true

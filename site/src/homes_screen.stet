@@ -2,11 +2,12 @@
 import fields
 import icons { Icon }
 import extra/data_table { Query }
+import ../../share/cleaning { cleaned }
 import ../../src/account
 import ../../src/homes { ListedHome }
 import ./shell { Shell }
 import ./tables { PagedTable }
-import ./wording { dotted, pounds, week_lines, without_invisibles }
+import ./wording { dotted, pounds, week_lines }
 
 data HomeRow {
   id: Text,
@@ -28,7 +29,7 @@ fn HomeRow.new(home: ListedHome) -> HomeRow {
     id: home.id,
     address: listing.address,
     about,
-    searched: without_invisibles("{listing.address} {about}"),
+    searched: cleaned("{listing.address} {about}", :picking),
     price: listing.price,
     travel: listing.travel,
     hours: week_lines(listing.week).join(", "),
@@ -55,7 +56,7 @@ view HomesScreen(edit shows_all: Bool = false) at "/homes" in Shell {
     @columns,
     @query,
     default_sort: "address",
-    on.query: @query = Query { ..value, search: without_invisibles(value.search) },
+    on.query: @query = Query { ..value, search: cleaned(value.search, :picking) },
   )
 
   <title>"Homes"</title>

@@ -9,13 +9,13 @@ import extra/data_table
 import widgets/combobox
 import widgets/menus
 import widgets/toasts
+import ../../share/cleaning { cleaned }
 import ../../src/office
 import ../../src/people { Person }
 import ../../src/roles { Role }
 import ./layout { Field }
 import ./shell { ManagersOnly }
 import ./tables { PagedTable }
-import ./wording { without_invisibles }
 
 data PersonRow { name: Text, email: Text, role: Text, to_come: Int, person: Person }
 
@@ -125,7 +125,7 @@ view InviteForm() {
 view TimeZoneForm(saved: Text, zones: [Text]) {
   var search = ""
   live decision = calls.deciding_on(saved)
-  live wanted = without_invisibles(@search).replace("_", " ")
+  live wanted = cleaned(@search, :picking).replace("_", " ")
   live matches = zones.filter(name => text_search.contains(name.replace("_", " "), @wanted))
   live options = @matches[..min(@matches.size, 50)].map(name => zone_option(name))
 

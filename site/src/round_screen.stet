@@ -9,13 +9,14 @@ import widgets/toasts
 import ../../share/booking {
   Drive, Length, RoundPlan, Stop, most_stops, shortest_drive, start_step,
 }
+import ../../share/cleaning { cleaned }
 import ../../src/availability { Openings }
 import ../../src/homes { ListedHome }
 import ../../src/reserving
 import ./shell { Shell }
 import ./time_picker { RoundPicker, usual_lengths }
 import ./viewing_forms { BuyerFields, TypedBuyer }
-import ./wording { dotted, without_invisibles }
+import ./wording { dotted }
 
 const longest_drive = 60
 
@@ -86,11 +87,11 @@ fn plan_for(choices: [Choice], drives: Drives) -> RoundPlan {
 
 view HomeFinder(homes: [ListedHome], on.pick: ListedHome) {
   var search = ""
-  live wanted = without_invisibles(@search)
+  live wanted = cleaned(@search, :picking)
   live matches = homes
     .filter(
       home => text_search.contains(
-        without_invisibles("{home.listing.address} {home.listing.area}"),
+        cleaned("{home.listing.address} {home.listing.area}", :picking),
         @wanted,
       )
     )

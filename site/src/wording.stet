@@ -1,6 +1,5 @@
 // Words that several screens use.
 import time
-import unicode
 import zone
 import ../../share/clock { span_text, weekday_names }
 import ../../share/listing { Hours }
@@ -36,16 +35,6 @@ pub fn pounds(price: Int) -> Text { "£{price.with_commas()}" }
 
 // Joins the parts that aren't blank.
 pub fn dotted(parts: [Str]) -> Text { parts.filter(part => not part.is_blank()).join(" · ") }
-
-// For Stet's own searches, which forgive apostrophes but only some of these characters.
-pub fn without_invisibles(text: Str) -> Text {
-  var rest = ""
-  for character in text.chars {
-    if not unicode.is_default_ignorable(character) { rest.push_char(character) }
-  }
-
-  rest
-}
 
 // The brief's rule, with one home's figures in it.
 pub fn gap_rule(travel: Int, longest_wait: Int) -> Text {
