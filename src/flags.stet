@@ -3,6 +3,7 @@ import calls { Seen }
 import time
 import server/backend { Tx, User }
 import server/store
+import ../share/clock { Minute }
 import ../share/instructions { Instructions }
 import ./access
 import ./diary_rules
@@ -138,11 +139,13 @@ pub data Mark { viewing_id: Text, revision: Text }
 pub data DatedPlan { date: time.Date, plan: Instructions }
 
 // `was` is none if the viewing is new to this agent. If it's no longer theirs, `now` is none, and
-// `lost` says what has gone.
+// `lost` says what has gone. It's headed and sorted by `date`, `start` and `end`.
 pub data ShownFlag {
   mark: Mark,
   address: Text,
   date: time.Date,
+  start: Minute?,
+  end: Minute?,
   cause: Text,
   was: DatedPlan?,
   now: DatedPlan?,
@@ -153,20 +156,31 @@ pub data ShownFlag {
 export query mine(user: User, db: State) -> List<ShownFlag> {
   access.own_flags(db, user)
     .map(((viewing_id, flag)) => shown(db, user, viewing_id, flag))
-    .sorted_by(flag => (flag.date, flag.now?.plan.start else flag.lost.first()?.start else 0))
+    .sorted_by(flag => (flag.date, flag.start else 0))
 }
 
 fn shown(db: State, user: User, viewing_id: Str, flag: Flag) -> ShownFlag {
-  now = access.own_duty(db, user, viewing_id)
+  (now, lost) = (access.own_duty(db, user, viewing_id), losses_in(db, user.id, viewing_id, flag))
+  (date, start, end) = heading(now, lost)
   ShownFlag {
     mark: Mark { viewing_id, revision: flag.revision },
     address: access.home(db, flag.home_id).listing.address,
-    date: (now else flag.was)?.date else flag.date,
+    date,
+    start,
+    end,
     cause: flag.cause,
     was: flag.was.map(dated => plan_for(db, dated)),
     now: now.map(dated => plan_for(db, dated)),
-    lost: losses_in(db, user.id, viewing_id, flag),
+    lost,
   }
+}
+
+// The day and times as they are now, or else those of the first loss. An older flag may lack times.
+fn heading(now: DatedDuty?, lost: [Loss]) -> (time.Date, Minute?, Minute?) {
+  proved require now is not none or not lost.is_empty()
+
+  if now is some(own) { return (own.date, own.duty.slot.start, own.duty.slot.end) }
+  (lost[0].date, lost[0].start, lost[0].end)
 }
 
 fn plan_for(db: State, dated: DatedDuty) -> DatedPlan {

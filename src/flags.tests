@@ -1,8 +1,9 @@
 import server/scenarios { kill, start }
 import ./amending
 import ./main { play }
+import ./testing/calendar { at, tuesday, wednesday }
 import ./testing/samples { appointment }
-import ./testing/team { Team }
+import ./testing/team { Team, give }
 import ./testing/told { flagged }
 
 with scenarios
@@ -77,5 +78,21 @@ test "a move to the time that a viewing already has doesn't clear its flag" {
     ann.send(Server.amending.move(id, appointment("10:00")))
     expect flagged(ann)
       == ["Bo reserved 10:30–11:00. office 09:40 > office 10:50 => office 09:40 > Bo 10:30"]
+  })
+}
+
+test "flags come soonest first, by their times now or else by what was lost" {
+  play(() => {
+    staff = Team()
+    give(staff, team.reserve(staff.ann, staff.mill, "09:00", wednesday), "Cy")
+    give(staff, team.reserve(staff.bo, staff.mill, "16:00"), "Ann")
+    give(staff, team.reserve(staff.ann, staff.mill, "13:00"), "Cy")
+    give(staff, team.reserve(staff.bo, staff.mill, "10:00"), "Ann")
+    expect staff.ann.send(Server.flags.mine()).map(it => (it.date, it.start)) == [
+      (tuesday, at("10:00")),
+      (tuesday, at("13:00")),
+      (tuesday, at("16:00")),
+      (wednesday, at("09:00")),
+    ]
   })
 }

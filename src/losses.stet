@@ -1,6 +1,7 @@
 // What a flag says that its agent has lost. Their own screen and the managers' list both go by
 // this.
 import time
+import ../share/booking { shortest_viewing }
 import ../share/clock { Minute }
 import ../share/listing { Span }
 import ./access
@@ -41,7 +42,7 @@ fn recorded_in(flag: Flag) -> List<Loss> {
   was = flag.was else return [taken]
   slot = was.duty.slot
   known = Loss { date: was.date, start: slot.start, end: slot.end, kind: kind_of(slot.purpose) }
-  if is_elsewhen(taken, known) { return [known, taken] }
+  if is_known_to_differ(taken, known) { return [known, taken] }
   was_cancelled = known.kind is :viewing and taken.kind is :key_duty
   [if was_cancelled { Loss { ..known, kind: :viewing_then_duty } } else { known }]
 }
@@ -55,7 +56,7 @@ fn kind_of(purpose: Purpose?) -> LostKind {
 }
 
 // A time that wasn't saved isn't taken for a different one.
-fn is_elsewhen(taken: Loss, known: Loss) -> Bool {
+fn is_known_to_differ(taken: Loss, known: Loss) -> Bool {
   taken.date != known.date
     or (taken.start is not none and taken.start != known.start)
     or (taken.end is not none and taken.end != known.end)
@@ -68,10 +69,10 @@ fn overlapping(db: State, agent_id: Str, home_id: Str, loss: Loss) -> List<Span>
 }
 
 // With no start saved, it could have been at any time of that day. With no end, it's still known to
-// have lasted 20 minutes, as every slot does.
+// have lasted as long as the shortest viewing.
 fn overlaps(slot: Slot, loss: Loss) -> Bool {
   start = loss.start else return true
-  start < slot.end and slot.start < (loss.end else Int(start) + 20)
+  start < slot.end and slot.start < (loss.end else Int(start) + shortest_viewing)
 }
 
 // The agent has no viewing or key duty at that home in any minute of what they lost. With no end

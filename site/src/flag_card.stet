@@ -2,7 +2,7 @@
 import calls
 import icons { Icon }
 import time
-import ../../share/clock { date_text, span_text, time_text }
+import ../../share/clock { Minute, date_text, span_text, time_text }
 import ../../share/instructions { Step }
 import ../../src/flags { DatedPlan, ShownFlag }
 import ../../src/losses { Loss, LostKind }
@@ -11,15 +11,7 @@ import ./wording { in_a_list }
 
 pub view FlagCard(flag: ShownFlag) {
   live decision = calls.deciding_on(flag.mark)
-  live span = if flag.now?.plan is some(plan) {
-    ", {span_text(plan.start, plan.end)}"
-  } else if flag.lost.first() is some(loss) and times_of(loss) is some(times) {
-    ", {times}"
-  } else {
-    ""
-  }
-
-  live title = "{flag.address}, {date_text(flag.date)}{@span}"
+  live title = title_of(flag)
 
   <article class="flag">
     <Icon name={icons.flag}/>
@@ -41,14 +33,19 @@ pub view FlagCard(flag: ShownFlag) {
   </article>
 }
 
+fn title_of(flag: ShownFlag) -> Text {
+  day = "{flag.address}, {date_text(flag.date)}"
+  if times_text(flag.start, flag.end) is some(times) { "{day}, {times}" } else { day }
+}
+
 // What has gone, and then whether the agent is needed. `titled` is the day in the flag's title.
 fn loss_lines(loss: Loss, titled: time.Date) -> List<Text> {
   day = if loss.date == titled { "" } else { " on {date_text(loss.date)}" }
-  (gone, when) = if times_of(loss) is some(times) {
-    ("Your {times} {noun(loss.kind)}{day} has gone.", "for {times}{day}")
+  (gone, when) = if times_text(loss.start, loss.end) is some(times) {
+    (what_has_gone(loss.kind, times, day), "for {times}{day}")
   } else {
     (
-      "A {noun(loss.kind)} of yours{day} has gone, but its time wasn't saved.",
+      "A viewing or key duty of yours{day} has gone, but its time wasn't saved.",
       Text("there that day"),
     )
   }
@@ -58,16 +55,19 @@ fn loss_lines(loss: Loss, titled: time.Date) -> List<Text> {
   [gone, "You're still needed there for {in_a_list(spans)}{day}."]
 }
 
-fn times_of(loss: Loss) -> Text? {
-  start = try loss.start
-  if loss.end is some(end) { span_text(start, end) } else { time_text(start) }
+fn what_has_gone(kind: LostKind, times: Str, day: Str) -> Text {
+  match kind {
+    :viewing => "Your {times} viewing{day} has gone."
+    :key_duty => "Your {times} key duty{day} has gone."
+    :viewing_then_duty => "Your {times} viewing{day} became a key duty, which has gone."
+    :unknown => "Your {times} viewing or key duty{day} has gone."
+  }
 }
 
-table noun(kind: LostKind) -> Str {
-  :viewing           => "viewing"
-  :key_duty          => "key duty"
-  :viewing_then_duty => "viewing became a key duty, which"
-  :unknown           => "viewing or key duty"
+// An older flag may have no end, or no start either.
+fn times_text(start: Minute?, end: Minute?) -> Text? {
+  from = try start
+  if end is some(until) { span_text(from, until) } else { time_text(from) }
 }
 
 view Differences(was: DatedPlan?, now: DatedPlan) {
