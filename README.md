@@ -1,101 +1,76 @@
 # Viewings with One Key
 
-An estate agency's viewing diary that reserves each home's only key along with the visit. A manager lists the homes and invites the team. Agents pick from the times that the key allows, and are told where to get it and whom to give it to. When a colleague's change redraws those instructions, it's flagged until they acknowledge it.
+This is a viewing diary for an estate agency that has only one key for each home. It's a web app that the whole office signs in to.
 
-An agent can also take one buyer to two to six homes in a *round*, with all the keys in the car. Those leave the office together and come back together, and the round is reserved, moved or given away whole.
+A manager lists the homes and invites the agents. When an agent reserves a viewing, the app reserves the key too, and tells them where to get it and whom to give it to. The key goes back to the office between two viewings if there's time, and is otherwise handed over at the door. If a colleague's change alters an agent's instructions, the agent sees a *flag* until they acknowledge it.
 
-"Find a viewing", on the Diary screen, searches past and coming viewings by home, agent or buyer. A manager searches every buyer, and an agent only their own. Case, spaces and invisible characters don't count, and the apostrophes ' ’ ‘ match each other. Accents and other punctuation do count, so "o'brien" finds "O’Brien" and "obrien" doesn't.
+An agent can also take one buyer to between two and six homes in a *round*. If cancelling a viewing would strand the key, its agent keeps a *key duty*, and still passes the key on. "Find a viewing", on the Diary screen, searches past and coming viewings. "Needs attention", on a manager's first screen, lists the viewings of agents who have left, and the agents who haven't read that they're no longer needed. [NOTES.md](NOTES.md) has the detailed rules.
 
-If cancelling a viewing would strand the key between two others, the visit is cancelled but its agent keeps a *key duty*. An agent who cancels after they were due to collect the key keeps one too, until they say that the key is at the office. A manager's first screen lists what needs attention: the viewings of someone who has left, and agents who haven't read that they're no longer needed. [NOTES.md](NOTES.md) has all the rules.
+## Try a doorstep handover
 
-## Starting it
+Start the server from this folder. It saves its diary in data/.
 
-    ADMIN_EMAIL=you@example.com ADMIN_PASSWORD=a-long-password stet run --watch
+    ADMIN_EMAIL=you@example.com ADMIN_PASSWORD=a-long-password stet run
 
-Open http://127.0.0.1:8081 and sign in as that manager. List a home under Homes, and invite agents under Team. Until mail is set up, each invitation's link is printed in the terminal. Managers can demote or disable each other. The tests and `--watch` need Node 22.15 or later.
+1. Open http://127.0.0.1:8080, and sign in with that address and password. You're the manager.
+2. Choose **Homes**, and then **List a home**. Enter `3 Mill Lane` as the address and `20` as the minutes from the office, and press **List this home**.
+3. Choose **Team**, and invite `Ann` at `ann@example.com` and `Bo` at `bo@example.com`. No mail is set up yet, so the terminal prints a link for each of them.
+4. Open Ann's link, set a password of at least eight characters, press **Sign in with it**, and sign in as `ann@example.com`.
+5. Choose **Homes**, **3 Mill Lane**, a day after today that isn't a Sunday, and **10:00**. Enter `Mr Shah` as the buyer's name, and press **Reserve viewing and key**.
+6. Do steps 4 and 5 for Bo, on the same day, with **10:30** and `Ms Lund`. Bo's **My viewings** then says:
 
-    stet prove --thorough && stet test --thorough --scripts    # the gate
-    stet accept                                                # after a saved type changes
+       10:30 Get the key from Ann at the door
+       10:30–11:00 Show Ms Lund round
+       11:20 Return the key to the office
 
-## What's proved, and what isn't
+7. Sign out, and sign in as Ann. She was going to take the key back to the office, so she has a flag to acknowledge. Her instructions now say:
 
-*Proved* means true for every input. *Checked* means that the running server tests it each time, and saves nothing if it's false. A *day* here is one home's key on one date.
+       09:40 Collect the key from the office
+       10:00–10:30 Show Mr Shah round
+       10:30 Hand the key to Bo at the door
 
-**Proved** of every day that can be saved (src/key_day.stet):
-- Between one viewing or key duty and the next, there's time for the office or a short enough wait at the door. That's checked whenever a day is made, and the check is proved to mean this.
-- Each agent has the key for all of their viewing, with time to carry it, and no two have it at once.
-- Two agents who hand over are given each other and the same minute. Otherwise the key is back at the office before it's fetched, and it starts and ends the day there.
-- A round collects each key from the office as it leaves, and returns it there when it's back. Nobody else collects that key or hands it over in between.
-- Taking a viewing out never puts the ones on either side of it on a doorstep handover.
+## Limits
 
-**Proved** of working out a day's new plan (src/replanning.stet):
-- Reserving, moving, cancelling or giving away one viewing does just that. The day's other viewings keep their agents and times, though their handovers may change. A new travel time or wait keeps every viewing too.
-- A cancellation can always be worked out, and keeps nobody out for longer.
-- "The key is at the office" removes the key duty, keeps every viewing, and keeps nobody out for longer. Working it out fails just if a later viewing's agent would have had to collect the key already.
-- When a round gets shorter, each viewing that's left can always take the shorter times. That changes nobody else's instructions, and keeps no key and nobody out for longer. That the times are no longer than before is checked.
+- The app knows where each key should be, and not where it is.
+- Flags show in the app, and aren't mailed. A last-minute handover is reserved whether or not the other agent sees its flag, and the agent who reserves it is trusted to get there.
+- Once a disabled account's viewing or round is under way, nobody can end it or give it away.
+- A key can't be brought back early, except from a key duty that began at the office.
+- Nobody can erase a past buyer's details once their agent has left.
+- A corrected address isn't flagged, and two people can have the same name.
+- A manager who gives away their own flagged viewing is told to ring themselves.
+- A home that's listed twice has two diaries for its one key. The app refuses the same address with other spacing or punctuation, but other spellings get through, such as "Rd" for "Road". A pair that an earlier release saved stays too.
+- A search reads the whole diary, which takes about a tenth of a second with 100,000 viewings. It's run again every two seconds while its results are showing.
 
-**Proved** of a round's arithmetic (src/round_times.stet):
-- The drives pass just if each is at least five minutes, and at least the difference between its homes' travel times. The round then leaves in time for its first viewing, and comes straight back from its last.
-- Whichever viewings are cancelled, there's time to drive between the rest, and the round leaves no sooner and is back no later.
+## What's proved, and what's only tested
 
-**Proved** of every change, and also checked (src/state.stet):
-- Only its agent reserves, moves or cancels a viewing, and only a manager gives it away. A manager can take one, and then cancel it as their own.
-- Anyone whose handover changes gets a new flag, unless they themselves added, altered or removed that same viewing or key duty. So cancelling one viewing of your round flags the others, if their times for the keys change.
-- A flag is only written when its handover changes, and only its agent can remove it. A later change leaves the old instructions in it as they were. What a flag says has changed, and that its agent doesn't remove it by accident, are only tested.
-- No reservation or move gives a viewing a new time at which it gets the key from a disabled account at the door, or hands it to one.
-- A viewing or key duty is given only to someone who has time to come from the office, or who has the key at that door.
-- No handover is put in the past. None whose time has come is redrawn, except that an agent can remove their own key duty if it began at the office and isn't over.
-- A viewing is reserved only at a home that's on the market, within its hours. Finding a date's hours is only tested.
-- A day is planned with its home's travel time and wait. When a manager changes those, each day from today on gets them, unless the key has left or would have had to. New hours have to hold every viewing that's still to come. Finding all of those days is only tested.
-- No agent is needed for two homes at once, unless both are on the same round. That counts travel, any wait at the door and the whole of a round. An agent who reserves or moves to a doorstep handover at the last minute is trusted to get there.
-- Each viewing has a buyer, saved under its present agent, and a cancellation removes them. An agent can't change another's buyer. That the details are the ones that were typed, even after the viewing is given away, is only tested.
-- Only a manager changes a home, the time zone or someone else's name. Nobody sets another's phone number.
+These things are **proved**, so they're true for every input. The server also checks the rules about saved data at each change, and saves nothing that breaks one.
 
-**Proved** of a flag about something lost (src/losses.stet and src/attention.stet):
-- A flag reports a loss just when its viewing or key duty is no longer its agent's.
-- The server says that they're no longer needed, in the flag or in "Needs attention", only if they have no viewing or key duty at that home in any minute of the times that the flag gives. Any time that it says they're still needed for is one of their own there that day.
-- That the flag gives the right times, and says rightly whether it was a viewing or a key duty, is only tested. So are its words on the page, and that everyone who isn't needed is told so and listed.
+- Each agent has the key for all of their viewing, and no two have it at once. Each gap allows for the office or the doorstep, and two agents who hand over are given each other and the same minute. Each key starts and ends the day at the office.
+- Nobody is needed for two homes at once, counting travel, unless both are on one round. Nobody else has a round's key between its leaving and its return.
+- Reserving, moving, cancelling or giving away a viewing leaves the day's other viewings with their agents and times. A key's day can always be replanned for a cancellation, and that keeps nobody out for longer.
+- No handover is put in the past. None is redrawn once its time has come, except when an agent says that their key duty's key is at the office.
+- Anyone whose handover changes gets a flag, unless they changed that very viewing themselves. Only they can remove it. The server never tells them that they aren't needed for a time when they have something else at that home.
+- Only its agent reserves, moves or cancels a viewing. Only a manager gives one away, and only to someone who can get there. Only a manager changes a home or the time zone.
+- A viewing is only reserved at a home that's on the market and open, and never with a doorstep handover from or to a disabled account. New hours have to hold the viewings that are still to come.
+- An agent can't change a colleague's buyer, or learn about one from a viewing, a round, their own list or a search.
+- A search changes nothing, and lists no viewing twice and none that's cancelled.
 
-**Proved** of a search (src/finding.stet):
-- It lists no viewing twice, and only ones that are in the diary and aren't cancelled. It lists as many as it says that it found, up to 50. Which viewings match, their count, their order and what's shown of each are only tested.
-- It changes nothing, since the compiler lets it only read.
+The proofs go by each day's own travel time, which is an old one if it was too late to replan that day. They trust Stet's libraries for what's stored and who is disabled.
 
-**Proved** about who sees a buyer (src/access.stet and src/privacy.stet):
-- One function reads a buyer's saved details, and only for their agent or a manager.
-- An agent learns nothing about a colleague's buyer from a viewing, a round, their own list or a search. The answer, or the refusal, is the same whoever that buyer is. For other requests, and for the team's email addresses, that's only tested (src/access.tests).
+Some rules are **checked at each change**, but aren't proved. A round is one agent's trip with time for each drive, it changes whole, a cancellation never makes it longer, and its times stand once it has left. A change of time zone skips or replays no handover, and no id is used twice. When the server starts on a diary that another release saved, it checks that no agent is needed twice and that each viewing has its buyer.
 
-**Where those proofs stop:**
-- They take each listing to have its own key. A home that's listed twice has two diaries for one key. It's only tested that a home can't be listed again with other case, spaces, commas, full stops, apostrophes or invisible characters. Other spellings, such as "Rd" for "Road", get through, and a pair that's already saved stays.
-- They're about the plan that's saved. That each agent is shown their part of it correctly is only tested, though it's proved that a changed handover changes the instructions that are made from it (src/viewings.stet).
-- They show that nothing wrong is saved, which would also be true if everything were refused. That a valid request is accepted and carried out, even a cancellation, is only tested.
-- They go by each day's own travel time, which is an old one if it was too late to replan that day.
-- Reading the office's clock is only tested, and they take the libraries' word for what's in the store and who is disabled.
-- Four facts about ids are only checked: a new id isn't in the diary, no day has an id twice, no round has a home twice, and a flag's new revision sorts after its old one.
-- The rules about two homes at once and about each viewing's buyer are proved of a new diary, and to stay true. A diary that another release saved is checked when this one starts.
+The rest is **only tested**. The proofs show that nothing wrong is saved, so it's the tests which show that a valid request is accepted, even a cancellation. They also cover showing each agent their part of the plan, everything on the page, the times that are offered, when a key duty is left or lapses, what a flag says, what a search matches, and what "Needs attention" lists. Signing in, reading the office's clock and a date's viewing hours, finding the days that a home's change affects, refusing a second listing, and keeping buyers private in other requests are only tested too. The tests include lost replies, crashes, agents who race each other, and random days that are compared with plain models of the rules.
 
-**Checked** and tested, but not proved:
-- A change of time zone skips or replays no handover.
-- A day is only saved for a home that's listed.
-- A round is one agent's trip on one day, to at most six homes, with time for each drive (src/round_rules.stet).
-- A round is reserved, moved or given away whole. Its viewings keep their homes, lengths and gaps, and only the last one left becomes an ordinary viewing.
-- Until a round leaves, its leaving and return follow its first and last viewings. After that they never change.
+## Working on it
 
-**Only tested:**
-- Key duties: that one is left only when it's needed, that it lapses, that its agent is flagged even if they made it lapse, and when they may say that the key is at the office.
-- Reserving: the start times that are offered, the limit of 90 days, that a drive is chosen from 5 to 60 minutes, and that a viewing which is under way can't be moved or given away.
-- Buyers: that a round's viewings share theirs, and that a cancelled one leaves the disk.
-- Accounts: signing in, managing the team, the marks on a disabled account's viewings, and the rest of what's in "Needs attention", and who gets it.
-- Everything on the page, including the warning of an old travel time, that no table hides rows without saying so, and that the search box acknowledges no flag and shows nothing from an earlier search.
+Run these two commands before you commit a change. The tests need Node 22.15 or later, as does `stet run --watch`, which shows each edit at http://127.0.0.1:8081.
 
-The tests include lost replies, crashes, three agents racing against a plain model of the rules (src/races.tests), random days of rounds against another model (src/round_day.tests), searches of a random diary against a third (src/finding_model.tests), flags about losses against a fourth (src/losses.tests), and random mornings in which each key is followed by the agents' instructions alone (src/busy_day.tests).
+    stet prove --thorough
+    stet test --thorough --scripts
 
-The app knows where each key should be, and not where it is. Flags show in the app, and aren't mailed. A search reads the whole diary, which takes about a tenth of a second with 100,000 viewings, and it's run again every two seconds while its results are showing.
+The server is in src/, the screens are in site/src/, and share/ has what both use. [AGENTS.md](AGENTS.md) says where to start reading, and how to make a change.
 
-## Reading the code
-
-Start with src/key_day.stet and src/replanning.stet, which have no store or clock in them. src/planner.stet adds the office's other rules and words each refusal, src/round_planner.stet does that for a round, src/state.stet has what's saved, src/losses.stet works out what a flag's agent has lost, and src/access.stet says who may do what. A round has no row of its own: each of its viewings is on its home's day, with the round's id, leaving and return. src/diary_rules.stet, src/buyer_rules.stet and src/round_rules.stet spell out the rules that each save is held to, and src/fairness.stet and src/round_steps.stet have the steps that prove the first two. The screens are in site/src/, and share/ has what both sides use.
-
-The page uses Stet's look, data tables, dialogs, menus, toasts, tooltips, combobox and sortable list. The drawing of each key's day and the grid of start times are written by hand, since no part draws either. A round's homes are added by the plain combobox and not its MultiSelect, since each has a place in the order, a length and a drive, which a chip can't hold. "Find a viewing" is a plain field above a data table, and not the table's own search, since the server does the matching, or a combobox, since up to 50 results of five columns need more room than its popup. The week's days are plain buttons and not widgets/tabs, because they choose a date beside other controls that do, and don't switch between panels.
+The page uses Stet's look, data tables, dialogs, menus, toasts, tooltips, combobox and sortable list. No part draws a key's day or a grid of start times, so those are written by hand. A round's homes don't use MultiSelect, since a chip can't hold an order, a length and a drive. "Find a viewing" isn't the table's own search, since the server does the matching, or a combobox, whose popup is too small for 50 rows. The week's days aren't tabs, since they choose a date and don't switch panels.
 
 ## Putting it online
 Stet's pages are experimental, and `stet doc KNOWN.pages` lists their known bugs.
