@@ -32,6 +32,23 @@ test "a day that kept only its old wait is warned of when moving a viewing, and 
   })
 }
 
+test "a round's screen warns of an old travel time at that home, even when it has no times" {
+  play(() => {
+    staff = Team()
+    _ = team.reserve(staff.ann, staff.quay, "10:00", monday)
+    cys = reserve_round(staff.cy, staff.plan(), "12:00", monday)
+    bos = team.reserve(staff.bo, staff.quay, "15:00", monday)
+    wait_until("09:55")
+    relist(staff, staff.quay, listing => listing.travel = 15)
+    is_on_market = each(true, false)
+    staff.manager.send(Server.homes.set_on_market(staff.quay, is_on_market))
+    expect warnings(staff.cy.open_tab("/viewings/{cys[0]}/move-round")) == [
+      "7 Quay Street is still planned with 10 minutes' travel on this day, since it was too late to replan it when the home was changed.",
+    ]
+    expect warnings(staff.bo.open_tab("/viewings/{bos}/move")).is_empty() != is_on_market
+  })
+}
+
 test "a home that's off the market has its key's day drawn for a viewing, but not for a round" {
   play(() => {
     staff = Team()
