@@ -9,7 +9,9 @@ pub const days_ahead = 90
 pub const shortest_viewing = 20
 
 pub type Start = Minute where it % start_step == 0, "A viewing starts on a five-minute mark."
-pub type Length = Int where shortest_viewing <= it <= 120, "A viewing lasts from 20 minutes to 2 hours."
+
+pub type Length = Int
+  where shortest_viewing <= it <= 120, "A viewing lasts from 20 minutes to 2 hours."
 
 pub data Appointment { date: time.Date, start: Start, length: Length }
 

@@ -7,4 +7,3 @@ pub const most_listed = 50
 pub type SearchText = Text
   where cleaned(it, :finding).char_count() >= 2 and it.char_count() <= longest_search,
     "Type from 2 to 80 characters."
-

@@ -43,7 +43,9 @@ pub proof fn next_viewing(
 }
 
 pub spec fn is_at_no_other_home(db: State, viewing: Placed) -> Bool {
-  every key: DayKey { key.1 == viewing.home_id or not is_on_day(db, viewing.slot().id, key) }
+  every key: DayKey {
+    key.1 == viewing.home_id or not is_on_day(db, viewing.slot().id, key)
+  }
 }
 
 // The change hasn't touched this viewing's home, or the user's flag on it.
