@@ -14,7 +14,12 @@ expect_answer() {
   fi
 }
 
+# A line starts with the manager's account and no other, and with no homes, so its diary is empty.
+expect_answer 'signed_in("admin").send(Server.people.list()).map(it => (it.email, it.role))' \
+  '[("admin@example.com", manager)]'
 expect_answer 'signed_in("admin").send(Server.homes.list())' '[]'
+
+# It can open the page, and use the tests' helpers, which need mail to invite the agents.
 expect_answer 'tab = signed_in("admin").open_tab("/"); tab.is_visible("Homes")' 'true'
 expect_answer 't = Team(); _ = team.reserve(t.ann, t.mill, "10:00"); _ = team.reserve(t.bo, t.mill, "10:30"); told.plans(t.ann)' \
   '["office 09:40 > Bo 10:30"]'
