@@ -2,9 +2,12 @@
 import server/scenarios
 import ./testing/accounts { signed_in }  // so that stet eval has it
 
-// Starts the server and runs a scene. Put any settings that the server needs here, as in "LIMIT=5".
-// The disk starts with these `files`.
-pub fn play(files: [(Str, [u8])] = [], scene: fn()) {
+// Starts the server on an empty disk, and runs a scene. Give this no other parameter, even with a
+// default, or `stet eval` won't find it and will start a server that has no manager.
+pub fn play(scene: fn()) { play_with_files([], scene) }
+
+// The disk starts with these `files`. Put any settings that the server needs here, as in "LIMIT=5".
+pub fn play_with_files(files: [(Str, [u8])], scene: fn()) {
   settings: [Str] = [
     "ADMIN_EMAIL=admin@example.com",
     "ADMIN_PASSWORD=a-password",

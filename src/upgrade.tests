@@ -2,7 +2,7 @@
 // it afresh when a saved type changes, since it stands for the diaries that offices already have.
 import server/scenarios { TestClient, anonymous, checkpoint }
 import ./homes
-import ./main { play }
+import ./main { play_with_files }
 import ./reset
 import ./viewings
 import ./testing/accounts { mailed_code, signed_in }
@@ -27,7 +27,7 @@ fn buyers(agent: TestClient) -> List<Text> {
 
 test "an earlier release's diary opens with its round, key duty, buyers and unread flags" {
   paths = saved_diary.map(((name, _)) => "data/{name}")
-  play(files: List.filled_by(paths.size, i => (paths[i][..], saved_diary[i].1)), () => {
+  play_with_files(List.filled_by(paths.size, i => (paths[i][..], saved_diary[i].1)), () => {
     (manager, ann, bo, cy) =
       (returning("admin"), returning("ann"), returning("bo"), returning("cy"))
     expect plans(ann)
